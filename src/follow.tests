@@ -1,0 +1,53 @@
+import system { FakeDisk }
+
+with Fs, Disk = FakeDisk.new()
+
+fn write(text: Str) { Fs.files["station"] = copy text.bytes }
+fn arrival_of(text: Str) -> Arrival { :more(copy text.bytes) }
+
+test "each byte arrives once" {
+  var follower = Follower.new()
+  write("1 2")
+  expect follower.poll("station") == arrival_of("1 2")
+  expect follower.poll("station") == :nothing
+  write("1 23 4\n")
+  expect follower.poll("station") == arrival_of("3 4\n")
+}
+
+test "a long file arrives in chunks" {
+  var follower = Follower.new(), received = List<u8>(), polls = 0
+  text = "123456\n".repeat(20_000)
+  write(text)
+  while follower.poll("station") is :more(chunk) {
+    received.extend(chunk)
+    polls += 1
+  }
+
+  expect received == text.bytes and polls == 3
+}
+
+test "a file that was cut short or rewritten is read from the top" {
+  var follower = Follower.new()
+  middle = " 0".repeat(2000)
+  write("1{middle} 2")
+  _ = follower.poll("station")
+
+  rewritten = each("1 2", "9{middle} 2 3", "1{middle} 9 3")
+  write(rewritten)
+  expect follower.poll("station") == :replaced
+  expect follower.poll("station") == arrival_of(rewritten)
+}
+
+test "a longer copy in its place is the same file" {
+  var follower = Follower.new()
+  write("1 2 ")
+  _ = follower.poll("station")
+  io.save("station", "1 2 3 ")
+  expect follower.poll("station") == arrival_of("3 ")
+}
+
+test "a folder is refused" {
+  var follower = Follower.new()
+  io.make_folders("station")
+  expect follower.poll("station") fails io.Error { reason: :is_folder, .. }
+}

@@ -1,0 +1,74 @@
+// These tests run the real main on a fake terminal. Time is simulated, so waiting takes no time.
+import sockets { FakeSignals }
+import system { FakeDisk, FakeEnv, FakeLog, FakeStdin, FakeStdout }
+import tasks
+import unix { FakeTerminal }
+import extra/tui
+
+fn disk_with_station() -> FakeDisk {
+  var disk = FakeDisk.new()
+  disk.write_file("station", "1 2 ")
+  disk
+}
+
+with Env = FakeEnv { vars: Map(), arguments: ["station"] },
+  Fs, Disk = disk_with_station(),
+  Log = FakeLog.new(),
+  Signals = FakeSignals.new(),
+  Stdin = FakeStdin { input: [], stays_open: true },
+  Stdout, Console = FakeStdout.new(),
+  Terminal = FakeTerminal.new()
+
+// Waits a second, and returns the text that's then on the terminal.
+fn next_screen() -> Text {
+  _ = tasks.sleep(1s)
+  var pane = tui.Pane.new(80, 24, 0)
+  _ = pane.push(Stdout.out)
+  pane.frame(0).text()
+}
+
+// Runs main beside `watch`, and quits it with q.
+fn while_running(watch: concurrent fn()) {
+  // If the q were lost, the program would rightly keep running.
+  run_as_written()
+  Stdin.after(10s, "q")
+  (exit_code, _) = tasks.all(() => main(), () => watch())
+  expect exit_code == 0 and Terminal.mode is :normal
+}
+
+test "the screen follows the file as it grows, vanishes and is replaced" {
+  while_running(() => {
+    expect next_screen().contains("4 bytes")
+    io.save("station", "1 2 3 ")
+    expect next_screen().contains("6 bytes")
+    io.remove("station")
+    expect next_screen().contains("Can't read")
+    io.save("station", "7 ")
+    screen = next_screen()
+    expect screen.contains("2 bytes") and not screen.contains("Can't read")
+  })
+}
+
+test "a file that's missing at the start is a mistake" {
+  run_as_written()
+  io.remove("station")
+  expect main() == 1 and Log.lines.any(line => line.contains("no such file"))
+}
+
+test "Ctrl-C isn't a success" {
+  run_as_written()
+  Stdin.after(1s, "\x03")
+  expect main() == 130
+}
+
+test "the terminal is put back after SIGTERM" {
+  run_as_written()  // If the signal were lost, the program would rightly keep running.
+  Signals.after(1s, :term)
+  _ = main()
+  expect Terminal.mode is :normal and Signals.exit_signal == :term
+}
+
+test "it says so if there's no terminal" {
+  Terminal.attached = false
+  expect main() == 1 and Log.lines.any(line => line.contains("can't use the terminal"))
+}
