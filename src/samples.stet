@@ -1,0 +1,26 @@
+// What a station records.
+
+// Samples a second. Small earthquakes shake too quickly for a slower rate to show them, and the top
+// of the range keeps the detector's sums exact.
+pub type Rate = Int where 10 <= it <= 1000
+
+// A sample's place in time, counted in samples from the channel's origin.
+pub type Tick = Size
+
+pub data Sample { tick: Tick, value: i32 }
+
+pub data Channel { name: Text, rate: Rate, origin: Moment }
+
+pub fn Channel.time_of(self, tick: Tick) -> Moment {
+  @origin + 1s * (tick / @rate) + 1s * (tick % @rate) / @rate
+}
+
+// Rounds to the nearest tick, which is negative before the origin.
+pub fn Channel.tick_at(self, moment: Moment) -> Int {
+  Int((i128((moment - @origin).micros()) * @rate + 500_000).floor_div(1_000_000))
+}
+
+test "a tick's time leads back to the tick" (rate: Rate, tick: u32) {
+  channel = Channel { name: "", rate, origin: Moment.epoch() }
+  expect channel.tick_at(channel.time_of(tick)) == tick
+}

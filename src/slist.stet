@@ -1,0 +1,145 @@
+// Reads SLIST, in which each block of samples follows a header such as this:
+//
+//     TIMESERIES AF_RIFT__HHZ_D, 6000 samples, 100 sps, 2027-01-09T06:00:00.000000, SLIST, INTEGER, Counts
+//
+// The reader takes one byte at a time, so it can't tell how the bytes were divided on arrival.
+import time
+import ./samples { Channel, Rate, Sample, Tick }
+
+const header_keyword = "TIMESERIES"
+
+// No real header or sample is near this long. It bounds the memory that a file of junk can take.
+const max_pending_bytes = 1024
+
+pub table Problem | message: Str {
+  no_header       | "no TIMESERIES header before it"
+  bad_header      | "the header can't be read"
+  other_layout    | "the block isn't SLIST, INTEGER"
+  bad_rate        | "the rate isn't a whole number from 10 to 1000"
+  other_channel   | "the block is for another channel or rate"
+  bad_sample      | "not a 32-bit whole number"
+  out_of_order    | "its time has already passed"
+}
+
+// How many samples and headers were left out, and where and why the last one was.
+pub data Skipped { count: Size, line: Size, problem: Problem }
+
+type Block = timed(next_tick: Int) | unusable(Problem)
+
+pub type Reader {
+  // The first good header sets this.
+  pub readonly channel: Channel? = none,
+  pub readonly skipped: Skipped? = none,
+  block: Block = :unusable(:no_header),
+  latest: Sample? = none,
+  // The earliest tick that a sample may still have.
+  free_tick: Tick = 0,
+  line: Size = 1,
+  // The word or the header that has begun to arrive.
+  pending: List<u8> = [],
+  is_in_header: Bool = false,
+  is_overlong: Bool = false,
+}
+
+pub fn Reader.new() -> Reader { Reader {} }
+
+// Returns the sample that this byte completes, if any.
+pub fn Reader.push(edit self, byte: u8) -> Sample? {
+  is_end = if @is_in_header { byte == '\n' } else { byte.is_space() }
+  if not is_end {
+    @hold(byte)
+    return none
+  }
+
+  sample = @finish_pending()
+  @pending.clear()
+  @is_overlong = false
+  if byte == '\n' { @line += 1 }
+  sample
+}
+
+fn Reader.hold(edit self, byte: u8) {
+  if @pending.size >= max_pending_bytes {
+    // The end is kept, since junk may run straight into a header.
+    @pending.remove_range(0, max_pending_bytes / 2)
+    @is_overlong = true
+  }
+
+  @pending.push(byte)
+}
+
+fn Reader.finish_pending(edit self) -> Sample? {
+  if @is_in_header {
+    @is_in_header = false
+    @start_block() catch problem {
+      @block = :unusable(problem)
+      @skip(problem)
+    }
+  } else if @pending.ends_with(header_keyword) {
+    // A writer that was restarted may have left part of a number in front of its header.
+    if @pending.size > header_keyword.size { @skip(:bad_sample) }
+    @is_in_header = true
+  } else if not @pending.is_empty() {
+    return @finish_sample() catch problem {
+      @skip(problem)
+      none
+    }
+  }
+
+  none
+}
+
+fn Reader.start_block(edit self) {
+  if @is_overlong { fail Problem.bad_header }
+  header = parse_header(@pending)
+  channel = @channel else header
+  if channel.name != header.name or channel.rate != header.rate { fail Problem.other_channel }
+  @block = :timed(channel.tick_at(header.origin))
+  @channel = channel
+}
+
+// A word that can't be read still takes up its tick, which leaves a gap there.
+fn Reader.finish_sample(edit self) -> Sample {
+  tick = match @block {
+    :timed(next_tick) => next_tick
+    :unusable(problem) => fail problem
+  }
+
+  @block = :timed(tick + 1)
+  number = @pending.to_int() else fail Problem.bad_sample
+  value = i32.of(number) else fail Problem.bad_sample
+  if @is_overlong { fail Problem.bad_sample }
+
+  if tick < @free_tick {
+    // A block that was sent twice agrees with what's here. If this one doesn't, the clock was set
+    // back and real motion has been skipped, so a gap has to show where the two blocks meet.
+    if @latest is some(kept) and kept.tick == tick and kept.value != value { @free_tick = tick + 2 }
+    fail Problem.out_of_order
+  }
+
+  sample = Sample { tick, value }
+  @latest = sample
+  @free_tick = tick + 1
+  sample
+}
+
+fn Reader.skip(edit self, problem: Problem) {
+  @skipped = Skipped { count: (@skipped?.count else 0) + 1, line: @line, problem }
+}
+
+// Parses what follows the keyword. The count of samples is ignored, since a block may be growing.
+fn parse_header(header: [u8]) -> Channel {
+  text = header.utf8() else fail Problem.bad_header
+  fields = text.split(',').map(field => field.trim())
+  [name, _, rate, start, layout, sample_type, ..] = fields else fail Problem.bad_header
+  if layout != "SLIST" or sample_type != "INTEGER" { fail Problem.other_layout }
+  origin = time.parse("{start.trim_suffix("Z")}Z") else fail Problem.bad_header
+  Channel { name, rate: parse_rate(rate) else fail Problem.bad_rate, origin }
+}
+
+// Accepts "100 sps" and "100.000 sps".
+fn parse_rate(field: Str) -> Rate? {
+  (whole, fraction) = (try field.strip_suffix(" sps")).cut('.')
+  if fraction is some(digits) and digits.bytes.any(digit => digit != '0') { return none }
+  Rate.of(try whole.parse_digits(10))
+}

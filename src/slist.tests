@@ -1,0 +1,95 @@
+fn header(seconds: Str, rate: Str = "100", name: Str = "AF_RIFT__HHZ_D") -> Text {
+  "TIMESERIES {name}, 3 samples, {rate} sps, 2027-01-09T06:00:{seconds}, SLIST, INTEGER, Counts\n"
+}
+
+// Returns the tick and value of each sample, and what was skipped.
+fn read_all(bytes: [u8]) -> (List<(Int, Int)>, Skipped?) {
+  var reader = Reader.new(), found = List<(Int, Int)>()
+  for byte in bytes {
+    if reader.push(byte) is some(sample) { found.push((sample.tick, sample.value)) }
+  }
+
+  (found, reader.skipped)
+}
+
+fn expect_read(text: Str, expected: List<(Int, Int)>, skipped: Skipped? = none) {
+  expect read_all(text) == (expected, skipped)
+}
+
+test "a file as ObsPy writes it" {
+  text =
+    "TIMESERIES BW_RJOB__EHZ_D, 4 samples, 200 sps, 2009-08-24T00:20:03.000000, SLIST, INTEGER, \n"
+      + "288\t-300\t+7\r\n-2147483648\n"
+  expect_read(text, [(0, 288), (1, -300), (2, 7), (3, -2147483648)])
+
+  var reader = Reader.new()
+  for byte in text.bytes { _ = reader.push(byte) }
+  origin = Moment.from_seconds(1_251_073_203)
+  expect reader.channel == Channel { name: "BW_RJOB__EHZ_D", rate: 200, origin }
+}
+
+test "a number isn't read until it has ended" { expect_read("{header("00")}1 23", [(0, 1)]) }
+
+test "a block carries on from the last, despite jitter in the clock" {
+  start = each("00.02", "00.016", "00.024Z")
+  expect_read("{header("00")}1 2\n{header(start, "100.000")}3\n", [(0, 1), (1, 2), (2, 3)])
+}
+
+test "a late block leaves a gap" {
+  expect_read("{header("00")}1\n{header("02.5")}2\n", [(0, 1), (250, 2)])
+}
+
+test "a damaged sample leaves a gap" {
+  word = each<Text>("x", "1.5", "nan", "2147483648", "1".repeat(30), "x" + "0".repeat(5000))
+  skipped = Skipped { count: 1, line: 2, problem: :bad_sample }
+  expect_read("{header("00")}1 {word} 3\n", [(0, 1), (2, 3)], skipped)
+}
+
+test "samples that are sent twice are read once" {
+  skipped = Skipped { count: 2, line: 4, problem: :out_of_order }
+  expect_read("{header("00")}1 2\n{header("00")}1 2 3\n", [(0, 1), (1, 2), (2, 3)], skipped)
+}
+
+test "a clock that was set back leaves a gap" {
+  skipped = Skipped { count: 3, line: 4, problem: :out_of_order }
+  expect_read("{header("00")}1 2\n{header("00")}3 4 5 6\n", [(0, 1), (1, 2), (3, 6)], skipped)
+}
+
+test "a header is found after a torn write" {
+  junk = each<Text>("-12", "\x00".repeat(4096))
+  skipped = Skipped { count: 1, line: 2, problem: :bad_sample }
+  expect_read("{header("00")}1 {junk}{header("01")}2\n", [(0, 1), (100, 2)], skipped)
+}
+
+test "a block that can't be used is skipped whole" {
+  (bad, problem) = each<(Text, Problem)>(
+    (header("xx"), :bad_header),
+    ("TIMESERIES AF_RIFT\n", :bad_header),
+    (header("01", name: "A".repeat(2000)), :bad_header),
+    (header("01").replace("INTEGER", "FLOAT"), :other_layout),
+    (header("01").replace("SLIST", "TSPAIR"), :other_layout),
+    (header("01", "99.5"), :bad_rate),
+    (header("01", "9"), :bad_rate),
+    (header("01", "1001"), :bad_rate),
+    (header("01", "50"), :other_channel),
+    (header("01", name: "AF_RIFT__HHN_D"), :other_channel),
+  )
+  skipped = Skipped { count: 3, line: 4, problem }
+  expect_read("{header("00")}1\n{bad}2 3\n{header("02")}4\n", [(0, 1), (200, 4)], skipped)
+}
+
+test "samples need a header" {
+  expect_read("1 2\n", [], Skipped { count: 2, line: 1, problem: :no_header })
+}
+
+test "time only goes forward" (blocks: List<(u8, List<i8>)>) {
+  var text = ""
+  for (start, values) in blocks {
+    text.add(header("00.{(start % 20).zero_pad(2)}"))
+    for value in values { text.add("{value}\n") }
+  }
+
+  (found, skipped) = read_all(text)
+  expect every i in 1..found.size { found[i - 1].0 < found[i].0 }
+  expect found.size + (skipped?.count else 0) == blocks.sum(block => block.1.size)
+}
