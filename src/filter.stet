@@ -1,0 +1,63 @@
+// Takes the sensor's offset and the slow swell of the ocean out of the samples.
+//
+// The filter subtracts the mean of half a second from the sample in its middle. It's exact, so a
+// larger input gives a larger copy of the output, and it forgets everything at a gap.
+import ./samples { Rate, Sample, Tick }
+
+// A filtered sample, in counts times the filter's width, so that nothing is rounded.
+pub type Level = Int where -(1 << 42) <= it <= 1 << 42
+
+pub data Motion { tick: Tick, level: Level }
+
+pub fn to_counts(level: Level, rate: Rate) -> F64 { F64(level) / F64(width(rate)) }
+
+// How many samples the filter reads on each side of the middle one.
+fn reach(rate: Rate) -> Size { rate / 4 }
+fn width(rate: Rate) -> Size { 2 * reach(rate) + 1 }
+
+pub type Filter {
+  pub readonly rate: Rate,
+  // The samples just before `next_tick`, and their sum.
+  window: Deque<i32> = Deque(),
+  sum: Int = 0,
+  next_tick: Tick = 0,
+  // The latest value, and how many times in a row it has come.
+  flat_value: i32 = 0,
+  flat_count: Size = 0,
+  pub readonly arrived: ProofOnly<List<Int>> = proof_only([]),
+}
+  claim @window.size < width(@rate)
+  claim every tick in @next_tick - @window.size..@next_tick { @arrived.has(tick) }
+
+pub fn Filter.new(rate: Rate) -> Filter { Filter { rate } }
+
+// Returns the motion of a quarter of a second before this sample.
+pub fn Filter.push(edit self, sample: Sample) -> Motion? {
+  claim @arrived == old @arrived + [sample.tick] and @rate == old @rate
+
+  // No motion is made up across a gap: every sample within a quarter of a second of it arrived.
+  claim if result is some(motion) {
+    every tick in motion.tick - @rate / 4..=motion.tick + @rate / 4 { @arrived.has(tick) }
+  }
+
+  @arrived = proof_only(@arrived + [sample.tick])
+  @flat_count = if sample.value == @flat_value { @flat_count + 1 } else { 1 }
+  @flat_value = sample.value
+
+  // The ground is never still for a second, so this is a gap that a recorder has filled in.
+  if @flat_count >= @rate { return none }
+
+  if sample.tick != @next_tick {
+    @window.clear()
+    @sum = 0
+  }
+
+  @next_tick = sample.tick + 1
+  @window.push_back(sample.value)
+  @sum += sample.value
+  if @window.size < width(@rate) { return none }
+
+  level = Int(@window[reach(@rate)]) * width(@rate) - @sum
+  @sum -= @window.remove(0)
+  Motion { tick: sample.tick - reach(@rate), level }
+}
