@@ -1,0 +1,127 @@
+// Picks out earthquakes by comparing recent shaking with the longer background.
+//
+// The sums are exact and cover fixed windows, so whether a moment is loud depends only on the 31
+// seconds up to it, and not on where the recording or its last gap began.
+import ./filter { Level, Motion }
+import ./samples { Rate, Tick }
+
+const recent_seconds = 1
+pub const background_seconds = 30
+
+// An event's wiggle is cut around its peak. It isn't cut at the onset, because a larger copy of
+// the same event triggers sooner.
+pub const seconds_before_peak = 3
+pub const seconds_after_peak = 5
+
+// How many times the background's power the recent shaking has to exceed.
+pub type TriggerRatio = Int where 2 <= it <= 1000
+
+pub const usual_trigger_ratio: TriggerRatio = 6
+
+pub data Detection {
+  onset: Tick,
+  peak: Tick,
+  end: Tick,
+  // The size of the swing at `peak`.
+  height: Level,
+  // This is empty until the whole of it has arrived.
+  wiggle: List<Level> = [],
+}
+
+// The latest unbroken motion, with the energy in each of its two windows.
+type Windows { levels: Deque<Level> = Deque(), recent: i128 = 0, background: i128 = 0 }
+
+fn energy(level: Level) -> i128 { i128(level) * level }
+fn full_size(rate: Rate) -> Size { (background_seconds + recent_seconds) * rate }
+
+fn Windows.push(edit self, level: Level, rate: Rate) {
+  @levels.push_back(level)
+  @recent += energy(level)
+  if @levels.size > recent_seconds * rate {
+    aged = energy(@levels[@levels.size - 1 - recent_seconds * rate])
+    @recent -= aged
+    @background += aged
+  }
+
+  if @levels.size > full_size(rate) { @background -= energy(@levels.remove(0)) }
+}
+
+fn Windows.is_loud(self, rate: Rate, ratio: TriggerRatio) -> Bool {
+  @levels.size == full_size(rate)
+    and @recent * background_seconds > @background * recent_seconds * ratio
+}
+
+fn Windows.latest(self, count: Size) -> List<Level> {
+  List.filled_by(count, i => @levels[@levels.size - count + i])
+}
+
+// Begins an event at `now`. The swing that set it off may be anywhere in the recent window.
+fn Windows.begin_event(self, now: Tick, rate: Rate) -> Detection {
+  recent = @latest(recent_seconds * rate)
+  at = recent.find_min_by(level => -level.abs()) else panic("a window isn't empty")
+  Detection { onset: now, peak: now - (recent.size - 1 - at), end: now, height: recent[at].abs() }
+}
+
+pub type Detector {
+  pub readonly rate: Rate,
+  trigger_ratio: TriggerRatio,
+  windows: Windows = Windows {},
+  next_tick: Tick = 0,
+  // The event that's under way. Its `end` moves on for as long as the shaking does.
+  pub readonly current: Detection? = none,
+  pub readonly arrived: ProofOnly<List<Int>> = proof_only([]),
+}
+  claim every tick in @next_tick - @windows.levels.size..@next_tick { @arrived.has(tick) }
+  claim if @current is some(event) {
+    every tick in event.onset - 30 * @rate..@next_tick { @arrived.has(tick) }
+  }
+
+pub fn Detector.new(rate: Rate, trigger_ratio: TriggerRatio) -> Detector {
+  Detector { rate, trigger_ratio }
+}
+
+// How many more samples it needs before it can trigger.
+pub fn Detector.samples_to_settle(self) -> Int { full_size(@rate) - @windows.levels.size }
+
+// Returns the event that ends with this motion, if any.
+pub fn Detector.push(edit self, motion: Motion) -> Detection? {
+  claim @arrived == old @arrived + [motion.tick] and @rate == old @rate
+
+  // Nothing is missing from 30 seconds before an event until its end.
+  claim if result is some(event) {
+    every tick in event.onset - 30 * @rate..=event.end { @arrived.has(tick) }
+  }
+
+  // Nothing from before a gap is remembered after it.
+  claim if motion.tick != old @next_tick {
+    result is none
+      and @current is none
+      and @windows.levels.size == 1
+      and @windows.recent == motion.level * motion.level
+      and @windows.background == 0
+  }
+
+  now = motion.tick
+  @arrived = proof_only(@arrived + [now])
+  if now != @next_tick {
+    @windows = Windows {}
+    @current = none
+  }
+
+  @next_tick = now + 1
+  @windows.push(motion.level, @rate)
+  is_loud = @windows.is_loud(@rate, @trigger_ratio)
+  if is_loud and @current is none { @current = @windows.begin_event(now, @rate) }
+
+  edit event = @current else return none
+  is_peak = motion.level.abs() > event.height
+  if is_peak { (event.peak, event.height) = (now, motion.level.abs()) }
+
+  // Waiting this long also keeps a quake's first and second waves in one event.
+  if is_loud or is_peak { event.end = now + seconds_after_peak * @rate }
+  if now == event.peak + seconds_after_peak * @rate {
+    event.wiggle = @windows.latest((seconds_before_peak + seconds_after_peak) * @rate)
+  }
+
+  if now == event.end { @current.take() } else { none }
+}

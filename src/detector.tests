@@ -1,0 +1,111 @@
+const rate: Rate = 10
+
+// A hum whose power is 1.
+fn hum(seconds: Size) -> List<Level> { List.filled_by(seconds * rate, i => 1 - 2 * (i % 2)) }
+
+fn hum_with(seconds: Size, swings: [(Size, Level)]) -> List<Level> {
+  var levels = hum(seconds)
+  for (tick, level) in swings { levels[tick] = level }
+  levels
+}
+
+fn detect(levels: [Level], gaps: [(Int, Int)] = []) -> List<Detection> {
+  var detector = Detector.new(rate, 6), found = List<Detection>()
+  for tick, level in levels {
+    if gaps.any(gap => gap.0 <= tick < gap.1) { continue }
+    if detector.push(Motion { tick, level }) is some(event) { found.push(event) }
+  }
+
+  found
+}
+
+test "a swing is picked out with the wiggle around it" {
+  levels = hum_with(60, [(400, 20), (403, -90)])
+  wiggle = copy levels[374..454]
+  expect detect(levels) == [Detection { onset: 400, peak: 403, end: 462, height: 90, wiggle }]
+}
+
+test "the recent power has to exceed six times the background's" {
+  // With eight samples of hum, these make the second's energy 60 and 61.
+  expect detect(hum_with(60, [(400, 6), (401, 4)])).is_empty()
+  expect detect(hum_with(60, [(400, 7), (401, 2)])).size == 1
+}
+
+test "the peak may come before the trigger" {
+  expect detect(hum_with(60, [(400, 7), (405, 3)])).map(e => (e.onset, e.peak)) == [(405, 400)]
+}
+
+test "two waves a few seconds apart are one event, and two far apart are two" {
+  expect detect(hum_with(90, [(400, 20), (440, 60)])).map(e => e.peak) == [440]
+  expect detect(hum_with(90, [(400, 20), (500, 60)])).map(e => e.peak) == [400, 500]
+}
+
+test "a lasting rise in the noise is one event, and it doesn't hide later ones" {
+  var levels = hum(40) + hum(100).map(level => level * 50)
+  levels[1200] = 2000
+  expect detect(levels).map(e => e.onset) == [400, 1200]
+}
+
+test "it waits for a whole background, at the start and after a gap" {
+  expect detect(hum_with(60, [(299, 90)])).is_empty()
+  expect detect(hum_with(60, [(300, 90)])).size == 1
+  expect detect(hum_with(90, [(400, 90)]), [(100, 101)]).is_empty()
+  expect detect(hum_with(90, [(401, 90)]), [(100, 101)]).size == 1
+}
+
+test "an event that a gap cuts into is dropped" {
+  expect detect(hum_with(90, [(400, 90)]), [(420, 421)]).is_empty()
+}
+
+test "the largest levels at the highest rate and ratio fit" {
+  var detector = Detector.new(1000, 1000)
+  for tick in 0..32_000 {
+    expect detector.push(Motion { tick, level: 1 << 42 }) is none
+  }
+}
+
+type Swings = List<(u16, i8)> where it.size <= 20
+
+fn scattered(swings: Swings) -> List<Level> {
+  hum_with(150, swings.map(((at, level)) => (Int(at) * 37 % 1500, Int(level))))
+}
+
+// Written from the rule in README.md: an event begins when the last second is louder than the 30
+// before it, and ends five seconds after it was last loud and after its largest swing.
+fn plain_detect(levels: [Level]) -> List<Detection> {
+  loud = List.filled_by(
+    levels.size,
+    t => t >= 309
+      and 30 * levels[t - 9..t + 1].sum(x => x * x) > 6 * levels[t - 309..t - 9].sum(x => x * x),
+  )
+  var found = List<Detection>(), onset: Int? = none
+  for now in 0..levels.size {
+    if onset is none and loud[now] { onset = now }
+    start = onset else continue
+    height = levels[start - 9..now + 1].map(x => x.abs()).max() else 0
+    peak = start - 9 + (levels[start - 9..].find_where(x => x.abs() == height) else 0)
+    if now >= peak + 50 and not loud[now - 49..now + 1].has(true) {
+      wiggle = copy levels[peak - 29..peak + 51]
+      found.push(Detection { onset: start, peak, end: now, height, wiggle })
+      onset = none
+    }
+  }
+
+  found
+}
+
+test "it agrees with a plain version" (swings: Swings) {
+  levels = scattered(swings)
+  expect detect(levels) == plain_detect(levels)
+}
+
+test "gaps never add an event where there was none" (swings: Swings, holes: [(u16, u8); 2]) {
+  levels = scattered(swings)
+  gaps = holes.map(((at, size)) => (Int(at) * 41 % 1500, Int(at) * 41 % 1500 + size))
+
+  // The hum lets an event that's still under way finish.
+  whole = detect(levels + hum(10))
+  for event in detect(levels, gaps) {
+    expect whole.any(real => real.onset <= event.onset <= real.end)
+  }
+}
