@@ -1,0 +1,66 @@
+// Why a shape doesn't depend on its wiggle's size.
+part of shape
+
+proof fn sum_keeps_scale(small: [Int], large: [Int], up: Int, down: Int) {
+  require is_scaled(small, large, up, down)
+
+  claim large.sum() * down == small.sum() * up
+
+  if small.size > 0 {
+    sum_keeps_scale(small[..small.size - 1], large[..large.size - 1], up, down)
+  }
+}
+
+proof fn thinning_keeps_scale(small: [Level], large: [Level], up: Int, down: Int, step: Step) {
+  require small.size <= 8000 and is_scaled(small, large, up, down)
+
+  claim is_scaled(thinned(small, step), thinned(large, step), up, down)
+
+  prove every group in 0..small.size / step {
+    large[group * step..group * step + step].sum() * down
+      == small[group * step..group * step + step].sum() * up
+  } by {
+    sum_keeps_scale(
+      small[group * step..group * step + step],
+      large[group * step..group * step + step],
+      up,
+      down,
+    )
+  }
+}
+
+proof fn peak_keeps_scale(small: [Total], large: [Total], up: Int, down: Int) {
+  require up > 0 and down > 0 and is_scaled(small, large, up, down)
+
+  claim peak_of(large) * down == peak_of(small) * up
+
+  prove every i in 0..small.size { large[i].abs() * down == small[i].abs() * up }
+  prove every i in 0..small.size { large[i].abs() * down <= peak_of(small) * up }
+  prove every i in 0..small.size { small[i].abs() * up <= peak_of(large) * down }
+}
+
+// Equal fractions round to the same whole number.
+proof fn same_quotient(a: Int, a_peak: Int, b: Int, b_peak: Int, up: Int, down: Int) {
+  require up > 0 and down > 0 and a_peak > 0
+  require b * down == a * up and b_peak * down == a_peak * up
+
+  claim b_peak > 0 and b * full_height / b_peak == a * full_height / a_peak
+
+  prove b_peak > 0
+  prove b * a_peak == a * b_peak
+}
+
+proof fn normalizing_removes_scale(small: [Total], large: [Total], up: Int, down: Int) {
+  require small.size <= 8000 and up > 0 and down > 0 and is_scaled(small, large, up, down)
+
+  claim normalized(large) == normalized(small)
+
+  peak_keeps_scale(small, large, up, down)
+  if peak_of(small) > 0 {
+    prove every i in 0..small.size {
+      large[i] * full_height / peak_of(large) == small[i] * full_height / peak_of(small)
+    } by {
+      same_quotient(small[i], peak_of(small), large[i], peak_of(large), up, down)
+    }
+  }
+}

@@ -1,0 +1,68 @@
+import math { tau }
+
+// Eight seconds with a ringing that begins at `start` and dies away.
+fn ringing(hertz: F64, start: F64, rate: Rate = 100) -> List<Level> {
+  List.filled_by(8 * rate, tick => {
+    age = F64(tick) / F64(rate) - start
+    height = if age < 0.0 { 0.0 } else { 1e6 * (tau * hertz * age).sin() * (-3.0 * age).exp() }
+    height.to_int() else panic("it's finite")
+  })
+}
+
+fn fit_of(a: [Level], b: [Level], rate: Rate = 100) -> Fit {
+  Shape.of(a, rate).fit(Shape.of(b, rate))
+}
+
+test "a repeat is found wherever it lies within three seconds" {
+  expect fit_of(ringing(6.0, 3.0), ringing(6.0, 3.0)) == Fit { likeness: 1000, shift: 0 }
+  expect fit_of(ringing(6.0, 1.0), ringing(6.0, 4.0)) == Fit { likeness: 1000, shift: 300 }
+  expect fit_of(ringing(6.0, 3.0), ringing(6.0, 2.5)) == Fit { likeness: 1000, shift: -50 }
+  expect fit_of(ringing(6.0, 0.0), ringing(6.0, 4.0)).likeness < 100
+}
+
+test "another ringing isn't alike, at any rate" {
+  rate = each<Rate>(40, 100, 199, 250, 1000)
+  expect fit_of(ringing(6.0, 3.0, rate), ringing(6.0, 2.0, rate), rate).likeness > 990
+  expect fit_of(ringing(6.0, 3.0, rate), ringing(9.0, 3.0, rate), rate).likeness < 400
+}
+
+test "a pulse isn't like its opposite, and silence is like nothing" {
+  expect fit_of([0, 0, 9, 0], [0, 0, -9, 0]).likeness == 0
+  expect fit_of([0, 0, 0, 0], [0, 0, 0, 0]).likeness == 0
+}
+
+test "the longest and fullest shapes fit" {
+  rate = each<Rate>(199, 999, 1000)
+  wiggle = List.filled<Level>(8 * rate, 1 << 42)
+  expect fit_of(wiggle, wiggle, rate).likeness == 1000
+}
+
+type Pairs = List<(i16, i16)> where it.size <= 80
+
+test "a larger copy has the very same shape" (pairs: Pairs, factor: u16, rate: Rate) {
+  wiggle: List<Level> = pairs.map(pair => Int(pair.0))
+  larger: List<Level> = wiggle.map(level => level * (Int(factor) + 1))
+  expect Shape.of(larger, rate) == Shape.of(wiggle, rate)
+}
+
+// The textbook correlation, in floats and on the wiggles as they came.
+fn plain_likeness(a: [Level], b: [Level]) -> F64 {
+  var best = 0.0
+  for shift in -(a.size * 3 / 8)..=a.size * 3 / 8 {
+    var sum = 0
+    for i, level in a { sum += level * (b.get(i + shift) else 0) }
+    if sum <= 0 { continue }
+    best = max(best, F64(sum) / (F64(a.sum(x => x * x)) * F64(b.sum(x => x * x))).sqrt())
+  }
+
+  best
+}
+
+test "likeness is the textbook correlation, whichever comes first" (pairs: Pairs) {
+  a: List<Level> = pairs.map(pair => Int(pair.0))
+  b: List<Level> = pairs.map(pair => Int(pair.1))
+
+  // Rounding 80 points to thousandths moves each shape by less than 0.9% of its length.
+  expect (F64(fit_of(a, b).likeness) / 1000.0 - plain_likeness(a, b)).abs() < 0.02
+  expect fit_of(a, b).likeness == fit_of(b, a).likeness
+}
