@@ -16,8 +16,6 @@ pub const seconds_after_peak = 5
 // How many times the background's power the recent shaking has to exceed.
 pub type TriggerRatio = Int where 2 <= it <= 1000
 
-pub const usual_trigger_ratio: TriggerRatio = 6
-
 pub data Detection {
   onset: Tick,
   peak: Tick,

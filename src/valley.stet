@@ -39,6 +39,8 @@ pub type Valley {
   outage_end: Int = 0,
   pub readonly seconds: Int = 0,
   pub readonly quakes: List<Quake> = [],
+  // The first second of each, and the second after its last.
+  pub readonly outages: List<(Int, Int)> = [],
 }
 
 pub fn Valley.new(seed: Int, start: Moment) -> Valley {
@@ -64,6 +66,7 @@ pub fn Valley.record(edit self, seconds: Size) -> Text {
     // The sensor comes back from an outage with a different offset.
     if @rng.chance(1.0 / seconds_between_outages) {
       @outage_end = @seconds + @rng.between(15, 150)
+      @outages.push((@seconds, @outage_end))
       @offset = 20_000.0 * @rng.normal()
     }
   }

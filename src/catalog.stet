@@ -1,0 +1,61 @@
+// The events so far, and their families.
+import ./detector { Detection }
+import ./families { Families }
+import ./filter
+import ./samples { Channel }
+import ./shape { Fit, Likeness, Shape }
+
+// The earlier event that another is most like, even if that's too little for a match.
+pub data Closest { event: Size, fit: Fit }
+
+// `counts` is the size of its largest swing.
+pub data Event { onset: Moment, end: Moment, counts: F64, shape: Shape, closest: Closest? }
+
+pub type Catalog { pub readonly events: List<Event> = [], pub readonly families: Families }
+  claim @events.size == @families.of_event.size
+
+pub fn Catalog.new(min_likeness: Likeness) -> Catalog {
+  Catalog { families: Families.new(min_likeness) }
+}
+
+pub fn Catalog.add(edit self, detection: Detection, channel: Channel) {
+  shape = Shape.of(detection.wiggle, channel.rate)
+  fits = @fits_of(shape)
+  @families.add(fits.map(fit => fit.likeness))
+  @events.push(Event {
+    onset: channel.time_of(detection.onset),
+    end: channel.time_of(detection.end),
+    counts: filter.to_counts(detection.height, channel.rate),
+    shape,
+    closest: fits
+      .find_min_by(fit => -fit.likeness)
+      .map(event => Closest { event, fit: fits[event] }),
+  })
+}
+
+fn Catalog.fits_of(self, shape: Shape) -> List<Fit> { @events.map(event => shape.fit(event.shape)) }
+
+fn Catalog.families_after(self, detection: Detection, channel: Channel) -> Families {
+  var next = copy self
+  next.add(detection, channel)
+  next.families
+}
+
+// Whatever came before, an event that's `up / down` times another is sorted just as that one is.
+pub proof fn size_never_changes_the_family(
+  catalog: Catalog,
+  channel: Channel,
+  small: Detection,
+  large: Detection,
+  up: Int,
+  down: Int,
+) {
+  require small.wiggle.size <= 8 * channel.rate
+  require up > 0 and down > 0 and shape.is_scaled(small.wiggle, large.wiggle, up, down)
+
+  claim if catalog.families_after(small, channel) returns with_small {
+    if catalog.families_after(large, channel) returns with_large { with_large == with_small }
+  }
+
+  shape.size_is_ignored(small.wiggle, large.wiggle, up, down, channel.rate)
+}

@@ -1,0 +1,36 @@
+// Small recordings for the tests, at 20 samples a second.
+import random
+import time
+
+pub const rate = 20
+pub const start = Moment.from_seconds(1_799_474_400)  // 2027-01-09 06:00
+
+// Noise of up to 10 counts.
+pub fn noise(seconds: Size, seed: Int = 1) -> List<Int> {
+  var rng = random.new(seed), values = List<Int>()
+  for _ in 0..seconds * rate { values.push(rng.between(-10, 10)) }
+  values
+}
+
+// Adds three seconds of fading jolts, which are the same for each source.
+pub fn add_quake(edit values: [Int], second: Size, source: Int, counts: Int) {
+  var rng = random.new(1000 + source)
+  for i in 0..3 * rate {
+    values[second * rate + i] += counts * rng.between(-100, 100) * (3 * rate - i) / (300 * rate)
+  }
+}
+
+// A quake each minute, from these sources in turn.
+pub fn quakes(sources: [Int]) -> List<Int> {
+  var values = noise(60 * sources.size + 30)
+  for i, source in sources { add_quake(edit values, 60 * (i + 1), source, 300 + 200 * i) }
+  values
+}
+
+pub fn block(values: [Int], first_tick: Int = 0) -> Text {
+  time_text = time.format(start + 1s * first_tick / rate)
+  var text =
+    "TIMESERIES XX_TEST, {values.size} samples, {rate} sps, {time_text}, SLIST, INTEGER, Counts\n"
+  for value in values { text.add("{value}\n") }
+  text
+}

@@ -1,0 +1,129 @@
+import ./recordings { add_quake, block, noise, quakes, rate, start }
+import ./valley { Quake, Valley }
+
+fn station_of(bytes: [u8]) -> Station {
+  var station = Station.new(Settings {})
+  station.read(bytes)
+  station
+}
+
+fn catalog_of(text: Text) -> Catalog { station_of(text).catalog }
+
+test "quakes are picked out on time, and sorted by their source" {
+  found = catalog_of(block(quakes([1, 2, 3, 2, 1, 1])))
+  expect found.families.of_event == [1, 0, none, 0, 1, 1]
+  for i, event in found.events { expect (event.onset - (start + 1m * (i + 1))).abs() < 500ms }
+  expect found.events[3].closest?.event == 1
+}
+
+// Whether a quake is far enough from the other quakes and the outages that it has to be found.
+fn is_in_the_clear(valley: Valley, quake: Quake) -> Bool {
+  (from, to) = (quake.second - 35, quake.second + 15)
+  valley.quakes.count(other => from <= other.second <= to) == 1
+    and valley.outages.all(outage => outage.1 < from or to < outage.0)
+}
+
+fn is_onset_of(onset: Moment, quake: Quake) -> Bool {
+  0s <= onset - (start + 1s * quake.second) < 4s
+}
+
+test "an hour in the valley gives each clear quake once, and each source a family" {
+  var valley = Valley.new(7, start)
+  found = catalog_of(valley.record(3600))
+  for event in found.events {
+    expect valley.quakes.any(quake => is_onset_of(event.onset, quake))
+  }
+
+  clear = valley.quakes.filter(quake => is_in_the_clear(valley, quake))
+  expect valley.quakes.size == 19 and clear.size == 14
+  var families = List<Size?>()
+  for i, quake in clear {
+    expect found.events.count(event => is_onset_of(event.onset, quake)) == 1
+    event =
+      found.events.find_where(event => is_onset_of(event.onset, quake)) else panic("it's there")
+    families.push(found.families.of_event[event])
+    for earlier in 0..i {
+      is_kin = families[i] is not none and families[earlier] == families[i]
+      expect is_kin == (quake.source is not none and clear[earlier].source == quake.source)
+    }
+  }
+}
+
+type Cuts = List<u16> where it.size <= 30
+
+// Turns any numbers into the ends of the pieces that `size` items are cut into.
+fn piece_ends(cuts: Cuts, size: Size) -> List<Int> {
+  cuts.map(cut => Int(cut) * 97 % size).sorted() + [size]
+}
+
+test "the events are the same however the bytes are divided" (cuts: Cuts) {
+  values = quakes([1, 1])
+  text = block(values[..100]) + block(values[200..], 200)
+  var station = Station.new(Settings {}), from = 0
+  for to in piece_ends(cuts, text.size) {
+    station.read(text.bytes[from..to])
+    from = to
+  }
+
+  expect station.catalog.events.size == 2 and station.catalog == catalog_of(text)
+}
+
+test "the events are the same however the samples are divided into blocks" (
+  cuts: Cuts,
+  resent: u8,
+) {
+  values = quakes([1, 1])
+  var text = "", from = 0
+  for to in piece_ends(cuts, values.size) {
+    first = max(from - resent % 4, 0)
+    text.add(block(values[first..to], first))
+    from = to
+  }
+
+  expect catalog_of(text) == catalog_of(block(values))
+}
+
+test "a larger event stays in its family, though it triggers sooner" (factor: u16, which: u8) {
+  var values = quakes([1, 2, 1, 3, 2])
+  for edit value in values[(Int(which) % 5 * 60 + 56) * rate..(Int(which) % 5 * 60 + 69) * rate] {
+    value *= Int(factor) + 1
+  }
+
+  expect catalog_of(block(values)).families.of_event == [0, 1, 0, none, 1]
+}
+
+type Outage = missing | damaged | zeros | held | clock_set_back
+
+test "no kind of gap triggers, whatever the offset does" (
+  outage: Outage,
+  at: u8,
+  length: u8,
+  jump: i16,
+) {
+  (from, to) = (30 * rate + Int(at), 31 * rate + Int(at) + length)
+  before = noise(100)[..from].map(value => value + 5000)
+  after = noise(50, seed: 2).map(value => value + 5000 + 1000 * Int(jump))
+  text = match outage {
+    :missing => block(before) + block(after, from + 1 + length)
+    :damaged => block(before) + "?\n".repeat(1 + Int(length)) + block(after, from + 1 + length)
+    :zeros => block(before + List.filled(to - from, 0) + after)
+    :held => block(before + List.filled(to - from, before[from - 1]) + after)
+    :clock_set_back => block(before) + block(after.map(value => value + 100), from - 1 - length)
+  }
+
+  expect catalog_of(text).events.is_empty()
+}
+
+test "a jump in the offset does trigger if there's no gap" {
+  expect catalog_of(block(noise(40) + noise(20).map(value => value + 1000))).events.size == 1
+}
+
+test "detection carries on after a gap, even one of a thousand years" {
+  later = 1000 * 365 * 86_400 * rate
+  found = catalog_of(block(quakes([1])) + block(quakes([1]), later))
+  expect found.families.of_event == [0, 0]
+}
+
+test "a damaged file is read without a panic" {
+  expect station_of(block(quakes([1, 1])).bytes).catalog.events.size == 2
+}
