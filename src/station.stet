@@ -22,8 +22,15 @@ pub fn Station.new(settings: Settings) -> Station {
   Station { settings, catalog: Catalog.new(settings.min_likeness) }
 }
 
+// Reads the next bytes of the file, which may end anywhere.
 pub fn Station.read(edit self, bytes: [u8]) {
-  for byte in bytes { @read_byte(byte) }
+  claim replayed(old self, bytes) is some(station) and identical(station, self)
+
+  for at, byte in bytes {
+    invariant replayed(old self, bytes[..at]) is some(station) and identical(station, self)
+
+    @read_byte(byte)
+  }
 }
 
 fn Station.read_byte(edit self, byte: u8) {
@@ -40,4 +47,39 @@ fn Station.add_sample(edit self, sample: Sample) {
   edit stages = @stages else panic("they were just made")
   motion = stages.filter.push(sample) else return
   if stages.detector.push(motion) is some(detection) { @catalog.add(detection, stages.channel) }
+}
+
+// Only proofs call this, and to them it's none if reading the byte would panic.
+fn after_byte(station: Station, byte: u8) -> Station? {
+  var next = copy station
+  next.read_byte(byte)
+  next
+}
+
+pub spec fn replayed(station: Station, bytes: [u8]) -> Station? {
+  last = bytes.last() else return station
+  after_byte(try replayed(station, bytes[..bytes.size - 1]), last)
+}
+
+proof fn replays_join(station: Station, first: [u8], second: [u8]) {
+  claim if replayed(station, first) is some(halfway) {
+    identical(replayed(halfway, second), replayed(station, first + second))
+  }
+
+  if second.size > 0 { replays_join(station, first, second[..second.size - 1]) }
+}
+
+// Reading bytes in two pieces leaves a station exactly as reading them whole does. Since that holds
+// for any station, it holds for any number of pieces.
+pub fn is_same_when_divided(station: Station, bytes: [u8], cut: Size) -> ProofOnly<Bool> {
+  require cut <= bytes.size
+
+  claim result
+
+  var whole = copy station, divided = copy station
+  whole.read(bytes)
+  divided.read(bytes[..cut])
+  divided.read(bytes[cut..])
+  proof replays_join(station, bytes[..cut], bytes[cut..])
+  proof_only(identical(whole, divided))
 }
