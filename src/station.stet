@@ -1,7 +1,9 @@
-// Takes the bytes of a sample file through the reader, the filter and the detector to the catalog.
+// Takes the bytes of a sample file through the reader, the filter and the detector, to the paper
+// and the catalog.
 import ./catalog { Catalog }
 import ./detector { Detector, TriggerRatio }
 import ./filter { Filter }
+import ./paper { Paper }
 import ./samples { Channel, Sample }
 import ./shape { Likeness }
 import ./slist { Reader }
@@ -15,6 +17,7 @@ pub type Station {
   pub readonly settings: Settings,
   pub readonly reader: Reader = Reader.new(),
   stages: Stages? = none,
+  pub readonly paper: Paper = Paper.new(),
   pub readonly catalog: Catalog,
 }
 
@@ -46,6 +49,10 @@ fn Station.add_sample(edit self, sample: Sample) {
 
   edit stages = @stages else panic("they were just made")
   motion = stages.filter.push(sample) else return
+  @paper.draw(
+    stages.channel.time_of(motion.tick),
+    filter.to_counts(motion.level, stages.channel.rate),
+  )
   if stages.detector.push(motion) is some(detection) { @catalog.add(detection, stages.channel) }
 }
 
