@@ -1,4 +1,5 @@
 // drum FILE
+// drum --demo
 //
 // Draws a station's growing sample file until the user quits.
 import cli
@@ -8,10 +9,15 @@ import terminal
 import extra/term_ui as ui
 import ./app { App }
 import ./follow { Follower }
+import ./station { Settings }
+import ./valley { Valley }
 import ./view
 
 // Draws a station's growing SLIST file, picks out earthquakes and sorts them into families.
-data Options { file: cli.File }
+data Options {
+  file: cli.File?,
+  demo: Bool,  // watch a made-up station in place of a file
+} where demo == (file is none), "give either FILE or --demo"
 
 Options is cli.Cli { file as "FILE" }
 
@@ -21,6 +27,10 @@ const poll_interval = 200ms
 
 // While it's behind the file, the program reads for this long between frames.
 const reading_time = 100ms
+
+// The demo begins with some history, and then runs at twenty times life.
+const demo_history = 3h
+const demo_seconds_per_poll = 4
 
 // Reads what's new, and returns whether there may be more. A file that can't be read is reported
 // and tried again, since it may only be in the middle of being replaced.
@@ -39,9 +49,9 @@ fn read_more(path: Path, edit follower: Follower, edit app: App) -> Bool {
   true
 }
 
-// Runs the view until it ends, and then puts the terminal back. It calls `refresh` on a timer,
-// which is quicker while that returns true.
-fn run_on_screen(edit app: App, refresh: fn(edit App) -> Bool) -> ui.Ending {
+// Runs the view until it ends, puts the terminal back and returns the exit code. It calls `refresh`
+// on a timer, which is quicker while that returns true.
+fn run_on_screen(edit app: App, refresh: fn(edit App) -> Bool) -> u8 {
   var is_behind = true
   (ending, received) = terminal.full_screen(time_to_stop, screen => with ScreenIo = screen.io() {
     // `ui.run` would copy the whole recording at each key.
@@ -52,27 +62,36 @@ fn run_on_screen(edit app: App, refresh: fn(edit App) -> Bool) -> ui.Ending {
 
       view.show(app)
     })
-  })
-
-  // If a signal stopped the program, it exits by that signal once main has returned.
-  if received is some(signal) { Signals.exit_with_signal(signal) }
-  ending
-}
-
-fn main() -> u8 {
-  options = cli.read<Options>("drum") catch e { return cli.report(e) }
-  path = options.file.path()
-  var app = App {}, follower = Follower.new()
-  app.receive(follower.poll(path) catch e { return io.report(1, "drum: {e}") })
-  ending = run_on_screen(
-    edit app,
-    (edit state) => read_more(path, edit follower, edit state),
-  ) catch e {
+  }) catch e {
     return io.report(1, "drum: can't use the terminal: {e}")
   }
 
+  // If a signal stopped the program, it exits by that signal once main has returned.
+  if received is some(signal) { Signals.exit_with_signal(signal) }
   match ending {
     :quit => 0
     :interrupted => 130  // as a shell reports Ctrl-C
   }
+}
+
+// Like `read_more`, for the demo.
+fn record_more(edit valley: Valley, edit app: App) -> Bool {
+  is_behind = valley.seconds < demo_history.seconds()
+  app.receive(
+    :more(valley.record(if is_behind { 600 } else { demo_seconds_per_poll }).into_bytes())
+  )
+  is_behind
+}
+
+fn main() -> u8 {
+  options = cli.read<Options>("drum") catch e { return cli.report(e) }
+  var app = App.new(Settings {})
+  file = options.file else {
+    var valley = Valley.new(Random.below(1 << 32), (Clock.now() - demo_history).round_down(1h))
+    return run_on_screen(edit app, (edit state) => record_more(edit valley, edit state))
+  }
+
+  var follower = Follower.new()
+  app.receive(follower.poll(file.path()) catch e { return io.report(1, "drum: {e}") })
+  run_on_screen(edit app, (edit state) => read_more(file.path(), edit follower, edit state))
 }

@@ -4,10 +4,11 @@ import system { FakeDisk, FakeEnv, FakeLog, FakeStdin, FakeStdout }
 import tasks
 import unix { FakeTerminal }
 import extra/tui
+import ./recordings { block, noise, quakes }
 
 fn disk_with_station() -> FakeDisk {
   var disk = FakeDisk.new()
-  disk.write_file("station", "1 2 ")
+  disk.write_file("station", block(quakes([1])))
   disk
 }
 
@@ -38,14 +39,14 @@ fn while_running(watch: concurrent fn()) {
 
 test "the screen follows the file as it grows, vanishes and is replaced" {
   while_running(() => {
-    expect next_screen().contains("4 bytes")
-    io.save("station", "1 2 3 ")
-    expect next_screen().contains("6 bytes")
+    expect next_screen().contains("1 event, 0 families")
+    io.save("station", block(quakes([1])) + block(quakes([1]), 2000))
+    expect next_screen().contains("2 events, 1 family")
     io.remove("station")
     expect next_screen().contains("Can't read")
-    io.save("station", "7 ")
+    io.save("station", block(noise(5)))
     screen = next_screen()
-    expect screen.contains("2 bytes") and not screen.contains("Can't read")
+    expect screen.contains("0 events") and not screen.contains("Can't read")
   })
 }
 
@@ -53,6 +54,19 @@ test "a file that's missing at the start is a mistake" {
   run_as_written()
   io.remove("station")
   expect main() == 1 and Log.lines.any(line => line.contains("no such file"))
+}
+
+test "the demo needs no file" with Env = FakeEnv { vars: Map(), arguments: ["--demo"] } {
+  set_time_limit(120s)
+  while_running(
+    () => expect next_screen().starts_with("XX_RIFT") and next_screen().contains("families")
+  )
+}
+
+test "it needs a file or the demo, and not both" {
+  run_as_written()
+  Env.arguments = each<List<Text>>([], ["--demo", "station"])
+  expect main() == 2 and Log.lines.any(line => line.contains("either FILE or --demo"))
 }
 
 test "Ctrl-C isn't a success" {
