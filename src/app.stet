@@ -2,10 +2,20 @@
 import ./follow { Arrival }
 import ./station { Settings, Station }
 
+// Each of these divides an hour, so that lines begin at round times.
+const line_spans = [1m, 2m, 5m, 10m, 15m, 30m, 1h]
+const max_gain_steps = 24
+
 pub type App {
   pub readonly station: Station,
   // Why the file can't be read at the moment.
   pub read_error: Text? = none,
+  // How much of the file has been read, while the program is catching up with it.
+  pub percent_read: Int? = none,
+  // The drum stays with this moment in its middle line, or else follows the pen.
+  pub readonly held_at: Moment? = none,
+  zoom: Size = 3,
+  gain_steps: Int = 0,
 }
 
 pub fn App.new(settings: Settings) -> App { App { station: Station.new(settings) } }
@@ -20,10 +30,33 @@ pub fn App.receive(edit self, arrival: Arrival) {
 }
 
 // The time that one line of the drum covers.
-pub fn App.line_span(self) -> Duration { 10m }
+pub fn App.line_span(self) -> Duration { line_spans[@zoom] }
+
+pub fn App.zoom_out(edit self, steps: Int) { @zoom = (@zoom + steps).clamp(0, line_spans.size - 1) }
+
+// Two steps double the height of the trace.
+pub fn App.gain(self) -> F64 { (F64(@gain_steps) / 2.0).exp2() }
+
+pub fn App.raise_gain(edit self, steps: Int) {
+  @gain_steps = (@gain_steps + steps).clamp(-max_gain_steps, max_gain_steps)
+}
 
 // Returns when the top line begins, on a drum of this many lines, or none if the paper is blank.
 pub fn App.top_line(self, line_count: Size) -> Moment? {
   (first, last) = try @station.paper.extent()
-  max(last - @line_span() * (line_count - 1), first).round_down(@line_span())
+  live_top = last - @line_span() * (line_count - 1)
+  wanted = @held_at.map(middle => middle - @line_span() * (line_count / 2)) else live_top
+  max(min(wanted, live_top), first).round_down(@line_span())
 }
+
+// Moves the drum on by `lines`, or back if that's negative. At the end it follows the pen again.
+pub fn App.scroll(edit self, lines: Int, line_count: Size) {
+  top = (@top_line(line_count) else return) + @line_span() * lines
+  @held_at = none
+  if @top_line(line_count) is some(live_top) and top < live_top {
+    @held_at = top + @line_span() * (line_count / 2)
+  }
+}
+
+pub fn App.go_to_start(edit self) { @held_at = @station.paper.extent().map(extent => extent.0) }
+pub fn App.go_live(edit self) { @held_at = none }

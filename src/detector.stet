@@ -78,8 +78,8 @@ pub fn Detector.new(rate: Rate, trigger_ratio: TriggerRatio) -> Detector {
   Detector { rate, trigger_ratio }
 }
 
-// How many more samples it needs before it can trigger.
-pub fn Detector.samples_to_settle(self) -> Int { full_size(@rate) - @windows.levels.size }
+// It can't trigger until it has heard a whole background without a gap.
+pub fn Detector.is_settled(self) -> Bool { @windows.levels.size == full_size(@rate) }
 
 // Returns the event that ends with this motion, if any.
 pub fn Detector.push(edit self, motion: Motion) -> Detection? {

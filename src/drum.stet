@@ -15,8 +15,8 @@ const baseline_dots = dots_down + 1
 // Like a real pen, this one has stops. They let it reach the next line, and no further.
 const max_swing_dots = 8
 
-// A swing of this many times the noise moves the pen by one dot.
-const noises_per_dot = 4.0
+// A swing of this many times the noise moves the pen by one dot, before any gain.
+const noises_per_dot = 3.3
 
 // Lines alternate between two grays, so that the eye can follow one across.
 const trace_inks = [
@@ -94,7 +94,7 @@ fn draw_gaps(edit frame: Frame, app: App, layout: Layout) {
 
 fn draw_trace(edit frame: Frame, app: App, layout: Layout) {
   var plot = Plot.new(layout.columns, frame.rows - ruler_rows)
-  counts_per_dot = app.station.paper.noise() * noises_per_dot
+  counts_per_dot = app.station.paper.noise() * noises_per_dot / app.gain()
   for line in 0..layout.line_count {
     middle = line * rows_per_line * dots_down + baseline_dots
     for x in 0..plot.width {

@@ -31,6 +31,9 @@ pub type Filter {
 
 pub fn Filter.new(rate: Rate) -> Filter { Filter { rate } }
 
+// The ground is never still for a second, so this is a gap that a recorder has filled in.
+pub fn Filter.is_flat(self) -> Bool { @flat_count >= @rate }
+
 // Returns the motion of a quarter of a second before this sample.
 pub fn Filter.push(edit self, sample: Sample) -> Motion? {
   claim @arrived == old @arrived + [sample.tick] and @rate == old @rate
@@ -43,9 +46,7 @@ pub fn Filter.push(edit self, sample: Sample) -> Motion? {
   @arrived = proof_only(@arrived + [sample.tick])
   @flat_count = if sample.value == @flat_value { @flat_count + 1 } else { 1 }
   @flat_value = sample.value
-
-  // The ground is never still for a second, so this is a gap that a recorder has filled in.
-  if @flat_count >= @rate { return none }
+  if @is_flat() { return none }
 
   if sample.tick != @next_tick {
     @window.clear()

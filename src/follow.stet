@@ -11,13 +11,18 @@ const fingerprint_bytes = 1024
 pub type Arrival = nothing | more(List<u8>) | replaced
 
 pub type Follower {
-  pub readonly bytes_read: Size = 0,
-  pub readonly file_size: Size = 0,
+  bytes_read: Size = 0,
+  file_size: Size = 0,
   head: List<u8> = [],
   tail: List<u8> = [],
 }
 
 pub fn Follower.new() -> Follower { Follower {} }
+
+// Returns none if the last poll reached the end of the file.
+pub fn Follower.percent_read(self) -> Int? {
+  if @bytes_read < @file_size { @bytes_read * 100 / @file_size } else { none }
+}
 
 // Returns the next bytes of the file. After `:replaced`, the next poll starts from its top.
 pub fn Follower.poll(edit self, path: Path) -> Arrival {
@@ -36,7 +41,7 @@ pub fn Follower.poll(edit self, path: Path) -> Arrival {
   count = file.read_at(@bytes_read, edit chunk)
   chunk.truncate(count)
   @bytes_read += count
-  @file_size = max(stat.size, @bytes_read)
+  @file_size = stat.size
   @head.extend(chunk.first_items(fingerprint_bytes - @head.size))
   @tail = copy (@tail + chunk).last_items(fingerprint_bytes)
   if chunk.is_empty() { :nothing } else { :more(chunk) }

@@ -15,15 +15,15 @@ test "each byte arrives once" {
 }
 
 test "a long file arrives in chunks" {
-  var follower = Follower.new(), received = List<u8>(), polls = 0
+  var follower = Follower.new(), received = List<u8>(), progress = List<Int?>()
   text = "123456\n".repeat(20_000)
   write(text)
   while follower.poll("station") is :more(chunk) {
     received.extend(chunk)
-    polls += 1
+    progress.push(follower.percent_read())
   }
 
-  expect received == text.bytes and polls == 3
+  expect received == text.bytes and progress == [46, 93, none]
 }
 
 test "a file that was cut short or rewritten is read from the top" {

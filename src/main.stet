@@ -43,6 +43,7 @@ fn read_more(path: Path, edit follower: Follower, edit app: App) -> Bool {
     }
 
     app.receive(arrival)
+    app.percent_read = follower.percent_read()
     if arrival is :nothing { return false }
   }
 
@@ -60,7 +61,7 @@ fn run_on_screen(edit app: App, refresh: fn(edit App) -> Bool) -> u8 {
         is_behind = refresh(edit app)
       }
 
-      view.show(app)
+      view.show(edit app)
     })
   }) catch e {
     return io.report(1, "drum: can't use the terminal: {e}")

@@ -59,7 +59,7 @@ test "a file that's missing at the start is a mistake" {
 test "the demo needs no file" with Env = FakeEnv { vars: Map(), arguments: ["--demo"] } {
   set_time_limit(120s)
   while_running(
-    () => expect next_screen().starts_with("XX_RIFT") and next_screen().contains("families")
+    () => expect next_screen().contains("XX_RIFT") and next_screen().contains("families")
   )
 }
 

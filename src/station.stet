@@ -25,6 +25,15 @@ pub fn Station.new(settings: Settings) -> Station {
   Station { settings, catalog: Catalog.new(settings.min_likeness) }
 }
 
+pub type Activity = settling | listening | shaking
+
+// What the detector was doing at the latest sample.
+pub fn Station.activity(self) -> Activity {
+  stages = @stages else return :settling
+  if stages.filter.is_flat() or not stages.detector.is_settled() { return :settling }
+  if stages.detector.current is none { :listening } else { :shaking }
+}
+
 // Reads the next bytes of the file, which may end anywhere.
 pub fn Station.read(edit self, bytes: [u8]) {
   claim replayed(old self, bytes) is some(station) and identical(station, self)

@@ -7,18 +7,55 @@ import ./drum
 import ./labels { muted, warning }
 
 // This runs again after every key or timer, so change the state only inside a handler.
-pub fn show(app: App) {
+pub fn show(edit app: App) {
   title_line(app)
-  ui.canvas((edit frame) => drum.draw(edit frame, app))
+  ui.with_size((_, rows) => {
+    scroll_keys(edit app, drum.line_count(rows))
+    ui.canvas((edit frame) => drum.draw(edit frame, app))
+  })
+
   warnings(app)
-  if ui.is_pressed(:char('q'), help: "quit") { ui.quit() }
-  ui.key_help()
+  scale_keys(edit app)
+  if ui.is_pressed(:char('q')) { ui.quit() }
+  ui.label("↑↓ scroll  +- gain  zx zoom  l live  q quit", style: muted)
+}
+
+fn scroll_keys(edit app: App, line_count: Size) {
+  if ui.is_pressed(:up) { app.scroll(-1, line_count) }
+  if ui.is_pressed(:down) { app.scroll(1, line_count) }
+  if ui.is_pressed(:page_up) { app.scroll(-line_count, line_count) }
+  if ui.is_pressed(:page_down) { app.scroll(line_count, line_count) }
+  if ui.is_pressed(:home) { app.go_to_start() }
+  if ui.is_pressed(:end) or ui.is_pressed(:char('l')) { app.go_live() }
+}
+
+fn scale_keys(edit app: App) {
+  if ui.is_pressed(:char('+')) or ui.is_pressed(:char('=')) { app.raise_gain(1) }
+  if ui.is_pressed(:char('-')) { app.raise_gain(-1) }
+  if ui.is_pressed(:char('z')) { app.zoom_out(-1) }
+  if ui.is_pressed(:char('x')) { app.zoom_out(1) }
+}
+
+fn status(app: App) -> Run {
+  (text, color): (Text, tui.Color) = if app.percent_read is some(percent) {
+    ("READING {percent}%", :yellow)
+  } else if app.held_at is not none {
+    ("HELD", :blue)
+  } else {
+    match app.station.activity() {
+      :settling => ("SETTLING", :yellow)
+      :listening => ("LIVE", :green)
+      :shaking => ("SHAKING", :red)
+    }
+  }
+
+  Run { text: " {text.pad_end(8)} ", style: Style { color, bold: true, reverse: true } }
 }
 
 fn title_line(app: App) {
   station = app.station
   name: Text = station.reader.channel?.name else "Earthquake Drum"
-  var runs: List<Run> = [Run { text: name, style: Style { bold: true } }]
+  var runs: List<Run> = [status(app), Run { text: " {name}", style: Style { bold: true } }]
   if station.paper.extent() is some((_, last)) {
     runs.push(Run { text: "  {time.date(last)} {labels.clock_time(last)} UTC", style: muted })
   }

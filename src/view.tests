@@ -12,7 +12,7 @@ fn app_of(text: Text) -> App {
 fn render(edit app: App, keys: Str = "", size: (Int, Int) = (80, 24)) -> Frame {
   var session = ui.Session.new(size)
   session.send_keys(keys)
-  session.render((edit provider) => with ui.View = edit provider { show(app) })
+  session.render((edit provider) => with ui.View = edit provider { show(edit app) })
 }
 
 fn screen_of(text: Text) -> Text {
@@ -26,7 +26,7 @@ test "an empty file shows that it's waiting" {
 
 test "the trace wraps, and each event is named above it" {
   lines = screen_of(block(quakes([1, 2, 1, 3, 2, 1, 1, 1, 1, 1, 2]))).lines().map(line => copy line)
-  expect lines[0].starts_with("XX_TEST  2027-01-09 06:11:29 UTC  11 events, 2 families")
+  expect lines[0].starts_with(" LIVE      XX_TEST  2027-01-09 06:11:29 UTC  11 events, 2 families")
   expect lines[3].starts_with("06:00") and lines[5].starts_with("06:10")
   expect lines[5].char_list()[18] == '◀'
 
@@ -55,6 +55,40 @@ test "even a gap of one sample is marked, and what was skipped is reported" {
   expect not screen_of(block(noise(100))).contains("╌")
   screen = screen_of(block(noise(100)) + "oops\n" + block(noise(100), 100 * rate + 1))
   expect screen.contains("╌") and screen.contains("Skipped 1, last at line 2002: not a 32-bit")
+}
+
+const up = "\x1b[A"
+const down = "\x1b[B"
+const page_up = "\x1b[5~"
+const home = "\x1b[H"
+
+fn top_time(edit app: App, keys: Str) -> Text {
+  render(edit app, keys).text().lines()[3].first_bytes(5)
+}
+
+test "the drum scrolls within the recording, and is held until it's back at the end" {
+  var app = app_of(block(noise(10)) + block(noise(10), 5 * 3600 * rate))
+  expect top_time(edit app, "") == "09:30"
+  expect top_time(edit app, "{up}{up}{down}") == "09:20"
+  app.receive(:more(block(noise(10), 6 * 3600 * rate).into_bytes()))
+  expect top_time(edit app, "") == "09:20" and render(edit app).text().contains("HELD")
+  expect top_time(edit app, page_up.repeat(9) + down) == "06:10"
+  expect top_time(edit app, down.repeat(40)) == "10:30" and app.held_at is none
+  expect top_time(edit app, home) == "06:00"
+  expect top_time(edit app, "lzzzzzz") == "11:51"
+  expect top_time(edit app, "xxxxxxxxx") == "06:00"
+}
+
+test "the gain changes how far the pen swings" {
+  var app = app_of(block(quakes([1])))
+  expect not render(edit app).text().lines()[4].is_blank()
+  expect render(edit app, "-".repeat(12)).text().lines()[4].is_blank()
+}
+
+test "the title says what the detector is doing" {
+  expect screen_of(block(noise(20))).starts_with(" SETTLING")
+  expect screen_of(block(quakes([1])[..62 * rate])).starts_with(" SHAKING")
+  expect screen_of(block(noise(60) + List.filled(20 * rate, 0))).starts_with(" SETTLING")
 }
 
 test "the first and last dates that a file can have are drawn" {
