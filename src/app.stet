@@ -14,6 +14,7 @@ pub type App {
   pub percent_read: Int? = none,
   // The drum stays with this moment in its middle line, or else follows the pen.
   pub readonly held_at: Moment? = none,
+  pub readonly chosen_family: Size? = none,
   zoom: Size = 3,
   gain_steps: Int = 0,
 }
@@ -59,4 +60,19 @@ pub fn App.scroll(edit self, lines: Int, line_count: Size) {
 }
 
 pub fn App.go_to_start(edit self) { @held_at = @station.paper.extent().map(extent => extent.0) }
-pub fn App.go_live(edit self) { @held_at = none }
+
+pub fn App.go_live(edit self) {
+  @held_at = none
+  @chosen_family = none
+}
+
+// Until the user chooses a family, it's the one that repeated last.
+pub fn App.shown_family(self) -> Size? {
+  of_event = @station.catalog.families.of_event
+  @chosen_family else of_event[try of_event.find_last_where(family => family is not none)]
+}
+
+pub fn App.step_family(edit self, steps: Int) {
+  family = @shown_family() else return
+  @chosen_family = (family + steps).floor_mod(@station.catalog.families.count)
+}

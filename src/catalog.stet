@@ -35,6 +35,21 @@ pub fn Catalog.add(edit self, detection: Detection, channel: Channel) {
 
 fn Catalog.fits_of(self, shape: Shape) -> List<Fit> { @events.map(event => shape.fit(event.shape)) }
 
+// `wait` is the time since the family's previous event.
+pub data Repeat { event: Size, onset: Moment, counts: F64, wait: Duration? }
+
+// Returns a family's events, oldest first.
+pub fn Catalog.repeats(self, family: Size) -> List<Repeat> {
+  var repeats = List<Repeat>()
+  for event in @families.members(family) {
+    (onset, counts) = (@events[event].onset, @events[event].counts)
+    wait = repeats.last().map(previous => onset - previous.onset)
+    repeats.push(Repeat { event, onset, counts, wait })
+  }
+
+  repeats
+}
+
 fn Catalog.families_after(self, detection: Detection, channel: Channel) -> Families {
   var next = copy self
   next.add(detection, channel)

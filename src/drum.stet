@@ -123,7 +123,17 @@ fn event_ink(app: App, from: Moment, to: Moment) -> Ink? {
   catalog = app.station.catalog
   number = catalog.events.partition_point(event => event.end < from)
   if (try catalog.events.get(number)).onset >= to { return none }
-  Ink { style: Style { color: family_color(catalog.families.of_event[number]) }, rank: 1 }
+  style = event_style(app, number)
+  Ink { style, rank: if style.dim { 1 } else { 2 } }
+}
+
+// A family that the user has chosen stands out from the rest.
+fn event_style(app: App, event: Size) -> Style {
+  family = app.station.catalog.families.of_event[event]
+  Style {
+    color: family_color(family),
+    dim: app.chosen_family is not none and family != app.chosen_family,
+  }
 }
 
 // Each name is just before its event's onset. An event with no family has a dot.
@@ -135,9 +145,6 @@ fn draw_names(edit frame: Frame, app: App, layout: Layout) {
     (column, row) = layout.cell_of(catalog.events[number].onset) else break
     family = catalog.families.of_event[number]
     name: Text = family.map(each => family_name(each)) else "•"
-    frame.put(column - name.char_count(), row - 1, name, Style {
-      color: family_color(family),
-      bold: true,
-    })
+    frame.put(column - name.char_count(), row - 1, name, event_style(app, number))
   }
 }

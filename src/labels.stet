@@ -54,6 +54,20 @@ fn two_units(count: Int, per_large: Int, large: Str, small: Str) -> Text {
   "{count / per_large}{large}{rest}"
 }
 
+// At most five characters, as in 9870, 12.3k or 450k.
+pub fn short_counts(counts: F64) -> Text {
+  if counts < 9999.5 { return counts.to_fixed(0) }
+  (scaled, unit) = if counts < 999_500.0 { (counts / 1e3, "k") } else { (counts / 1e6, "M") }
+  "{scaled.to_fixed(if scaled < 99.95 { 1 } else { 0 })}{unit}"
+}
+
+test short_counts {
+  9870.2    => "9870"
+  12_340.0  => "12.3k"
+  999_600.0 => "1.0M"
+  4.2e9     => "4200M"
+}
+
 test family_name {
   0   => "A"
   25  => "Z"

@@ -34,6 +34,15 @@ pub fn Plot.stroke(edit self, x: Int, from_y: Int, to_y: Int, ink: Ink) {
   }
 }
 
+// Joins two dots, of which `from` isn't to the right of `to`.
+pub fn Plot.line(edit self, from: (Int, Int), to: (Int, Int), ink: Ink) {
+  width = to.0 - from.0 + 1
+  for step in 0..width {
+    rise = to.1 - from.1
+    @stroke(from.0 + step, from.1 + rise * step / width, from.1 + rise * (step + 1) / width, ink)
+  }
+}
+
 // Puts the cells that have dots on the frame, with the plot's top left at this column and row.
 pub fn Plot.paint(self, edit frame: Frame, column: Int, row: Int) {
   columns = @width / dots_across

@@ -3,21 +3,45 @@ import time
 import extra/term_ui as ui
 import extra/tui { Run, Style }
 import ./app { App }
+import ./charts
 import ./drum
 import ./labels { muted, warning }
+
+// On a shorter screen, the drum has all the room.
+const min_rows_for_panels = 15
 
 // This runs again after every key or timer, so change the state only inside a handler.
 pub fn show(edit app: App) {
   title_line(app)
   ui.with_size((_, rows) => {
-    scroll_keys(edit app, drum.line_count(rows))
+    panel_rows = if rows < min_rows_for_panels { 0 } else { (rows / 3).clamp(9, 15) }
+    scroll_keys(edit app, drum.line_count(rows - panel_rows))
     ui.canvas((edit frame) => drum.draw(edit frame, app))
+    if panel_rows > 0 { ui.row(height: :fixed(panel_rows), () => panels(app)) }
   })
 
   warnings(app)
   scale_keys(edit app)
+  choice_keys(edit app)
   if ui.is_pressed(:char('q')) { ui.quit() }
-  ui.label("↑↓ scroll  +- gain  zx zoom  l live  q quit", style: muted)
+  ui.label("f family  ↑↓ scroll  +- gain  zx zoom  l live  q quit", style: muted)
+}
+
+fn panels(app: App) {
+  ui.panel("Families", width: :fixed(charts.list_columns + 2), border_style: muted, () => {
+    ui.canvas((edit frame) => charts.draw_list(edit frame, app))
+  })
+
+  title: Text =
+    app.shown_family().map(family => "Family {labels.family_name(family)}") else "Repeats"
+  ui.panel(title, width: :fill, border_style: muted, () => {
+    ui.canvas((edit frame) => charts.draw_chart(edit frame, app))
+  })
+}
+
+fn choice_keys(edit app: App) {
+  if ui.is_pressed(:char('f')) { app.step_family(1) }
+  if ui.is_pressed(:char('F')) { app.step_family(-1) }
 }
 
 fn scroll_keys(edit app: App, line_count: Size) {

@@ -63,7 +63,7 @@ const page_up = "\x1b[5~"
 const home = "\x1b[H"
 
 fn top_time(edit app: App, keys: Str) -> Text {
-  render(edit app, keys).text().lines()[3].first_bytes(5)
+  render(edit app, keys, (80, 35)).text().lines()[3].first_bytes(5)
 }
 
 test "the drum scrolls within the recording, and is held until it's back at the end" {
@@ -89,6 +89,37 @@ test "the title says what the detector is doing" {
   expect screen_of(block(noise(20))).starts_with(" SETTLING")
   expect screen_of(block(quakes([1])[..62 * rate])).starts_with(" SHAKING")
   expect screen_of(block(noise(60) + List.filled(20 * rate, 0))).starts_with(" SETTLING")
+}
+
+test "each family is listed with its count, its usual wait and its usual size" {
+  var app = app_of(block(quakes([1, 1, 2, 3, 1, 2, 1])))
+  rows = render(edit app)
+    .text()
+    .lines()[16..18]
+    .map(line => line.trim_prefix("│").words().list()[..3].join(" "))
+  expect rows == ["A 4 2m", "B 2 3m"]
+}
+
+test "the chart shows the family that repeated last, until another is chosen" {
+  var app = app_of(block(quakes([1, 1, 2, 2])))
+  expect render(edit app).text().contains("Family B")
+  expect render(edit app, "f").text().contains("Family A")
+  app.receive(:more(block(quakes([2]), 600 * rate).into_bytes()))
+  expect render(edit app).text().contains("Family A")
+  expect render(edit app, "l").text().contains("Family B")
+  expect render(edit app, "FF").text().contains("Family B")
+}
+
+test "the chart has a stem for each size, and a point for each wait" {
+  var app = app_of(block(quakes([1, 1, 2, 3, 1]))), frame = Frame.new((26, 5))
+  charts.draw_chart(edit frame, app)
+  expect frame.text().lines() == [
+    "   796┐                ⢸",
+    "  size│⡆   ⡇           ⢸",
+    "    3m┐         ⣀⣀⣠⠤⠤⠖⠒●",
+    "  wait│    ●⠒⠚⠉⠉⠁",
+    "      └01-09 06:01 ─ 06:05",
+  ]
 }
 
 test "the first and last dates that a file can have are drawn" {
