@@ -15,6 +15,7 @@ pub type App {
   // The drum stays with this moment in its middle line, or else follows the pen.
   pub readonly held_at: Moment? = none,
   pub readonly chosen_family: Size? = none,
+  pub readonly chosen_event: Size? = none,
   zoom: Size = 3,
   gain_steps: Int = 0,
 }
@@ -64,6 +65,7 @@ pub fn App.go_to_start(edit self) { @held_at = @station.paper.extent().map(exten
 pub fn App.go_live(edit self) {
   @held_at = none
   @chosen_family = none
+  @chosen_event = none
 }
 
 // Until the user chooses a family, it's the one that repeated last.
@@ -75,4 +77,35 @@ pub fn App.shown_family(self) -> Size? {
 pub fn App.step_family(edit self, steps: Int) {
   family = @shown_family() else return
   @chosen_family = (family + steps).floor_mod(@station.catalog.families.count)
+  @chosen_event = none
+}
+
+// Until the user chooses an event, it's the shown family's latest if they chose that, or else the
+// latest of all.
+pub fn App.shown_event(self) -> Size? {
+  if @chosen_event is not none { return @chosen_event }
+  of_event = @station.catalog.families.of_event
+  of_event.find_last_where(family => @chosen_family is none or family == @chosen_family)
+}
+
+// Moves to the next or the previous event. The first step chooses the one that's shown.
+pub fn App.step_event(edit self, steps: Int) {
+  event = @shown_event() else return
+  target = if @chosen_event is none { event } else { event + steps }
+  if 0 <= target < @station.catalog.events.size { @choose_event(target) }
+}
+
+// Like `step_event`, within the shown family.
+pub fn App.step_repeat(edit self, steps: Int) {
+  members = @station.catalog.families.members(@shown_family() else return)
+  at = members.find_where(member => member == @chosen_event)
+  if members.get(at.map(place => place + steps) else (members.size - 1)) is some(event) {
+    @choose_event(event)
+  }
+}
+
+fn App.choose_event(edit self, event: Size) {
+  @chosen_event = event
+  @chosen_family = @station.catalog.families.of_event[event]
+  @held_at = @station.catalog.events[event].onset
 }

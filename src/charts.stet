@@ -56,14 +56,22 @@ pub fn draw_chart(edit frame: Frame, app: App) {
 
   if frame.columns <= margin + 1 or frame.rows < 5 { return }
   all = app.station.catalog.repeats(family)
-  repeats = all.last_items(max((frame.columns - margin) / 2, 2))
-  from = repeats[0].onset
-  (_, to) = app.station.paper.extent() else panic("an event has been drawn")
+
+  // It shows the latest repeats that fit, or else those around the chosen one.
+  room = max((frame.columns - margin) / 2, 2)
+  chosen = all.find_where(repeat => repeat.event == app.chosen_event) else all.size
+  first = max(min(chosen - room / 2, all.size - room), 0)
+  repeats = all[first..].first_items(room)
+  (_, now) = app.station.paper.extent() else panic("an event has been drawn")
+  (from, to) = (repeats[0].onset, all.get(first + room)?.onset else now)
 
   var sizes = List<Mark>(), waits = List<Mark>()
   for repeat in repeats {
     across = (repeat.onset - from).float_seconds() / (to - from).float_seconds()
-    style = Style { color: family_color(family) }
+    style = Style {
+      color: if repeat.event == app.chosen_event { :usual } else { family_color(family) },
+    }
+
     sizes.push(Mark { across, value: repeat.counts, style })
     if repeat.wait is some(wait) {
       waits.push(Mark { across, value: wait.float_seconds(), style })

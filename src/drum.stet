@@ -1,7 +1,7 @@
 // Draws the trace in successive lines, with each event in its family's color.
 import extra/tui { Frame, Style }
 import ./app { App }
-import ./labels { family_color, family_name, muted }
+import ./labels { family_color, muted }
 import ./plot { Ink, Plot, dots_across, dots_down }
 
 // The times are in a margin on the left, and the top row is a ruler.
@@ -136,15 +136,15 @@ fn event_style(app: App, event: Size) -> Style {
   }
 }
 
-// Each name is just before its event's onset. An event with no family has a dot.
+// Each name is just before its event's onset.
 fn draw_names(edit frame: Frame, app: App, layout: Layout) {
   catalog = app.station.catalog
   for number in catalog.events.partition_point(
     event => event.onset < layout.top
   )..catalog.events.size {
     (column, row) = layout.cell_of(catalog.events[number].onset) else break
-    family = catalog.families.of_event[number]
-    name: Text = family.map(each => family_name(each)) else "•"
-    frame.put(column - name.char_count(), row - 1, name, event_style(app, number))
+    name = labels.event_name(catalog.families.of_event[number])
+    style = Style { ..event_style(app, number), reverse: app.chosen_event == number }
+    frame.put(column - name.char_count(), row - 1, name, style)
   }
 }

@@ -11,6 +11,9 @@ pub fn family_name(family: Size) -> Text {
   if family < 26 { "{letter}" } else { "{family_name(family / 26 - 1)}{letter}" }
 }
 
+// An event goes by its family's name, or by a dot if it has none.
+pub fn event_name(family: Size?) -> Text { family.map(number => family_name(number)) else "•" }
+
 // Each hue is a golden angle on from the last, which keeps it far from those before it. An event
 // with no family has the terminal's own color.
 pub fn family_color(family: Size?) -> Color {

@@ -8,15 +8,20 @@ import screen_io { ScreenIo }
 import terminal
 import extra/term_ui as ui
 import ./app { App }
+import ./detector { TriggerRatio }
 import ./follow { Follower }
 import ./station { Settings }
 import ./valley { Valley }
 import ./view
 
+type Percent = Int where 1 <= it <= 100
+
 // Draws a station's growing SLIST file, picks out earthquakes and sorts them into families.
 data Options {
   file: cli.File?,
-  demo: Bool,  // watch a made-up station in place of a file
+  trigger: TriggerRatio = 6,  // how many times the background's power sets off an event
+  alike: Percent = 80,        // how alike two events have to be to match, in percent
+  demo: Bool,                 // watch a made-up station in place of a file
 } where demo == (file is none), "give either FILE or --demo"
 
 Options is cli.Cli { file as "FILE" }
@@ -86,7 +91,7 @@ fn record_more(edit valley: Valley, edit app: App) -> Bool {
 
 fn main() -> u8 {
   options = cli.read<Options>("drum") catch e { return cli.report(e) }
-  var app = App.new(Settings {})
+  var app = App.new(Settings { trigger_ratio: options.trigger, min_likeness: options.alike * 10 })
   file = options.file else {
     var valley = Valley.new(Random.below(1 << 32), (Clock.now() - demo_history).round_down(1h))
     return run_on_screen(edit app, (edit state) => record_more(edit valley, edit state))

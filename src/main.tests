@@ -63,6 +63,17 @@ test "the demo needs no file" with Env = FakeEnv { vars: Map(), arguments: ["--d
   )
 }
 
+test "--trigger and --alike set how much it takes to detect and to match" {
+  io.save("station", block(quakes([1, 2, 3])))
+  (options, expected) = each<(List<Text>, Text)>(
+    ([], "3 events, 0 families"),
+    (["--alike", "5"], "3 events, 1 family"),
+    (["--trigger", "1000"], "2 events, 0 families"),
+  )
+  Env.arguments.extend(options)
+  while_running(() => expect next_screen().contains(expected))
+}
+
 test "it needs a file or the demo, and not both" {
   run_as_written()
   Env.arguments = each<List<Text>>([], ["--demo", "station"])

@@ -8,7 +8,7 @@ import ./samples { Channel, Sample }
 import ./shape { Likeness }
 import ./slist { Reader }
 
-pub data Settings { trigger_ratio: TriggerRatio = 6, min_likeness: Likeness = 800 }
+pub data Settings { trigger_ratio: TriggerRatio, min_likeness: Likeness }
 
 // The stages that can't be made until a header has given the rate.
 type Stages { channel: Channel, filter: Filter, detector: Detector }

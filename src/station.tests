@@ -2,7 +2,7 @@ import ./recordings { add_quake, block, noise, quakes, rate, start }
 import ./valley { Quake, Valley }
 
 fn station_of(bytes: [u8]) -> Station {
-  var station = Station.new(Settings {})
+  var station = Station.new(recordings.settings)
   station.read(bytes)
   station
 }
@@ -59,7 +59,7 @@ fn piece_ends(cuts: Cuts, size: Size) -> List<Int> {
 test "the events are the same however the bytes are divided" (cuts: Cuts) {
   values = quakes([1, 1])
   text = block(values[..100]) + block(values[200..], 200)
-  var station = Station.new(Settings {}), from = 0
+  var station = Station.new(recordings.settings), from = 0
   for to in piece_ends(cuts, text.size) {
     station.read(text.bytes[from..to])
     from = to

@@ -6,42 +6,64 @@ import ./app { App }
 import ./charts
 import ./drum
 import ./labels { muted, warning }
+import ./wiggles
 
 // On a shorter screen, the drum has all the room.
 const min_rows_for_panels = 15
 
+// On a narrower one, a chosen event's wiggles take the place of the chart.
+const min_columns_for_all_panels = 110
+
 // This runs again after every key or timer, so change the state only inside a handler.
 pub fn show(edit app: App) {
   title_line(app)
-  ui.with_size((_, rows) => {
+  ui.with_size((columns, rows) => {
     panel_rows = if rows < min_rows_for_panels { 0 } else { (rows / 3).clamp(9, 15) }
     scroll_keys(edit app, drum.line_count(rows - panel_rows))
     ui.canvas((edit frame) => drum.draw(edit frame, app))
-    if panel_rows > 0 { ui.row(height: :fixed(panel_rows), () => panels(app)) }
+    if panel_rows > 0 {
+      ui.row(height: :fixed(panel_rows), () => panels(app, columns))
+    }
   })
 
   warnings(app)
   scale_keys(edit app)
   choice_keys(edit app)
   if ui.is_pressed(:char('q')) { ui.quit() }
-  ui.label("f family  ↑↓ scroll  +- gain  zx zoom  l live  q quit", style: muted)
+  ui.label(
+    "←→ event  f family  [] repeat  ↑↓ scroll  +- gain  zx zoom  l live  q quit",
+    style: muted,
+  )
 }
 
-fn panels(app: App) {
+fn panels(app: App, columns: Size) {
   ui.panel("Families", width: :fixed(charts.list_columns + 2), border_style: muted, () => {
     ui.canvas((edit frame) => charts.draw_list(edit frame, app))
   })
 
-  title: Text =
-    app.shown_family().map(family => "Family {labels.family_name(family)}") else "Repeats"
-  ui.panel(title, width: :fill, border_style: muted, () => {
-    ui.canvas((edit frame) => charts.draw_chart(edit frame, app))
-  })
+  is_wide = columns >= min_columns_for_all_panels
+  if is_wide or app.chosen_event is none {
+    title: Text =
+      app.shown_family().map(family => "Family {labels.family_name(family)}") else "Repeats"
+    ui.panel(title, width: :fill, border_style: muted, () => {
+      ui.canvas((edit frame) => charts.draw_chart(edit frame, app))
+    })
+  }
+
+  if (is_wide or app.chosen_event is not none) and app.shown_event() is some(event) {
+    ui.panel("Event {event + 1} and its closest", width: :fill, border_style: muted, () => {
+      ui.canvas((edit frame) => wiggles.draw(edit frame, app.station.catalog, event))
+    })
+  }
 }
 
 fn choice_keys(edit app: App) {
   if ui.is_pressed(:char('f')) { app.step_family(1) }
   if ui.is_pressed(:char('F')) { app.step_family(-1) }
+  if ui.is_pressed(:left) { app.step_event(-1) }
+  if ui.is_pressed(:right) { app.step_event(1) }
+  if ui.is_pressed(:char('[')) { app.step_repeat(-1) }
+  if ui.is_pressed(:char(']')) { app.step_repeat(1) }
 }
 
 fn scroll_keys(edit app: App, line_count: Size) {
@@ -68,7 +90,7 @@ fn status(app: App) -> Run {
   } else {
     match app.station.activity() {
       :settling => ("SETTLING", :yellow)
-      :listening => ("LIVE", :green)
+      :listening => ("WATCHING", :green)
       :shaking => ("SHAKING", :red)
     }
   }

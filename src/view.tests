@@ -1,10 +1,9 @@
 // A Session runs the view with no terminal.
 import extra/tui { Frame }
 import ./recordings { block, noise, quakes, rate }
-import ./station { Settings }
 
 fn app_of(text: Text) -> App {
-  var app = App.new(Settings {})
+  var app = App.new(recordings.settings)
   app.receive(:more(text.into_bytes()))
   app
 }
@@ -26,7 +25,7 @@ test "an empty file shows that it's waiting" {
 
 test "the trace wraps, and each event is named above it" {
   lines = screen_of(block(quakes([1, 2, 1, 3, 2, 1, 1, 1, 1, 1, 2]))).lines().map(line => copy line)
-  expect lines[0].starts_with(" LIVE      XX_TEST  2027-01-09 06:11:29 UTC  11 events, 2 families")
+  expect lines[0].starts_with(" WATCHING  XX_TEST  2027-01-09 06:11:29 UTC  11 events, 2 families")
   expect lines[3].starts_with("06:00") and lines[5].starts_with("06:10")
   expect lines[5].char_list()[18] == '◀'
 
@@ -59,6 +58,8 @@ test "even a gap of one sample is marked, and what was skipped is reported" {
 
 const up = "\x1b[A"
 const down = "\x1b[B"
+const left = "\x1b[D"
+const right = "\x1b[C"
 const page_up = "\x1b[5~"
 const home = "\x1b[H"
 
@@ -122,6 +123,70 @@ test "the chart has a stem for each size, and a point for each wait" {
   ]
 }
 
+test "the arrows step through all events, and the brackets through one family's" {
+  (keys, event) = each<(Text, Size)>(
+    (left, 4),
+    (left.repeat(2), 3),
+    (left.repeat(9) + right, 1),
+    (right.repeat(9), 4),
+    ("[[", 0),
+    ("[[[]", 3),
+    ("f{left}", 2),
+    ("f[[", 1),
+  )
+  var app = app_of(block(quakes([1, 2, 2, 1, 3])))
+  expect render(edit app, keys).text().contains("Event {event + 1} ") and app.chosen_event == event
+}
+
+test "a repeat is drawn above its closest" {
+  var app = app_of(block(quakes([2, 1, 3, 1])))
+  lines = render(edit app, left).text().lines().map(line => line.split_text("││").last() else "")
+  expect lines[15].starts_with("A 01-09 06:0") and lines[18].contains("99% alike")
+}
+
+test "choosing an old event brings it onto the drum" {
+  var app = app_of(block(quakes([1])) + block(noise(10), 86_400 * rate))
+  expect render(edit app, left).text().lines()[3].starts_with("06:00")
+  expect ui.highlighted_text(render(edit app)).contains("•")
+}
+
+const all_keys: List<Text> = [
+  up,
+  down,
+  left,
+  right,
+  page_up,
+  home,
+  "f",
+  "F",
+  "[",
+  "]",
+  "l",
+  "+",
+  "-",
+  "z",
+  "x",
+]
+
+type Keys = List<u8> where it.size <= 12
+
+test "any keys work while events arrive, and after the file is replaced" (
+  choices: Keys,
+  columns: u8,
+) {
+  var app = app_of(""), minutes = 0
+  for choice in choices {
+    if choice % 3 == 0 {
+      app.receive(:more(block(quakes([Int(choice) % 2]), minutes * 60 * rate).into_bytes()))
+      minutes += 7
+    }
+
+    if choice % 16 == 15 { app.receive(:replaced) }
+    _ = render(edit app, all_keys[choice % all_keys.size], (columns, 24))
+    expect app.chosen_event.map(event => event < app.station.catalog.events.size) != false
+  }
+}
+
 test "the first and last dates that a file can have are drawn" {
   date = each("0000-01-01T00:00:00", "9999-12-31T23:59:59")
   expect screen_of(block(quakes([1, 1])).replace("2027-01-09T06:00:00", date)).contains("2 events")
@@ -129,5 +194,5 @@ test "the first and last dates that a file can have are drawn" {
 
 test "it fits any terminal" (columns: u8, rows: u8) {
   var app = app_of(block(quakes([1, 1])))
-  expect render(edit app, size: (columns, rows % 70)).rows == rows % 70
+  expect render(edit app, each<Text>("", left), (columns, rows % 70)).rows == rows % 70
 }
