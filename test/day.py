@@ -1,0 +1,93 @@
+#!/usr/bin/env python3
+"""Runs the built program, $PROGRAM, on a pseudo-terminal with a busy day at 100 samples a second,
+and then grows the file under it. An argument gives another number of hours."""
+import datetime
+import fcntl
+import math
+import os
+import pty
+import random
+import re
+import select
+import struct
+import subprocess
+import sys
+import termios
+import time
+
+RATE = 100
+HOURS = int(sys.argv[1]) if len(sys.argv) > 1 else 24
+START = datetime.datetime(2027, 1, 9)
+random.seed(1)
+
+
+def two_minutes(quake, counts):
+    """Returns the samples of two minutes of noise, with a quake in the middle."""
+    samples = [random.gauss(3000, 15) for _ in range(120 * RATE)]
+    for i, height in enumerate(quake):
+        samples[60 * RATE + i] += counts * height
+    return "".join(f"{round(sample)}\n" for sample in samples)
+
+
+def block(number):
+    """Every tenth block is missing its first sample, which leaves a gap."""
+    samples = PIECES[number % len(PIECES)]
+    start = START + datetime.timedelta(minutes=2 * number)
+    if number % 10 == 9:
+        samples = samples.partition("\n")[2]
+        start += datetime.timedelta(seconds=1 / RATE)
+    header = f"TIMESERIES XX_DAY__HHZ_D, 12000 samples, {RATE} sps, {start.isoformat()}"
+    return f"{header}, SLIST, INTEGER, Counts\n{samples}"
+
+
+def plain(output):
+    """A whole screen is drawn by moving the cursor over the spaces."""
+    return re.sub(rb"(\x1b\[[0-9;?]*[A-Za-z])+", b" ", output)
+
+
+def wait_for(text):
+    """Asks for whole screens, by Ctrl-L, until one shows the text."""
+    deadline = time.monotonic() + 5 * max(HOURS, 24)
+    screen = b""
+    while text.encode() not in plain(screen):
+        assert time.monotonic() < deadline, f"it didn't show {text!r}"
+        if select.select([keyboard], [], [], 0.3)[0]:
+            screen = screen[-4000:] + os.read(keyboard, 65536)
+        else:
+            os.write(keyboard, b"\x0c")
+
+
+SOURCES = [[random.gauss(0, 1) * math.exp(-i / RATE) for i in range(5 * RATE)] for _ in range(5)]
+PIECES = [two_minutes(source, counts) for counts in (150, 900, 40000) for source in SOURCES]
+blocks = HOURS * 30
+with open("day.slist", "w") as file:
+    file.writelines(block(number) for number in range(blocks))
+
+keyboard, terminal = pty.openpty()
+fcntl.ioctl(terminal, termios.TIOCSWINSZ, struct.pack("4H", 40, 130, 0, 0))
+began = time.monotonic()
+program = subprocess.Popen([os.environ["PROGRAM"], "day.slist"], stdin=terminal, stdout=terminal)
+os.close(terminal)
+try:
+    wait_for(f"{blocks:,} events, 5 families")
+    print(f"{HOURS} hours took {time.monotonic() - began:.1f} s")
+
+    # The next block arrives in pieces that cut through its header and its numbers.
+    more = block(blocks).encode()
+    with open("day.slist", "ab", buffering=0) as file:
+        for piece in (more[:5], more[5:50], more[50:30001], more[30001:]):
+            file.write(piece)
+            time.sleep(0.3)
+
+    wait_for(f"{blocks + 1:,} events, 5 families")
+    os.write(keyboard, b"[[")
+    wait_for(f"Event {blocks + 1 - 5} and its closest")
+    os.write(keyboard, b"q")
+    try:
+        while os.read(keyboard, 65536):
+            pass
+    except OSError:
+        pass  # On Linux, this is how a read says that the program has closed the terminal.
+    assert program.wait() == 0
+finally:
+    program.kill()
