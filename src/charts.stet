@@ -1,6 +1,7 @@
 // Draws the list of families, and one family's chart of size and of time between repeats.
 import extra/tui { Frame, Style }
 import ./app { App }
+import ./catalog { Repeat }
 import ./labels { family_color, family_name, muted, short_duration }
 import ./plot { Ink, Plot, dots_across, dots_down }
 
@@ -65,63 +66,77 @@ pub fn draw_chart(edit frame: Frame, app: App) {
   (_, now) = app.station.paper.extent() else panic("an event has been drawn")
   (from, to) = (repeats[0].onset, all.get(first + room)?.onset else now)
 
-  var sizes = List<Mark>(), waits = List<Mark>()
-  for repeat in repeats {
-    across = (repeat.onset - from).float_seconds() / (to - from).float_seconds()
-    style = Style {
-      color: if repeat.event == app.chosen_event { :usual } else { family_color(family) },
-    }
-
-    sizes.push(Mark { across, value: repeat.counts, style })
-    if repeat.wait is some(wait) {
-      waits.push(Mark { across, value: wait.float_seconds(), style })
-    }
-  }
-
   size_rows = (frame.rows - 1) / 2
-  wait_rows = frame.rows - 1 - size_rows
-  draw_scale(edit frame, 0, size_rows, labels.short_counts(highest(sizes)), "size")
-  draw_stems(edit frame, 0, size_rows, sizes)
-  draw_scale(edit frame, size_rows, wait_rows, seconds_label(highest(waits)), "wait")
-  draw_curve(edit frame, size_rows, wait_rows, waits)
+  draw_sizes(edit frame, size_rows, marks(app, repeats, from, to, repeat => repeat.counts))
+  waits = marks(app, repeats, from, to, repeat => repeat.wait?.float_seconds())
+  draw_waits(edit frame, size_rows, frame.rows - 1 - size_rows, waits)
   draw_time_axis(edit frame, from, to)
 }
 
-fn highest(marks: [Mark]) -> F64 {
-  marks.max_by(mark => mark.value)?.value else panic("a family has at least two events")
+// The chosen event's mark has the terminal's own color.
+fn marks(
+  app: App,
+  repeats: [Repeat],
+  from: Moment,
+  to: Moment,
+  value_of: fn(Repeat) -> F64?,
+) -> List<Mark> {
+  color = family_color(app.shown_family())
+  repeats.filter_map(repeat => Mark {
+    across: (repeat.onset - from).float_seconds() / (to - from).float_seconds(),
+    value: try value_of(repeat),
+    style: Style { color: if repeat.event == app.chosen_event { :usual } else { color } },
+  })
 }
 
-// Each chart runs from 0 at its bottom to its highest value at its top.
-fn place(plot: Plot, mark: Mark, top: F64) -> (Int, Int) {
-  x = (mark.across * F64(plot.width - 1)).round().to_int_clamped(0, plot.width - 1)
-  (x, ((1.0 - mark.value / top) * F64(plot.height - 1)).round().to_int_clamped(0, plot.height - 1))
+// Returns the lowest and highest values.
+fn range_of(shown: [Mark]) -> (F64, F64) {
+  values = shown.map(mark => mark.value).sorted_by(value => value)
+  (values[0], values[values.size - 1])
 }
 
-fn draw_stems(edit frame: Frame, row: Int, rows: Size, marks: [Mark]) {
+// Returns the dot at these shares of the way across and up a plot.
+fn place(plot: Plot, across: F64, up: F64) -> (Int, Int) {
+  x = (across * F64(plot.width - 1)).round().to_int_clamped(0, plot.width - 1)
+  (x, ((1.0 - up) * F64(plot.height - 1)).round().to_int_clamped(0, plot.height - 1))
+}
+
+// The scale is logarithmic, like magnitude, so that one large event doesn't flatten the rest.
+fn draw_sizes(edit frame: Frame, rows: Size, sizes: [Mark]) {
   var plot = Plot.new(frame.columns - margin, rows)
-  top = highest(marks)
-  for mark in marks {
-    (x, y) = place(plot, mark, top)
+  (smallest, top) = range_of(sizes)
+  bottom = smallest / 2.0
+  for mark in sizes {
+    (x, y) = place(plot, mark.across, (mark.value / bottom).ln() / (top / bottom).ln())
     plot.stroke(x, y, plot.height - 1, Ink { style: mark.style })
   }
 
-  plot.paint(edit frame, margin, row)
+  plot.paint(edit frame, margin, 0)
+  draw_scale(edit frame, 0, rows, "size", labels.short_counts(bottom), labels.short_counts(top))
 }
 
-fn draw_curve(edit frame: Frame, row: Int, rows: Size, marks: [Mark]) {
+fn draw_waits(edit frame: Frame, row: Int, rows: Size, waits: [Mark]) {
   var plot = Plot.new(frame.columns - margin, rows)
-  top = highest(marks)
-  points = marks.map(mark => place(plot, mark, top))
+  (_, top) = range_of(waits)
+  points = waits.map(mark => place(plot, mark.across, mark.value / top))
   for i in 1..points.size { plot.line(points[i - 1], points[i], Ink { style: muted }) }
   plot.paint(edit frame, margin, row)
   for i, (x, y) in points {
-    frame.put(margin + x / dots_across, row + y / dots_down, "●", marks[i].style)
+    frame.put(margin + x / dots_across, row + y / dots_down, "●", waits[i].style)
   }
+
+  draw_scale(edit frame, row, rows, "wait", "0", seconds_label(top))
 }
 
-fn draw_scale(edit frame: Frame, row: Int, rows: Int, top: Str, name: Str) {
+fn draw_scale(edit frame: Frame, row: Int, rows: Int, name: Str, bottom: Str, top: Str) {
   for i in 0..rows {
-    text = if i == 0 { "{top}┐" } else if i == 1 { "{name}│" } else { "│" }
+    text = match i {
+      0 => "{top}┐"
+      _ if i == rows / 2 => "{name}│"
+      _ if i == rows - 1 => "{bottom}┤"
+      else => "│"
+    }
+
     frame.put(margin - text.char_count(), row + i, text, muted)
   }
 }

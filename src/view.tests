@@ -115,12 +115,21 @@ test "the chart has a stem for each size, and a point for each wait" {
   var app = app_of(block(quakes([1, 1, 2, 3, 1]))), frame = Frame.new((26, 5))
   charts.draw_chart(edit frame, app)
   expect frame.text().lines() == [
-    "   796┐                ⢸",
+    "   796┐    ⡀           ⢸",
     "  size│⡆   ⡇           ⢸",
     "    3m┐         ⣀⣀⣠⠤⠤⠖⠒●",
     "  wait│    ●⠒⠚⠉⠉⠁",
     "      └01-09 06:01 ─ 06:05",
   ]
+}
+
+test "one large event doesn't flatten the others in the chart" {
+  var values = quakes([1, 1]), frame = Frame.new((26, 9))
+  recordings.add_quake(edit values, 120, 1, 5000)
+  charts.draw_chart(edit frame, app_of(block(values)))
+
+  // The smaller is a twentieth of the larger, and its stem is a fifth as high.
+  expect frame.text().lines()[3].char_list()[7] == '⡇'
 }
 
 test "the arrows step through all events, and the brackets through one family's" {
