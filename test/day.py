@@ -47,7 +47,7 @@ def plain(output):
 
 def wait_for(text):
     """Asks for whole screens, by Ctrl-L, until one shows the text."""
-    deadline = time.monotonic() + 5 * max(HOURS, 24)
+    deadline = time.monotonic() + 20 * max(HOURS, 24)  # An unoptimized build is 30 times slower.
     screen = b""
     while text.encode() not in plain(screen):
         assert time.monotonic() < deadline, f"it didn't show {text!r}"
