@@ -107,6 +107,7 @@ simd fn dot(a: [Point], b: [Point]) -> Int {
 
   var sum: i32 = 0
   for i in 0..a.size {
+    // So the sum fits in 32 bits, and the loop can use vector instructions with no guard.
     invariant -i * full_height * full_height <= sum <= i * full_height * full_height
 
     sum += i32(a[i]) * i32(b[i])

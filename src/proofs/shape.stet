@@ -35,8 +35,6 @@ proof fn peak_keeps_scale(small: [Total], large: [Total], up: Int, down: Int) {
   claim peak_of(large) * down == peak_of(small) * up
 
   prove every i in 0..small.size { large[i].abs() * down == small[i].abs() * up }
-  prove every i in 0..small.size { large[i].abs() * down <= peak_of(small) * up }
-  prove every i in 0..small.size { small[i].abs() * up <= peak_of(large) * down }
 }
 
 // Equal fractions round to the same whole number.
@@ -47,6 +45,8 @@ proof fn same_quotient(a: Int, a_peak: Int, b: Int, b_peak: Int, up: Int, down: 
   claim b_peak > 0 and b * full_height / b_peak == a * full_height / a_peak
 
   prove b_peak > 0
+
+  // The factor cancels, so the two fractions are equal.
   prove b * a_peak == a * b_peak
 }
 
