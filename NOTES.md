@@ -2,8 +2,9 @@
 
 ## Open questions about the spec
 - **What is a sample file?** The spec names no format. The program reads SLIST, the plain text that ObsPy and mseed2ascii write, since it carries its own times and so can show a gap.
-- **What does "uniformly larger" cover?** It's taken to mean that every sample of the event is multiplied by one factor, along with the noise that was recorded with it. A stronger quake over the *same* noise has a cleaner shape, so it can join a family that a barely visible one misses.
+- **What does "uniformly larger" cover?** It's taken to mean that every sample of the event is multiplied by one factor, along with the noise that was recorded with it. A stronger quake over the *same* noise has a cleaner shape, so it can join a family that a barely visible one misses. It can also shake for long enough to swallow the next quake.
 - **What becomes of a real quake that a gap cuts into?** It's drawn, but isn't listed as an event, since its peak may be in the gap, and since a failing link often garbles its last samples.
+- **Is filled-in data a gap?** A value that's held for a second is taken as one. A shorter fill can't be told from a jolt, and can trigger, so a recorder should leave gaps unfilled.
 
 ## Rules that must always hold
 1. An event is in at most one family, and once it's in one, it stays there.
@@ -13,3 +14,18 @@
 5. An event is in a family only if its wiggle matches another member's, and two events that match are never left without a family.
 6. A quake that stands clearly above the background, away from gaps and other quakes, is picked out once.
 7. The sample file is never changed, and nothing in it is skipped without the screen saying so.
+
+## Other rules that a user would notice
+- A quake within 30 seconds of a larger one may be missed, since that one is then part of the background.
+- A repeat that was missed, as in a gap, shows in the chart as one long wait.
+- A number isn't read until white space follows it, and a header's count of samples is ignored.
+- The first good header fixes the channel and the rate. Other blocks are skipped, and a yellow line counts all that was skipped and explains the last.
+- A word that isn't a number stands for one missing sample.
+- A block's time is rounded to the nearest sample, so less than half a sample of jitter isn't a gap.
+- Time only goes forward. Samples for a time that has passed are skipped, even if they'd fill a gap. So a block that's dated far ahead shuts out those after it, until it's deleted from the file.
+- If the first or last kilobyte of what has been read changes, the program starts again from the top of the file, and names the families afresh.
+- A file that can't be read at the start is an error, with exit code 1. Later it's a red line, and the program keeps trying.
+- Nothing is saved. The same file and options always give the same events and families.
+- The drum shows the filtered trace. Its scale comes from the noise in the first five minutes, and the pen stops at the next line.
+- The chart's sizes are on a logarithmic scale. It shows the latest repeats that fit, or those around the chosen event.
+- Under 110 columns, a chosen event's wiggles replace the chart. Under 17 rows, only the drum is shown.

@@ -1,6 +1,71 @@
 # The Earthquake Drum
 
-A full-screen terminal program that follows one station's growing sample file.
+A full-screen terminal program that draws one station's growing sample file in successive lines, picks out small earthquakes, and sorts them into families with nearly identical wiggles.
 
+```text
+ WATCHING  XX_RIFT__HHZ_D  2027-01-09 06:00:43 UTC  57 events, 4 families
+01-09 ╷             ╷+2m           ╷+4m           ╷+6m           ╷+8m
+                  ╌╌╌╌╌╌╌╌╌╌╌╌╌╌                 A•⢠                 •⢸⡀    •⣆
+05:20 ⠟⠓⠳⠲⠺⠶⠓⠒⠒⠖⠒⠾⠂      ⢀     ⠐⠓⠒⠻⠶⠚⠚⠞⠒⠷⠛⠓⠒⠺⠲⠓⠚⠒⠳⢿⢿⠛⠒⠖⠳⠶⠗⠷⠒⠷⠓⠗⠻⠗⠲⠳⠚⠛⠚⢺⠟⠚⠷⠒⠾⠾⣿⠲⠺
+                        C⣸                  A⢀    ⠈                   ⢸      ⠃
+05:30 ⠞⠳⠾⠖⠛⠿⠗⠒⠳⠞⠓⠚⠖⠲⠒⠛⠒⠓⠛⣿⠷⠲⠛⠿⢶⠓⠾⠞⠚⠖⠓⠛⠲⢖⠒⠞⠒⠲⠓⢿⠖⠒⠗⠚⠖⠒⠲⠿⠞⠳⠛⠛⠗⠳⠓⠚⠓⠒⠳⠺⠖⠲⠒⠚⠺⠛⠓⠒⠖⠞⠷⠗⠟⠲
+                       ╌╌⢸╌╌╌╌⣸      AC⣸     ⠘ •⢠
+05:40 ⠷⠓⠚⠖⠲⠻⠞⠒⠒⠲⠚⠓⠲⠗⠒⠞⠷⠺      ⣿⠷⠗⠓⠓⠟⠓⠻⢿⣿⢷⡶⠲⠲⠗⠛⠲⠓⢾⠟⠳⠓⠛⠷⠒⠲⠞⠒⠺⠓⠚⠗⠲⠳⠚⠚⠲⠒⠒⠒⠒⠲⠖⠺⠾⠒⠞⠳⠒⠶
+                           B⡄ ⠸ A⢀    ⠈D⢸⡇      ⠈                        •⢀
+05:50 ⠚⠺⠓⠺⠓⠒⠓⠲⠗⠛⠲⠲⠓⠾⠺⠺⠗⠚⠲⠒⠞⠿⡷⠒⠓⠶⠷⢻⠟⠞⠳⠻⠶⠺⢿⡿⠖⠲⠒⠚⠓⠒⠒⠲⠞⠒⠶⠓⠲⠚⠷⠲⠓⠞⠶⠓⠛⠚⠲⠺⠒⠲⠾⠒⠿⠲⠶⠓⢿⠗⠟⠲⠓⠺
+                                 ⠈      ⢸⡇                                ⠈
+06:00 ⠖⠶⠶⠛⠲⠂◀                           ⠘⠃
+
+
+╭ Families ───────────────╮╭ Family D ─────────────────────────────────────────╮
+│    events   every   size││  2568┐⡀          ⡄                   ⡇          ⡄ │
+│A       18   9m06s    354││  size│⡇          ⡇        ⡇          ⡇          ⡇ │
+│B        8  13m01s    406││   898┤⡇          ⡇        ⡇          ⡇          ⡇ │
+│C       14   9m59s    633││45m01s┐           ●⠉⠉⠓⠒⠒⠦⠤⠤●⣀⣀⣠⠤⠤⠤⠴⠒⠒⠒●⠉⠉⠉⠉⠉⠉⠉⠉⠉⠉● │
+│D        5  42m57s   2117││  wait│                                            │
+│                         ││     0┤                                            │
+│                         ││      └01-09 03:09 ────────────────────────── 06:00│
+╰─────────────────────────╯╰───────────────────────────────────────────────────╯
+←→ event  f family  [] repeat  ↑↓ scroll  +- gain  zx zoom  l live  q quit
+```
+
+Each family has a letter and a color. `•` is an event with no family, `╌` is a gap, and `◀` is the pen. The list gives each family's median wait and size, and the chart runs on as it repeats. A size is the largest swing, in counts. Times are UTC.
+
+## Running it
     stet build
-    tmp/main FILE
+    tmp/main --demo           # a made-up rift valley, at twenty times life
+    tmp/main station.slist    # your own file
+
+The terminal needs Braille characters, and looks best with a dark background.
+
+The file is SLIST, as written by ObsPy or mseed2ascii: one channel of 32-bit whole numbers, at 10 to 1000 samples a second. Each block begins with a header, and any white space separates the samples. Append samples or blocks at any time.
+
+    TIMESERIES XX_RIFT__HHZ_D, 6 samples, 100 sps, 2027-01-09T06:00:00.000000, SLIST, INTEGER, Counts
+    4012 3987 4003 4031 3969 3994
+
+| Key | What it does |
+|-|-|
+| ← → | Choose an event, and show its wiggle above the earlier one that it's most like |
+| f F | Choose the next or previous family |
+| [ ] | Step through that family's repeats |
+| ↑ ↓, Page Up, Page Down, Home | Scroll the drum |
+| l, End | Drop those choices, and follow the pen again |
+| + - | Change the gain |
+| z x | Zoom in or out, from a minute to an hour a line |
+| q | Quit |
+
+## How it decides
+1. The mean of half a second is taken from each sample, which removes the sensor's offset and the ocean's swell.
+2. An event begins when the last second has more than 6 times the power of the 30 before it (`--trigger`). It ends five seconds after that was last so, and after its largest swing. At the start and after a gap, the title says SETTLING until there are 31 unbroken seconds.
+3. Its wiggle, from three seconds before its largest swing to five after, is scaled to a standard height and slid up to three seconds against every earlier event's. Two match if their correlation reaches 80% (`--alike`).
+4. It joins the family of its best match among the events that have one, or else starts a family. Any matches that had no family come with it. Families never merge.
+
+A day with 720 events takes about 3 seconds to read. Since each event is compared with all earlier ones, four such days take about 40. Keys work meanwhile.
+
+## What's proved
+- An event is in at most one family, and no later event moves it. It gains a family only together with an event that it matches, and two that match both have one. Working out how alike two events are is only tested, against the textbook formula.
+- Multiplying an event's filtered wiggle by any positive factor gives exactly the same shape and the same families, whatever came before. That a larger event in the raw samples has its wiggle cut at the same place is only tested.
+- The filter gives no motion unless every sample within a quarter of a second of it arrived. The detector gives no event unless it had all the motion from 30 seconds before the event to its end, and it forgets everything at a gap. Recognizing the gaps in a file is only tested: late blocks, damaged numbers, flat lines and a clock that's set back.
+- However the file's bytes are divided on arrival, the trace, the events and the families are the same. That it doesn't matter how the samples are divided into blocks is only tested.
+
+That real quakes are found is only tested: against a plain version of the detector, and on made-up stations, but not on a real recording. So are following the file and the screen. The runtime lets the program read its one file and write none. Arithmetic that isn't proved to fit is checked at run time.
