@@ -1,4 +1,5 @@
-// Small recordings for the tests, at 20 samples a second.
+// Small recordings for the tests, at 20 samples a second unless they say otherwise.
+import math { tau }
 import random
 import time
 import ./station { Settings }
@@ -29,10 +30,24 @@ pub fn quakes(sources: [Int]) -> List<Int> {
   values
 }
 
-pub fn block(values: [Int], first_tick: Int = 0) -> Text {
-  time_text = time.format(start + 1s * first_tick / rate)
+pub fn block(values: [Int], first_tick: Int = 0, sps: Int = rate) -> Text {
+  time_text = time.format(start + 1s * first_tick / sps)
   var text =
-    "TIMESERIES XX_TEST, {values.size} samples, {rate} sps, {time_text}, SLIST, INTEGER, Counts\n"
+    "TIMESERIES XX_TEST, {values.size} samples, {sps} sps, {time_text}, SLIST, INTEGER, Counts\n"
   for value in values { text.add("{value}\n") }
   text
+}
+
+// Five minutes at 100 samples a second, which are 10 above and 10 below `middle` in turn.
+pub fn quiet_ground(middle: Int = 4000) -> List<Int> {
+  List.filled_by(30_000, tick => middle + 10 - 20 * (tick % 2))
+}
+
+// Adds four seconds of a fading tone, at 100 samples a second.
+pub fn add_wave(edit values: [Int], first_tick: Size, height: Int, hertz: Int) {
+  for i in 0..400 {
+    age = F64(i) / 100.0
+    swing = F64(height) * (-2.0 * age).exp() * (tau * F64(hertz) * age).sin()
+    values[first_tick + i] += swing.round().to_int() else panic("it's finite")
+  }
 }

@@ -1,4 +1,5 @@
-import ./recordings { add_quake, block, noise, quakes, rate, start }
+import ./labels
+import ./recordings { add_quake, add_wave, block, noise, quakes, quiet_ground, rate, start }
 import ./valley { Quake, Valley }
 
 fn station_of(bytes: [u8]) -> Station {
@@ -47,6 +48,53 @@ test "an hour in the valley gives each clear quake once, and each source a famil
       expect is_kin == (quake.source is not none and clear[earlier].source == quake.source)
     }
   }
+}
+
+// Each event's family, time and size, in the screen's words.
+fn listed(found: Catalog) -> List<Text> {
+  List.filled_by(found.events.size, i => {
+    (event, name) = (found.events[i], labels.event_name(found.families.of_event[i]))
+    "{name} {labels.clock_time(event.onset)} {labels.short_counts(event.counts)}"
+  })
+}
+
+// Three quakes, whose second waves come `lag` after their first, at 100 samples a second.
+fn distant_quakes(lag: Duration, last_factor: Int = 1) -> List<Int> {
+  var values = quiet_ground()
+  for (tick, factor) in [(6000, 1), (14_000, 1), (22_000, last_factor)] {
+    add_wave(edit values, tick, 400 * factor, 12)
+    add_wave(edit values, tick + lag / 10ms, 1000 * factor, 7)
+  }
+
+  values
+}
+
+test "a distant quake's two waves are one event" {
+  found = catalog_of(block(distant_quakes(each(7s, 9.5s)), sps: 100))
+  expect listed(found) == ["A 06:01:00 897", "A 06:02:20 897", "A 06:03:40 897"]
+}
+
+test "a distant quake that's 50 times as large stays in its family" {
+  found = catalog_of(block(distant_quakes(7s, last_factor: 50), sps: 100))
+  expect listed(found) == ["A 06:01:00 897", "A 06:02:20 897", "A 06:03:39 44.7k"]
+}
+
+test "waves that are eleven seconds apart are two events" {
+  expect catalog_of(block(distant_quakes(11s), sps: 100)).families.of_event == [0, 1, 0, 1, 0, 1]
+}
+
+test "a quake is one event though the file pauses between its waves" {
+  values = distant_quakes(7s)
+  var station = station_of(block(values[..6400], sps: 100))
+  expect station.catalog.events.is_empty()
+  for value in values[6400..] { station.read("{value}\n") }
+  expect listed(station.catalog) == ["A 06:01:00 897", "A 06:02:20 897", "A 06:03:40 897"]
+}
+
+test "a gap between a quake's waves keeps it off the list" {
+  values = distant_quakes(7s)
+  found = catalog_of(block(values[..6680], sps: 100) + block(values[6681..], 6681, 100))
+  expect listed(found) == ["A 06:02:20 897", "A 06:03:40 897"]
 }
 
 type Cuts = List<u16> where it.size <= 30
