@@ -68,11 +68,33 @@ pub type Detector {
   // The event that's under way. Its `end` moves on for as long as the shaking does.
   pub readonly current: Detection? = none,
   pub readonly arrived: ProofOnly<List<Int>> = proof_only([]),
+  // The onset of each event that it has given.
+  pub readonly onsets: ProofOnly<List<Int>> = proof_only([]),
 }
   claim every tick in @next_tick - @windows.levels.size..@next_tick { @arrived.has(tick) }
   claim if @current is some(event) {
     every tick in event.onset - 30 * @rate..@next_tick { @arrived.has(tick) }
   }
+
+  // So long as time goes forward, no two events begin within ten seconds of each other.
+  claim if goes_forward(@arrived) {
+    every later, onset in @onsets {
+      every earlier in 0..later { onset - @onsets[earlier] > 10 * @rate }
+    }
+  }
+
+  // That holds because each event's first ten seconds are over before the next begins.
+  claim if @current is some(event) { event.end >= event.onset + 10 * @rate }
+  claim every onset in @onsets { @arrived.has(onset + 10 * @rate) }
+  claim if goes_forward(@arrived) and @current is some(event) {
+    every onset in @onsets { onset + 10 * @rate < event.onset }
+  }
+
+spec fn goes_forward(ticks: [Int]) -> Bool {
+  every later, tick in ticks {
+    every earlier in 0..later { ticks[earlier] < tick }
+  }
+}
 
 pub fn Detector.new(rate: Rate, trigger_ratio: TriggerRatio) -> Detector {
   Detector { rate, trigger_ratio }
@@ -84,6 +106,10 @@ pub fn Detector.is_settled(self) -> Bool { @windows.levels.size == full_size(@ra
 // Returns the event that ends with this motion, if any.
 pub fn Detector.push(edit self, motion: Motion) -> Detection? {
   claim @arrived == old @arrived + [motion.tick] and @rate == old @rate
+  claim @onsets == if result is some(event) { old @onsets + [event.onset] } else { old @onsets }
+
+  // An event lasts at least ten seconds, and isn't given until it's over.
+  claim if result is some(event) { event.onset + 10 * @rate <= event.end == motion.tick }
 
   // Nothing is missing from 30 seconds before an event until its end.
   claim if result is some(event) {
@@ -121,5 +147,7 @@ pub fn Detector.push(edit self, motion: Motion) -> Detection? {
     event.wiggle = @windows.latest((seconds_before_peak + seconds_after_peak) * @rate)
   }
 
-  if now == event.end { @current.take() } else { none }
+  if now != event.end { return none }
+  @onsets = proof_only(@onsets + [event.onset])
+  @current.take()
 }

@@ -71,7 +71,8 @@ fn scattered(swings: Swings) -> List<Level> {
 }
 
 // Written from the rule in README.md: an event begins when the last second is louder than the 30
-// before it, and ends five seconds after it was last loud and after its largest swing.
+// before it. It lasts at least ten seconds, and ends five seconds after it was last loud and after
+// its largest swing.
 fn plain_detect(levels: [Level]) -> List<Detection> {
   loud = List.filled_by(
     levels.size,
@@ -84,7 +85,7 @@ fn plain_detect(levels: [Level]) -> List<Detection> {
     start = onset else continue
     height = levels[start - 9..now + 1].map(x => x.abs()).max() else 0
     peak = start - 9 + (levels[start - 9..].find_where(x => x.abs() == height) else 0)
-    if now >= peak + 50 and not loud[now - 49..now + 1].has(true) {
+    if now >= start + 100 and now >= peak + 50 and not loud[now - 49..now + 1].has(true) {
       wiggle = copy levels[peak - 29..peak + 51]
       found.push(Detection { onset: start, peak, end: now, height, wiggle })
       onset = none

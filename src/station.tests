@@ -97,6 +97,24 @@ test "a gap between a quake's waves keeps it off the list" {
   expect listed(found) == ["A 06:02:20 897", "A 06:03:40 897"]
 }
 
+// The filter can bring an onset forward by a quarter of a second, which uses up that much of the
+// ten.
+type LagTicks = Int where 0 <= it <= 975
+
+test "two waves within an event's first ten seconds are one event" (
+  lag: LagTicks,
+  first: u8,
+  second: u8,
+) {
+  var values = quiet_ground()
+  values.truncate(5500)
+  (first_height, second_height) = (200 + 100 * Int(first), 200 + 100 * Int(second))
+  add_wave(edit values, 3200, first_height, 12)
+  add_wave(edit values, 3200 + lag, second_height, 7)
+  events = catalog_of(block(values, sps: 100)).events
+  expect events.size == 1 and (events[0].onset - (start + 32s)).abs() <= 250ms
+}
+
 type Cuts = List<u16> where it.size <= 30
 
 // Turns any numbers into the ends of the pieces that `size` items are cut into.
