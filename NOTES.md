@@ -12,8 +12,9 @@
 3. A gap in the data never triggers a detection.
 4. The same samples give the same events, however they're divided on arrival.
 5. An event is in a family only if its wiggle matches another member's, and two events that match are never left without a family.
-6. A quake that stands clearly above the background, away from gaps and other quakes, is picked out once.
+6. A quake that stands clearly above the background, away from gaps and other quakes, is picked out once, if its waves come within ten seconds of its onset.
 7. The sample file is never changed, and nothing in it is skipped without the screen saying so.
+8. An event lasts at least ten seconds from its onset, so no two events begin within ten seconds of each other.
 
 ## Other rules that a user would notice
 - A quake within 30 seconds of a larger one may be missed, since that one is then part of the background.

@@ -56,9 +56,11 @@ The file is SLIST, as written by ObsPy or mseed2ascii: one channel of 32-bit who
 
 ## How it decides
 1. The mean of half a second is taken from each sample, which removes the sensor's offset and the ocean's swell.
-2. An event begins when the last second has more than 6 times the power of the 30 before it (`--trigger`). It ends five seconds after that was last so, and after its largest swing. At the start and after a gap, the title says SETTLING until there are 31 unbroken seconds.
+2. An event begins when the last second has more than 6 times the power of the 30 before it (`--trigger`). It lasts at least ten seconds from its onset, and whatever shakes in that time is part of it. Past that, it ends five seconds after the power was last so high, and after its largest swing. At the start and after a gap, the title says SETTLING until there are 31 unbroken seconds.
 3. Its wiggle, from three seconds before its largest swing to five after, is scaled to a standard height and slid up to three seconds against every earlier event's. Two match if their correlation reaches 80% (`--alike`).
 4. It joins the family of its best match among the events that have one, or else starts a family. Any matches that had no family come with it. Families never merge.
+
+One station can't always tell a second wave from a second quake. Two quakes within an event's ten seconds become one event, and waves more than ten seconds apart may be listed separately. The filter can put a strong quake's onset up to a quarter of a second before its first wave, and the ten seconds count from there.
 
 A day with 720 events takes about 3 seconds to read. Since each event is compared with all earlier ones, four such days take about 40. Keys work meanwhile.
 
@@ -66,6 +68,7 @@ A day with 720 events takes about 3 seconds to read. Since each event is compare
 - An event is in at most one family, and no later event moves it. It gains a family only together with an event that it matches, and two that match both have one. Working out how alike two events are is only tested, against the textbook formula.
 - Multiplying an event's filtered wiggle by any positive factor gives exactly the same shape and the same families, whatever came before. That a larger event in the raw samples has its wiggle cut at the same place is only tested.
 - The filter gives no motion unless every sample within a quarter of a second of it arrived. The detector gives no event unless it had all the motion from 30 seconds before the event to its end, and it forgets everything at a gap. Recognizing the gaps in a file is only tested: late blocks, damaged numbers, flat lines and a clock that's set back.
+- Every event lasts at least ten seconds, and no two begin within ten seconds of each other, so long as the motion reaches the detector in order of time. That it does is only tested.
 - However the file's bytes are divided on arrival, the trace, the events and the families are the same. That it doesn't matter how the samples are divided into blocks is only tested.
 
 That real quakes are found is only tested: against a plain version of the detector, and on made-up stations, but not on a real recording. So are following the file and the screen. The runtime lets the program read its one file and write none. Arithmetic that isn't proved to fit is checked at run time.

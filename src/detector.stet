@@ -8,6 +8,10 @@ import ./samples { Rate, Tick }
 const recent_seconds = 1
 pub const background_seconds = 30
 
+// One station can't tell a quake's second wave from a second quake, so whatever shakes this soon
+// after an onset is part of the same event.
+const min_event_seconds = 10
+
 // An event's wiggle is cut around its peak. It isn't cut at the onset, because a larger copy of
 // the same event triggers sooner.
 pub const seconds_before_peak = 3
@@ -57,7 +61,12 @@ fn Windows.latest(self, count: Size) -> List<Level> {
 fn Windows.begin_event(self, now: Tick, rate: Rate) -> Detection {
   recent = @latest(recent_seconds * rate)
   at = recent.find_min_by(level => -level.abs()) else panic("a window isn't empty")
-  Detection { onset: now, peak: now - (recent.size - 1 - at), end: now, height: recent[at].abs() }
+  Detection {
+    onset: now,
+    peak: now - (recent.size - 1 - at),
+    end: now + min_event_seconds * rate,
+    height: recent[at].abs(),
+  }
 }
 
 pub type Detector {
@@ -141,8 +150,7 @@ pub fn Detector.push(edit self, motion: Motion) -> Detection? {
   is_peak = motion.level.abs() > event.height
   if is_peak { (event.peak, event.height) = (now, motion.level.abs()) }
 
-  // Waiting this long also keeps a quake's first and second waves in one event.
-  if is_loud or is_peak { event.end = now + seconds_after_peak * @rate }
+  if is_loud or is_peak { event.end = max(event.end, now + seconds_after_peak * @rate) }
   if now == event.peak + seconds_after_peak * @rate {
     event.wiggle = @windows.latest((seconds_before_peak + seconds_after_peak) * @rate)
   }

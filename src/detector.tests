@@ -22,7 +22,7 @@ fn detect(levels: [Level], gaps: [(Int, Int)] = []) -> List<Detection> {
 test "a swing is picked out with the wiggle around it" {
   levels = hum_with(60, [(400, 20), (403, -90)])
   wiggle = copy levels[374..454]
-  expect detect(levels) == [Detection { onset: 400, peak: 403, end: 462, height: 90, wiggle }]
+  expect detect(levels) == [Detection { onset: 400, peak: 403, end: 500, height: 90, wiggle }]
 }
 
 test "the recent power has to exceed six times the background's" {
@@ -35,9 +35,14 @@ test "the peak may come before the trigger" {
   expect detect(hum_with(60, [(400, 7), (405, 3)])).map(e => (e.onset, e.peak)) == [(405, 400)]
 }
 
-test "two waves a few seconds apart are one event, and two far apart are two" {
+test "two waves up to ten seconds apart are one event, and two further apart are two" {
   expect detect(hum_with(90, [(400, 20), (440, 60)])).map(e => e.peak) == [440]
-  expect detect(hum_with(90, [(400, 20), (500, 60)])).map(e => e.peak) == [400, 500]
+  expect detect(hum_with(90, [(400, 20), (500, 60)])).map(e => e.peak) == [500]
+  expect detect(hum_with(90, [(400, 20), (501, 60)])).map(e => e.peak) == [400, 501]
+}
+
+test "past its ten seconds, an event ends five seconds after it was last loud" {
+  expect detect(hum_with(90, [(400, 20), (480, 60)])).map(e => e.end) == [539]
 }
 
 test "a lasting rise in the noise is one event, and it doesn't hide later ones" {

@@ -97,6 +97,13 @@ test "a gap between a quake's waves keeps it off the list" {
   expect listed(found) == ["A 06:02:20 897", "A 06:03:40 897"]
 }
 
+test "a weak second wave that takes until after the ten seconds to trigger isn't listed" {
+  var values = quiet_ground()
+  add_wave(edit values, 3200, 18_300, 12)
+  add_wave(edit values, 4100, 7900, 7)
+  expect catalog_of(block(values, sps: 100)).events.size == 1
+}
+
 // The filter can bring an onset forward by a quarter of a second, which uses up that much of the
 // ten.
 type LagTicks = Int where 0 <= it <= 975
