@@ -18,6 +18,7 @@
 
 ## Other rules that a user would notice
 - A quake within 30 seconds of a larger one may be missed, since that one is then part of the background.
+- Shaking that triggers just after an event has ended isn't listed if its largest swing was in that event's first ten seconds.
 - A repeat that was missed, as in a gap, shows in the chart as one long wait.
 - A number isn't read until white space follows it, and a header's count of samples is ignored.
 - The first good header fixes the channel and the rate. Other blocks are skipped, and a yellow line counts all that was skipped and explains the last.

@@ -76,6 +76,8 @@ pub type Detector {
   next_tick: Tick = 0,
   // The event that's under way. Its `end` moves on for as long as the shaking does.
   pub readonly current: Detection? = none,
+  // Swings up to this tick are part of the event that was given last.
+  taken_until: Int = 0,
   pub readonly arrived: ProofOnly<List<Int>> = proof_only([]),
   // The onset of each event that it has given.
   pub readonly onsets: ProofOnly<List<Int>> = proof_only([]),
@@ -129,6 +131,7 @@ pub fn Detector.push(edit self, motion: Motion) -> Detection? {
   claim if motion.tick != old @next_tick {
     result is none
       and @current is none
+      and @taken_until == 0
       and @windows.levels.size == 1
       and @windows.recent == motion.level * motion.level
       and @windows.background == 0
@@ -139,6 +142,7 @@ pub fn Detector.push(edit self, motion: Motion) -> Detection? {
   if now != @next_tick {
     @windows = Windows {}
     @current = none
+    @taken_until = 0
   }
 
   @next_tick = now + 1
@@ -156,6 +160,14 @@ pub fn Detector.push(edit self, motion: Motion) -> Detection? {
   }
 
   if now != event.end { return none }
+
+  // A weak wave can take most of a second to trigger, and by then its own event may have ended.
+  if event.peak <= @taken_until {
+    @current = none
+    return none
+  }
+
+  @taken_until = event.onset + min_event_seconds * @rate
   @onsets = proof_only(@onsets + [event.onset])
   @current.take()
 }

@@ -41,6 +41,13 @@ test "two waves up to ten seconds apart are one event, and two further apart are
   expect detect(hum_with(90, [(400, 20), (501, 60)])).map(e => e.peak) == [400, 501]
 }
 
+test "a swing in one event's ten seconds isn't the peak of another" {
+  // Neither of the last two swings is loud without the other.
+  expect detect(hum_with(90, [(400, 20), (500, 10), (505, 8)])).map(e => e.peak) == [400]
+  expect detect(hum_with(90, [(400, 20), (501, 10), (505, 8)])).map(e => e.peak) == [400, 501]
+  expect detect(hum_with(90, [(400, 20), (500, 8), (505, 10)])).map(e => e.peak) == [400, 505]
+}
+
 test "past its ten seconds, an event ends five seconds after it was last loud" {
   expect detect(hum_with(90, [(400, 20), (480, 60)])).map(e => e.end) == [539]
 }
@@ -77,7 +84,7 @@ fn scattered(swings: Swings) -> List<Level> {
 
 // Written from the rule in README.md: an event begins when the last second is louder than the 30
 // before it. It lasts at least ten seconds, and ends five seconds after it was last loud and after
-// its largest swing.
+// its largest swing. It isn't listed if that swing was in an earlier event's first ten seconds.
 fn plain_detect(levels: [Level]) -> List<Detection> {
   loud = List.filled_by(
     levels.size,
@@ -92,7 +99,10 @@ fn plain_detect(levels: [Level]) -> List<Detection> {
     peak = start - 9 + (levels[start - 9..].find_where(x => x.abs() == height) else 0)
     if now >= start + 100 and now >= peak + 50 and not loud[now - 49..now + 1].has(true) {
       wiggle = copy levels[peak - 29..peak + 51]
-      found.push(Detection { onset: start, peak, end: now, height, wiggle })
+      if found.all(earlier => peak > earlier.onset + 100) {
+        found.push(Detection { onset: start, peak, end: now, height, wiggle })
+      }
+
       onset = none
     }
   }

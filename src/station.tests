@@ -104,9 +104,7 @@ test "a weak second wave that takes until after the ten seconds to trigger isn't
   expect catalog_of(block(values, sps: 100)).events.size == 1
 }
 
-// The filter can bring an onset forward by a quarter of a second, which uses up that much of the
-// ten.
-type LagTicks = Int where 0 <= it <= 975
+type LagTicks = Int where 0 <= it <= 1100
 
 test "two waves within an event's first ten seconds are one event" (
   lag: LagTicks,
@@ -114,12 +112,16 @@ test "two waves within an event's first ten seconds are one event" (
   second: u8,
 ) {
   var values = quiet_ground()
-  values.truncate(5500)
+  values.truncate(5600)
   (first_height, second_height) = (200 + 100 * Int(first), 200 + 100 * Int(second))
   add_wave(edit values, 3200, first_height, 12)
   add_wave(edit values, 3200 + lag, second_height, 7)
   events = catalog_of(block(values, sps: 100)).events
-  expect events.size == 1 and (events[0].onset - (start + 32s)).abs() <= 250ms
+  expect (events[0].onset - (start + 32s)).abs() <= 250ms
+  expect every i in 1..events.size { events[i].onset - events[i - 1].onset > 10s }
+
+  // A wave at 7 Hz has its largest swing after 40 ms.
+  if start + 32s + 10ms * lag + 40ms <= events[0].onset + 10s { expect events.size == 1 }
 }
 
 type Cuts = List<u16> where it.size <= 30
