@@ -51,3 +51,13 @@ pub fn add_wave(edit values: [Int], first_tick: Size, height: Int, hertz: Int) {
     values[first_tick + i] += swing.round().to_int() else panic("it's finite")
   }
 }
+
+// Quiet ground with three dropouts, each of which a recorder filled with `count` of `value`.
+pub fn dropouts(value: Int, count: Size) -> List<Int> {
+  var values = quiet_ground()
+  for first in [6000, 14_000, 22_000] {
+    for edit lost in values[first..first + count] { lost = value }
+  }
+
+  values
+}

@@ -189,6 +189,13 @@ test "no kind of gap triggers, whatever the offset does" (
   expect catalog_of(text).events.is_empty()
 }
 
+test "a held value that begins just before an event ends keeps it off the list" {
+  var values = quiet_ground()
+  add_wave(edit values, 6000, 1000, 7)
+  for edit value in values[6960..7060] { value = 4000 }
+  expect listed(catalog_of(block(values, sps: 100))) == []
+}
+
 test "a jump in the offset does trigger if there's no gap" {
   expect catalog_of(block(noise(40) + noise(20).map(value => value + 1000))).events.size == 1
 }

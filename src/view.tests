@@ -1,6 +1,6 @@
 // A Session runs the view with no terminal.
 import extra/tui { Frame }
-import ./recordings { block, noise, quakes, rate }
+import ./recordings { add_wave, block, dropouts, noise, quakes, quiet_ground, rate }
 
 fn app_of(text: Text) -> App {
   var app = App.new(recordings.settings)
@@ -54,6 +54,35 @@ test "even a gap of one sample is marked, and what was skipped is reported" {
   expect not screen_of(block(noise(100))).contains("╌")
   screen = screen_of(block(noise(100)) + "oops\n" + block(noise(100), 100 * rate + 1))
   expect screen.contains("╌") and screen.contains("Skipped 1, last at line 2002: not a 32-bit")
+}
+
+fn gap_count(screen: Str) -> Int { screen.words().list().count(word => word.contains("╌")) }
+
+test "a dropout that the recorder filled is marked as a gap, and isn't a quake" {
+  (value, count) = each((0, 30), (0, 5), (-2147483648, 1))
+  screen = screen_of(block(dropouts(value, count), sps: 100))
+  expect screen.contains(" 0 events, 0 families") and gap_count(screen) == 3
+}
+
+// The screen once there have been 30 zeros and then a wave, with the wave's event chosen.
+fn zeros_then_wave(take ground: List<Int>, zeros_tick: Size, wave_tick: Size) -> Text {
+  var values = ground
+  for edit value in values[zeros_tick..zeros_tick + 30] { value = 0 }
+  add_wave(edit values, wave_tick, 1000, 7)
+  var app = app_of(block(values, sps: 100))
+  render(edit app, left).text()
+}
+
+test "detection carries on after a filled dropout" {
+  screen = zeros_then_wave(quiet_ground(), 6000, 10_000)
+  expect screen.contains(" 1 event,") and screen.contains("06:01:39  size 897")
+  expect gap_count(screen) == 1
+}
+
+test "zeros at a quiet station that's centered on zero aren't a gap" {
+  screen = zeros_then_wave(quiet_ground(middle: 0), 5000, 6000)
+  expect screen.contains(" 1 event,") and screen.contains("06:00:59  size 897")
+  expect gap_count(screen) == 0
 }
 
 const up = "\x1b[A"
