@@ -189,6 +189,38 @@ test "no kind of gap triggers, whatever the offset does" (
   expect catalog_of(text).events.is_empty()
 }
 
+type Fill = zeros | lowest | constant
+
+test "a gap that was filled is just like one that was left out" (
+  fill: Fill,
+  at: u16,
+  extra: u8,
+  offset: i16,
+  since: u8,
+) {
+  // The ground is far enough from zero that a drop to it stands out, even during the quake.
+  middle = Int(offset) + if offset < 0 { -2000 } else { 2000 }
+  values = quakes([1]).map(value => value + middle) + noise(30).map(value => value + middle)
+  filler = match fill {
+    :zeros => List.filled(5 + Int(extra), 0)
+    :lowest => List.filled(1 + Int(extra), -2147483648)
+    :constant => List.filled(rate + Int(extra), 77)
+  }
+
+  from = rate + Int(at) * 37 % (80 * rate)
+  (before, to) = (values[..from], from + filler.size)
+  after = values[to..=to + since]
+  var filled = station_of(block(before + filler + after))
+  var left_out = station_of(block(before) + block(after, to))
+  expect filled.activity() == left_out.activity()
+
+  rest = block(values[to + after.size..], to + after.size)
+  filled.read(rest)
+  left_out.read(rest)
+  expect listed(filled.catalog) == listed(left_out.catalog)
+  expect filled.catalog == left_out.catalog and filled.paper == left_out.paper
+}
+
 test "a held value that begins just before an event ends keeps it off the list" {
   var values = quiet_ground()
   add_wave(edit values, 6000, 1000, 7)
