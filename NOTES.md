@@ -1,26 +1,27 @@
 # Notes
 
 ## Open questions about the spec
-- **What is a sample file?** The spec names no format. The program reads SLIST, the plain text that ObsPy and mseed2ascii write, since it carries its own times and so can show a gap.
-- **What does "uniformly larger" cover?** It's taken to mean that every sample of the event is multiplied by one factor, along with the noise that was recorded with it. A stronger quake over the *same* noise has a cleaner shape, so it can join a family that a barely visible one misses. It can also shake for long enough to swallow the next quake.
-- **What becomes of a real quake that a gap cuts into?** It's drawn, but isn't listed as an event, since its peak may be in the gap, and since a failing link often garbles its last samples.
-- **Is filled-in data a gap?** A value that's held for a second is taken as one. A shorter fill can't be told from a jolt, and can trigger, so a recorder should leave gaps unfilled.
+None.
 
 ## Rules that must always hold
 1. An event is in at most one family, and once it's in one, it stays there.
-2. Making an event uniformly larger never changes its family.
-3. A gap in the data never triggers a detection.
-4. The same samples give the same events, however they're divided on arrival.
+2. Making an event uniformly larger never changes its family. That means multiplying every sample of it by one factor, along with the noise that was recorded with it.
+3. A gap in the data never triggers a detection, whether its samples are left out or filled in one of the ways that README.md lists. An event with a gap anywhere in it isn't listed.
+4. The same samples give the same events, however they're divided on arrival, even in the middle of a fill or between a quake's two waves.
 5. An event is in a family only if its wiggle matches another member's, and two events that match are never left without a family.
 6. A quake that stands clearly above the background, away from gaps and other quakes, is picked out once, if its waves come within ten seconds of its onset.
 7. The sample file is never changed, and nothing in it is skipped without the screen saying so.
 8. An event lasts at least ten seconds from its onset, so no two events begin within ten seconds of each other.
 
 ## Other rules that a user would notice
+- A stronger quake over the *same* noise has a cleaner shape, so it can join a family that a barely visible one misses. It can also shake for long enough to swallow the next quake.
 - A quake within 30 seconds of a larger one may be missed, since that one is then part of the background.
 - Shaking that triggers just after an event has ended isn't listed if its largest swing was in that event's first ten seconds.
 - A repeat that was missed, as in a gap, shows in the chart as one long wait.
 - A number isn't read until white space follows it, and a header's count of samples is ignored.
+- The latest sample, and any equal ones just before it, aren't used until a different value or a gap follows, since they may be the start of a fill.
+- The unbroken second before a run of zeros is one second's count of samples, none of them missing or part of a fill. A missing sample also ends a run of zeros or a held value.
+- A fill is marked as a gap, but isn't counted in the yellow line of what was skipped.
 - The first good header fixes the channel and the rate. Other blocks are skipped, and a yellow line counts all that was skipped and explains the last.
 - A word that isn't a number stands for one missing sample.
 - A block's time is rounded to the nearest sample, so less than half a sample of jitter isn't a gap.

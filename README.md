@@ -62,13 +62,20 @@ The file is SLIST, as written by ObsPy or mseed2ascii: one channel of 32-bit who
 
 One station can't always tell a second wave from a second quake. Two quakes within an event's ten seconds become one event, and waves more than ten seconds apart may be listed separately. The filter can put a strong quake's onset up to a quarter of a second before its first wave, and the ten seconds count from there.
 
+A gap is marked on the drum and never triggers, and an event with a gap anywhere in it is drawn but not listed. These fills are gaps too, just as if their samples had been left out:
+- Any sample of -2147483648.
+- Any value that's held for a second.
+- Five or more zeros in a row, if the drop to zero is more than twice as large as every step between neighboring samples in the unbroken second before it. With less than an unbroken second before them, this rule doesn't apply.
+
+Other fills, such as a shorter run of zeros or a sloping line, can't be told from the ground and may trigger.
+
 A day with 720 events takes about 3 seconds to read. Since each event is compared with all earlier ones, four such days take about 40. Keys work meanwhile.
 
 ## What's proved
 - An event is in at most one family, and no later event moves it. It gains a family only together with an event that it matches, and two that match both have one. Working out how alike two events are is only tested, against the textbook formula.
 - Multiplying an event's filtered wiggle by any positive factor gives exactly the same shape and the same families, whatever came before. That a larger event in the raw samples has its wiggle cut at the same place is only tested.
-- The filter gives no motion unless every sample within a quarter of a second of it arrived. The detector gives no event unless it had all the motion from 30 seconds before the event to its end, and it forgets everything at a gap. Recognizing the gaps in a file is only tested: late blocks, damaged numbers, flat lines and a clock that's set back.
+- The filter gives no motion unless every sample within a quarter of a second of it arrived. The detector gives no event unless it had all the motion from 30 seconds before the event to its end, and it forgets everything at a gap. Recognizing the gaps in a file is only tested: late blocks, damaged numbers, fills and a clock that's set back.
 - Every event lasts at least ten seconds, and no two begin within ten seconds of each other, so long as the motion reaches the detector in order of time. That it does is only tested.
-- However the file's bytes are divided on arrival, the trace, the events and the families are the same. That it doesn't matter how the samples are divided into blocks is only tested.
+- However the file's bytes are divided on arrival, the trace, the events and the families are the same, even if they're divided inside a fill or between a quake's waves. That it doesn't matter how the samples are divided into blocks is only tested.
 
 That real quakes are found is only tested: against a plain version of the detector, and on made-up stations, but not on a real recording. So are following the file and the screen. The runtime lets the program read its one file and write none. Arithmetic that isn't proved to fit is checked at run time.

@@ -21,18 +21,12 @@ pub type Filter {
   window: Deque<i32> = Deque(),
   sum: Int = 0,
   next_tick: Tick = 0,
-  // The latest value, and how many times in a row it has come.
-  flat_value: i32 = 0,
-  flat_count: Size = 0,
   pub readonly arrived: ProofOnly<List<Int>> = proof_only([]),
 }
   claim @window.size < width(@rate)
   claim every tick in @next_tick - @window.size..@next_tick { @arrived.has(tick) }
 
 pub fn Filter.new(rate: Rate) -> Filter { Filter { rate } }
-
-// The ground is never still for a second, so this is a gap that a recorder has filled in.
-pub fn Filter.is_flat(self) -> Bool { @flat_count >= @rate }
 
 // Returns the motion of a quarter of a second before this sample.
 pub fn Filter.push(edit self, sample: Sample) -> Motion? {
@@ -44,10 +38,6 @@ pub fn Filter.push(edit self, sample: Sample) -> Motion? {
   }
 
   @arrived = proof_only(@arrived + [sample.tick])
-  @flat_count = if sample.value == @flat_value { @flat_count + 1 } else { 1 }
-  @flat_value = sample.value
-  if @is_flat() { return none }
-
   if sample.tick != @next_tick {
     @window.clear()
     @sum = 0

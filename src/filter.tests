@@ -28,9 +28,7 @@ test "it agrees with a sum that's worked out afresh" (steps: List<(u8, i32)>) {
   var samples = List<Sample>(), tick = 0
   for (roll, value) in steps {
     tick += if roll % 16 == 15 { 2 } else { 1 }
-
-    // The lowest bit alternates, since a flat line has a test of its own.
-    samples.push(Sample { tick, value: (value & ~1) | i32(samples.size % 2) })
+    samples.push(Sample { tick, value })
   }
 
   var expected = List<Motion>()
@@ -42,15 +40,6 @@ test "it agrees with a sum that's worked out afresh" (steps: List<(u8, i32)>) {
   }
 
   expect filtered(10, samples) == expected
-}
-
-test "a flat line becomes a gap after a second" {
-  samples = List.filled_by(60, tick => {
-    Sample { tick, value: if 10 <= tick < 50 { 0 } else { i32(500 + tick % 2) } }
-  })
-
-  ticks = filtered(10, samples).map(motion => motion.tick)
-  expect ticks == List.filled_by(15, i => 2 + i) + List.filled_by(6, i => 52 + i)
 }
 
 test "the widest swing at the highest rate fits" {

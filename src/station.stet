@@ -1,7 +1,8 @@
-// Takes the bytes of a sample file through the reader, the filter and the detector, to the paper
-// and the catalog.
+// Takes the bytes of a sample file through the reader, the check for fills, the filter and the
+// detector, to the paper and the catalog.
 import ./catalog { Catalog }
 import ./detector { Detector, TriggerRatio }
+import ./fills { Fills }
 import ./filter { Filter }
 import ./paper { Paper }
 import ./samples { Channel, Sample }
@@ -11,7 +12,7 @@ import ./slist { Reader }
 pub data Settings { trigger_ratio: TriggerRatio, min_likeness: Likeness }
 
 // The stages that can't be made until a header has given the rate.
-type Stages { channel: Channel, filter: Filter, detector: Detector }
+type Stages { channel: Channel, fills: Fills, filter: Filter, detector: Detector }
 
 pub type Station {
   pub readonly settings: Settings,
@@ -30,7 +31,7 @@ pub type Activity = settling | listening | shaking
 // What the detector was doing at the latest sample.
 pub fn Station.activity(self) -> Activity {
   stages = @stages else return :settling
-  if stages.filter.is_flat() or not stages.detector.is_settled() { return :settling }
+  if not stages.fills.is_unbroken() or not stages.detector.is_settled() { return :settling }
   if stages.detector.current is none { :listening } else { :shaking }
 }
 
@@ -53,16 +54,24 @@ fn Station.add_sample(edit self, sample: Sample) {
   if @stages is none {
     channel = @reader.channel else panic("a sample comes after a header")
     detector = Detector.new(channel.rate, @settings.trigger_ratio)
-    @stages = Stages { channel, filter: Filter.new(channel.rate), detector }
+    @stages = Stages {
+      channel,
+      fills: Fills.new(channel.rate),
+      filter: Filter.new(channel.rate),
+      detector,
+    }
   }
 
   edit stages = @stages else panic("they were just made")
-  motion = stages.filter.push(sample) else return
-  @paper.draw(
-    stages.channel.time_of(motion.tick),
-    filter.to_counts(motion.level, stages.channel.rate),
-  )
-  if stages.detector.push(motion) is some(detection) { @catalog.add(detection, stages.channel) }
+  run = stages.fills.push(sample) else return
+  for tick in run.first..run.end {
+    motion = stages.filter.push(Sample { tick, value: run.value }) else continue
+    @paper.draw(
+      stages.channel.time_of(motion.tick),
+      filter.to_counts(motion.level, stages.channel.rate),
+    )
+    if stages.detector.push(motion) is some(detection) { @catalog.add(detection, stages.channel) }
+  }
 }
 
 // Only proofs call this, and to them it's none if reading the byte would panic.
