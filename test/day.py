@@ -18,6 +18,7 @@ import time
 RATE = 100
 HOURS = int(sys.argv[1]) if len(sys.argv) > 1 else 24
 START = datetime.datetime(2027, 1, 9)
+FILLS = {3: ["0\n"] * 30, 6: ["-2147483648\n"]}
 random.seed(1)
 
 
@@ -30,8 +31,13 @@ def two_minutes(quake, counts):
 
 
 def block(number):
-    """Every tenth block is missing its first sample, which leaves a gap."""
+    """Every tenth block is missing its first sample, which leaves a gap. Two others in each ten
+    have a dropout that the recorder filled, twenty seconds in."""
     samples = PIECES[number % len(PIECES)]
+    if number % 10 in FILLS:
+        fill, lines = FILLS[number % 10], samples.splitlines(keepends=True)
+        lines[20 * RATE : 20 * RATE + len(fill)] = fill
+        samples = "".join(lines)
     start = START + datetime.timedelta(minutes=2 * number)
     if number % 10 == 9:
         samples = samples.partition("\n")[2]
