@@ -1,7 +1,7 @@
 # Notes
 
 ## Open questions about the spec
-None.
+- **Should the ten seconds count from the first wave instead?** They count from the onset, which the filter can put a quarter of a second before a strong quake's first wave. So waves 9.8 seconds apart can be one event in a small quake, and two in a large one, whose larger wave still joins the family.
 
 ## Rules that must always hold
 1. An event is in at most one family, and once it's in one, it stays there.
@@ -21,7 +21,7 @@ None.
 - A number isn't read until white space follows it, and a header's count of samples is ignored.
 - The latest sample, and any equal ones just before it, aren't used until a different value or a gap follows, since they may be the start of a fill.
 - The unbroken second before a run of zeros is one second's count of samples, none of them missing or part of a fill. A missing sample also ends a run of zeros or a held value.
-- A fill is marked as a gap, but isn't counted in the yellow line of what was skipped.
+- A fill is marked as a gap once the ground is back, but isn't counted in the yellow line of what was skipped.
 - The first good header fixes the channel and the rate. Other blocks are skipped, and a yellow line counts all that was skipped and explains the last.
 - A word that isn't a number stands for one missing sample.
 - A block's time is rounded to the nearest sample, so less than half a sample of jitter isn't a gap.

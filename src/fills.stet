@@ -47,7 +47,8 @@ pub fn Fills.push(edit self, sample: Sample) -> Run? {
   if is_fill { none } else { ended }
 }
 
-fn Fills.is_in_fill(self) -> Bool {
+// Whether the latest sample is known to be part of a fill.
+pub fn Fills.is_in_fill(self) -> Bool {
   count = @run.end - @run.first
 
   // The ground is never still for a second.
@@ -56,8 +57,7 @@ fn Fills.is_in_fill(self) -> Bool {
     or (@run.value == 0 and count >= min_zeros and @is_far_from_zero())
 }
 
-// Whether a drop to zero is more than twice as large as every step in the unbroken second before
-// it.
+// Whether a drop to zero is more than twice every step in the unbroken second before it.
 fn Fills.is_far_from_zero(self) -> Bool {
   if @ground.size < @rate { return false }
   drop = Int(@ground[@rate - 1]).abs()

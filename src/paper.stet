@@ -25,6 +25,15 @@ pub type Paper { stretches: List<Stretch> = [] }
 
 pub fn Paper.new() -> Paper { Paper {} }
 
+pub fn Paper.is_blank(self) -> Bool { @stretches.is_empty() }
+
+// Begins the recording with nothing drawn, so that the time until its first motion is a gap.
+pub fn Paper.begin_with_gap(edit self, moment: Moment) {
+  require @is_blank()
+
+  @stretches.push(Stretch { first: slot_at(moment), swings: [] })
+}
+
 // Motion has to be drawn in order of time.
 pub fn Paper.draw(edit self, moment: Moment, counts: F64) {
   slot = slot_at(moment)
@@ -43,7 +52,8 @@ pub fn Paper.draw(edit self, moment: Moment, counts: F64) {
 
 // Returns the times of the first and last slots, or none if it's blank.
 pub fn Paper.extent(self) -> (Moment, Moment)? {
-  (start_of((try @stretches.first()).first), start_of((try @stretches.last()).end() - 1))
+  first = (try @stretches.first()).first
+  (start_of(first), start_of(max((try @stretches.last()).end() - 1, first)))
 }
 
 // Returns the range of the motion in the slots that `from..to` touches, or none if they're blank.

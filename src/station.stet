@@ -63,14 +63,19 @@ fn Station.add_sample(edit self, sample: Sample) {
   }
 
   edit stages = @stages else panic("they were just made")
-  run = stages.fills.push(sample) else return
-  for tick in run.first..run.end {
-    motion = stages.filter.push(Sample { tick, value: run.value }) else continue
-    @paper.draw(
-      stages.channel.time_of(motion.tick),
-      filter.to_counts(motion.level, stages.channel.rate),
-    )
-    if stages.detector.push(motion) is some(detection) { @catalog.add(detection, stages.channel) }
+  if stages.fills.push(sample) is some(run) {
+    for tick in run.first..run.end {
+      motion = stages.filter.push(Sample { tick, value: run.value }) else continue
+      @paper.draw(
+        stages.channel.time_of(motion.tick),
+        filter.to_counts(motion.level, stages.channel.rate),
+      )
+      if stages.detector.push(motion) is some(detection) { @catalog.add(detection, stages.channel) }
+    }
+  }
+
+  if @paper.is_blank() and stages.fills.is_in_fill() {
+    @paper.begin_with_gap(stages.channel.time_of(sample.tick))
   }
 }
 

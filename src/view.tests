@@ -64,6 +64,12 @@ test "a dropout that the recorder filled is marked as a gap, and isn't a quake" 
   expect screen.contains(" 0 events, 0 families") and gap_count(screen) == 3
 }
 
+test "a fill at the very start of the file is marked too" {
+  fill = each<List<Int>>(List.filled(rate, 0), [-2147483648], [5, -2147483648])
+  expect screen_of(block(fill)).starts_with(" SETTLING  XX_TEST  2027-01-09 06:00:00")
+  expect gap_count(screen_of(block(fill + noise(60)))) == 1
+}
+
 // The screen once there have been 30 zeros and then a wave, with the wave's event chosen.
 fn zeros_then_wave(take ground: List<Int>, zeros_tick: Size, wave_tick: Size) -> Text {
   var values = ground
