@@ -14,11 +14,57 @@ pub data Event { onset: Moment, end: Moment, counts: F64, shape: Shape, closest:
 pub type Catalog { pub readonly events: List<Event> = [], pub readonly families: Families }
   claim @events.size == @families.of_event.size
 
+  // An event is in a family only if its wiggle matches another member's.
+  claim every event, family in @families.of_event {
+    family is none or any other, its_family in @families.of_event {
+      its_family == family and is_match(@events, @families.min_likeness, event, other)
+    }
+  }
+
+  // Two events that match are never left without a family.
+  claim every event, family in @families.of_event {
+    every other in 0..@events.size {
+      if is_match(@events, @families.min_likeness, event, other) { family is not none }
+    }
+  }
+
+spec fn is_match(events: [Event], min_likeness: Int, a: Int, b: Int) -> Bool {
+  (earlier, later) = (min(a, b), max(a, b))
+  0 <= earlier < later < events.size
+    and likeness(events[later].shape, events[earlier].shape) is some(found)
+    and found >= min_likeness
+}
+
+spec fn is_best_match(catalog: Catalog, shape: Shape, event: Int) -> Bool {
+  catalog.families.of_event.get(event) is some(some(_))
+    and likeness(shape, catalog.events[event].shape) is some(best)
+    and best >= catalog.families.min_likeness
+    and every other, family in catalog.families.of_event {
+      if family is not none and likeness(shape, catalog.events[other].shape) is some(found) {
+        found < best or (found == best and other >= event)
+      }
+    }
+}
+
+// Only proofs call this, and to them it's none if comparing the shapes would panic.
+fn likeness(later: Shape, earlier: Shape) -> Likeness? { later.fit(earlier).likeness }
+
 pub fn Catalog.new(min_likeness: Likeness) -> Catalog {
   Catalog { families: Families.new(min_likeness) }
 }
 
 pub fn Catalog.add(edit self, detection: Detection, channel: Channel) {
+  claim @events.size == old @events.size + 1 and (old @events).is_prefix_of(@events)
+
+  // It joins the family of the earlier event that it's most like, among those that have one.
+  claim if Shape.of(detection.wiggle, channel.rate) returns shape {
+    every event in 0..old @events.size {
+      if is_best_match(old self, shape, event) {
+        @families.of_event[old @events.size] == (old @families.of_event)[event]
+      }
+    }
+  }
+
   shape = Shape.of(detection.wiggle, channel.rate)
   fits = @fits_of(shape)
   @families.add(fits.map(fit => fit.likeness))

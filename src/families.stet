@@ -38,6 +38,27 @@ pub fn Families.add(edit self, likenesses: [Likeness]) {
     }
   }
 
+  // It joins the family of its best match among the events that have one.
+  claim every event in 0..likenesses.size {
+    if is_best_member(old self, likenesses, event) {
+      @of_event[likenesses.size] == (old @of_event)[event]
+    }
+  }
+
+  // It starts a family just when it has matches and none of them has one.
+  claim if starts_family(old self, likenesses) {
+    @of_event[likenesses.size] == old @count and @count == old @count + 1
+  } else {
+    @count == old @count
+  }
+
+  // Its matches that had no family come with it.
+  claim every event, likeness in likenesses {
+    if likeness >= @min_likeness and (old @of_event)[event] is none {
+      @of_event[event] == @of_event[likenesses.size]
+    }
+  }
+
   // An earlier event gains a family only by matching the new one, and it's the new one's family.
   claim every event, likeness in likenesses {
     if @of_event[event] != (old @of_event)[event] {
@@ -72,6 +93,27 @@ pub fn Families.add(edit self, likenesses: [Likeness]) {
   @of_event.push(family)
 }
 
+// Whether `event` has a family and matches, and no other that has one is more alike, or is as alike
+// and earlier.
+pub spec fn is_best_member(families: Families, likenesses: [Likeness], event: Int) -> Bool {
+  likenesses.size == families.of_event.size
+    and 0 <= event < likenesses.size
+    and families.of_event[event] is not none
+    and likenesses[event] >= families.min_likeness
+    and every other, family in families.of_event {
+      family is none
+        or likenesses[other] < likenesses[event]
+        or (likenesses[other] == likenesses[event] and other >= event)
+    }
+}
+
+spec fn starts_family(families: Families, likenesses: [Likeness]) -> Bool {
+  likenesses.any(likeness => likeness >= families.min_likeness)
+    and every event, likeness in likenesses {
+      if likeness >= families.min_likeness { families.of_event.get(event) is some(none) }
+    }
+}
+
 // Returns the best match among the events that have a family. The earliest wins a tie.
 fn Families.closest_member(self, likenesses: [Likeness]) -> Size? {
   require likenesses.size == @of_event.size
@@ -85,6 +127,8 @@ fn Families.closest_member(self, likenesses: [Likeness]) -> Size? {
       result is some(best) and likenesses[best] >= likeness
     }
   }
+
+  claim if result is some(best) { is_best_member(self, likenesses, best) }
 
   var closest: Size? = none
   for event, likeness in likenesses {
