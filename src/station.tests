@@ -237,7 +237,3 @@ test "detection carries on after a gap, even one of a thousand years" {
   found = catalog_of(block(quakes([1])) + block(quakes([1]), later))
   expect found.families.of_event == [0, 0]
 }
-
-test "a damaged file is read without a panic" {
-  expect station_of(block(quakes([1, 1])).bytes).catalog.events.size == 2
-}

@@ -1,0 +1,112 @@
+// Damaged files, from their bytes to the screen. `stet test --thorough` doesn't damage the bytes
+// that a test gives to a station, so these tests do their own damage.
+import extra/term_ui as ui
+import ./app { App }
+import ./recordings { block, noise, quakes, rate, start }
+import ./view
+
+fn app_of(bytes: [u8]) -> App {
+  var app = App.new(recordings.settings)
+  app.receive(:more(copy bytes))
+  app
+}
+
+// A wide screen with an event chosen, so that every panel is drawn.
+fn screen_of(edit app: App) -> Text {
+  var session = ui.Session.new((120, 24))
+  session.send_keys("[")
+  session.render((edit provider) => with ui.View = edit provider { view.show(edit app) }).text()
+}
+
+// The blocks of a file with three quakes, samples that were sent twice, a gap and each kind of
+// fill.
+fn eventful_blocks() -> List<List<u8>> {
+  values = quakes([1, 1, 2]).map(value => value + 4000)
+  fills = List.filled(5, 0) + values[..rate] + [-2147483648] + List.filled(rate, 77)
+  blocks = [
+    block(values[..1000]),
+    block(values[990..1500], 990),
+    block(values[1510..1550] + fills, 1510),
+    block(values[1596..], 1596),
+  ]
+  blocks.map(text => copy text.bytes)
+}
+
+test "the file that gets damaged has every part of the format" {
+  var app = app_of(eventful_blocks().join([]))
+  screen = screen_of(edit app)
+  expect screen.contains("3 events, 1 family") and screen.contains("% alike")
+  expect screen.contains("╌") and screen.contains("Skipped 10,")
+}
+
+table Word | text: Str {
+  keyword  | "TIMESERIES "
+  new_line | "\n"
+  comma    | ","
+  escape   | "\x1b[2J"
+  highest  | " 2147483647 "
+  lowest   | " -2147483648 "
+  too_high | " 99999999999999999999 "
+}
+
+type Harm = overwrite(u8) | digit(u8) | insert(Word) | junk(u8) | remove(u8) | cut_off | swap_blocks
+data Damage { harm: Harm, block: u8, is_in_header: Bool, at: u16 }
+type Damages = List<Damage> where 1 <= it.size <= 6
+
+fn do_damage(edit blocks: [List<u8>], damage: Damage) {
+  number = Int(damage.block) % blocks.size
+  edit bytes = blocks[number]
+  size = if damage.is_in_header { bytes.find_or_end('\n') } else { bytes.size }
+  at = Int(damage.at) * 37 % (size + 1)
+  (count, replacement): (Int, List<u8>) = match damage.harm {
+    :overwrite(byte) => (1, [byte])
+    :digit(digit) => (1, ['0' + digit % 10])
+    :insert(word) => (0, copy word.text.bytes)
+    :junk(byte) => (0, List.filled(3000, byte))
+    :remove(length) => (1 + Int(length), [])
+    :cut_off => (bytes.size, [])
+    :swap_blocks => return blocks.swap(number, Int(damage.at) % blocks.size)
+  }
+
+  bytes = bytes[..at] + replacement + bytes[min(at + count, bytes.size)..]
+}
+
+test "a damaged file is read and drawn without a panic" (damages: Damages) {
+  var blocks = eventful_blocks()
+  for damage in damages { do_damage(edit blocks, damage) }
+  var app = app_of(blocks.join([]))
+  screen = screen_of(edit app)
+  events = app.station.catalog.events
+  expect every i in 1..events.size { events[i].onset > events[i - 1].end }
+  expect not screen.has('\x1b')
+
+  // A long name pushes the count off the title.
+  if (app.station.reader.channel?.name.size else 0) <= 50 {
+    expect screen.contains(" {events.size.with_noun("event", "events")},")
+  }
+}
+
+test "the first and last years that a header can have are read and drawn" {
+  first = block(quakes([1])).replace("2027-01-09T06", "0000-01-01T00")
+  last = block(quakes([1])).replace("2027-01-09T06:00", "9999-12-31T23:59")
+  var app = app_of(first + last)
+  expect screen_of(edit app).contains("2 events, 1 family")
+}
+
+test "a spoiled number is reported, and costs only an event that needed it" (at: u16, byte: u8) {
+  values = quakes([1])
+  tick = Int(at) * 37 % values.size
+  spoiled = concat([block(values[..tick]), "1", [byte | 0x40], "2\n"])
+  var app = app_of(spoiled + concat([values[tick + 1..].map(value => "{value}\n").join("")]))
+  expect screen_of(edit app).contains("Skipped 1, last at line {tick + 2}:")
+
+  // The filter needs a quarter of a second on each side of the 31 before the onset and the ten
+  // after.
+  event = app_of(block(values)).station.catalog.events[0]
+  is_needed = event.onset - 31s - 250ms < start + 1s * tick / rate <= event.end + 250ms
+  if is_needed {
+    expect app.station.catalog.events.all(other => other.onset > event.onset)
+  } else {
+    expect app.station.catalog.events == [event]
+  }
+}
