@@ -23,6 +23,7 @@
 - The unbroken second before a run of zeros is one second's count of samples, none of them missing or part of a fill. A missing sample also ends a run of zeros or a held value.
 - A fill is marked as a gap once the ground is back, but isn't counted in the yellow line of what was skipped.
 - The first good header fixes the channel and the rate. Other blocks are skipped, and a yellow line counts all that was skipped and explains the last.
+- A header or a number that was cut off by the next header is skipped, and that next header is read.
 - A word that isn't a number stands for one missing sample.
 - A block's time is rounded to the nearest sample, so less than half a sample of jitter isn't a gap.
 - Time only goes forward. Samples for a time that has passed are skipped, even if they'd fill a gap. So a block that's dated far ahead shuts out those after it, until it's deleted from the file.

@@ -110,3 +110,15 @@ test "a spoiled number is reported, and costs only an event that needed it" (at:
     expect app.station.catalog.events == [event]
   }
 }
+
+test "a writer that was cut off at any byte and restarted sets nothing off" {
+  (before, lost) = (noise(40), block([3, -12], 40 * rate))
+  torn = lost.first_bytes(each(0..lost.size)) + each("", "\x00".repeat(4096))
+
+  // The sensor comes back an hour later, with another offset.
+  after = quakes([1]).map(value => value + 9000)
+  var app = app_of(block(before) + torn + block(after, 3600 * rate))
+  expect app.station.catalog.events.size == 1
+  expect (app.station.catalog.events[0].onset - (start + 61m)).abs() < 500ms
+  expect screen_of(edit app).contains("╌")
+}

@@ -45,8 +45,7 @@ pub fn Reader.new() -> Reader { Reader {} }
 
 // Returns the sample that this byte completes, if any.
 pub fn Reader.push(edit self, byte: u8) -> Sample? {
-  is_end = if @is_in_header { byte == '\n' } else { byte.is_space() }
-  if not is_end {
+  if not @is_end(byte) {
     @hold(byte)
     return none
   }
@@ -56,6 +55,12 @@ pub fn Reader.push(edit self, byte: u8) -> Sample? {
   @is_overlong = false
   if byte == '\n' { @line += 1 }
   sample
+}
+
+// Whether this byte ends what's pending. A header runs to the end of its line, or to the next
+// header.
+fn Reader.is_end(self, byte: u8) -> Bool {
+  byte == '\n' or (byte.is_space() and (not @is_in_header or @pending.ends_with(header_keyword)))
 }
 
 fn Reader.hold(edit self, byte: u8) {
@@ -69,16 +74,21 @@ fn Reader.hold(edit self, byte: u8) {
 }
 
 fn Reader.finish_pending(edit self) -> Sample? {
-  if @is_in_header {
+  if @pending.ends_with(header_keyword) {
+    // A writer that was restarted may have left part of a header or a number in front of this one.
+    if @is_in_header {
+      @skip(:bad_header)
+    } else if @pending.size > header_keyword.size {
+      @skip(:bad_sample)
+    }
+
+    @is_in_header = true
+  } else if @is_in_header {
     @is_in_header = false
     @start_block() catch problem {
       @block = :unusable(problem)
       @skip(problem)
     }
-  } else if @pending.ends_with(header_keyword) {
-    // A writer that was restarted may have left part of a number in front of its header.
-    if @pending.size > header_keyword.size { @skip(:bad_sample) }
-    @is_in_header = true
   } else if not @pending.is_empty() {
     return @finish_sample() catch problem {
       @skip(problem)

@@ -61,6 +61,16 @@ test "a header is found after a torn write" {
   expect_read("{header("00")}1 {junk}{header("01")}2\n", [(0, 1), (100, 2)], skipped)
 }
 
+test "a header is found after a torn header, and doesn't take that one's time" {
+  torn = each("TIMESERIES ", "TIMESERIES AF_RI", header("00.01").trim_suffix("nts\n"))
+  skipped = Skipped { count: 1, line: 3, problem: :bad_header }
+  expect_read("{header("00")}1\n{torn}{header("01")}2\n", [(0, 1), (100, 2)], skipped)
+}
+
+test "a channel may have the keyword in its name" {
+  expect_read("{header("00", name: each("TIMESERIES", "A_TIMESERIES_Z"))}1\n", [(0, 1)])
+}
+
 test "a block that can't be used is skipped whole" {
   (bad, problem) = each<(Text, Problem)>(
     (header("xx"), :bad_header),
