@@ -27,6 +27,7 @@
 - A word that isn't a number stands for one missing sample.
 - A block's time is rounded to the nearest sample, so less than half a sample of jitter isn't a gap.
 - Time only goes forward. Samples for a time that has passed are skipped, even if they'd fill a gap. So a block that's dated far ahead shuts out those after it, until it's deleted from the file.
+- Where a block overlaps the latest sample, it has to repeat that sample. If it has another number or a damaged one there, the sample after is skipped too, which leaves a gap.
 - If the first or last kilobyte of what has been read changes, the program starts again from the top of the file, and names the families afresh.
 - A file that can't be read at the start is an error, with exit code 1. Later it's a red line, and the program keeps trying.
 - Nothing is saved. The same file and options always give the same events and families.

@@ -122,3 +122,10 @@ test "a writer that was cut off at any byte and restarted sets nothing off" {
   expect (app.station.catalog.events[0].onset - (start + 61m)).abs() < 500ms
   expect screen_of(edit app).contains("╌")
 }
+
+test "a clock that was set back sets nothing off, wherever a number is spoiled" {
+  var words = noise(30, seed: 2).map(value => "{value + 9000}\n")
+  words[each(0..10)] = "?\n"
+  app = app_of(block(noise(40)) + block([], 40 * rate - 5) + words.join(""))
+  expect app.station.catalog.events.is_empty()
+}

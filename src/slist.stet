@@ -116,21 +116,23 @@ fn Reader.finish_sample(edit self) -> Sample {
   }
 
   @block = :timed(tick + 1)
-  number = @pending.to_int() else fail Problem.bad_sample
-  value = i32.of(number) else fail Problem.bad_sample
-  if @is_overlong { fail Problem.bad_sample }
+  number = @pending_number()
 
-  if tick < @free_tick {
-    // A block that was sent twice agrees with what's here. If this one doesn't, the clock was set
-    // back and real motion has been skipped, so a gap has to show where the two blocks meet.
-    if @latest is some(kept) and kept.tick == tick and kept.value != value { @free_tick = tick + 2 }
-    fail Problem.out_of_order
-  }
+  // A block that was sent twice agrees with what's here. If this one doesn't, the clock may have
+  // been set back and real motion skipped, so a gap has to show where the two blocks meet.
+  if @latest is some(kept) and kept.tick == tick and number != kept.value { @free_tick = tick + 2 }
+
+  value = number else fail Problem.bad_sample
+  if tick < @free_tick { fail Problem.out_of_order }
 
   sample = Sample { tick, value }
   @latest = sample
   @free_tick = tick + 1
   sample
+}
+
+fn Reader.pending_number(self) -> i32? {
+  if @is_overlong { none } else { i32.of(try @pending.to_int()) }
 }
 
 fn Reader.skip(edit self, problem: Problem) {
