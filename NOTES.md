@@ -2,6 +2,7 @@
 
 ## Open questions about the spec
 - **Should the ten seconds count from the first wave instead?** They count from the onset, which the filter can put a quarter of a second before a strong quake's first wave. So waves 9.8 seconds apart can be one event in a small quake, and two in a large one, whose larger wave still joins the family.
+- **Should a wiggle be cut at the loudest second instead of the largest swing?** So that size doesn't move the cut, a swing up to ten seconds before the onset can be the largest. The price is that a glitch there, if it's taller than a faint quake, takes over that quake's wiggle and size, as one in the ten seconds after does. Cutting at the loudest second would ignore both, but would move every wiggle.
 
 ## Rules that must always hold
 1. An event is in at most one family, and once it's in one, it stays there.
@@ -16,6 +17,7 @@
 ## Other rules that a user would notice
 - A stronger quake over the *same* noise has a cleaner shape, so it can join a family that a barely visible one misses. It can also shake for long enough to swallow the next quake.
 - A quake within 30 seconds of a larger one may be missed, since that one is then part of the background.
+- The last second before an onset is always searched for the largest swing, even if it's in the event before.
 - Shaking that triggers just after an event has ended isn't listed if its largest swing was in that event's first ten seconds.
 - A repeat that was missed, as in a gap, shows in the chart as one long wait.
 - A number isn't read until white space follows it, and a header's count of samples is ignored.

@@ -57,7 +57,7 @@ The file is SLIST, as written by ObsPy or mseed2ascii: one channel of 32-bit who
 ## How it decides
 1. The mean of half a second is taken from each sample, which removes the sensor's offset and the ocean's swell.
 2. An event begins when the last second has more than 6 times the power of the 30 before it (`--trigger`). It lasts at least ten seconds from its onset, and whatever shakes in that time is part of it. Past that, it ends five seconds after the power was last so high, and after its largest swing. At the start and after a gap, the title says SETTLING until there are 31 unbroken seconds.
-3. Its wiggle, from three seconds before its largest swing to five after, is scaled to a standard height and slid up to three seconds against every earlier event's. Two match if their correlation reaches 80% (`--alike`).
+3. Its largest swing is looked for from ten seconds before its onset, since a brief first wave may only trigger in a larger copy. That search stops at the end of the event before. Its wiggle, from three seconds before that swing to five after, is scaled to a standard height and slid up to three seconds against every earlier event's. Two match if their correlation reaches 80% (`--alike`).
 4. It joins the family of its best match among the events that have one, or else starts a family. Any matches that had no family come with it. Families never merge.
 
 One station can't always tell a second wave from a second quake. Two quakes within an event's ten seconds become one event, and waves more than ten seconds apart may be listed separately. The filter can put a strong quake's onset up to a quarter of a second before its first wave, and the ten seconds count from there.

@@ -13,7 +13,8 @@ pub const background_seconds = 30
 const min_event_seconds = 10
 
 // An event's wiggle is cut around its peak. It isn't cut at the onset, because a larger copy of
-// the same event triggers sooner.
+// the same event triggers sooner. That copy may even trigger on a wave that's too brief to set the
+// smaller one off, so the peak is also looked for in the ten seconds before the onset.
 pub const seconds_before_peak = 3
 pub const seconds_after_peak = 5
 
@@ -53,19 +54,20 @@ fn Windows.is_loud(self, rate: Rate, ratio: TriggerRatio) -> Bool {
     and @recent * background_seconds > @background * recent_seconds * ratio
 }
 
-fn Windows.latest(self, count: Size) -> List<Level> {
-  List.filled_by(count, i => @levels[@levels.size - count + i])
+// Returns the levels of the ticks `first..end`, given that the latest is at `now`.
+fn Windows.between(self, first: Int, end: Int, now: Tick) -> List<Level> {
+  List.filled_by(end - first, i => @levels[@levels.size - 1 - (now - first) + i])
 }
 
-// Begins an event at `now`. The swing that set it off may be anywhere in the recent window.
-fn Windows.begin_event(self, now: Tick, rate: Rate) -> Detection {
-  recent = @latest(recent_seconds * rate)
-  at = recent.find_min_by(level => -level.abs()) else panic("a window isn't empty")
+// Begins an event at `now`, with the largest swing since `first` as its peak so far.
+fn Windows.begin_event(self, first: Int, now: Tick, rate: Rate) -> Detection {
+  levels = @between(first, now + 1, now)
+  at = levels.find_min_by(level => -level.abs()) else panic("a window isn't empty")
   Detection {
     onset: now,
-    peak: now - (recent.size - 1 - at),
+    peak: first + at,
     end: now + min_event_seconds * rate,
-    height: recent[at].abs(),
+    height: levels[at].abs(),
   }
 }
 
@@ -78,6 +80,8 @@ pub type Detector {
   pub readonly current: Detection? = none,
   // Swings up to this tick are part of the event that was given last.
   taken_until: Int = 0,
+  // The tick after the last event's end, whether or not it was given.
+  quiet_since: Tick = 0,
   pub readonly arrived: ProofOnly<List<Int>> = proof_only([]),
   // The onset of each event that it has given.
   pub readonly onsets: ProofOnly<List<Int>> = proof_only([]),
@@ -132,6 +136,7 @@ pub fn Detector.push(edit self, motion: Motion) -> Detection? {
     result is none
       and @current is none
       and @taken_until == 0
+      and @quiet_since == 0
       and @windows.levels.size == 1
       and @windows.recent == motion.level * motion.level
       and @windows.background == 0
@@ -143,23 +148,30 @@ pub fn Detector.push(edit self, motion: Motion) -> Detection? {
     @windows = Windows {}
     @current = none
     @taken_until = 0
+    @quiet_since = 0
   }
 
   @next_tick = now + 1
   @windows.push(motion.level, @rate)
   is_loud = @windows.is_loud(@rate, @trigger_ratio)
-  if is_loud and @current is none { @current = @windows.begin_event(now, @rate) }
+  if is_loud and @current is none {
+    // The swing that set it off may be anywhere in the recent window, even in the last event.
+    first = @quiet_since.clamp(now - min_event_seconds * @rate, now + 1 - recent_seconds * @rate)
+    @current = @windows.begin_event(first, now, @rate)
+  }
 
   edit event = @current else return none
   is_peak = motion.level.abs() > event.height
   if is_peak { (event.peak, event.height) = (now, motion.level.abs()) }
 
   if is_loud or is_peak { event.end = max(event.end, now + seconds_after_peak * @rate) }
-  if now == event.peak + seconds_after_peak * @rate {
-    event.wiggle = @windows.latest((seconds_before_peak + seconds_after_peak) * @rate)
+  last = event.peak + seconds_after_peak * @rate
+  if now == max(last, event.onset) {
+    event.wiggle = @windows.between(event.peak + 1 - seconds_before_peak * @rate, last + 1, now)
   }
 
   if now != event.end { return none }
+  @quiet_since = now + 1
 
   // A weak wave can take most of a second to trigger, and by then its own event may have ended.
   if event.peak <= @taken_until {

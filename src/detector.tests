@@ -35,6 +35,21 @@ test "the peak may come before the trigger" {
   expect detect(hum_with(60, [(400, 7), (405, 3)])).map(e => (e.onset, e.peak)) == [(405, 400)]
 }
 
+test "the peak may be a swing that didn't trigger, up to ten seconds before the onset" {
+  levels = hum_with(60, [(320, 7), (410, 6), (415, 6)])
+  wiggle = copy levels[291..371]
+  expect detect(levels) == [Detection { onset: 415, peak: 320, end: 515, height: 7, wiggle }]
+  expect detect(hum_with(60, [(315, 7), (410, 6), (415, 6)])).map(e => e.peak) == [315]
+  expect detect(hum_with(60, [(314, 7), (410, 6), (415, 6)])).map(e => e.peak) == [410]
+}
+
+test "the search for a peak doesn't go back into the last event" {
+  // The first event ends at 539, and it takes both swings of 25 to trigger the second.
+  (stray, peak) = each((539, 600), (540, 540))
+  levels = hum_with(90, [(400, 20), (480, 60), (stray, 26), (600, 25), (605, 25)])
+  expect detect(levels).map(e => e.peak) == [480, peak]
+}
+
 test "two waves up to ten seconds apart are one event, and two further apart are two" {
   expect detect(hum_with(90, [(400, 20), (440, 60)])).map(e => e.peak) == [440]
   expect detect(hum_with(90, [(400, 20), (500, 60)])).map(e => e.peak) == [500]
@@ -84,26 +99,29 @@ fn scattered(swings: Swings) -> List<Level> {
 
 // Written from the rule in README.md: an event begins when the last second is louder than the 30
 // before it. It lasts at least ten seconds, and ends five seconds after it was last loud and after
-// its largest swing. It isn't listed if that swing was in an earlier event's first ten seconds.
+// its largest swing. That's looked for from ten seconds before the onset, but only one second of
+// those can be in the last event. It isn't listed if that swing was in an earlier event's first ten
+// seconds.
 fn plain_detect(levels: [Level]) -> List<Detection> {
   loud = List.filled_by(
     levels.size,
     t => t >= 309
       and 30 * levels[t - 9..t + 1].sum(x => x * x) > 6 * levels[t - 309..t - 9].sum(x => x * x),
   )
-  var found = List<Detection>(), onset: Int? = none
+  var found = List<Detection>(), onset: Int? = none, last_end = -1
   for now in 0..levels.size {
     if onset is none and loud[now] { onset = now }
     start = onset else continue
-    height = levels[start - 9..now + 1].map(x => x.abs()).max() else 0
-    peak = start - 9 + (levels[start - 9..].find_where(x => x.abs() == height) else 0)
+    from = min(max(start - 100, last_end + 1), start - 9)
+    height = levels[from..now + 1].map(x => x.abs()).max() else 0
+    peak = from + (levels[from..].find_where(x => x.abs() == height) else 0)
     if now >= start + 100 and now >= peak + 50 and not loud[now - 49..now + 1].has(true) {
       wiggle = copy levels[peak - 29..peak + 51]
       if found.all(earlier => peak > earlier.onset + 100) {
         found.push(Detection { onset: start, peak, end: now, height, wiggle })
       }
 
-      onset = none
+      (onset, last_end) = (none, now)
     }
   }
 

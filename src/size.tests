@@ -1,0 +1,105 @@
+// Making an event larger never changes its family, starting from the samples in the file.
+import math { tau }
+import random
+import ./catalog { Catalog }
+import ./recordings { block }
+import ./samples { Rate }
+import ./station { Station }
+
+// It begins `start` seconds into its quake, and fades by a factor of e every `decay` seconds.
+data Wave { start: F64, height: F64, hertz: F64, decay: F64 }
+
+fn swing(waves: [Wave], seconds: F64) -> Int {
+  var sum = 0.0
+  for wave in waves {
+    age = seconds - wave.start
+    if age > 0.0 {
+      sum += wave.height * (-age / wave.decay).exp() * (tau * wave.hertz * age).sin()
+    }
+  }
+
+  sum.round().to_int() else panic("it's finite")
+}
+
+// A minute of noise of up to 3000 counts, with a quake from its 36th second. All that the quake's
+// wiggle could cover is multiplied by `factor`. That begins with a lull, so that it's the waves
+// that trigger and not the multiplied noise before them.
+fn minute(waves: [Wave], rate: Rate, factor: Int) -> List<Int> {
+  var rng = random.new(1), values = List<Int>()
+  for tick in -36 * rate..24 * rate {
+    noise = if -4 * rate <= tick < 0 { rng.between(-10, 10) } else { rng.between(-3000, 3000) }
+    is_event = -4 * rate <= tick < 20 * rate
+    values.push(
+      if is_event { (noise + swing(waves, F64(tick) / F64(rate))) * factor } else { noise }
+    )
+  }
+
+  values
+}
+
+// The quake, and after a gap the same quake `factor` times as large, on another offset.
+fn catalog_of(waves: [Wave], rate: Rate, factor: Int) -> Catalog {
+  var station = Station.new(recordings.settings)
+  station.read(block(minute(waves, rate, 1).map(value => value + 4000), sps: rate))
+  station.read(block(minute(waves, rate, factor).map(value => value - 900), 100 * rate, rate))
+  station.catalog
+}
+
+fn expect_same_but_larger(found: Catalog, factor: Int) {
+  expect found.families.of_event == [0, 0]
+  expect found.events[1].shape == found.events[0].shape
+  expect (found.events[1].counts / found.events[0].counts - F64(factor)).abs() < 1e-9
+}
+
+test "a sharp first wave is the largest swing, whether or not it's large enough to trigger" {
+  waves = [
+    Wave { start: 0.0, height: 40_000.0, hertz: 20.0, decay: 0.025 },
+    Wave { start: each(2.0, 6.0, 9.0), height: 18_000.0, hertz: 5.0, decay: 2.5 },
+  ]
+  factor = each(2, 50)
+  found = catalog_of(waves, 100, factor)
+  expect found.events[0].onset - recordings.start > 37s
+  expect found.events[1].onset - (recordings.start + 100s) < 37s
+  expect_same_but_larger(found, factor)
+}
+
+table Speed | rate: Rate {
+  slowest   | 10
+  slow      | 40
+  usual     | 100
+  odd       | 133
+  thinned   | 250
+}
+
+// The faintest of each kind doesn't trigger, and a sharp wave can be the taller without triggering.
+table Kind | decay: F64 | min_height: F64 {
+  sharp    | 0.025      | 20_000.0
+  short    | 0.3        | 8000.0
+  ringing  | 2.5        | 5000.0
+}
+
+data Drawn { kind: Kind, start: u8, height: u8, pitch: u8 }
+
+// Every wave begins in the quake's first nine seconds.
+fn wave_of(drawn: Drawn, rate: Rate) -> Wave {
+  Wave {
+    start: F64(Int(drawn.start) * 7 % 19) / 2.0,
+    height: drawn.kind.min_height * (F64(drawn.height % 8) / 2.0).exp2(),
+    hertz: min(F64(rate), 80.0) * (0.1 + 0.02 * F64(drawn.pitch % 16)),
+    decay: drawn.kind.decay,
+  }
+}
+
+test "a larger copy of a quake has the same shape, at any rate and whichever wave triggers" (
+  quake: [Drawn; 3],
+  speed: Speed,
+  larger_by: u8,
+) {
+  factor = 2 + Int(larger_by)
+  found = catalog_of(quake.map(drawn => wave_of(drawn, speed.rate)), speed.rate, factor)
+
+  // The smaller one may be too faint to be an event at all.
+  if found.events.any(event => event.onset < recordings.start + 1m) {
+    expect_same_but_larger(found, factor)
+  }
+}
