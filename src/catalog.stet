@@ -28,6 +28,10 @@ pub type Catalog { pub readonly events: List<Event> = [], pub readonly families:
     }
   }
 
+pub spec fn is_listed_as(detection: Detection, channel: Channel, event: Event) -> Bool {
+  event.onset == channel.time_of(detection.onset) and event.end == channel.time_of(detection.end)
+}
+
 spec fn is_match(events: [Event], min_likeness: Int, a: Int, b: Int) -> Bool {
   (earlier, later) = (min(a, b), max(a, b))
   0 <= earlier < later < events.size
@@ -55,6 +59,7 @@ pub fn Catalog.new(min_likeness: Likeness) -> Catalog {
 
 pub fn Catalog.add(edit self, detection: Detection, channel: Channel) {
   claim @events.size == old @events.size + 1 and (old @events).is_prefix_of(@events)
+  claim is_listed_as(detection, channel, @events[old @events.size])
 
   // It joins the family of the earlier event that it's most like, among those that have one.
   claim if Shape.of(detection.wiggle, channel.rate) returns shape {

@@ -75,7 +75,7 @@ pub type Detector {
   pub readonly rate: Rate,
   trigger_ratio: TriggerRatio,
   windows: Windows = Windows {},
-  next_tick: Tick = 0,
+  pub readonly next_tick: Tick = 0,
   // The event that's under way. Its `end` moves on for as long as the shaking does.
   pub readonly current: Detection? = none,
   // Swings up to this tick are part of the event that was given last.
@@ -83,33 +83,23 @@ pub type Detector {
   // The tick after the last event's end, whether or not it was given.
   quiet_since: Tick = 0,
   pub readonly arrived: ProofOnly<List<Int>> = proof_only([]),
-  // The onset of each event that it has given.
-  pub readonly onsets: ProofOnly<List<Int>> = proof_only([]),
+  // The events that it has given.
+  pub readonly given: ProofOnly<List<Detection>> = proof_only([]),
 }
   claim every tick in @next_tick - @windows.levels.size..@next_tick { @arrived.has(tick) }
   claim if @current is some(event) {
     every tick in event.onset - 30 * @rate..@next_tick { @arrived.has(tick) }
   }
 
-  // So long as time goes forward, no two events begin within ten seconds of each other.
-  claim if goes_forward(@arrived) {
-    every later, onset in @onsets {
-      every earlier in 0..later { onset - @onsets[earlier] > 10 * @rate }
-    }
+  // Every event lasts at least ten seconds, and is over before the next begins.
+  claim every later, event in @given {
+    event.onset + 10 * @rate <= event.end < @next_tick
+      and every earlier in 0..later { @given[earlier].end < event.onset }
   }
 
-  // That holds because each event's first ten seconds are over before the next begins.
-  claim if @current is some(event) { event.end >= event.onset + 10 * @rate }
-  claim every onset in @onsets { @arrived.has(onset + 10 * @rate) }
-  claim if goes_forward(@arrived) and @current is some(event) {
-    every onset in @onsets { onset + 10 * @rate < event.onset }
+  claim if @current is some(event) {
+    event.end >= event.onset + 10 * @rate and every earlier in @given { earlier.end < event.onset }
   }
-
-spec fn goes_forward(ticks: [Int]) -> Bool {
-  every later, tick in ticks {
-    every earlier in 0..later { ticks[earlier] < tick }
-  }
-}
 
 pub fn Detector.new(rate: Rate, trigger_ratio: TriggerRatio) -> Detector {
   Detector { rate, trigger_ratio }
@@ -120,8 +110,11 @@ pub fn Detector.is_settled(self) -> Bool { @windows.levels.size == full_size(@ra
 
 // Returns the event that ends with this motion, if any.
 pub fn Detector.push(edit self, motion: Motion) -> Detection? {
+  proved require motion.tick >= @next_tick
+
   claim @arrived == old @arrived + [motion.tick] and @rate == old @rate
-  claim @onsets == if result is some(event) { old @onsets + [event.onset] } else { old @onsets }
+  claim @next_tick == motion.tick + 1
+  claim @given == if result is some(event) { old @given + [event] } else { old @given }
 
   // An event lasts at least ten seconds, and isn't given until it's over.
   claim if result is some(event) { event.onset + 10 * @rate <= event.end == motion.tick }
@@ -180,6 +173,6 @@ pub fn Detector.push(edit self, motion: Motion) -> Detection? {
   }
 
   @taken_until = event.onset + min_event_seconds * @rate
-  @onsets = proof_only(@onsets + [event.onset])
+  @given = proof_only(@given + [event])
   @current.take()
 }

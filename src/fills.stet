@@ -15,10 +15,11 @@ pub data Run { first: Tick, end: Tick, value: i32 }
 pub type Fills {
   rate: Rate,
   // The run that the latest sample is in.
-  run: Run = Run { first: 0, end: 0, value: 0 },
+  pub readonly run: Run = Run { first: 0, end: 0, value: 0 },
   // The unbroken ground just before that run, up to a second of it.
   ground: Deque<i32> = Deque(),
 }
+  claim @run.first <= @run.end
 
 pub fn Fills.new(rate: Rate) -> Fills { Fills { rate } }
 
@@ -27,6 +28,11 @@ pub fn Fills.is_unbroken(self) -> Bool { @ground.size == @rate and not @is_in_fi
 
 // Returns the run that ended before this sample, if one did and it wasn't a fill.
 pub fn Fills.push(edit self, sample: Sample) -> Run? {
+  proved require sample.tick >= @run.end
+
+  claim @run.end == sample.tick + 1 and @run.first >= old @run.first
+  claim if result is some(run) { run == old @run and run.end <= @run.first }
+
   is_next = sample.tick == @run.end
   if is_next and sample.value == @run.value {
     @run.end += 1

@@ -20,7 +20,7 @@ pub type Filter {
   // The samples just before `next_tick`, and their sum.
   window: Deque<i32> = Deque(),
   sum: Int = 0,
-  next_tick: Tick = 0,
+  pub readonly next_tick: Tick = 0,
   pub readonly arrived: ProofOnly<List<Int>> = proof_only([]),
 }
   claim @window.size < width(@rate)
@@ -30,7 +30,11 @@ pub fn Filter.new(rate: Rate) -> Filter { Filter { rate } }
 
 // Returns the motion of a quarter of a second before this sample.
 pub fn Filter.push(edit self, sample: Sample) -> Motion? {
+  proved require sample.tick >= @next_tick
+
   claim @arrived == old @arrived + [sample.tick] and @rate == old @rate
+  claim @next_tick == sample.tick + 1
+  claim if result is some(motion) { motion.tick == sample.tick - @rate / 4 }
 
   // No motion is made up across a gap: every sample within a quarter of a second of it arrived.
   claim if result is some(motion) {

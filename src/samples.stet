@@ -15,6 +15,18 @@ pub fn Channel.time_of(self, tick: Tick) -> Moment {
   @origin + 1s * (tick / @rate) + 1s * (tick % @rate) / @rate
 }
 
+// A Moment stops at about the year 20,000, and a header can't be dated after 9999.
+pub const end_of_time = Moment.from_seconds(576_460_752_303)
+
+pub proof fn time_keeps_order(channel: Channel, earlier: Tick, later: Tick) {
+  require earlier < later and channel.time_of(later) < end_of_time
+
+  spec wait = channel.time_of(later) - channel.time_of(earlier)
+  claim wait > 0s
+  claim if later - earlier >= 10 * channel.rate { wait >= 10s }
+  claim if later - earlier > 10 * channel.rate { wait > 10s }
+}
+
 // Rounds to the nearest tick, which is negative before the origin.
 pub fn Channel.tick_at(self, moment: Moment) -> Int {
   Int((i128((moment - @origin).micros()) * @rate + 500_000).floor_div(1_000_000))

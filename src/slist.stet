@@ -33,18 +33,28 @@ pub type Reader {
   block: Block = :unusable(:no_header),
   latest: Sample? = none,
   // The earliest tick that a sample may still have.
-  free_tick: Tick = 0,
+  pub readonly free_tick: Tick = 0,
   line: Size = 1,
   // The word or the header that has begun to arrive.
   pending: List<u8> = [],
   is_in_header: Bool = false,
   is_overlong: Bool = false,
 }
+  claim if @latest is some(kept) { kept.tick + 1 <= @free_tick <= kept.tick + 2 }
+  claim if @block is :timed(_) { @channel is not none }
 
 pub fn Reader.new() -> Reader { Reader {} }
 
 // Returns the sample that this byte completes, if any.
 pub fn Reader.push(edit self, byte: u8) -> Sample? {
+  // Time only goes forward.
+  claim @free_tick >= old @free_tick
+  claim if result is some(sample) { old @free_tick <= sample.tick < @free_tick }
+
+  // The first good header fixes the channel, and no sample comes before it.
+  claim if old @channel is not none { @channel == old @channel }
+  claim if result is not none { @channel is not none }
+
   if not @is_end(byte) {
     @hold(byte)
     return none

@@ -5,7 +5,7 @@ import ./detector { Detector, TriggerRatio }
 import ./fills { Fills }
 import ./filter { Filter }
 import ./paper { Paper }
-import ./samples { Channel, Sample }
+import ./samples { Channel, Sample, end_of_time, time_keeps_order }
 import ./shape { Likeness }
 import ./slist { Reader }
 
@@ -13,6 +13,50 @@ pub data Settings { trigger_ratio: TriggerRatio, min_likeness: Likeness }
 
 // The stages that can't be made until a header has given the rate.
 type Stages { channel: Channel, fills: Fills, filter: Filter, detector: Detector }
+  claim @filter.rate == @channel.rate and @detector.rate == @channel.rate
+
+  // No stage is ahead of the one that feeds it, so each gets its input in order of time.
+  claim @filter.next_tick <= @fills.run.first
+  claim @detector.next_tick <= max(@filter.next_tick - @channel.rate / 4, 0)
+
+fn Stages.new(channel: Channel, trigger_ratio: TriggerRatio) -> Stages {
+  Stages {
+    channel,
+    fills: Fills.new(channel.rate),
+    filter: Filter.new(channel.rate),
+    detector: Detector.new(channel.rate, trigger_ratio),
+  }
+}
+
+fn Stages.push(edit self, sample: Sample, edit paper: Paper, edit events: Catalog) {
+  proved require sample.tick >= @fills.run.end and lists_all(events, @detector, @channel)
+
+  claim @fills.run.end == sample.tick + 1 and lists_all(events, @detector, @channel)
+  claim @channel == old @channel
+
+  if @fills.push(sample) is some(run) {
+    for tick in run.first..run.end {
+      invariant @filter.rate == @channel.rate and @detector.rate == @channel.rate
+      invariant @filter.next_tick <= tick
+      invariant @detector.next_tick <= max(@filter.next_tick - @channel.rate / 4, 0)
+      invariant lists_all(events, @detector, @channel)
+
+      motion = @filter.push(Sample { tick, value: run.value }) else continue
+      paper.draw(@channel.time_of(motion.tick), filter.to_counts(motion.level, @channel.rate))
+      if @detector.push(motion) is some(detection) { events.add(detection, @channel) }
+    }
+  }
+
+  if paper.is_blank() and @fills.is_in_fill() {
+    paper.begin_with_gap(@channel.time_of(sample.tick))
+  }
+}
+
+// Whether the catalog has just the events that the detector has given.
+spec fn lists_all(events: Catalog, source: Detector, channel: Channel) -> Bool {
+  events.events.size == source.given.size
+    and every i, event in events.events { catalog.is_listed_as(source.given[i], channel, event) }
+}
 
 pub type Station {
   pub readonly settings: Settings,
@@ -21,6 +65,13 @@ pub type Station {
   pub readonly paper: Paper = Paper.new(),
   pub readonly catalog: Catalog,
 }
+  claim if @stages is some(stages) {
+    @reader.channel == stages.channel
+      and stages.fills.run.end <= @reader.free_tick
+      and lists_all(@catalog, stages.detector, stages.channel)
+  } else {
+    @catalog.events.is_empty()
+  }
 
 pub fn Station.new(settings: Settings) -> Station {
   Station { settings, catalog: Catalog.new(settings.min_likeness) }
@@ -47,35 +98,35 @@ pub fn Station.read(edit self, bytes: [u8]) {
 }
 
 fn Station.read_byte(edit self, byte: u8) {
-  if @reader.push(byte) is some(sample) { @add_sample(sample) }
-}
-
-fn Station.add_sample(edit self, sample: Sample) {
+  sample = @reader.push(byte) else return
   if @stages is none {
     channel = @reader.channel else panic("a sample comes after a header")
-    detector = Detector.new(channel.rate, @settings.trigger_ratio)
-    @stages = Stages {
-      channel,
-      fills: Fills.new(channel.rate),
-      filter: Filter.new(channel.rate),
-      detector,
-    }
+    @stages = Stages.new(channel, @settings.trigger_ratio)
   }
 
   edit stages = @stages else panic("they were just made")
-  if stages.fills.push(sample) is some(run) {
-    for tick in run.first..run.end {
-      motion = stages.filter.push(Sample { tick, value: run.value }) else continue
-      @paper.draw(
-        stages.channel.time_of(motion.tick),
-        filter.to_counts(motion.level, stages.channel.rate),
-      )
-      if stages.detector.push(motion) is some(detection) { @catalog.add(detection, stages.channel) }
-    }
+  stages.push(sample, edit @paper, edit @catalog)
+}
+
+// Whatever the file holds, each event in the catalog lasts at least ten seconds, and the next
+// begins after it has ended.
+pub proof fn events_are_ten_seconds_apart(station: Station, earlier: Size, later: Size) {
+  spec events = station.catalog.events
+
+  require earlier <= later < events.size and events[later].end < end_of_time
+
+  claim events[later].end - events[later].onset >= 10s
+  claim if earlier < later {
+    events[later].onset > events[earlier].end and events[later].onset - events[earlier].onset > 10s
   }
 
-  if @paper.is_blank() and stages.fills.is_in_fill() {
-    @paper.begin_with_gap(stages.channel.time_of(sample.tick))
+  if station.stages is some(stages) {
+    (first, second) = (stages.detector.given[earlier], stages.detector.given[later])
+    time_keeps_order(stages.channel, second.onset, second.end)
+    if earlier < later {
+      time_keeps_order(stages.channel, first.end, second.onset)
+      time_keeps_order(stages.channel, first.onset, second.onset)
+    }
   }
 }
 
