@@ -9,6 +9,9 @@ pub type Tick = Size
 
 pub data Sample { tick: Tick, value: i32 }
 
+// For proofs, the value at each tick. A gap is a tick that has none.
+pub type Track = SpecMap<Int, Int>
+
 pub data Channel { name: Text, rate: Rate, origin: Moment }
 
 pub fn Channel.time_of(self, tick: Tick) -> Moment {
@@ -29,6 +32,8 @@ pub proof fn time_keeps_order(channel: Channel, earlier: Tick, later: Tick) {
 
 // Rounds to the nearest tick, which is negative before the origin.
 pub fn Channel.tick_at(self, moment: Moment) -> Int {
+  claim (result * 1_000_000 - (moment - @origin).micros() * @rate).abs() <= 500_000
+
   Int((i128((moment - @origin).micros()) * @rate + 500_000).floor_div(1_000_000))
 }
 

@@ -4,7 +4,7 @@
 //
 // The reader takes one byte at a time, so it can't tell how the bytes were divided on arrival.
 import time
-import ./samples { Channel, Rate, Sample, Tick }
+import ./samples { Channel, Rate, Sample, Tick, Track }
 
 const header_keyword = "TIMESERIES"
 
@@ -39,7 +39,13 @@ pub type Reader {
   pending: List<u8> = [],
   is_in_header: Bool = false,
   is_overlong: Bool = false,
+  // The samples that it has returned.
+  pub readonly given: ProofOnly<Track> = proof_only(SpecMap()),
 }
+  claim every tick, _ in @given { tick < @free_tick }
+  claim if @latest is some(kept) {
+    every tick, _ in @given { tick <= kept.tick }
+  }
   claim if @latest is some(kept) { kept.tick + 1 <= @free_tick <= kept.tick + 2 }
   claim if @block is :timed(_) { @channel is not none }
 
@@ -55,6 +61,56 @@ pub fn Reader.push(edit self, byte: u8) -> Sample? {
   claim if old @channel is not none { @channel == old @channel }
   claim if result is not none { @channel is not none }
 
+  claim identical(
+    @given,
+    if result is some(sample) {
+      (old @given).with_entry(sample.tick, sample.value)
+    } else {
+      old @given
+    },
+  )
+
+  // A word in a block takes one tick. It's the sample there if it's a 32-bit number and that time
+  // hasn't passed, and otherwise the tick is left empty.
+  claim if ends_word(old self, byte) and old @block is :timed(tick) {
+    @block is :timed(next)
+      and next == tick + 1
+      and if number_in(old self) is some(value) and tick >= old @free_tick {
+        result is some(sample) and sample.tick == tick and sample.value == value
+      } else {
+        result is none
+      }
+  } else {
+    result is none
+  }
+
+  // A header sets the time of the next word, so a late block leaves the ticks before it empty.
+  claim if ends_header(old self, byte) {
+    @block is :unusable(_)
+      or (parse_header(old @pending) returns header
+        and @channel is some(channel)
+        and header.name == channel.name
+        and header.rate == channel.rate
+        and @block == :timed(channel.tick_at(header.origin)))
+  } else if not ends_word(old self, byte) or old @block is :unusable(_) {
+    @block == old @block
+  }
+
+  // If a block goes back over the latest sample and doesn't repeat it, the next tick stays empty.
+  claim if ends_word(old self, byte)
+      and old @latest is some(kept)
+      and old @block == :timed(kept.tick) {
+    number_in(old self) == kept.value
+      or (@free_tick > kept.tick + 1 and not @given.has(kept.tick + 1))
+  }
+
+  // Each word or header that's left out is counted.
+  claim skipped_count(self) >= skipped_count(old self)
+  claim if (ends_word(old self, byte) and result is none)
+      or (ends_header(old self, byte) and @block is :unusable(_)) {
+    skipped_count(self) == skipped_count(old self) + 1
+  }
+
   if not @is_end(byte) {
     @hold(byte)
     return none
@@ -66,6 +122,24 @@ pub fn Reader.push(edit self, byte: u8) -> Sample? {
   if byte == '\n' { @line += 1 }
   sample
 }
+
+spec fn ends_word(reader: Reader, byte: u8) -> Bool {
+  byte.is_space()
+    and not reader.is_in_header
+    and not reader.pending.is_empty()
+    and not reader.pending.ends_with("TIMESERIES")
+}
+
+spec fn ends_header(reader: Reader, byte: u8) -> Bool {
+  byte == '\n' and reader.is_in_header and not reader.pending.ends_with("TIMESERIES")
+}
+
+spec fn number_in(reader: Reader) -> Int? {
+  number = try parsed_int(reader.pending)
+  if not reader.is_overlong and -(1 << 31) <= number < 1 << 31 { number } else { none }
+}
+
+spec fn skipped_count(reader: Reader) -> Int { reader.skipped?.count else 0 }
 
 // Whether this byte ends what's pending. A header runs to the end of its line, or to the next
 // header.
@@ -137,6 +211,7 @@ fn Reader.finish_sample(edit self) -> Sample {
 
   sample = Sample { tick, value }
   @latest = sample
+  @given = proof_only(@given.with_entry(tick, value))
   @free_tick = tick + 1
   sample
 }
