@@ -3,7 +3,7 @@
 // The sums are exact and cover fixed windows, so whether a moment is loud depends only on the 31
 // seconds up to it, and not on where the recording or its last gap began.
 import ./filter { Level, Motion }
-import ./samples { Rate, Tick }
+import ./samples { Rate, Tick, Track, is_unbroken }
 
 const recent_seconds = 1
 pub const background_seconds = 30
@@ -82,14 +82,18 @@ pub type Detector {
   taken_until: Int = 0,
   // The tick after the last event's end, whether or not it was given.
   quiet_since: Tick = 0,
-  pub readonly arrived: ProofOnly<List<Int>> = proof_only([]),
+  pub readonly arrived: ProofOnly<Track> = proof_only(SpecMap()),
   // The events that it has given.
   pub readonly given: ProofOnly<List<Detection>> = proof_only([]),
 }
-  claim every tick in @next_tick - @windows.levels.size..@next_tick { @arrived.has(tick) }
-  claim if @current is some(event) {
-    every tick in event.onset - 30 * @rate..@next_tick { @arrived.has(tick) }
+  // Nothing is missing from the background before an event, or from the event itself.
+  claim every event in @given {
+    is_unbroken(@arrived, event.onset + 1 - 31 * @rate, event.end)
   }
+  claim if @current is some(event) {
+    is_unbroken(@arrived, event.onset + 1 - 31 * @rate, @next_tick - 1)
+  }
+  claim is_unbroken(@arrived, @next_tick - @windows.levels.size, @next_tick - 1)
 
   // Every event lasts at least ten seconds, and is over before the next begins.
   claim every later, event in @given {
@@ -112,17 +116,12 @@ pub fn Detector.is_settled(self) -> Bool { @windows.levels.size == full_size(@ra
 pub fn Detector.push(edit self, motion: Motion) -> Detection? {
   proved require motion.tick >= @next_tick
 
-  claim @arrived == old @arrived + [motion.tick] and @rate == old @rate
-  claim @next_tick == motion.tick + 1
+  claim @next_tick == motion.tick + 1 and @rate == old @rate
+  claim identical(@arrived, (old @arrived).with_entry(motion.tick, motion.level))
   claim @given == if result is some(event) { old @given + [event] } else { old @given }
 
   // An event lasts at least ten seconds, and isn't given until it's over.
   claim if result is some(event) { event.onset + 10 * @rate <= event.end == motion.tick }
-
-  // Nothing is missing from 30 seconds before an event until its end.
-  claim if result is some(event) {
-    every tick in event.onset - 30 * @rate..=event.end { @arrived.has(tick) }
-  }
 
   // Nothing from before a gap is remembered after it.
   claim if motion.tick != old @next_tick {
@@ -136,7 +135,7 @@ pub fn Detector.push(edit self, motion: Motion) -> Detection? {
   }
 
   now = motion.tick
-  @arrived = proof_only(@arrived + [now])
+  @arrived = proof_only(@arrived.with_entry(now, motion.level))
   if now != @next_tick {
     @windows = Windows {}
     @current = none

@@ -2,7 +2,7 @@
 //
 // The filter subtracts the mean of half a second from the sample in its middle. It's exact, so a
 // larger input gives a larger copy of the output, and it forgets everything at a gap.
-import ./samples { Rate, Sample, Tick }
+import ./samples { Rate, Sample, Tick, Track, is_unbroken }
 
 // A filtered sample, in counts times the filter's width, so that nothing is rounded.
 pub type Level = Int where -(1 << 42) <= it <= 1 << 42
@@ -21,10 +21,14 @@ pub type Filter {
   window: Deque<i32> = Deque(),
   sum: Int = 0,
   pub readonly next_tick: Tick = 0,
-  pub readonly arrived: ProofOnly<List<Int>> = proof_only([]),
+  pub readonly arrived: ProofOnly<Track> = proof_only(SpecMap()),
+  pub readonly given: ProofOnly<Track> = proof_only(SpecMap()),
 }
+  // No motion is made up across a gap: every sample within a quarter of a second of it arrived.
+  claim every tick, _ in @given { is_unbroken(@arrived, tick - @rate / 4, tick + @rate / 4) }
+
   claim @window.size < width(@rate)
-  claim every tick in @next_tick - @window.size..@next_tick { @arrived.has(tick) }
+  claim is_unbroken(@arrived, @next_tick - @window.size, @next_tick - 1)
 
 pub fn Filter.new(rate: Rate) -> Filter { Filter { rate } }
 
@@ -32,16 +36,19 @@ pub fn Filter.new(rate: Rate) -> Filter { Filter { rate } }
 pub fn Filter.push(edit self, sample: Sample) -> Motion? {
   proved require sample.tick >= @next_tick
 
-  claim @arrived == old @arrived + [sample.tick] and @rate == old @rate
-  claim @next_tick == sample.tick + 1
+  claim @next_tick == sample.tick + 1 and @rate == old @rate
   claim if result is some(motion) { motion.tick == sample.tick - @rate / 4 }
+  claim identical(@arrived, (old @arrived).with_entry(sample.tick, sample.value))
+  claim identical(
+    @given,
+    if result is some(motion) {
+      (old @given).with_entry(motion.tick, motion.level)
+    } else {
+      old @given
+    },
+  )
 
-  // No motion is made up across a gap: every sample within a quarter of a second of it arrived.
-  claim if result is some(motion) {
-    every tick in motion.tick - @rate / 4..=motion.tick + @rate / 4 { @arrived.has(tick) }
-  }
-
-  @arrived = proof_only(@arrived + [sample.tick])
+  @arrived = proof_only(@arrived.with_entry(sample.tick, sample.value))
   if sample.tick != @next_tick {
     @window.clear()
     @sum = 0
@@ -54,5 +61,7 @@ pub fn Filter.push(edit self, sample: Sample) -> Motion? {
 
   level = Int(@window[reach(@rate)]) * width(@rate) - @sum
   @sum -= @window.remove(0)
-  Motion { tick: sample.tick - reach(@rate), level }
+  tick = sample.tick - reach(@rate)
+  @given = proof_only(@given.with_entry(tick, level))
+  Motion { tick, level }
 }

@@ -12,6 +12,10 @@ pub data Sample { tick: Tick, value: i32 }
 // For proofs, the value at each tick. A gap is a tick that has none.
 pub type Track = SpecMap<Int, Int>
 
+pub spec fn is_unbroken(track: Track, first: Int, last: Int) -> Bool {
+  every tick in first..=last { track.has(tick) }
+}
+
 pub data Channel { name: Text, rate: Rate, origin: Moment }
 
 pub fn Channel.time_of(self, tick: Tick) -> Moment {

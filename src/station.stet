@@ -2,10 +2,10 @@
 // detector, to the paper and the catalog.
 import ./catalog { Catalog }
 import ./detector { Detector, TriggerRatio }
-import ./fills { Fills }
+import ./fills { Fills, Run }
 import ./filter { Filter }
 import ./paper { Paper }
-import ./samples { Channel, Sample, end_of_time, time_keeps_order }
+import ./samples { Channel, Sample, Track, end_of_time, time_keeps_order }
 import ./shape { Likeness }
 import ./slist { Reader }
 
@@ -13,7 +13,12 @@ pub data Settings { trigger_ratio: TriggerRatio, min_likeness: Likeness }
 
 // The stages that can't be made until a header has given the rate.
 type Stages { channel: Channel, fills: Fills, filter: Filter, detector: Detector }
-  claim @filter.rate == @channel.rate and @detector.rate == @channel.rate
+  claim @fills.rate == @channel.rate
+    and @filter.rate == @channel.rate
+    and @detector.rate == @channel.rate
+
+  // Each stage has had all that the one before it gave, and nothing else.
+  claim identical(@filter.arrived, @fills.kept) and identical(@detector.arrived, @filter.given)
 
   // No stage is ahead of the one that feeds it, so each gets its input in order of time.
   claim @filter.next_tick <= @fills.run.first
@@ -33,12 +38,18 @@ fn Stages.push(edit self, sample: Sample, edit paper: Paper, edit events: Catalo
 
   claim @fills.run.end == sample.tick + 1 and lists_all(events, @detector, @channel)
   claim @channel == old @channel
+  claim identical(@fills.arrived, (old @fills.arrived).with_entry(sample.tick, sample.value))
 
   if @fills.push(sample) is some(run) {
     for tick in run.first..run.end {
       invariant @filter.rate == @channel.rate and @detector.rate == @channel.rate
       invariant @filter.next_tick <= tick
       invariant @detector.next_tick <= max(@filter.next_tick - @channel.rate / 4, 0)
+      invariant identical(
+        @filter.arrived,
+        fills.with_run(old @fills.kept, run.first, tick, run.value),
+      )
+      invariant identical(@detector.arrived, @filter.given)
       invariant lists_all(events, @detector, @channel)
 
       motion = @filter.push(Sample { tick, value: run.value }) else continue
@@ -68,9 +79,10 @@ pub type Station {
   claim if @stages is some(stages) {
     @reader.channel == stages.channel
       and stages.fills.run.end <= @reader.free_tick
+      and identical(stages.fills.arrived, @reader.given)
       and lists_all(@catalog, stages.detector, stages.channel)
   } else {
-    @catalog.events.is_empty()
+    @catalog.events.is_empty() and identical(@reader.given, SpecMap())
   }
 
 pub fn Station.new(settings: Settings) -> Station {
@@ -126,6 +138,28 @@ pub proof fn events_are_ten_seconds_apart(station: Station, earlier: Size, later
     if earlier < later {
       time_keeps_order(stages.channel, first.end, second.onset)
       time_keeps_order(stages.channel, first.onset, second.onset)
+    }
+  }
+}
+
+// Whatever the file holds, a listed event has no gap in it or in the 31 seconds before it. Each
+// tick there has a sample that was read from the file, and isn't part of a fill.
+pub proof fn no_event_touches_a_gap(station: Station, number: Size) {
+  require number < station.catalog.events.size
+
+  claim station.stages is some(stages)
+    and stages.detector.given.get(number) is some(event)
+    and catalog.is_listed_as(event, stages.channel, station.catalog.events[number])
+    and every tick in event.onset + 1 - 31 * stages.channel.rate - stages.channel.rate / 4
+        ..=event.end + stages.channel.rate / 4 {
+          is_ground(station.reader.given, stages.fills, tick)
+        }
+}
+
+spec fn is_ground(samples: Track, check: Fills, tick: Int) -> Bool {
+  samples.has(tick) and every run: Run {
+    if fills.is_run(samples, run) and run.first <= tick < run.end {
+      not fills.is_fill(run, check.kept, check.rate)
     }
   }
 }
