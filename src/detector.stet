@@ -23,6 +23,8 @@ pub type TriggerRatio = Int where 2 <= it <= 1000
 
 pub data Detection {
   onset: Tick,
+  // The largest swing from `since` to `end` is at `peak`.
+  since: Tick,
   peak: Tick,
   end: Tick,
   // The size of the swing at `peak`.
@@ -61,10 +63,25 @@ fn Windows.between(self, first: Int, end: Int, now: Tick) -> List<Level> {
 
 // Begins an event at `now`, with the largest swing since `first` as its peak so far.
 fn Windows.begin_event(self, first: Int, now: Tick, rate: Rate) -> Detection {
+  claim result.since == first
+    and result.onset == now
+    and result.end == now + 10 * rate
+    and first <= result.peak <= now
+  claim @levels[@levels.size - 1 - now + result.peak].abs() == result.height
+  claim every tick in first..=now {
+    @levels[@levels.size - 1 - now + tick].abs()
+      <= result.height - if tick < result.peak { 1 } else { 0 }
+  }
+
   levels = @between(first, now + 1, now)
   at = levels.find_min_by(level => -level.abs()) else panic("a window isn't empty")
+  prove every tick in first..=now {
+    levels[tick - first] == @levels[@levels.size - 1 - now + tick]
+  }
+
   Detection {
     onset: now,
+    since: first,
     peak: first + at,
     end: now + min_event_seconds * rate,
     height: levels[at].abs(),
@@ -93,7 +110,21 @@ pub type Detector {
   claim if @current is some(event) {
     is_unbroken(@arrived, event.onset + 1 - 31 * @rate, @next_tick - 1)
   }
-  claim is_unbroken(@arrived, @next_tick - @windows.levels.size, @next_tick - 1)
+  claim every tick, _ in @arrived { tick < @next_tick }
+  claim every tick in @next_tick - @windows.levels.size..@next_tick {
+    @arrived.get(tick) == @windows.levels[tick - @next_tick + @windows.levels.size]
+  }
+
+  // Each event's wiggle is the motion around its largest swing.
+  claim every event in @given {
+    has_peak(event, @arrived, event.end, @rate) and has_wiggle(event, @arrived, @rate)
+  }
+  claim if @current is some(event) {
+    has_peak(event, @arrived, @next_tick - 1, @rate)
+      and event.onset < @next_tick <= event.end
+      and @windows.levels.size == full_size(@rate)
+      and (@next_tick <= event.peak + 5 * @rate or has_wiggle(event, @arrived, @rate))
+  }
 
   // Every event lasts at least ten seconds, and is over before the next begins.
   claim every later, event in @given {
@@ -104,6 +135,23 @@ pub type Detector {
   claim if @current is some(event) {
     event.end >= event.onset + 10 * @rate and every earlier in @given { earlier.end < event.onset }
   }
+
+// Whether the event's peak is its largest swing up to `last`, and the earliest of those in a tie.
+pub spec fn has_peak(event: Detection, levels: Track, last: Int, rate: Int) -> Bool {
+  event.onset - 10 * rate <= event.since <= event.peak <= last
+    and event.peak + 5 * rate <= event.end
+    and levels.get(event.peak) is some(top)
+    and top.abs() == event.height
+    and every tick in event.since..=last {
+      levels.get(tick) is some(level)
+        and if tick < event.peak { level.abs() < event.height } else { level.abs() <= event.height }
+    }
+}
+
+pub spec fn has_wiggle(event: Detection, levels: Track, rate: Int) -> Bool {
+  event.wiggle.size == 8 * rate
+    and every i, level in event.wiggle { levels.get(event.peak + 1 - 3 * rate + i) == level }
+}
 
 pub fn Detector.new(rate: Rate, trigger_ratio: TriggerRatio) -> Detector {
   Detector { rate, trigger_ratio }
@@ -122,6 +170,17 @@ pub fn Detector.push(edit self, motion: Motion) -> Detection? {
 
   // An event lasts at least ten seconds, and isn't given until it's over.
   claim if result is some(event) { event.onset + 10 * @rate <= event.end == motion.tick }
+
+  // The search for a peak goes back ten seconds from the onset, unless an event ended in that time.
+  claim if old @current is none and @current is some(event) {
+    event.onset == motion.tick and event.since <= max(event.onset - 10 * @rate, @quiet_since)
+  }
+
+  claim if old @current is some(event) and (result else @current) is some(same) {
+    same.onset == event.onset and same.since == event.since
+  }
+
+  claim @quiet_since <= old @quiet_since or (old @current is not none and @current is none)
 
   // Nothing from before a gap is remembered after it.
   claim if motion.tick != old @next_tick {

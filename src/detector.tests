@@ -22,7 +22,8 @@ fn detect(levels: [Level], gaps: [(Int, Int)] = []) -> List<Detection> {
 test "a swing is picked out with the wiggle around it" {
   levels = hum_with(60, [(400, 20), (403, -90)])
   wiggle = copy levels[374..454]
-  expect detect(levels) == [Detection { onset: 400, peak: 403, end: 500, height: 90, wiggle }]
+  expect detect(levels)
+    == [Detection { onset: 400, since: 300, peak: 403, end: 500, height: 90, wiggle }]
 }
 
 test "the recent power has to exceed six times the background's" {
@@ -38,7 +39,8 @@ test "the peak may come before the trigger" {
 test "the peak may be a swing that didn't trigger, up to ten seconds before the onset" {
   levels = hum_with(60, [(320, 7), (410, 6), (415, 6)])
   wiggle = copy levels[291..371]
-  expect detect(levels) == [Detection { onset: 415, peak: 320, end: 515, height: 7, wiggle }]
+  expect detect(levels)
+    == [Detection { onset: 415, since: 315, peak: 320, end: 515, height: 7, wiggle }]
   expect detect(hum_with(60, [(315, 7), (410, 6), (415, 6)])).map(e => e.peak) == [315]
   expect detect(hum_with(60, [(314, 7), (410, 6), (415, 6)])).map(e => e.peak) == [410]
 }
@@ -118,7 +120,7 @@ fn plain_detect(levels: [Level]) -> List<Detection> {
     if now >= start + 100 and now >= peak + 50 and not loud[now - 49..now + 1].has(true) {
       wiggle = copy levels[peak - 29..peak + 51]
       if found.all(earlier => peak > earlier.onset + 100) {
-        found.push(Detection { onset: start, peak, end: now, height, wiggle })
+        found.push(Detection { onset: start, since: from, peak, end: now, height, wiggle })
       }
 
       (onset, last_end) = (none, now)

@@ -27,8 +27,33 @@ pub type Filter {
   // No motion is made up across a gap: every sample within a quarter of a second of it arrived.
   claim every tick, _ in @given { is_unbroken(@arrived, tick - @rate / 4, tick + @rate / 4) }
 
+  // Each level comes from those samples alone.
+  claim every tick, level in @given { level == level_at(@arrived, tick, @rate / 4) }
+
+  claim every tick, _ in @arrived { tick < @next_tick }
   claim @window.size < width(@rate)
-  claim is_unbroken(@arrived, @next_tick - @window.size, @next_tick - 1)
+    and @sum == total(@arrived, @next_tick - @window.size, @next_tick)
+  claim every tick in @next_tick - @window.size..@next_tick {
+    @arrived.get(tick) == @window[tick - @next_tick + @window.size]
+  }
+
+// A sample less the mean of those within `side` ticks of it, times their number.
+pub spec fn level_at(samples: Track, tick: Int, side: Int) -> Int {
+  (samples.get(tick) else 0) * (2 * side + 1) - total(samples, tick - side, tick + side + 1)
+}
+
+spec fn total(samples: Track, first: Int, end: Int) -> Int {
+  range_list(first, end).sum(tick => samples.get(tick) else 0)
+}
+
+proof fn later_sample_changes_no_level(samples: Track, sample: Sample, side: Size) {
+  claim every tick: Int {
+    if tick + side < sample.tick {
+      level_at(samples.with_entry(sample.tick, sample.value), tick, side)
+        == level_at(samples, tick, side)
+    }
+  }
+}
 
 pub fn Filter.new(rate: Rate) -> Filter { Filter { rate } }
 
@@ -48,6 +73,7 @@ pub fn Filter.push(edit self, sample: Sample) -> Motion? {
     },
   )
 
+  proof later_sample_changes_no_level(@arrived, sample, @rate / 4)
   @arrived = proof_only(@arrived.with_entry(sample.tick, sample.value))
   if sample.tick != @next_tick {
     @window.clear()
@@ -62,6 +88,7 @@ pub fn Filter.push(edit self, sample: Sample) -> Motion? {
   level = Int(@window[reach(@rate)]) * width(@rate) - @sum
   @sum -= @window.remove(0)
   tick = sample.tick - reach(@rate)
+  prove level == level_at(@arrived, tick, @rate / 4)
   @given = proof_only(@given.with_entry(tick, level))
   Motion { tick, level }
 }

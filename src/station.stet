@@ -154,6 +154,16 @@ pub proof fn no_event_touches_a_gap(station: Station, number: Size) {
         ..=event.end + stages.channel.rate / 4 {
           is_ground(station.reader.given, stages.fills, tick)
         }
+
+  // Each of those ticks is within the filter's reach of some motion that the event needed.
+  if station.stages is some(stages) {
+    (event, rate) = (stages.detector.given[number], stages.channel.rate)
+    prove every tick in event.onset + 1 - 31 * rate - rate / 4..=event.end + rate / 4 {
+      stages.fills.kept.has(tick)
+    } by {
+      prove stages.filter.given.has(min(max(tick, event.onset + 1 - 31 * rate), event.end))
+    }
+  }
 }
 
 spec fn is_ground(samples: Track, check: Fills, tick: Int) -> Bool {

@@ -7,7 +7,10 @@ test "a repeat is slid into line, and drawn at the same height whatever its size
   channel = Channel { name: "", rate: 10, origin: Moment.epoch() }
   for (at, factor) in [(20, 1), (30, 7)] {
     wiggle: List<Level> = List.filled_by(80, i => factor * ([9, -5, 3].get(i - at) else 0))
-    catalog.add(Detection { onset: 0, peak: 0, end: 0, height: 9 * factor, wiggle }, channel)
+    catalog.add(
+      Detection { onset: 0, since: 0, peak: 0, end: 0, height: 9 * factor, wiggle },
+      channel,
+    )
   }
 
   draw(edit frame, catalog, 1)
