@@ -1,8 +1,8 @@
 // The events so far, and their families.
 import ./detector { Detection }
 import ./families { Families }
-import ./filter
-import ./samples { Channel }
+import ./filter { Level }
+import ./samples { Channel, Rate }
 import ./shape { Fit, Likeness, Shape }
 
 // The earlier event that another is most like, even if that's too little for a match.
@@ -28,8 +28,21 @@ pub type Catalog { pub readonly events: List<Event> = [], pub readonly families:
     }
   }
 
+  // The families depend on nothing but the events' shapes and their order.
+  claim families_of(@events.map(event => event.shape), @families.min_likeness) == @families
+
 pub spec fn is_listed_as(detection: Detection, channel: Channel, event: Event) -> Bool {
-  event.onset == channel.time_of(detection.onset) and event.end == channel.time_of(detection.end)
+  event.onset == channel.time_of(detection.onset)
+    and event.end == channel.time_of(detection.end)
+    and shape_of(detection.wiggle, channel.rate) == event.shape
+}
+
+pub spec fn families_of(shapes: [Shape], min_likeness: Likeness) -> Families? {
+  last = shapes.last() else return Families.new(min_likeness)
+  earlier = shapes[..shapes.size - 1]
+  before = try families_of(earlier, min_likeness)
+  if before.of_event.size != earlier.size { return none }
+  with_event(before, earlier.map(other => likeness(last, other) else 0))
 }
 
 spec fn is_match(events: [Event], min_likeness: Int, a: Int, b: Int) -> Bool {
@@ -50,14 +63,22 @@ spec fn is_best_match(catalog: Catalog, shape: Shape, event: Int) -> Bool {
     }
 }
 
-// Only proofs call this, and to them it's none if comparing the shapes would panic.
+// Only proofs call these three, and to them each is none if it would panic.
+pub fn shape_of(wiggle: [Level], rate: Rate) -> Shape? { Shape.of(wiggle, rate) }
 fn likeness(later: Shape, earlier: Shape) -> Likeness? { later.fit(earlier).likeness }
+
+fn with_event(families: Families, likenesses: [Likeness]) -> Families? {
+  var next = copy families
+  next.add(likenesses)
+  next
+}
 
 pub fn Catalog.new(min_likeness: Likeness) -> Catalog {
   Catalog { families: Families.new(min_likeness) }
 }
 
 pub fn Catalog.add(edit self, detection: Detection, channel: Channel) {
+  claim @families.min_likeness == old @families.min_likeness
   claim @events.size == old @events.size + 1 and (old @events).is_prefix_of(@events)
   claim is_listed_as(detection, channel, @events[old @events.size])
 
@@ -72,7 +93,13 @@ pub fn Catalog.add(edit self, detection: Detection, channel: Channel) {
 
   shape = Shape.of(detection.wiggle, channel.rate)
   fits = @fits_of(shape)
+  spec shapes = @events.map(event => event.shape)
+  prove fits.map(fit => fit.likeness) == shapes.map(other => likeness(shape, other) else 0)
   @families.add(fits.map(fit => fit.likeness))
+  spec after = shapes + [shape]
+  prove with_event(old @families, shapes.map(other => likeness(shape, other) else 0)) == @families
+  prove after[..shapes.size] == shapes
+  prove families_of(after, @families.min_likeness) == @families
   @events.push(Event {
     onset: channel.time_of(detection.onset),
     end: channel.time_of(detection.end),
@@ -82,6 +109,8 @@ pub fn Catalog.add(edit self, detection: Detection, channel: Channel) {
       .find_min_by(fit => -fit.likeness)
       .map(event => Closest { event, fit: fits[event] }),
   })
+
+  prove @events.map(event => event.shape) == after
 }
 
 fn Catalog.fits_of(self, shape: Shape) -> List<Fit> { @events.map(event => shape.fit(event.shape)) }

@@ -42,7 +42,7 @@ pub spec fn level_at(samples: Track, tick: Int, side: Int) -> Int {
   (samples.get(tick) else 0) * (2 * side + 1) - total(samples, tick - side, tick + side + 1)
 }
 
-spec fn total(samples: Track, first: Int, end: Int) -> Int {
+pub spec fn total(samples: Track, first: Int, end: Int) -> Int {
   range_list(first, end).sum(tick => samples.get(tick) else 0)
 }
 

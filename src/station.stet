@@ -1,11 +1,13 @@
 // Takes the bytes of a sample file through the reader, the check for fills, the filter and the
 // detector, to the paper and the catalog.
+part proofs/size
+
 import ./catalog { Catalog }
-import ./detector { Detector, TriggerRatio }
+import ./detector { Detection, Detector, TriggerRatio, has_peak }
 import ./fills { Fills, Run }
-import ./filter { Filter }
+import ./filter { Filter, level_at, total }
 import ./paper { Paper }
-import ./samples { Channel, Sample, Track, end_of_time, time_keeps_order }
+import ./samples { Channel, Rate, Sample, Track, end_of_time, time_keeps_order }
 import ./shape { Likeness }
 import ./slist { Reader }
 
@@ -172,6 +174,54 @@ spec fn is_ground(samples: Track, check: Fills, tick: Int) -> Bool {
       not fills.is_fill(run, check.kept, check.rate)
     }
   }
+}
+
+// Multiplying by `up / down`, about any middle, such as the sensor's offset.
+pub data Scale { up: Int, down: Int, offset: Int }
+
+spec fn is_scaled(small: Track, large: Track, first: Int, last: Int, scale: Scale) -> Bool {
+  scale.up > 0 and scale.down > 0 and every tick in first..=last {
+    (large.get(tick) else 0) * scale.down == (small.get(tick) else 0) * scale.up + scale.offset
+  }
+}
+
+// Whether one station's event is a scaled copy of the other's, in all the samples that go into
+// their wiggles. They may trigger and end at different times, but each has to have searched as far
+// as the other's largest swing.
+spec fn is_larger_copy(small: Station, large: Station, number: Int, scale: Scale) -> Bool {
+  small.stages is some(a)
+    and large.stages is some(b)
+    and a.channel.rate == b.channel.rate
+    and a.detector.given.get(number) is some(event)
+    and b.detector.given.get(number) is some(larger)
+    and event.since <= larger.peak <= event.end
+    and larger.since <= event.peak <= larger.end
+    and is_scaled(
+      small.reader.given,
+      large.reader.given,
+      min(event.peak, larger.peak) + 1 - 3 * a.channel.rate - a.channel.rate / 4,
+      max(event.peak, larger.peak) + 5 * a.channel.rate + a.channel.rate / 4,
+      scale,
+    )
+}
+
+// If two files have the same events, each multiplied by a factor of its own, they have the same
+// families.
+pub proof fn size_never_changes_the_families(small: Station, large: Station, scales: [Scale]) {
+  require small.catalog.families.min_likeness == large.catalog.families.min_likeness
+  require small.catalog.events.size == scales.size and large.catalog.events.size == scales.size
+  require every number, scale in scales { is_larger_copy(small, large, number, scale) }
+
+  claim large.catalog.families == small.catalog.families
+
+  prove every number, scale in scales {
+    large.catalog.events[number].shape == small.catalog.events[number].shape
+  } by {
+    larger_copy_has_the_same_shape(small, large, number, scale)
+  }
+
+  prove large.catalog.events.map(event => event.shape)
+    == small.catalog.events.map(event => event.shape)
 }
 
 // Only proofs call this, and to them it's none if reading the byte would panic.
