@@ -2,6 +2,8 @@
 //
 // The sums are exact and cover fixed windows, so whether a moment is loud depends only on the 31
 // seconds up to it, and not on where the recording or its last gap began.
+part proofs/detector
+
 import ./filter { Level, Motion }
 import ./samples { Rate, Tick, Track, is_unbroken }
 
@@ -111,6 +113,16 @@ pub type Detector {
     is_unbroken(@arrived, event.onset + 1 - 31 * @rate, @next_tick - 1)
   }
   claim every tick, _ in @arrived { tick < @next_tick }
+  claim @windows.levels.size == full_size(@rate)
+    or (@windows.levels.size < full_size(@rate)
+      and not @arrived.has(@next_tick - @windows.levels.size - 1))
+  claim @windows.recent
+    == total_energy(@arrived, @next_tick - min(@windows.levels.size, @rate), @next_tick)
+  claim @windows.background == total_energy(
+    @arrived,
+    @next_tick - @windows.levels.size,
+    @next_tick - min(@windows.levels.size, @rate),
+  )
   claim every tick in @next_tick - @windows.levels.size..@next_tick {
     @arrived.get(tick) == @windows.levels[tick - @next_tick + @windows.levels.size]
   }
@@ -126,6 +138,9 @@ pub type Detector {
       and (@next_tick <= event.peak + 5 * @rate or has_wiggle(event, @arrived, @rate))
   }
 
+  claim @taken_until == 0
+    or (@given.last() is some(event) and @taken_until == event.onset + 10 * @rate)
+
   // Every event lasts at least ten seconds, and is over before the next begins.
   claim every later, event in @given {
     event.onset + 10 * @rate <= event.end < @next_tick
@@ -135,6 +150,21 @@ pub type Detector {
   claim if @current is some(event) {
     event.end >= event.onset + 10 * @rate and every earlier in @given { earlier.end < event.onset }
   }
+
+// Whether the second before `end` has more than `ratio` times the power of the 30 before it.
+spec fn triggers(levels: Track, end: Int, rate: Int, ratio: Int) -> Bool {
+  is_unbroken(levels, end - 31 * rate, end - 1)
+    and 30 * total_energy(levels, end - rate, end)
+      > ratio * total_energy(levels, end - 31 * rate, end - rate)
+}
+
+spec fn total_energy(levels: Track, first: Int, end: Int) -> Int {
+  range_list(first, end).sum(tick => energy_at(levels, tick))
+}
+
+spec fn energy_at(levels: Track, tick: Int) -> Int {
+  (levels.get(tick) else 0) * (levels.get(tick) else 0)
+}
 
 // Whether the event's peak is its largest swing up to `last`, and the earliest of those in a tie.
 pub spec fn has_peak(event: Detection, levels: Track, last: Int, rate: Int) -> Bool {
@@ -171,6 +201,16 @@ pub fn Detector.push(edit self, motion: Motion) -> Detection? {
   // An event lasts at least ten seconds, and isn't given until it's over.
   claim if result is some(event) { event.onset + 10 * @rate <= event.end == motion.tick }
 
+  // With none under way, an event begins just when README.md says that it does.
+  claim if old @current is none {
+    (@current is not none) == triggers(@arrived, motion.tick + 1, @rate, @trigger_ratio)
+  }
+
+  // Only a gap drops an event, or a peak that was in the first ten seconds of the one before.
+  claim if old @current is some(event) and @current is none and result is none {
+    motion.tick != old @next_tick or event.peak <= old @taken_until
+  }
+
   // The search for a peak goes back ten seconds from the onset, unless an event ended in that time.
   claim if old @current is none and @current is some(event) {
     event.onset == motion.tick and event.since <= max(event.onset - 10 * @rate, @quiet_since)
@@ -203,8 +243,16 @@ pub fn Detector.push(edit self, motion: Motion) -> Detection? {
   }
 
   @next_tick = now + 1
+  spec split = now - min(@windows.levels.size, @rate)
+  proof energy_slides(old @arrived, motion, split, now)
+  proof energy_slides(old @arrived, motion, now - @windows.levels.size, split)
   @windows.push(motion.level, @rate)
+  spec size = @windows.levels.size
+  prove size == full_size(@rate) or not @arrived.has(now - size)
+  prove @windows.recent == total_energy(@arrived, now + 1 - min(size, @rate), now + 1)
+  prove @windows.background == total_energy(@arrived, now + 1 - size, now + 1 - min(size, @rate))
   is_loud = @windows.is_loud(@rate, @trigger_ratio)
+  prove is_loud == triggers(@arrived, now + 1, @rate, @trigger_ratio)
   if is_loud and @current is none {
     // The swing that set it off may be anywhere in the recent window, even in the last event.
     first = @quiet_since.clamp(now - min_event_seconds * @rate, now + 1 - recent_seconds * @rate)

@@ -31,6 +31,7 @@ pub type Filter {
   claim every tick, level in @given { level == level_at(@arrived, tick, @rate / 4) }
 
   claim every tick, _ in @arrived { tick < @next_tick }
+  claim @window.size == width(@rate) - 1 or not @arrived.has(@next_tick - @window.size - 1)
   claim @window.size < width(@rate)
     and @sum == total(@arrived, @next_tick - @window.size, @next_tick)
   claim every tick in @next_tick - @window.size..@next_tick {
@@ -62,6 +63,7 @@ pub fn Filter.push(edit self, sample: Sample) -> Motion? {
   proved require sample.tick >= @next_tick
 
   claim @next_tick == sample.tick + 1 and @rate == old @rate
+  claim (result is not none) == is_unbroken(@arrived, sample.tick - 2 * (@rate / 4), sample.tick)
   claim if result is some(motion) { motion.tick == sample.tick - @rate / 4 }
   claim identical(@arrived, (old @arrived).with_entry(sample.tick, sample.value))
   claim identical(
@@ -83,6 +85,7 @@ pub fn Filter.push(edit self, sample: Sample) -> Motion? {
   @next_tick = sample.tick + 1
   @window.push_back(sample.value)
   @sum += sample.value
+  prove @window.size == width(@rate) or not @arrived.has(sample.tick - @window.size)
   if @window.size < width(@rate) { return none }
 
   level = Int(@window[reach(@rate)]) * width(@rate) - @sum
