@@ -26,6 +26,33 @@ test "a long file arrives in chunks" {
   expect received == text.bytes and progress == [46, 93, none]
 }
 
+// The sizes are on each side of a fingerprint's and a chunk's.
+table Step | new_bytes: Size {
+  poll     | 0
+  byte     | 1
+  line     | 70
+  kilobyte | 1023
+  chunk    | 65_535
+}
+
+type Steps = List<Step> where it.size <= 12
+
+test "each byte arrives once, however the file's growth and the polls are mixed" (steps: Steps) {
+  var follower = Follower.new(), written = List<u8>(), received = List<u8>()
+  write("")
+  for step in steps + List.filled(steps.size, Step.poll) {
+    for _ in 0..step.new_bytes { written.push(u8(written.size % 251)) }
+    Fs.files["station"] = written
+    if step is not :poll { continue }
+    arrival = follower.poll("station")
+    expect arrival is not :replaced
+    if arrival is :more(bytes) { received.extend(bytes) }
+    expect (follower.percent_read() is none) == (received.size == written.size)
+  }
+
+  expect received == written
+}
+
 test "a file that was cut short or rewritten is read from the top" {
   var follower = Follower.new()
   middle = " 0".repeat(2000)

@@ -158,6 +158,22 @@ test "the events are the same however the samples are divided into blocks" (
   expect catalog_of(text) == catalog_of(block(values))
 }
 
+test "a new block changes nothing at any rate, even inside a fill or with samples sent twice" (
+  sps: Rate,
+  fill: Fill,
+  cut: u16,
+  resent: u8,
+) {
+  (ground, lost) = (noise(100)[..2 * sps].map(value => value + 4000), filler(fill, 0, sps))
+  values = ground + lost + ground
+  at = ground.size - 1 + Int(cut) % (lost.size + 3)
+  first = at - resent % 4
+  divided = station_of(block(values[..at], sps: sps) + block(values[first..], first, sps))
+  whole = station_of(block(values, sps: sps))
+  expect whole.paper.has_gap(start, start + 5s)
+  expect divided.paper == whole.paper and divided.activity() == whole.activity()
+}
+
 test "a larger event stays in its family, though it triggers sooner" (factor: u16, which: u8) {
   var values = quakes([1, 2, 1, 3, 2])
   for edit value in values[(Int(which) % 5 * 60 + 56) * rate..(Int(which) % 5 * 60 + 69) * rate] {
@@ -191,6 +207,15 @@ test "no kind of gap triggers, whatever the offset does" (
 
 type Fill = zeros | lowest | constant
 
+// A fill that's `extra` samples longer than the shortest of its kind.
+fn filler(fill: Fill, extra: Size, sps: Size) -> List<Int> {
+  match fill {
+    :zeros => List.filled(5 + extra, 0)
+    :lowest => List.filled(1 + extra, -2147483648)
+    :constant => List.filled(sps + extra, 77)
+  }
+}
+
 test "a gap that was filled is just like one that was left out" (
   fill: Fill,
   at: u16,
@@ -201,16 +226,11 @@ test "a gap that was filled is just like one that was left out" (
   // The ground is far enough from zero that a drop to it stands out, even during the quake.
   middle = Int(offset) + if offset < 0 { -2000 } else { 2000 }
   values = quakes([1]).map(value => value + middle) + noise(30).map(value => value + middle)
-  filler = match fill {
-    :zeros => List.filled(5 + Int(extra), 0)
-    :lowest => List.filled(1 + Int(extra), -2147483648)
-    :constant => List.filled(rate + Int(extra), 77)
-  }
-
+  lost = filler(fill, Int(extra), rate)
   from = rate + Int(at) * 37 % (80 * rate)
-  (before, to) = (values[..from], from + filler.size)
+  (before, to) = (values[..from], from + lost.size)
   after = values[to..=to + since]
-  var filled = station_of(block(before + filler + after))
+  var filled = station_of(block(before + lost + after))
   var left_out = station_of(block(before) + block(after, to))
   expect filled.activity() == left_out.activity()
 
