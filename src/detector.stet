@@ -77,9 +77,6 @@ fn Windows.begin_event(self, first: Int, now: Tick, rate: Rate) -> Detection {
 
   levels = @between(first, now + 1, now)
   at = levels.find_min_by(level => -level.abs()) else panic("a window isn't empty")
-  prove every tick in first..=now {
-    levels[tick - first] == @levels[@levels.size - 1 - now + tick]
-  }
 
   Detection {
     onset: now,

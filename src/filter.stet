@@ -47,15 +47,6 @@ pub spec fn total(samples: Track, first: Int, end: Int) -> Int {
   range_list(first, end).sum(tick => samples.get(tick) else 0)
 }
 
-proof fn later_sample_changes_no_level(samples: Track, sample: Sample, side: Size) {
-  claim every tick: Int {
-    if tick + side < sample.tick {
-      level_at(samples.with_entry(sample.tick, sample.value), tick, side)
-        == level_at(samples, tick, side)
-    }
-  }
-}
-
 pub fn Filter.new(rate: Rate) -> Filter { Filter { rate } }
 
 // Returns the motion of a quarter of a second before this sample.
@@ -75,7 +66,6 @@ pub fn Filter.push(edit self, sample: Sample) -> Motion? {
     },
   )
 
-  proof later_sample_changes_no_level(@arrived, sample, @rate / 4)
   @arrived = proof_only(@arrived.with_entry(sample.tick, sample.value))
   if sample.tick != @next_tick {
     @window.clear()

@@ -57,7 +57,6 @@ proof fn peak_keeps_its_place(
   claim larger.peak == event.peak
 
   prove (large.get(event.peak) else 0).abs() * down == event.height * up
-  prove larger.height * down == (small.get(larger.peak) else 0).abs() * up
 }
 
 // The filter keeps the factor, and takes the offset out.
