@@ -217,7 +217,8 @@ pub fn Detector.push(edit self, motion: Motion) -> Detection? {
     same.onset == event.onset and same.since == event.since
   }
 
-  claim @quiet_since <= old @quiet_since or (old @current is not none and @current is none)
+  claim @quiet_since <= old @quiet_since
+    or (old @current is not none and @current is none and @quiet_since == motion.tick + 1)
 
   // Nothing from before a gap is remembered after it.
   claim if motion.tick != old @next_tick {
