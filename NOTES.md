@@ -13,6 +13,8 @@
 6. A quake that stands clearly above the background, away from gaps and other quakes, is picked out once, if its waves come within ten seconds of its onset.
 7. The sample file is never changed, and nothing in it is skipped without the screen saying so.
 8. An event lasts at least ten seconds from its onset, so no two events begin within ten seconds of each other.
+9. If an event matches any that have a family, it joins the family of the best of those. The earliest wins a tie.
+10. No damage to the file stops the program.
 
 ## Other rules that a user would notice
 - A stronger quake over the *same* noise has a cleaner shape, so it can join a family that a barely visible one misses. It can also shake for long enough to swallow the next quake.

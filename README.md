@@ -72,10 +72,15 @@ Other fills, such as a shorter run of zeros or a sloping line, can't be told fro
 A day with 720 events takes about 3 seconds to read. Since each event is compared with all earlier ones, four such days take about 40. Keys work meanwhile.
 
 ## What's proved
-- An event is in at most one family, and no later event moves it. It gains a family only together with an event that it matches, and two that match both have one. Working out how alike two events are is only tested, against the textbook formula.
-- Multiplying an event's filtered wiggle by any positive factor gives exactly the same shape and the same families, whatever came before. That a larger event in the raw samples has its wiggle cut at the same place is only tested.
-- The filter gives no motion unless every sample within a quarter of a second of it arrived. The detector gives no event unless it had all the motion from 30 seconds before the event to its end, and it forgets everything at a gap. Recognizing the gaps in a file is only tested: late blocks, damaged numbers, fills and a clock that's set back.
-- Every event lasts at least ten seconds, and no two begin within ten seconds of each other, so long as the motion reaches the detector in order of time. That it does is only tested.
-- However the file's bytes are divided on arrival, the trace, the events and the families are the same, even if they're divided inside a fill or between a quake's waves. That it doesn't matter how the samples are divided into blocks is only tested.
+These hold for the events that a station lists, whatever bytes its file has.
 
-That real quakes are found is only tested: against a plain version of the detector, and on made-up stations, but not on a real recording. So are following the file and the screen. The runtime lets the program read its one file and write none. Arithmetic that isn't proved to fit is checked at run time.
+- **Families.** An event is in at most one family, and no later event moves it. It joins the family of its best match among the events that have one, and the earliest wins a tie. It's in a family only if it matches another member, and two that match both have one. Working out how alike two shapes are is only tested, against the textbook formula.
+- **Size.** Take two files that list the same events, with the samples under each event's wiggle multiplied by a positive factor of its own, about any offset. They have exactly the same families, so long as each copy's search for its largest swing takes in the other's. That holds even if the copies trigger on different waves. That a larger copy is still listed once and searches that far is only tested, on quakes of three waves that begin within nine seconds, at five rates.
+- **Gaps.** Every sample from 31 seconds before an event until its end was read from the file, and none is part of a fill. What's taken out as a fill is exactly the three kinds above, and the detector forgets everything at a gap. A late block and a word that isn't a 32-bit number leave their time empty. So does a clock that's set back, for one sample, if the block doesn't repeat the latest sample. Each word or header that's left out is counted. Splitting the bytes into words and headers, and parsing a header, are only tested.
+- **Ten seconds.** Every event lasts at least ten seconds and ends before the next begins, so no two begin within ten seconds of each other. That's for times up to the year 20,000, where the clock stops.
+- **Triggering.** The filter and the trigger follow the formulas above, and a wiggle is the filtered samples around the event's largest swing. Once an event has begun, it's dropped only for a gap, or if that swing was in the first ten seconds of the event before. Just when it ends is only tested, against a plain version of the detector.
+- **Arrival.** However the file's bytes are divided on arrival, the trace, the events and the families are the same, even if they're divided inside a fill or between a quake's waves. That it doesn't matter how the samples are divided into blocks is only tested.
+
+That real quakes are found is only tested, on made-up stations and not on a real recording. So are following the file, the screen, and the sizes and waits that it shows. The runtime lets the program read its one file and write none.
+
+The proofs say nothing about a run that panics, and arithmetic that isn't proved to fit is checked at run time. That a damaged file causes no panic is only tested, by damaging one at random and drawing the screen for it.
