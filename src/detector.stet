@@ -109,6 +109,8 @@ pub type Detector {
   claim if @current is some(event) {
     is_unbroken(@arrived, event.onset + 1 - 31 * @rate, @next_tick - 1)
   }
+
+  // The windows hold the latest unbroken motion, and their sums are exact.
   claim every tick, _ in @arrived { tick < @next_tick }
   claim @windows.levels.size == full_size(@rate)
     or (@windows.levels.size < full_size(@rate)
@@ -205,7 +207,10 @@ pub fn Detector.push(edit self, motion: Motion) -> Detection? {
 
   // Only a gap drops an event, or a peak that was in the first ten seconds of the one before.
   claim if old @current is some(event) and @current is none and result is none {
-    motion.tick != old @next_tick or event.peak <= old @taken_until
+    motion.tick != old @next_tick
+      or (motion.tick == event.end
+        and motion.level.abs() <= event.height
+        and event.peak <= old @taken_until)
   }
 
   // The search for a peak goes back ten seconds from the onset, unless an event ended in that time.

@@ -107,7 +107,8 @@ pub fn Reader.push(edit self, byte: u8) -> Sample? {
   // Each word or header that's left out is counted.
   claim skipped_count(self) >= skipped_count(old self)
   claim if (ends_word(old self, byte) and result is none)
-      or (ends_header(old self, byte) and @block is :unusable(_)) {
+      or (ends_header(old self, byte) and @block is :unusable(_))
+      or is_torn(old self, byte) {
     skipped_count(self) == skipped_count(old self) + 1
   }
 
@@ -132,6 +133,13 @@ spec fn ends_word(reader: Reader, byte: u8) -> Bool {
 
 spec fn ends_header(reader: Reader, byte: u8) -> Bool {
   byte == '\n' and reader.is_in_header and not reader.pending.ends_with("TIMESERIES")
+}
+
+// Whether a header begins here, straight after part of a word or of another header.
+spec fn is_torn(reader: Reader, byte: u8) -> Bool {
+  byte.is_space()
+    and reader.pending.ends_with("TIMESERIES")
+    and (reader.is_in_header or reader.pending != "TIMESERIES".bytes)
 }
 
 spec fn number_in(reader: Reader) -> Int? {
