@@ -31,7 +31,11 @@ pub fn quakes(sources: [Int]) -> List<Int> {
 }
 
 pub fn block(values: [Int], first_tick: Int = 0, sps: Int = rate) -> Text {
-  time_text = time.format(start + 1s * first_tick / sps)
+  block_at(values, start + 1s * first_tick / sps, sps)
+}
+
+pub fn block_at(values: [Int], moment: Moment, sps: Int) -> Text {
+  time_text = time.format(moment)
   var text =
     "TIMESERIES XX_TEST, {values.size} samples, {sps} sps, {time_text}, SLIST, INTEGER, Counts\n"
   for value in values { text.add("{value}\n") }

@@ -1,5 +1,7 @@
 import ./labels
-import ./recordings { add_quake, add_wave, block, noise, quakes, quiet_ground, rate, start }
+import ./recordings {
+  add_quake, add_wave, block, block_at, noise, quakes, quiet_ground, rate, start,
+}
 import ./valley { Quake, Valley }
 
 fn station_of(bytes: [u8]) -> Station {
@@ -156,6 +158,18 @@ test "the events are the same however the samples are divided into blocks" (
   }
 
   expect catalog_of(text) == catalog_of(block(values))
+}
+
+test "quakes are found after a restart that's half a sample out of step, though the clock jitters" {
+  values = quakes([1, 1, 1])
+  var text = block(noise(5), -60 * rate)
+  for second in 0..values.size / rate by 10 {
+    jitter = if second % 20 == 0 { 1ms } else { -1ms }
+    moment = start + 1s * second + 25ms + jitter
+    text.add(block_at(values[second * rate..(second + 10) * rate], moment, rate))
+  }
+
+  expect catalog_of(text).families.of_event == [0, 0, 0]
 }
 
 test "a new block changes nothing at any rate, even inside a fill or with samples sent twice" (
