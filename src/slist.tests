@@ -1,3 +1,5 @@
+import ./recordings { block_at }
+
 fn header(seconds: Str, rate: Str = "100", name: Str = "AF_RIFT__HHZ_D") -> Text {
   "TIMESERIES {name}, 3 samples, {rate} sps, 2027-01-09T06:00:{seconds}, SLIST, INTEGER, Counts\n"
 }
@@ -102,4 +104,49 @@ test "time only goes forward" (blocks: List<(u8, List<i8>)>) {
   (found, skipped) = read_all(text)
   expect every i in 1..found.size { found[i - 1].0 < found[i].0 }
   expect found.size + (skipped?.count else 0) == blocks.sum(block => block.1.size)
+}
+
+// What comes before a block. A restart loses a sample or more, and its `phase` is how many
+// hundredths of a sample it adds to that.
+type Join = follows | resent(u8) | lost(u8) | restarted(lost: u8, phase: u8)
+
+// Any two headers are less than half a sample out with each other.
+type Jitter = Int where -24 <= it <= 24
+type Joins = List<(Join, Jitter)> where it.size <= 20
+
+test "there are gaps just where samples were lost, whatever the clock's phase and jitter" (
+  joins: Joins,
+  rate: Rate,
+) {
+  // Each sample's value is its number, and times are in hundredths of a sample.
+  var text = "", sent = List<Int>(), hundredths = List<Int>(), next = 0, phase = 0
+  for (join, jitter) in joins {
+    var first = next
+    match join {
+      :follows => {}
+      :resent(count) => first -= min(Int(count) % 4, sent.size)
+      :lost(count) => first += 1 + Int(count) % 3
+      :restarted(count, added) => {
+        first += 1 + Int(count) % 3
+        phase += Int(added) * 13 % 100
+      }
+    }
+
+    values = List.filled_by(5, i => first + i)
+    moment = recordings.start + 10ms * (100 * first + phase + jitter) / rate
+    text.add(block_at(values, moment, rate))
+    for value in max(first, next)..first + 5 {
+      sent.push(value)
+      hundredths.push(100 * value + phase)
+    }
+
+    next = first + 5
+  }
+
+  (found, _) = read_all(text)
+  expect found.map(((_, value)) => value) == sent
+  for i in 1..found.size {
+    expect (found[i].0 == found[i - 1].0 + 1) == (sent[i] == sent[i - 1] + 1)
+    expect (100 * found[i].0 - (hundredths[i] - hundredths[0])).abs() <= 100
+  }
 }
