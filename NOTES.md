@@ -29,7 +29,7 @@
 - The first good header fixes the channel and the rate. Other blocks are skipped, and a yellow line counts all that was skipped and explains the last.
 - A header or a number that was cut off by the next header is skipped, and that next header is read.
 - A word that isn't a number stands for one missing sample.
-- A block's time is rounded to the nearest sample, so less than half a sample of jitter isn't a gap.
+- A block's time is counted from the last header that was late, or else from the first, and rounded to the nearest sample. So jitter isn't a gap while the two are less than half a sample out with each other. A clock that drifts leaves a gap or two for each sample that it gains or loses.
 - Time only goes forward. Samples for a time that has passed are skipped, even if they'd fill a gap. So a block that's dated far ahead shuts out those after it, until it's deleted from the file.
 - Where a block overlaps the latest sample, it has to repeat that sample. If it has another number or a damaged one there, the sample after is skipped too, which leaves a gap.
 - If the first or last kilobyte of what has been read changes, the program starts again from the top of the file, and names the families afresh.

@@ -34,14 +34,49 @@ pub proof fn time_keeps_order(channel: Channel, earlier: Tick, later: Tick) {
   claim if later - earlier > 10 * channel.rate { wait > 10s }
 }
 
-// Rounds to the nearest tick, which is negative before the origin.
-pub fn Channel.tick_at(self, moment: Moment) -> Int {
-  claim (result * 1_000_000 - (moment - @origin).micros() * @rate).abs() <= 500_000
+// Headers' times are compared in millionths of a sample, which is exact.
+const whole_sample = 1_000_000
+const half_sample = 500_000
 
-  Int((i128((moment - @origin).micros()) * @rate + 500_000).floor_div(1_000_000))
+// How far a header's time is after the tick that it was given.
+pub type Skew = Int where -3 * half_sample <= it < half_sample
+
+// A block's first tick, which is negative before the origin, and the skew to use for the next.
+pub data Placing { tick: Int, skew: Skew }
+
+// Places a block whose header has this time, when the next sample is due at `due`.
+//
+// A recorder that restarts is out of step with the origin. If each of its headers were rounded
+// alone, the least jitter could round them different ways and leave a gap after every block. So
+// they're counted from the last header that was late, whose skew is `skew`.
+pub fn Channel.place(self, moment: Moment, due: Tick, skew: Skew) -> Placing {
+  spec position = (moment - @origin).micros() * @rate
+  spec lateness = position - skew - due * 1_000_000
+
+  // A block that's on time to within half a sample leaves no gap, however the others jittered.
+  claim if -500_000 <= lateness < 500_000 { result.tick == due }
+  claim if lateness < -500_000 { result.tick < due }
+  claim result.skew == if lateness < 500_000 { skew } else { position - result.tick * 1_000_000 }
+
+  // A late one does leave a gap, unless its time is over half a sample before `due`.
+  claim if lateness >= 500_000 and position >= due * 1_000_000 - 500_000 { result.tick > due }
+  claim if position >= (due + 1) * 1_000_000 { result.tick > due }
+
+  // A clock that drifts can't take the ticks with it.
+  claim (position - result.tick * 1_000_000).abs() <= 2_000_000
+
+  exact = i128((moment - @origin).micros()) * @rate
+  in_step = nearest_tick(exact - skew)
+  if in_step <= due { return Placing { tick: in_step, skew } }
+
+  nearest = nearest_tick(exact)
+  tick = if nearest > due { nearest } else { nearest + 1 }
+  Placing { tick, skew: Int(exact - i128(tick) * whole_sample) }
 }
+
+fn nearest_tick(millionths: i128) -> Int { Int((millionths + half_sample).floor_div(whole_sample)) }
 
 test "a tick's time leads back to the tick" (rate: Rate, tick: u32) {
   channel = Channel { name: "", rate, origin: Moment.epoch() }
-  expect channel.tick_at(channel.time_of(tick)) == tick
+  expect channel.place(channel.time_of(tick), due: 0, skew: 0).tick == tick
 }

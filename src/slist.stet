@@ -4,7 +4,7 @@
 //
 // The reader takes one byte at a time, so it can't tell how the bytes were divided on arrival.
 import time
-import ./samples { Channel, Rate, Sample, Tick, Track }
+import ./samples { Channel, Placing, Rate, Sample, Skew, Tick, Track }
 
 const header_keyword = "TIMESERIES"
 
@@ -34,6 +34,8 @@ pub type Reader {
   latest: Sample? = none,
   // The earliest tick that a sample may still have.
   pub readonly free_tick: Tick = 0,
+  // That of the last header that was late.
+  skew: Skew = 0,
   line: Size = 1,
   // The word or the header that has begun to arrive.
   pending: List<u8> = [],
@@ -91,10 +93,14 @@ pub fn Reader.push(edit self, byte: u8) -> Sample? {
         and @channel is some(channel)
         and header.name == channel.name
         and header.rate == channel.rate
-        and @block == :timed(channel.tick_at(header.origin)))
+        and @block is :timed(tick)
+        and channel.place(header.origin, old @free_tick, old @skew)
+          == Placing { tick, skew: @skew })
   } else if not ends_word(old self, byte) or old @block is :unusable(_) {
     @block == old @block
   }
+
+  claim @skew == old @skew or (ends_header(old self, byte) and @block is :timed(_))
 
   // If a block goes back over the latest sample and doesn't repeat it, the next tick stays empty.
   claim if ends_word(old self, byte)
@@ -196,7 +202,9 @@ fn Reader.start_block(edit self) {
   header = parse_header(@pending)
   channel = @channel else header
   if channel.name != header.name or channel.rate != header.rate { fail Problem.other_channel }
-  @block = :timed(channel.tick_at(header.origin))
+  placing = channel.place(header.origin, @free_tick, @skew)
+  @block = :timed(placing.tick)
+  @skew = placing.skew
   @channel = channel
 }
 
