@@ -19,6 +19,19 @@ test "quakes are picked out on time, and sorted by their source" {
   expect found.events[3].closest?.event == 1
 }
 
+test "repeats of a high-pitched quake are one family, whichever of two swings is the larger" {
+  // At 200 samples a second, a 40 Hz quake has two swings five samples apart and nearly as tall.
+  quake = [300, 950, 600, -550, -900, 0, 945, 550, -500, -800, 0, 700, 400, -350, -500, 0, 300]
+  var values = noise(1800).map(value => value / 10)
+  for number in 0..4 {
+    at = (40 + 40 * number) * 200
+    for i, swing in quake { values[at + i] += swing }
+    if number >= 2 { values[at + 6] += 20 }
+  }
+
+  expect catalog_of(block(values, sps: 200)).families.of_event == [0, 0, 0, 0]
+}
+
 // Whether a quake is far enough from the other quakes and the outages that it has to be found.
 fn is_in_the_clear(valley: Valley, quake: Quake) -> Bool {
   (from, to) = (quake.second - 35, quake.second + 15)
