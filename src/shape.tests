@@ -66,3 +66,27 @@ test "likeness is the textbook correlation, whichever comes first" (pairs: Pairs
   expect (F64(fit_of(a, b).likeness) / 1000.0 - plain_likeness(a, b)).abs() < 0.02
   expect fit_of(a, b).likeness == fit_of(b, a).likeness
 }
+
+// Its pitch is any that the rate can show, and it's loudest at `start`, in the middle second.
+data Tone { pitch: u8, start: u16, height: i8, decay: u8 }
+
+// Two seconds of these tones, `delay` samples late.
+fn chord(tones: [Tone], delay: Int, rate: Rate) -> List<Level> {
+  List.filled_by(2 * rate, tick => tones.sum(tone => {
+    age = F64(tick - delay - rate / 2 - Int(tone.start) * 37 % rate)
+    fading = (-age.abs() / F64(rate) * F64(4 + tone.decay % 16)).exp()
+    turns = age * F64(1 + Int(tone.pitch) * 37 % 90) / 200.0
+    (1e4 * F64(tone.height) * fading * (tau * turns).sin()).to_int() else panic("it's finite")
+  }))
+}
+
+test "likeness is the textbook correlation at any rate and pitch" (
+  shared: [Tone; 3],
+  own: (Tone, Tone),
+  delay: i8,
+  rate: Rate,
+) {
+  a = chord(shared + [own.0], 0, rate)
+  b = chord(shared + [own.1], Int(delay) % (rate / 4), rate)
+  expect (F64(fit_of(a, b, rate).likeness) / 1000.0 - plain_likeness(a, b)).abs() < 0.02
+}
