@@ -69,12 +69,12 @@ A gap is marked on the drum and never triggers, and an event with a gap anywhere
 
 Other fills, such as a shorter run of zeros or a sloping line, can't be told from the ground and may trigger.
 
-A day with 720 events takes about 3 seconds to read. Since each event is compared with all earlier ones, four such days take about 40. Keys work meanwhile.
+A day with 720 events at 100 samples a second takes about 3 seconds to read. Since each event is compared with all earlier ones, four such days take about 50. At 1000 samples a second, one such day takes about 40 seconds and 100 MB. Keys work meanwhile.
 
 ## What's proved
 These hold for the events that a station lists, whatever bytes its file has.
 
-- **Families.** An event is in at most one family, and no later event moves it. It joins the family of its best match among the events that have one, and the earliest wins a tie. It's in a family only if it matches another member, and two that match both have one. Working out how alike two shapes are is only tested, against the textbook formula.
+- **Families.** An event is in at most one family, and no later event moves it. It joins the family of its best match among the events that have one, and the earliest wins a tie. It's in a family only if it matches another member, and two that match both have one. Working out how alike two shapes are is only tested, against the textbook formula at any rate.
 - **Size.** Take two files that list the same events, with the samples under each event's wiggle multiplied by a positive factor of its own, about any offset. They have exactly the same families, so long as each copy's search for its largest swing takes in the other's. That holds even if the copies trigger on different waves. That a larger copy is still listed once and searches that far is only tested, on quakes of three waves that begin within nine seconds, at five rates.
 - **Gaps.** Every sample from 31 seconds before an event until its end was read from the file, and none is part of a fill. What's taken out as a fill is exactly the three kinds above, and the detector forgets everything at a gap. A block that's a sample late and a word that isn't a 32-bit number leave their time empty. So does a clock that's set back, for one sample, if the new block has something else in place of the latest sample. A block that's on time to within half a sample, counting from the last late one, leaves no gap, and no block is moved more than two samples from its header's time. Each word or header that's left out is counted. Splitting the bytes into words and headers, and parsing a header, are only tested.
 - **Ten seconds.** Every event lasts at least ten seconds and ends before the next begins, so no two begin within ten seconds of each other. That's for times up to the year 20,000, where the clock stops.

@@ -34,7 +34,8 @@ pub type Catalog { pub readonly events: List<Event> = [], pub readonly families:
 pub spec fn is_listed_as(detection: Detection, channel: Channel, event: Event) -> Bool {
   event.onset == channel.time_of(detection.onset)
     and event.end == channel.time_of(detection.end)
-    and shape_of(detection.wiggle, channel.rate) == event.shape
+    and shape_of(detection.wiggle, channel.rate) is some(shape)
+    and identical(event.shape, shape)
 }
 
 pub spec fn families_of(shapes: [Shape], min_likeness: Likeness) -> Families? {
@@ -98,7 +99,7 @@ pub fn Catalog.add(edit self, detection: Detection, channel: Channel) {
   @families.add(fits.map(fit => fit.likeness))
   spec after = shapes + [shape]
   prove with_event(old @families, shapes.map(other => likeness(shape, other) else 0)) == @families
-  prove after[..shapes.size] == shapes
+  prove identical(after[..shapes.size], shapes)
   prove families_of(after, @families.min_likeness) == @families
   @events.push(Event {
     onset: channel.time_of(detection.onset),
@@ -110,7 +111,7 @@ pub fn Catalog.add(edit self, detection: Detection, channel: Channel) {
       .map(event => Closest { event, fit: fits[event] }),
   })
 
-  prove @events.map(event => event.shape) == after
+  prove identical(@events.map(event => event.shape), after)
 }
 
 fn Catalog.fits_of(self, shape: Shape) -> List<Fit> { @events.map(event => shape.fit(event.shape)) }

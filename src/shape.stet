@@ -4,6 +4,7 @@ part proofs/shape
 import ./detector { seconds_after_peak, seconds_before_peak }
 import ./filter { Level }
 import ./samples { Rate }
+import ./spectrum { Spectrum }
 
 // Every shape's largest swing is this high.
 pub const full_height = 1000
@@ -13,45 +14,36 @@ const wiggle_seconds = seconds_before_peak + seconds_after_peak
 // Two repeats can peak on different waves, so they're slid this far either way.
 const slide_seconds = 3
 
-// Comparing takes time in proportion to the square of the rate, so a fast recording is thinned to
-// between this rate and twice it.
-const enough_rate = 100
-const points_limit = 2 * enough_rate * wiggle_seconds
-
 pub type Point = i16 where -full_height <= it <= full_height
-pub type Points = List<Point> where it.size < points_limit
 
-type Step = Size where 1 <= it <= 10
-type Total = Int where -(10 << 42) <= it <= 10 << 42
-
-pub type Shape { pub readonly points: Points, energy: Int }
+// It has a point for every sample. Any fewer would lose or garble a high-pitched quake.
+pub type Shape { pub readonly points: List<Point>, spectrum: Spectrum, energy: Int }
 
 pub fn Shape.of(wiggle: [Level], rate: Rate) -> Shape {
   require wiggle.size <= wiggle_seconds * rate
 
-  points = normalized(thinned(wiggle, step_at(rate)))
-  Shape { points, energy: dot(points, points) }
+  points = normalized(wiggle)
+  Shape {
+    points,
+    spectrum: Spectrum.of(points, reach_of(points)),
+    energy: points.sum(point => Int(point) * point),
+  }
 }
 
-fn step_at(rate: Rate) -> Step { max(rate / enough_rate, 1) }
-
-// Adds up each group of `step` levels.
-fn thinned(levels: [Level], step: Step) -> List<Total> {
-  List.filled_by(levels.size / step, group => levels[group * step..group * step + step].sum())
-}
+fn reach_of(points: [Point]) -> Size { points.size * slide_seconds / wiggle_seconds }
 
 // This has to stay in whole numbers. Floats could round a larger copy differently.
-fn normalized(totals: [Total]) -> List<Point> {
-  peak = peak_of(totals)
-  totals.map(total => if peak == 0 { 0 } else { i16(total * full_height / peak) })
+fn normalized(levels: [Level]) -> List<Point> {
+  peak = peak_of(levels)
+  levels.map(level => if peak == 0 { 0 } else { i16(level * full_height / peak) })
 }
 
-fn peak_of(totals: [Total]) -> Total {
-  claim every total in totals { total.abs() <= result }
-  claim result == 0 or any total in totals { total.abs() == result }
+fn peak_of(levels: [Level]) -> Level {
+  claim every level in levels { level.abs() <= result }
+  claim result == 0 or any level in levels { level.abs() == result }
 
   var peak = 0
-  for total in totals { peak = max(peak, total.abs()) }
+  for level in levels { peak = max(peak, level.abs()) }
   peak
 }
 
@@ -60,11 +52,9 @@ pub proof fn size_is_ignored(small: [Level], large: [Level], up: Int, down: Int,
   require small.size <= wiggle_seconds * rate
   require up > 0 and down > 0 and is_scaled(small, large, up, down)
 
-  claim if Shape.of(small, rate) returns shape { Shape.of(large, rate) == shape }
+  claim if Shape.of(small, rate) returns shape { identical(Shape.of(large, rate), shape) }
 
-  step = step_at(rate)
-  thinning_keeps_scale(small, large, up, down, step)
-  normalizing_removes_scale(thinned(small, step), thinned(large, step), up, down)
+  normalizing_removes_scale(small, large, up, down)
 }
 
 pub spec fn is_scaled(small: [Int], large: [Int], up: Int, down: Int) -> Bool {
@@ -82,36 +72,18 @@ pub data Fit { likeness: Likeness, shift: Int }
 pub fn Shape.fit(self, other: Shape) -> Fit {
   require other.points.size == @points.size
 
-  size = @points.size
-  reach = size * slide_seconds / wiggle_seconds
+  reach = reach_of(@points)
   var best = 0, best_shift = 0
-  for shift in -reach..=reach {
-    overlap = size - shift.abs()
-    product = if shift < 0 {
-      dot(@points[-shift..], other.points[..overlap])
-    } else {
-      dot(@points[..overlap], other.points[shift..])
-    }
-
-    if product > best { (best, best_shift) = (product, shift) }
+  for i, product in @spectrum.slide(other.spectrum, reach) {
+    if product > best { (best, best_shift) = (product, i - reach) }
   }
 
   // What's slid off the end still counts in the energies, so a short overlap can't score well.
-  likeness = if best == 0 { 0 } else { best * 1000 / (@energy * other.energy).isqrt() }
+  likeness = if best == 0 { 0 } else { best * 1000 / geometric_mean(@energy, other.energy) }
   Fit { likeness, shift: best_shift }
 }
 
-// Nearly all the time that it takes to sort events is spent here.
-simd fn dot(a: [Point], b: [Point]) -> Int {
-  require a.size == b.size and a.size < points_limit
-
-  var sum: i32 = 0
-  for i in 0..a.size {
-    // So the sum fits in 32 bits, and the loop can use vector instructions with no guard.
-    invariant -i * full_height * full_height <= sum <= i * full_height * full_height
-
-    sum += i32(a[i]) * i32(b[i])
-  }
-
-  sum
+// The product may be too large for an Int.
+fn geometric_mean(a: Int, b: Int) -> Int {
+  (F64(a) * F64(b)).sqrt().floor().to_int() else panic("an energy is finite")
 }

@@ -218,7 +218,7 @@ pub proof fn size_never_changes_the_families(small: Station, large: Station, sca
   claim large.catalog.families == small.catalog.families
 
   prove every number, scale in scales {
-    large.catalog.events[number].shape == small.catalog.events[number].shape
+    identical(large.catalog.events[number].shape, small.catalog.events[number].shape)
   } by {
     larger_copy_has_the_same_shape(small, large, number, scale)
   }

@@ -1,35 +1,7 @@
 // Why a shape doesn't depend on its wiggle's size.
 part of shape
 
-proof fn sum_keeps_scale(small: [Int], large: [Int], up: Int, down: Int) {
-  require is_scaled(small, large, up, down)
-
-  claim large.sum() * down == small.sum() * up
-
-  if small.size > 0 {
-    sum_keeps_scale(small[..small.size - 1], large[..large.size - 1], up, down)
-  }
-}
-
-proof fn thinning_keeps_scale(small: [Level], large: [Level], up: Int, down: Int, step: Step) {
-  require small.size <= 8000 and is_scaled(small, large, up, down)
-
-  claim is_scaled(thinned(small, step), thinned(large, step), up, down)
-
-  prove every group in 0..small.size / step {
-    large[group * step..group * step + step].sum() * down
-      == small[group * step..group * step + step].sum() * up
-  } by {
-    sum_keeps_scale(
-      small[group * step..group * step + step],
-      large[group * step..group * step + step],
-      up,
-      down,
-    )
-  }
-}
-
-proof fn peak_keeps_scale(small: [Total], large: [Total], up: Int, down: Int) {
+proof fn peak_keeps_scale(small: [Level], large: [Level], up: Int, down: Int) {
   require up > 0 and down > 0 and is_scaled(small, large, up, down)
 
   claim peak_of(large) * down == peak_of(small) * up
@@ -50,7 +22,7 @@ proof fn same_quotient(a: Int, a_peak: Int, b: Int, b_peak: Int, up: Int, down: 
   prove b * a_peak == a * b_peak
 }
 
-proof fn normalizing_removes_scale(small: [Total], large: [Total], up: Int, down: Int) {
+proof fn normalizing_removes_scale(small: [Level], large: [Level], up: Int, down: Int) {
   require small.size <= 8000 and up > 0 and down > 0 and is_scaled(small, large, up, down)
 
   claim normalized(large) == normalized(small)

@@ -9,7 +9,7 @@ proof fn larger_copy_has_the_same_shape(
 ) {
   require is_larger_copy(small, large, number, scale)
 
-  claim large.catalog.events[number].shape == small.catalog.events[number].shape
+  claim identical(large.catalog.events[number].shape, small.catalog.events[number].shape)
 
   if small.stages is some(a) and large.stages is some(b) {
     (event, larger, rate) = (a.detector.given[number], b.detector.given[number], a.channel.rate)

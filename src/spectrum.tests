@@ -1,0 +1,29 @@
+import random
+
+fn slid(a: [i16], b: [i16], reach: Size) -> List<Int> {
+  Spectrum.of(a, reach).slide(Spectrum.of(b, reach), reach)
+}
+
+fn plain_sum(a: [i16], b: [i16], shift: Int) -> Int {
+  var sum = 0
+  for i, number in a { sum += Int(number) * (b.get(i + shift) else 0) }
+  sum
+}
+
+type Number = i16 where -1000 <= it <= 1000
+type Pairs = List<(Number, Number)> where it.size <= 80
+
+test "the sums are exactly those of sliding one list along the other" (pairs: Pairs, far: u8) {
+  (a, b) = (pairs.map(pair => i16(pair.0)), pairs.map(pair => i16(pair.1)))
+  reach = Int(far) % (pairs.size + 1)
+  expect slid(a, b, reach) == List.filled_by(2 * reach + 1, i => plain_sum(a, b, i - reach))
+}
+
+test "the sums are exact for the longest and fullest lists" {
+  var rng = random.new(1)
+  lowest = each(-1000, 1000)
+  a = List.filled_by(8000, _ => i16(rng.between(lowest, 1000)))
+  b = List.filled_by(8000, _ => i16(rng.between(lowest, 1000)))
+  sums = slid(a, b, 3000)
+  for shift in -3000..=3000 by 25 { expect sums[3000 + shift] == plain_sum(a, b, shift) }
+}
