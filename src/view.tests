@@ -58,6 +58,13 @@ test "even a gap of one sample is marked, and what was skipped is reported" {
 
 fn gap_count(screen: Str) -> Int { screen.words().list().count(word => word.contains("╌")) }
 
+test "a gap in the middle of a quake is marked, since it's why the quake isn't listed" {
+  var values = quiet_ground()
+  add_wave(edit values, 6000, 3000, 7)
+  screen = screen_of(block(values[..6100], sps: 100) + block(values[6110..], 6110, 100))
+  expect screen.contains(" 0 events") and gap_count(screen) == 1
+}
+
 test "a dropout that the recorder filled is marked as a gap, and isn't a quake" {
   (value, count) = each((0, 30), (0, 5), (-2147483648, 1))
   screen = screen_of(block(dropouts(value, count), sps: 100))
