@@ -25,6 +25,7 @@
 - A number isn't read until white space follows it, and a header's count of samples is ignored.
 - The latest sample, and any equal ones just before it, aren't used until a different value or a gap follows, since they may be the start of a fill.
 - The unbroken second before a run of zeros is one second's count of samples, none of them missing or part of a fill. A missing sample also ends a run of zeros or a held value.
+- A gap's mark is above its line, or on the line if a name or a swing is in the way.
 - A fill is marked as a gap once the ground is back, but isn't counted in the yellow line of what was skipped.
 - The first good header fixes the channel and the rate. Other blocks are skipped, and a yellow line counts all that was skipped and explains the last.
 - A header or a number that was cut off by the next header is skipped, and that next header is read.

@@ -10,7 +10,7 @@ A full-screen terminal program that draws one station's growing sample file in s
                         C⣸                  A⢀    ⠈                   ⢸      ⠃
 05:30 ⠞⠳⠾⠖⠛⠿⠗⠒⠳⠞⠓⠚⠖⠲⠒⠛⠒⠓⠛⣿⠷⠲⠛⠿⢶⠓⠾⠞⠚⠖⠓⠛⠲⢖⠒⠞⠒⠲⠓⢿⠖⠒⠗⠚⠖⠒⠲⠿⠞⠳⠛⠛⠗⠳⠓⠚⠓⠒⠳⠺⠖⠲⠒⠚⠺⠛⠓⠒⠖⠞⠷⠗⠟⠲
                        ╌╌⢸╌╌╌╌⣸      AC⣸     ⠘ •⢠
-05:40 ⠷⠓⠚⠖⠲⠻⠞⠒⠒⠲⠚⠓⠲⠗⠒⠞⠷⠺      ⣿⠷⠗⠓⠓⠟⠓⠻⢿⣿⢷⡶⠲⠲⠗⠛⠲⠓⢾⠟⠳⠓⠛⠷⠒⠲⠞⠒⠺⠓⠚⠗⠲⠳⠚⠚⠲⠒⠒⠒⠒⠲⠖⠺⠾⠒⠞⠳⠒⠶
+05:40 ⠷⠓⠚⠖⠲⠻⠞⠒⠒⠲⠚⠓⠲⠗⠒⠞⠷⠺ ╌    ⣿⠷⠗⠓⠓⠟⠓⠻⢿⣿⢷⡶⠲⠲⠗⠛⠲⠓⢾⠟⠳⠓⠛⠷⠒⠲⠞⠒⠺⠓⠚⠗⠲⠳⠚⠚⠲⠒⠒⠒⠒⠲⠖⠺⠾⠒⠞⠳⠒⠶
                            B⡄ ⠸ A⢀    ⠈D⢸⡇      ⠈                        •⢀
 05:50 ⠚⠺⠓⠺⠓⠒⠓⠲⠗⠛⠲⠲⠓⠾⠺⠺⠗⠚⠲⠒⠞⠿⡷⠒⠓⠶⠷⢻⠟⠞⠳⠻⠶⠺⢿⡿⠖⠲⠒⠚⠓⠒⠒⠲⠞⠒⠶⠓⠲⠚⠷⠲⠓⠞⠶⠓⠛⠚⠲⠺⠒⠲⠾⠒⠿⠲⠶⠓⢿⠗⠟⠲⠓⠺
                                  ⠈      ⢸⡇                                ⠈

@@ -56,12 +56,14 @@ pub fn draw(edit frame: Frame, app: App) {
 
   layout = Layout { top, span: app.line_span(), line_count: lines, columns: frame.columns - margin }
   draw_times(edit frame, layout)
-  draw_gaps(edit frame, app, layout)
   draw_trace(edit frame, app, layout)
   draw_names(edit frame, app, layout)
   if app.station.paper.extent() is some((_, last)) and layout.cell_of(last) is some((column, row)) {
     frame.put(column + 1, row, "◀", Style { bold: true })
   }
+
+  // These come last, so that nothing can hide them.
+  draw_gaps(edit frame, app, layout)
 }
 
 fn draw_times(edit frame: Frame, layout: Layout) {
@@ -80,13 +82,16 @@ fn draw_times(edit frame: Frame, layout: Layout) {
   }
 }
 
-// The marks are above the line, so that even a gap of one sample shows and hides no trace.
+// A mark is above its line, unless a name or a swing is there. Then it's on the line.
 fn draw_gaps(edit frame: Frame, app: App, layout: Layout) {
+  drawn = frame.text().lines().map(row => row.char_list())
   for line in 0..layout.line_count {
+    above = row_of(line) - 1
     for column in 0..layout.columns {
       from = layout.time_at(line, column * dots_across)
       if app.station.paper.has_gap(from, layout.time_at(line, (column + 1) * dots_across)) {
-        frame.put(margin + column, row_of(line) - 1, "╌", gap_style)
+        is_taken = drawn.get(above)?.get(margin + column) is some(char) and char != ' '
+        frame.put(margin + column, if is_taken { row_of(line) } else { above }, "╌", gap_style)
       }
     }
   }
