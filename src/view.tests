@@ -189,6 +189,14 @@ test "the arrows step through all events, and the brackets through one family's"
   expect render(edit app, keys).text().contains("Event {event + 1} ") and app.chosen_event == event
 }
 
+test "the chart and the brackets follow a chosen event into the family that it joins later" {
+  var app = app_of(block(quakes([1, 1, 2])))
+  _ = render(edit app, left)
+  app.receive(:more(block(quakes([2, 1]), 600 * rate).into_bytes()))
+  expect render(edit app, "", (120, 24)).text().contains("Family B")
+  expect render(edit app, "]").text().contains("Event 4 ")
+}
+
 test "a repeat is drawn above its closest" {
   var app = app_of(block(quakes([2, 1, 3, 1])))
   lines = render(edit app, left).text().lines().map(line => line.split_text("││").last() else "")
