@@ -246,6 +246,29 @@ test "any keys work while events arrive, and after the file is replaced" (
   }
 }
 
+type Happening = quake(u8) | key(u8)
+type Happenings = List<Happening> where it.size <= 12
+
+test "a chosen event's family is the one that's shown, whatever arrives and is pressed" (
+  happenings: Happenings,
+) {
+  var app = app_of(block(quakes([0, 0, 1])))
+  _ = render(edit app, left)
+  for number, happening in happenings {
+    match happening {
+      :quake(source) => {
+        text = block(quakes([Int(source) % 3]), (number + 1) * 300 * rate)
+        app.receive(:more(text.into_bytes()))
+      }
+      :key(choice) => _ = render(edit app, all_keys[choice % all_keys.size])
+    }
+
+    event = app.chosen_event else continue
+    family = app.station.catalog.families.of_event[event] else continue
+    expect app.shown_family() == family
+  }
+}
+
 test "the first and last dates that a file can have are drawn" {
   date = each("0000-01-01T00:00:00", "9999-12-31T23:59:59")
   expect screen_of(block(quakes([1, 1])).replace("2027-01-09T06:00:00", date)).contains("2 events")
