@@ -6,6 +6,9 @@ import ./station { Settings, Station }
 const line_spans = [1m, 2m, 5m, 10m, 15m, 30m, 1h]
 const max_gain_steps = 24
 
+// An event's family isn't kept with it, since it may only join one after it was chosen.
+type Choice = nothing | family(Size) | event(Size)
+
 pub type App {
   pub readonly station: Station,
   // Why the file can't be read at the moment.
@@ -14,8 +17,7 @@ pub type App {
   pub percent_read: Int? = none,
   // The drum stays with this moment in its middle line, or else follows the pen.
   pub readonly held_at: Moment? = none,
-  pub readonly chosen_family: Size? = none,
-  pub readonly chosen_event: Size? = none,
+  choice: Choice = :nothing,
   zoom: Size = 3,
   gain_steps: Int = 0,
 }
@@ -64,48 +66,58 @@ pub fn App.go_to_start(edit self) { @held_at = @station.paper.extent().map(exten
 
 pub fn App.go_live(edit self) {
   @held_at = none
-  @chosen_family = none
-  @chosen_event = none
+  @choice = :nothing
+}
+
+pub fn App.chosen_event(self) -> Size? {
+  if @choice is :event(event) { event } else { none }
+}
+
+// Choosing an event chooses its family too.
+pub fn App.chosen_family(self) -> Size? {
+  match @choice {
+    :nothing => none
+    :family(family) => family
+    :event(event) => @station.catalog.families.of_event[event]
+  }
 }
 
 // Until the user chooses a family, it's the one that repeated last.
 pub fn App.shown_family(self) -> Size? {
   of_event = @station.catalog.families.of_event
-  @chosen_family else of_event[try of_event.find_last_where(family => family is not none)]
+  @chosen_family() else of_event[try of_event.find_last_where(family => family is not none)]
 }
 
 pub fn App.step_family(edit self, steps: Int) {
   family = @shown_family() else return
-  @chosen_family = (family + steps).floor_mod(@station.catalog.families.count)
-  @chosen_event = none
+  @choice = :family((family + steps).floor_mod(@station.catalog.families.count))
 }
 
 // Until the user chooses an event, it's the shown family's latest if they chose that, or else the
 // latest of all.
 pub fn App.shown_event(self) -> Size? {
-  if @chosen_event is not none { return @chosen_event }
+  if @chosen_event() is not none { return @chosen_event() }
   of_event = @station.catalog.families.of_event
-  of_event.find_last_where(family => @chosen_family is none or family == @chosen_family)
+  of_event.find_last_where(family => @chosen_family() is none or family == @chosen_family())
 }
 
 // Moves to the next or the previous event. The first step chooses the one that's shown.
 pub fn App.step_event(edit self, steps: Int) {
   event = @shown_event() else return
-  target = if @chosen_event is none { event } else { event + steps }
+  target = if @chosen_event() is none { event } else { event + steps }
   if 0 <= target < @station.catalog.events.size { @choose_event(target) }
 }
 
 // Like `step_event`, within the shown family.
 pub fn App.step_repeat(edit self, steps: Int) {
   members = @station.catalog.families.members(@shown_family() else return)
-  at = members.find_where(member => member == @chosen_event)
+  at = members.find_where(member => member == @chosen_event())
   if members.get(at.map(place => place + steps) else (members.size - 1)) is some(event) {
     @choose_event(event)
   }
 }
 
 fn App.choose_event(edit self, event: Size) {
-  @chosen_event = event
-  @chosen_family = @station.catalog.families.of_event[event]
+  @choice = :event(event)
   @held_at = @station.catalog.events[event].onset
 }

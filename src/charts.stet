@@ -60,7 +60,7 @@ pub fn draw_chart(edit frame: Frame, app: App) {
 
   // It shows the latest repeats that fit, or else those around the chosen one.
   room = max((frame.columns - margin) / 2, 2)
-  chosen = all.find_where(repeat => repeat.event == app.chosen_event) else all.size
+  chosen = all.find_where(repeat => repeat.event == app.chosen_event()) else all.size
   first = max(min(chosen - room / 2, all.size - room), 0)
   repeats = all[first..].first_items(room)
   (_, now) = app.station.paper.extent() else panic("an event has been drawn")
@@ -85,7 +85,7 @@ fn marks(
   repeats.filter_map(repeat => Mark {
     across: (repeat.onset - from).float_seconds() / (to - from).float_seconds(),
     value: try value_of(repeat),
-    style: Style { color: if repeat.event == app.chosen_event { :usual } else { color } },
+    style: Style { color: if repeat.event == app.chosen_event() { :usual } else { color } },
   })
 }
 

@@ -137,7 +137,7 @@ fn event_style(app: App, event: Size) -> Style {
   family = app.station.catalog.families.of_event[event]
   Style {
     color: family_color(family),
-    dim: app.chosen_family is not none and family != app.chosen_family,
+    dim: app.chosen_family() is not none and family != app.chosen_family(),
   }
 }
 
@@ -149,7 +149,7 @@ fn draw_names(edit frame: Frame, app: App, layout: Layout) {
   )..catalog.events.size {
     (column, row) = layout.cell_of(catalog.events[number].onset) else break
     name = labels.event_name(catalog.families.of_event[number])
-    style = Style { ..event_style(app, number), reverse: app.chosen_event == number }
+    style = Style { ..event_style(app, number), reverse: app.chosen_event() == number }
     frame.put(column - name.char_count(), row - 1, name, style)
   }
 }

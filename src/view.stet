@@ -42,7 +42,7 @@ fn panels(app: App, columns: Size) {
   })
 
   is_wide = columns >= min_columns_for_all_panels
-  if is_wide or app.chosen_event is none {
+  if is_wide or app.chosen_event() is none {
     title: Text =
       app.shown_family().map(family => "Family {labels.family_name(family)}") else "Repeats"
     ui.panel(title, width: :fill, border_style: muted, () => {
@@ -50,7 +50,7 @@ fn panels(app: App, columns: Size) {
     })
   }
 
-  if (is_wide or app.chosen_event is not none) and app.shown_event() is some(event) {
+  if (is_wide or app.chosen_event() is not none) and app.shown_event() is some(event) {
     ui.panel("Event {event + 1} and its closest", width: :fill, border_style: muted, () => {
       ui.canvas((edit frame) => wiggles.draw(edit frame, app.station.catalog, event))
     })

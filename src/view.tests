@@ -186,7 +186,8 @@ test "the arrows step through all events, and the brackets through one family's"
     ("f[[", 1),
   )
   var app = app_of(block(quakes([1, 2, 2, 1, 3])))
-  expect render(edit app, keys).text().contains("Event {event + 1} ") and app.chosen_event == event
+  expect render(edit app, keys).text().contains("Event {event + 1} ")
+    and app.chosen_event() == event
 }
 
 test "the chart and the brackets follow a chosen event into the family that it joins later" {
@@ -242,7 +243,7 @@ test "any keys work while events arrive, and after the file is replaced" (
 
     if choice % 16 == 15 { app.receive(:replaced) }
     _ = render(edit app, all_keys[choice % all_keys.size], (columns, 24))
-    expect app.chosen_event.map(event => event < app.station.catalog.events.size) != false
+    expect app.chosen_event().map(event => event < app.station.catalog.events.size) != false
   }
 }
 
@@ -263,7 +264,7 @@ test "a chosen event's family is the one that's shown, whatever arrives and is p
       :key(choice) => _ = render(edit app, all_keys[choice % all_keys.size])
     }
 
-    event = app.chosen_event else continue
+    event = app.chosen_event() else continue
     family = app.station.catalog.families.of_event[event] else continue
     expect app.shown_family() == family
   }
