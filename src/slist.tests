@@ -90,6 +90,11 @@ test "a block that can't be used is skipped whole" {
   expect_read("{header("00")}1\n{bad}2 3\n{header("02")}4\n", [(0, 1), (200, 4)], skipped)
 }
 
+test "samples on a header's own line aren't dropped in silence" {
+  text = header("00").replace("\n", " 1 2\n") + "3\n{header("01")}4\n"
+  expect_read(text, [(0, 4)], Skipped { count: 2, line: 2, problem: :bad_header })
+}
+
 test "samples need a header" {
   expect_read("1 2\n", [], Skipped { count: 2, line: 1, problem: :no_header })
 }
