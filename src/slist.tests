@@ -111,6 +111,28 @@ test "time only goes forward" (blocks: List<(u8, List<i8>)>) {
   expect found.size + (skipped?.count else 0) == blocks.sum(block => block.1.size)
 }
 
+table Space | text: Str {
+  line      | "\n"
+  dos_line  | "\r\n"
+  old_line  | "\r"
+  blank     | " "
+  tab       | "\t"
+}
+
+test "every sample is read or something is reported, whatever white space comes before each" (
+  samples: List<(Space, i32)>,
+  has_units: Bool,
+) {
+  var text: Text = header("00").trim_suffix(if has_units { "\n" } else { "Counts\n" })
+  for (space, value) in samples { text += "{space.text}{value}" }
+  (found, skipped) = read_all(text + "\n")
+  if skipped is none {
+    expect found == List.filled_by(samples.size, i => (i, Int(samples[i].1)))
+  } else {
+    expect found.is_empty() and not samples[0].0.text.has('\n')
+  }
+}
+
 // What comes before a block. A restart loses a sample or more, and its `phase` is how many
 // hundredths of a sample it adds to that.
 type Join = follows | resent(u8) | lost(u8) | restarted(lost: u8, phase: u8)
