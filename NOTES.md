@@ -29,6 +29,7 @@
 - A fill is marked as a gap once the ground is back, but isn't counted in the yellow line of what was skipped.
 - The first good header fixes the channel and the rate. Other blocks are skipped, and a yellow line counts all that was skipped and explains the last.
 - A header or a number that was cut off by the next header is skipped, and that next header is read.
+- A header has a line to itself. If that line ends in a number, the block is skipped.
 - A word that isn't a number stands for one missing sample.
 - A block's time is counted from the last header that was late, or else from the first, and rounded to the nearest sample. So jitter isn't a gap while the two are less than half a sample out with each other. A clock that drifts leaves a gap or two for each sample that it gains or loses.
 - Time only goes forward. Samples for a time that has passed are skipped, even if they'd fill a gap. So a block that's dated far ahead shuts out those after it, until it's deleted from the file.

@@ -246,6 +246,10 @@ fn parse_header(header: [u8]) -> Channel {
   fields = text.split(',').map(field => field.trim())
   [name, _, rate, start, layout, sample_type, ..] = fields else fail Problem.bad_header
   if layout != "SLIST" or sample_type != "INTEGER" { fail Problem.other_layout }
+
+  // If its line break is missing, samples would be taken for its units.
+  if text.words().last()?.to_int() is not none { fail Problem.bad_header }
+
   origin = time.parse("{start.trim_suffix("Z")}Z") else fail Problem.bad_header
   Channel { name, rate: parse_rate(rate) else fail Problem.bad_rate, origin }
 }
