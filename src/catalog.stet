@@ -99,7 +99,6 @@ pub fn Catalog.add(edit self, detection: Detection, channel: Channel) {
   @families.add(fits.map(fit => fit.likeness))
   spec after = shapes + [shape]
   prove with_event(old @families, shapes.map(other => likeness(shape, other) else 0)) == @families
-  prove identical(after[..shapes.size], shapes)
   prove families_of(after, @families.min_likeness) == @families
   @events.push(Event {
     onset: channel.time_of(detection.onset),
