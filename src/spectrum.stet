@@ -40,7 +40,7 @@ fn angle_of(split: Size) -> F64 {
 
 pub type Spectrum { values: List<Complex> }
 
-// `reach` is how far it may be slid either way.
+// `reach` is the furthest that `slide` may then be asked to slide it, either way.
 pub fn Spectrum.of(numbers: [i16], reach: Size) -> Spectrum {
   require numbers.size + reach < 2 * max_size
 
@@ -73,7 +73,7 @@ pub fn Spectrum.of(numbers: [i16], reach: Size) -> Spectrum {
 // other's number `i + shift`. With numbers up to 1000, the floats are out by far less than a half,
 // so the sums are exact.
 pub fn Spectrum.slide(self, other: Spectrum, reach: Size) -> List<Int> {
-  require other.values.size == @values.size
+  require other.values.size == @values.size and reach < @values.size
 
   size = @values.size
   var values = List.filled_by(size, i => @values[i].conjugate().times(other.values[i]))
