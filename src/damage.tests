@@ -2,7 +2,8 @@
 // that a test gives to a station, so these tests do their own damage.
 import extra/term_ui as ui
 import ./app { App }
-import ./recordings { block, noise, quakes, rate, start }
+import ./labels
+import ./recordings { block, block_at, noise, one_quake, quakes, rate, start }
 import ./view
 
 fn app_of(bytes: [u8]) -> App {
@@ -128,4 +129,35 @@ test "a clock that was set back sets nothing off, wherever a number is spoiled" 
   words[each(0..10)] = "?\n"
   app = app_of(block(noise(40)) + block([], 40 * rate - 5) + words.join(""))
   expect app.station.catalog.events.is_empty()
+}
+
+fn onsets(app: App) -> List<Text> {
+  app.station.catalog.events.map(event => labels.clock_time(event.onset))
+}
+
+fn plain_block(hour: Int) -> Text { block_at(one_quake(), start + 1h * hour, 100) }
+
+test "the samples after a spoiled keyword aren't taken for the end of the block before" {
+  spoiled = plain_block(1).replace("TIMESERIES", "TIMESERIEX")
+  var app = app_of(plain_block(0) + spoiled + plain_block(2))
+  expect onsets(app) == ["06:00:59", "08:00:59"]
+  expect screen_of(edit app)
+    .contains("Skipped 30,010, last at line 60002: a comma or a NUL byte ended the block")
+}
+
+// Two blocks, with `words` in place of the first one's samples from 10 s up to 18 s.
+fn with_hole(words: Str) -> Text {
+  values = one_quake()
+  rest = values[1800..].map(value => "{value}\n").join("")
+  block(values[..1000], sps: 100) + words + rest + plain_block(1)
+}
+
+test "the samples after a hole of NUL bytes aren't dated early" {
+  var app = app_of(with_hole("\x00".repeat(3999) + "\n"))
+  expect onsets(app) == ["07:00:59"]
+  expect screen_of(edit app).contains("Skipped 28,201, last at line 29202: a comma or a NUL")
+}
+
+test "any other bad word stands for one sample" {
+  expect onsets(app_of(with_hole("nan\n".repeat(800)))) == ["06:00:59", "07:00:59"]
 }

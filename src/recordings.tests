@@ -47,13 +47,20 @@ pub fn quiet_ground(middle: Int = 4000) -> List<Int> {
   List.filled_by(30_000, tick => middle + 10 - 20 * (tick % 2))
 }
 
-// Adds four seconds of a fading tone, at 100 samples a second.
-pub fn add_wave(edit values: [Int], first_tick: Size, height: Int, hertz: Int) {
-  for i in 0..400 {
+// Adds twelve seconds of a fading tone, at 100 samples a second.
+pub fn add_wave(edit values: [Int], first_tick: Size, height: Int, hertz: Int, decay: F64 = 2.0) {
+  for i in 0..1200 {
     age = F64(i) / 100.0
-    swing = F64(height) * (-2.0 * age).exp() * (tau * F64(hertz) * age).sin()
+    swing = F64(height) * (-decay * age).exp() * (tau * F64(hertz) * age).sin()
     values[first_tick + i] += swing.round().to_int() else panic("it's finite")
   }
+}
+
+// Quiet ground with one quake, a minute in.
+pub fn one_quake() -> List<Int> {
+  var values = quiet_ground()
+  add_wave(edit values, 6000, 1000, 7)
+  values
 }
 
 // Quiet ground with three dropouts, each of which a recorder filled with `count` of `value`.
