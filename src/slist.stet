@@ -91,12 +91,18 @@ pub fn Reader.push(edit self, byte: u8) -> Sample? {
     @block is :unusable(_)
       or (parse_header(old @pending) returns header
         and @channel is some(channel)
+        and not (old @pending).has(0)
         and header.name == channel.name
         and header.rate == channel.rate
         and @block is :timed(tick)
         and channel.place(header.origin, old @free_tick, old @skew)
           == Placing { tick, skew: @skew })
-  } else if not ends_word(old self, byte) or old @block is :unusable(_) {
+  } else if old @block is :unusable(_) {
+    @block == old @block
+  } else if not old @is_in_header and (byte == ',' or byte == 0) {
+    // No sample is used from here until the next good header.
+    @block is :unusable(_)
+  } else if not ends_word(old self, byte) {
     @block == old @block
   }
 

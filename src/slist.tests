@@ -133,6 +133,42 @@ test "every sample is read or something is reported, whatever white space comes 
   }
 }
 
+// A disk leaves NUL bytes where it lost a write, and a header isn't seen if its keyword is spoiled.
+type Wound = hole(at: u16, length: u8, is_long: Bool) | keyword(block: u8, at: u8, byte: u8)
+type Wounds = List<Wound> where 1 <= it.size <= 4
+
+test "every sample that's read has its true time, wherever there's a hole or a spoiled keyword" (
+  wounds: Wounds,
+) {
+  // The blocks are a second apart, and each sample's value is its tick.
+  blocks = List.filled_by(4, second => {
+    block_at(List.filled_by(30, i => 100 * second + i), recordings.start + 1s * second, 100)
+  })
+
+  // The first block is left whole, since the ticks count from it.
+  var bytes = copy blocks[1..].join("").bytes, padding = 0
+  for wound in wounds {
+    match wound {
+      :hole(at, length, is_long) => {
+        for edit lost in bytes[Int(at) * 37 % bytes.size..].first_items(1 + Int(length) % 40) {
+          lost = 0
+        }
+
+        if is_long { padding = 2000 }
+      }
+      :keyword(block, at, byte) => {
+        // never part of a number
+        bytes[Int(block) % 3 * blocks[1].size + Int(at) % 10] = byte | 0x40
+      }
+    }
+  }
+
+  damaged = bytes.replace([0, 0], List.filled(2 + padding, 0))
+  (found, skipped) = read_all(concat([blocks[0], damaged, "\n"]))
+  expect found.all(((tick, value)) => tick == value)
+  expect found.size == 120 or skipped is not none
+}
+
 // What comes before a block. A restart loses a sample or more, and its `phase` is how many
 // hundredths of a sample it adds to that.
 type Join = follows | resent(u8) | lost(u8) | restarted(lost: u8, phase: u8)
