@@ -4,7 +4,6 @@
 - **Which gives way, the size rule or the ten seconds?** A larger copy can trigger sooner, so its ten seconds can hold a different largest swing, and then it leaves its family against rule 2. That happens if the tallest wave is too brief to trigger, and is over ten seconds before the smaller copy's onset. It also happens if the multiplied noise before a quake triggers, and the larger copy ends before such a wave. Longer windows would only move the edge. To remove it, events would have to be cut by their peaks and not by their onsets.
 - **Should two waves of nearly the same height be able to split a source?** If they're over three seconds apart, noise decides which one the wiggle is cut around, and the repeats form two families. Matching the whole event would keep them together, but is slower and takes in more noise.
 - **Should more fills be gaps?** Three that README.md doesn't list can form events, and the first two can form a family: four zeros or fewer, a value or zeros held for under a second while the swell moves on, and a sloping line of 30 seconds. Zeros in the middle of a strong quake can become its size. A straight line that lasts a second could be found much as a held value is.
-- **Should damage end a block?** A word that isn't a number stands for one sample. So after a longer hole, or a header whose keyword is spoiled, events have wrong times until the next header, and the yellow line doesn't say so. Skipping to that header would lose them instead.
 - **Should one block that's dated far ahead shut out the rest?** It does, with a yellow line. If its date is corrected in place, the program doesn't notice until it's restarted. The alternative is to take the dates after it, and drop that block.
 - **Is a channel the same if only its quality code changes,** as from `_R` to `_D`? Today it's another channel, so its blocks are skipped.
 - **Should the zoom and the gain be kept when the file is replaced?** Today they're reset, each time that a writer rewrites the first header.
@@ -22,6 +21,7 @@
 8. An event lasts at least ten seconds from its onset, so no two events begin within ten seconds of each other.
 9. If an event matches any that have a family, it joins the family of the best of those. The earliest wins a tie.
 10. No damage to the file stops the program.
+11. No sample after a word that ended its block is used before the next good header.
 
 ## Other rules that a user would notice
 - A stronger quake over the *same* noise has a cleaner shape, so it can join a family that a barely visible one misses. It can also shake for long enough to swallow the next quake.
@@ -36,11 +36,10 @@
 - A fill is marked as a gap once the ground is back, but isn't counted in the yellow line of what was skipped.
 - The first good header fixes the channel and the rate. Other blocks are skipped, and a yellow line counts all that was skipped and explains the last.
 - A header or a number that was cut off by the next header is skipped, and that next header is read.
-- A header has a line to itself. If that line ends in a number, the block is skipped.
-- A word that isn't a number stands for one missing sample.
+- A header has a line to itself. If that line ends in a number or holds a NUL byte, the block is skipped.
 - A block's time is counted from the last header that was late, or else from the first, and rounded to the nearest sample. So jitter isn't a gap while the two are less than half a sample out with each other. A clock that drifts leaves a gap or two for each sample that it gains or loses.
 - Time only goes forward. Samples for a time that has passed are skipped, even if they'd fill a gap. So a block that's dated far ahead shuts out those after it, until it's deleted from the file.
-- Where a block overlaps the latest sample, it has to repeat that sample. If it has another number or a damaged one there, the sample after is skipped too, which leaves a gap.
+- Where a block overlaps the latest sample, it has to repeat that sample. If it has another number or a bad word there that doesn't end it, the sample after is skipped too, which leaves a gap.
 - If the first or last kilobyte of what has been read changes, the program starts again from the top of the file, and names the families afresh.
 - A file that can't be read at the start is an error, with exit code 1. Later it's a red line, and the program keeps trying.
 - Nothing is saved. The same file and options always give the same events and families.

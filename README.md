@@ -43,6 +43,8 @@ The file is SLIST, as written by ObsPy or mseed2ascii: one channel of 32-bit who
     TIMESERIES XX_RIFT__HHZ_D, 6 samples, 100 sps, 2027-01-09T06:00:00.000000, SLIST, INTEGER, Counts
     4012 3987 4003 4031 3969 3994
 
+Among samples, a word that holds a comma or a NUL byte ends its block, since the time after it is unknown. All that follows is skipped until the next good header, and a yellow line counts it and says why. Any other bad word, such as `nan`, stands for one missing sample. Damage that only removes samples can't be seen, so the rest of that block is dated early.
+
 | Key | What it does |
 |-|-|
 | ← → | Choose an event, and show its wiggle above the earlier one that it's most like |
@@ -76,7 +78,7 @@ These hold for the events that a station lists, whatever bytes its file has.
 
 - **Families.** An event is in at most one family, and no later event moves it. It joins the family of its best match among the events that have one, and the earliest wins a tie. It's in a family only if it matches another member, and two that match both have one. Working out how alike two shapes are is only tested, against the textbook formula at any rate.
 - **Size.** Take two files that list the same events, with the samples under each event's wiggle multiplied by a positive factor of its own, about any offset. They have exactly the same families, so long as each copy's search for its largest swing takes in the other's. That holds even if the copies trigger on different waves. But a larger copy doesn't always search that far, and then **its family can change**, as NOTES.md explains. That it's listed once and keeps its family is only tested on quakes of three waves that begin within nine seconds, after a lull, at five rates.
-- **Gaps.** Every sample from 31 seconds before an event until its end was read from the file, and none is part of a fill. What's taken out as a fill is exactly the three kinds above, and the detector forgets everything at a gap. A block that's a sample late and a word that isn't a 32-bit number leave their time empty. So does a clock that's set back, for one sample, if the new block has something else in place of the latest sample. Each word or header that's left out is counted. Splitting the bytes into words and headers, and parsing a header, are only tested.
+- **Gaps.** Every sample from 31 seconds before an event until its end was read from the file, and none is part of a fill. What's taken out as a fill is exactly the three kinds above, and the detector forgets everything at a gap. A block that's a sample late and a word that isn't a 32-bit number leave their time empty. So does a clock that's set back, for one sample, if the new block has something else in place of the latest sample. After a comma or a NUL byte among samples, no sample is used until the next good header. Each word or header that's left out is counted. Splitting the bytes into words and headers, and parsing a header, are only tested.
 - **Jitter.** A block that's on time to within half a sample, counting from the last late one, leaves no gap. No block is placed more than two samples from its header's time.
 - **Ten seconds.** Every event lasts at least ten seconds and ends before the next begins, so no two begin within ten seconds of each other. That's for times up to the year 20,000, where the clock stops.
 - **Triggering.** The filter and the trigger follow the formulas above, and a wiggle is the filtered samples around the event's largest swing. Once an event has begun, it's dropped only for a gap, or if that swing was in the first ten seconds of the event before. Just when it ends is only tested, against a plain version of the detector.

@@ -18,6 +18,7 @@ pub table Problem | message: Str {
   bad_rate        | "the rate isn't a whole number from 10 to 1000"
   other_channel   | "the block is for another channel or rate"
   bad_sample      | "not a 32-bit whole number"
+  broken_block    | "a comma or a NUL byte ended the block"
   out_of_order    | "its time has already passed"
 }
 
@@ -122,6 +123,12 @@ pub fn Reader.push(edit self, byte: u8) -> Sample? {
       or (ends_header(old self, byte) and @block is :unusable(_))
       or is_torn(old self, byte) {
     skipped_count(self) == skipped_count(old self) + 1
+  }
+
+  // A comma is from a header that wasn't seen, and a NUL is from a hole of any length. After
+  // either, the time is unknown.
+  if (byte == ',' or byte == 0) and not @is_in_header and @block is :timed(_) {
+    @block = :unusable(:broken_block)
   }
 
   if not @is_end(byte) {
@@ -248,6 +255,9 @@ fn Reader.skip(edit self, problem: Problem) {
 
 // Parses what follows the keyword. The count of samples is ignored, since a block may be growing.
 fn parse_header(header: [u8]) -> Channel {
+  // A hole that began in its units may have swallowed samples.
+  if header.has(0) { fail Problem.bad_header }
+
   text = header.utf8() else fail Problem.bad_header
   fields = text.split(',').map(field => field.trim())
   [name, _, rate, start, layout, sample_type, ..] = fields else fail Problem.bad_header

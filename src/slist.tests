@@ -57,6 +57,12 @@ test "a clock that was set back leaves a gap" {
   expect_read("{header("00")}1 2\n{header("00")}3 4 5 6\n", [(0, 1), (1, 2), (3, 6)], skipped)
 }
 
+test "a word with a comma or a NUL byte anywhere in it ends its block" {
+  word = each<Text>(",", "2,", "2,5", "\x00", "2\x005", "," + "0".repeat(5000))
+  skipped = Skipped { count: 3, line: 3, problem: :broken_block }
+  expect_read("{header("00")}1 {word} 3\n4\n{header("01")}5\n", [(0, 1), (100, 5)], skipped)
+}
+
 test "a header is found after a torn write" {
   junk = each<Text>("-12", "\x00".repeat(4096))
   skipped = Skipped { count: 1, line: 2, problem: :bad_sample }
@@ -78,6 +84,7 @@ test "a block that can't be used is skipped whole" {
     (header("xx"), :bad_header),
     ("TIMESERIES AF_RIFT\n", :bad_header),
     (header("01", name: "A".repeat(2000)), :bad_header),
+    (header("01").replace("Counts", "Co\x00\x0012"), :bad_header),
     (header("01").replace("INTEGER", "FLOAT"), :other_layout),
     (header("01").replace("SLIST", "TSPAIR"), :other_layout),
     (header("01", "99.5"), :bad_rate),
