@@ -79,7 +79,7 @@ These hold for the events that a station lists, whatever bytes its file has.
 - **Families.** An event is in at most one family, and no later event moves it. It joins the family of its best match among the events that have one, and the earliest wins a tie. It's in a family only if it matches another member, and two that match both have one. Working out how alike two shapes are is only tested, against the textbook formula at any rate.
 - **Size.** Take two files that list the same events, with the samples under each event's wiggle multiplied by a positive factor of its own, about any offset. They have exactly the same families, so long as each copy's search for its largest swing takes in the other's. That holds even if the copies trigger on different waves. But a larger copy doesn't always search that far, and then **its family can change**, as NOTES.md explains. That it's listed once and keeps its family is only tested on quakes of three waves that begin within nine seconds, after a lull, at five rates.
 - **Gaps.** Every sample from 31 seconds before an event until its end was read from the file, and none is part of a fill. What's taken out as a fill is exactly the three kinds above, and the detector forgets everything at a gap. A block that's a sample late and a word that isn't a 32-bit number leave their time empty. So does a clock that's set back, for one sample, if the new block has something else in place of the latest sample. After a comma or a NUL byte among samples, no sample is used until the next good header. Each word or header that's left out is counted. Splitting the bytes into words and headers, and parsing a header, are only tested.
-- **Jitter.** A block that's on time to within half a sample, counting from the last late one, leaves no gap. No block is placed more than two samples from its header's time.
+- **Jitter.** A block that's on time to within half a sample, counting from the last late one, leaves no gap. After an outage of three samples or more, a block is placed within half a sample of its header's time, and no block is more than two samples from it.
 - **Ten seconds.** Every event lasts at least ten seconds and ends before the next begins, so no two begin within ten seconds of each other. That's for times up to the year 20,000, where the clock stops.
 - **Triggering.** The filter and the trigger follow the formulas above, and a wiggle is the filtered samples around the event's largest swing. Once an event has begun, it's dropped only for a gap, or if that swing was in the first ten seconds of the event before. Just when it ends is only tested, against a plain version of the detector.
 - **Arrival.** However the file's bytes are divided on arrival, the trace, the events and the families are the same, even if they're divided inside a fill or between a quake's waves. That it doesn't matter how the samples are divided into blocks is only tested.

@@ -62,6 +62,12 @@ pub fn Channel.place(self, moment: Moment, due: Tick, skew: Skew) -> Placing {
   claim if lateness >= 500_000 and position >= due * 1_000_000 - 500_000 { result.tick > due }
   claim if position >= (due + 1) * 1_000_000 { result.tick > due }
 
+  // After an outage, it's as near to its header's time as a tick can be. One of three samples is
+  // enough whatever the skew, even if jitter makes it look half a sample shorter.
+  claim if lateness >= 2_500_000 or position >= (due + 1) * 1_000_000 {
+    (position - result.tick * 1_000_000).abs() <= 500_000
+  }
+
   // A clock that drifts can't take the ticks with it.
   claim (position - result.tick * 1_000_000).abs() <= 2_000_000
 
