@@ -38,7 +38,7 @@ Each family has a letter and a color. `•` is an event with no family, `╌` is
 
 The terminal needs Braille characters, and looks best with a dark background.
 
-The file is SLIST, as written by ObsPy or mseed2ascii: one channel of 32-bit whole numbers, at 10 to 1000 samples a second. Each block begins with a header, and any white space separates the samples. Append samples or blocks at any time.
+The file is SLIST, as written by ObsPy or mseed2ascii: one channel of 32-bit whole numbers, at 10 to 1000 samples a second. Each block begins with a header, and any white space separates the samples. Append samples or blocks at any time. Names that differ only in their quality code, the fifth of five parts between underscores, are one channel, and the title keeps the first.
 
     TIMESERIES XX_RIFT__HHZ_D, 6 samples, 100 sps, 2027-01-09T06:00:00.000000, SLIST, INTEGER, Counts
     4012 3987 4003 4031 3969 3994

@@ -93,7 +93,7 @@ pub fn Reader.push(edit self, byte: u8) -> Sample? {
       or (parse_header(old @pending) returns header
         and @channel is some(channel)
         and not (old @pending).has(0)
-        and header.name == channel.name
+        and without_quality(header.name) == without_quality(channel.name)
         and header.rate == channel.rate
         and @block is :timed(tick)
         and channel.place(header.origin, old @free_tick, old @skew)
@@ -214,11 +214,20 @@ fn Reader.start_block(edit self) {
   if @is_overlong { fail Problem.bad_header }
   header = parse_header(@pending)
   channel = @channel else header
-  if channel.name != header.name or channel.rate != header.rate { fail Problem.other_channel }
+  if without_quality(channel.name) != without_quality(header.name) or channel.rate != header.rate {
+    fail Problem.other_channel
+  }
+
   placing = channel.place(header.origin, @free_tick, @skew)
   @block = :timed(placing.tick)
   @skew = placing.skew
   @channel = channel
+}
+
+// A name's quality code is the fifth of five parts, and doesn't make it another channel. The last
+// underscore is kept, so that a name with four parts is never the same as one with five.
+fn without_quality(name: Str) -> Str {
+  if name.count("_") == 4 and name.find_last('_') is some(at) { name[..=at] } else { name }
 }
 
 // A word that can't be read still takes up its tick, which leaves a gap there.

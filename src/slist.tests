@@ -79,6 +79,19 @@ test "a channel may have the keyword in its name" {
   expect_read("{header("00", name: each("TIMESERIES", "A_TIMESERIES_Z"))}1\n", [(0, 1)])
 }
 
+test "two names are one channel only if they differ in nothing but the fifth of five parts" {
+  (first, second, is_same) = each(
+    ("XX_T__HHZ_R", "XX_T__HHZ_D", true),
+    ("XX_T_00_HHZ_", "XX_T_00_HHZ_QC", true),
+    ("XX_T__HHZ_R", "XX_T__HHN_R", false),
+    ("XX_T__HHZ_R", "XX_T__HHZ", false),
+    ("XX_T__HHZ", "XX_T__HHN", false),
+    ("XX_T__HHZ_R_1", "XX_T__HHZ_R_2", false),
+  )
+  (found, _) = read_all("{header("00", name: first)}1\n{header("01", name: second)}2\n")
+  expect found.size == if is_same { 2 } else { 1 }
+}
+
 test "a block that can't be used is skipped whole" {
   (bad, problem) = each<(Text, Problem)>(
     (header("xx"), :bad_header),

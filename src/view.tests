@@ -1,6 +1,6 @@
 // A Session runs the view with no terminal.
 import extra/tui { Frame }
-import ./recordings { add_wave, block, dropouts, noise, quakes, quiet_ground, rate }
+import ./recordings { add_wave, block, dropouts, noise, one_quake, quakes, quiet_ground, rate }
 
 fn app_of(text: Text) -> App {
   var app = App.new(recordings.settings)
@@ -96,6 +96,21 @@ test "zeros at a quiet station that's centered on zero aren't a gap" {
   screen = zeros_then_wave(quiet_ground(middle: 0), 5000, 6000)
   expect screen.contains(" 1 event,") and screen.contains("06:00:59  size 897")
   expect gap_count(screen) == 0
+}
+
+test "a new quality code is the same channel, and the title keeps the first name" {
+  var text = ""
+  for i, name in ["XX_T__HHZ_R", "XX_T__HHZ_D", "XX_T__HHN_D"] {
+    text.add(block(one_quake(), 30_000 * i, 100).replace("XX_TEST", name))
+  }
+
+  var app = app_of(text)
+  expect app.station.catalog.events.map(event => labels.clock_time(event.onset))
+    == ["06:00:59", "06:05:59"]
+  screen = render(edit app).text()
+  expect screen.contains(" XX_T__HHZ_R ") and screen.contains(" 2 events, 1 family")
+  expect gap_count(screen) == 0
+  expect screen.contains("Skipped 30,001, last at line 90003: the block is for another channel")
 }
 
 const up = "\x1b[A"
