@@ -5,7 +5,6 @@
 - **Should two waves of nearly the same height be able to split a source?** If they're over three seconds apart, noise decides which one the wiggle is cut around, and the repeats form two families. Matching the whole event would keep them together, but is slower and takes in more noise.
 - **Should more fills be gaps?** Three that README.md doesn't list can form events, and the first two can form a family: four zeros or fewer, a value or zeros held for under a second while the swell moves on, and a sloping line of 30 seconds. Zeros in the middle of a strong quake can become its size. A straight line that lasts a second could be found much as a held value is.
 - **Should one block that's dated far ahead shut out the rest?** It does, with a yellow line. If its date is corrected in place, the program doesn't notice until it's restarted. The alternative is to take the dates after it, and drop that block.
-- **Should the zoom and the gain be kept when the file is replaced?** Today they're reset, each time that a writer rewrites the first header.
 - **Should the ten seconds count from the first wave instead?** They count from the onset, which the filter can put a quarter of a second before a strong quake's first wave. So waves 9.8 seconds apart can be one event in a small quake, and two in a large one, whose larger wave still joins the family.
 - **Should a wiggle be cut at the loudest second instead of the largest swing?** So that size doesn't move the cut, a swing up to ten seconds before the onset can be the largest. The price is that a glitch there, if it's taller than a faint quake, takes over that quake's wiggle and size, as one in the ten seconds after does. Cutting at the loudest second would ignore both, but would move every wiggle.
 
@@ -39,7 +38,7 @@
 - A block's time is counted from the last header that was late, or else from the first, and rounded to the nearest sample. So jitter isn't a gap while the two are less than half a sample out with each other. A clock that drifts leaves a gap or two for each sample that it gains or loses.
 - Time only goes forward. Samples for a time that has passed are skipped, even if they'd fill a gap. So a block that's dated far ahead shuts out those after it, until it's deleted from the file.
 - Where a block overlaps the latest sample, it has to repeat that sample. If it has another number or a bad word there that doesn't end it, the sample after is skipped too, which leaves a gap.
-- If the first or last kilobyte of what has been read changes, the program starts again from the top of the file, and names the families afresh.
+- If the first or last kilobyte of what has been read changes, the program starts again from the top of the file, and names the families afresh. It keeps the zoom and the gain.
 - A file that can't be read at the start is an error, with exit code 1. Later it's a red line, and the program keeps trying.
 - Nothing is saved. The same file and options always give the same events and families.
 - The drum shows the filtered trace. Its scale comes from the noise in the first five minutes, and the pen stops at the next line.

@@ -29,7 +29,7 @@ pub fn App.receive(edit self, arrival: Arrival) {
   match arrival {
     :nothing => {}
     :more(bytes) => @station.read(bytes)
-    :replaced => self = App.new(@station.settings)
+    :replaced => self = App { ..App.new(@station.settings), zoom: @zoom, gain_steps: @gain_steps }
   }
 }
 

@@ -4,7 +4,7 @@ import system { FakeDisk, FakeEnv, FakeLog, FakeStdin, FakeStdout }
 import tasks
 import unix { FakeTerminal }
 import extra/tui
-import ./recordings { block, noise, quakes }
+import ./recordings { block, noise, one_quake, quakes }
 
 fn disk_with_station() -> FakeDisk {
   var disk = FakeDisk.new()
@@ -47,6 +47,17 @@ test "the screen follows the file as it grows, vanishes and is replaced" {
     io.save("station", block(noise(5)))
     screen = next_screen()
     expect screen.contains("0 events") and not screen.contains("Can't read")
+  })
+}
+
+test "the zoom and the gain are kept when the file is replaced" {
+  text = block(one_quake(), sps: 100)
+  io.save("station", text)
+  Stdin.after(500ms, "zz++")
+  while_running(() => {
+    before = next_screen()
+    io.save("station", text.replace("30000 samples", "29999 samples"))
+    expect before.contains("╷+24s") and next_screen() == before
   })
 }
 
