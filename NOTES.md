@@ -3,10 +3,7 @@
 ## Open questions about the spec
 - **Which gives way, the size rule or the ten seconds?** A larger copy can trigger sooner, so its ten seconds can hold a different largest swing, and then it leaves its family against rule 2. That happens if the tallest wave is too brief to trigger, and is over ten seconds before the smaller copy's onset. It also happens if the multiplied noise before a quake triggers, and the larger copy ends before such a wave. Longer windows would only move the edge. To remove it, events would have to be cut by their peaks and not by their onsets.
 - **Should two waves of nearly the same height be able to split a source?** If they're over three seconds apart, noise decides which one the wiggle is cut around, and the repeats form two families. Matching the whole event would keep them together, but is slower and takes in more noise.
-- **Should more fills be gaps?** Three that README.md doesn't list can form events, and the first two can form a family: four zeros or fewer, a value or zeros held for under a second while the swell moves on, and a sloping line of 30 seconds. Zeros in the middle of a strong quake can become its size. A straight line that lasts a second could be found much as a held value is.
-- **Should one block that's dated far ahead shut out the rest?** It does, with a yellow line. If its date is corrected in place, the program doesn't notice until it's restarted. The alternative is to take the dates after it, and drop that block.
 - **Should the ten seconds count from the first wave instead?** They count from the onset, which the filter can put a quarter of a second before a strong quake's first wave. So waves 9.8 seconds apart can be one event in a small quake, and two in a large one, whose larger wave still joins the family.
-- **Should a wiggle be cut at the loudest second instead of the largest swing?** So that size doesn't move the cut, a swing up to ten seconds before the onset can be the largest. The price is that a glitch there, if it's taller than a faint quake, takes over that quake's wiggle and size, as one in the ten seconds after does. Cutting at the loudest second would ignore both, but would move every wiggle.
 
 ## Rules that must always hold
 1. An event is in at most one family, and once it's in one, it stays there.
@@ -36,7 +33,7 @@
 - A header or a number that was cut off by the next header is skipped, and that next header is read.
 - A header has a line to itself. If that line ends in a number or holds a NUL byte, the block is skipped.
 - A block's time is counted from the last header that was late, or else from the first, and rounded to the nearest sample. So jitter isn't a gap while the two are less than half a sample out with each other. A clock that drifts leaves a gap or two for each sample that it gains or loses.
-- Time only goes forward. Samples for a time that has passed are skipped, even if they'd fill a gap. So a block that's dated far ahead shuts out those after it, until it's deleted from the file.
+- Time only goes forward. Samples for a time that has passed are skipped, even if they'd fill a gap.
 - Where a block overlaps the latest sample, it has to repeat that sample. If it has another number or a bad word there that doesn't end it, the sample after is skipped too, which leaves a gap.
 - If the first or last kilobyte of what has been read changes, the program starts again from the top of the file, and names the families afresh. It keeps the zoom and the gain.
 - A file that can't be read at the start is an error, with exit code 1. Later it's a red line, and the program keeps trying.

@@ -45,6 +45,8 @@ The file is SLIST, as written by ObsPy or mseed2ascii: one channel of 32-bit who
 
 Among samples, a word that holds a comma or a NUL byte ends its block, since the time after it is unknown. All that follows is skipped until the next good header, and a yellow line counts it and says why. Any other bad word, such as `nan`, stands for one missing sample. Damage that only removes samples can't be seen, so the rest of that block is dated early.
 
+Time only goes forward, so a block that's dated far ahead shuts out those after it. Correct its date, and restart the program.
+
 | Key | What it does |
 |-|-|
 | ← → | Choose an event, and show its wiggle above the earlier one that it's most like |
@@ -63,6 +65,8 @@ Among samples, a word that holds a comma or a NUL byte ends its block, since the
 4. It joins the family of its best match among the events that have one, or else starts a family. Any matches that had no family come with it. Families never merge.
 
 One station can't always tell a second wave from a second quake. Two quakes within an event's ten seconds become one event, and waves more than ten seconds apart may be listed separately. The filter can put a strong quake's onset up to a quarter of a second before its first wave, and the ten seconds count from there.
+
+A glitch that's taller than a nearby quake may take over its wiggle and its size.
 
 A gap is marked on the drum and never triggers, and an event with a gap anywhere in it is drawn but not listed. These fills are gaps too, just as if their samples had been left out:
 - Any sample of -2147483648.
