@@ -2,7 +2,8 @@
 import math { tau }
 import random
 import ./catalog { Catalog }
-import ./recordings { block }
+import ./labels
+import ./recordings { add_wave, block, quiet_ground }
 import ./samples { Rate }
 import ./station { Station }
 
@@ -102,4 +103,31 @@ test "a larger copy of a quake has the same shape, at any rate and whichever wav
   if found.events.any(event => event.onset < recordings.start + 1m) {
     expect_same_but_larger(found, factor)
   }
+}
+
+// Three like quakes on quiet ground, whose samples in the seconds `from..245` are multiplied. Each
+// wave has its delay in samples, its height, its pitch and how fast it fades.
+fn three_quakes(waves: [(Size, Int, Int, F64)], from: Size, factor: Int) -> Catalog {
+  var values = quiet_ground(), station = Station.new(recordings.settings)
+  for tick in [6000, 14_000, 22_000] {
+    for (delay, height, hertz, decay) in waves {
+      add_wave(edit values, tick + delay, height, hertz, decay)
+    }
+  }
+
+  for edit value in values[from * 100..24_500] { value = 4000 + factor * (value - 4000) }
+  station.read(block(values, sps: 100))
+  station.catalog
+}
+
+test "a copy that's large enough to trigger 9.9 s sooner is listed once, in its family" {
+  found = three_quakes([(0, 200, 20, 40.0), (990, 60, 7, 0.5)], 220, each(1, 3, 50))
+  expect found.families.of_event == [0, 0, 0]
+}
+
+test "a copy whose noise triggers before it keeps its largest swing and its family" {
+  (factor, size) = each((1, "146"), (5, "729"))
+  found = three_quakes([(0, 100, 7, 2.0), (800, 250, 20, 40.0)], 215, factor)
+  expect found.families.of_event == [0, 0, 0]
+  expect found.events.map(event => labels.short_counts(event.counts)) == ["146", "146", size]
 }
