@@ -105,6 +105,43 @@ test "a larger copy of a quake has the same shape, at any rate and whichever wav
   }
 }
 
+// Eighty seconds of noise with these waves from the 40th, all multiplied from the tick `from` on.
+fn without_a_lull(waves: [Wave], rate: Rate, from: Int, factor: Int) -> Catalog {
+  var rng = random.new(1), values = List<Int>(), station = Station.new(recordings.settings)
+  for tick in 0..80 * rate {
+    value = rng.between(-3000, 3000) + swing(waves, F64(tick) / F64(rate) - 40.0)
+    values.push(4000 + if tick < from { value } else { value * factor })
+  }
+
+  station.read(block(values, sps: rate))
+  station.catalog
+}
+
+test "every event is still listed with its wiggle, however much sooner a larger copy triggers" (
+  shaking: [Drawn; 2],
+  sharp: (u8, u8),
+  speed: Speed,
+  sooner: u8,
+  larger_by: u8,
+) {
+  // The waves are spread over 18 seconds, so they may be one event or two. They're near the
+  // trigger's level, where size matters most.
+  drawn = shaking[..] + [Drawn { kind: :sharp, start: sharp.0, height: sharp.1, pitch: 7 }]
+  waves = drawn.map(each => {
+    wave = wave_of(Drawn { ..each, height: 1 + each.height % 3 }, speed.rate)
+    Wave { ..wave, start: wave.start * 2.0 }
+  })
+
+  (from, factor) = ((36 - Int(sooner) % 12) * speed.rate, 2 + Int(larger_by))
+  larger = without_a_lull(waves, speed.rate, from, factor)
+  for event in without_a_lull(waves, speed.rate, from, 1).events {
+    expect larger.events.any(other => {
+      (other.counts / event.counts - F64(factor)).abs() < 1e-9
+        and other.shape.fit(event.shape).likeness >= 999
+    })
+  }
+}
+
 // Three like quakes on quiet ground, whose samples in the seconds `from..245` are multiplied. Each
 // wave has its delay in samples, its height, its pitch and how fast it fades.
 fn three_quakes(waves: [(Size, Int, Int, F64)], from: Size, factor: Int) -> Catalog {
