@@ -1,19 +1,17 @@
 # Notes
 
 ## Open questions about the spec
-- **Which gives way, the size rule or the ten seconds?** A larger copy can trigger sooner, so its ten seconds can hold a different largest swing, and then it leaves its family against rule 2. That happens if the tallest wave is too brief to trigger, and is over ten seconds before the smaller copy's onset. It also happens if the multiplied noise before a quake triggers, and the larger copy ends before such a wave. Longer windows would only move the edge. To remove it, events would have to be cut by their peaks and not by their onsets.
 - **Should two waves of nearly the same height be able to split a source?** If they're over three seconds apart, noise decides which one the wiggle is cut around, and the repeats form two families. Matching the whole event would keep them together, but is slower and takes in more noise.
-- **Should the ten seconds count from the first wave instead?** They count from the onset, which the filter can put a quarter of a second before a strong quake's first wave. So waves 9.8 seconds apart can be one event in a small quake, and two in a large one, whose larger wave still joins the family.
 
 ## Rules that must always hold
 1. An event is in at most one family, and once it's in one, it stays there.
-2. Making an event uniformly larger never changes its family. That means multiplying every sample of it by one factor, along with the noise that was recorded with it.
+2. Making an event uniformly larger never changes its family, whenever it triggers. That means multiplying all of its samples, as README.md gives them, along with the noise that was recorded with it.
 3. A gap in the data never triggers a detection, whether its samples are left out or filled in one of the ways that README.md lists. An event with a gap anywhere in it isn't listed.
 4. The same samples give the same events, however they're divided on arrival, even in the middle of a fill or between a quake's two waves.
 5. An event is in a family only if its wiggle matches another member's, and two events that match are never left without a family.
-6. A quake that stands clearly above the background, away from gaps and other quakes, is picked out once, if its waves come within ten seconds of its onset.
+6. A quake that stands clearly above the background, away from gaps and other quakes, is picked out once, if its waves all come within ten seconds.
 7. The sample file is never changed, and nothing in it is skipped without the screen saying so.
-8. An event lasts at least ten seconds from its onset, so no two events begin within ten seconds of each other.
+8. An event lasts at least ten seconds from its largest swing, and no two events have those within ten seconds of each other.
 9. If an event matches any that have a family, it joins the family of the best of those. The earliest wins a tie.
 10. No damage to the file stops the program.
 11. No sample after a word that ended its block is used before the next good header.
@@ -21,8 +19,8 @@
 ## Other rules that a user would notice
 - A stronger quake over the *same* noise has a cleaner shape, so it can join a family that a barely visible one misses. It can also shake for long enough to swallow the next quake.
 - A quake within 30 seconds of a larger one may be missed, since that one is then part of the background.
-- The last second before an onset is always searched for the largest swing, even if it's in the event before.
-- Shaking that triggers just after an event has ended isn't listed if its largest swing was in that event's first ten seconds.
+- Quakes that follow each other within ten seconds are one event for as long as each is larger than the last. A smaller one within ten seconds of any of them isn't listed by itself.
+- An event is listed eleven seconds after its largest swing, and its time is its onset.
 - A repeat that was missed, as in a gap, shows in the chart as one long wait.
 - A number isn't read until white space follows it, and a header's count of samples is ignored.
 - The latest sample, and any equal ones just before it, aren't used until a different value or a gap follows, since they may be the start of a fill.

@@ -8,8 +8,15 @@ import ./shape { Fit, Likeness, Shape }
 // The earlier event that another is most like, even if that's too little for a match.
 pub data Closest { event: Size, fit: Fit }
 
-// `counts` is the size of its largest swing.
-pub data Event { onset: Moment, end: Moment, counts: F64, shape: Shape, closest: Closest? }
+// Its largest swing is at `peak`, and `counts` is the size of that.
+pub data Event {
+  onset: Moment,
+  peak: Moment,
+  end: Moment,
+  counts: F64,
+  shape: Shape,
+  closest: Closest?,
+}
 
 pub type Catalog { pub readonly events: List<Event> = [], pub readonly families: Families }
   claim @events.size == @families.of_event.size
@@ -33,6 +40,7 @@ pub type Catalog { pub readonly events: List<Event> = [], pub readonly families:
 
 pub spec fn is_listed_as(detection: Detection, channel: Channel, event: Event) -> Bool {
   event.onset == channel.time_of(detection.onset)
+    and event.peak == channel.time_of(detection.peak)
     and event.end == channel.time_of(detection.end)
     and shape_of(detection.wiggle, channel.rate) is some(shape)
     and identical(event.shape, shape)
@@ -102,6 +110,7 @@ pub fn Catalog.add(edit self, detection: Detection, channel: Channel) {
   prove families_of(after, @families.min_likeness) == @families
   @events.push(Event {
     onset: channel.time_of(detection.onset),
+    peak: channel.time_of(detection.peak),
     end: channel.time_of(detection.end),
     counts: filter.to_counts(detection.height, channel.rate),
     shape,

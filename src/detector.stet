@@ -10,13 +10,14 @@ import ./samples { Rate, Tick, Track, is_unbroken }
 const recent_seconds = 1
 pub const background_seconds = 30
 
-// One station can't tell a quake's second wave from a second quake, so whatever shakes this soon
-// after an onset is part of the same event.
-const min_event_seconds = 10
+// One station can't tell a quake's second wave from a second quake, so whatever shakes this near
+// an event's largest swing is part of it. That's ten seconds, and time for a wave that begins then
+// to rise. With the samples that the filter reads on each side, it comes to eleven.
+//
+// Nothing is counted from the onset, because a larger copy of the same event triggers sooner.
+pub fn reach(rate: Rate) -> Size { 11 * rate - rate / 4 }
 
-// An event's wiggle is cut around its peak. It isn't cut at the onset, because a larger copy of
-// the same event triggers sooner. That copy may even trigger on a wave that's too brief to set the
-// smaller one off, so the peak is also looked for in the ten seconds before the onset.
+// An event's wiggle is cut around its largest swing.
 pub const seconds_before_peak = 3
 pub const seconds_after_peak = 5
 
@@ -25,13 +26,13 @@ pub type TriggerRatio = Int where 2 <= it <= 1000
 
 pub data Detection {
   onset: Tick,
-  // The largest swing from `since` to `end` is at `peak`.
+  // The search for its largest swing began at `since`, and led to `peak`.
   since: Tick,
   peak: Tick,
   end: Tick,
   // The size of the swing at `peak`.
   height: Level,
-  // This is empty until the whole of it has arrived.
+  // This is empty until the event has ended.
   wiggle: List<Level> = [],
 }
 
@@ -63,41 +64,33 @@ fn Windows.between(self, first: Int, end: Int, now: Tick) -> List<Level> {
   List.filled_by(end - first, i => @levels[@levels.size - 1 - (now - first) + i])
 }
 
-// Begins an event at `now`, with the largest swing since `first` as its peak so far.
-fn Windows.begin_event(self, first: Int, now: Tick, rate: Rate) -> Detection {
-  claim result.since == first
-    and result.onset == now
-    and result.end == now + 10 * rate
-    and first <= result.peak <= now
-  claim @levels[@levels.size - 1 - now + result.peak].abs() == result.height
-  claim every tick in first..=now {
-    @levels[@levels.size - 1 - now + tick].abs()
-      <= result.height - if tick < result.peak { 1 } else { 0 }
+// Whether the windows have the levels of the ticks up to `now`.
+spec fn Windows.are_from(self, track: Track, now: Int) -> Bool {
+  every tick in now + 1 - @levels.size..=now {
+    track.get(tick) == @levels[@levels.size - 1 - now + tick]
   }
+}
+
+// Returns the tick and the height of the largest swing since `first`.
+fn Windows.largest(self, first: Int, now: Tick, track: ProofOnly<Track>) -> (Tick, Level) {
+  proved require @are_from(track, now)
+
+  claim is_largest(track, result.0, first, now) and result.1 == height_at(track, result.0)
 
   levels = @between(first, now + 1, now)
   at = levels.find_min_by(level => -level.abs()) else panic("a window isn't empty")
-
-  Detection {
-    onset: now,
-    since: first,
-    peak: first + at,
-    end: now + min_event_seconds * rate,
-    height: levels[at].abs(),
-  }
+  (first + at, levels[at].abs())
 }
 
 pub type Detector {
   pub readonly rate: Rate,
-  trigger_ratio: TriggerRatio,
+  pub readonly trigger_ratio: TriggerRatio,
   windows: Windows = Windows {},
   pub readonly next_tick: Tick = 0,
-  // The event that's under way. Its `end` moves on for as long as the shaking does.
+  // The event that's under way. Its `peak` and its `end` move on with each larger swing.
   pub readonly current: Detection? = none,
   // Swings up to this tick are part of the event that was given last.
   taken_until: Int = 0,
-  // The tick after the last event's end, whether or not it was given.
-  quiet_since: Tick = 0,
   pub readonly arrived: ProofOnly<Track> = proof_only(SpecMap()),
   // The events that it has given.
   pub readonly given: ProofOnly<List<Detection>> = proof_only([]),
@@ -111,7 +104,7 @@ pub type Detector {
   }
 
   // The windows hold the latest unbroken motion, and their sums are exact.
-  claim every tick, _ in @arrived { tick < @next_tick }
+  claim every tick, _ in @arrived { 0 <= tick < @next_tick }
   claim @windows.levels.size == full_size(@rate)
     or (@windows.levels.size < full_size(@rate)
       and not @arrived.has(@next_tick - @windows.levels.size - 1))
@@ -122,42 +115,89 @@ pub type Detector {
     @next_tick - @windows.levels.size,
     @next_tick - min(@windows.levels.size, @rate),
   )
-  claim every tick in @next_tick - @windows.levels.size..@next_tick {
-    @arrived.get(tick) == @windows.levels[tick - @next_tick + @windows.levels.size]
-  }
+  claim @windows.are_from(@arrived, @next_tick - 1)
 
-  // Each event's wiggle is the motion around its largest swing.
+  // It has given an event for each peak that `is_event` describes, and no others.
   claim every event in @given {
-    has_peak(event, @arrived, event.end, @rate) and has_wiggle(event, @arrived, @rate)
+    is_event(event, @arrived, @rate, @trigger_ratio) and is_cut_from(event, @arrived, @rate)
   }
+  claim has_every_event(@given, @arrived, @rate, @trigger_ratio)
+
   claim if @current is some(event) {
-    has_peak(event, @arrived, @next_tick - 1, @rate)
-      and event.onset < @next_tick <= event.end
+    is_under_way(event, @arrived, @next_tick - 1, @rate, @trigger_ratio)
+      and @next_tick <= event.end
+      and event.since + reach(@rate) > @taken_until
       and @windows.levels.size == full_size(@rate)
-      and (@next_tick <= event.peak + 5 * @rate or has_wiggle(event, @arrived, @rate))
   }
 
-  claim @taken_until == 0
-    or (@given.last() is some(event) and @taken_until == event.onset + 10 * @rate)
+  claim are_closed(@arrived, @current?.onset else @next_tick, @next_tick - 1, @rate, @trigger_ratio)
 
-  // Every event lasts at least ten seconds, and is over before the next begins.
+  claim @taken_until == (@given.last().map(event => event.peak + reach(@rate)) else 0)
+
+  // Every event is over before the next begins, and their peaks are out of each other's reach.
   claim every later, event in @given {
-    event.onset + 10 * @rate <= event.end < @next_tick
-      and every earlier in 0..later { @given[earlier].end < event.onset }
+    event.end < @next_tick and every earlier in 0..later {
+      @given[earlier].end < event.onset and @given[earlier].peak + reach(@rate) < event.peak
+    }
   }
 
   claim if @current is some(event) {
-    event.end >= event.onset + 10 * @rate and every earlier in @given { earlier.end < event.onset }
+    every earlier in @given { earlier.end < event.onset }
   }
+
+// Whether these levels have an event with this onset, search and peak. Only the onset has to do
+// with how large they are.
+pub spec fn is_event(event: Detection, levels: Track, rate: Rate, ratio: Int) -> Bool {
+  is_set_off(event, levels, rate, ratio)
+    and event.since <= event.peak
+    and are_outdone(levels, event.since, event.peak, rate)
+    and is_largest(levels, event.peak, event.peak - reach(rate), event.peak + reach(rate))
+    and is_unbroken(levels, event.onset, event.peak + reach(rate))
+}
+
+spec fn has_every_event(given: [Detection], levels: Track, rate: Rate, ratio: Int) -> Bool {
+  every event: Detection {
+    if is_event(event, levels, rate, ratio) { is_given(event, given) }
+  }
+}
+
+// Several onsets may lead to one peak, and its event has the earliest.
+spec fn is_given(event: Detection, given: [Detection]) -> Bool {
+  any found in given { found.peak == event.peak and found.onset <= event.onset }
+}
+
+// Whether the onset is loud, and the search begins within reach of that second's largest swing.
+pub spec fn is_set_off(event: Detection, levels: Track, rate: Rate, ratio: Int) -> Bool {
+  triggers(levels, event.onset + 1, rate, ratio)
+    and is_largest(levels, event.since + reach(rate), event.onset + 1 - rate, event.onset)
+}
+
+// Whether each swing in `first..end` is followed by a larger one within its reach.
+pub spec fn are_outdone(levels: Track, first: Int, end: Int, rate: Rate) -> Bool {
+  every tick in first..end { is_outdone(levels, tick, rate) }
+}
+
+pub spec fn is_outdone(levels: Track, tick: Int, rate: Rate) -> Bool {
+  any later in tick..=tick + reach(rate) { height_at(levels, later) > height_at(levels, tick) }
+}
+
+// Whether the largest swing in `first..=last` is at `peak`, which is the earliest in a tie.
+pub spec fn is_largest(levels: Track, peak: Int, first: Int, last: Int) -> Bool {
+  first <= peak <= last and every tick in first..=last {
+    height_at(levels, tick) <= height_at(levels, peak) - if tick < peak { 1 } else { 0 }
+  }
+}
+
+pub spec fn height_at(levels: Track, tick: Int) -> Int { (levels.get(tick) else 0).abs() }
 
 // Whether the second before `end` has more than `ratio` times the power of the 30 before it.
-spec fn triggers(levels: Track, end: Int, rate: Int, ratio: Int) -> Bool {
+pub spec fn triggers(levels: Track, end: Int, rate: Int, ratio: Int) -> Bool {
   is_unbroken(levels, end - 31 * rate, end - 1)
     and 30 * total_energy(levels, end - rate, end)
       > ratio * total_energy(levels, end - 31 * rate, end - rate)
 }
 
-spec fn total_energy(levels: Track, first: Int, end: Int) -> Int {
+pub spec fn total_energy(levels: Track, first: Int, end: Int) -> Int {
   range_list(first, end).sum(tick => energy_at(levels, tick))
 }
 
@@ -165,20 +205,11 @@ spec fn energy_at(levels: Track, tick: Int) -> Int {
   (levels.get(tick) else 0) * (levels.get(tick) else 0)
 }
 
-// Whether the event's peak is its largest swing up to `last`, and the earliest of those in a tie.
-pub spec fn has_peak(event: Detection, levels: Track, last: Int, rate: Int) -> Bool {
-  event.onset - 10 * rate <= event.since <= event.peak <= last
-    and event.peak + 5 * rate <= event.end
-    and levels.get(event.peak) is some(top)
-    and top.abs() == event.height
-    and every tick in event.since..=last {
-      levels.get(tick) is some(level)
-        and if tick < event.peak { level.abs() < event.height } else { level.abs() <= event.height }
-    }
-}
-
-pub spec fn has_wiggle(event: Detection, levels: Track, rate: Int) -> Bool {
-  event.wiggle.size == 8 * rate
+// Whether the event's other fields are as its onset and its peak make them.
+pub spec fn is_cut_from(event: Detection, levels: Track, rate: Rate) -> Bool {
+  event.end == max(event.peak + reach(rate), event.onset)
+    and event.height == height_at(levels, event.peak)
+    and event.wiggle.size == 8 * rate
     and every i, level in event.wiggle { levels.get(event.peak + 1 - 3 * rate + i) == level }
 }
 
@@ -197,40 +228,19 @@ pub fn Detector.push(edit self, motion: Motion) -> Detection? {
   claim identical(@arrived, (old @arrived).with_entry(motion.tick, motion.level))
   claim @given == if result is some(event) { old @given + [event] } else { old @given }
 
-  // An event lasts at least ten seconds, and isn't given until it's over.
-  claim if result is some(event) { event.onset + 10 * @rate <= event.end == motion.tick }
+  // An event is given as soon as it's over.
+  claim if result is some(event) { event.end == motion.tick }
 
-  // With none under way, an event begins just when README.md says that it does.
-  claim if old @current is none {
-    (@current is not none) == triggers(@arrived, motion.tick + 1, @rate, @trigger_ratio)
+  // An event keeps its onset.
+  claim if (result else @current) is some(event) {
+    event.onset == ((old @current)?.onset else motion.tick)
   }
 
-  // Only a gap drops an event, or a peak that was in the first ten seconds of the one before.
-  claim if old @current is some(event) and @current is none and result is none {
-    motion.tick != old @next_tick
-      or (motion.tick == event.end
-        and motion.level.abs() <= event.height
-        and event.peak <= old @taken_until)
-  }
-
-  // The search for a peak goes back ten seconds from the onset, unless an event ended in that time.
-  claim if old @current is none and @current is some(event) {
-    event.onset == motion.tick and event.since <= max(event.onset - 10 * @rate, @quiet_since)
-  }
-
-  claim if old @current is some(event) and (result else @current) is some(same) {
-    same.onset == event.onset and same.since == event.since
-  }
-
-  claim @quiet_since <= old @quiet_since
-    or (old @current is not none and @current is none and @quiet_since == motion.tick + 1)
-
-  // Nothing from before a gap is remembered after it.
+  // Nothing from before a gap has a say after it.
   claim if motion.tick != old @next_tick {
     result is none
       and @current is none
-      and @taken_until == 0
-      and @quiet_since == 0
+      and @taken_until < motion.tick
       and @windows.levels.size == 1
       and @windows.recent == motion.level * motion.level
       and @windows.background == 0
@@ -241,8 +251,6 @@ pub fn Detector.push(edit self, motion: Motion) -> Detection? {
   if now != @next_tick {
     @windows = Windows {}
     @current = none
-    @taken_until = 0
-    @quiet_since = 0
   }
 
   @next_tick = now + 1
@@ -254,34 +262,51 @@ pub fn Detector.push(edit self, motion: Motion) -> Detection? {
   prove size == full_size(@rate) or not @arrived.has(now - size)
   prove @windows.recent == total_energy(@arrived, now + 1 - min(size, @rate), now + 1)
   prove @windows.background == total_energy(@arrived, now + 1 - size, now + 1 - min(size, @rate))
+  prove @windows.are_from(@arrived, now)
   is_loud = @windows.is_loud(@rate, @trigger_ratio)
   prove is_loud == triggers(@arrived, now + 1, @rate, @trigger_ratio)
+  proof past_events_are_kept(old @arrived, motion, @given, @rate, @trigger_ratio)
+  proof searches_stay_closed(old @arrived, motion, @current?.onset else now, @rate, @trigger_ratio)
   if is_loud and @current is none {
-    // The swing that set it off may be anywhere in the recent window, even in the last event.
-    first = @quiet_since.clamp(now - min_event_seconds * @rate, now + 1 - recent_seconds * @rate)
-    @current = @windows.begin_event(first, now, @rate)
+    // A weak wave can take most of a second to trigger, and by then its own event may have ended.
+    (swing, _) = @windows.largest(now + 1 - recent_seconds * @rate, now, @arrived)
+    if swing <= @taken_until {
+      prove @arrived.has(now - @rate)
+      proof tail_leads_back(@arrived, @given[@given.size - 1], swing, now, @rate, @trigger_ratio)
+      return none
+    }
+
+    // A taller wave before that swing may have been too brief to trigger.
+    since = swing - reach(@rate)
+    (peak, height) = @windows.largest(since, now, @arrived)
+    @current = Detection { onset: now, since, peak, end: max(peak + reach(@rate), now), height }
+    proof if @current is some(begun) { search_begins(@arrived, begun, @rate, @trigger_ratio) }
   }
 
   edit event = @current else return none
-  is_peak = motion.level.abs() > event.height
-  if is_peak { (event.peak, event.height) = (now, motion.level.abs()) }
-
-  if is_loud or is_peak { event.end = max(event.end, now + seconds_after_peak * @rate) }
-  last = event.peak + seconds_after_peak * @rate
-  if now == max(last, event.onset) {
-    event.wiggle = @windows.between(event.peak + 1 - seconds_before_peak * @rate, last + 1, now)
+  if motion.level.abs() > event.height {
+    (event.peak, event.end, event.height) = (now, now + reach(@rate), motion.level.abs())
   }
 
-  if now != event.end { return none }
-  @quiet_since = now + 1
+  proof if old @current is some(earlier) {
+    search_goes_on(old @arrived, motion, earlier, event, @rate, @trigger_ratio)
+  }
 
-  // A weak wave can take most of a second to trigger, and by then its own event may have ended.
-  if event.peak <= @taken_until {
+  proof searches_meet(@arrived, event, now, @rate, @trigger_ratio)
+  if now != event.end { return none }
+
+  // If a swing before the search began is as tall and within reach, this is only its tail.
+  if @windows.largest(event.peak - reach(@rate), now, @arrived).0 != event.peak {
     @current = none
     return none
   }
 
-  @taken_until = event.onset + min_event_seconds * @rate
+  event.wiggle = @windows.between(
+    event.peak + 1 - seconds_before_peak * @rate,
+    event.peak + 1 + seconds_after_peak * @rate,
+    now,
+  )
+  @taken_until = event.peak + reach(@rate)
   @given = proof_only(@given + [event])
   @current.take()
 }

@@ -1,3 +1,4 @@
+// At this rate, an event reaches 108 ticks each way from its peak.
 const rate: Rate = 10
 
 // A hum whose power is 1.
@@ -23,7 +24,7 @@ test "a swing is picked out with the wiggle around it" {
   levels = hum_with(60, [(400, 20), (403, -90)])
   wiggle = copy levels[374..454]
   expect detect(levels)
-    == [Detection { onset: 400, since: 300, peak: 403, end: 500, height: 90, wiggle }]
+    == [Detection { onset: 400, since: 292, peak: 403, end: 511, height: 90, wiggle }]
 }
 
 test "the recent power has to exceed six times the background's" {
@@ -36,37 +37,39 @@ test "the peak may come before the trigger" {
   expect detect(hum_with(60, [(400, 7), (405, 3)])).map(e => (e.onset, e.peak)) == [(405, 400)]
 }
 
-test "the peak may be a swing that didn't trigger, up to ten seconds before the onset" {
+test "the peak may be a swing that didn't trigger, within reach of the one that did" {
   levels = hum_with(60, [(320, 7), (410, 6), (415, 6)])
   wiggle = copy levels[291..371]
   expect detect(levels)
-    == [Detection { onset: 415, since: 315, peak: 320, end: 515, height: 7, wiggle }]
-  expect detect(hum_with(60, [(315, 7), (410, 6), (415, 6)])).map(e => e.peak) == [315]
-  expect detect(hum_with(60, [(314, 7), (410, 6), (415, 6)])).map(e => e.peak) == [410]
+    == [Detection { onset: 415, since: 302, peak: 320, end: 428, height: 7, wiggle }]
+  expect detect(hum_with(60, [(302, 7), (410, 6), (415, 6)])).map(e => (e.peak, e.end))
+    == [(302, 415)]
+  expect detect(hum_with(60, [(301, 7), (410, 6), (415, 6)])).map(e => e.peak) == [410]
 }
 
-test "the search for a peak doesn't go back into the last event" {
-  // The first event ends at 539, and it takes both swings of 25 to trigger the second.
-  (stray, peak) = each((539, 600), (540, 540))
-  levels = hum_with(90, [(400, 20), (480, 60), (stray, 26), (600, 25), (605, 25)])
-  expect detect(levels).map(e => e.peak) == [480, peak]
+test "a swing with as tall a one within reach before it isn't a peak, even of a new onset" {
+  // The first event ends at 588, and it takes both swings of 25 to trigger again.
+  (stray, peaks) = each<(Size, List<Tick>)>((491, [480, 600]), (492, [480]))
+  levels = hum_with(90, [(400, 20), (480, 60), (stray, 25), (600, 25), (605, 25)])
+  expect detect(levels).map(e => e.peak) == peaks
 }
 
-test "two waves up to ten seconds apart are one event, and two further apart are two" {
+test "two waves within reach are one event, and two further apart are two" {
   expect detect(hum_with(90, [(400, 20), (440, 60)])).map(e => e.peak) == [440]
-  expect detect(hum_with(90, [(400, 20), (500, 60)])).map(e => e.peak) == [500]
-  expect detect(hum_with(90, [(400, 20), (501, 60)])).map(e => e.peak) == [400, 501]
+  expect detect(hum_with(90, [(400, 20), (508, 60)])).map(e => e.peak) == [508]
+  expect detect(hum_with(90, [(400, 20), (509, 60)])).map(e => e.peak) == [400, 509]
 }
 
-test "a swing in one event's ten seconds isn't the peak of another" {
+test "a swing within reach of one event's peak isn't the peak of another" {
   // Neither of the last two swings is loud without the other.
-  expect detect(hum_with(90, [(400, 20), (500, 10), (505, 8)])).map(e => e.peak) == [400]
-  expect detect(hum_with(90, [(400, 20), (501, 10), (505, 8)])).map(e => e.peak) == [400, 501]
-  expect detect(hum_with(90, [(400, 20), (500, 8), (505, 10)])).map(e => e.peak) == [400, 505]
+  expect detect(hum_with(90, [(400, 20), (508, 10), (513, 8)])).map(e => e.peak) == [400]
+  expect detect(hum_with(90, [(400, 20), (509, 10), (513, 8)])).map(e => e.peak) == [400, 509]
+  expect detect(hum_with(90, [(400, 20), (508, 8), (513, 10)])).map(e => e.peak) == [400, 513]
 }
 
-test "past its ten seconds, an event ends five seconds after it was last loud" {
-  expect detect(hum_with(90, [(400, 20), (480, 60)])).map(e => e.end) == [539]
+test "an event lasts for as long as each largest swing is outdone within its reach" {
+  levels = hum_with(90, [(400, 20), (500, 21), (600, 22), (700, 22)])
+  expect detect(levels).map(e => (e.onset, e.peak, e.end)) == [(400, 600, 708)]
 }
 
 test "a lasting rise in the noise is one event, and it doesn't hide later ones" {
@@ -99,32 +102,28 @@ fn scattered(swings: Swings) -> List<Level> {
   hum_with(150, swings.map(((at, level)) => (Int(at) * 37 % 1500, Int(level))))
 }
 
-// Written from the rule in README.md: an event begins when the last second is louder than the 30
-// before it. It lasts at least ten seconds, and ends five seconds after it was last loud and after
-// its largest swing. That's looked for from ten seconds before the onset, but only one second of
-// those can be in the last event. It isn't listed if that swing was in an earlier event's first ten
-// seconds.
-fn plain_detect(levels: [Level]) -> List<Detection> {
-  loud = List.filled_by(
-    levels.size,
-    t => t >= 309
-      and 30 * levels[t - 9..t + 1].sum(x => x * x) > 6 * levels[t - 309..t - 9].sum(x => x * x),
-  )
-  var found = List<Detection>(), onset: Int? = none, last_end = -1
-  for now in 0..levels.size {
-    if onset is none and loud[now] { onset = now }
-    start = onset else continue
-    from = min(max(start - 100, last_end + 1), start - 9)
-    height = levels[from..now + 1].map(x => x.abs()).max() else 0
-    peak = from + (levels[from..].find_where(x => x.abs() == height) else 0)
-    if now >= start + 100 and now >= peak + 50 and not loud[now - 49..now + 1].has(true) {
-      wiggle = copy levels[peak - 29..peak + 51]
-      if found.all(earlier => peak > earlier.onset + 100) {
-        found.push(Detection { onset: start, since: from, peak, end: now, height, wiggle })
-      }
+// The first of the largest swings in `first..=last`.
+fn tallest(levels: [Level], first: Int, last: Int) -> Int {
+  height = levels[first..=last].map(x => x.abs()).max() else 0
+  first + (levels[first..].find_where(x => x.abs() == height) else 0)
+}
 
-      (onset, last_end) = (none, now)
-    }
+// Written from the rule in README.md, with every loud moment taken by itself. Its search begins
+// within reach of that second's largest swing, and stops at the first swing that no later one
+// within reach is taller than. That's an event's peak if it's taller than those before it too.
+fn plain_detect(levels: [Level]) -> List<Detection> {
+  var found = List<Detection>()
+  for onset in 309..levels.size {
+    recent = levels[onset - 9..=onset].sum(x => x * x)
+    if 30 * recent <= 6 * levels[onset - 309..onset - 9].sum(x => x * x) { continue }
+    since = tallest(levels, onset - 9, onset) - 108
+    var peak = since
+    while peak + 108 < levels.size and tallest(levels, peak, peak + 108) != peak { peak += 1 }
+    if peak + 108 >= levels.size or tallest(levels, peak - 108, peak) != peak { continue }
+    if found.any(earlier => earlier.peak == peak) { continue }
+    (end, height) = (max(peak + 108, onset), levels[peak].abs())
+    wiggle = copy levels[peak - 29..peak + 51]
+    found.push(Detection { onset, since, peak, end, height, wiggle })
   }
 
   found

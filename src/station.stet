@@ -3,11 +3,14 @@
 part proofs/size
 
 import ./catalog { Catalog }
-import ./detector { Detection, Detector, TriggerRatio, has_peak }
+import ./detector {
+  Detection, Detector, TriggerRatio, height_at, is_event, is_largest, is_outdone, reach,
+  total_energy,
+}
 import ./fills { Fills, Run }
 import ./filter { Filter, level_at, total }
 import ./paper { Paper }
-import ./samples { Channel, Rate, Sample, Track, end_of_time, time_keeps_order }
+import ./samples { Channel, Rate, Sample, Track, end_of_time, is_unbroken, time_keeps_order }
 import ./shape { Likeness }
 import ./slist { Reader }
 
@@ -118,24 +121,25 @@ fn Station.read_byte(edit self, byte: u8) {
   stages.push(sample, edit @paper, edit @catalog)
 }
 
-// Whatever the file holds, each event in the catalog lasts at least ten seconds, and the next
-// begins after it has ended.
+// Whatever the file holds, each event in the catalog lasts at least ten seconds from its largest
+// swing. The next begins after it has ended, and has its largest swing over ten seconds later.
 pub proof fn events_are_ten_seconds_apart(station: Station, earlier: Size, later: Size) {
   spec events = station.catalog.events
 
   require earlier <= later < events.size and events[later].end < end_of_time
 
-  claim events[later].end - events[later].onset >= 10s
+  claim events[later].end - events[later].peak >= 10s
   claim if earlier < later {
-    events[later].onset > events[earlier].end and events[later].onset - events[earlier].onset > 10s
+    events[later].onset > events[earlier].end and events[later].peak - events[earlier].peak > 10s
   }
 
   if station.stages is some(stages) {
     (first, second) = (stages.detector.given[earlier], stages.detector.given[later])
-    time_keeps_order(stages.channel, second.onset, second.end)
+    time_keeps_order(stages.channel, second.peak, second.end)
     if earlier < later {
+      if second.onset < second.end { time_keeps_order(stages.channel, second.onset, second.end) }
       time_keeps_order(stages.channel, first.end, second.onset)
-      time_keeps_order(stages.channel, first.onset, second.onset)
+      time_keeps_order(stages.channel, first.peak, second.peak)
     }
   }
 }
@@ -188,28 +192,62 @@ spec fn is_scaled(small: Track, large: Track, first: Int, last: Int, scale: Scal
   }
 }
 
-// Whether one station's event is a scaled copy of the other's, in all the samples that go into
-// their wiggles. They may trigger and end at different times, but each has to have searched as far
-// as the other's largest swing.
+// Whether the large station has a scaled copy of this event of the small one's. Nothing is asked of
+// the events that it lists, or of when it triggers.
+spec fn has_larger_copy(small: Stages, large: Stages, event: Detection, scale: Scale) -> Bool {
+  rate = small.channel.rate
+  (background, recent) = (event.onset + 1 - 31 * rate, event.onset + 1 - rate)
+  large.channel.rate == rate
+    and large.detector.trigger_ratio == small.detector.trigger_ratio
+    // These are the event's samples, as README.md gives them.
+    and is_scaled(
+      small.fills.arrived,
+      large.fills.arrived,
+      min(event.since + reach(rate), event.peak) - 11 * rate,
+      event.end + rate / 4,
+      scale,
+    )
+    // It has no gap, and its background has grown no more than the event has.
+    and is_unbroken(large.filter.given, background, event.end)
+    and total_energy(large.filter.given, background, recent) * (scale.down * scale.down)
+      <= total_energy(small.filter.given, background, recent) * (scale.up * scale.up)
+}
+
 spec fn is_larger_copy(small: Station, large: Station, number: Int, scale: Scale) -> Bool {
   small.stages is some(a)
     and large.stages is some(b)
-    and a.channel.rate == b.channel.rate
     and a.detector.given.get(number) is some(event)
-    and b.detector.given.get(number) is some(larger)
-    and event.since <= larger.peak <= event.end
-    and larger.since <= event.peak <= larger.end
-    and is_scaled(
-      small.reader.given,
-      large.reader.given,
-      min(event.peak, larger.peak) + 1 - 3 * a.channel.rate - a.channel.rate / 4,
-      max(event.peak, larger.peak) + 5 * a.channel.rate + a.channel.rate / 4,
-      scale,
-    )
+    and has_larger_copy(a, b, event, scale)
 }
 
-// If two files have the same events, each multiplied by a factor of its own, they have the same
-// families.
+// The tick of each listed event's largest swing.
+spec fn peaks(station: Station) -> [Int] {
+  stages = station.stages else return []
+  stages.detector.given.map(event => event.peak)
+}
+
+// A larger copy of an event is listed too, with the same largest swing and the same shape.
+pub proof fn larger_copy_is_listed(small: Station, large: Station, number: Size, scale: Scale) {
+  require is_larger_copy(small, large, number, scale)
+
+  claim peaks(large).has(peaks(small)[number])
+  claim every place, peak in peaks(large) {
+    if peak == peaks(small)[number] {
+      identical(large.catalog.events[place].shape, small.catalog.events[number].shape)
+    }
+  } by {
+    same_peak_has_the_same_shape(small, large, number, place, scale)
+  }
+
+  if small.stages is some(a) and large.stages is some(b) {
+    (event, ratio) = (a.detector.given[number], a.detector.trigger_ratio)
+    motion_keeps_scale(a, b, event, scale)
+    copy_is_an_event(a.detector.arrived, b.detector.arrived, event, a.channel.rate, ratio, scale)
+  }
+}
+
+// If each event in a file is multiplied by a factor of its own, and no new event comes of that,
+// the families are the same.
 pub proof fn size_never_changes_the_families(small: Station, large: Station, scales: [Scale]) {
   require small.catalog.families.min_likeness == large.catalog.families.min_likeness
   require small.catalog.events.size == scales.size and large.catalog.events.size == scales.size
@@ -217,10 +255,15 @@ pub proof fn size_never_changes_the_families(small: Station, large: Station, sca
 
   claim large.catalog.families == small.catalog.families
 
+  prove every number, peak in peaks(small) { peaks(large).has(peak) } by {
+    larger_copy_is_listed(small, large, number, scales[number])
+  }
+
+  same_ticks(peaks(small), peaks(large))
   prove every number, scale in scales {
     identical(large.catalog.events[number].shape, small.catalog.events[number].shape)
   } by {
-    larger_copy_has_the_same_shape(small, large, number, scale)
+    same_peak_has_the_same_shape(small, large, number, number, scale)
   }
 }
 

@@ -121,11 +121,7 @@ test "a weak second wave that takes until after the ten seconds to trigger isn't
 
 type LagTicks = Int where 0 <= it <= 1100
 
-test "two waves within an event's first ten seconds are one event" (
-  lag: LagTicks,
-  first: u8,
-  second: u8,
-) {
+test "two waves within ten seconds are one event" (lag: LagTicks, first: u8, second: u8) {
   var values = quiet_ground()
   values.truncate(5600)
   (first_height, second_height) = (200 + 100 * Int(first), 200 + 100 * Int(second))
@@ -135,8 +131,7 @@ test "two waves within an event's first ten seconds are one event" (
   expect (events[0].onset - (start + 32s)).abs() <= 250ms
   expect every i in 1..events.size { events[i].onset - events[i - 1].onset > 10s }
 
-  // A wave at 7 Hz has its largest swing after 40 ms.
-  if start + 32s + 10ms * lag + 40ms <= events[0].onset + 10s { expect events.size == 1 }
+  if lag <= 1050 { expect events.size == 1 }
 }
 
 type Cuts = List<u16> where it.size <= 30

@@ -1,62 +1,202 @@
-// Why a larger copy of an event's samples gives the same shape.
+// Why a larger copy of an event's samples gives an event with the same peak and the same shape.
 part of station
 
-proof fn larger_copy_has_the_same_shape(
-  small: Station,
-  large: Station,
-  number: Size,
-  scale: Scale,
-) {
-  require is_larger_copy(small, large, number, scale)
-
-  claim identical(large.catalog.events[number].shape, small.catalog.events[number].shape)
-
-  if small.stages is some(a) and large.stages is some(b) {
-    (event, larger, rate) = (a.detector.given[number], b.detector.given[number], a.channel.rate)
-    (first, last) =
-      (min(event.peak, larger.peak) + 1 - 3 * rate, max(event.peak, larger.peak) + 5 * rate)
-    prove every tick in first..=last {
-      if a.filter.given.get(tick) is some(level)
-          and b.filter.given.get(tick) is some(larger_level) {
-        larger_level * scale.down == level * scale.up
-      }
-    } by {
-      prove is_scaled(a.filter.arrived, b.filter.arrived, tick - rate / 4, tick + rate / 4, scale)
-      level_keeps_scale(a.filter.arrived, b.filter.arrived, tick, rate / 4, scale)
-    }
-
-    prove every peak in [event.peak, larger.peak] {
-      (b.detector.arrived.get(peak) else 0) * scale.down
-        == (a.detector.arrived.get(peak) else 0) * scale.up
-    }
-
-    peak_keeps_its_place(
-      event, a.detector.arrived, larger, b.detector.arrived, rate, scale.up, scale.down,
-    )
-    prove shape.is_scaled(event.wiggle, larger.wiggle, scale.up, scale.down)
-    shape.size_is_ignored(event.wiggle, larger.wiggle, scale.up, scale.down, rate)
+spec fn has_scaled_motion(small: Track, large: Track, first: Int, last: Int, scale: Scale) -> Bool {
+  scale.up > 0 and scale.down > 0 and every tick in first..=last {
+    (large.get(tick) else 0) * scale.down == (small.get(tick) else 0) * scale.up
   }
 }
 
-// If each event's search covered the other's peak, a larger copy has its peak at the same tick.
-proof fn peak_keeps_its_place(
-  event: Detection,
+spec fn first_motion(event: Detection, rate: Rate) -> Int {
+  min(event.since, event.peak - reach(rate))
+}
+
+proof fn motion_keeps_scale(small: Stages, large: Stages, event: Detection, scale: Scale) {
+  spec rate = small.channel.rate
+
+  require has_larger_copy(small, large, event, scale)
+  require is_event(event, small.detector.arrived, rate, small.detector.trigger_ratio)
+  require event.end == max(event.peak + reach(rate), event.onset)
+
+  claim has_scaled_motion(
+    small.filter.given,
+    large.filter.given,
+    first_motion(event, rate),
+    event.end,
+    scale,
+  )
+
+  (a, b) = (small.filter, large.filter)
+  prove every tick in first_motion(event, rate)..=event.end {
+    (b.given.get(tick) else 0) * scale.down == (a.given.get(tick) else 0) * scale.up
+  } by {
+    prove a.given.has(tick) and b.given.has(tick)
+    prove is_scaled(a.arrived, b.arrived, tick - rate / 4, tick + rate / 4, scale)
+    level_keeps_scale(a.arrived, b.arrived, tick, rate / 4, scale)
+  }
+}
+
+// The copy is still loud at the same onset, and the search from there takes the same steps.
+proof fn copy_is_an_event(
   small: Track,
-  larger: Detection,
   large: Track,
+  event: Detection,
   rate: Rate,
+  ratio: TriggerRatio,
+  scale: Scale,
+) {
+  spec background = event.onset + 1 - 31 * rate
+  spec recent = event.onset + 1 - rate
+
+  require is_event(event, small, rate, ratio)
+    and event.end == max(event.peak + reach(rate), event.onset)
+  require has_scaled_motion(small, large, first_motion(event, rate), event.end, scale)
+  require is_unbroken(large, background, event.end)
+  require total_energy(large, background, recent) * (scale.down * scale.down)
+    <= total_energy(small, background, recent) * (scale.up * scale.up)
+
+  claim is_event(event, large, rate, ratio)
+
+  energy_keeps_scale(small, large, recent, event.onset + 1, scale)
+  stays_loud(
+    total_energy(small, recent, event.onset + 1),
+    total_energy(small, background, recent),
+    total_energy(large, recent, event.onset + 1),
+    total_energy(large, background, recent),
+    ratio,
+    scale.up * scale.up,
+    scale.down * scale.down,
+  )
+  largest_keeps_its_place(small, large, event.since + reach(rate), recent, event.onset, scale)
+  largest_keeps_its_place(
+    small,
+    large,
+    event.peak,
+    event.peak - reach(rate),
+    event.peak + reach(rate),
+    scale,
+  )
+  prove every tick in event.since..event.peak { is_outdone(large, tick, rate) } by {
+    prove is_outdone(small, tick, rate)
+    prove every later in tick..=tick + reach(rate) {
+      if height_at(small, later) > height_at(small, tick) {
+        height_at(large, later) > height_at(large, tick)
+      }
+    } by {
+      heights_keep_order(small, large, tick, later, scale)
+    }
+  }
+}
+
+proof fn largest_keeps_its_place(
+  small: Track,
+  large: Track,
+  peak: Int,
+  first: Int,
+  last: Int,
+  scale: Scale,
+) {
+  require has_scaled_motion(small, large, first, last, scale)
+    and is_largest(small, peak, first, last)
+
+  claim is_largest(large, peak, first, last)
+
+  prove every tick in first..=last {
+    height_at(large, tick) <= height_at(large, peak) - if tick < peak { 1 } else { 0 }
+  } by {
+    heights_keep_order(small, large, tick, peak, scale)
+    heights_keep_order(small, large, peak, tick, scale)
+  }
+}
+
+proof fn heights_keep_order(small: Track, large: Track, a: Int, b: Int, scale: Scale) {
+  require has_scaled_motion(small, large, a, a, scale)
+    and has_scaled_motion(small, large, b, b, scale)
+
+  claim (height_at(large, a) < height_at(large, b)) == (height_at(small, a) < height_at(small, b))
+
+  prove height_at(large, a) * scale.down == height_at(small, a) * scale.up
+  prove height_at(large, b) * scale.down == height_at(small, b) * scale.up
+}
+
+proof fn energy_keeps_scale(small: Track, large: Track, first: Int, end: Int, scale: Scale) {
+  require first <= end and has_scaled_motion(small, large, first, end - 1, scale)
+  decreases end - first
+
+  claim total_energy(large, first, end) * (scale.down * scale.down)
+    == total_energy(small, first, end) * (scale.up * scale.up)
+
+  if first < end {
+    energy_keeps_scale(small, large, first, end - 1, scale)
+    (level, larger) = (small.get(end - 1) else 0, large.get(end - 1) else 0)
+    prove larger * scale.down == level * scale.up
+    prove larger * larger * (scale.down * scale.down) == level * level * (scale.up * scale.up)
+    prove total_energy(small, first, end) == total_energy(small, first, end - 1) + level * level
+    prove total_energy(large, first, end) == total_energy(large, first, end - 1) + larger * larger
+  }
+}
+
+proof fn stays_loud(
+  recent: Int,
+  background: Int,
+  larger_recent: Int,
+  larger_background: Int,
+  ratio: Int,
   up: Int,
   down: Int,
 ) {
-  require has_peak(event, small, event.end, rate) and has_peak(larger, large, larger.end, rate)
-  require event.since <= larger.peak <= event.end and larger.since <= event.peak <= larger.end
-  require up > 0 and down > 0
-  require (large.get(event.peak) else 0) * down == (small.get(event.peak) else 0) * up
-  require (large.get(larger.peak) else 0) * down == (small.get(larger.peak) else 0) * up
+  require up > 0 and down > 0 and ratio > 0 and 30 * recent > ratio * background
+  require larger_recent * down == recent * up and larger_background * down <= background * up
 
-  claim larger.peak == event.peak
+  claim 30 * larger_recent > ratio * larger_background
 
-  prove (large.get(event.peak) else 0).abs() * down == event.height * up
+  prove 30 * recent * up > ratio * background * up
+  prove ratio * background * up >= ratio * larger_background * down
+}
+
+// Two events that peak at the same tick of scaled motion have the same shape.
+proof fn same_peak_has_the_same_shape(
+  small: Station,
+  large: Station,
+  number: Size,
+  place: Size,
+  scale: Scale,
+) {
+  require is_larger_copy(small, large, number, scale)
+  require peaks(large).get(place) == peaks(small)[number]
+
+  claim identical(large.catalog.events[place].shape, small.catalog.events[number].shape)
+
+  if small.stages is some(a) and large.stages is some(b) {
+    (event, larger) = (a.detector.given[number], b.detector.given[place])
+    motion_keeps_scale(a, b, event, scale)
+    prove shape.is_scaled(event.wiggle, larger.wiggle, scale.up, scale.down)
+    shape.size_is_ignored(event.wiggle, larger.wiggle, scale.up, scale.down, a.channel.rate)
+  }
+}
+
+spec fn is_rising(ticks: [Int]) -> Bool {
+  every later, tick in ticks {
+    every earlier in 0..later { ticks[earlier] < tick }
+  }
+}
+
+// If one rising list has all of another's ticks and is no longer, they're the same.
+proof fn same_ticks(small: [Int], large: [Int]) {
+  require is_rising(small) and is_rising(large) and every tick in small { large.has(tick) }
+  decreases large.size
+
+  claim small.size < large.size or small == large
+
+  if small.size > 0 {
+    (last, rest) = (large[large.size - 1], large[..large.size - 1])
+    prove large.has(small[small.size - 1])
+    if small[small.size - 1] == last {
+      same_ticks(small[..small.size - 1], rest)
+    } else {
+      same_ticks(small, rest)
+    }
+  }
 }
 
 // The filter keeps the factor, and takes the offset out.
