@@ -42,9 +42,9 @@ pub fn block_at(values: [Int], moment: Moment, sps: Int) -> Text {
   text
 }
 
-// Five minutes at 100 samples a second, which are 10 above and 10 below `middle` in turn.
-pub fn quiet_ground(middle: Int = 4000) -> List<Int> {
-  List.filled_by(30_000, tick => middle + 10 - 20 * (tick % 2))
+// Samples at 100 a second, which are 10 above and 10 below `middle` in turn.
+pub fn quiet_ground(middle: Int = 4000, seconds: Size = 300) -> List<Int> {
+  List.filled_by(100 * seconds, tick => middle + 10 - 20 * (tick % 2))
 }
 
 // Adds twelve seconds of a fading tone, at 100 samples a second.

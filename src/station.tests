@@ -119,6 +119,38 @@ test "a weak second wave that takes until after the ten seconds to trigger isn't
   expect catalog_of(block(values, sps: 100)).events.size == 1
 }
 
+test "repeats are one family, whichever of their two waves is the taller" {
+  var values = quiet_ground(seconds: 380)
+  lag = each(700, 350, 950)
+  for i, height in [850, 1050, 850, 1050] {
+    add_wave(edit values, 6000 + 8000 * i, height, 12)
+    add_wave(edit values, 6000 + 8000 * i + lag, 1000, 7)
+  }
+
+  expect listed(catalog_of(block(values, sps: 100)))
+    == ["A 06:01:00 897", "A 06:02:20 987", "A 06:03:40 897", "A 06:05:00 987"]
+}
+
+test "an event that holds quakes from two sources doesn't draw them into one family" {
+  var values = quiet_ground(seconds: 460)
+  for tick in [6000, 14_000, 22_000] { add_wave(edit values, tick, 1000, 7) }
+  for tick in [22_600, 30_000, 38_000] { add_wave(edit values, tick, 850, 12) }
+  expect catalog_of(block(values, sps: 100)).families.of_event == [0, 0, 0, 1, 1]
+}
+
+test "faint repeats find their family" {
+  var values = List<Int>(), x = 1
+  for _ in 0..30_000 {
+    x = x * 48_271 % 2_147_483_647
+    values.push(3970 + x % 61)
+  }
+
+  for tick in [6000, 14_000, 22_000] { add_wave(edit values, tick, 320, 7) }
+  found = catalog_of(block(values, sps: 100))
+  expect found.events.map(event => labels.short_counts(event.counts)) == ["297", "304", "307"]
+  expect found.families.of_event == [0, 0, 0]
+}
+
 type LagTicks = Int where 0 <= it <= 1100
 
 test "two waves within ten seconds are one event" (lag: LagTicks, first: u8, second: u8) {
