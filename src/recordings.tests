@@ -2,6 +2,7 @@
 import math { tau }
 import random
 import time
+import ./samples { Rate }
 import ./station { Settings }
 
 pub const settings = Settings { trigger_ratio: 6, min_likeness: 800 }
@@ -71,4 +72,27 @@ pub fn dropouts(value: Int, count: Size) -> List<Int> {
   }
 
   values
+}
+
+// It begins `start` seconds into its quake, and fades by a factor of e every `decay` seconds.
+pub data Wave { start: F64, height: F64, hertz: F64, decay: F64 }
+
+pub fn swing(waves: [Wave], seconds: F64) -> Int {
+  var sum = 0.0
+  for wave in waves {
+    age = seconds - wave.start
+    if age > 0.0 {
+      sum += wave.height * (-age / wave.decay).exp() * (tau * wave.hertz * age).sin()
+    }
+  }
+
+  sum.round().to_int() else panic("it's finite")
+}
+
+pub table Speed | rate: Rate {
+  slowest       | 10
+  slow          | 40
+  usual         | 100
+  odd           | 133
+  thinned       | 250
 }

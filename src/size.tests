@@ -1,26 +1,10 @@
 // Making an event larger never changes its family, starting from the samples in the file.
-import math { tau }
 import random
 import ./catalog { Catalog }
 import ./labels
-import ./recordings { add_wave, block, quiet_ground }
+import ./recordings { Speed, Wave, add_wave, block, quiet_ground, swing }
 import ./samples { Rate }
 import ./station { Station }
-
-// It begins `start` seconds into its quake, and fades by a factor of e every `decay` seconds.
-data Wave { start: F64, height: F64, hertz: F64, decay: F64 }
-
-fn swing(waves: [Wave], seconds: F64) -> Int {
-  var sum = 0.0
-  for wave in waves {
-    age = seconds - wave.start
-    if age > 0.0 {
-      sum += wave.height * (-age / wave.decay).exp() * (tau * wave.hertz * age).sin()
-    }
-  }
-
-  sum.round().to_int() else panic("it's finite")
-}
 
 // A minute of noise of up to 3000 counts, with a quake from its 36th second. All that the quake's
 // wiggle could cover is multiplied by `factor`. That begins with a lull, so that it's the waves
@@ -62,14 +46,6 @@ test "a sharp first wave is the largest swing, whether or not it's large enough 
   expect found.events[0].onset - recordings.start > 37s
   expect found.events[1].onset - (recordings.start + 100s) < 37s
   expect_same_but_larger(found, factor)
-}
-
-table Speed | rate: Rate {
-  slowest   | 10
-  slow      | 40
-  usual     | 100
-  odd       | 133
-  thinned   | 250
 }
 
 // The faintest of each kind doesn't trigger, and a sharp wave can be the taller without triggering.
