@@ -1,26 +1,28 @@
 # Notes
 
 ## Open questions about the spec
-- **Should two waves of nearly the same height be able to split a source?** If they're over three seconds apart, noise decides which one the wiggle is cut around, and the repeats form two families. Matching the whole event would keep them together, but is slower and takes in more noise.
+- **Should a blend of two sources be able to link them?** If their quakes overlap in one event, and they're already 28% alike or more, the blend can be 80% like each. A chain of two mixed events that match each other can link them too. Rules 5 and 9 then put both sources in one family, as they always have. Preventing it would mean letting an event match another and not share its family.
 
 ## Rules that must always hold
 1. An event is in at most one family, and once it's in one, it stays there.
 2. Making an event uniformly larger never changes its family, whenever it triggers. That means multiplying all of its samples, as README.md gives them, along with the noise that was recorded with it.
 3. A gap in the data never triggers a detection, whether its samples are left out or filled in one of the ways that README.md lists. An event with a gap anywhere in it isn't listed.
 4. The same samples give the same events, however they're divided on arrival, even in the middle of a fill or between a quake's two waves.
-5. An event is in a family only if its wiggle matches another member's, and two events that match are never left without a family.
+5. An event is in a family only if it matches another member, and two events that match are never left without a family.
 6. A quake that stands clearly above the background, away from gaps and other quakes, is picked out once, if its waves all come within ten seconds.
 7. The sample file is never changed, and nothing in it is skipped without the screen saying so.
 8. An event lasts at least ten seconds from its largest swing, and no two events have those within ten seconds of each other.
 9. If an event matches any that have a family, it joins the family of the best of those. The earliest wins a tie.
 10. No damage to the file stops the program.
 11. No sample after a word that ended its block is used before the next good header.
+12. Clear repeats of one quake share one family, whichever of two waves within ten seconds is the taller.
 
 ## Other rules that a user would notice
 - A stronger quake over the *same* noise has a cleaner shape, so it can join a family that a barely visible one misses. It can also shake for long enough to swallow the next quake.
 - A quake within 30 seconds of a larger one may be missed, since that one is then part of the background.
 - Quakes that follow each other within ten seconds are one event for as long as each is larger than the last. A smaller one within ten seconds of any of them isn't listed by itself.
 - An event is listed eleven seconds after its largest swing, and its time is its onset.
+- A wave's tail is an event's second wave only if it has no other.
 - A repeat that was missed, as in a gap, shows in the chart as one long wait.
 - A number isn't read until white space follows it, and a header's count of samples is ignored.
 - The latest sample, and any equal ones just before it, aren't used until a different value or a gap follows, since they may be the start of a fill.

@@ -63,11 +63,14 @@ Time only goes forward, so a block that's dated far ahead shuts out those after 
 2. An event begins when the last second has more than 6 times the power of the 30 before it (`--trigger`). At the start and after a gap, the title says SETTLING until there are 31 unbroken seconds.
 3. Its largest swing is the tallest for 10¾ seconds each way, and whatever shakes in that time is part of it. That's ten seconds, and time for a late wave to rise. The search starts that long before the swing that set it off, which is the tallest in that last second, since a brief first wave may only trigger in a larger copy. It moves on to each taller swing, and the event ends once one has stood for that long. If there's one as tall in the 10¾ seconds before it, it's only the tail of something else, and isn't listed.
 4. Its wiggle, from three seconds before that swing to five after, is scaled to a standard height and slid up to three seconds against every earlier event's. Two match if their correlation reaches 80% (`--alike`).
-5. It joins the family of its best match among the events that have one, or else starts a family. Any matches that had no family come with it. Families never merge.
+5. Two events that peak on different waves get another chance. An event's second wave is its tallest that's over 2½ seconds from its largest swing, and at least a quarter as tall. If both have one, they're lined up as wholes, and match if each one's wiggle reaches 80% against the same time in the other. The panel then shows both waves.
+6. It joins the family of its best match among the events that have one, or else starts a family. Any matches that had no family come with it. Families never merge.
 
 **An event's samples** run from eleven seconds before its largest swing to eleven after it. If the swing that set it off came earlier, they start eleven seconds before that one, and if its onset comes after those 10¾ seconds, they end a quarter of a second after the onset. To make an event uniformly larger, multiply all of those.
 
 One station can't always tell a second wave from a second quake. Two quakes within ten seconds become one event, and waves whose largest swings are more than 10¾ seconds apart may be listed separately. The filter can put a strong quake's onset up to a quarter of a second before its first wave.
+
+Only an event's two tallest waves count, so a source with three of nearly equal height can still be split. An event that holds quakes from two sources matches one of them at most, unless the quakes overlap and are already somewhat alike. Two such events that match each other can also link the sources.
 
 A glitch that's taller than a nearby quake may take over its wiggle and its size.
 
@@ -78,17 +81,17 @@ A gap is marked on the drum and never triggers, and an event with a gap anywhere
 
 Other fills, such as a shorter run of zeros or a sloping line, can't be told from the ground and may trigger.
 
-A day with 720 events at 100 samples a second takes about 3 seconds to read. Since each event is compared with all earlier ones, four such days take about 50. At 1000 samples a second, one such day takes about 40 seconds and 100 MB. Keys work meanwhile.
+A day with 720 events at 100 samples a second takes about 3 seconds to read. Since each event is compared with all earlier ones, four such days take about 50. At 1000 samples a second, one such day takes about 40 seconds and 140 MB. If every event has a second wave, reading takes up to about twice the time and memory. Keys work meanwhile.
 
 ## What's proved
 These hold for the events that a station lists, whatever bytes its file has.
 
-- **Families.** An event is in at most one family, and no later event moves it. It joins the family of its best match among the events that have one, and the earliest wins a tie. It's in a family only if it matches another member, and two that match both have one. Working out how alike two shapes are is only tested, against the textbook formula at any rate.
+- **Families.** An event is in at most one family, and no later event moves it. It joins the family of its best match among the events that have one, and the earliest wins a tie. It's in a family only if it matches another member, and two that match both have one. Working out how alike two shapes are is only tested: against the textbook formula at any rate, on repeats with either of two waves the taller, and on events that hold quakes from two sources.
 - **Size.** Multiply an event's samples by a positive factor, about any offset. It's still listed, with the same largest swing and exactly the same shape, however much sooner it triggers. That takes two things: the copy has no gap, and the power of the 30 seconds of background at its old onset has grown no more than its own. A much larger event just before can spoil the second, and so can a tall step where the multiplying begins. Multiply each event in a file by a factor of its own, and the families are exactly the same, unless that adds an event, as such a step can.
 - **Gaps.** Every sample from 31 seconds before an event until its end was read from the file, and none is part of a fill. What's taken out as a fill is exactly the three kinds above, and the detector forgets everything at a gap. A block that's a sample late and a word that isn't a 32-bit number leave their time empty. So does a clock that's set back, for one sample, if the new block has something else in place of the latest sample. After a comma or a NUL byte among samples, no sample is used until the next good header. Each word or header that's left out is counted. Splitting the bytes into words and headers, and parsing a header, are only tested.
 - **Jitter.** A block that's on time to within half a sample, counting from the last late one, leaves no gap. After an outage of three samples or more, a block is placed within half a sample of its header's time, and no block is more than two samples from it.
 - **Ten seconds.** Every event lasts at least ten seconds from its largest swing and ends before the next begins, and no two have their largest swings within ten seconds of each other. That's for times up to the year 20,000, where the clock stops.
-- **Triggering.** The filter and the trigger follow the formulas above, and a wiggle is the filtered samples around the event's largest swing. The events are exactly those that steps 2 and 3 describe, less any that a gap cuts into, and each has the first onset that leads to its largest swing. That a clear quake whose waves come within ten seconds is listed once is only tested.
+- **Triggering.** The filter and the trigger follow the formulas above, and a shape is made from the filtered samples around the event's largest swing. The events are exactly those that steps 2 and 3 describe, less any that a gap cuts into, and each has the first onset that leads to its largest swing. That a clear quake whose waves come within ten seconds is listed once is only tested.
 - **Arrival.** However the file's bytes are divided on arrival, the trace, the events and the families are the same, even if they're divided inside a fill or between a quake's waves. That it doesn't matter how the samples are divided into blocks is only tested.
 
 That real quakes are found is only tested, on made-up stations and not on a real recording. So are following the file, the screen, and the sizes and waits that it shows. The runtime lets the program read its one file and write none.

@@ -21,7 +21,7 @@ pub data Event {
 pub type Catalog { pub readonly events: List<Event> = [], pub readonly families: Families }
   claim @events.size == @families.of_event.size
 
-  // An event is in a family only if its wiggle matches another member's.
+  // An event is in a family only if its shape matches another member's.
   claim every event, family in @families.of_event {
     family is none or any other, its_family in @families.of_event {
       its_family == family and is_match(@events, @families.min_likeness, event, other)
@@ -42,7 +42,7 @@ pub spec fn is_listed_as(detection: Detection, channel: Channel, event: Event) -
   event.onset == channel.time_of(detection.onset)
     and event.peak == channel.time_of(detection.peak)
     and event.end == channel.time_of(detection.end)
-    and shape_of(detection.wiggle, channel.rate) is some(shape)
+    and shape_of(detection.levels, channel.rate) is some(shape)
     and identical(event.shape, shape)
 }
 
@@ -73,7 +73,7 @@ spec fn is_best_match(catalog: Catalog, shape: Shape, event: Int) -> Bool {
 }
 
 // Only proofs call these three, and to them each is none if it would panic.
-pub fn shape_of(wiggle: [Level], rate: Rate) -> Shape? { Shape.of(wiggle, rate) }
+pub fn shape_of(levels: [Level], rate: Rate) -> Shape? { Shape.of(levels, rate) }
 fn likeness(later: Shape, earlier: Shape) -> Likeness? { later.fit(earlier).likeness }
 
 fn with_event(families: Families, likenesses: [Likeness]) -> Families? {
@@ -92,7 +92,7 @@ pub fn Catalog.add(edit self, detection: Detection, channel: Channel) {
   claim is_listed_as(detection, channel, @events[old @events.size])
 
   // It joins the family of the earlier event that it's most like, among those that have one.
-  claim if Shape.of(detection.wiggle, channel.rate) returns shape {
+  claim if Shape.of(detection.levels, channel.rate) returns shape {
     every event in 0..old @events.size {
       if is_best_match(old self, shape, event) {
         @families.of_event[old @events.size] == (old @families.of_event)[event]
@@ -100,7 +100,7 @@ pub fn Catalog.add(edit self, detection: Detection, channel: Channel) {
     }
   }
 
-  shape = Shape.of(detection.wiggle, channel.rate)
+  shape = Shape.of(detection.levels, channel.rate)
   fits = @fits_of(shape)
   spec shapes = @events.map(event => event.shape)
   prove fits.map(fit => fit.likeness) == shapes.map(other => likeness(shape, other) else 0)
@@ -154,12 +154,12 @@ pub proof fn size_never_changes_the_family(
   up: Int,
   down: Int,
 ) {
-  require small.wiggle.size <= 8 * channel.rate
-  require up > 0 and down > 0 and shape.is_scaled(small.wiggle, large.wiggle, up, down)
+  require small.levels.size == 2 * detector.reach(channel.rate) + 1
+  require up > 0 and down > 0 and shape.is_scaled(small.levels, large.levels, up, down)
 
   claim if catalog.families_after(small, channel) returns with_small {
     if catalog.families_after(large, channel) returns with_large { with_large == with_small }
   }
 
-  shape.size_is_ignored(small.wiggle, large.wiggle, up, down, channel.rate)
+  shape.size_is_ignored(small.levels, large.levels, up, down, channel.rate)
 }

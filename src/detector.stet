@@ -17,10 +17,6 @@ pub const background_seconds = 30
 // Nothing is counted from the onset, because a larger copy of the same event triggers sooner.
 pub fn reach(rate: Rate) -> Size { 11 * rate - rate / 4 }
 
-// An event's wiggle is cut around its largest swing.
-pub const seconds_before_peak = 3
-pub const seconds_after_peak = 5
-
 // How many times the background's power the recent shaking has to exceed.
 pub type TriggerRatio = Int where 2 <= it <= 1000
 
@@ -32,8 +28,8 @@ pub data Detection {
   end: Tick,
   // The size of the swing at `peak`.
   height: Level,
-  // This is empty until the event has ended.
-  wiggle: List<Level> = [],
+  // All the motion within reach of `peak`. This is empty until the event has ended.
+  levels: List<Level> = [],
 }
 
 // The latest unbroken motion, with the energy in each of its two windows.
@@ -209,8 +205,8 @@ spec fn energy_at(levels: Track, tick: Int) -> Int {
 pub spec fn is_cut_from(event: Detection, levels: Track, rate: Rate) -> Bool {
   event.end == max(event.peak + reach(rate), event.onset)
     and event.height == height_at(levels, event.peak)
-    and event.wiggle.size == 8 * rate
-    and every i, level in event.wiggle { levels.get(event.peak + 1 - 3 * rate + i) == level }
+    and event.levels.size == 2 * reach(rate) + 1
+    and every i, level in event.levels { levels.get(event.peak - reach(rate) + i) == level }
 }
 
 pub fn Detector.new(rate: Rate, trigger_ratio: TriggerRatio) -> Detector {
@@ -301,11 +297,7 @@ pub fn Detector.push(edit self, motion: Motion) -> Detection? {
     return none
   }
 
-  event.wiggle = @windows.between(
-    event.peak + 1 - seconds_before_peak * @rate,
-    event.peak + 1 + seconds_after_peak * @rate,
-    now,
-  )
+  event.levels = @windows.between(event.peak - reach(@rate), event.peak + reach(@rate) + 1, now)
   @taken_until = event.peak + reach(@rate)
   @given = proof_only(@given + [event])
   @current.take()

@@ -20,11 +20,11 @@ fn detect(levels: [Level], gaps: [(Int, Int)] = []) -> List<Detection> {
   found
 }
 
-test "a swing is picked out with the wiggle around it" {
+test "a swing is picked out with the motion around it" {
   levels = hum_with(60, [(400, 20), (403, -90)])
-  wiggle = copy levels[374..454]
+  around = copy levels[295..512]
   expect detect(levels)
-    == [Detection { onset: 400, since: 292, peak: 403, end: 511, height: 90, wiggle }]
+    == [Detection { onset: 400, since: 292, peak: 403, end: 511, height: 90, levels: around }]
 }
 
 test "the recent power has to exceed six times the background's" {
@@ -39,9 +39,9 @@ test "the peak may come before the trigger" {
 
 test "the peak may be a swing that didn't trigger, within reach of the one that did" {
   levels = hum_with(60, [(320, 7), (410, 6), (415, 6)])
-  wiggle = copy levels[291..371]
+  around = copy levels[212..429]
   expect detect(levels)
-    == [Detection { onset: 415, since: 302, peak: 320, end: 428, height: 7, wiggle }]
+    == [Detection { onset: 415, since: 302, peak: 320, end: 428, height: 7, levels: around }]
   expect detect(hum_with(60, [(302, 7), (410, 6), (415, 6)])).map(e => (e.peak, e.end))
     == [(302, 415)]
   expect detect(hum_with(60, [(301, 7), (410, 6), (415, 6)])).map(e => e.peak) == [410]
@@ -122,8 +122,8 @@ fn plain_detect(levels: [Level]) -> List<Detection> {
     if peak + 108 >= levels.size or tallest(levels, peak - 108, peak) != peak { continue }
     if found.any(earlier => earlier.peak == peak) { continue }
     (end, height) = (max(peak + 108, onset), levels[peak].abs())
-    wiggle = copy levels[peak - 29..peak + 51]
-    found.push(Detection { onset, since, peak, end, height, wiggle })
+    around = copy levels[peak - 108..=peak + 108]
+    found.push(Detection { onset, since, peak, end, height, levels: around })
   }
 
   found

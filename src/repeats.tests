@@ -25,6 +25,7 @@ table Fading | decay: F64 {
   quick      | 0.15
   usual      | 0.5
   slow       | 2.5
+  lasting    | 6.0
 }
 
 // One voice has about the same height at any rate and pitch, and nothing in common with another.
@@ -60,40 +61,92 @@ test "clear repeats are one family and are lined up, whichever of two waves is t
   found = catalog_of(quakes, rate)
   expect found.families.of_event == [0, 0]
 
-  // The shift makes up for where each one's largest swing is, to within a swing.
+  // The shift makes up for where each one's largest swing is. Lasting tones can agree best a swing
+  // out of step, and at a low rate a swing takes longer than a quarter of a second.
   shift = 1s * (found.events[1].closest?.fit.shift else panic("it has an earlier event")) / rate
-  expect (found.events[1].peak - 100s - found.events[0].peak - shift).abs() < 250ms
+  error = (found.events[1].peak - 100s - found.events[0].peak - shift).abs()
+  expect error < 250ms or error.float_seconds() * quakes[0][1].hertz < 1.25
 }
 
-test "events that hold quakes from two sources never draw them into one family" (
+test "a lasting wave's tail isn't taken for the other wave, though it's taller" {
+  quakes = [13_000.0, 5000.0].map(
+    height => copy [
+      Wave { start: 0.0, height, hertz: 12.0, decay: 0.5 },
+      Wave { start: 7.0, height: 10_000.0, hertz: 5.0, decay: 6.0 },
+    ][..]
+  )
+
+  expect catalog_of(quakes, 100).families.of_event == [0, 0]
+}
+
+test "a lasting wave doesn't put a brief one out of step, in a repeat that's half a sample late" {
+  quakes = [(0.0, 8000.0), (0.005, 13_000.0)].map(
+    ((start, height)) => copy [
+      Wave { start, height, hertz: 12.25, decay: 6.0 },
+      Wave { start: start + 9.7, height: 10_000.0, hertz: 5.625, decay: 0.15 },
+    ][..]
+  )
+
+  expect catalog_of(quakes, 100).families.of_event == [0, 0]
+}
+
+test "repeats are one family if their waves are about as far apart as a wiggle slides" {
+  (start, decays) = (F64(each(230..=330)) / 100.0, each((0.5, 6.0), (0.15, 0.15)))
+  quakes = [8000.0, 13_000.0].map(
+    height => copy [
+      Wave { start: 0.0, height, hertz: 3.92, decay: decays.0 },
+      Wave { start, height: 10_000.0, hertz: 1.6, decay: decays.1 },
+    ][..]
+  )
+
+  expect catalog_of(quakes, 10).families.of_event == [0, 0]
+}
+
+// Whether two quakes from each source have a family to themselves, with these events among them.
+fn are_kept_apart(high: Wave, low: Wave, mixed: [List<Wave>], order: Int, rate: Rate) -> Bool {
+  var quakes: List<List<Wave>> = [[high], [high], [low], [low]], rng = random.new(order)
+  quakes.extend(mixed)
+  rng.shuffle(edit quakes)
+  families = catalog_of(quakes, rate).families.of_event
+  expect families.size == quakes.size
+
+  var highs = List<Size?>(), lows = List<Size?>()
+  for i, waves in quakes {
+    if waves == [high] { highs.push(families[i]) } else if waves == [low] { lows.push(families[i]) }
+  }
+
+  expect highs[0] is not none
+    and highs[1] == highs[0]
+    and lows[0] is not none
+    and lows[1] == lows[0]
+  highs[0] != lows[0]
+}
+
+test "an event that holds quakes from two sources never draws them into one family" (
   voices: (Voice, Voice),
-  mixes: [(u8, Bool, u8); 2],
+  lag: u8,
+  is_high_first: Bool,
+  height: u8,
   order: u8,
   speed: Speed,
 ) {
   rate = speed.rate
   (high, low) = (voices.0.wave(true, 0.0, 1.0, rate), voices.1.wave(false, 0.0, 1.0, rate))
-  var quakes: List<List<Wave>> = [[high], [high], [low], [low]]
-  for i, (lag, is_high_first, height) in mixes {
-    // The same two quakes at the same lag would be a source of their own.
-    apart = lag_of(lag) / 2.0 + F64(i) * 6.0 - 1.0
-    (first, second) = if is_high_first { (high, low) } else { (low, high) }
-    quakes.push([
-      first,
-      Wave { ..second, start: apart, height: 5000.0 + 1000.0 * F64(height % 16) },
-    ])
-  }
+  (first, second) = if is_high_first { (high, low) } else { (low, high) }
+  start = F64(Int(lag) * 29 % 201) / 20.0
+  mixed: List<Wave> = [first, Wave { ..second, start, height: 5000.0 + 1000.0 * F64(height % 16) }]
 
-  var rng = random.new(Int(order))
-  rng.shuffle(edit quakes)
-  families = catalog_of(quakes, rate).families.of_event
-  expect families.size == 6
-  (a, b) = (quakes.find([high]) else panic("it's there"), quakes.find([low]) else panic("so is it"))
-  for i, waves in quakes {
-    if waves.size == 1 {
-      expect families[i] is not none and (families[i] == families[a]) == (waves[0] == high)
-    }
-  }
+  // A blend can truly be 80% like each of two quakes that are themselves 28% alike.
+  likeness = catalog_of([[high], [low]], rate).events[1].closest?.fit.likeness else 0
+  expect are_kept_apart(high, low, [mixed], Int(order), rate) or (start < 1.0 and likeness >= 280)
+}
 
-  expect families[a] != families[b]
+test "two such events with a different quake the taller don't either, if their lags differ" {
+  high = Wave { start: 0.0, height: 10_000.0, hertz: 12.0, decay: 0.5 }
+  low = Wave { ..high, hertz: 7.0 }
+  mixed: List<List<Wave>> = [
+    [high, Wave { ..low, start: 6.0, height: 8500.0 }],
+    [high, Wave { ..low, start: each(3.5, 5.5, 6.5, 9.0), height: 11_500.0 }],
+  ]
+  expect are_kept_apart(high, low, mixed, each(0..8), 100)
 }

@@ -1,7 +1,7 @@
-// An event's wiggle with its size taken out, and how alike two such shapes are.
+// An event's motion with its size taken out, and how alike two such shapes are.
 part proofs/shape
 
-import ./detector { seconds_after_peak, seconds_before_peak }
+import ./detector
 import ./filter { Level }
 import ./samples { Rate }
 import ./spectrum { Spectrum }
@@ -9,28 +9,70 @@ import ./spectrum { Spectrum }
 // Every shape's largest swing is this high.
 pub const full_height = 1000
 
-const wiggle_seconds = seconds_before_peak + seconds_after_peak
+// A wiggle is cut around a swing. The whole event would take in too much noise.
+const seconds_before_peak = 3
+const wiggle_seconds = 8
 
-// Two repeats can peak on different waves, so they're slid this far either way.
+// Two repeats can peak on different swings, so their wiggles are slid this far either way.
 const slide_seconds = 3
+
+// A wave that's any lower than this won't be the taller in a repeat.
+const min_second_height = full_height / 4
 
 pub type Point = i16 where -full_height <= it <= full_height
 
 // It has a point for every sample. Any fewer would lose or garble a high-pitched quake.
-pub type Shape { pub readonly points: List<Point>, spectrum: Spectrum, energy: Int }
+type Wiggle { points: List<Point>, spectrum: Spectrum, energy: Int }
 
-pub fn Shape.of(wiggle: [Level], rate: Rate) -> Shape {
-  require wiggle.size <= wiggle_seconds * rate
-
-  points = normalized(wiggle)
-  Shape {
-    points,
-    spectrum: Spectrum.of(points, reach_of(points)),
-    energy: points.sum(point => Int(point) * point),
-  }
+fn Wiggle.of(points: [Point]) -> Wiggle {
+  Wiggle { points, spectrum: Spectrum.of(points, reach_of(points)), energy: energy_of(points) }
 }
 
 fn reach_of(points: [Point]) -> Size { points.size * slide_seconds / wiggle_seconds }
+fn energy_of(points: [Point]) -> Int { points.sum(point => Int(point) * point) }
+
+// The tallest wave that isn't near the largest swing. It's `lag` points later.
+type SecondWave { lag: Int, wiggle: Wiggle }
+
+// `points` has the whole event, with its largest swing in the middle.
+pub type Shape { rate: Rate, points: List<Point>, wiggle: Wiggle, second: SecondWave? }
+
+pub fn Shape.of(levels: [Level], rate: Rate) -> Shape {
+  require levels.size == 2 * detector.reach(rate) + 1
+
+  points = normalized(levels)
+  Shape { rate, points, wiggle: wiggle_at(points, 0, rate), second: second_wave(points, rate) }
+}
+
+pub fn Shape.wiggle_points(self) -> [Point] { @wiggle.points }
+
+// Where the wiggle around the largest swing begins.
+fn wiggle_start(rate: Rate) -> Size { detector.reach(rate) + 1 - seconds_before_peak * rate }
+
+// Whatever is past the event's edge is left flat.
+fn wiggle_at(points: [Point], lag: Int, rate: Rate) -> Wiggle {
+  first = wiggle_start(rate) + lag
+  Wiggle.of(List.filled_by(wiggle_seconds * rate, i => points.get(first + i) else 0))
+}
+
+// A wave this near to the largest swing is in its wiggle, with half a second to spare.
+fn near(rate: Rate) -> Size { seconds_before_peak * rate - rate / 2 }
+
+fn second_wave(points: [Point], rate: Rate) -> SecondWave? {
+  var tallest: Int? = none, height = min_second_height - 1
+  for at, point in points {
+    lag = at - detector.reach(rate)
+    if lag.abs() <= near(rate) or point.abs() <= height { continue }
+
+    // A swing that doesn't rise above the second before it is a tail, which will do if there's no
+    // wave. The wave that it's the tail of may be the taller in a repeat, with a later peak.
+    is_tail = points[..at].last_items(rate).any(earlier => earlier.abs() >= point.abs())
+    if is_tail and tallest is not none { continue }
+    (tallest, height) = (lag, if is_tail { min_second_height } else { point.abs() })
+  }
+
+  tallest.map(lag => SecondWave { lag, wiggle: wiggle_at(points, lag, rate) })
+}
 
 // This has to stay in whole numbers. Floats could round a larger copy differently.
 fn normalized(levels: [Level]) -> List<Point> {
@@ -47,9 +89,9 @@ fn peak_of(levels: [Level]) -> Level {
   peak
 }
 
-// A wiggle that's `up / down` times another has exactly the same shape.
+// Motion that's `up / down` times another has exactly the same shape.
 pub proof fn size_is_ignored(small: [Level], large: [Level], up: Int, down: Int, rate: Rate) {
-  require small.size <= wiggle_seconds * rate
+  require small.size == 2 * detector.reach(rate) + 1
   require up > 0 and down > 0 and is_scaled(small, large, up, down)
 
   claim if Shape.of(small, rate) returns shape { identical(Shape.of(large, rate), shape) }
@@ -67,9 +109,55 @@ pub type Likeness = Int where 0 <= it <= 1000
 // Point `i` of one shape lines up with point `i + shift` of the other.
 pub data Fit { likeness: Likeness, shift: Int }
 
-// Slides `other` along this shape, and returns where they agree best. Shapes that are upside down
-// to each other don't agree.
+// Slides `other` along this shape, and returns where they agree best.
 pub fn Shape.fit(self, other: Shape) -> Fit {
+  require other.rate == @rate
+
+  fit = @wiggle.fit(other.wiggle)
+  if @second is none or other.second is none { return fit }
+
+  // Two that peak on different waves may each have the other's wiggle. It has to go both ways, or
+  // an event that holds quakes from two sources would match both.
+  shift = @swapped_shift(other) else fit.shift
+  likeness = min(@likeness_in(other, shift), other.likeness_in(self, -shift))
+  if likeness > fit.likeness { Fit { likeness, shift } } else { fit }
+}
+
+// If each shape's second wave may be the other's taller one, returns the shift at which both pairs
+// of waves agree best. At most half of all pairs of shapes get that far, which bounds the cost.
+fn Shape.swapped_shift(self, other: Shape) -> Int? {
+  (mine, theirs) = (try @second, try other.second)
+  reach = slide_seconds * @rate
+  if (mine.lag + theirs.lag).abs() > reach { return none }
+
+  forth = @wiggle.spectrum.slide(theirs.wiggle.spectrum, reach)
+  back = mine.wiggle.spectrum.slide(other.wiggle.spectrum, reach)
+  first = max(max(theirs.lag, -mine.lag) - reach, -detector.reach(@rate))
+  last = min(min(theirs.lag, -mine.lag) + reach, detector.reach(@rate))
+
+  // The pairs count alike, or a lasting wave could put a brief one out of step.
+  forth_scale = F64(geometric_mean(@wiggle.energy, theirs.wiggle.energy))
+  back_scale = F64(geometric_mean(mine.wiggle.energy, other.wiggle.energy))
+  sums = List.filled_by(last + 1 - first, i => {
+    F64(forth[first + i - theirs.lag + reach]) / forth_scale
+      + F64(back[first + i + mine.lag + reach]) / back_scale
+  })
+
+  sums.find_max_by(sum => sum).map(at => first + at)
+}
+
+// How alike this shape's wiggle is to the other shape at `shift`, as far as that one goes.
+fn Shape.likeness_in(self, other: Shape, shift: Int) -> Likeness {
+  first = max(wiggle_start(@rate), -shift)
+  end = min(wiggle_start(@rate) + wiggle_seconds * @rate, other.points.size - shift)
+  (mine, theirs) = (@points[first..end], other.points[first + shift..end + shift])
+  var product = 0
+  for i, point in mine { product += Int(point) * theirs[i] }
+  correlation(product, energy_of(mine), energy_of(theirs))
+}
+
+// Wiggles that are upside down to each other don't agree.
+fn Wiggle.fit(self, other: Wiggle) -> Fit {
   require other.points.size == @points.size
 
   reach = reach_of(@points)
@@ -79,11 +167,26 @@ pub fn Shape.fit(self, other: Shape) -> Fit {
   }
 
   // What's slid off the end still counts in the energies, so a short overlap can't score well.
-  likeness = if best == 0 { 0 } else { best * 1000 / geometric_mean(@energy, other.energy) }
-  Fit { likeness, shift: best_shift }
+  Fit { likeness: correlation(best, @energy, other.energy), shift: best_shift }
+}
+
+fn correlation(product: Int, energy: Int, other_energy: Int) -> Likeness {
+  if product <= 0 { 0 } else { product * 1000 / geometric_mean(energy, other_energy) }
 }
 
 // The product may be too large for an Int.
 fn geometric_mean(a: Int, b: Int) -> Int {
   (F64(a) * F64(b)).sqrt().floor().to_int() else panic("an energy is finite")
+}
+
+// Returns the parts of two shapes to draw, which line up point for point at `shift`. That's this
+// one's wiggle, or if they peak on different waves, all the time that they have in common.
+pub fn Shape.lined_up(self, other: Shape, shift: Int) -> ([Point], [Point]) {
+  (first, end) = if shift.abs() <= slide_seconds * @rate {
+    (wiggle_start(@rate), wiggle_start(@rate) + wiggle_seconds * @rate)
+  } else {
+    (max(-shift, 0), @points.size - max(shift, 0))
+  }
+
+  (@points[first..end], other.points[first + shift..end + shift])
 }

@@ -9,9 +9,7 @@ fn ringing(hertz: F64, start: F64, rate: Rate = 100) -> List<Level> {
   })
 }
 
-fn fit_of(a: [Level], b: [Level], rate: Rate = 100) -> Fit {
-  Shape.of(a, rate).fit(Shape.of(b, rate))
-}
+fn fit_of(a: [Level], b: [Level]) -> Fit { Wiggle.of(normalized(a)).fit(Wiggle.of(normalized(b))) }
 
 test "a repeat is found wherever it lies within three seconds" {
   expect fit_of(ringing(6.0, 3.0), ringing(6.0, 3.0)) == Fit { likeness: 1000, shift: 0 }
@@ -22,8 +20,8 @@ test "a repeat is found wherever it lies within three seconds" {
 
 test "another ringing isn't alike, at any rate" {
   rate = each<Rate>(40, 100, 199, 250, 1000)
-  expect fit_of(ringing(6.0, 3.0, rate), ringing(6.0, 2.0, rate), rate).likeness > 990
-  expect fit_of(ringing(6.0, 3.0, rate), ringing(9.0, 3.0, rate), rate).likeness < 400
+  expect fit_of(ringing(6.0, 3.0, rate), ringing(6.0, 2.0, rate)).likeness > 990
+  expect fit_of(ringing(6.0, 3.0, rate), ringing(9.0, 3.0, rate)).likeness < 400
 }
 
 test "a pulse isn't like its opposite, and silence is like nothing" {
@@ -34,15 +32,16 @@ test "a pulse isn't like its opposite, and silence is like nothing" {
 test "the longest and fullest shapes fit" {
   rate = each<Rate>(199, 999, 1000)
   wiggle = List.filled<Level>(8 * rate, 1 << 42)
-  expect fit_of(wiggle, wiggle, rate).likeness == 1000
+  expect fit_of(wiggle, wiggle).likeness == 1000
 }
 
 type Pairs = List<(i16, i16)> where it.size <= 80
 
 test "a larger copy has the very same shape" (pairs: Pairs, factor: u16, rate: Rate) {
-  wiggle: List<Level> = pairs.map(pair => Int(pair.0))
-  larger: List<Level> = wiggle.map(level => level * (Int(factor) + 1))
-  expect Shape.of(larger, rate) == Shape.of(wiggle, rate)
+  var levels = List.filled<Level>(2 * detector.reach(rate) + 1, 0)
+  for (at, level) in pairs { levels[(Int(at) * 37).floor_mod(levels.size)] = level }
+  larger: List<Level> = levels.map(level => level * (Int(factor) + 1))
+  expect Shape.of(larger, rate) == Shape.of(levels, rate)
 }
 
 // The textbook correlation, in floats and on the wiggles as they came.
@@ -88,5 +87,5 @@ test "likeness is the textbook correlation at any rate and pitch" (
 ) {
   a = chord(shared + [own.0], 0, rate)
   b = chord(shared + [own.1], Int(delay) % (rate / 4), rate)
-  expect (F64(fit_of(a, b, rate).likeness) / 1000.0 - plain_likeness(a, b)).abs() < 0.02
+  expect (F64(fit_of(a, b).likeness) / 1000.0 - plain_likeness(a, b)).abs() < 0.02
 }

@@ -32,7 +32,7 @@ fn catalog_of(waves: [Wave], rate: Rate, factor: Int) -> Catalog {
 
 fn expect_same_but_larger(found: Catalog, factor: Int) {
   expect found.families.of_event == [0, 0]
-  expect found.events[1].shape == found.events[0].shape
+  expect found.events[1].shape.wiggle_points() == found.events[0].shape.wiggle_points()
   expect (found.events[1].counts / found.events[0].counts - F64(factor)).abs() < 1e-9
 }
 
@@ -67,7 +67,7 @@ fn wave_of(drawn: Drawn, rate: Rate) -> Wave {
   }
 }
 
-test "a larger copy of a quake has the same shape, at any rate and whichever wave triggers" (
+test "a larger copy of a quake has the same wiggle, at any rate and whichever wave triggers" (
   quake: [Drawn; 3],
   speed: Speed,
   larger_by: u8,

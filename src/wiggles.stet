@@ -3,32 +3,27 @@ import extra/tui { Frame, Style }
 import ./catalog { Catalog }
 import ./labels { family_color, muted }
 import ./plot { Ink, Plot }
-import ./shape { Shape, full_height }
+import ./shape { Point, full_height }
 
 pub fn draw(edit frame: Frame, catalog: Catalog, number: Size) {
   if frame.rows < 4 or frame.columns == 0 { return }
   event = catalog.events[number]
   half = frame.rows / 2
   frame.put(0, 0, caption(catalog, number), style_of(catalog, number))
-  draw_shape(edit frame, 1, half - 1, event.shape, 0, style_of(catalog, number))
-
   closest = event.closest else {
+    draw_shape(edit frame, 1, half - 1, event.shape.wiggle_points(), style_of(catalog, number))
     frame.put(0, half, "There's no earlier event.", muted)
     return
   }
+
+  (upper, lower) = event.shape.lined_up(catalog.events[closest.event].shape, closest.fit.shift)
+  draw_shape(edit frame, 1, half - 1, upper, style_of(catalog, number))
 
   // This is rounded down, so that an event that just misses never seems to have matched.
   text = "{caption(catalog, closest.event)}  {closest.fit.likeness / 10}% alike"
   style = style_of(catalog, closest.event)
   frame.put(0, half, text, style)
-  draw_shape(
-    edit frame,
-    half + 1,
-    half - 1,
-    catalog.events[closest.event].shape,
-    closest.fit.shift,
-    style,
-  )
+  draw_shape(edit frame, half + 1, half - 1, lower, style)
 }
 
 fn style_of(catalog: Catalog, number: Size) -> Style {
@@ -43,14 +38,12 @@ fn caption(catalog: Catalog, number: Size) -> Text {
 }
 
 // Each dot across shows the range of the points in it, and the next point, to join the line up.
-fn draw_shape(edit frame: Frame, row: Int, rows: Size, outline: Shape, shift: Int, style: Style) {
+fn draw_shape(edit frame: Frame, row: Int, rows: Size, points: [Point], style: Style) {
   var plot = Plot.new(frame.columns, rows)
-  (size, middle) = (outline.points.size, (plot.height - 1) / 2)
+  (size, middle) = (points.size, (plot.height - 1) / 2)
   for x in 0..plot.width {
-    from = max(x * size / plot.width + shift, 0)
-    to = min((x + 1) * size / plot.width + shift + 1, size)
-    if from >= to { continue }
-    heights = outline.points[from..to].map(point => {
+    (from, to) = (x * size / plot.width, min((x + 1) * size / plot.width + 1, size))
+    heights = points[from..to].map(point => {
       ((full_height - Int(point)) * middle + full_height / 2) / full_height
     })
 

@@ -1,14 +1,16 @@
 import ./detector { Detection }
 import ./filter { Level }
+import ./recordings { add_wave, block, quiet_ground }
 import ./samples { Channel }
+import ./station { Station }
 
 test "a repeat is slid into line, and drawn at the same height whatever its size" {
   var catalog = Catalog.new(800), frame = Frame.new((40, 6))
   channel = Channel { name: "", rate: 10, origin: Moment.epoch() }
   for (at, factor) in [(20, 1), (30, 7)] {
-    wiggle: List<Level> = List.filled_by(80, i => factor * ([9, -5, 3].get(i - at) else 0))
+    levels: List<Level> = List.filled_by(217, i => factor * ([9, -5, 3].get(i - 79 - at) else 0))
     catalog.add(
-      Detection { onset: 0, since: 0, peak: 0, end: 0, height: 9 * factor, wiggle },
+      Detection { onset: 0, since: 0, peak: 0, end: 0, height: 9 * factor, levels },
       channel,
     )
   }
@@ -19,4 +21,27 @@ test "a repeat is slid into line, and drawn at the same height whatever its size
   expect lines[3].ends_with("100% alike")
   expect lines[1].char_list()[10..20] == lines[4].char_list()[10..20]
   expect lines[2] == lines[5] and not lines[2].is_blank()
+}
+
+// The columns in which a wave begins, in the top row of a picture.
+fn wave_starts(line: Str) -> List<Int> {
+  chars = line.char_list()
+  List.filled_by(chars.size, i => i).filter(i => chars[i] != ' ' and chars.get(i - 1) == ' ')
+}
+
+test "two events that peak on different waves are drawn with both waves in line" {
+  var values = quiet_ground(), station = Station.new(recordings.settings)
+  (heights, lag) = (each([850, 1050], [1050, 850]), each(350, 700, 950))
+  for i, height in heights {
+    add_wave(edit values, 6000 + 8000 * i, height, 12)
+    add_wave(edit values, 6000 + 8000 * i + lag, 1000, 7)
+  }
+
+  station.read(block(values, sps: 100))
+  var frame = Frame.new((40, 8))
+  draw(edit frame, station.catalog, 1)
+  text = frame.text()
+  lines = text.lines()
+  expect lines[4].ends_with("99% alike")
+  expect wave_starts(lines[1]).size == 2 and wave_starts(lines[5]) == wave_starts(lines[1])
 }

@@ -23,7 +23,7 @@ proof fn same_quotient(a: Int, a_peak: Int, b: Int, b_peak: Int, up: Int, down: 
 }
 
 proof fn normalizing_removes_scale(small: [Level], large: [Level], up: Int, down: Int) {
-  require small.size <= 8000 and up > 0 and down > 0 and is_scaled(small, large, up, down)
+  require up > 0 and down > 0 and is_scaled(small, large, up, down)
 
   claim normalized(large) == normalized(small)
 

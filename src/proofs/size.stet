@@ -170,8 +170,8 @@ proof fn same_peak_has_the_same_shape(
   if small.stages is some(a) and large.stages is some(b) {
     (event, larger) = (a.detector.given[number], b.detector.given[place])
     motion_keeps_scale(a, b, event, scale)
-    prove shape.is_scaled(event.wiggle, larger.wiggle, scale.up, scale.down)
-    shape.size_is_ignored(event.wiggle, larger.wiggle, scale.up, scale.down, a.channel.rate)
+    prove shape.is_scaled(event.levels, larger.levels, scale.up, scale.down)
+    shape.size_is_ignored(event.levels, larger.levels, scale.up, scale.down, a.channel.rate)
   }
 }
 
