@@ -267,7 +267,6 @@ pub fn Detector.push(edit self, motion: Motion) -> Detection? {
     // A weak wave can take most of a second to trigger, and by then its own event may have ended.
     (swing, _) = @windows.largest(now + 1 - recent_seconds * @rate, now, @arrived)
     if swing <= @taken_until {
-      prove @arrived.has(now - @rate)
       proof tail_leads_back(@arrived, @given[@given.size - 1], swing, now, @rate, @trigger_ratio)
       return none
     }
@@ -276,7 +275,6 @@ pub fn Detector.push(edit self, motion: Motion) -> Detection? {
     since = swing - reach(@rate)
     (peak, height) = @windows.largest(since, now, @arrived)
     @current = Detection { onset: now, since, peak, end: max(peak + reach(@rate), now), height }
-    proof if @current is some(begun) { search_begins(@arrived, begun, @rate, @trigger_ratio) }
   }
 
   edit event = @current else return none

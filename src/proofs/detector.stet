@@ -91,7 +91,6 @@ proof fn past_events_are_kept(
   claim every event in given {
     is_event(event, after, rate, ratio) and is_cut_from(event, after, rate)
   } by {
-    prove before.has(event.onset) and before.has(event.peak + reach(rate))
     event_is_kept(before, motion, event, rate, ratio)
   }
 
@@ -100,9 +99,6 @@ proof fn past_events_are_kept(
         and max(event.onset, event.peak + reach(rate)) != motion.tick {
       is_given(event, given)
     }
-  } by {
-    prove after.has(max(event.onset, event.peak + reach(rate)))
-    event_is_kept(before, motion, event, rate, ratio)
   }
 }
 
@@ -120,7 +116,6 @@ proof fn searches_stay_closed(before: Track, motion: Motion, end: Int, rate: Rat
   } by {
     past_is_kept(before, motion, event, rate, ratio)
     outdone_is_kept(before, motion, event.since, motion.tick - reach(rate), rate)
-    prove not is_open(event, before, motion.tick - 1, rate, ratio)
   }
 }
 
@@ -202,20 +197,4 @@ proof fn search_goes_on(
 
   past_is_kept(before, motion, event, rate, ratio)
   outdone_is_kept(before, motion, event.since, event.peak, rate)
-  prove height_at(after, motion.tick) == motion.level.abs()
-  prove every tick in event.peak..next.peak { is_outdone(after, tick, rate) } by {
-    prove height_at(after, motion.tick) > height_at(after, tick)
-  }
-}
-
-proof fn search_begins(levels: Track, event: Detection, rate: Rate, ratio: Int) {
-  require is_set_off(event, levels, rate, ratio)
-    and is_largest(levels, event.peak, event.since, event.onset)
-
-  claim are_outdone(levels, event.since, event.peak, rate)
-
-  prove event.peak <= event.since + reach(rate)
-  prove every tick in event.since..event.peak { is_outdone(levels, tick, rate) } by {
-    prove height_at(levels, event.peak) > height_at(levels, tick)
-  }
 }

@@ -77,7 +77,6 @@ proof fn copy_is_an_event(
     scale,
   )
   prove every tick in event.since..event.peak { is_outdone(large, tick, rate) } by {
-    prove is_outdone(small, tick, rate)
     prove every later in tick..=tick + reach(rate) {
       if height_at(small, later) > height_at(small, tick) {
         height_at(large, later) > height_at(large, tick)
@@ -105,7 +104,6 @@ proof fn largest_keeps_its_place(
     height_at(large, tick) <= height_at(large, peak) - if tick < peak { 1 } else { 0 }
   } by {
     heights_keep_order(small, large, tick, peak, scale)
-    heights_keep_order(small, large, peak, tick, scale)
   }
 }
 
@@ -114,9 +112,6 @@ proof fn heights_keep_order(small: Track, large: Track, a: Int, b: Int, scale: S
     and has_scaled_motion(small, large, b, b, scale)
 
   claim (height_at(large, a) < height_at(large, b)) == (height_at(small, a) < height_at(small, b))
-
-  prove height_at(large, a) * scale.down == height_at(small, a) * scale.up
-  prove height_at(large, b) * scale.down == height_at(small, b) * scale.up
 }
 
 proof fn energy_keeps_scale(small: Track, large: Track, first: Int, end: Int, scale: Scale) {
@@ -130,7 +125,6 @@ proof fn energy_keeps_scale(small: Track, large: Track, first: Int, end: Int, sc
     energy_keeps_scale(small, large, first, end - 1, scale)
     (level, larger) = (small.get(end - 1) else 0, large.get(end - 1) else 0)
     prove larger * scale.down == level * scale.up
-    prove larger * larger * (scale.down * scale.down) == level * level * (scale.up * scale.up)
     prove total_energy(small, first, end) == total_energy(small, first, end - 1) + level * level
     prove total_energy(large, first, end) == total_energy(large, first, end - 1) + larger * larger
   }
@@ -151,7 +145,6 @@ proof fn stays_loud(
   claim 30 * larger_recent > ratio * larger_background
 
   prove 30 * recent * up > ratio * background * up
-  prove ratio * background * up >= ratio * larger_background * down
 }
 
 // Two events that peak at the same tick of scaled motion have the same shape.
@@ -190,7 +183,6 @@ proof fn same_ticks(small: [Int], large: [Int]) {
 
   if small.size > 0 {
     (last, rest) = (large[large.size - 1], large[..large.size - 1])
-    prove large.has(small[small.size - 1])
     if small[small.size - 1] == last {
       same_ticks(small[..small.size - 1], rest)
     } else {
