@@ -18,7 +18,7 @@
 12. Clear repeats of one quake share one family, whichever of two waves within ten seconds is the taller.
 
 ## Other rules that a user would notice
-- A stronger quake over the *same* noise has a cleaner shape, so it can join a family that a barely visible one misses. It can also shake for long enough to swallow the next quake.
+- A stronger quake over the *same* noise has a cleaner shape, so it can join a family that a barely visible one misses. Its tail can also hide the next quake.
 - A quake within 30 seconds of a larger one may be missed, since that one is then part of the background.
 - Quakes that follow each other within ten seconds are one event for as long as each is larger than the last. A smaller one within ten seconds of any of them isn't listed by itself.
 - An event is listed eleven seconds after its largest swing, and its time is its onset.

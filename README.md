@@ -66,7 +66,7 @@ Time only goes forward, so a block that's dated far ahead shuts out those after 
 5. Two events that peak on different waves get another chance. An event's second wave is its tallest that's over 2½ seconds from its largest swing, and at least a quarter as tall. If both have one, they're lined up as wholes, and match if each one's wiggle reaches 80% against the same time in the other. The panel then shows both waves.
 6. It joins the family of its best match among the events that have one, or else starts a family. Any matches that had no family come with it. Families never merge.
 
-**An event's samples** run from eleven seconds before its largest swing to eleven after it. If the swing that set it off came earlier, they start eleven seconds before that one, and if its onset comes after those 10¾ seconds, they end a quarter of a second after the onset. To make an event uniformly larger, multiply all of those.
+**An event's samples** are those within eleven seconds of its largest swing. In the rare case that the second that set it off is outside them, they stretch to take that in, and a quarter of a second more. To make an event uniformly larger, multiply all of those.
 
 One station can't always tell a second wave from a second quake. Two quakes within ten seconds become one event, and waves whose largest swings are more than 10¾ seconds apart may be listed separately. The filter can put a strong quake's onset up to a quarter of a second before its first wave.
 
@@ -87,7 +87,7 @@ A day with 720 events at 100 samples a second takes about 3 seconds to read. Sin
 These hold for the events that a station lists, whatever bytes its file has.
 
 - **Families.** An event is in at most one family, and no later event moves it. It joins the family of its best match among the events that have one, and the earliest wins a tie. It's in a family only if it matches another member, and two that match both have one. Working out how alike two shapes are is only tested: against the textbook formula at any rate, on repeats with either of two waves the taller, and on events that hold quakes from two sources.
-- **Size.** Multiply an event's samples by a positive factor, about any offset. It's still listed, with the same largest swing and exactly the same shape, however much sooner it triggers. That takes two things: the copy has no gap, and the power of the 30 seconds of background at its old onset has grown no more than its own. A much larger event just before can spoil the second, and so can a tall step where the multiplying begins. Multiply each event in a file by a factor of its own, and the families are exactly the same, unless that adds an event, as such a step can.
+- **Size.** Multiply an event's samples by a positive factor, about any offset. It's still listed, with the same largest swing and exactly the same shape, however much sooner it triggers. That takes three things. The copy has no gap. The power of the 30 seconds of background at its old onset has grown no more than its own, which a much larger event just before can spoil. And multiplying leaves no step tall enough to take over that onset as a glitch, which it can't if it begins twelve seconds before the onset. Multiply each event in a file by a factor of its own, and the families are exactly the same, unless a step in the noise adds an event.
 - **Gaps.** Every sample from 31 seconds before an event until its end was read from the file, and none is part of a fill. What's taken out as a fill is exactly the three kinds above, and the detector forgets everything at a gap. A block that's a sample late and a word that isn't a 32-bit number leave their time empty. So does a clock that's set back, for one sample, if the new block has something else in place of the latest sample. After a comma or a NUL byte among samples, no sample is used until the next good header. Each word or header that's left out is counted. Splitting the bytes into words and headers, and parsing a header, are only tested.
 - **Jitter.** A block that's on time to within half a sample, counting from the last late one, leaves no gap. After an outage of three samples or more, a block is placed within half a sample of its header's time, and no block is more than two samples from it.
 - **Ten seconds.** Every event lasts at least ten seconds from its largest swing and ends before the next begins, and no two have their largest swings within ten seconds of each other. That's for times up to the year 20,000, where the clock stops.

@@ -118,9 +118,9 @@ test "every event is still listed with its wiggle, however much sooner a larger 
   }
 }
 
-// Three like quakes on quiet ground, whose samples in the seconds `from..245` are multiplied. Each
+// Three like quakes on quiet ground, whose samples at the ticks `from..to` are multiplied. Each
 // wave has its delay in samples, its height, its pitch and how fast it fades.
-fn three_quakes(waves: [(Size, Int, Int, F64)], from: Size, factor: Int) -> Catalog {
+fn three_quakes(waves: [(Size, Int, Int, F64)], from: Size, to: Size, factor: Int) -> Catalog {
   var values = quiet_ground(), station = Station.new(recordings.settings)
   for tick in [6000, 14_000, 22_000] {
     for (delay, height, hertz, decay) in waves {
@@ -128,19 +128,29 @@ fn three_quakes(waves: [(Size, Int, Int, F64)], from: Size, factor: Int) -> Cata
     }
   }
 
-  for edit value in values[from * 100..24_500] { value = 4000 + factor * (value - 4000) }
+  for edit value in values[from..to] { value = 4000 + factor * (value - 4000) }
   station.read(block(values, sps: 100))
   station.catalog
 }
 
 test "a copy that's large enough to trigger 9.9 s sooner is listed once, in its family" {
-  found = three_quakes([(0, 200, 20, 40.0), (990, 60, 7, 0.5)], 220, each(1, 3, 50))
+  found = three_quakes([(0, 200, 20, 40.0), (990, 60, 7, 0.5)], 22_000, 24_500, each(1, 3, 50))
   expect found.families.of_event == [0, 0, 0]
 }
 
 test "a copy whose noise triggers before it keeps its largest swing and its family" {
   (factor, size) = each((1, "146"), (5, "729"))
-  found = three_quakes([(0, 100, 7, 2.0), (800, 250, 20, 40.0)], 215, factor)
+  found = three_quakes([(0, 100, 7, 2.0), (800, 250, 20, 40.0)], 21_500, 24_500, factor)
   expect found.families.of_event == [0, 0, 0]
   expect found.events.map(event => labels.short_counts(event.counts)) == ["146", "146", size]
+}
+
+test "multiplying just an event's samples, as README.md gives them, keeps its whole shape" {
+  (waves, from, to) = each<(List<(Size, Int, Int, F64)>, Size, Size)>(
+    ([(0, 1000, 7, 2.0)], 20_904, 23_105),
+    ([(0, 200, 20, 40.0), (990, 60, 7, 0.5)], 20_901, 23_102),
+    ([(0, 100, 7, 2.0), (800, 250, 20, 40.0)], 21_701, 23_902),
+  )
+  found = three_quakes(waves, from, to, each(2, 50))
+  expect found.families.of_event == [0, 0, 0] and found.events[2].shape == found.events[0].shape
 }

@@ -4,8 +4,8 @@ part proofs/size
 
 import ./catalog { Catalog }
 import ./detector {
-  Detection, Detector, TriggerRatio, height_at, is_event, is_largest, is_outdone, reach,
-  total_energy,
+  Detection, Detector, TriggerRatio, are_outdone, height_at, is_event, is_largest, is_outdone,
+  reach, total_energy,
 }
 import ./fills { Fills, Run }
 import ./filter { Filter, level_at, total }
@@ -183,8 +183,9 @@ proof fn kept_sample_is_ground(check: Fills, tick: Int) {
   claim is_ground(check.arrived, check, tick)
 }
 
-// Multiplying by `up / down`, about any middle, such as the sensor's offset.
-pub data Scale { up: Int, down: Int, offset: Int }
+// Multiplying by `up / down`, about any middle, such as the sensor's offset. It begins a quarter of
+// a second before the tick `first`, so that's the first motion that it scales exactly.
+pub data Scale { up: Int, down: Int, offset: Int, first: Int }
 
 spec fn is_scaled(small: Track, large: Track, first: Int, last: Int, scale: Scale) -> Bool {
   scale.up > 0 and scale.down > 0 and every tick in first..=last {
@@ -199,14 +200,17 @@ spec fn has_larger_copy(small: Stages, large: Stages, event: Detection, scale: S
   (background, recent) = (event.onset + 1 - 31 * rate, event.onset + 1 - rate)
   large.channel.rate == rate
     and large.detector.trigger_ratio == small.detector.trigger_ratio
-    // These are the event's samples, as README.md gives them.
+    // It takes in the event's samples, as README.md gives them.
+    and background <= scale.first <= min(event.peak - 11 * rate + rate / 4, recent)
     and is_scaled(
       small.fills.arrived,
       large.fills.arrived,
-      min(event.since + reach(rate), event.peak) - 11 * rate,
+      scale.first - rate / 4,
       event.end + rate / 4,
       scale,
     )
+    // No tall step just before that takes its onset. This asks nothing if it began far enough back.
+    and are_outdone(large.filter.given, event.since, scale.first, rate)
     // It has no gap, and its background has grown no more than the event has.
     and is_unbroken(large.filter.given, background, event.end)
     and total_energy(large.filter.given, background, recent) * (scale.down * scale.down)

@@ -7,10 +7,6 @@ spec fn has_scaled_motion(small: Track, large: Track, first: Int, last: Int, sca
   }
 }
 
-spec fn first_motion(event: Detection, rate: Rate) -> Int {
-  min(event.since, event.peak - reach(rate))
-}
-
 proof fn motion_keeps_scale(small: Stages, large: Stages, event: Detection, scale: Scale) {
   spec rate = small.channel.rate
 
@@ -18,16 +14,10 @@ proof fn motion_keeps_scale(small: Stages, large: Stages, event: Detection, scal
   require is_event(event, small.detector.arrived, rate, small.detector.trigger_ratio)
   require event.end == max(event.peak + reach(rate), event.onset)
 
-  claim has_scaled_motion(
-    small.filter.given,
-    large.filter.given,
-    first_motion(event, rate),
-    event.end,
-    scale,
-  )
+  claim has_scaled_motion(small.filter.given, large.filter.given, scale.first, event.end, scale)
 
   (a, b) = (small.filter, large.filter)
-  prove every tick in first_motion(event, rate)..=event.end {
+  prove every tick in scale.first..=event.end {
     (b.given.get(tick) else 0) * scale.down == (a.given.get(tick) else 0) * scale.up
   } by {
     prove a.given.has(tick) and b.given.has(tick)
@@ -50,8 +40,10 @@ proof fn copy_is_an_event(
 
   require is_event(event, small, rate, ratio)
     and event.end == max(event.peak + reach(rate), event.onset)
-  require has_scaled_motion(small, large, first_motion(event, rate), event.end, scale)
+  require has_scaled_motion(small, large, scale.first, event.end, scale)
+  require scale.first <= min(event.peak - reach(rate), recent)
   require is_unbroken(large, background, event.end)
+  require are_outdone(large, event.since, scale.first, rate)
   require total_energy(large, background, recent) * (scale.down * scale.down)
     <= total_energy(small, background, recent) * (scale.up * scale.up)
 
@@ -76,7 +68,9 @@ proof fn copy_is_an_event(
     event.peak + reach(rate),
     scale,
   )
-  prove every tick in event.since..event.peak { is_outdone(large, tick, rate) } by {
+  prove every tick in max(event.since, scale.first)..event.peak {
+    is_outdone(large, tick, rate)
+  } by {
     prove every later in tick..=tick + reach(rate) {
       if height_at(small, later) > height_at(small, tick) {
         height_at(large, later) > height_at(large, tick)
