@@ -1,13 +1,13 @@
 # Notes
 
 ## Open questions about the spec
-- **Should a blend of two sources be able to link them?** If their quakes overlap in one event, and they're already 28% alike or more, the blend can be 80% like each. A chain of two mixed events that match each other can link them too. Rules 5 and 9 then put both sources in one family, as they always have. Preventing it would mean letting an event match another and not share its family.
+None.
 
 ## Rules that must always hold
 1. An event is in at most one family, and once it's in one, it stays there.
-2. Making an event uniformly larger never changes its family, whenever it triggers. That means multiplying all of its samples, as README.md gives them, along with the noise that was recorded with it.
-3. A gap in the data never triggers a detection, whether its samples are left out or filled in one of the ways that README.md lists. An event with a gap anywhere in it isn't listed.
-4. The same samples give the same events, however they're divided on arrival, even in the middle of a fill or between a quake's two waves.
+2. Making an event uniformly larger never changes its family, whenever it triggers, with any band or none. That means multiplying all of its samples, as README.md gives them, along with the noise that was recorded with it.
+3. With any band or none, a gap in the data never triggers a detection, whether its samples are left out or filled in one of the ways that README.md lists. An event with a gap anywhere in it isn't listed.
+4. With any band or none, the same samples give the same events, however they're divided on arrival, even in the middle of a fill or between a quake's two waves.
 5. An event is in a family only if it matches another member, and two events that match are never left without a family.
 6. A quake that stands clearly above the background, away from gaps and other quakes, is picked out once, if its waves all come within ten seconds.
 7. The sample file is never changed, and nothing in it is skipped without the screen saying so.
@@ -16,6 +16,8 @@
 10. No damage to the file stops the program.
 11. No sample after a word that ended its block is used before the next good header.
 12. Clear repeats of one quake share one family, whichever of two waves within ten seconds is the taller.
+13. After any changes of band, even while the file is growing or being read, the events and families are exactly those of a fresh start with that band.
+14. The sensor's offset has no effect on a band, and no band puts an onset over a quarter of a second before its quake's first wave.
 
 ## Other rules that a user would notice
 - A stronger quake over the *same* noise has a cleaner shape, so it can join a family that a barely visible one misses. Its tail can also hide the next quake.
@@ -35,9 +37,14 @@
 - A block's time is counted from the last header that was late, or else from the first, and rounded to the nearest sample. So jitter isn't a gap while the two are less than half a sample out with each other. A clock that drifts leaves a gap or two for each sample that it gains or loses.
 - Time only goes forward. Samples for a time that has passed are skipped, even if they'd fill a gap.
 - Where a block overlaps the latest sample, it has to repeat that sample. If it has another number or a bad word there that doesn't end it, the sample after is skipped too, which leaves a gap.
-- If the first or last kilobyte of what has been read changes, the program starts again from the top of the file, and names the families afresh. It keeps the zoom and the gain.
+- If the first or last kilobyte of what has been read changes, the program starts again from the top of the file, and names the families afresh. It keeps the zoom, the gain, the band and whether the spectrum is shown.
 - A file that can't be read at the start is an error, with exit code 1. Later it's a red line, and the program keeps trying.
 - Nothing is saved. The same file and options always give the same events and families.
 - The drum shows the filtered trace. Its scale comes from the noise in the first five minutes, and the pen stops at the next line.
 - The chart's sizes are on a logarithmic scale. It shows the latest repeats that fit, or those around the chosen event.
-- Under 110 columns, a chosen event's wiggles replace the chart. Under 17 rows, only the drum is shown.
+- Under 110 columns, a chosen event's wiggles replace the chart, and the spectrum replaces either. Under 17 rows, only the drum is shown.
+- The rate is known from the first good header, and stays known while a change of band has the file read again.
+- With a band, the drum draws nothing for five more seconds at the start and after a gap, so a gap's mark is that much longer.
+- With a band, a title that's too long for the screen leaves out the date. On a narrow screen, the reminders of the keys are shortened.
+- The spectrum's frequencies are on a logarithmic scale too. It marks the edges only of a band that's in use.
+- A fill isn't ground, so the spectrum has too few samples during one, and for eight seconds after it.
