@@ -86,7 +86,8 @@ pub fn Catalog.new(min_likeness: Likeness) -> Catalog {
   Catalog { families: Families.new(min_likeness) }
 }
 
-pub fn Catalog.add(edit self, detection: Detection, channel: Channel) {
+// `gain` is that of the filter that the detection came through.
+pub fn Catalog.add(edit self, detection: Detection, channel: Channel, gain: Size) {
   claim @families.min_likeness == old @families.min_likeness
   claim @events.size == old @events.size + 1 and (old @events).is_prefix_of(@events)
   claim is_listed_as(detection, channel, @events[old @events.size])
@@ -112,7 +113,7 @@ pub fn Catalog.add(edit self, detection: Detection, channel: Channel) {
     onset: channel.time_of(detection.onset),
     peak: channel.time_of(detection.peak),
     end: channel.time_of(detection.end),
-    counts: filter.to_counts(detection.height, channel.rate),
+    counts: filter.to_counts(detection.height, gain),
     shape,
     closest: fits
       .find_min_by(fit => -fit.likeness)
@@ -139,9 +140,9 @@ pub fn Catalog.repeats(self, family: Size) -> List<Repeat> {
   repeats
 }
 
-fn Catalog.families_after(self, detection: Detection, channel: Channel) -> Families {
+fn Catalog.families_after(self, detection: Detection, channel: Channel, gain: Size) -> Families {
   var next = copy self
-  next.add(detection, channel)
+  next.add(detection, channel, gain)
   next.families
 }
 
@@ -149,6 +150,7 @@ fn Catalog.families_after(self, detection: Detection, channel: Channel) -> Famil
 pub proof fn size_never_changes_the_family(
   catalog: Catalog,
   channel: Channel,
+  gain: Size,
   small: Detection,
   large: Detection,
   up: Int,
@@ -157,8 +159,8 @@ pub proof fn size_never_changes_the_family(
   require small.levels.size == 2 * detector.reach(channel.rate) + 1
   require up > 0 and down > 0 and shape.is_scaled(small.levels, large.levels, up, down)
 
-  claim if catalog.families_after(small, channel) returns with_small {
-    if catalog.families_after(large, channel) returns with_large { with_large == with_small }
+  claim if catalog.families_after(small, channel, gain) returns with_small {
+    if catalog.families_after(large, channel, gain) returns with_large { with_large == with_small }
   }
 
   shape.size_is_ignored(small.levels, large.levels, up, down, channel.rate)

@@ -92,7 +92,7 @@ test "an event that a gap cuts into is dropped" {
 test "the largest levels at the highest rate and ratio fit" {
   var detector = Detector.new(1000, 1000)
   for tick in 0..32_000 {
-    expect detector.push(Motion { tick, level: 1 << 42 }) is none
+    expect detector.push(Motion { tick, level: 1 << 50 }) is none
   }
 }
 

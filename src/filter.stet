@@ -1,42 +1,58 @@
-// Takes the sensor's offset and the slow swell of the ocean out of the samples.
+// Takes the sensor's offset and the slow swell of the ocean out of the samples, or else all that's
+// outside a band.
 //
-// The filter subtracts the mean of half a second from the sample in its middle. It's exact, so a
-// larger input gives a larger copy of the output, and it forgets everything at a gap.
+// Without a band, the filter subtracts the mean of half a second from the sample in its middle.
+// With one, it weighs that sample and those before it. Either way it's exact, so a larger input
+// gives a larger copy of the output, and it forgets everything at a gap.
+import ./bands { Band, Weights }
 import ./samples { Rate, Sample, Tick, Track, is_unbroken }
 
-// A filtered sample, in counts times the filter's width, so that nothing is rounded.
-pub type Level = Int where -(1 << 42) <= it <= 1 << 42
+// A filtered sample, in counts times the filter's gain, so that nothing is rounded.
+pub type Level = Int where -(1 << 50) <= it <= 1 << 50
 
 pub data Motion { tick: Tick, level: Level }
 
-pub fn to_counts(level: Level, rate: Rate) -> F64 { F64(level) / F64(width(rate)) }
-
-// How many samples the filter reads on each side of the middle one.
+// How many samples the filter waits for after the one that it's working on. A band doesn't use
+// them, but it waits too, so that an event ends at the same sample with any band or none.
 fn reach(rate: Rate) -> Size { rate / 4 }
 fn width(rate: Rate) -> Size { 2 * reach(rate) + 1 }
 
+// How many samples it needs before that one.
+pub fn reach_back(rate: Rate, has_band: Bool) -> Size {
+  claim result == rate / 4 + if has_band { 5 * rate } else { 0 }
+
+  reach(rate) + if has_band { bands.extra_seconds * rate } else { 0 }
+}
+
 pub type Filter {
   pub readonly rate: Rate,
-  // The samples just before `next_tick`, and their sum.
-  window: Deque<i32> = Deque(),
+  // This is none without a band.
+  pub readonly weights: Weights?,
+  // The samples just before `next_tick`, and the sum of the last half second of them.
+  window: List<i32> = [],
   sum: Int = 0,
   pub readonly next_tick: Tick = 0,
   pub readonly arrived: ProofOnly<Track> = proof_only(SpecMap()),
   pub readonly given: ProofOnly<Track> = proof_only(SpecMap()),
 }
-  // No motion is made up across a gap: every sample within a quarter of a second of it arrived.
-  claim every tick, _ in @given { is_unbroken(@arrived, tick - @rate / 4, tick + @rate / 4) }
+  // No motion is made up across a gap: every sample within the filter's reach of it arrived.
+  claim every tick, _ in @given { is_unbroken(@arrived, tick - @back(), tick + @rate / 4) }
 
   // Each level comes from those samples alone.
-  claim every tick, level in @given { level == level_at(@arrived, tick, @rate / 4) }
+  claim every tick, level in @given { level == motion_at(@arrived, tick, @rate, @weights) }
+  claim if @weights is some(weights) { weights.values.size <= @back() + 1 }
 
   claim every tick, _ in @arrived { tick < @next_tick }
-  claim @window.size == width(@rate) - 1 or not @arrived.has(@next_tick - @window.size - 1)
-  claim @window.size < width(@rate)
-    and @sum == total(@arrived, @next_tick - @window.size, @next_tick)
+  claim @window.size >= @span() or not @arrived.has(@next_tick - @window.size - 1)
+  claim @sum == total(@arrived, @next_tick - min(@window.size, width(@rate)), @next_tick)
   claim every tick in @next_tick - @window.size..@next_tick {
     @arrived.get(tick) == @window[tick - @next_tick + @window.size]
   }
+
+pub spec fn motion_at(samples: Track, tick: Int, rate: Rate, weights: Weights?) -> Int {
+  chosen = weights else return level_at(samples, tick, rate / 4)
+  weighted(samples, chosen.values, tick + 1 - chosen.values.size)
+}
 
 // A sample less the mean of those within `side` ticks of it, times their number.
 pub spec fn level_at(samples: Track, tick: Int, side: Int) -> Int {
@@ -47,14 +63,34 @@ pub spec fn total(samples: Track, first: Int, end: Int) -> Int {
   range_list(first, end).sum(tick => samples.get(tick) else 0)
 }
 
-pub fn Filter.new(rate: Rate) -> Filter { Filter { rate } }
+// The samples from `first` on, each times its weight.
+pub spec fn weighted(samples: Track, weights: [bands.Weight], first: Int) -> Int {
+  range_list(0, weights.size).sum(i => weights[i] * (samples.get(first + i) else 0))
+}
+
+pub fn Filter.new(rate: Rate, band: Band?) -> Filter {
+  Filter { rate, weights: band.map(chosen => Weights.new(chosen, rate, reach_back(rate, true))) }
+}
+
+// The level that stands for one count.
+pub fn Filter.gain(self) -> Size {
+  if @weights is none { width(@rate) } else { bands.gain }
+}
+
+pub fn to_counts(level: Level, gain: Size) -> F64 { F64(level) / F64(gain) }
+
+pub fn Filter.back(self) -> Size { reach_back(@rate, @weights is not none) }
+
+// How many unbroken samples it takes to give a motion.
+fn Filter.span(self) -> Size { @back() + 1 + reach(@rate) }
 
 // Returns the motion of a quarter of a second before this sample.
 pub fn Filter.push(edit self, sample: Sample) -> Motion? {
   proved require sample.tick >= @next_tick
 
-  claim @next_tick == sample.tick + 1 and @rate == old @rate
-  claim (result is not none) == is_unbroken(@arrived, sample.tick - 2 * (@rate / 4), sample.tick)
+  claim @next_tick == sample.tick + 1 and @rate == old @rate and identical(@weights, old @weights)
+  claim (result is not none)
+    == is_unbroken(@arrived, sample.tick - @rate / 4 - @back(), sample.tick)
   claim if result is some(motion) { motion.tick == sample.tick - @rate / 4 }
   claim identical(@arrived, (old @arrived).with_entry(sample.tick, sample.value))
   claim identical(
@@ -66,22 +102,28 @@ pub fn Filter.push(edit self, sample: Sample) -> Motion? {
     },
   )
 
+  span = @span()
   @arrived = proof_only(@arrived.with_entry(sample.tick, sample.value))
   if sample.tick != @next_tick {
     @window.clear()
     @sum = 0
   }
 
+  // The window is a list, so that a band's sum can run straight along it. It's cut back seldom.
+  if @window.size == 2 * span { @window.remove_range(0, span) }
   @next_tick = sample.tick + 1
-  @window.push_back(sample.value)
+  @window.push(sample.value)
   @sum += sample.value
-  prove @window.size == width(@rate) or not @arrived.has(sample.tick - @window.size)
-  if @window.size < width(@rate) { return none }
+  if @window.size > width(@rate) { @sum -= @window[@window.size - 1 - width(@rate)] }
+  if @window.size < span { return none }
 
-  level = Int(@window[reach(@rate)]) * width(@rate) - @sum
-  @sum -= @window.remove(0)
-  tick = sample.tick - reach(@rate)
-  prove level == level_at(@arrived, tick, @rate / 4)
+  (tick, at) = (sample.tick - reach(@rate), @window.size - 1 - reach(@rate))
+  level = if @weights is some(weights) {
+    bands.weighted_sum(weights.values, @window[at + 1 - weights.values.size..=at])
+  } else {
+    Int(@window[at]) * width(@rate) - @sum
+  }
+
   @given = proof_only(@given.with_entry(tick, level))
   Motion { tick, level }
 }

@@ -1,7 +1,7 @@
 import math { tau }
 
-fn filtered(rate: Rate, samples: [Sample]) -> List<Motion> {
-  var filter = Filter.new(rate), motions = List<Motion>()
+fn filtered(rate: Rate, samples: [Sample], band: Band? = none) -> List<Motion> {
+  var filter = Filter.new(rate, band), motions = List<Motion>()
   for sample in samples {
     if filter.push(sample) is some(motion) { motions.push(motion) }
   }
@@ -17,7 +17,7 @@ fn gain_at(hertz: F64) -> F64 {
   })
 
   peak = filtered(100, wave).map(motion => motion.level.abs()).max() else 0
-  to_counts(peak, 100) / 10_000.0
+  to_counts(peak, Filter.new(100, none).gain()) / 10_000.0
 }
 
 expect gain_at(0.0) == 0.0
@@ -48,4 +48,42 @@ test "the widest swing at the highest rate fits" {
   })
 
   expect filtered(1000, samples) == [Motion { tick: 250, level: 500 * 0xffff_ffff }]
+}
+
+// The longest run of samples is several times what the filter keeps.
+test "with a band, it agrees with a weighted sum that's worked out afresh, whatever the offset" (
+  values: [i16; 7],
+  lengths: [u8; 3],
+  offset: i16,
+) {
+  band = Band { low: 1, high: 4 }
+  weights = Weights.new(band, 10, 52).values
+  var samples = List<Sample>(), expected = List<Motion>(), first = 0
+  for length in lengths {
+    ground = List.filled_by(length, i => Int(values[i * i % 7]) + i)
+    for i, value in ground {
+      samples.push(Sample { tick: first + i, value: i32(value + 60_000 * Int(offset)) })
+
+      // It needs a quarter of a second after the sample, and five seconds more than that before.
+      if i < 52 or i + 2 >= ground.size { continue }
+      var level = 0
+      for age in 0..weights.size { level += ground[i - age] * weights[weights.size - 1 - age] }
+      expected.push(Motion { tick: first + i, level })
+    }
+
+    first += Int(length) + 1
+  }
+
+  expect filtered(10, samples, band) == expected
+}
+
+test "the widest swing in the widest band fits" {
+  band = Band { low: 1, high: 499 }
+  weights = Weights.new(band, 999, reach_back(999, true)).values
+  samples = List.filled_by(5494, tick => {
+    is_up = (weights.get(tick - 5245 + weights.size) else 0) > 0
+    Sample { tick, value: if is_up { i32.max_value() } else { i32.min_value() } }
+  })
+
+  expect filtered(999, samples, band).map(motion => motion.level > 1 << 49) == [true]
 }

@@ -8,6 +8,7 @@ import screen_io { ScreenIo }
 import terminal
 import extra/term_ui as ui
 import ./app { App }
+import ./bands { Band }
 import ./detector { TriggerRatio }
 import ./follow { Follower }
 import ./station { Settings }
@@ -21,10 +22,11 @@ data Options {
   file: cli.File?,
   trigger: TriggerRatio = 6,  // how many times the background's power sets off an event
   alike: Percent = 80,        // how alike two events have to be to match, in percent
+  band: Band?,                // keep only the frequencies from LOW to HIGH hertz
   demo: Bool,                 // watch a made-up station in place of a file
 } where demo == (file is none), "give either FILE or --demo"
 
-Options is cli.Cli { file as "FILE" }
+Options is cli.Cli { file as "FILE", band as "--band LOW-HIGH" }
 
 // How long the program has to finish after a signal such as SIGTERM.
 const time_to_stop = 5s
@@ -91,7 +93,12 @@ fn record_more(edit valley: Valley, edit app: App) -> Bool {
 
 fn main() -> u8 {
   options = cli.read<Options>("drum") catch e { return cli.report(e) }
-  var app = App.new(Settings { trigger_ratio: options.trigger, min_likeness: options.alike * 10 })
+  var app = App.new(Settings {
+    trigger_ratio: options.trigger,
+    min_likeness: options.alike * 10,
+    band: options.band,
+  })
+
   file = options.file else {
     var valley = Valley.new(Random.below(1 << 32), (Clock.now() - demo_history).round_down(1h))
     return run_on_screen(edit app, (edit state) => record_more(edit valley, edit state))

@@ -4,7 +4,7 @@ import system { FakeDisk, FakeEnv, FakeLog, FakeStdin, FakeStdout }
 import tasks
 import unix { FakeTerminal }
 import extra/tui
-import ./recordings { block, noise, one_quake, quakes }
+import ./recordings { block, noise, noisy_quakes, one_quake, quakes, with_din }
 
 fn disk_with_station() -> FakeDisk {
   var disk = FakeDisk.new()
@@ -107,4 +107,20 @@ test "the terminal is put back after SIGTERM" {
 test "it says so if there's no terminal" {
   Terminal.attached = false
   expect main() == 1 and Log.lines.any(line => line.contains("can't use the terminal"))
+}
+
+test "a band that isn't two whole numbers, at least an octave apart, is refused" {
+  run_as_written()
+  Env.arguments.extend(["--band", each<Text>("15-3", "0-10", "5-9", "2.5-10", "3")])
+  expect main() == 2 and Log.lines.any(line => line.contains("HIGH at least twice LOW"))
+}
+
+fn humming_station() -> Text {
+  block(with_din(noisy_quakes([320, 320, 320]), :hum), sps: 100)
+}
+
+test "--band chooses what's listened to" {
+  io.save("station", humming_station())
+  Env.arguments.extend(["--band", "3-15"])
+  while_running(() => expect next_screen().contains("3 events, 1 family"))
 }

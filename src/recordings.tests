@@ -96,3 +96,28 @@ pub table Speed | rate: Rate {
   odd           | 133
   thinned       | 250
 }
+
+// Five minutes of even noise at 100 samples a second, with a quake of each of these heights at
+// 60.5, 140.5 and 220.5 seconds.
+pub fn noisy_quakes(heights: [Int]) -> List<Int> {
+  var values = List<Int>(), x = 1
+  for _ in 0..30_000 {
+    x = x * 48_271 % 2_147_483_647
+    values.push(3970 + x % 61)
+  }
+
+  for i, height in heights { add_wave(edit values, 6050 + 8000 * i, height, 7) }
+  values
+}
+
+pub table Din | height: F64 | hertz: F64 {
+  hum         | 200.0       | 30.0
+  swell       | 6000.0      | 0.2
+}
+
+pub fn with_din(values: [Int], din: Din) -> List<Int> {
+  List.filled_by(values.size, tick => {
+    height = din.height * (tau * din.hertz * F64(tick) / 100.0).sin()
+    values[tick] + (height.round().to_int() else panic("it's finite"))
+  })
+}

@@ -2,6 +2,7 @@
 // detector, to the paper and the catalog.
 part proofs/size
 
+import ./bands { Band }
 import ./catalog { Catalog }
 import ./detector {
   Detection, Detector, TriggerRatio, are_outdone, height_at, is_event, is_largest, is_outdone,
@@ -14,7 +15,12 @@ import ./samples { Channel, Rate, Sample, Track, end_of_time, is_unbroken, time_
 import ./shape { Likeness }
 import ./slist { Reader }
 
-pub data Settings { trigger_ratio: TriggerRatio, min_likeness: Likeness }
+pub data Settings { trigger_ratio: TriggerRatio, min_likeness: Likeness, band: Band? = none }
+
+// A band that doesn't fit the rate is left unused.
+pub fn Settings.band_at(self, rate: Rate?) -> Band? {
+  if (try @band).fits(rate) { @band } else { none }
+}
 
 // The stages that can't be made until a header has given the rate.
 type Stages { channel: Channel, fills: Fills, filter: Filter, detector: Detector }
@@ -29,12 +35,12 @@ type Stages { channel: Channel, fills: Fills, filter: Filter, detector: Detector
   claim @filter.next_tick <= @fills.run.first
   claim @detector.next_tick <= max(@filter.next_tick - @channel.rate / 4, 0)
 
-fn Stages.new(channel: Channel, trigger_ratio: TriggerRatio) -> Stages {
+fn Stages.new(channel: Channel, settings: Settings) -> Stages {
   Stages {
     channel,
     fills: Fills.new(channel.rate),
-    filter: Filter.new(channel.rate),
-    detector: Detector.new(channel.rate, trigger_ratio),
+    filter: Filter.new(channel.rate, settings.band_at(channel.rate)),
+    detector: Detector.new(channel.rate, settings.trigger_ratio),
   }
 }
 
@@ -45,6 +51,8 @@ fn Stages.push(edit self, sample: Sample, edit paper: Paper, edit events: Catalo
   claim @channel == old @channel
   claim identical(@fills.arrived, (old @fills.arrived).with_entry(sample.tick, sample.value))
 
+  // A band draws nothing for its first five seconds, and a gap in those still has to be marked.
+  is_after_gap = @filter.weights is not none and 0 < @fills.run.end < sample.tick
   if @fills.push(sample) is some(run) {
     for tick in run.first..run.end {
       invariant identical(
@@ -54,12 +62,14 @@ fn Stages.push(edit self, sample: Sample, edit paper: Paper, edit events: Catalo
       invariant identical(@detector.arrived, @filter.given)
 
       motion = @filter.push(Sample { tick, value: run.value }) else continue
-      paper.draw(@channel.time_of(motion.tick), filter.to_counts(motion.level, @channel.rate))
-      if @detector.push(motion) is some(detection) { events.add(detection, @channel) }
+      paper.draw(@channel.time_of(motion.tick), filter.to_counts(motion.level, @filter.gain()))
+      if @detector.push(motion) is some(detection) {
+        events.add(detection, @channel, @filter.gain())
+      }
     }
   }
 
-  if paper.is_blank() and @fills.is_in_fill() {
+  if paper.is_blank() and (is_after_gap or @fills.is_in_fill()) {
     paper.begin_with_gap(@channel.time_of(sample.tick))
   }
 }
@@ -114,7 +124,7 @@ fn Station.read_byte(edit self, byte: u8) {
   sample = @reader.push(byte) else return
   if @stages is none {
     channel = @reader.channel else panic("a sample comes after a header")
-    @stages = Stages.new(channel, @settings.trigger_ratio)
+    @stages = Stages.new(channel, @settings)
   }
 
   edit stages = @stages else panic("they were just made")
@@ -152,7 +162,7 @@ pub proof fn no_event_touches_a_gap(station: Station, number: Size) {
   claim station.stages is some(stages)
     and stages.detector.given.get(number) is some(event)
     and catalog.is_listed_as(event, stages.channel, station.catalog.events[number])
-    and every tick in event.onset + 1 - 31 * stages.channel.rate - stages.channel.rate / 4
+    and every tick in event.onset + 1 - 31 * stages.channel.rate - stages.filter.back()
         ..=event.end + stages.channel.rate / 4 {
           is_ground(station.reader.given, stages.fills, tick)
         }
@@ -160,7 +170,7 @@ pub proof fn no_event_touches_a_gap(station: Station, number: Size) {
   // Each of those ticks is within the filter's reach of some motion that the event needed.
   if station.stages is some(stages) {
     (event, rate) = (stages.detector.given[number], stages.channel.rate)
-    prove every tick in event.onset + 1 - 31 * rate - rate / 4..=event.end + rate / 4 {
+    prove every tick in event.onset + 1 - 31 * rate - stages.filter.back()..=event.end + rate / 4 {
       is_ground(station.reader.given, stages.fills, tick)
     } by {
       prove stages.filter.given.has(min(max(tick, event.onset + 1 - 31 * rate), event.end))
@@ -183,8 +193,8 @@ proof fn kept_sample_is_ground(check: Fills, tick: Int) {
   claim is_ground(check.arrived, check, tick)
 }
 
-// Multiplying by `up / down`, about any middle, such as the sensor's offset. It begins a quarter of
-// a second before the tick `first`, so that's the first motion that it scales exactly.
+// Multiplying by `up / down`, about any middle, such as the sensor's offset. It begins as far
+// before the tick `first` as the filter reads, so that's the first motion that it scales exactly.
 pub data Scale { up: Int, down: Int, offset: Int, first: Int }
 
 spec fn is_scaled(small: Track, large: Track, first: Int, last: Int, scale: Scale) -> Bool {
@@ -199,13 +209,14 @@ spec fn has_larger_copy(small: Stages, large: Stages, event: Detection, scale: S
   rate = small.channel.rate
   (background, recent) = (event.onset + 1 - 31 * rate, event.onset + 1 - rate)
   large.channel.rate == rate
+    and identical(large.filter.weights, small.filter.weights)
     and large.detector.trigger_ratio == small.detector.trigger_ratio
     // It takes in the event's samples, as README.md gives them.
     and background <= scale.first <= min(event.peak - 11 * rate + rate / 4, recent)
     and is_scaled(
       small.fills.arrived,
       large.fills.arrived,
-      scale.first - rate / 4,
+      scale.first - small.filter.back(),
       event.end + rate / 4,
       scale,
     )

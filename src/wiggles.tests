@@ -12,6 +12,7 @@ test "a repeat is slid into line, and drawn at the same height whatever its size
     catalog.add(
       Detection { onset: 0, since: 0, peak: 0, end: 0, height: 9 * factor, levels },
       channel,
+      gain: 5,
     )
   }
 

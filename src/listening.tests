@@ -1,0 +1,136 @@
+// Listening to one band, from the samples in the file to the events and their families.
+import ./bands { Band }
+import ./labels
+import ./recordings {
+  Din, add_quake, add_wave, block, noise, noisy_quakes, quakes, rate, start, with_din,
+}
+import ./station { Settings, Station }
+
+const usual = Band { low: 3, high: 15 }
+
+fn station_of(text: Text, band: Band?) -> Station {
+  var station = Station.new(Settings { ..recordings.settings, band })
+  station.read(text)
+  station
+}
+
+fn expect_all_three(station: Station) {
+  expect station.catalog.events.map(event => labels.clock_time(event.onset))
+    == ["06:01:00", "06:02:20", "06:03:40"]
+  expect station.catalog.families.of_event == [0, 0, 0]
+}
+
+test "a band finds the quakes that a pump's hum or a storm's swell hides" {
+  text = block(with_din(noisy_quakes([320, 320, 320]), each(Din.all)), sps: 100)
+  expect station_of(text, none).catalog.events.is_empty()
+  station = station_of(text, usual)
+  expect_all_three(station)
+  expect station.catalog.events.all(event => 230.0 <= event.counts <= 350.0)
+}
+
+test "a band makes a family of quakes that are too faint to match without one" {
+  text = block(noisy_quakes([180, 180, 180]), sps: 100)
+  expect station_of(text, none).catalog.families.of_event == [none, none, none]
+  expect_all_three(station_of(text, usual))
+}
+
+test "a band that doesn't fit the rate changes nothing" {
+  text = block(noisy_quakes([180, 180, 180]), sps: 100)
+  (plain, unfit) = (station_of(text, none), station_of(text, Band { low: 10, high: 50 }))
+  expect unfit.catalog == plain.catalog and unfit.paper == plain.paper
+}
+
+test "a quake that's a thousand times as strong keeps its time and its family" {
+  expect_all_three(station_of(block(noisy_quakes([320, 320, 320_000]), sps: 100), usual))
+}
+
+// Any band that fits the recordings' rate.
+fn band_of(choice: u8) -> Band {
+  high = 2 + Int(choice) % 8
+  Band { low: 1 + Int(choice) / 8 % (high / 2), high }
+}
+
+test "no band puts the strongest quake's onset before its first wave" (choice: u8, source: u8) {
+  var values = noise(70)
+  add_quake(edit values, 50, source, 2_000_000_000)
+  events = station_of(block(values), band_of(choice)).catalog.events
+  expect events.count(event => start + 50s <= event.onset <= start + 50.25s) == 1
+  expect events.all(event => event.onset >= start + 50s)
+}
+
+test "a gap and a new offset are marked, and set nothing off" {
+  values = noisy_quakes([320, 320, 320])
+  (before, after) = (values[..10_000], values[10_200..].map(value => value + 50_000))
+  text = each(
+    block(before, sps: 100) + block(after, 10_200, 100),
+    block(before + List.filled(200, 0) + after, sps: 100),
+  )
+  station = station_of(text, usual)
+  expect_all_three(station)
+  expect station.paper.has_gap(start + 101s, start + 102s)
+}
+
+test "with any band, the offset after a gap changes nothing" (
+  choice: u8,
+  at: u16,
+  lost: u8,
+  jump: i16,
+) {
+  values = quakes([1, 1])
+  from = Int(at) * 37 % (100 * rate)
+  to = from + 1 + lost
+  moved = values[to..].map(value => value + 60_000 * Int(jump))
+  steady = station_of(block(values[..from]) + block(values[to..], to), band_of(choice))
+  jumped = station_of(block(values[..from]) + block(moved, to), band_of(choice))
+  expect jumped.catalog == steady.catalog and jumped.paper == steady.paper
+}
+
+test "a gap is marked though it comes before a band has drawn anything" {
+  station = station_of(block(noise(3)) + block(noise(20), 4 * rate), band_of(0))
+  expect station.paper.has_gap(start + 3s, start + 5s)
+}
+
+test "a band adds exactly five seconds to the settling" {
+  // That's 31 seconds, a quarter on each side, and the latest sample, which is held back.
+  (band, needed) =
+    each<(Band?, Size)>((none, 3151), (usual, 3651), (Band { low: 1, high: 2 }, 3651))
+  values = recordings.quiet_ground()
+  expect station_of(block(values[..needed - 1], sps: 100), band).activity() is :settling
+  expect station_of(block(values[..needed], sps: 100), band).activity() is not :settling
+}
+
+test "with any band, the events are the same however the samples arrive" (
+  choice: u8,
+  cuts: [u16; 4],
+) {
+  values = quakes([1, 1])
+  var station = station_of("", band_of(choice)), from = 0
+  for to in cuts[..].map(cut => Int(cut) * 97 % values.size).sorted() + [values.size] {
+    text = block(values[from..to], from)
+    station.read(text.bytes[..to % text.size])
+    station.read(text.bytes[to % text.size..])
+    from = to
+  }
+
+  expect station.catalog == station_of(block(values), band_of(choice)).catalog
+}
+
+test "with any band, multiplying just an event's samples keeps its shape and its family" (
+  choice: u8,
+  larger_by: u8,
+) {
+  var values = noise(150)
+  for second in [50, 120] { add_quake(edit values, second, 1, 1000) }
+  small = station_of(block(values.map(value => value + 4000)), band_of(choice)).catalog
+  number = small.events.size - 1
+  peak = (small.events[number].peak - start) * rate / 1s
+
+  // As README.md gives them, they run from sixteen seconds before its largest swing to eleven
+  // after.
+  for edit value in values[peak - 16 * rate..=peak + 11 * rate] { value *= 2 + Int(larger_by) }
+  large = station_of(block(values.map(value => value + 4000)), band_of(choice)).catalog
+  place = large.events.find_where(event => event.peak == small.events[number].peak)
+    else panic("the copy is listed")
+  expect large.events[place].shape == small.events[number].shape
+  expect large.families.of_event[place] == 0 and small.families.of_event[number] == 0
+}
