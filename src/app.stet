@@ -1,5 +1,7 @@
 // The state of the interface. This module knows nothing about the screen or the file.
+import ./bands { Band }
 import ./follow { Arrival }
+import ./samples { Rate }
 import ./station { Settings, Station }
 
 // Each of these divides an hour, so that lines begin at round times.
@@ -32,6 +34,11 @@ pub fn App.receive(edit self, arrival: Arrival) {
     :replaced => self = App { ..App.new(@station.settings), zoom: @zoom, gain_steps: @gain_steps }
   }
 }
+
+pub fn App.rate(self) -> Rate? { @station.reader.channel?.rate }
+
+// The band that's in use, which is none while the chosen one doesn't fit.
+pub fn App.band(self) -> Band? { @station.settings.band_at(@rate()) }
 
 // The time that one line of the drum covers.
 pub fn App.line_span(self) -> Duration { line_spans[@zoom] }

@@ -1,9 +1,11 @@
 // The names, colors and short forms that the parts of the screen share.
 import time
 import extra/tui { Color, Style }
+import ./samples { Rate }
 
 pub const muted = Style { color: :numbered(244) }
 pub const warning = Style { color: :red, bold: true }
+pub const band_style = Style { color: :green, bold: true }
 
 // A to Z, and then AA, AB and so on.
 pub fn family_name(family: Size) -> Text {
@@ -42,6 +44,8 @@ pub fn month_and_day(moment: Moment) -> Text {
   date = time.date(moment)
   "{date.month.zero_pad(2)}-{date.day.zero_pad(2)}"
 }
+
+pub fn half_rate(rate: Rate) -> Text { "{F64(rate) / 2.0} Hz" }
 
 // The two largest units, as in 9m05s or 3h20m.
 pub fn short_duration(duration: Duration) -> Text {

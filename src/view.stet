@@ -98,12 +98,29 @@ fn status(app: App) -> Run {
   Run { text: " {text.pad_end(8)} ", style: Style { color, bold: true, reverse: true } }
 }
 
+// A band takes the room of the date if it has to, since the drum has that too.
 fn title_line(app: App) {
+  ui.with_size(height: :fixed(1), (columns, _) => {
+    runs = title_runs(app, has_date: true)
+    is_crowded = app.band() is not none and tui.row_width(runs) > columns
+    ui.styled_text(if is_crowded { title_runs(app, has_date: false) } else { runs }, wraps: false)
+  })
+}
+
+fn title_runs(app: App, has_date: Bool) -> List<Run> {
   station = app.station
+  var runs: List<Run> = [status(app)]
+
+  // This comes before the name, which can be of any length.
+  if app.band() is some(band) {
+    runs.push(Run { text: " {band} Hz ", style: labels.band_style })
+  }
+
   name: Text = station.reader.channel?.name else "Earthquake Drum"
-  var runs: List<Run> = [status(app), Run { text: " {name}", style: Style { bold: true } }]
+  runs.push(Run { text: " {name}", style: Style { bold: true } })
   if station.paper.extent() is some((_, last)) {
-    runs.push(Run { text: "  {time.date(last)} {labels.clock_time(last)} UTC", style: muted })
+    date: Text = if has_date { "{time.date(last)} " } else { "" }
+    runs.push(Run { text: "  {date}{labels.clock_time(last)} UTC", style: muted })
   }
 
   events = station.catalog.events.size.with_noun("event", "events")
@@ -111,11 +128,18 @@ fn title_line(app: App) {
     text: "  {events}, {station.catalog.families.count.with_noun("family", "families")}",
   })
 
-  ui.styled_text(runs, wraps: false)
+  runs
 }
 
 fn warnings(app: App) {
   if app.read_error is some(reason) { ui.label(reason, style: warning) }
+  if app.station.settings.band is some(band) and app.rate() is some(rate) and not band.fits(rate) {
+    ui.label(
+      "The band {band} doesn't fit the rate of {rate} sps: HIGH must be under {labels.half_rate(rate)}",
+      style: Style { color: :yellow },
+    )
+  }
+
   if app.station.reader.skipped is some(skipped) {
     ui.label(
       "Skipped {skipped.count.with_commas()}, last at line {skipped.line}: {skipped.problem.message}",

@@ -1,9 +1,13 @@
 // A Session runs the view with no terminal.
 import extra/tui { Frame }
-import ./recordings { add_wave, block, dropouts, noise, one_quake, quakes, quiet_ground, rate }
+import ./bands { Band }
+import ./recordings {
+  add_wave, block, dropouts, noise, noisy_quakes, one_quake, quakes, quiet_ground, rate,
+}
+import ./station { Settings }
 
-fn app_of(text: Text) -> App {
-  var app = App.new(recordings.settings)
+fn app_of(text: Text, band: Band? = none) -> App {
+  var app = App.new(Settings { ..recordings.settings, band })
   app.receive(:more(text.into_bytes()))
   app
 }
@@ -293,4 +297,35 @@ test "the first and last dates that a file can have are drawn" {
 test "it fits any terminal" (columns: u8, rows: u8) {
   var app = app_of(block(quakes([1, 1])))
   expect render(edit app, each<Text>("", left), (columns, rows % 70)).rows == rows % 70
+}
+
+fn title_of(edit app: App, keys: Str = "", columns: Int = 80) -> Text {
+  copy render(edit app, keys, (columns, 24)).text().lines()[0]
+}
+
+test "the title shows the band, and leaves out the date if there's no room for both" {
+  text = block(noisy_quakes([180, 180, 180]), sps: 100).replace("XX_TEST", "XX_RIFT_00_HHZ_D")
+  var app = app_of(text, Band { low: 10, high: 49 })
+  expect title_of(edit app, columns: 90)
+    .starts_with(" WATCHING  10-49 Hz  XX_RIFT_00_HHZ_D  2027-01-09 06:04:59 UTC  ")
+  app = app_of(text, Band { low: 3, high: 15 })
+  expect title_of(edit app)
+    == " WATCHING  3-15 Hz  XX_RIFT_00_HHZ_D  06:04:59 UTC  3 events, 1 family"
+  app = app_of(text.replace("XX_RIFT", "X".repeat(100)), Band { low: 3, high: 15 })
+  expect title_of(edit app).contains(" 3-15 Hz ")
+}
+
+fn yellow_lines(frame: Frame) -> List<Text> {
+  frame.runs()[1..]
+    .flat_map(row => row.filter(run => run.style.color is :yellow))
+    .map(run => copy run.text.trim())
+}
+
+test "a band is in use until the rate is known not to fit, and then a yellow line says so" {
+  var app = app_of("", Band { low: 10, high: 50 })
+  expect title_of(edit app).contains(" 10-50 Hz ") and yellow_lines(render(edit app)).is_empty()
+  app.receive(:more(block(noisy_quakes([180, 180, 180]), sps: 100).into_bytes()))
+  expect title_of(edit app) == " WATCHING  XX_TEST  2027-01-09 06:04:59 UTC  3 events, 0 families"
+  expect yellow_lines(render(edit app))
+    == ["The band 10-50 doesn't fit the rate of 100 sps: HIGH must be under 50 Hz"]
 }
