@@ -1,5 +1,5 @@
 // The state of the interface. This module knows nothing about the screen or the file.
-import ./bands { Band }
+import ./bands { Band, Direction }
 import ./follow { Arrival }
 import ./samples { Rate }
 import ./station { Settings, Station }
@@ -22,20 +22,54 @@ pub type App {
   choice: Choice = :nothing,
   zoom: Size = 3,
   gain_steps: Int = 0,
+  // The band from the command line, which stays in the ring.
+  given_band: Band?,
+  // A change of band leaves the station blank, and it has to be given everything again.
+  pub readonly needs_rewind: Bool = false,
+  // The file's rate, until it has been read again.
+  rate_before_change: Rate? = none,
 }
 
-pub fn App.new(settings: Settings) -> App { App { station: Station.new(settings) } }
+pub fn App.new(settings: Settings) -> App {
+  App { station: Station.new(settings), given_band: settings.band }
+}
 
 pub fn App.receive(edit self, arrival: Arrival) {
+  require not @needs_rewind
+
   @read_error = none
   match arrival {
-    :nothing => {}
+    :nothing => @rate_before_change = none
     :more(bytes) => @station.read(bytes)
-    :replaced => self = App { ..App.new(@station.settings), zoom: @zoom, gain_steps: @gain_steps }
+    :replaced => {
+      @start_afresh(@station.settings)
+      (@held_at, @percent_read, @rate_before_change) = (none, none, none)
+    }
   }
 }
 
-pub fn App.rate(self) -> Rate? { @station.reader.channel?.rate }
+fn App.start_afresh(edit self, settings: Settings) {
+  @station = Station.new(settings)
+  @choice = :nothing
+}
+
+pub fn App.step_band(edit self, direction: Direction) {
+  // Nothing is left of what was heard with another band.
+  claim @needs_rewind and identical(@station, Station.new(Settings {
+    ..old @station.settings,
+    band: @station.settings.band,
+  }))
+
+  band = bands.step(@station.settings.band, direction, @given_band, @rate())
+  @rate_before_change = @rate()
+  @start_afresh(Settings { ..@station.settings, band })
+  (@needs_rewind, @percent_read) = (true, 0)
+}
+
+// Returns true once after the band has changed. What's received next has to be from the top.
+pub fn App.take_rewind(edit self) -> Bool { replace(edit @needs_rewind, false) }
+
+pub fn App.rate(self) -> Rate? { @station.reader.channel?.rate else @rate_before_change }
 
 // The band that's in use, which is none while the chosen one doesn't fit.
 pub fn App.band(self) -> Band? { @station.settings.band_at(@rate()) }

@@ -24,6 +24,26 @@ pub fn Band.fits(self, rate: Rate?) -> Bool {
   @high <= ((rate else return true) - 1) / 2
 }
 
+const usual = [(1, 4), (2, 8), (3, 15), (5, 20), (10, 40)]
+
+pub type Direction = forward | back
+
+// Returns the next band that fits, round a ring of no band, the usual ones and the one that was
+// given at the start.
+pub fn step(from: Band?, direction: Direction, given: Band?, rate: Rate?) -> Band? {
+  claim if result is some(band) { band.fits(rate) }
+
+  var all = usual[..].map(((low, high)) => Band { low, high })
+  if given is some(band) { all.push(band) }
+  ring = all.filter(band => band.fits(rate)).sorted_by(band => band.order())
+  match direction {
+    :forward => ring.first_where(band => from.map(last => band.order() > last.order()) else true)
+    :back => ring.last_where(band => from.map(last => band.order() < last.order()) else true)
+  }
+}
+
+fn Band.order(self) -> (Int, Int) { (@low, @high) }
+
 // How much further back a band reads than the filter does without one.
 pub const extra_seconds = 5
 

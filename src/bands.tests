@@ -66,3 +66,35 @@ test "so does any band at any rate" (rate: Rate, top: u16, bottom: u16) {
   high = 2 + Int(top) % ((rate - 1) / 2 - 1)
   expect_response(Band { low: 1 + Int(bottom) % (high / 2), high }, rate, 10)
 }
+
+// The bands that a key leads through from no band, until it's back there.
+fn lap(direction: Direction, given: Band?, rate: Rate?) -> List<Text> {
+  var names = List<Text>(), at: Band? = none
+  while step(at, direction, given, rate) is some(next) {
+    names.push("{next}")
+    at = next
+  }
+
+  names
+}
+
+test "the ring has the usual bands and the given one in order, less those that don't fit" {
+  (given, rate, expected) = each<(Text, Rate?, Text)>(
+    ("", none, "1-4 2-8 3-15 5-20 10-40"),
+    ("", 20, "1-4 2-8"),
+    ("", 80, "1-4 2-8 3-15 5-20"),
+    ("3-15", 81, "1-4 2-8 3-15 5-20 10-40"),
+    ("4-16", 100, "1-4 2-8 3-15 4-16 5-20 10-40"),
+    ("3-9", 100, "1-4 2-8 3-9 3-15 5-20 10-40"),
+    ("1-49", 100, "1-4 1-49 2-8 3-15 5-20 10-40"),
+    ("1-50", 100, "1-4 2-8 3-15 5-20 10-40"),
+  )
+  expect lap(:forward, Band.read(given), rate).join(" ") == expected
+  expect lap(:back, Band.read(given), rate).reversed().join(" ") == expected
+}
+
+test "a step from a band that doesn't fit goes on from its place in the ring" {
+  given = Band.read("2-50")
+  expect step(given, :forward, given, 100) == Band.read("3-15")
+  expect step(given, :back, given, 100) == Band.read("2-8")
+}

@@ -42,6 +42,7 @@ const demo_seconds_per_poll = 4
 // Reads what's new, and returns whether there may be more. A file that can't be read is reported
 // and tried again, since it may only be in the middle of being replaced.
 fn read_more(path: Path, edit follower: Follower, edit app: App) -> Bool {
+  if app.take_rewind() { follower = Follower.new() }
   deadline = Clock.monotonic() + reading_time
   while Clock.monotonic() < deadline {
     arrival = follower.poll(path) catch e {
@@ -64,7 +65,7 @@ fn run_on_screen(edit app: App, refresh: fn(edit App) -> Bool) -> u8 {
   (ending, received) = terminal.full_screen(time_to_stop, screen => with ScreenIo = screen.io() {
     // `ui.run` would copy the whole recording at each key.
     ui.run_without_undo(view: (edit provider) => with ui.View = edit provider {
-      if ui.every("refresh", if is_behind { 1ms } else { poll_interval }) {
+      if ui.every("refresh", if is_behind or app.needs_rewind { 1ms } else { poll_interval }) {
         is_behind = refresh(edit app)
       }
 
@@ -82,13 +83,25 @@ fn run_on_screen(edit app: App, refresh: fn(edit App) -> Bool) -> u8 {
   }
 }
 
+// The valley is played again from `beginning` for each band, and hurries until it has
+// `seconds_due`.
+type Demo { beginning: Valley, valley: Valley, seconds_due: Int = demo_history.seconds() }
+
 // Like `read_more`, for the demo.
-fn record_more(edit valley: Valley, edit app: App) -> Bool {
-  is_behind = valley.seconds < demo_history.seconds()
-  app.receive(
-    :more(valley.record(if is_behind { 600 } else { demo_seconds_per_poll }).into_bytes())
-  )
-  is_behind
+fn record_more(edit demo: Demo, edit app: App) -> Bool {
+  if app.take_rewind() {
+    demo.seconds_due = max(demo.seconds_due, demo.valley.seconds)
+    demo.valley = demo.beginning
+  }
+
+  behind = demo.seconds_due - demo.valley.seconds
+  seconds = if behind > 0 { min(behind, 600) } else { demo_seconds_per_poll }
+  app.receive(:more(demo.valley.record(seconds).into_bytes()))
+
+  // Only a change of band has the demo say that it's reading.
+  is_reading = app.percent_read is not none and behind > seconds
+  app.percent_read = if is_reading { demo.valley.seconds * 100 / demo.seconds_due } else { none }
+  behind > 0
 }
 
 fn main() -> u8 {
@@ -100,8 +113,9 @@ fn main() -> u8 {
   })
 
   file = options.file else {
-    var valley = Valley.new(Random.below(1 << 32), (Clock.now() - demo_history).round_down(1h))
-    return run_on_screen(edit app, (edit state) => record_more(edit valley, edit state))
+    valley = Valley.new(Random.below(1 << 32), (Clock.now() - demo_history).round_down(1h))
+    var demo = Demo { beginning: valley, valley }
+    return run_on_screen(edit app, (edit state) => record_more(edit demo, edit state))
   }
 
   var follower = Follower.new()

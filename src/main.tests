@@ -124,3 +124,84 @@ test "--band chooses what's listened to" {
   Env.arguments.extend(["--band", "3-15"])
   while_running(() => expect next_screen().contains("3 events, 1 family"))
 }
+
+// The screen that a fresh start comes to with these arguments and keys.
+fn fresh_screen(text: Str, band: Band?, keys: Str) -> Text {
+  var app = App.new(Settings { ..recordings.settings, band }), session = ui.Session.new((80, 24))
+  app.receive(:more(copy text.bytes))
+  session.send_keys(keys)
+  session.render((edit provider) => with ui.View = edit provider { view.show(edit app) }).text()
+}
+
+test "after three presses of b, quick or slow, the screen is that of a fresh start with 3-15" {
+  set_time_limit(120s)
+  io.save("station", humming_station())
+  pause = each(0ms, 1ms, 500ms)
+  Stdin.after(100ms, "zz++")
+  for press in 0..3 { Stdin.after(200ms + pause * press, "b") }
+  Stdin.after(2500ms, "BBB")
+  while_running(() => {
+    _ = next_screen()
+    screen = next_screen()
+    expect screen.contains(" 3-15 Hz ") and screen.contains("3 events, 1 family")
+    expect screen == fresh_screen(humming_station(), Band { low: 3, high: 15 }, "zz++")
+    screen_after = next_screen()
+    expect screen_after.contains(" 0 events") and not screen_after.contains("Hz")
+  })
+}
+
+test "replacing the file keeps the band" {
+  Stdin.after(500ms, "b")
+  while_running(() => {
+    expect next_screen().contains(" 1-4 Hz ")
+    text = block(quakes([2, 2]), 7)
+    io.save("station", text)
+    expect next_screen() == fresh_screen(text, Band { low: 1, high: 4 }, "")
+  })
+}
+
+type Change = grow(u16) | forward | back | poll | read_all
+type Changes = List<Change> where it.size <= 8
+
+test "any changes of band, while the file grows and is read, end as a fresh start does" (
+  changes: Changes,
+) {
+  run_as_written()
+  set_time_limit(120s)
+
+  // The spaces make it three polls long.
+  text = block(quakes([1, 1])).replace("\n", "{" ".repeat(50)}\n")
+  var app = App.new(recordings.settings), follower = Follower.new(), written = 0
+  io.save("station", "")
+  for change in changes + [:grow(65_535), :read_all] {
+    match change {
+      :grow(bytes) => {
+        written = min(written + 37 * Int(bytes), text.size)
+        io.save("station", text.bytes[..written])
+      }
+      :forward => app.step_band(:forward)
+      :back => app.step_band(:back)
+      // This is a read that runs out of time after one chunk.
+      :poll => if not app.needs_rewind { app.receive(follower.poll("station")) }
+      :read_all => while read_more("station", edit follower, edit app) {}
+    }
+  }
+
+  var fresh = station.Station.new(app.station.settings)
+  fresh.read(text)
+  expect app.station.catalog == fresh.catalog and app.station.paper == fresh.paper
+}
+
+test "the demo plays the same ground again for a new band, as far as it had got" {
+  valley = Valley.new(7, recordings.start)
+  var demo = Demo { beginning: valley, valley, seconds_due: 700 }
+  var app = App.new(recordings.settings)
+  for _ in 0..4 { _ = record_more(edit demo, edit app) }
+  before = copy app.station
+  app.step_band(:forward)
+  expect record_more(edit demo, edit app) and app.percent_read == 84
+  app.step_band(:back)
+  for _ in 0..2 { _ = record_more(edit demo, edit app) }
+  expect app.percent_read is none and not before.catalog.events.is_empty()
+  expect app.station.paper == before.paper and app.station.catalog == before.catalog
+}

@@ -29,11 +29,39 @@ pub fn show(edit app: App) {
   warnings(app)
   scale_keys(edit app)
   choice_keys(edit app)
+  if ui.is_pressed(:char('b')) { app.step_band(:forward) }
+  if ui.is_pressed(:char('B')) { app.step_band(:back) }
   if ui.is_pressed(:char('q')) { ui.quit() }
-  ui.label(
-    "←→ event  f family  [] repeat  ↑↓ scroll  +- gain  zx zoom  l live  q quit",
-    style: muted,
-  )
+  key_reminders()
+}
+
+// The short names make them fit in 80 columns.
+table Reminder | keys: Str | long: Str | short: Str {
+  event        | "←→"      | "event"   | "event"
+  family       | "f"       | "family"  | "fam"
+  repeat       | "[]"      | "repeat"  | "rep"
+  scroll       | "↑↓"      | "scroll"  | "scroll"
+  gain         | "+-"      | "gain"    | "gain"
+  zoom         | "zx"      | "zoom"    | "zoom"
+  band         | "bB"      | "band"    | "band"
+  live         | "l"       | "live"    | "live"
+  quit         | "q"       | "quit"    | "quit"
+}
+
+fn key_reminders() {
+  ui.with_size(height: :fixed(1), (columns, _) => {
+    in_full = Reminder.all[..].map(each => "{each.keys} {each.long}").join("  ")
+    if in_full.char_count() <= columns { return ui.label(in_full, style: muted) }
+
+    // With just one space between them, the keys have to stand out.
+    var runs = List<Run>()
+    for each in Reminder.all {
+      runs.push(Run { text: if runs.is_empty() { each.keys } else { " {each.keys}" } })
+      runs.push(Run { text: " {each.short}", style: muted })
+    }
+
+    ui.styled_text(runs, wraps: false)
+  })
 }
 
 fn panels(app: App, columns: Size) {

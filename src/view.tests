@@ -1,6 +1,7 @@
 // A Session runs the view with no terminal.
 import extra/tui { Frame }
 import ./bands { Band }
+import ./follow
 import ./recordings {
   add_wave, block, dropouts, noise, noisy_quakes, one_quake, quakes, quiet_ground, rate,
 }
@@ -328,4 +329,63 @@ test "a band is in use until the rate is known not to fit, and then a yellow lin
   expect title_of(edit app) == " WATCHING  XX_TEST  2027-01-09 06:04:59 UTC  3 events, 0 families"
   expect yellow_lines(render(edit app))
     == ["The band 10-50 doesn't fit the rate of 100 sps: HIGH must be under 50 Hz"]
+}
+
+// Gives the app its file from the top, as main does after a change of band.
+fn read_again(edit app: App, text: Str) {
+  expect app.take_rewind()
+  app.receive(:more(copy text.bytes))
+  app.percent_read = none
+}
+
+test "the given band stays in the ring, even once the file has been replaced" {
+  var app = app_of("", Band { low: 4, high: 16 })
+  expect title_of(edit app, "b").contains(" 5-20 Hz ")
+  read_again(edit app, "")
+  app.receive(:replaced)
+  expect title_of(edit app).contains(" 5-20 Hz ")
+  expect title_of(edit app, "B").contains(" 4-16 Hz ")
+  expect title_of(edit app, "B").contains(" 3-15 Hz ")
+}
+
+test "bands that don't fit are passed over, even before the file has been read again" {
+  var app = app_of(block(noise(5)))
+  expect title_of(edit app, "b").starts_with(" READING 0%  1-4 Hz ")
+  expect title_of(edit app, "b").contains(" 2-8 Hz ")
+  expect not title_of(edit app, "b").contains("Hz")
+}
+
+test "the rate is forgotten if the file turns out to have none" {
+  var app = app_of(block(noise(5)))
+  _ = render(edit app, "bb")
+  read_again(edit app, "")
+  app.receive(each<follow.Arrival>(:nothing, :replaced))
+  expect title_of(edit app, "b").contains(" 3-15 Hz ")
+}
+
+test "b leads on from a band that doesn't fit, and the yellow line goes" {
+  text = block(noise(5), sps: 100)
+  var app = app_of(text, Band { low: 10, high: 50 })
+  _ = render(edit app, "b")
+  read_again(edit app, text)
+  expect not title_of(edit app).contains("Hz") and yellow_lines(render(edit app)).is_empty()
+}
+
+test "a change of band drops the choice, and a held drum stays at its time" {
+  text =
+    block(noise(10)) + block(quakes([1, 1]), 3 * 3600 * rate) + block(noise(10), 6 * 3600 * rate)
+  var app = app_of(text)
+  expect top_time(edit app, "z{each<Text>(left, "{left}f")}") == "08:35"
+  _ = render(edit app, "b")
+  read_again(edit app, text)
+  expect top_time(edit app, "") == "08:35" and title_of(edit app).starts_with(" HELD ")
+  expect app.chosen_event() is none and app.chosen_family() is none
+}
+
+test "every key's reminder is visible at 80 columns, and in full on a wider screen" {
+  var app = app_of("")
+  expect render(edit app).text().lines()[23]
+    == "←→ event f fam [] rep ↑↓ scroll +- gain zx zoom bB band l live q quit"
+  expect render(edit app, "", (100, 24)).text().lines()[23]
+    == "←→ event  f family  [] repeat  ↑↓ scroll  +- gain  zx zoom  bB band  l live  q quit"
 }
