@@ -10,8 +10,8 @@ import ./spectrum { Spectrum }
 pub const full_height = 1000
 
 // A wiggle is cut around a swing. The whole event would take in too much noise.
-const seconds_before_peak = 3
-const wiggle_seconds = 8
+pub const seconds_before_peak = 3
+pub const wiggle_seconds = 8
 
 // Two repeats can peak on different swings, so their wiggles are slid this far either way.
 const slide_seconds = 3

@@ -1,5 +1,5 @@
 // Takes the bytes of a sample file through the reader, the check for fills, the filter and the
-// detector, to the paper and the catalog.
+// detector, to the paper and the catalog. The tape keeps some of them unfiltered.
 part proofs/size
 
 import ./bands { Band }
@@ -14,6 +14,7 @@ import ./paper { Paper }
 import ./samples { Channel, Rate, Sample, Track, end_of_time, is_unbroken, time_keeps_order }
 import ./shape { Likeness }
 import ./slist { Reader }
+import ./tape { Clips, Tape }
 
 pub data Settings { trigger_ratio: TriggerRatio, min_likeness: Likeness, band: Band? = none }
 
@@ -23,7 +24,7 @@ pub fn Settings.band_at(self, rate: Rate?) -> Band? {
 }
 
 // The stages that can't be made until a header has given the rate.
-type Stages { channel: Channel, fills: Fills, filter: Filter, detector: Detector }
+type Stages { channel: Channel, fills: Fills, filter: Filter, detector: Detector, tape: Tape }
   claim @fills.rate == @channel.rate
     and @filter.rate == @channel.rate
     and @detector.rate == @channel.rate
@@ -41,6 +42,7 @@ fn Stages.new(channel: Channel, settings: Settings) -> Stages {
     fills: Fills.new(channel.rate),
     filter: Filter.new(channel.rate, settings.band_at(channel.rate)),
     detector: Detector.new(channel.rate, settings.trigger_ratio),
+    tape: Tape.new(channel.rate),
   }
 }
 
@@ -61,10 +63,17 @@ fn Stages.push(edit self, sample: Sample, edit paper: Paper, edit events: Catalo
       )
       invariant identical(@detector.arrived, @filter.given)
 
+      @tape.push(Sample { tick, value: run.value })
       motion = @filter.push(Sample { tick, value: run.value }) else continue
       paper.draw(@channel.time_of(motion.tick), filter.to_counts(motion.level, @filter.gain()))
-      if @detector.push(motion) is some(detection) {
+      ended = @detector.push(motion)
+      if (ended?.onset else @detector.current?.onset) == motion.tick {
+        @tape.begin_event(motion.tick)
+      }
+
+      if ended is some(detection) {
         events.add(detection, @channel, @filter.gain())
+        @tape.end_event(detection)
       }
     }
   }
@@ -107,6 +116,17 @@ pub fn Station.activity(self) -> Activity {
   stages = @stages else return :settling
   if not stages.fills.is_unbroken() or not stages.detector.is_settled() { return :settling }
   if stages.detector.current is none { :listening } else { :shaking }
+}
+
+// The latest eight seconds, unfiltered, or none if a gap or the file's start leaves too few.
+pub fn Station.latest_ground(self) -> List<i32>? {
+  stages = try @stages
+  if stages.fills.is_unbroken() { stages.tape.latest() } else { none }
+}
+
+pub fn Station.clips_of(self, event: Size) -> Clips {
+  stages = @stages else panic("an event comes after a sample")
+  stages.tape.events[event]
 }
 
 // Reads the next bytes of the file, which may end anywhere.

@@ -1,0 +1,53 @@
+// Keeps the unfiltered samples that the spectrum is made from.
+import ./detector { Detection }
+import ./samples { Rate, Sample, Tick }
+import ./shape { seconds_before_peak, wiggle_seconds }
+
+// An event's noise begins this long before its onset.
+const noise_lead_seconds = 30
+
+// That, and time for the filter's delay.
+const kept_seconds = noise_lead_seconds + 1
+
+// Each is as long as a wiggle.
+pub data Clips { wiggle: List<i32>, noise: List<i32> }
+
+pub type Tape {
+  rate: Rate,
+  // The latest unbroken samples, which are just before `next_tick`.
+  samples: Deque<i32> = Deque(),
+  next_tick: Tick = 0,
+  // An event can go on for any time, so its noise is cut out as it begins.
+  noise: List<i32> = [],
+  // In the catalog's order.
+  pub readonly events: List<Clips> = [],
+}
+
+pub fn Tape.new(rate: Rate) -> Tape { Tape { rate } }
+
+pub fn Tape.push(edit self, sample: Sample) {
+  if sample.tick != @next_tick { @samples.clear() }
+  if @samples.size == kept_seconds * @rate { @samples.pop_front() }
+  @samples.push_back(sample.value)
+  @next_tick = sample.tick + 1
+}
+
+pub fn Tape.begin_event(edit self, onset: Tick) {
+  @noise = @clip(onset - noise_lead_seconds * @rate)
+}
+
+pub fn Tape.end_event(edit self, event: Detection) {
+  wiggle = @clip(event.peak + 1 - seconds_before_peak * @rate)
+  @events.push(Clips { wiggle, noise: replace(edit @noise, []) })
+}
+
+// Returns none if there are too few samples since the start or the last gap.
+pub fn Tape.latest(self) -> List<i32>? {
+  if @samples.size < @clip_size() { none } else { @clip(@next_tick - @clip_size()) }
+}
+
+fn Tape.clip_size(self) -> Size { wiggle_seconds * @rate }
+
+fn Tape.clip(self, first: Int) -> List<i32> {
+  List.filled_by(@clip_size(), i => @samples[@samples.size - (@next_tick - first) + i])
+}
