@@ -1,6 +1,6 @@
 // Slides one list of numbers along another, by a fast Fourier transform. Doing that directly takes
 // time in proportion to the square of the rate, which is many minutes for a busy day at the
-// fastest.
+// fastest. The same transform says how much of each frequency a list has.
 //
 // A list is read as a polynomial, and its spectrum is that polynomial's values at the `n` roots of
 // x^n = i. Since x^n is i there, a list can have 2n numbers, with the later ones as imaginary
@@ -47,10 +47,13 @@ pub fn Spectrum.of(numbers: [i16], reach: Size) -> Spectrum {
   // The zeros after the numbers keep what's slid off one end from coming round to the other.
   var size = 1
   while 2 * size <= numbers.size + reach { size *= 2 }
-  var values = List.filled_by(size, i => Complex {
-    real: F64(numbers.get(i) else 0),
-    imaginary: F64(numbers.get(size + i) else 0),
-  })
+  transform(size, i => F64(numbers.get(i) else 0))
+}
+
+// Takes `2 * size` numbers, where the size is a power of two.
+fn transform(size: Size, number_at: fn(Size) -> F64) -> Spectrum {
+  var values =
+    List.filled_by(size, i => Complex { real: number_at(i), imaginary: number_at(size + i) })
 
   var splits = 1
   while splits < size {
@@ -67,6 +70,23 @@ pub fn Spectrum.of(numbers: [i16], reach: Size) -> Spectrum {
   }
 
   Spectrum { values }
+}
+
+// Returns the size of the list's Fourier sum in the middle of each of many equal steps, from no
+// frequency to half a cycle a number.
+pub fn strengths(numbers: [F64]) -> List<F64> {
+  require numbers.size <= 2 * max_size
+
+  var found = List.filled(max_size, 0.0)
+  for i, value in transform(max_size, at => numbers.get(at) else 0.0).values {
+    // A root below the real axis stands for its mirror image, since the numbers are real.
+    angle = 2.0 * angle_of(max_size + i)
+    step =
+      (min(angle, 2.0 * pi - angle) / pi * F64(max_size)).floor().to_int() else panic("it's finite")
+    found[step] = value.real.hypot(value.imaginary)
+  }
+
+  found
 }
 
 // For each shift from `-reach` to `reach`, returns the sum of this list's number `i` times the

@@ -27,3 +27,15 @@ test "the sums are exact for the longest and fullest lists" {
   sums = slid(a, b, 3000)
   for shift in -3000..=3000 by 25 { expect sums[3000 + shift] == plain_sum(a, b, shift) }
 }
+
+test "the strengths are those of the textbook sum" (numbers: [i16; 9], at: u16) {
+  step = Int(at) * 37 % 8192
+  var real = 0.0, imaginary = 0.0
+  for i, number in numbers {
+    angle = pi * (F64(step) + 0.5) / 8192.0 * F64(i)
+    (real, imaginary) = (real + F64(number) * angle.cos(), imaginary + F64(number) * angle.sin())
+  }
+
+  expect (strengths(numbers[..].map(number => F64(number)))[step] - real.hypot(imaginary)).abs()
+    < 1e-6
+}
