@@ -19,6 +19,7 @@ pub type App {
   pub percent_read: Int? = none,
   // The drum stays with this moment in its middle line, or else follows the pen.
   pub readonly held_at: Moment? = none,
+  pub shows_spectrum: Bool = false,
   choice: Choice = :nothing,
   zoom: Size = 3,
   gain_steps: Int = 0,

@@ -8,7 +8,7 @@ import ./plot { Ink, Plot, dots_across, dots_down }
 pub const list_columns = 25
 
 // The scales are in a margin on the left.
-const margin = 7
+pub const margin = 7
 
 pub fn draw_list(edit frame: Frame, app: App) {
   catalog = app.station.catalog
@@ -128,7 +128,7 @@ fn draw_waits(edit frame: Frame, row: Int, rows: Size, waits: [Mark]) {
   draw_scale(edit frame, row, rows, "wait", "0", seconds_label(top))
 }
 
-fn draw_scale(edit frame: Frame, row: Int, rows: Int, name: Str, bottom: Str, top: Str) {
+pub fn draw_scale(edit frame: Frame, row: Int, rows: Int, name: Str, bottom: Str, top: Str) {
   for i in 0..rows {
     text = match i {
       0 => "{top}┐"

@@ -87,6 +87,16 @@ test "a damaged file is read and drawn without a panic" (damages: Damages) {
   }
 }
 
+test "so it is with a band and the spectrum" (damages: Damages) {
+  var blocks = eventful_blocks(), app = App.new(recordings.settings)
+  for damage in damages { do_damage(edit blocks, damage) }
+  app.step_band(:forward)
+  _ = app.take_rewind()
+  app.shows_spectrum = true
+  app.receive(:more(blocks.join([])))
+  expect screen_of(edit app).contains("Spectrum")
+}
+
 test "the first and last years that a header can have are read and drawn" {
   first = block(quakes([1])).replace("2027-01-09T06", "0000-01-01T00")
   last = block(quakes([1])).replace("2027-01-09T06:00", "9999-12-31T23:59")

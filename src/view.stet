@@ -4,6 +4,7 @@ import extra/term_ui as ui
 import extra/tui { Run, Style }
 import ./app { App }
 import ./charts
+import ./curves
 import ./drum
 import ./labels { muted, warning }
 import ./wiggles
@@ -11,7 +12,7 @@ import ./wiggles
 // On a shorter screen, the drum has all the room.
 const min_rows_for_panels = 15
 
-// On a narrower one, a chosen event's wiggles take the place of the chart.
+// On a narrower one, a chosen event's wiggles take the place of the chart, unless the spectrum has.
 const min_columns_for_all_panels = 110
 
 // This runs again after every key or timer, so change the state only inside a handler.
@@ -31,21 +32,23 @@ pub fn show(edit app: App) {
   choice_keys(edit app)
   if ui.is_pressed(:char('b')) { app.step_band(:forward) }
   if ui.is_pressed(:char('B')) { app.step_band(:back) }
+  if ui.is_pressed(:char('s')) { app.shows_spectrum = not app.shows_spectrum }
   if ui.is_pressed(:char('q')) { ui.quit() }
   key_reminders()
 }
 
 // The short names make them fit in 80 columns.
-table Reminder | keys: Str | long: Str | short: Str {
-  event        | "←→"      | "event"   | "event"
-  family       | "f"       | "family"  | "fam"
-  repeat       | "[]"      | "repeat"  | "rep"
-  scroll       | "↑↓"      | "scroll"  | "scroll"
-  gain         | "+-"      | "gain"    | "gain"
-  zoom         | "zx"      | "zoom"    | "zoom"
-  band         | "bB"      | "band"    | "band"
-  live         | "l"       | "live"    | "live"
-  quit         | "q"       | "quit"    | "quit"
+table Reminder | keys: Str | long: Str  | short: Str {
+  event        | "←→"      | "event"    | "event"
+  family       | "f"       | "family"   | "fam"
+  repeat       | "[]"      | "repeat"   | "rep"
+  scroll       | "↑↓"      | "scroll"   | "scroll"
+  gain         | "+-"      | "gain"     | "gain"
+  zoom         | "zx"      | "zoom"     | "zoom"
+  band         | "bB"      | "band"     | "band"
+  spectrum     | "s"       | "spectrum" | "spectrum"
+  live         | "l"       | "live"     | "live"
+  quit         | "q"       | "quit"     | "quit"
 }
 
 fn key_reminders() {
@@ -70,7 +73,12 @@ fn panels(app: App, columns: Size) {
   })
 
   is_wide = columns >= min_columns_for_all_panels
-  if is_wide or app.chosen_event() is none {
+  if app.shows_spectrum {
+    title: Text = app.chosen_event().map(event => "Spectrum of event {event + 1}") else "Spectrum"
+    ui.panel(title, width: :fill, border_style: muted, () => {
+      ui.canvas((edit frame) => curves.draw(edit frame, app))
+    })
+  } else if is_wide or app.chosen_event() is none {
     title: Text =
       app.shown_family().map(family => "Family {labels.family_name(family)}") else "Repeats"
     ui.panel(title, width: :fill, border_style: muted, () => {
@@ -78,7 +86,8 @@ fn panels(app: App, columns: Size) {
     })
   }
 
-  if (is_wide or app.chosen_event() is not none) and app.shown_event() is some(event) {
+  has_room = is_wide or (app.chosen_event() is not none and not app.shows_spectrum)
+  if has_room and app.shown_event() is some(event) {
     ui.panel("Event {event + 1} and its closest", width: :fill, border_style: muted, () => {
       ui.canvas((edit frame) => wiggles.draw(edit frame, app.station.catalog, event))
     })

@@ -3,8 +3,9 @@ import extra/tui { Frame }
 import ./bands { Band }
 import ./follow
 import ./recordings {
-  add_wave, block, dropouts, noise, noisy_quakes, one_quake, quakes, quiet_ground, rate,
+  add_wave, block, dropouts, noise, noisy_quakes, one_quake, quakes, quiet_ground, rate, with_din,
 }
+import ./samples { Rate }
 import ./station { Settings }
 
 fn app_of(text: Text, band: Band? = none) -> App {
@@ -246,6 +247,9 @@ const all_keys: List<Text> = [
   "-",
   "z",
   "x",
+  "s",
+  "b",
+  "B",
 ]
 
 type Keys = List<u8> where it.size <= 12
@@ -263,6 +267,7 @@ test "any keys work while events arrive, and after the file is replaced" (
 
     if choice % 16 == 15 { app.receive(:replaced) }
     _ = render(edit app, all_keys[choice % all_keys.size], (columns, 24))
+    _ = app.take_rewind()
     expect app.chosen_event().map(event => event < app.station.catalog.events.size) != false
   }
 }
@@ -284,6 +289,7 @@ test "a chosen event's family is the one that's shown, whatever arrives and is p
       :key(choice) => _ = render(edit app, all_keys[choice % all_keys.size])
     }
 
+    _ = app.take_rewind()
     event = app.chosen_event() else continue
     family = app.station.catalog.families.of_event[event] else continue
     expect app.shown_family() == family
@@ -296,8 +302,9 @@ test "the first and last dates that a file can have are drawn" {
 }
 
 test "it fits any terminal" (columns: u8, rows: u8) {
-  var app = app_of(block(quakes([1, 1])))
-  expect render(edit app, each<Text>("", left), (columns, rows % 70)).rows == rows % 70
+  var app = app_of(block(quakes([1, 1])), each(none, Band.read("1-9")))
+  expect render(edit app, each<Text>("", left, "s", "s{left}"), (columns, rows % 70)).rows
+    == rows % 70
 }
 
 fn title_of(edit app: App, keys: Str = "", columns: Int = 80) -> Text {
@@ -385,7 +392,99 @@ test "a change of band drops the choice, and a held drum stays at its time" {
 test "every key's reminder is visible at 80 columns, and in full on a wider screen" {
   var app = app_of("")
   expect render(edit app).text().lines()[23]
-    == "←→ event f fam [] rep ↑↓ scroll +- gain zx zoom bB band l live q quit"
+    == "←→ event f fam [] rep ↑↓ scroll +- gain zx zoom bB band s spectrum l live q quit"
   expect render(edit app, "", (100, 24)).text().lines()[23]
-    == "←→ event  f family  [] repeat  ↑↓ scroll  +- gain  zx zoom  bB band  l live  q quit"
+    == "←→ event  f family  [] repeat  ↑↓ scroll  +- gain  zx zoom  bB band  s spectrum  l live  q quit"
+}
+
+fn noisy_app() -> App {
+  values = with_din(with_din(noisy_quakes([20_000, 20_000, 20_000]), :hum), :swell)
+  app_of(block(values, sps: 100), Band { low: 3, high: 15 })
+}
+
+// The rows inside the panel that's in the chart's place, from its names to its axis.
+fn chart_rows(frame: Frame) -> List<Text> {
+  frame.text().lines()[15..22].map(line => copy (line.split_text("││").get(1) else ""))
+}
+
+fn colors_of_curves(frame: Frame) -> List<tui.Color> {
+  var colors = List<tui.Color>()
+  for row in frame.runs()[15..22] {
+    for run in row {
+      if run.text.chars.any(char => char is '⠁'..='⣿') { colors.push_unique(run.style.color) }
+    }
+  }
+
+  colors
+}
+
+test "the spectrum has the latest ground's curve, and marks the band's edges" {
+  var app = noisy_app()
+  frame = render(edit app, "s")
+  rows = chart_rows(frame)
+  expect rows[0].starts_with("strongest: ground 30 Hz  ") and colors_of_curves(frame) == [:cyan]
+
+  // The scale has 38 columns for 1 to 50 Hz, so 3, 15 and 30 Hz are in the 11th, 27th and 34th.
+  expect rows[1] == "   201┐          ┊               ┊     ⢰⡇          │"
+  expect rows[6] == " 1 Hz └──────2──3▲────5──────10──▲15───────── 50 Hz│"
+}
+
+test "with an event chosen, it has the event's curve and its noise's, at any width" {
+  var app = noisy_app()
+  columns = each(80, 110, 130)
+  frame = render(edit app, "s{left}", (columns, 24))
+  expect chart_rows(frame)[0].starts_with("strongest: event 7 Hz  noise 30 Hz ")
+  expect colors_of_curves(frame).has(:cyan) and colors_of_curves(frame).has(:magenta)
+  expect frame.text().contains("and its closest") == (columns >= 110)
+  screen = render(edit app, "ls", (columns, 24)).text()
+  expect screen.contains("Family A") and not screen.contains("Spectrum")
+}
+
+test "the two curves are on one logarithmic scale" {
+  var app = noisy_app()
+  rows = chart_rows(render(edit app, "s{left}"))
+
+  // The hum's 200 counts are 70% of the way up from 0.67 to 2203, which is in the second row.
+  expect rows[1] == "  2203┐          ┊     ⢀⣠⠞⠹⣄     ┊                 │"
+  expect rows[2].char_list()[40] == '⡄' and rows[5].starts_with("  0.67┤")
+}
+
+test "hiding the spectrum brings back the wiggles whose place it took" {
+  var app = app_of(block(quakes([1, 1])))
+  before = render(edit app, left).text()
+  expect render(edit app, "s").text() != before and render(edit app, "s").text() == before
+}
+
+test "the spectrum says so if there are too few samples" {
+  text = each(
+    "",
+    block(noisy_quakes([])[..500], sps: 100),
+    block(noise(60)) + block(noise(7), 61 * rate),
+  )
+  var app = app_of(text, Band.read("3-9"))
+  expect render(edit app, "s").text().contains("too few samples")
+}
+
+test "the spectrum stays through a change of band, and when the file is replaced" {
+  text = block(noise(20))
+  var app = app_of(text)
+  expect not render(edit app, "s").text().contains("▲")
+  _ = render(edit app, "b")
+  read_again(edit app, text)
+  expect chart_rows(render(edit app))[6] == " 1 Hz └▲1─────────2──────────▲4──5─────────── 10 Hz│"
+  app.receive(:replaced)
+  expect render(edit app).text().contains("Spectrum")
+}
+
+test "both edges of any band are marked and named at 80 columns, at any rate" (
+  sps: Rate,
+  top: u16,
+  bottom: u16,
+) {
+  high = (sps - 1) / 2 - Int(top) % ((sps - 1) / 2 - 1)
+  low = high / 2 - Int(bottom) % (high / 2)
+  var app = app_of(block(noise(410)[..8 * sps + 9], sps: sps), Band { low, high })
+  axis = chart_rows(render(edit app, "s"))[6]
+  expect axis.count("▲") == 2
+  expect [low, high].all(edge => axis.contains("{edge}▲") or axis.contains("▲{edge}"))
 }
