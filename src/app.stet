@@ -73,7 +73,7 @@ pub fn App.take_rewind(edit self) -> Bool { replace(edit @needs_rewind, false) }
 pub fn App.rate(self) -> Rate? { @station.reader.channel?.rate else @rate_before_change }
 
 // The band that's in use, which is none while the chosen one doesn't fit.
-pub fn App.band(self) -> Band? { @station.settings.band_at(@rate()) }
+pub fn App.band(self) -> Band? { bands.in_use(@station.settings.band, @rate()) }
 
 // The time that one line of the drum covers.
 pub fn App.line_span(self) -> Duration { line_spans[@zoom] }

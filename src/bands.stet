@@ -24,6 +24,11 @@ pub fn Band.fits(self, rate: Rate?) -> Bool {
   @high <= ((rate else return true) - 1) / 2
 }
 
+// A band that doesn't fit the rate is left unused.
+pub fn in_use(chosen: Band?, rate: Rate?) -> Band? {
+  if (try chosen).fits(rate) { chosen } else { none }
+}
+
 const usual = [(1, 4), (2, 8), (3, 15), (5, 20), (10, 40)]
 
 pub type Direction = forward | back
@@ -73,6 +78,8 @@ pub fn Weights.new(band: Band, rate: Rate, back: Size) -> Weights {
   // zero, so the weights add up to exactly nothing.
   var values = List<Weight>(), later = 0
   for height in reverse step_response(band, rate, back) {
+    invariant values.sum() == -later
+
     rounded = (height * F64(gain)).round().to_int() else panic("the filter is stable")
 
     // A high band dies away long before `back`, and zeros there would only cost time.
@@ -119,6 +126,8 @@ fn pass(edit heights: [F64], side: Side, edge: F64, damping: F64) {
 // Nearly all the time that a band takes is spent here.
 pub simd fn weighted_sum(weights: [Weight], samples: [i32]) -> Int {
   require samples.size == weights.size, weights.size <= max_weights
+
+  claim result == range_list(0, weights.size).sum(i => weights[i] * samples[i])
 
   var sum = 0
   for i, weight in weights { sum += Int(weight) * Int(samples[i]) }

@@ -63,6 +63,16 @@ pub spec fn total(samples: Track, first: Int, end: Int) -> Int {
   range_list(first, end).sum(tick => samples.get(tick) else 0)
 }
 
+// What one more sample does to the total of the ticks from `first`.
+proof fn total_slides(before: Track, sample: Sample, first: Int) {
+  require first <= sample.tick
+
+  spec after = before.with_entry(sample.tick, sample.value)
+  claim total(after, first, sample.tick + 1) == total(before, first, sample.tick) + sample.value
+  claim total(after, first + 1, sample.tick + 1)
+    == total(after, first, sample.tick + 1) - (after.get(first) else 0)
+}
+
 // The samples from `first` on, each times its weight.
 pub spec fn weighted(samples: Track, weights: [bands.Weight], first: Int) -> Int {
   range_list(0, weights.size).sum(i => weights[i] * (samples.get(first + i) else 0))
@@ -103,6 +113,7 @@ pub fn Filter.push(edit self, sample: Sample) -> Motion? {
   )
 
   span = @span()
+  proof total_slides(@arrived, sample, sample.tick - min(@window.size, width(@rate)))
   @arrived = proof_only(@arrived.with_entry(sample.tick, sample.value))
   if sample.tick != @next_tick {
     @window.clear()

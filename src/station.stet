@@ -2,14 +2,14 @@
 // detector, to the paper and the catalog. The tape keeps some of them unfiltered.
 part proofs/size
 
-import ./bands { Band }
+import ./bands { Band, Weight }
 import ./catalog { Catalog }
 import ./detector {
   Detection, Detector, TriggerRatio, are_outdone, height_at, is_event, is_largest, is_outdone,
   reach, total_energy,
 }
 import ./fills { Fills, Run }
-import ./filter { Filter, level_at, total }
+import ./filter { Filter, level_at, total, weighted }
 import ./paper { Paper }
 import ./samples { Channel, Rate, Sample, Track, end_of_time, is_unbroken, time_keeps_order }
 import ./shape { Likeness }
@@ -17,11 +17,6 @@ import ./slist { Reader }
 import ./tape { Clips, Tape }
 
 pub data Settings { trigger_ratio: TriggerRatio, min_likeness: Likeness, band: Band? = none }
-
-// A band that doesn't fit the rate is left unused.
-pub fn Settings.band_at(self, rate: Rate?) -> Band? {
-  if (try @band).fits(rate) { @band } else { none }
-}
 
 // The stages that can't be made until a header has given the rate.
 type Stages { channel: Channel, fills: Fills, filter: Filter, detector: Detector, tape: Tape }
@@ -40,7 +35,7 @@ fn Stages.new(channel: Channel, settings: Settings) -> Stages {
   Stages {
     channel,
     fills: Fills.new(channel.rate),
-    filter: Filter.new(channel.rate, settings.band_at(channel.rate)),
+    filter: Filter.new(channel.rate, bands.in_use(settings.band, channel.rate)),
     detector: Detector.new(channel.rate, settings.trigger_ratio),
     tape: Tape.new(channel.rate),
   }
@@ -98,12 +93,17 @@ pub type Station {
 }
   claim if @stages is some(stages) {
     @reader.channel == stages.channel
+      and filter_for(@settings.band, stages.channel.rate) is some(fresh)
+      and identical(stages.filter.weights, fresh.weights)
       and stages.fills.run.end <= @reader.free_tick
       and identical(stages.fills.arrived, @reader.given)
       and lists_all(@catalog, stages.detector, stages.channel)
   } else {
     @catalog.events.is_empty() and identical(@reader.given, SpecMap())
   }
+
+// Only proofs call this, and to them it's none if it would panic.
+fn filter_for(band: Band?, rate: Rate) -> Filter? { Filter.new(rate, bands.in_use(band, rate)) }
 
 pub fn Station.new(settings: Settings) -> Station {
   Station { settings, catalog: Catalog.new(settings.min_likeness) }
@@ -229,7 +229,6 @@ spec fn has_larger_copy(small: Stages, large: Stages, event: Detection, scale: S
   rate = small.channel.rate
   (background, recent) = (event.onset + 1 - 31 * rate, event.onset + 1 - rate)
   large.channel.rate == rate
-    and identical(large.filter.weights, small.filter.weights)
     and large.detector.trigger_ratio == small.detector.trigger_ratio
     // It takes in the event's samples, as README.md gives them.
     and background <= scale.first <= min(event.peak - 11 * rate + rate / 4, recent)
@@ -251,6 +250,7 @@ spec fn has_larger_copy(small: Stages, large: Stages, event: Detection, scale: S
 spec fn is_larger_copy(small: Station, large: Station, number: Int, scale: Scale) -> Bool {
   small.stages is some(a)
     and large.stages is some(b)
+    and large.settings.band == small.settings.band
     and a.detector.given.get(number) is some(event)
     and has_larger_copy(a, b, event, scale)
 }

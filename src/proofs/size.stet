@@ -11,6 +11,7 @@ proof fn motion_keeps_scale(small: Stages, large: Stages, event: Detection, scal
   spec rate = small.channel.rate
 
   require has_larger_copy(small, large, event, scale)
+  require identical(large.filter.weights, small.filter.weights)
   require is_event(event, small.detector.arrived, rate, small.detector.trigger_ratio)
   require event.end == max(event.peak + reach(rate), event.onset)
 
@@ -21,8 +22,18 @@ proof fn motion_keeps_scale(small: Stages, large: Stages, event: Detection, scal
     (b.given.get(tick) else 0) * scale.down == (a.given.get(tick) else 0) * scale.up
   } by {
     prove a.given.has(tick) and b.given.has(tick)
-    prove is_scaled(a.arrived, b.arrived, tick - rate / 4, tick + rate / 4, scale)
-    level_keeps_scale(a.arrived, b.arrived, tick, rate / 4, scale)
+    prove is_scaled(a.arrived, b.arrived, tick - a.back(), tick + rate / 4, scale)
+    if a.weights is some(weights) {
+      weighted_keeps_scale(
+        a.arrived,
+        b.arrived,
+        weights.values,
+        tick + 1 - weights.values.size,
+        scale,
+      )
+    } else {
+      level_keeps_scale(a.arrived, b.arrived, tick, rate / 4, scale)
+    }
   }
 }
 
@@ -202,4 +213,29 @@ proof fn total_keeps_scale(small: Track, large: Track, first: Int, end: Int, sca
     == total(small, first, end) * scale.up + (end - first) * scale.offset
 
   if first < end { total_keeps_scale(small, large, first, end - 1, scale) }
+}
+
+// So does a band, whose weights add up to zero.
+proof fn weighted_keeps_scale(
+  small: Track,
+  large: Track,
+  weights: [Weight],
+  first: Int,
+  scale: Scale,
+) {
+  require is_scaled(small, large, first, first + weights.size - 1, scale)
+  decreases weights.size
+
+  claim weighted(large, weights, first) * scale.down
+    == weighted(small, weights, first) * scale.up + weights.sum() * scale.offset
+
+  if weights.size > 0 {
+    (rest, last) = (weights[..weights.size - 1], weights[weights.size - 1])
+    (value, larger) = (small.get(first + rest.size) else 0, large.get(first + rest.size) else 0)
+    weighted_keeps_scale(small, large, rest, first, scale)
+    prove larger * scale.down == value * scale.up + scale.offset
+    prove weighted(small, weights, first) == weighted(small, rest, first) + last * value
+    prove weighted(large, weights, first) == weighted(large, rest, first) + last * larger
+    prove weights.sum() == rest.sum() + last
+  }
 }
