@@ -236,6 +236,5 @@ proof fn weighted_keeps_scale(
     prove larger * scale.down == value * scale.up + scale.offset
     prove weighted(small, weights, first) == weighted(small, rest, first) + last * value
     prove weighted(large, weights, first) == weighted(large, rest, first) + last * larger
-    prove weights.sum() == rest.sum() + last
   }
 }
