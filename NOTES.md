@@ -1,7 +1,7 @@
 # Notes
 
 ## Open questions about the spec
-None.
+- **May an event reach further forward with a low band?** A band slows the rise of a long-ringing wave near its lower edge. With LOW at 1 or 2, such a wave that begins in a quake's tenth second can peak over 10¾ seconds after the first, and be listed separately, which strains rule 6. A gentler filter does it too, and a band may only add to how far *back* an event reaches, so the 10¾ seconds stay.
 
 ## Rules that must always hold
 1. An event is in at most one family, and once it's in one, it stays there.

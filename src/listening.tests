@@ -2,7 +2,7 @@
 import ./bands { Band }
 import ./labels
 import ./recordings {
-  Din, add_quake, add_wave, block, noise, noisy_quakes, quakes, rate, start, with_din,
+  Din, Wave, swing, add_quake, add_wave, block, noise, noisy_quakes, quakes, rate, start, with_din,
 }
 import ./station { Settings, Station }
 
@@ -133,4 +133,28 @@ test "with any band, multiplying just an event's samples keeps its shape and its
     else panic("the copy is listed")
   expect large.events[place].shape == small.events[number].shape
   expect large.families.of_event[place] == 0 and small.families.of_event[number] == 0
+}
+
+// A band slows the rise of a wave at its lower edge, which could take that out of an event's reach.
+fn two_waves(band: Band, height: F64, lag: F64) -> List<Duration> {
+  waves = [
+    Wave { start: 0.0, height, hertz: F64(band.high), decay: 0.1 },
+    Wave { start: lag, height: 30_000.0, hertz: F64(band.low), decay: 2.5 },
+  ]
+  ground = recordings.quiet_ground(seconds: 65)
+  values =
+    List.filled_by(ground.size, tick => ground[tick] + swing(waves, F64(tick) / 100.0 - 40.0))
+  station_of(block(values, sps: 100), band).catalog.events.map(event => event.peak - start)
+}
+
+test "a sharp wave at a band's top and a slow one at its bottom are one event" {
+  (low, high) = each((1, 2), (1, 4), (2, 8), (3, 15), (10, 40), (1, 49))
+  height = each(10_000.0, 60_000.0, 120_000.0, 250_000.0)
+  expect two_waves(Band { low, high }, height, if low < 3 { 9.0 } else { 10.0 }).size == 1
+}
+
+// NOTES.md asks the owner about this.
+test "under 3 Hz, a slow wave in the tenth second can peak too late, and is then listed too" {
+  peaks = two_waves(Band { low: 1, high: 4 }, 120_000.0, 10.0)
+  expect peaks.size == 2 and peaks[1] - peaks[0] > 10.75s
 }
