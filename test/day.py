@@ -1,6 +1,6 @@
 #!/usr/bin/env python3
 """Runs the built program, $PROGRAM, on a pseudo-terminal with a busy day at 100 samples a second,
-and then grows the file under it. An argument gives another number of hours."""
+and then grows the file under it and changes the band. An argument gives another number of hours."""
 import datetime
 import fcntl
 import math
@@ -88,6 +88,19 @@ try:
     wait_for(f"{blocks + 1:,} events, 5 families")
     os.write(keyboard, b"[[")
     wait_for(f"Event {blocks + 1 - 5} and its closest")
+
+    # 1-4 is the slowest of the usual bands. The later keys come while the file is being read.
+    began = time.monotonic()
+    for key in (b"b", b"b", b"B"):
+        os.write(keyboard, key)
+        time.sleep(0.2)
+
+    wait_for(" 1-4 Hz ")
+    wait_for(f"{blocks + 1:,} events, 5 families")
+    print(f"with the band 1-4, they took {time.monotonic() - began:.1f} s")
+
+    os.write(keyboard, b"s")
+    wait_for("strongest:")
     os.write(keyboard, b"q")
     try:
         while os.read(keyboard, 65536):
