@@ -26,7 +26,7 @@ A full-screen terminal program that draws one station's growing sample file in s
 │                         ││     0┤                                            │
 │                         ││      └01-09 03:09 ────────────────────────── 06:00│
 ╰─────────────────────────╯╰───────────────────────────────────────────────────╯
-←→ event  f family  [] repeat  ↑↓ scroll  +- gain  zx zoom  l live  q quit
+←→ event f fam [] rep ↑↓ scroll +- gain zx zoom bB band s spectrum l live q quit
 ```
 
 Each family has a letter and a color. `•` is an event with no family, `╌` is a gap, and `◀` is the pen. The list gives each family's median wait and size, and the chart runs on as it repeats. A size is the largest swing, in counts. Times are UTC.
@@ -35,6 +35,7 @@ Each family has a letter and a color. `•` is an event with no family, `╌` is
     stet build
     tmp/main --demo           # a made-up rift valley, at twenty times life
     tmp/main station.slist    # your own file
+    tmp/main station.slist --band 3-15
 
 The terminal needs Braille characters, and looks best with a dark background.
 
@@ -56,19 +57,53 @@ Time only goes forward, so a block that's dated far ahead shuts out those after 
 | l, End | Drop those choices, and follow the pen again |
 | + - | Change the gain |
 | z x | Zoom in or out, from a minute to an hour a line |
+| b B | Step to the next or previous band |
+| s | Show or hide the spectrum |
 | q | Quit |
 
+## Bands and the spectrum
+A pump's hum or a storm's swell can hide small quakes. `s` shows where the noise is, in the chart's place:
+
+```text
+╭ Spectrum of event 3 ──────────────────────────────╮
+│strongest: event 7 Hz  noise 30 Hz                 │
+│  2203┐          ┊     ⢀⣠⠞⠹⣄     ┊                 │
+│      │⠤⠤⠤⠤⠤⠤⠤⠤⠤⠤⠴⠒⠒⠒⠒⠋⠉   ⠈⠙⠦⣄⣀ ┊     ⢀⡄          │
+│  size│          ┊             ⠈⠉⠓⠒⠦⠤⣄⣀⣾⣷          │
+│      │⠤⢤⣀⡀      ┊       ⣀⡀ ⢀   ⢀┊  ⣀ ⢀⡏⢸⠉⣉⢉⡛      │
+│  0.67┤   ⠳⠋⠛⠳⠴⢦⡼⠙⠒⠒⠒⠶⡴⠋⠛⠉⠙⠋⠉⠓⠛⠒⠋⠛⠉⠛⠉⠉⠋⠁⠈⠉⠉⠉⠉      │
+│ 1 Hz └──────2──3▲────5──────10──▲15───────── 50 Hz│
+╰───────────────────────────────────────────────────╯
+```
+
+It's made from the unfiltered samples, and `▲` marks the band's edges. A size is the height of a steady tone, in counts, on a logarithmic scale. With an event chosen, the cyan curve is its wiggle's eight seconds, and the magenta one is the eight that begin 30 seconds before its onset. Otherwise it shows the latest eight seconds of ground, unless a gap or the file's start leaves too few.
+
+`--band LOW-HIGH` keeps just those frequencies, for the drum, detection, sizes, wiggles and families. It takes whole hertz, with LOW at least 1 and HIGH at least twice LOW. A band fits if HIGH is under half the file's rate. While it doesn't, the program works without one, and a yellow line says so.
+
+| A steady tone | keeps this much of its height |
+|-|-|
+| at the square root of LOW × HIGH | at least 95%, and no tone keeps over 105% |
+| at LOW and at HIGH | 60% to 80% |
+| up to half of LOW, and from twice HIGH | at most 10% |
+| up to 0.2 Hz | at most 0.5% |
+
+`b` and `B` step round no band, 1-4, 2-8, 3-15, 5-20 and 10-40, with the one from `--band` in its place, and pass over those that don't fit. Each change reads the file again from the top, names the families afresh, finds the drum's scale again and drops any chosen event or family. The zoom, the gain and the spectrum stay, and a held drum stays at its time.
+
+**Every band adds exactly five seconds** to the settling, and to how far back an event's samples reach.
+
+A band never moves a wave earlier, but a low one delays it, by up to about a second. A band as narrow as 1-2 makes different sources look more alike, and lets plain noise trigger now and then, so raise `--alike` and `--trigger` for it.
+
 ## How it decides
-1. The mean of half a second is taken from each sample, which removes the sensor's offset and the ocean's swell.
-2. An event begins when the last second has more than 6 times the power of the 30 before it (`--trigger`). At the start and after a gap, the title says SETTLING until there are 31 unbroken seconds.
+1. The mean of half a second is taken from each sample, which removes the sensor's offset and the ocean's swell. A band takes the place of this. It's a Butterworth filter of the sixth order at each edge, which reads each sample and the 5¼ seconds before it.
+2. An event begins when the last second has more than 6 times the power of the 30 before it (`--trigger`). At the start and after a gap, the title says SETTLING until there are 31 unbroken seconds, or 36 with a band, and the filter takes half a second more.
 3. Its largest swing is the tallest for 10¾ seconds each way, and whatever shakes in that time is part of it. That's ten seconds, and time for a late wave to rise. The search starts that long before the swing that set it off, which is the tallest in that last second, since a brief first wave may only trigger in a larger copy. It moves on to each taller swing, and the event ends once one has stood for that long. If there's one as tall in the 10¾ seconds before it, it's only the tail of something else, and isn't listed.
 4. Its wiggle, from three seconds before that swing to five after, is scaled to a standard height and slid up to three seconds against every earlier event's. Two match if their correlation reaches 80% (`--alike`).
 5. Two events that peak on different waves get another chance. An event's second wave is its tallest that's over 2½ seconds from its largest swing, and at least a quarter as tall. If both have one, they're lined up as wholes, and match if each one's wiggle reaches 80% against the same time in the other. The panel then shows both waves.
 6. It joins the family of its best match among the events that have one, or else starts a family. Any matches that had no family come with it. Families never merge.
 
-**An event's samples** are those within eleven seconds of its largest swing. In the rare case that the second that set it off is outside them, they stretch to take that in, and a quarter of a second more. To make an event uniformly larger, multiply all of those.
+**An event's samples** are those within eleven seconds of its largest swing, or with a band, from sixteen seconds before it to eleven after. In the rare case that the second that set it off is outside them, they stretch to take that in, and a quarter of a second more on each side, or with a band, 5¼ seconds before it. To make an event uniformly larger, multiply all of those.
 
-One station can't always tell a second wave from a second quake. Two quakes within ten seconds become one event, and waves whose largest swings are more than 10¾ seconds apart may be listed separately. The filter can put a strong quake's onset up to a quarter of a second before its first wave.
+One station can't always tell a second wave from a second quake. Two quakes within ten seconds become one event, and waves whose largest swings are more than 10¾ seconds apart may be listed separately. With LOW at 1 or 2, that can happen to a slow wave that begins in the tenth second. Without a band, the filter can put a strong quake's onset up to a quarter of a second before its first wave.
 
 Only an event's two tallest waves count, so a source with three of nearly equal height can still be split. An event that holds quakes from two sources matches one of them at most, unless the quakes overlap and are already somewhat alike. Two such events that match each other can also link the sources.
 
@@ -81,19 +116,20 @@ A gap is marked on the drum and never triggers, and an event with a gap anywhere
 
 Other fills, such as a shorter run of zeros or a sloping line, can't be told from the ground and may trigger.
 
-A day with 720 events at 100 samples a second takes about 3 seconds to read. Since each event is compared with all earlier ones, four such days take about 50. At 1000 samples a second, one such day takes about 40 seconds and 140 MB. If every event has a second wave, reading takes up to about twice the time and memory. Keys work meanwhile.
+A day with 720 events at 100 samples a second takes about 3 to 5 seconds to read, and up to about 7 with any band. Since each event is compared with all earlier ones, four such days take about 50. At 1000 samples a second, one such day takes about 200 MB and 40 seconds, or 45 with 10-40, 70 with 3-15, and 110 to 160 with a band from 1 Hz. If every event has a second wave, reading takes up to about twice the time and memory. Keys work meanwhile.
 
 ## What's proved
-These hold for the events that a station lists, whatever bytes its file has.
+These hold for the events that a station lists, whatever bytes its file has, with any band or none.
 
 - **Families.** An event is in at most one family, and no later event moves it. It joins the family of its best match among the events that have one, and the earliest wins a tie. It's in a family only if it matches another member, and two that match both have one. Working out how alike two shapes are is only tested: against the textbook formula at any rate, on repeats with either of two waves the taller, and on events that hold quakes from two sources.
-- **Size.** Multiply an event's samples by a positive factor, about any offset. It's still listed, with the same largest swing and exactly the same shape, however much sooner it triggers. That takes three things. The copy has no gap. The power of the 30 seconds of background at its old onset has grown no more than its own, which a much larger event just before can spoil. And multiplying leaves no step tall enough to take over that onset as a glitch, which it can't if it begins twelve seconds before the onset. Multiply each event in a file by a factor of its own, and the families are exactly the same, unless a step in the noise adds an event.
-- **Gaps.** Every sample from 31 seconds before an event until its end was read from the file, and none is part of a fill. What's taken out as a fill is exactly the three kinds above, and the detector forgets everything at a gap. A block that's a sample late and a word that isn't a 32-bit number leave their time empty. So does a clock that's set back, for one sample, if the new block has something else in place of the latest sample. After a comma or a NUL byte among samples, no sample is used until the next good header. Each word or header that's left out is counted. Splitting the bytes into words and headers, and parsing a header, are only tested.
+- **Size.** Multiply an event's samples by a positive factor, about any offset. It's still listed, with the same largest swing and exactly the same shape, however much sooner it triggers. That takes three things. The copy has no gap. The power of the 30 seconds of background at its old onset has grown no more than its own, which a much larger event just before can spoil. And multiplying leaves no step tall enough to take over that onset as a glitch, which it can't if it begins twelve seconds before the onset, or seventeen with a band. Multiply each event in a file by a factor of its own, and the families are exactly the same, unless a step in the noise adds an event.
+- **Gaps.** Every sample from 31 seconds before an event, or 36 with a band, until its end was read from the file, and none is part of a fill. What's taken out as a fill is exactly the three kinds above, and the detector forgets everything at a gap. A block that's a sample late and a word that isn't a 32-bit number leave their time empty. So does a clock that's set back, for one sample, if the new block has something else in place of the latest sample. After a comma or a NUL byte among samples, no sample is used until the next good header. Each word or header that's left out is counted. Splitting the bytes into words and headers, and parsing a header, are only tested.
 - **Jitter.** A block that's on time to within half a sample, counting from the last late one, leaves no gap. After an outage of three samples or more, a block is placed within half a sample of its header's time, and no block is more than two samples from it.
 - **Ten seconds.** Every event lasts at least ten seconds from its largest swing and ends before the next begins, and no two have their largest swings within ten seconds of each other. That's for times up to the year 20,000, where the clock stops.
-- **Triggering.** The filter and the trigger follow the formulas above, and a shape is made from the filtered samples around the event's largest swing. The events are exactly those that steps 2 and 3 describe, less any that a gap cuts into, and each has the first onset that leads to its largest swing. That a clear quake whose waves come within ten seconds is listed once is only tested.
+- **Triggering.** The trigger and the filter without a band follow the formulas above, and a shape is made from the filtered samples around the event's largest swing. The events are exactly those that steps 2 and 3 describe, less any that a gap cuts into, and each has the first onset that leads to its largest swing. That a clear quake whose waves come within ten seconds is listed once is only tested.
+- **Bands.** A band's motion is a fixed weighted sum of the samples up to that moment, so it holds nothing of a wave that's yet to come. The weights add up to zero, so the sensor's offset has no effect. `b` and `B` never choose a band that's known not to fit, and leave the station exactly as a fresh start with that band does. That the file is then read again from the top is only tested, with changes made while it grows and is being read. So are the ring's order, and how much of each tone a band keeps, which is tried for every band up to 25 samples a second, and for extreme and random ones up to 1000.
 - **Arrival.** However the file's bytes are divided on arrival, the trace, the events and the families are the same, even if they're divided inside a fill or between a quake's waves. That it doesn't matter how the samples are divided into blocks is only tested.
 
-That real quakes are found is only tested, on made-up stations and not on a real recording. So are following the file, the screen, and the sizes and waits that it shows. The runtime lets the program read its one file and write none.
+That real quakes are found is only tested, on made-up stations and not on a real recording. So are following the file, the screen, the spectrum, and the sizes and waits that it shows. The runtime lets the program read its one file and write none.
 
 The proofs say nothing about a run that panics, and arithmetic that isn't proved to fit is checked at run time. That a damaged file causes no panic is only tested, by damaging one at random and drawing the screen for it.
