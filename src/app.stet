@@ -61,6 +61,8 @@ pub fn App.step_band(edit self, direction: Direction) {
     band: @station.settings.band,
   }))
 
+  claim if @station.settings.band is some(chosen) { chosen.fits((old self).rate()) }
+
   band = bands.step(@station.settings.band, direction, @given_band, @rate())
   @rate_before_change = @rate()
   @start_afresh(Settings { ..@station.settings, band })
