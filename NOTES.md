@@ -1,7 +1,7 @@
 # Notes
 
 ## Open questions about the spec
-- **May an event reach further forward with a low band?** A band slows the rise of a long-ringing wave near its lower edge. With LOW at 1 or 2, such a wave that begins in a quake's tenth second can peak over 10¾ seconds after the first, and be listed separately, which strains rule 6. A gentler filter does it too, and a band may only add to how far *back* an event reaches, so the 10¾ seconds stay.
+None.
 
 ## Rules that must always hold
 1. An event is in at most one family, and once it's in one, it stays there.
@@ -9,7 +9,7 @@
 3. With any band or none, a gap in the data never triggers a detection, whether its samples are left out or filled in one of the ways that README.md lists. An event with a gap anywhere in it isn't listed.
 4. With any band or none, the same samples give the same events, however they're divided on arrival, even in the middle of a fill or between a quake's two waves.
 5. An event is in a family only if it matches another member, and two events that match are never left without a family.
-6. A quake that stands clearly above the background, away from gaps and other quakes, is picked out once, if its waves all come within ten seconds.
+6. A quake that stands clearly above the background, away from gaps and other quakes, is picked out once, if its waves all come within ten seconds. The exception, with any band or none, is that waves whose largest swings are over 10¾ seconds apart may be listed separately, since no event reaches further forward.
 7. The sample file is never changed, and nothing in it is skipped without the screen saying so.
 8. An event lasts at least ten seconds from its largest swing, and no two events have those within ten seconds of each other.
 9. If an event matches any that have a family, it joins the family of the best of those. The earliest wins a tie.
@@ -18,6 +18,8 @@
 12. Clear repeats of one quake share one family, whichever of two waves within ten seconds is the taller.
 13. After any changes of band, even while the file is growing or being read, the events and families are exactly those of a fresh start with that band.
 14. The sensor's offset has no effect on a band, and no band puts an onset over a quarter of a second before its quake's first wave.
+15. A saved catalog has exactly the events and families that the screen had then.
+16. Another program that reads the catalog never finds it half written.
 
 ## Other rules that a user would notice
 - A stronger quake over the *same* noise has a cleaner shape, so it can join a family that a barely visible one misses. Its tail can also hide the next quake.
@@ -39,7 +41,7 @@
 - Where a block overlaps the latest sample, it has to repeat that sample. If it has another number or a bad word there that doesn't end it, the sample after is skipped too, which leaves a gap.
 - If the first or last kilobyte of what has been read changes, the program starts again from the top of the file, and names the families afresh. It keeps the zoom, the gain, the band and whether the spectrum is shown.
 - A file that can't be read at the start is an error, with exit code 1. Later it's a red line, and the program keeps trying.
-- Nothing is saved. The same file and options always give the same events and families.
+- Only the catalog is saved, and it's never read back. The same file and options always give the same events and families.
 - The drum shows the filtered trace. Its scale comes from the noise in the first five minutes, and the pen stops at the next line.
 - The chart's sizes are on a logarithmic scale. It shows the latest repeats that fit, or those around the chosen event.
 - Under 110 columns, a chosen event's wiggles replace the chart, and the spectrum replaces either. Under 17 rows, only the drum is shown.
@@ -48,3 +50,7 @@
 - With a band, a title that's too long for the screen leaves out the date. On a narrow screen, the reminders of the keys are shortened.
 - The spectrum's frequencies are on a logarithmic scale too. It marks the edges only of a band that's in use.
 - A fill isn't ground, so the spectrum has too few samples during one, and for eight seconds after it.
+- A catalog's PATH that leads to the sample file, by any name, can't be saved, since rule 7 comes first. That's a red line like any other failure.
+- A change to the catalog is a change to its text. So a change of band that leaves the same lines saves nothing, and a catalog that someone else removes or edits stays so until the next change.
+- The last catalog also stays while the demo hurries through its history, and from when the sample file is replaced until the new one has been read. A save that failed isn't tried again while the program is catching up, and its red line stays.
+- If the catalog's PATH is a symbolic link, the file that it leads to is replaced. A folder, a pipe or a file that the user may not write is left alone, with a red line.

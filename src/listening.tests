@@ -153,7 +153,7 @@ test "a sharp wave at a band's top and a slow one at its bottom are one event" {
   expect two_waves(Band { low, high }, height, if low < 3 { 9.0 } else { 10.0 }).size == 1
 }
 
-// NOTES.md asks the owner about this.
+// Rule 6 in NOTES.md allows for this.
 test "under 3 Hz, a slow wave in the tenth second can peak too late, and is then listed too" {
   peaks = two_waves(Band { low: 1, high: 4 }, 120_000.0, 10.0)
   expect peaks.size == 2 and peaks[1] - peaks[0] > 10.75s
