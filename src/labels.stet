@@ -2,6 +2,7 @@
 import time
 import extra/tui { Color, Style }
 import ./samples { Rate }
+import ./shape { Likeness }
 
 pub const muted = Style { color: :numbered(244) }
 pub const warning = Style { color: :red, bold: true }
@@ -44,6 +45,9 @@ pub fn month_and_day(moment: Moment) -> Text {
   date = time.date(moment)
   "{date.month.zero_pad(2)}-{date.day.zero_pad(2)}"
 }
+
+// This is rounded down, so that an event that just misses never seems to have matched.
+pub fn percent_alike(likeness: Likeness) -> Int { likeness / 10 }
 
 pub fn half_rate(rate: Rate) -> Text { "{F64(rate) / 2.0} Hz" }
 

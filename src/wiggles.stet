@@ -19,8 +19,7 @@ pub fn draw(edit frame: Frame, catalog: Catalog, number: Size) {
   (upper, lower) = event.shape.lined_up(catalog.events[closest.event].shape, closest.fit.shift)
   draw_shape(edit frame, 1, half - 1, upper, style_of(catalog, number))
 
-  // This is rounded down, so that an event that just misses never seems to have matched.
-  text = "{caption(catalog, closest.event)}  {closest.fit.likeness / 10}% alike"
+  text = "{caption(catalog, closest.event)}  {labels.percent_alike(closest.fit.likeness)}% alike"
   style = style_of(catalog, closest.event)
   frame.put(0, half, text, style)
   draw_shape(edit frame, half + 1, half - 1, lower, style)
