@@ -15,8 +15,12 @@ pub type App {
   pub readonly station: Station,
   // Why the file can't be read at the moment.
   pub read_error: Text? = none,
+  // Why the catalog can't be saved at the moment.
+  pub save_error: Text? = none,
   // How much of the file has been read, while the program is catching up with it.
   pub percent_read: Int? = none,
+  // Whether the station has had all the samples that there were at the last look.
+  pub has_all_samples: Bool = false,
   // The drum stays with this moment in its middle line, or else follows the pen.
   pub readonly held_at: Moment? = none,
   pub shows_spectrum: Bool = false,
@@ -52,7 +56,12 @@ pub fn App.receive(edit self, arrival: Arrival) {
 fn App.start_afresh(edit self, settings: Settings) {
   @station = Station.new(settings)
   @choice = :nothing
+  @has_all_samples = false
 }
+
+// The title doesn't say READING at the very start, just after the file is replaced, or during the
+// demo's history, but the program is behind then too.
+pub fn App.is_caught_up(self) -> Bool { @has_all_samples and @percent_read is none }
 
 pub fn App.step_band(edit self, direction: Direction) {
   // Nothing is left of what was heard with another band.

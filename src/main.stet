@@ -11,6 +11,7 @@ import ./app { App }
 import ./bands { Band }
 import ./detector { TriggerRatio }
 import ./follow { Follower }
+import ./keeper { Keeper }
 import ./station { Settings }
 import ./valley { Valley }
 import ./view
@@ -23,10 +24,13 @@ data Options {
   trigger: TriggerRatio = 6,  // how many times the background's power sets off an event
   alike: Percent = 80,        // how alike two events have to be to match, in percent
   band: Band?,                // keep only the frequencies from LOW to HIGH hertz
+  catalog: cli.File?,         // keep the events in a CSV file at PATH
   demo: Bool,                 // watch a made-up station in place of a file
 } where demo == (file is none), "give either FILE or --demo"
 
-Options is cli.Cli { file as "FILE", band as "--band LOW-HIGH" }
+Options is cli.Cli {
+  file as "FILE", band as "--band LOW-HIGH", catalog as "--catalog PATH"
+}
 
 // How long the program has to finish after a signal such as SIGTERM.
 const time_to_stop = 5s
@@ -52,6 +56,7 @@ fn read_more(path: Path, edit follower: Follower, edit app: App) -> Bool {
 
     app.receive(arrival)
     app.percent_read = follower.percent_read()
+    app.has_all_samples = arrival is not :replaced and app.percent_read is none
     if arrival is :nothing { return false }
   }
 
@@ -60,13 +65,14 @@ fn read_more(path: Path, edit follower: Follower, edit app: App) -> Bool {
 
 // Runs the view until it ends, puts the terminal back and returns the exit code. It calls `refresh`
 // on a timer, which is quicker while that returns true.
-fn run_on_screen(edit app: App, refresh: fn(edit App) -> Bool) -> u8 {
+fn run_on_screen(edit app: App, edit keeper: Keeper?, refresh: fn(edit App) -> Bool) -> u8 {
   var is_behind = true
   (ending, received) = terminal.full_screen(time_to_stop, screen => with ScreenIo = screen.io() {
     // `ui.run` would copy the whole recording at each key.
     ui.run_without_undo(view: (edit provider) => with ui.View = edit provider {
       if ui.every("refresh", if is_behind or app.needs_rewind { 1ms } else { poll_interval }) {
         is_behind = refresh(edit app)
+        if edit keeper is some(given) { given.keep(edit app) }
       }
 
       view.show(edit app)
@@ -101,6 +107,7 @@ fn record_more(edit demo: Demo, edit app: App) -> Bool {
   // Only a change of band has the demo say that it's reading.
   is_reading = app.percent_read is not none and behind > seconds
   app.percent_read = if is_reading { demo.valley.seconds * 100 / demo.seconds_due } else { none }
+  app.has_all_samples = behind <= seconds
   behind > 0
 }
 
@@ -112,13 +119,18 @@ fn main() -> u8 {
     band: options.band,
   })
 
+  var keeper = options.catalog.map(catalog => Keeper.new(catalog.path(), options.file?.path()))
   file = options.file else {
     valley = Valley.new(Random.below(1 << 32), (Clock.now() - demo_history).round_down(1h))
     var demo = Demo { beginning: valley, valley }
-    return run_on_screen(edit app, (edit state) => record_more(edit demo, edit state))
+    return run_on_screen(edit app, edit keeper, (edit state) => record_more(edit demo, edit state))
   }
 
   var follower = Follower.new()
   app.receive(follower.poll(file.path()) catch e { return io.report(1, "drum: {e}") })
-  run_on_screen(edit app, (edit state) => read_more(file.path(), edit follower, edit state))
+  run_on_screen(
+    edit app,
+    edit keeper,
+    (edit state) => read_more(file.path(), edit follower, edit state),
+  )
 }

@@ -1,10 +1,14 @@
 // These tests run the real main on a fake terminal. Time is simulated, so waiting takes no time.
+import file_details
 import sockets { FakeSignals }
 import system { FakeDisk, FakeEnv, FakeLog, FakeStdin, FakeStdout }
 import tasks
 import unix { FakeTerminal }
 import extra/tui
-import ./recordings { block, noise, noisy_quakes, one_quake, quakes, with_din }
+import ./recordings {
+  block, block_at, humming_sheet, midnight, noise, noisy_quakes, one_quake, quakes,
+  three_quakes_sheet, with_din,
+}
 
 fn disk_with_station() -> FakeDisk {
   var disk = FakeDisk.new()
@@ -13,20 +17,22 @@ fn disk_with_station() -> FakeDisk {
 }
 
 with Env = FakeEnv { vars: Map(), arguments: ["station"] },
-  Fs, Disk = disk_with_station(),
+  Fs, Disk, FileInfo, FileControl = disk_with_station(),
   Log = FakeLog.new(),
   Signals = FakeSignals.new(),
   Stdin = FakeStdin { input: [], stays_open: true },
   Stdout, Console = FakeStdout.new(),
   Terminal = FakeTerminal.new()
 
-// Waits a second, and returns the text that's then on the terminal.
-fn next_screen() -> Text {
+// Waits a second, and returns what's then on the terminal.
+fn next_frame() -> tui.Frame {
   _ = tasks.sleep(1s)
   var pane = tui.Pane.new(80, 24, 0)
   _ = pane.push(Stdout.out)
-  pane.frame(0).text()
+  pane.frame(0)
 }
+
+fn next_screen() -> Text { next_frame().text() }
 
 // Runs main beside `watch`, and quits it with q.
 fn while_running(watch: concurrent fn()) {
@@ -204,4 +210,104 @@ test "the demo plays the same ground again for a new band, as far as it had got"
   for _ in 0..2 { _ = record_more(edit demo, edit app) }
   expect app.percent_read is none and not before.catalog.events.is_empty()
   expect app.station.paper == before.paper and app.station.catalog == before.catalog
+}
+
+fn three_quakes() -> Text { block_at(noisy_quakes([320, 320, 320]), midnight, 100) }
+
+// Sets up a run with this sample file and `--catalog`.
+fn keep_catalog_of(samples: [u8], path: Str = "out.csv") {
+  io.save("station", samples)
+  Env.arguments.extend(["--catalog", copy path])
+  Env.vars["TERM"] = "xterm-256color"  // Without this, nothing is red.
+}
+
+fn next_catalog() -> Text {
+  _ = tasks.sleep(1s)
+  io.read_text("out.csv")
+}
+
+fn next_red_lines() -> List<Text> {
+  next_frame()
+    .runs()[1..]
+    .flat_map(row => row.filter(run => run.style.color is :red))
+    .map(run => copy run.text.trim())
+}
+
+test "without --catalog, nothing is written" {
+  changes = Fs.changes_tried
+  while_running(() => expect next_screen().contains("1 event,"))
+  expect Fs.changes_tried == changes
+}
+
+test "the catalog replaces whatever was there, and isn't saved again while nothing changes" {
+  keep_catalog_of(three_quakes())
+  if each(false, true) { io.save("out.csv", three_quakes_sheet.repeat(25)) }
+  Stdin.after(1500ms, "f[s+z")
+  while_running(() => {
+    expect next_catalog() == three_quakes_sheet
+    Fs.files["station"] = concat([three_quakes(), "3990\n4010\n"])
+    changes = Fs.changes_tried
+    for _ in 0..3 { expect next_catalog() == three_quakes_sheet }
+    expect Fs.changes_tried == changes
+  })
+}
+
+test "an event's line changes when it joins a family" {
+  keep_catalog_of(three_quakes().lines()[..10_001].join("\n") + "\n")
+  while_running(() => {
+    expect next_catalog().lines()[1..]
+      == ["1,2027-01-09T00:01:00.530Z,2027-01-09T00:01:00.610Z,295,,,,"]
+    io.save("station", three_quakes())
+    expect next_catalog() == three_quakes_sheet
+  })
+}
+
+test "the catalog follows a change of band" {
+  set_time_limit(120s)
+  keep_catalog_of(block_at(with_din(noisy_quakes([320, 320, 320]), :hum), midnight, 100))
+  Stdin.after(1100ms, "bbb")
+  Stdin.after(2100ms, "BBB")
+  while_running(() => {
+    expect next_catalog() == "event,onset,peak,size,family,closest,alike,band\n"
+    expect next_catalog() == humming_sheet
+    expect next_catalog() == "event,onset,peak,size,family,closest,alike,band\n"
+  })
+}
+
+test "a band that doesn't fit isn't in the catalog" {
+  keep_catalog_of(three_quakes())
+  Env.arguments.extend(["--band", "10-50"])
+  while_running(() => expect next_catalog() == three_quakes_sheet)
+}
+
+test "a red line says why the catalog can't be saved, until it can" {
+  keep_catalog_of(three_quakes(), "later/out.csv")
+  while_running(() => {
+    expect next_screen().contains("3 events")
+    expect next_red_lines()
+      == ["The catalog can't be saved: no such file or folder (later/out.csv)"]
+    io.make_folders("later")
+    expect next_red_lines().is_empty() and io.read_text("later/out.csv") == three_quakes_sheet
+  })
+}
+
+test "the catalog never takes the sample file's place, by any name, even while that's missing" {
+  samples = block(quakes([1]))
+  (file, path) = each<(Text, Text)>(
+    ("station", "station"),
+    ("station", "/here/./station"),
+    ("station", "link"),
+    ("link", "station"),
+    ("station", "twin"),
+  )
+  Env.arguments = [file]
+  keep_catalog_of(samples, path)
+  file_details.make_symlink("station", "link")
+  file_details.make_hard_link("station", "twin")
+  while_running(() => {
+    expect next_red_lines() == ["The catalog can't be saved: it would replace the sample file"]
+    expect next_screen().contains("1 event,") and io.read_text("station") == samples
+    io.remove("station")
+    expect next_screen().contains("Can't read") and not io.exists("station")
+  })
 }

@@ -170,6 +170,10 @@ fn title_runs(app: App, has_date: Bool) -> List<Run> {
 
 fn warnings(app: App) {
   if app.read_error is some(reason) { ui.label(reason, style: warning) }
+  if app.save_error is some(reason) {
+    ui.label("The catalog can't be saved: {reason}", style: warning)
+  }
+
   if app.station.settings.band is some(band) and app.rate() is some(rate) and not band.fits(rate) {
     ui.label(
       "The band {band} doesn't fit the rate of {rate} sps: HIGH must be under {labels.half_rate(rate)}",

@@ -1,0 +1,53 @@
+// Keeps the catalog's file up to date with the screen.
+import io
+import ./app { App }
+import ./sheet
+
+pub type Keeper {
+  path: Path,
+  // The demo has no sample file.
+  samples: Path?,
+  // What the file is known to hold.
+  saved: Text? = none,
+  // Whether `path` led to the sample file, when that was last there to compare.
+  was_sample_file: Bool = false,
+}
+
+pub fn Keeper.new(path: Path, samples: Path?) -> Keeper { Keeper { path, samples } }
+
+// Saves the catalog if it has changed, or if the last try failed.
+pub fn Keeper.keep(edit self, edit app: App) {
+  if not app.is_caught_up() { return }
+  text = sheet.text(app.station.catalog, app.band())
+  if @saved == text { return }
+
+  // A save that fails may still have replaced the file.
+  @saved = none
+  app.save_error = @save(text)
+  if app.save_error is none { @saved = text }
+}
+
+// Returns why it couldn't. The reason comes first, since a long path would push it off the screen.
+fn Keeper.save(edit self, text: Str) -> Text? {
+  {
+    if @is_sample_file() { return "it would replace the sample file" }
+    io.save(@path, text)
+  } catch e {
+    return "{e.reason} ({e.path})"
+  }
+
+  none
+}
+
+// The sample file may be missing while it's replaced, and a save mustn't take its place then. Its
+// own name can still be told, but a link to it can't.
+fn Keeper.is_sample_file(edit self) -> Bool {
+  samples = @samples else return false
+  if io.is_within(@path, samples) {
+    @was_sample_file = true
+  } else if io.stat(samples) is some(sample_file) {
+    @was_sample_file = io.stat(@path) is some(target) and target.is_same_file(sample_file)
+  }
+
+  @was_sample_file
+}
