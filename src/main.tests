@@ -5,6 +5,7 @@ import system { FakeDisk, FakeEnv, FakeLog, FakeStdin, FakeStdout }
 import tasks
 import unix { FakeTerminal }
 import extra/tui
+import ./sheet
 import ./recordings {
   block, block_at, humming_sheet, midnight, noise, noisy_quakes, one_quake, quakes,
   three_quakes_sheet, with_din,
@@ -310,4 +311,96 @@ test "the catalog never takes the sample file's place, by any name, even while t
     io.remove("station")
     expect next_screen().contains("Can't read") and not io.exists("station")
   })
+}
+
+// A read that runs out of time after one poll.
+fn read_once(edit follower: Follower, edit app: App) {
+  now = Clock.monotonic()
+  Clock.monotonic.answer_next(now)
+  Clock.monotonic.answer_next(now)
+  Clock.monotonic.answer_next(now + reading_time)
+  _ = read_more("station", edit follower, edit app)
+
+  // This takes the last of those answers, if the read ended early.
+  _ = Clock.monotonic()
+}
+
+// The catalog that a fresh start comes to with these samples.
+fn fresh_sheet(samples: [u8], app: App) -> Text {
+  var fresh = station.Station.new(app.station.settings)
+  fresh.read(samples)
+  sheet.text(fresh.catalog, app.band())
+}
+
+type Upset = grow(u16) | rewrite | change_band | poll | read_all
+type Upsets = List<Upset> where it.size <= 8
+
+test "whatever happens to the file and the band, only a catalog of all the samples is saved" (
+  upsets: Upsets,
+) {
+  run_as_written()
+  set_time_limit(120s)
+
+  // The spaces make it three polls long.
+  var text = block(quakes([1, 1])).replace("\n", "{" ".repeat(50)}\n"), written = text.size * 2 / 3
+  var app = App.new(recordings.settings), follower = Follower.new()
+  var keeping = Keeper.new("out.csv", "station"), before = "an older catalog"
+  io.save("out.csv", before)
+  for number, upset in upsets + [:read_all] {
+    io.save("station", text.bytes[..written])
+    changes = Fs.changes_tried
+    match upset {
+      :grow(bytes) => written = min(written + 37 * Int(bytes), text.size)
+      :rewrite => text = "\n{text.replace("T06:00:0", "T06:0{number + 1}:0")}"
+      :change_band => app.step_band(:forward)
+      :poll => read_once(edit follower, edit app)
+      :read_all => while read_more("station", edit follower, edit app) {}
+    }
+
+    keeping.keep(edit app)
+    after = io.read_text("out.csv")
+    expect (Fs.changes_tried == changes) == (after == before)
+    if app.percent_read is not none { expect after == before }
+    if after != before or upset is :read_all {
+      expect after == fresh_sheet(io.read("station"), app)
+    }
+
+    before = after
+  }
+}
+
+test "the last catalog stays while a long file is read, at the start and once it's replaced" {
+  run_as_written()
+  var app = App.new(recordings.settings), follower = Follower.new(), sizes = List<Int>()
+  var keeping = Keeper.new("out.csv", "station")
+  io.save("out.csv", "")
+  for samples in [three_quakes(), block(one_quake(), sps: 100)] {
+    io.save("station", samples)
+    for _ in 0..4 {
+      read_once(edit follower, edit app)
+      keeping.keep(edit app)
+      sizes.push(io.read_text("out.csv").lines().size)
+    }
+  }
+
+  expect sizes == [0, 0, 4, 4, 4, 4, 4, 2]
+}
+
+test "the demo's catalog waits for its history, and for that to be played again with a band" {
+  run_as_written()
+  valley = Valley.new(7, recordings.start)
+  var demo = Demo { beginning: valley, valley, seconds_due: 700 }
+  var app = App.new(recordings.settings), keeping = Keeper.new("out.csv", none), before = ""
+  io.save("out.csv", before)
+  for _ in 0..2 {
+    for is_caught_up in [false, true] {
+      _ = record_more(edit demo, edit app)
+      keeping.keep(edit app)
+      expect (io.read_text("out.csv") != before) == is_caught_up
+    }
+
+    before = io.read_text("out.csv")
+    expect before == sheet.text(app.station.catalog, app.band()) and before.lines().size > 1
+    app.step_band(:forward)
+  }
 }
