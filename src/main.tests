@@ -292,6 +292,17 @@ test "a red line says why the catalog can't be saved, until it can" {
   })
 }
 
+test "a save is tried again while the sample file can't be read" {
+  keep_catalog_of(three_quakes(), "later/out.csv")
+  while_running(() => {
+    expect next_red_lines().size == 1
+    io.remove("station")
+    expect next_red_lines().size == 2
+    io.make_folders("later")
+    expect next_red_lines().size == 1 and io.read_text("later/out.csv") == three_quakes_sheet
+  })
+}
+
 test "the catalog never takes the sample file's place, by any name, even while that's missing" {
   samples = block(quakes([1]))
   (file, path) = each<(Text, Text)>(

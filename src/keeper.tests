@@ -1,0 +1,62 @@
+import system { FakeDisk }
+import ./recordings { block, quakes }
+
+with Fs, Disk, FileInfo, FileControl = FakeDisk.new()
+
+fn app_of(sources: [Int]) -> App {
+  var app = App.new(recordings.settings)
+  app.receive(:more(block(quakes(sources)).into_bytes()))
+  app.has_all_samples = true
+  app
+}
+
+fn sheet_of(app: App) -> Text { sheet.text(app.station.catalog, none) }
+
+fn holds_either(one: Str, other: Str) -> Bool {
+  Fs.files.get("out.csv") is some(bytes) and (bytes == one.bytes or bytes == other.bytes)
+}
+
+test "whatever fails, a reader finds a whole catalog, and the new one unless a red line says why" {
+  var keeper = Keeper.new("out.csv", "station"), first = app_of([1]), second = app_of([1, 1, 2])
+  (before, after) = (sheet_of(first), sheet_of(second))
+  keeper.keep(edit first)
+  always(() => holds_either(before, after), () => simulate(() => keeper.keep(edit second)))
+  expect second.save_error is not none or io.read_text("out.csv") == after
+}
+
+test "a power cut during a save leaves a whole catalog" {
+  var keeper = Keeper.new("out.csv", "station"), first = app_of([1]), second = app_of([1, 1])
+  keeper.keep(edit first)
+  changes = each(0..=8)
+  Disk.power_loss_after = changes
+  keeper.keep(edit second)
+  if changes == 8 { expect second.save_error is none }  // So no step was left out.
+  Disk.restart(each(0..10))
+  expect holds_either(sheet_of(first), sheet_of(second))
+}
+
+test "after a save fails at any step, the next try puts it right, even if the change is undone" {
+  var keeper = Keeper.new("out.csv", "station"), first = app_of([1]), second = app_of([1, 1])
+  keeper.keep(edit first)
+  changes = each(0..=8)
+  Fs.failing_changes = [changes]
+  keeper.keep(edit second)
+  if changes == 8 { expect second.save_error is none }  // So no step was left out.
+  Fs.failing_changes = []
+
+  var next = if each(false, true) { first } else { second }
+  keeper.keep(edit next)
+  expect next.save_error is none and io.read_text("out.csv") == sheet_of(next)
+  expect io.list_names(".").size == 1
+}
+
+test "a full disk leaves the last catalog, until there's room" {
+  var keeper = Keeper.new("out.csv", "station"), first = app_of([1]), second = app_of([1, 1])
+  keeper.keep(edit first)
+  Fs.free_bytes = 10
+  keeper.keep(edit second)
+  expect second.save_error is not none and io.read_text("out.csv") == sheet_of(first)
+  Fs.free_bytes = 1_000_000
+  keeper.keep(edit second)
+  expect second.save_error is none and io.read_text("out.csv") == sheet_of(second)
+}
