@@ -6,6 +6,7 @@ import ./recordings {
   add_wave, block, dropouts, noise, noisy_quakes, one_quake, quakes, quiet_ground, rate, with_din,
 }
 import ./samples { Rate }
+import ./sheet
 import ./station { Settings }
 
 fn app_of(text: Text, band: Band? = none) -> App {
@@ -487,4 +488,28 @@ test "both edges of any band are marked and named at 80 columns, at any rate" (
   axis = chart_rows(render(edit app, "s"))[6]
   expect axis.count("▲") == 2
   expect [low, high].all(edge => axis.contains("{edge}▲") or axis.contains("▲{edge}"))
+}
+
+type Sources = List<u8> where it.size <= 8
+
+test "each line of the catalog says what the screen does about that event" (sources: Sources) {
+  var app =
+    app_of(block(quakes(sources.map(source => Int(source) % 4))), each(none, Band.read("2-8")))
+  rows = sheet.text(app.station.catalog, app.band()).lines()[1..].map(line => copy line)
+  expect title_of(edit app).contains(" {rows.size} event")
+  for row in reverse rows {
+    [event, onset, _, size, family, closest, alike, band] =
+      row.split(',').list() else panic("there are eight fields")
+    lines = render(edit app, left).text().lines().map(line => copy line)
+    expect lines[0].contains(" {band} Hz ") == (band != "")
+    expect lines[14].contains("Event {event} and its closest")
+    name: Str = if family == "" { "•" } else { family }
+    expect lines[15].contains("│{name} {onset[5..10]} {onset[11..19]}  size {size} ")
+    if closest.to_int() is some(number) {
+      its_onset = rows[number - 1].split(',').list()[1]
+      expect lines[18].contains(" {its_onset[11..19]} ") and lines[18].contains(" {alike}% alike")
+    } else {
+      expect lines[18].contains("no earlier event") and alike == ""
+    }
+  }
 }
