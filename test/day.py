@@ -1,6 +1,7 @@
 #!/usr/bin/env python3
 """Runs the built program, $PROGRAM, on a pseudo-terminal with a busy day at 100 samples a second,
-and then grows the file under it and changes the band. An argument gives another number of hours."""
+and then grows the file under it and changes the band, while a thread keeps reading the catalog.
+An argument gives another number of hours."""
 import datetime
 import fcntl
 import math
@@ -13,12 +14,14 @@ import struct
 import subprocess
 import sys
 import termios
+import threading
 import time
 
 RATE = 100
 HOURS = int(sys.argv[1]) if len(sys.argv) > 1 else 24
 START = datetime.datetime(2027, 1, 9)
 FILLS = {3: ["0\n"] * 30, 6: ["-2147483648\n"]}
+CATALOG = "later/day.csv"
 random.seed(1)
 
 
@@ -63,6 +66,35 @@ def wait_for(text):
             os.write(keyboard, b"\x0c")
 
 
+def read_catalog():
+    """Adds each different text that the catalog has to `catalogs`. It's "" while that's missing."""
+    while program.poll() is None:
+        text = ""
+        if os.path.exists(CATALOG):
+            with open(CATALOG) as catalog:
+                text = catalog.read()
+        if text != catalogs[-1]:
+            catalogs.append(text)
+        time.sleep(0.0002)
+
+
+def summary(text):
+    """Returns a whole catalog's number of events, its number of families and its band."""
+    header, *lines, rest = text.split("\n")
+    assert header == "event,onset,peak,size,family,closest,alike,band" and rest == ""
+    rows = [line.split(",") for line in lines]
+    assert [(row[0], len(row)) for row in rows] == [(str(i + 1), 8) for i in range(len(rows))]
+    (band,) = {row[7] for row in rows}
+    return len(rows), len({row[4] for row in rows}), band
+
+
+def wait_for_catalog(count):
+    deadline = time.monotonic() + 30
+    while len(catalogs) <= count:
+        assert time.monotonic() < deadline, f"catalog {count} wasn't saved"
+        time.sleep(0.05)
+
+
 SOURCES = [[random.gauss(0, 1) * math.exp(-i / RATE) for i in range(5 * RATE)] for _ in range(5)]
 PIECES = [two_minutes(source, counts) for counts in (150, 900, 40000) for source in SOURCES]
 blocks = HOURS * 30
@@ -72,11 +104,18 @@ with open("day.slist", "w") as file:
 keyboard, terminal = pty.openpty()
 fcntl.ioctl(terminal, termios.TIOCSWINSZ, struct.pack("4H", 40, 130, 0, 0))
 began = time.monotonic()
-program = subprocess.Popen([os.environ["PROGRAM"], "day.slist"], stdin=terminal, stdout=terminal)
+command = [os.environ["PROGRAM"], "day.slist", "--catalog", CATALOG]
+program = subprocess.Popen(command, stdin=terminal, stdout=terminal)
 os.close(terminal)
+catalogs = [""]
+threading.Thread(target=read_catalog, daemon=True).start()
 try:
     wait_for(f"{blocks:,} events, 5 families")
     print(f"{HOURS} hours took {time.monotonic() - began:.1f} s")
+
+    wait_for("can't be saved")
+    os.mkdir("later")
+    wait_for_catalog(1)
 
     # The next block arrives in pieces that cut through its header and its numbers.
     more = block(blocks).encode()
@@ -86,6 +125,7 @@ try:
             time.sleep(0.3)
 
     wait_for(f"{blocks + 1:,} events, 5 families")
+    wait_for_catalog(2)
     os.write(keyboard, b"[[")
     wait_for(f"Event {blocks + 1 - 5} and its closest")
 
@@ -99,6 +139,7 @@ try:
     wait_for(f"{blocks + 1:,} events, 5 families")
     print(f"with the band 1-4, they took {time.monotonic() - began:.1f} s")
 
+    wait_for_catalog(3)
     os.write(keyboard, b"s")
     wait_for("strongest:")
     os.write(keyboard, b"q")
@@ -108,5 +149,10 @@ try:
     except OSError:
         pass  # On Linux, this is how a read says that the program has closed the terminal.
     assert program.wait() == 0
+
+    # On a short recording, the band 2-8 may have had time for a catalog of its own.
+    saved = [summary(text) for text in catalogs[1:]]
+    assert saved[:2] == [(blocks, 5, ""), (blocks + 1, 5, "")], saved
+    assert saved[-1] == (blocks + 1, 5, "1-4") and (len(saved) == 3 or HOURS < 24), saved
 finally:
     program.kill()
