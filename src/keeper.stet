@@ -17,6 +17,25 @@ pub fn Keeper.new(path: Path, samples: Path?) -> Keeper { Keeper { path, samples
 
 // Saves the catalog if it has changed, or if the last try failed.
 pub fn Keeper.keep(edit self, edit app: App) {
+  // What's saved is the text of the events that are on the screen, and never while it says READING.
+  claim before io.save(_, bytes, _) {
+    old app.percent_read is none
+      and old app.has_all_samples
+      and bytes == sheet.text(old app.station.catalog, (old app).band()).bytes
+  }
+
+  // The same text isn't saved twice running.
+  claim before io.save(_, bytes, _) {
+    not (old @saved is some(last_text) and last_text.bytes == bytes)
+  }
+
+  // Once it has caught up, the file is up to date, or else the screen says why.
+  claim if (old app).is_caught_up() {
+    app.save_error is not none or @saved == sheet.text(app.station.catalog, app.band())
+  }
+
+  claim if @saved is not none and @saved != old @saved { io.save returned _ }
+
   if not app.is_caught_up() { return }
   text = sheet.text(app.station.catalog, app.band())
   if @saved == text { return }
@@ -29,6 +48,8 @@ pub fn Keeper.keep(edit self, edit app: App) {
 
 // Returns why it couldn't. The reason comes first, since a long path would push it off the screen.
 fn Keeper.save(edit self, text: Str) -> Text? {
+  claim before io.save(_, _, _) { last Keeper.is_sample_file returned false }
+
   {
     if @is_sample_file() { return "it would replace the sample file" }
     io.save(@path, text)

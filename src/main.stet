@@ -16,6 +16,10 @@ import ./station { Settings }
 import ./valley { Valley }
 import ./view
 
+// The catalog is all that's written, and only by replacing it whole.
+claim never uses files except [files.read, io.save]
+claim never uses io.save except [Keeper.keep]
+
 type Percent = Int where 1 <= it <= 100
 
 // Draws a station's growing SLIST file, picks out earthquakes and sorts them into families.
