@@ -50,7 +50,8 @@ None.
 - With a band, a title that's too long for the screen leaves out the date. On a narrow screen, the reminders of the keys are shortened.
 - The spectrum's frequencies are on a logarithmic scale too. It marks the edges only of a band that's in use.
 - A fill isn't ground, so the spectrum has too few samples during one, and for eight seconds after it.
-- A catalog's PATH that leads to the sample file, by any name, can't be saved, since rule 7 comes first. That's a red line like any other failure.
+- A catalog's PATH that leads to the sample file, by any name, can't be saved, since rule 7 comes first. That's a red line like any other failure, and it stays while the sample file is missing.
 - A change to the catalog is a change to its text. So a change of band that leaves the same lines saves nothing, and a catalog that someone else removes or edits stays so until the next change.
 - The last catalog also stays while the demo hurries through its history, and from when the sample file is replaced until the new one has been read. A save that failed isn't tried again while the program is catching up, and its red line stays.
+- A time after the year 9999 is that year's last moment, in the catalog as on the screen.
 - If the catalog's PATH is a symbolic link, the file that it leads to is replaced. A folder, a pipe or a file that the user may not write is left alone, with a red line.

@@ -36,6 +36,7 @@ Each family has a letter and a color. `•` is an event with no family, `╌` is
     tmp/main --demo           # a made-up rift valley, at twenty times life
     tmp/main station.slist    # your own file
     tmp/main station.slist --band 3-15
+    tmp/main station.slist --catalog events.csv
 
 The terminal needs Braille characters, and looks best with a dark background.
 
@@ -60,6 +61,26 @@ Time only goes forward, so a block that's dated far ahead shuts out those after 
 | b B | Step to the next or previous band |
 | s | Show or hide the spectrum |
 | q | Quit |
+
+## The catalog
+`--catalog PATH` keeps the events in a CSV file, oldest first, for a sample file or the demo. Without it, nothing is written.
+
+    event,onset,peak,size,family,closest,alike,band
+    1,2027-01-09T00:01:00.530Z,2027-01-09T00:01:00.610Z,295,A,,,
+    2,2027-01-09T00:02:20.540Z,2027-01-09T00:02:20.540Z,292,A,1,84,
+
+| Field | What it gives, or else it's empty |
+|-|-|
+| `event` | Its number on the screen |
+| `onset`, `peak` | The times of its onset and its largest swing, in UTC, rounded down to a millisecond |
+| `size` | Its size in counts, to the nearest whole number |
+| `family` | Its family's name |
+| `closest`, `alike` | The number of the earlier event that it's most like, even if they don't match, and the screen's percentage for that |
+| `band` | The band in use, such as `3-15` |
+
+It's first saved once the program has caught up with the samples, and **replaces whatever is at PATH**, unless that's the sample file. After that it's saved within a second of each change, and not otherwise. While the title says READING, the last catalog stays. Each save puts a whole new file in the old one's place, so another program never finds it half written, and has to open it again to see a change.
+
+If it can't be saved, a red line says why. The program goes on watching, and keeps trying until it succeeds.
 
 ## Bands and the spectrum
 A pump's hum or a storm's swell can hide small quakes. `s` shows where the noise is, in the chart's place:
@@ -103,7 +124,7 @@ A band never moves a wave earlier, but a low one delays it, by up to about a sec
 
 **An event's samples** are those within eleven seconds of its largest swing, or with a band, from sixteen seconds before it to eleven after. In the rare case that the second that set it off is outside them, they stretch to take that in, and a quarter of a second more on each side, or with a band, 5¼ seconds before it. To make an event uniformly larger, multiply all of those.
 
-One station can't always tell a second wave from a second quake. Two quakes within ten seconds become one event, and waves whose largest swings are more than 10¾ seconds apart may be listed separately. With LOW at 1 or 2, that can happen to a slow wave that begins in the tenth second. Without a band, the filter can put a strong quake's onset up to a quarter of a second before its first wave.
+One station can't always tell a second wave from a second quake. Two quakes within ten seconds become one event, and with any band or none, waves whose largest swings are more than 10¾ seconds apart may be listed separately. With LOW at 1 or 2, that can happen to a slow wave that begins in the tenth second. Without a band, the filter can put a strong quake's onset up to a quarter of a second before its first wave.
 
 Only an event's two tallest waves count, so a source with three of nearly equal height can still be split. An event that holds quakes from two sources matches one of them at most, unless the quakes overlap and are already somewhat alike. Two such events that match each other can also link the sources.
 
@@ -126,10 +147,11 @@ These hold for the events that a station lists, whatever bytes its file has, wit
 - **Gaps.** Every sample from 31 seconds before an event, or 36 with a band, until its end was read from the file, and none is part of a fill. What's taken out as a fill is exactly the three kinds above, and the detector forgets everything at a gap. A block that's a sample late and a word that isn't a 32-bit number leave their time empty. So does a clock that's set back, for one sample, if the new block has something else in place of the latest sample. After a comma or a NUL byte among samples, no sample is used until the next good header. Each word or header that's left out is counted. Splitting the bytes into words and headers, and parsing a header, are only tested.
 - **Jitter.** A block that's on time to within half a sample, counting from the last late one, leaves no gap. After an outage of three samples or more, a block is placed within half a sample of its header's time, and no block is more than two samples from it.
 - **Ten seconds.** Every event lasts at least ten seconds from its largest swing and ends before the next begins, and no two have their largest swings within ten seconds of each other. That's for times up to the year 20,000, where the clock stops.
-- **Triggering.** The trigger and the filter without a band follow the formulas above, and a shape is made from the filtered samples around the event's largest swing. The events are exactly those that steps 2 and 3 describe, less any that a gap cuts into, and each has the first onset that leads to its largest swing. That a clear quake whose waves come within ten seconds is listed once is only tested.
+- **Triggering.** The trigger and the filter without a band follow the formulas above, and a shape is made from the filtered samples around the event's largest swing. The events are exactly those that steps 2 and 3 describe, less any that a gap cuts into, and each has the first onset that leads to its largest swing. That a clear quake is listed once, if its waves come within ten seconds and peak within 10¾, is only tested.
 - **Bands.** A band's motion is a fixed weighted sum of the samples up to that moment, so it holds nothing of a wave that's yet to come. The weights add up to zero, so the sensor's offset has no effect. `b` and `B` never choose a band that's known not to fit, and leave the station exactly as a fresh start with that band does. That the file is then read again from the top is only tested, with changes made while it grows and is being read. So are the ring's order, and how much of each tone a band keeps, which is tried for every band up to 25 samples a second, and for extreme and random ones up to 1000.
 - **Arrival.** However the file's bytes are divided on arrival, the trace, the events and the families are the same, even if they're divided inside a fill or between a quake's waves. That it doesn't matter how the samples are divided into blocks is only tested.
+- **The catalog.** It's the only thing that's written, and only by replacing the whole file. Each save is made from the events, families and band that the screen is then drawn from, and never while the title says READING. Whenever the program looks at it after catching up, it has saved the latest text or has a reason to show for not doing so, and it doesn't save again a text that it has just saved. Each save checks first that PATH isn't the sample file. Telling that, knowing when it has caught up, what each line says, and saving within a second are only tested. So is that a reader never finds half a file, with a failing disk, a power cut, and a real reader beside the built program.
 
-That real quakes are found is only tested, on made-up stations and not on a real recording. So are following the file, the screen, the spectrum, and the sizes and waits that it shows. The runtime lets the program read its one file and write none.
+That real quakes are found is only tested, on made-up stations and not on a real recording. So are following the file, the screen, the spectrum, and the sizes and waits that it shows. The runtime lets the program read its sample file, and write only the catalog.
 
 The proofs say nothing about a run that panics, and arithmetic that isn't proved to fit is checked at run time. That a damaged file causes no panic is only tested, by damaging one at random and drawing the screen for it.
