@@ -140,18 +140,26 @@ Other fills, such as a shorter run of zeros or a sloping line, can't be told fro
 A day with 720 events at 100 samples a second takes about 3 to 5 seconds to read, and up to about 7 with any band. Since each event is compared with all earlier ones, four such days take about 50. At 1000 samples a second, one such day takes about 200 MB and 40 seconds, or 45 with 10-40, 70 with 3-15, and 110 to 160 with a band from 1 Hz. If every event has a second wave, reading takes up to about twice the time and memory. Keys work meanwhile.
 
 ## What's proved
-These hold for the events that a station lists, whatever bytes its file has, with any band or none.
+These hold whatever bytes the file has, with any band or none.
 
-- **Families.** An event is in at most one family, and no later event moves it. It joins the family of its best match among the events that have one, and the earliest wins a tie. It's in a family only if it matches another member, and two that match both have one. Working out how alike two shapes are is only tested: against the textbook formula at any rate, on repeats with either of two waves the taller, and on events that hold quakes from two sources.
-- **Size.** Multiply an event's samples by a positive factor, about any offset. It's still listed, with the same largest swing and exactly the same shape, however much sooner it triggers. That takes three things. The copy has no gap. The power of the 30 seconds of background at its old onset has grown no more than its own, which a much larger event just before can spoil. And multiplying leaves no step tall enough to take over that onset as a glitch, which it can't if it begins twelve seconds before the onset, or seventeen with a band. Multiply each event in a file by a factor of its own, and the families are exactly the same, unless a step in the noise adds an event.
-- **Gaps.** Every sample from 31 seconds before an event, or 36 with a band, until its end was read from the file, and none is part of a fill. What's taken out as a fill is exactly the three kinds above, and the detector forgets everything at a gap. A block that's a sample late and a word that isn't a 32-bit number leave their time empty. So does a clock that's set back, for one sample, if the new block has something else in place of the latest sample. After a comma or a NUL byte among samples, no sample is used until the next good header. Each word or header that's left out is counted. Splitting the bytes into words and headers, and parsing a header, are only tested.
-- **Jitter.** A block that's on time to within half a sample, counting from the last late one, leaves no gap. After an outage of three samples or more, a block is placed within half a sample of its header's time, and no block is more than two samples from it.
-- **Ten seconds.** Every event lasts at least ten seconds from its largest swing and ends before the next begins, and no two have their largest swings within ten seconds of each other. That's for times up to the year 20,000, where the clock stops.
-- **Triggering.** The trigger and the filter without a band follow the formulas above, and a shape is made from the filtered samples around the event's largest swing. The events are exactly those that steps 2 and 3 describe, less any that a gap cuts into, and each has the first onset that leads to its largest swing. That a clear quake is listed once, if its waves come within ten seconds and peak within 10¾, is only tested.
-- **Bands.** A band's motion is a fixed weighted sum of the samples up to that moment, so it holds nothing of a wave that's yet to come. The weights add up to zero, so the sensor's offset has no effect. `b` and `B` never choose a band that's known not to fit, and leave the station exactly as a fresh start with that band does. That the file is then read again from the top is only tested, with changes made while it grows and is being read. So are the ring's order, and how much of each tone a band keeps, which is tried for every band up to 25 samples a second, and for extreme and random ones up to 1000.
+- **Families.** An event is in at most one family, and no later event moves it. It joins the family of its best match among the events that have one, and the earliest wins a tie. It's in a family only if it matches another member, and two that match both have one. Working out how alike two events are is only tested. So it isn't proved that repeats of one quake share a family, and REVIEWS.md has two cases where they don't.
+- **Size.** Multiply an event's samples by a positive factor, about any offset and with no rounding. It's still listed, with its largest swing at the same time and exactly the same shape, however much sooner it triggers. Do that to every event, each with its own factor, and the families are the same, unless a step in the noise adds an event. Each copy has to meet three conditions:
+  - It has no gap.
+  - The power of the 30 seconds of background at its old onset has grown no more than its own. A much larger event just before can spoil that. So can the step that's left by multiplying about a value far from the sensor's offset, and the event may then be lost.
+  - No such step takes over that onset as a glitch. None can if the multiplying begins twelve seconds before the onset, or seventeen with a band.
+- **Gaps.** Every sample from 31 seconds before an event, or 36 with a band, until its end was read from the file, and none is part of a fill. The fills that are taken out are exactly the three kinds above, and the detector forgets everything at a gap.
+- **Damage.** A block that's a sample late leaves a gap, and so does a word that isn't a 32-bit number. So does a clock that's set back, if the new block has something else in place of the latest sample. After a comma or a NUL byte among samples, no sample is used until the next good header. Each finished word or header that's left out is counted. Splitting the bytes into words and headers, and parsing a header, are only tested.
+- **Jitter.** A block that's on time to within half a sample, counting from the last late one, leaves no gap. After an outage of three samples or more, a block is placed within half a sample of its header's time. No block is placed more than two samples from it.
+- **Ten seconds.** Every event lasts at least ten seconds from its largest swing, and ends before the next begins. No two have their largest swings within ten seconds of each other. That's for times up to the year 20,000, where the clock stops.
+- **Triggering.** The filter without a band follows step 1 above. The events are exactly those that steps 2 and 3 describe, less any that a gap cuts into. Each has the first onset that leads to its largest swing, and its shape is made from the filtered samples around that swing. That a clear quake is listed once, if its waves come within ten seconds and peak within 10¾, is only tested.
+- **Bands.** A band never shows a wave before it comes, and the sensor's offset has no effect on it. `b` and `B` never choose a band that's known not to fit, and they clear away all that was heard with the last one. Reading the file again from the top, the order of the bands, and how much of each tone a band keeps are only tested.
 - **Arrival.** However the file's bytes are divided on arrival, the trace, the events and the families are the same, even if they're divided inside a fill or between a quake's waves. That it doesn't matter how the samples are divided into blocks is only tested.
-- **The catalog.** It's the only thing that's written, and only by replacing the whole file. Each save is made from the events, families and band that the screen is then drawn from, and never while the title says READING. Whenever the program looks at it after catching up, it has saved the latest text or has a reason to show for not doing so, and it doesn't save again a text that it has just saved. Each save checks first that PATH isn't the sample file. Telling that, knowing when it has caught up, what each line says, and saving within a second are only tested. So is that a reader never finds half a file, with a failing disk, a power cut, and a real reader beside the built program.
+- **The catalog.** It's the only file that's written, and only by replacing it whole. Each save is made from the current events, families and band, and never while the title says READING. A text that has just been saved isn't saved again. Once the program has caught up, each try leaves the catalog up to date, or else gives a reason why not. These are only tested:
+  - What each line says, and that it agrees with the screen.
+  - Knowing when the program has caught up, and saving within a second.
+  - That the sample file is never replaced. It's proved that each save checks first, but not that the check is right.
+  - That a reader never finds half a file, even with a failing disk or a power cut.
 
-That real quakes are found is only tested, on made-up stations and not on a real recording. So are following the file, the screen, the spectrum, and the sizes and waits that it shows. The runtime lets the program read its sample file, and write only the catalog.
+The proofs count time in samples. An event's time in UTC, its size in counts and the choice of its closest are only tested, on the screen and in the catalog. So are `--trigger` and `--alike`, following the file, the spectrum, and all else that the screen shows. That real quakes are found is only tested on made-up stations, and not on a real recording. The runtime lets the program read its sample file, and write only the catalog.
 
 The proofs say nothing about a run that panics, and arithmetic that isn't proved to fit is checked at run time. That a damaged file causes no panic is only tested, by damaging one at random and drawing the screen for it.
