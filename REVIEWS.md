@@ -33,7 +33,7 @@ I ran the built program in a terminal, and read its screen and its catalog. I fo
     3,2027-01-09T00:03:39.840Z,2027-01-09T00:03:40.010Z,9617,A,1,99,
     4,2027-01-09T00:04:59.810Z,2027-01-09T00:05:00.010Z,6797,B,2,99,
 
-**How often.** The same happens at 12.5 Hz and 50 sps, 10 Hz and 40 sps, and 5 Hz and 20 sps. A tone at a fifth of the rate only just matches, at 81% or 82%. With twelve repeats at random times, 1 of 5 sources of 2 to 40 Hz at 100 sps was split, and so was 1 of 5 of 1 to 8 Hz at 20 sps. None was whose tones all stayed under 30 Hz at 100 sps.
+**How often.** The same happens at 12.5 Hz and 50 sps, 10 Hz and 40 sps, and 5 Hz and 20 sps. A tone at a fifth of the rate only just matches, at 81% or 82%. With twelve repeats at random times, 1 of 5 sources of 2 to 40 Hz at 100 sps was split, and so was 1 of 5 of 1 to 8 Hz at 20 sps. None of 15 was that spread from 2 Hz to 15, 25 or 30 Hz at 100 sps.
 
 ### For the owner to decide
 These follow the rules as they're written, or nearly, but could hurt. I saw each one.
