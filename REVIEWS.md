@@ -56,3 +56,45 @@ These follow the rules as they're written, or nearly, but could hurt. I saw each
 - **The screen:** 1,500 random keys in the demo, while the terminal changed between 1 and 250 columns and between 1 and 70 rows. Nothing panicked.
 
 I didn't try a file that the user may not write, a full disk, or a real recording.
+
+## 2027-01-09, a second review, at 58c7d2b
+I ran the built program in a terminal, and looked where the review above didn't. The code is the same, so its two bugs stand. I found one more. *Ground* is as above.
+
+### Bug 3. Repeats get no family when a brief wave is the taller
+**Input.** One block of 380 seconds of ground at 100 samples a second, from 2027-01-09 00:00:00, read with the default options. There are quakes at 60, 140, 220 and 300 s, each with two waves that last for t = 0, 0.01, … 11.99.
+- The first adds round(H × e^(−10t) × sin(2π × 12t)), where H is 350, 500, 350 and 500.
+- The second begins 7 s later, and is the same in all four. It adds round(320 × e^(−0.5t) × sin(2π × 7t)).
+
+**Right answer.** 4 events, all in A, by rule 12: "Clear repeats of one quake share one family, whichever of two waves within ten seconds is the taller." They're clear, since each wave is over nine times the noise's largest swing, and all four events are larger than those of the ticket's case 1. With H = 350 in all four, or with no first wave, they're all in A, at 95% or 96%. README.md excepts a taller glitch, but this is a wave of several swings that comes with every repeat. Its steps 4 and 5 do lead to this answer, so they and rule 12 disagree.
+
+**What it did.** The two larger repeats have no family, with no warning. So A has half of the repeats and twice the true wait.
+
+    1,2027-01-09T00:01:00.030Z,2027-01-09T00:01:07.100Z,342,A,,,
+    2,2027-01-09T00:02:20.020Z,2027-01-09T00:02:20.020Z,389,,1,63,
+    3,2027-01-09T00:03:40.030Z,2027-01-09T00:03:47.110Z,336,A,1,96,
+    4,2027-01-09T00:05:00.020Z,2027-01-09T00:05:00.020Z,421,,2,72,
+
+With H = 500 in all four, the quakes are exactly the same, and the screen says "4 events, 0 families" and "No two events match yet." At 600 there's still no family, and at 700 there's one again. It also happens when the brief wave comes second.
+
+**How often.** It's the small quakes that suffer. I made random sources with a first wave that faded in 0.05 to 0.2 s, and a lasting one 5½ to 9 s later, each of 12 tones. Then I raised the first from 0.7 to 1.3 times the second's height. With a second wave of 200 to 400 counts, 194 of 200 sources had all four repeats in A before, and only 43 of those did after. With 400 to 800 counts, 5 of 200 lost repeats.
+
+### For the owner to decide
+These follow the rules as they're written, or nearly, but could hurt. I saw each one.
+1. **Two sources share a family if just their taller waves are alike.** Both began with 5000 × e^(−10t) at 12 Hz. One had 3000 × e^(−0.5t) at 7 Hz 6 s later, and the other had that at 3 Hz 9 s later. All were in A at 99%, though most of their shaking had nothing in common.
+2. **Without a band, a size depends on the pitch.** A swing of 10,000 counts had size 3762 at 1 Hz, 12061 at 3 Hz and 8789 at 5 Hz. README.md says "A size is the largest swing, in counts", and the catalog is for comparing with other stations.
+3. **A short fill of zeros can trigger under a swell,** when the ground is passing near zero. With a swell of 6000 at 0.2 Hz, 4 of 200 fills of 30 zeros were listed as events, with no band and with 3-15. Three at the same point of the swell made a family.
+4. **Samples that are written into space set aside for them are never read.** A file had the first 100 seconds of the ticket's case 1, and then 400,000 NUL bytes. I wrote the rest over those. The title stayed at WATCHING and 1 event, with no yellow line.
+5. **The spectrum shows a swell as shaking at 1 Hz.** Under a swell of 50,000 at 0.2 Hz, case 1's quakes of 7 Hz read "strongest: event 1 Hz", though nothing was added at 1 Hz. At 30,000 they read 7 Hz. A swell of 6000 is enough for "noise 1 Hz".
+6. **The chart of a swarm that has ended can't be read.** Twenty repeats in the first 35 minutes of a day were squeezed into two columns by its end, even with one of them chosen.
+7. **Families can share a color.** Among A to Z, three pairs did with `TERM=xterm-256color` and no `COLORTERM`. With `TERM=screen`, `xterm` or `linux` there were six colors, and A and D had the same one.
+8. **Two rare kinds of text lose samples with no yellow line.** If a header's line break is missing and each sample has its own line, as in `Counts3990`, the first sample is lost and the block is one sample early. And a file whose samples are separated by vertical tabs shows "Waiting for samples…".
+
+### What else I tried, and found right
+- **The command line:** options before and after FILE, with `=`, and out of range. Names with spaces, `*` or a leading dash, and a catalog's that isn't UTF-8. Input or output that isn't a terminal, and a named pipe as the sample file.
+- **The catalog:** a save that fails on a limit to the file's size gave a red line, kept the old catalog and left nothing behind. A save keeps the file's permissions, and came within a second while a key was held down.
+- **While it runs:** the file cut short and grown again, or replaced by a pipe. Ctrl-C, Ctrl-S, SIGTERM, SIGHUP and a closed terminal.
+- **Rule 13:** 20 runs of random band keys, appends and cuts on two hours with gaps each ended with the catalog of a fresh start. In 25 demos, each had four families, and the same events after `b` and `B`.
+- **Signals:** 600 random sources, with one slow swelling wave, a long ringing tone or a coda of up to a minute. Each had its four repeats listed once, in one family. So did three repeats at nine rates from 10 to 1000 sps.
+- **Headers:** other units, names, and forms of the time and the rate. A day in 86,400 blocks, with or without a gap after each, or on one line, took under 2 s.
+
+I didn't try a file that the user may not write, a disk that's really full, or a real recording.
