@@ -324,6 +324,38 @@ test "the catalog never takes the sample file's place, by any name, even while t
   })
 }
 
+test "with the two names swapped, the recording and the catalog both stay as they were" {
+  io.save("events.csv", three_quakes_sheet)
+  Env.arguments = ["events.csv"]
+  keep_catalog_of(three_quakes(), "station")
+  while_running(() => {
+    expect next_red_lines()
+      == ["The catalog can't be saved: the file there isn't a catalog (station)"]
+    expect io.read_text("station") == three_quakes()
+    expect io.read_text("events.csv") == three_quakes_sheet
+  })
+}
+
+test "a file that isn't a catalog is left alone, and the catalog is saved once that's removed" {
+  keep_catalog_of(three_quakes())
+  io.save("out.csv", "hello\n")
+  while_running(() => {
+    expect next_catalog() == "hello\n"
+    expect next_screen().contains("3 events") and next_red_lines().size == 1
+    io.remove("out.csv")
+    expect next_catalog() == three_quakes_sheet and next_red_lines().is_empty()
+  })
+}
+
+test "the catalog isn't written to a device" {
+  Fs.files["/dev/stdout"] = []
+  keep_catalog_of(three_quakes(), "/dev/stdout")
+  while_running(() => {
+    expect next_red_lines() == ["The catalog can't be saved: not a regular file (/dev/stdout)"]
+    expect Fs.files["/dev/stdout"].is_empty()
+  })
+}
+
 // A read that runs out of time after one poll.
 fn read_once(edit follower: Follower, edit app: App) {
   now = Clock.monotonic()
