@@ -24,6 +24,19 @@ pub fn Keeper.keep(edit self, edit app: App) {
       and bytes == sheet.text(old app.station.catalog, (old app).band()).bytes
   }
 
+  // Whatever it replaces has just been seen to be a plain file that's empty or a catalog.
+  claim before io.save(path, _, _) {
+    last io.stat(looked_at) returned found
+      and looked_at == path
+      and if found is some(stat) {
+        stat.kind is :file and every contents: List<u8> {
+          if io.holds(path.display(), contents) {
+            contents.is_empty() or contents.starts_with("event,onset,")
+          }
+        }
+      }
+  }
+
   // The same text isn't saved twice running.
   claim before io.save(_, bytes, _) {
     not (old @saved is some(last_text) and last_text.bytes == bytes)

@@ -1,3 +1,4 @@
+import file_details
 import system { FakeDisk }
 import ./recordings { block, quakes }
 
@@ -59,4 +60,50 @@ test "a full disk leaves the last catalog, until there's room" {
   Fs.free_bytes = 1_000_000
   keeper.keep(edit second)
   expect second.save_error is none and io.read_text("out.csv") == sheet_of(second)
+}
+
+// What's at the path begins as a catalog does for `kept` bytes, and may have come since the last
+// save.
+test "a file is replaced just if it's empty or begins as a catalog does" (
+  kept: u8,
+  rest: List<u8>,
+  was_saved_before: Bool,
+) {
+  run_as_written()
+  var keeper = Keeper.new("out.csv", "station"), first = app_of([]), second = app_of([1])
+  if was_saved_before { keeper.keep(edit first) }
+  there = concat([sheet_of(first).bytes[..Int(kept) % 16], rest])
+  io.save("out.csv", there)
+  keeper.keep(edit second)
+  if there.is_empty() or there.starts_with("event,onset,") {
+    expect second.save_error is none and io.read_text("out.csv") == sheet_of(second)
+  } else {
+    expect second.save_error is not none and io.read("out.csv") == there
+  }
+}
+
+test "a folder, a pipe, a link to a recording and a file that can't be read are left alone" {
+  var keeper = Keeper.new("out.csv", "station"), app = app_of([1])
+  io.save("recording", block(quakes([])))
+  match each(0..4) {
+    0 => io.make_folders("out.csv")
+    1 => file_details.make_pipe("out.csv", 0o644)
+    2 => file_details.make_symlink("recording", "out.csv")
+    else => {
+      io.save("out.csv", sheet_of(app))
+      file_details.chmod("out.csv", 0o200)
+    }
+  }
+
+  before = io.stat("out.csv")
+  keeper.keep(edit app)
+  expect app.save_error is not none and io.stat("out.csv") == before
+}
+
+test "the sample file isn't replaced, even when it's empty or a catalog" {
+  var keeper = Keeper.new("station", "station"), app = app_of([])
+  there: Text = each("", recordings.three_quakes_sheet)
+  io.save("station", there)
+  keeper.keep(edit app)
+  expect app.save_error is not none and io.read_text("station") == there
 }
