@@ -20,6 +20,7 @@ None.
 14. The sensor's offset has no effect on a band, and no band puts an onset over a quarter of a second before its quake's first wave.
 15. A saved catalog has exactly the events and families that the screen had then.
 16. Another program that reads the catalog never finds it half written.
+17. The catalog never replaces anything but an empty file or a catalog.
 
 ## Other rules that a user would notice
 - A stronger quake over the *same* noise has a cleaner shape, so it can join a family that a barely visible one misses. Its tail can also hide the next quake.
@@ -41,7 +42,7 @@ None.
 - Where a block overlaps the latest sample, it has to repeat that sample. If it has another number or a bad word there that doesn't end it, the sample after is skipped too, which leaves a gap.
 - If the first or last kilobyte of what has been read changes, the program starts again from the top of the file, and names the families afresh. It keeps the zoom, the gain, the band and whether the spectrum is shown.
 - A file that can't be read at the start is an error, with exit code 1. Later it's a red line, and the program keeps trying.
-- Only the catalog is saved, and it's never read back. The same file and options always give the same events and families.
+- Only the catalog is saved, and no event is read back from it. The same file and options always give the same events and families.
 - The drum shows the filtered trace. Its scale comes from the noise in the first five minutes, and the pen stops at the next line.
 - The chart's sizes are on a logarithmic scale. It shows the latest repeats that fit, or those around the chosen event.
 - Under 110 columns, a chosen event's wiggles replace the chart, and the spectrum replaces either. Under 17 rows, only the drum is shown.
@@ -54,4 +55,4 @@ None.
 - A change to the catalog is a change to its text. So a change of band that leaves the same lines saves nothing, and a catalog that someone else removes or edits stays so until the next change.
 - The last catalog also stays while the demo hurries through its history, and from when the sample file is replaced until the new one has been read. A save that failed isn't tried again while the program is catching up, and its red line stays.
 - A time after the year 9999 is that year's last moment, in the catalog as on the screen.
-- If the catalog's PATH is a symbolic link, the file that it leads to is replaced. A folder, a pipe or a file that the user may not write is left alone, with a red line.
+- If the catalog's PATH is a symbolic link, what counts is the file that it leads to, and the link stays. A file that the user may not write is left alone, with a red line.

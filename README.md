@@ -78,7 +78,9 @@ Time only goes forward, so a block that's dated far ahead shuts out those after 
 | `closest`, `alike` | The number of the earlier event that it's most like, even if they don't match, and the screen's percentage for that |
 | `band` | The band in use, such as `3-15` |
 
-It's first saved once the program has caught up with the samples, and **replaces whatever is at PATH**, unless that's the sample file. After that it's saved within a second of each change, and not otherwise. While the title says READING, the last catalog stays. Each save puts a whole new file in the old one's place, so another program never finds it half written, and has to open it again to see a change.
+It's first saved once the program has caught up with the samples, and after that within a second of each change, and not otherwise. While the title says READING, the last catalog stays. Each save puts a whole new file in the old one's place, so another program never finds it half written, and has to open it again to see a change.
+
+**A save replaces only a plain file that's empty or begins with `event,onset,`,** and never the sample file. The program looks just before each save. If anything else is at PATH, or the file there can't be read, it's left alone and the save fails.
 
 If it can't be saved, a red line says why. The program goes on watching, and keeps trying until it succeeds.
 
@@ -154,7 +156,7 @@ These hold whatever bytes the file has, with any band or none.
 - **Triggering.** The filter without a band follows step 1 above. The events are exactly those that steps 2 and 3 describe, less any that a gap cuts into. Each has the first onset that leads to its largest swing, and its shape is made from the filtered samples around that swing. That a clear quake is listed once, if its waves come within ten seconds and peak within 10¾, is only tested.
 - **Bands.** A band never shows a wave before it comes, and the sensor's offset has no effect on it. `b` and `B` never choose a band that's known not to fit, and they clear away all that was heard with the last one. Reading the file again from the top, the order of the bands, and how much of each tone a band keeps are only tested.
 - **Arrival.** However the file's bytes are divided on arrival, the trace, the events and the families are the same, even if they're divided inside a fill or between a quake's waves. That it doesn't matter how the samples are divided into blocks is only tested.
-- **The catalog.** It's the only file that's written, and only by replacing it whole. Each save is made from the current events, families and band, and never while the title says READING. A text that has just been saved isn't saved again. Once the program has caught up, each try leaves the catalog up to date, or else gives a reason why not. These are only tested:
+- **The catalog.** It's the only file that's written, and only by replacing it whole. Just before each save, the program has seen that PATH is free, or has a plain file that's empty or begins as a catalog does. A file that another program puts there during the save itself isn't seen. Each save is made from the current events, families and band, and never while the title says READING. A text that has just been saved isn't saved again. Once the program has caught up, each try leaves the catalog up to date, or else gives a reason why not. These are only tested:
   - What each line says, and that it agrees with the screen.
   - Knowing when the program has caught up, and saving within a second.
   - That the sample file is never replaced. It's proved that each save checks first, but not that the check is right.

@@ -65,6 +65,7 @@ fn Keeper.save(edit self, text: Str) -> Text? {
 
   {
     if @is_sample_file() { return "it would replace the sample file" }
+    if not may_replace(@path) { return "the file there isn't a catalog ({@path.display()})" }
     io.save(@path, text)
   } catch e {
     return "{e.reason} ({e.path})"
@@ -84,4 +85,16 @@ fn Keeper.is_sample_file(edit self) -> Bool {
   }
 
   @was_sample_file
+}
+
+// Whether `path` is free, or has a file that's empty or a catalog. Anything but a plain file is a
+// failure, and isn't opened, since reading a pipe or a terminal would take its input.
+fn may_replace(path: Path) -> Bool {
+  stat = io.stat(path) else return true
+  if stat.kind is not :file {
+    fail io.error(path, if stat.kind is :folder { :is_folder } else { :not_file })
+  }
+
+  file = io.open(path)
+  file.read_exact(0, 1) is none or file.read_exact(0, sheet.opening.size) == sheet.opening.bytes
 }

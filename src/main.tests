@@ -240,9 +240,9 @@ test "without --catalog, nothing is written" {
   expect Fs.changes_tried == changes
 }
 
-test "the catalog replaces whatever was there, and isn't saved again while nothing changes" {
+test "the catalog replaces an empty file or an older one, and is saved only when it changes" {
   keep_catalog_of(three_quakes())
-  if each(false, true) { io.save("out.csv", three_quakes_sheet.repeat(25)) }
+  if each(none, 0, 25) is some(times) { io.save("out.csv", three_quakes_sheet.repeat(times)) }
   Stdin.after(1500ms, "f[s+z")
   while_running(() => {
     expect next_catalog() == three_quakes_sheet
@@ -351,7 +351,7 @@ test "the catalog isn't written to a device" {
   Fs.files["/dev/stdout"] = []
   keep_catalog_of(three_quakes(), "/dev/stdout")
   while_running(() => {
-    expect next_red_lines() == ["The catalog can't be saved: not a regular file (/dev/stdout)"]
+    expect next_red_lines().size == 1 and next_screen().contains("a pipe, a socket or a device")
     expect Fs.files["/dev/stdout"].is_empty()
   })
 }
@@ -387,7 +387,7 @@ test "whatever happens to the file and the band, only a catalog of all the sampl
   // The spaces make it three polls long.
   var text = block(quakes([1, 1])).replace("\n", "{" ".repeat(50)}\n"), written = text.size * 2 / 3
   var app = App.new(recordings.settings), follower = Follower.new()
-  var keeping = Keeper.new("out.csv", "station"), before = "an older catalog"
+  var keeping = Keeper.new("out.csv", "station"), before: Text = three_quakes_sheet
   io.save("out.csv", before)
   for number, upset in upsets + [:read_all] {
     io.save("station", text.bytes[..written])

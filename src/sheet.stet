@@ -4,7 +4,10 @@ import ./bands { Band }
 import ./catalog { Catalog }
 import ./labels
 
-const header = "event,onset,peak,size,family,closest,alike,band"
+// A file that begins like this is taken for a catalog.
+pub const opening = "event,onset,"
+
+const header = "{opening}peak,size,family,closest,alike,band"
 
 // `band` is the one that's in use.
 pub fn text(catalog: Catalog, band: Band?) -> Text {
