@@ -97,15 +97,21 @@ pub table Speed | rate: Rate {
   thinned       | 250
 }
 
-// Five minutes of even noise at 100 samples a second, with a quake of each of these heights at
-// 60.5, 140.5 and 220.5 seconds.
-pub fn noisy_quakes(heights: [Int]) -> List<Int> {
+// Even noise of up to 30 counts on each side of 4000.
+pub fn noisy_ground(count: Size) -> List<Int> {
   var values = List<Int>(), x = 1
-  for _ in 0..30_000 {
+  for _ in 0..count {
     x = x * 48_271 % 2_147_483_647
     values.push(3970 + x % 61)
   }
 
+  values
+}
+
+// Five minutes of that at 100 samples a second, with a quake of each of these heights at 60.5,
+// 140.5 and 220.5 seconds.
+pub fn noisy_quakes(heights: [Int]) -> List<Int> {
+  var values = noisy_ground(30_000)
   for i, height in heights { add_wave(edit values, 6050 + 8000 * i, height, 7) }
   values
 }
