@@ -1,7 +1,7 @@
 # Notes
 
 ## Open questions about the spec
-None.
+- Should a lost sample ever pass for jitter? A header that's within half a sample of the last late one leaves no gap, and the rule for drift only adds to that. So if a slow clock loses exactly one sample in the very block where its drift first passes half a sample, the two cancel and no gap shows. The same goes for a fast clock and one repeated sample. Telling them apart would turn some jitter into gaps, so it's left.
 
 ## Rules that must always hold
 1. An event is in at most one family, and once it's in one, it stays there.
@@ -11,7 +11,7 @@ None.
 5. An event is in a family only if it matches another member, and two events that match are never left without a family.
 6. A quake that stands clearly above the background, away from gaps and other quakes, is picked out once, if its waves all come within ten seconds. The exception, with any band or none, is that waves whose largest swings are over 10¾ seconds apart may be listed separately, since no event reaches further forward.
 7. The sample file is never changed, and nothing in it is skipped without the screen saying so.
-8. An event lasts at least ten seconds from its largest swing, and no two events have those within ten seconds of each other.
+8. An event lasts at least ten seconds from its largest swing, and no two events have those within ten seconds of each other. Those seconds are counted in samples.
 9. If an event matches any that have a family, it joins the family of the best of those. The earliest wins a tie.
 10. No damage to the file stops the program.
 11. No sample after a word that ended its block is used before the next good header.
@@ -21,6 +21,7 @@ None.
 15. A saved catalog has exactly the events and families that the screen had then.
 16. Another program that reads the catalog never finds it half written.
 17. The catalog never replaces anything but an empty file or a catalog.
+18. Headers that drift by under half a sample a block give the same events and families as true ones, apart from their times.
 
 ## Other rules that a user would notice
 - A stronger quake over the *same* noise has a cleaner shape, so it can join a family that a barely visible one misses. Its tail can also hide the next quake.
@@ -37,7 +38,9 @@ None.
 - The first good header fixes the channel and the rate. Other blocks are skipped, and a yellow line counts all that was skipped and explains the last.
 - A header or a number that was cut off by the next header is skipped, and that next header is read.
 - A header has a line to itself. If that line ends in a number or holds a NUL byte, the block is skipped.
-- A block's time is counted from the last header that was late, or else from the first, and rounded to the nearest sample. So jitter isn't a gap while the two are less than half a sample out with each other. A clock that drifts leaves a gap or two for each sample that it gains or loses.
+- A block's time is counted from the last header that was late, or else from the first, and rounded to the nearest sample. So jitter isn't a gap while the two are less than half a sample out with each other. Once a block has carried on only by README.md's rule for drift, each is counted from the one before it, until the next late header.
+- Only a block that's used counts as the one before, so another channel's blocks don't stop a drift from being followed. A block that ended before the latest sample isn't carried on from.
+- When a clock has lost a whole sample, two neighboring samples have the same time.
 - Time only goes forward. Samples for a time that has passed are skipped, even if they'd fill a gap.
 - Where a block overlaps the latest sample, it has to repeat that sample. If it has another number or a bad word there that doesn't end it, the sample after is skipped too, which leaves a gap.
 - If the first or last kilobyte of what has been read changes, the program starts again from the top of the file, and names the families afresh. It keeps the zoom, the gain, the band and whether the spectrum is shown.

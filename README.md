@@ -45,7 +45,9 @@ The file is SLIST, as written by ObsPy or mseed2ascii: one channel of 32-bit who
     TIMESERIES XX_RIFT__HHZ_D, 6 samples, 100 sps, 2027-01-09T06:00:00.000000, SLIST, INTEGER, Counts
     4012 3987 4003 4031 3969 3994
 
-Among samples, a word that holds a comma or a NUL byte ends its block, since the time after it is unknown. All that follows is skipped until the next good header, and a yellow line counts it and says why. Any other bad word, such as `nan`, stands for one missing sample. Damage that only removes samples can't be seen, so the rest of that block is dated early.
+Among samples, a word that holds a comma or a NUL byte ends its block, since the time after it is unknown. All that follows is skipped until the next good header, and a yellow line counts it and says why. Any other bad word, such as `nan`, stands for one missing sample. Damage that only removes samples can't be seen, so the rest of that block is dated early. A number that's cut short and followed by white space can't be told from a spike, and either may be listed as an event.
+
+The recorder's clock may drift. A block carries straight on if its header is less than half a sample from the end of the block before it, as timed by that block's own header. Times follow the headers to within two samples, however far the drift adds up, while the ten seconds and the other spans below are counted in samples. **A clock that slips half a sample or more in one block may still leave gaps.**
 
 Time only goes forward, so a block that's dated far ahead shuts out those after it. Correct its date, and restart the program.
 
@@ -150,9 +152,9 @@ These hold whatever bytes the file has, with any band or none.
   - The power of the 30 seconds of background at its old onset has grown no more than its own. A much larger event just before can spoil that. So can the step that's left by multiplying about a value far from the sensor's offset, and the event may then be lost.
   - No such step takes over that onset as a glitch. None can if the multiplying begins twelve seconds before the onset, or seventeen with a band.
 - **Gaps.** Every sample from 31 seconds before an event, or 36 with a band, until its end was read from the file, and none is part of a fill. The fills that are taken out are exactly the three kinds above, and the detector forgets everything at a gap.
-- **Damage.** A block that's a sample late leaves a gap, and so does a word that isn't a 32-bit number. So does a clock that's set back, if the new block has something else in place of the latest sample. After a comma or a NUL byte among samples, no sample is used until the next good header. Each finished word or header that's left out is counted. Splitting the bytes into words and headers, and parsing a header, are only tested.
-- **Jitter.** A block that's on time to within half a sample, counting from the last late one, leaves no gap. After an outage of three samples or more, a block is placed within half a sample of its header's time. No block is placed more than two samples from it.
-- **Ten seconds.** Every event lasts at least ten seconds from its largest swing, and ends before the next begins. No two have their largest swings within ten seconds of each other. That's for times up to the year 20,000, where the clock stops.
+- **Damage.** A block that's a sample late leaves a gap, unless it's less than half a sample from the end of the block before it. So does a word that isn't a 32-bit number. So does a clock that's set back, if the new block has something else in place of the latest sample. After a comma or a NUL byte among samples, no sample is used until the next good header. Each finished word or header that's left out is counted. Splitting the bytes into words and headers, and parsing a header, are only tested.
+- **Drift and jitter.** A block that's less than half a sample from the end of the one before it carries straight on, unless that one ended before the latest sample. Until the clock has drifted, a block that's on time to within half a sample, counting from the last late one, leaves no gap either, unless the block before it ended in a bad word. After an outage of three samples or more, a block is placed within half a sample of its header's time. No block is placed more than two samples from it, however far the drift adds up, and no sample is dated before an earlier one. That drifting headers give the same events and families as true ones is only tested.
+- **Ten seconds.** Counted in samples, every event lasts at least ten seconds from its largest swing, and ends before the next begins, and no two have their largest swings within ten seconds of each other. Their times are in the same order. That's for times up to the year 20,000, where the clock stops.
 - **Triggering.** The filter without a band follows step 1 above. The events are exactly those that steps 2 and 3 describe, less any that a gap cuts into. Each has the first onset that leads to its largest swing, and its shape is made from the filtered samples around that swing. That a clear quake is listed once, if its waves come within ten seconds and peak within 10¾, is only tested.
 - **Bands.** A band never shows a wave before it comes, and the sensor's offset has no effect on it. `b` and `B` never choose a band that's known not to fit, and they clear away all that was heard with the last one. Reading the file again from the top, the order of the bands, and how much of each tone a band keeps are only tested.
 - **Arrival.** However the file's bytes are divided on arrival, the trace, the events and the families are the same, even if they're divided inside a fill or between a quake's waves. That it doesn't matter how the samples are divided into blocks is only tested.

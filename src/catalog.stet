@@ -2,8 +2,9 @@
 import ./detector { Detection }
 import ./families { Families }
 import ./filter { Level }
-import ./samples { Channel, Rate }
+import ./samples { Rate }
 import ./shape { Fit, Likeness, Shape }
+import ./timing { Timeline }
 
 // The earlier event that another is most like, even if that's too little for a match.
 pub data Closest { event: Size, fit: Fit }
@@ -38,11 +39,11 @@ pub type Catalog { pub readonly events: List<Event> = [], pub readonly families:
   // The families depend on nothing but the events' shapes and their order.
   claim families_of(@events.map(event => event.shape), @families.min_likeness) == @families
 
-pub spec fn is_listed_as(detection: Detection, channel: Channel, event: Event) -> Bool {
-  event.onset == channel.time_of(detection.onset)
-    and event.peak == channel.time_of(detection.peak)
-    and event.end == channel.time_of(detection.end)
-    and shape_of(detection.levels, channel.rate) is some(shape)
+pub spec fn is_listed_as(detection: Detection, timeline: Timeline, event: Event) -> Bool {
+  event.onset == timeline.time_of(detection.onset)
+    and event.peak == timeline.time_of(detection.peak)
+    and event.end == timeline.time_of(detection.end)
+    and shape_of(detection.levels, timeline.rate()) is some(shape)
     and identical(event.shape, shape)
 }
 
@@ -87,13 +88,13 @@ pub fn Catalog.new(min_likeness: Likeness) -> Catalog {
 }
 
 // `gain` is that of the filter that the detection came through.
-pub fn Catalog.add(edit self, detection: Detection, channel: Channel, gain: Size) {
+pub fn Catalog.add(edit self, detection: Detection, timeline: Timeline, gain: Size) {
   claim @families.min_likeness == old @families.min_likeness
   claim @events.size == old @events.size + 1 and (old @events).is_prefix_of(@events)
-  claim is_listed_as(detection, channel, @events[old @events.size])
+  claim is_listed_as(detection, timeline, @events[old @events.size])
 
   // It joins the family of the earlier event that it's most like, among those that have one.
-  claim if Shape.of(detection.levels, channel.rate) returns shape {
+  claim if Shape.of(detection.levels, timeline.rate()) returns shape {
     every event in 0..old @events.size {
       if is_best_match(old self, shape, event) {
         @families.of_event[old @events.size] == (old @families.of_event)[event]
@@ -101,7 +102,7 @@ pub fn Catalog.add(edit self, detection: Detection, channel: Channel, gain: Size
     }
   }
 
-  shape = Shape.of(detection.levels, channel.rate)
+  shape = Shape.of(detection.levels, timeline.rate())
   fits = @fits_of(shape)
   spec shapes = @events.map(event => event.shape)
   prove fits.map(fit => fit.likeness) == shapes.map(other => likeness(shape, other) else 0)
@@ -110,9 +111,9 @@ pub fn Catalog.add(edit self, detection: Detection, channel: Channel, gain: Size
   prove with_event(old @families, shapes.map(other => likeness(shape, other) else 0)) == @families
   prove families_of(after, @families.min_likeness) == @families
   @events.push(Event {
-    onset: channel.time_of(detection.onset),
-    peak: channel.time_of(detection.peak),
-    end: channel.time_of(detection.end),
+    onset: timeline.time_of(detection.onset),
+    peak: timeline.time_of(detection.peak),
+    end: timeline.time_of(detection.end),
     counts: filter.to_counts(detection.height, gain),
     shape,
     closest: fits
@@ -140,28 +141,28 @@ pub fn Catalog.repeats(self, family: Size) -> List<Repeat> {
   repeats
 }
 
-fn Catalog.families_after(self, detection: Detection, channel: Channel, gain: Size) -> Families {
+fn Catalog.families_after(self, detection: Detection, timeline: Timeline, gain: Size) -> Families {
   var next = copy self
-  next.add(detection, channel, gain)
+  next.add(detection, timeline, gain)
   next.families
 }
 
 // Whatever came before, an event that's `up / down` times another is sorted just as that one is.
 pub proof fn size_never_changes_the_family(
   catalog: Catalog,
-  channel: Channel,
+  timeline: Timeline,
   gain: Size,
   small: Detection,
   large: Detection,
   up: Int,
   down: Int,
 ) {
-  require small.levels.size == 2 * detector.reach(channel.rate) + 1
+  require small.levels.size == 2 * detector.reach(timeline.rate()) + 1
   require up > 0 and down > 0 and shape.is_scaled(small.levels, large.levels, up, down)
 
-  claim if catalog.families_after(small, channel, gain) returns with_small {
-    if catalog.families_after(large, channel, gain) returns with_large { with_large == with_small }
+  claim if catalog.families_after(small, timeline, gain) returns with_small {
+    if catalog.families_after(large, timeline, gain) returns with_large { with_large == with_small }
   }
 
-  shape.size_is_ignored(small.levels, large.levels, up, down, channel.rate)
+  shape.size_is_ignored(small.levels, large.levels, up, down, timeline.rate())
 }

@@ -1,6 +1,7 @@
 // A recorder whose clock drifts, from the headers in the file to the events and their times.
 import ./recordings { add_wave, block_at, midnight, noisy_ground }
 import ./samples { Rate }
+import ./slist { Reader }
 import ./station { Station }
 
 fn station_of(text: Str) -> Station {
@@ -132,4 +133,30 @@ test "the drum follows the headers, and a lost or repeated sample shows, after a
   (_, pen) = station.paper.extent() else panic("it has drawn")
   last = resumed + 1s * (2 * rate + 298 - rate / 4) / rate
   expect last - 200ms - 2s / rate <= pen <= last + 2s / rate
+}
+
+test "headers with no good sample between them can't drift back past the latest one" {
+  (values, word) = (recordings.noise(10), each("", "nan\n"))
+  var text = block_at(values, midnight, 10)
+  for number in 1..=100 {
+    moment = midnight + 20s + (if word.is_empty() { -40ms } else { 60ms }) * number
+    text.add(block_at([], moment, 10) + word)
+  }
+
+  // By the count of words, a block at 16 s would follow the first.
+  station = station_of(text + block_at(values, midnight + 16s, 10))
+  expect station.reader.skipped?.problem == :out_of_order
+  expect station.paper.has_gap(midnight + 19s, midnight + 21s)
+}
+
+test "jitter is no gap, at the start or once an outage has ended a drift" {
+  starts = [0, 404, 796, 1204, 1596, 2000, 2404, 2808, 3212, 4000, 4404, 4796, 5204]
+  var reader = Reader.new(), ticks = List<Int>()
+  for start in starts {
+    for byte in block_at(List.filled(40, 7), midnight + 1ms * start, 100).bytes {
+      if reader.push(byte) is some(sample) { ticks.push(sample.tick) }
+    }
+  }
+
+  expect ticks == List.filled_by(360, i => i) + List.filled_by(160, i => 399 + i)
 }

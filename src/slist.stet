@@ -4,7 +4,8 @@
 //
 // The reader takes one byte at a time, so it can't tell how the bytes were divided on arrival.
 import time
-import ./samples { Channel, Placing, Rate, Sample, Skew, Tick, Track }
+import ./samples { Channel, Rate, Sample, Tick, Track }
+import ./timing { Timing }
 
 const header_keyword = "TIMESERIES"
 
@@ -25,7 +26,7 @@ pub table Problem | message: Str {
 // How many samples and headers were left out, and where and why the last one was.
 pub data Skipped { count: Size, line: Size, problem: Problem }
 
-type Block = timed(next_tick: Int) | unusable(Problem)
+type Block = timed | unusable(Problem)
 
 pub type Reader {
   // The first good header sets this.
@@ -35,8 +36,9 @@ pub type Reader {
   latest: Sample? = none,
   // The earliest tick that a sample may still have.
   pub readonly free_tick: Tick = 0,
-  // That of the last header that was late.
-  skew: Skew = 0,
+  // That of the latest sample. The next can't have an earlier one.
+  pub readonly stamp: Size = 0,
+  timing: Timing = Timing.new(),
   line: Size = 1,
   // The word or the header that has begun to arrive.
   pending: List<u8> = [],
@@ -50,15 +52,19 @@ pub type Reader {
     every tick, _ in @given { tick <= kept.tick }
   }
   claim if @latest is some(kept) { kept.tick + 1 <= @free_tick <= kept.tick + 2 }
-  claim if @block is :timed(_) { @channel is not none }
+  claim if @block is :timed { @channel is not none }
 
 pub fn Reader.new() -> Reader { Reader {} }
 
 // Returns the sample that this byte completes, if any.
 pub fn Reader.push(edit self, byte: u8) -> Sample? {
   // Time only goes forward.
-  claim @free_tick >= old @free_tick
-  claim if result is some(sample) { old @free_tick <= sample.tick < @free_tick }
+  claim @free_tick >= old @free_tick and @stamp >= old @stamp
+  claim if result is some(sample) {
+    old @free_tick <= sample.tick < @free_tick and @stamp == sample.tick + @timing.slip
+  } else {
+    @stamp == old @stamp
+  }
 
   // The first good header fixes the channel, and no sample comes before it.
   claim if old @channel is not none { @channel == old @channel }
@@ -75,10 +81,12 @@ pub fn Reader.push(edit self, byte: u8) -> Sample? {
 
   // A word in a block takes one tick. It's the sample there if it's a 32-bit number and that time
   // hasn't passed, and otherwise the tick is left empty.
-  claim if ends_word(old self, byte) and old @block is :timed(tick) {
-    @block is :timed(next)
-      and next == tick + 1
-      and if number_in(old self) is some(value) and tick >= old @free_tick {
+  spec tick = old @timing.next_tick
+  spec is_in_time = tick >= old @free_tick and tick + old @timing.slip >= old @stamp
+  claim if ends_word(old self, byte) and old @block is :timed {
+    @block is :timed
+      and @timing == after_word(old @timing)
+      and if number_in(old self) is some(value) and is_in_time {
         result is some(sample) and sample.tick == tick and sample.value == value
       } else {
         result is none
@@ -95,9 +103,7 @@ pub fn Reader.push(edit self, byte: u8) -> Sample? {
         and not (old @pending).has(0)
         and without_quality(header.name) == without_quality(channel.name)
         and header.rate == channel.rate
-        and @block is :timed(tick)
-        and channel.place(header.origin, old @free_tick, old @skew)
-          == Placing { tick, skew: @skew })
+        and @timing == after_header(old @timing, channel, header.origin, old @free_tick))
   } else if old @block is :unusable(_) {
     @block == old @block
   } else if not old @is_in_header and (byte == ',' or byte == 0) {
@@ -107,12 +113,14 @@ pub fn Reader.push(edit self, byte: u8) -> Sample? {
     @block == old @block
   }
 
-  claim @skew == old @skew or (ends_header(old self, byte) and @block is :timed(_))
+  claim @timing == old @timing
+    or ((ends_header(old self, byte) or ends_word(old self, byte)) and @block is :timed)
 
   // If a block goes back over the latest sample and doesn't repeat it, the next tick stays empty.
   claim if ends_word(old self, byte)
       and old @latest is some(kept)
-      and old @block == :timed(kept.tick) {
+      and old @block is :timed
+      and tick == kept.tick {
     number_in(old self) == kept.value
       or (@free_tick > kept.tick + 1 and not @given.has(kept.tick + 1))
   }
@@ -127,7 +135,7 @@ pub fn Reader.push(edit self, byte: u8) -> Sample? {
 
   // A comma is from a header that wasn't seen, and a NUL is from a hole of any length. After
   // either, the time is unknown.
-  if (byte == ',' or byte == 0) and not @is_in_header and @block is :timed(_) {
+  if (byte == ',' or byte == 0) and not @is_in_header and @block is :timed {
     @block = :unusable(:broken_block)
   }
 
@@ -141,6 +149,17 @@ pub fn Reader.push(edit self, byte: u8) -> Sample? {
   @is_overlong = false
   if byte == '\n' { @line += 1 }
   sample
+}
+
+// Only proofs call these two, and to them each is none if it would panic.
+fn after_word(take timing: Timing) -> Timing? {
+  _ = timing.take_tick()
+  timing
+}
+
+fn after_header(take timing: Timing, channel: Channel, moment: Moment, due: Tick) -> Timing? {
+  timing.start_block(channel, moment, due)
+  timing
 }
 
 spec fn ends_word(reader: Reader, byte: u8) -> Bool {
@@ -218,9 +237,8 @@ fn Reader.start_block(edit self) {
     fail Problem.other_channel
   }
 
-  placing = channel.place(header.origin, @free_tick, @skew)
-  @block = :timed(placing.tick)
-  @skew = placing.skew
+  @timing.start_block(channel, header.origin, @free_tick)
+  @block = :timed
   @channel = channel
 }
 
@@ -232,12 +250,8 @@ fn without_quality(name: Str) -> Str {
 
 // A word that can't be read still takes up its tick, which leaves a gap there.
 fn Reader.finish_sample(edit self) -> Sample {
-  tick = match @block {
-    :timed(next_tick) => next_tick
-    :unusable(problem) => fail problem
-  }
-
-  @block = :timed(tick + 1)
+  if @block is :unusable(problem) { fail problem }
+  tick = @timing.take_tick()
   number = @pending_number()
 
   // A block that was sent twice agrees with what's here. If this one doesn't, the clock may have
@@ -245,12 +259,14 @@ fn Reader.finish_sample(edit self) -> Sample {
   if @latest is some(kept) and kept.tick == tick and number != kept.value { @free_tick = tick + 2 }
 
   value = number else fail Problem.bad_sample
-  if tick < @free_tick { fail Problem.out_of_order }
+
+  // Headers with no good sample between them can drift back past the latest one.
+  if tick < @free_tick or tick + @timing.slip < @stamp { fail Problem.out_of_order }
 
   sample = Sample { tick, value }
   @latest = sample
   @given = proof_only(@given.with_entry(tick, value))
-  @free_tick = tick + 1
+  (@free_tick, @stamp) = (tick + 1, tick + @timing.slip)
   sample
 }
 

@@ -11,29 +11,37 @@ import ./detector {
 import ./fills { Fills, Run }
 import ./filter { Filter, level_at, total, weighted }
 import ./paper { Paper }
-import ./samples { Channel, Rate, Sample, Track, end_of_time, is_unbroken, time_keeps_order }
+import ./samples { Channel, Rate, Sample, Tick, Track, end_of_time, is_unbroken, time_keeps_order }
 import ./shape { Likeness }
 import ./slist { Reader }
 import ./tape { Clips, Tape }
+import ./timing { Timeline }
 
 pub data Settings { trigger_ratio: TriggerRatio, min_likeness: Likeness, band: Band? = none }
 
 // The stages that can't be made until a header has given the rate.
-type Stages { channel: Channel, fills: Fills, filter: Filter, detector: Detector, tape: Tape }
-  claim @fills.rate == @channel.rate
-    and @filter.rate == @channel.rate
-    and @detector.rate == @channel.rate
+type Stages { timeline: Timeline, fills: Fills, filter: Filter, detector: Detector, tape: Tape }
+  claim @fills.rate == @timeline.rate()
+    and @filter.rate == @timeline.rate()
+    and @detector.rate == @timeline.rate()
 
   // Each stage has had all that the one before it gave, and nothing else.
   claim identical(@filter.arrived, @fills.kept) and identical(@detector.arrived, @filter.given)
 
   // No stage is ahead of the one that feeds it, so each gets its input in order of time.
   claim @filter.next_tick <= @fills.run.first
-  claim @detector.next_tick <= max(@filter.next_tick - @channel.rate / 4, 0)
+  claim @detector.next_tick <= max(@filter.next_tick - @timeline.rate() / 4, 0)
+
+  // However the clock drifts, no sample is dated before an earlier one.
+  claim every later, _ in @fills.arrived {
+    every earlier, _ in @fills.arrived {
+      if earlier < later { @timeline.stamp_of(earlier) <= @timeline.stamp_of(later) }
+    }
+  }
 
 fn Stages.new(channel: Channel, settings: Settings) -> Stages {
   Stages {
-    channel,
+    timeline: Timeline.new(channel),
     fills: Fills.new(channel.rate),
     filter: Filter.new(channel.rate, bands.in_use(settings.band, channel.rate)),
     detector: Detector.new(channel.rate, settings.trigger_ratio),
@@ -41,12 +49,16 @@ fn Stages.new(channel: Channel, settings: Settings) -> Stages {
   }
 }
 
-fn Stages.push(edit self, sample: Sample, edit paper: Paper, edit events: Catalog) {
-  proved require sample.tick >= @fills.run.end and lists_all(events, @detector, @channel)
+fn Stages.push(edit self, sample: Sample, stamp: Size, edit paper: Paper, edit events: Catalog) {
+  proved require sample.tick >= @fills.run.end and lists_all(events, @detector, @timeline)
+  proved require @is_dated_by(stamp)
 
-  claim @fills.run.end == sample.tick + 1 and lists_all(events, @detector, @channel)
-  claim @channel == old @channel
+  claim @is_dated_by(stamp) and @timeline.stamp_of(sample.tick) == stamp
+  claim @fills.run.end == sample.tick + 1 and lists_all(events, @detector, @timeline)
+  claim @timeline.channel == old @timeline.channel
   claim identical(@fills.arrived, (old @fills.arrived).with_entry(sample.tick, sample.value))
+
+  @timeline.add(sample.tick, stamp)
 
   // A band draws nothing for its first five seconds, and a gap in those still has to be marked.
   is_after_gap = @filter.weights is not none and 0 < @fills.run.end < sample.tick
@@ -60,28 +72,32 @@ fn Stages.push(edit self, sample: Sample, edit paper: Paper, edit events: Catalo
 
       @tape.push(Sample { tick, value: run.value })
       motion = @filter.push(Sample { tick, value: run.value }) else continue
-      paper.draw(@channel.time_of(motion.tick), filter.to_counts(motion.level, @filter.gain()))
+      paper.draw(@timeline.time_of(motion.tick), filter.to_counts(motion.level, @filter.gain()))
       ended = @detector.push(motion)
       if (ended?.onset else @detector.current?.onset) == motion.tick {
         @tape.begin_event(motion.tick)
       }
 
       if ended is some(detection) {
-        events.add(detection, @channel, @filter.gain())
+        events.add(detection, @timeline, @filter.gain())
         @tape.end_event(detection)
       }
     }
   }
 
   if paper.is_blank() and (is_after_gap or @fills.is_in_fill()) {
-    paper.begin_with_gap(@channel.time_of(sample.tick))
+    paper.begin_with_gap(@timeline.time_of(sample.tick))
   }
 }
 
+spec fn Stages.is_dated_by(self, stamp: Int) -> Bool {
+  every tick, _ in @fills.arrived { @timeline.stamp_of(tick) <= stamp }
+}
+
 // Whether the catalog has just the events that the detector has given.
-spec fn lists_all(events: Catalog, source: Detector, channel: Channel) -> Bool {
+spec fn lists_all(events: Catalog, source: Detector, timeline: Timeline) -> Bool {
   events.events.size == source.given.size
-    and every i, event in events.events { catalog.is_listed_as(source.given[i], channel, event) }
+    and every i, event in events.events { catalog.is_listed_as(source.given[i], timeline, event) }
 }
 
 pub type Station {
@@ -92,15 +108,17 @@ pub type Station {
   pub readonly catalog: Catalog,
 }
   claim if @stages is some(stages) {
-    @reader.channel == stages.channel
-      and filter_for(@settings.band, stages.channel.rate) is some(fresh)
+    @reader.channel == stages.timeline.channel
+      and filter_for(@settings.band, stages.timeline.rate()) is some(fresh)
       and identical(stages.filter.weights, fresh.weights)
       and stages.fills.run.end <= @reader.free_tick
       and identical(stages.fills.arrived, @reader.given)
-      and lists_all(@catalog, stages.detector, stages.channel)
+      and lists_all(@catalog, stages.detector, stages.timeline)
   } else {
     @catalog.events.is_empty() and identical(@reader.given, SpecMap())
   }
+
+  claim if @stages is some(stages) { stages.is_dated_by(@reader.stamp) }
 
 // Only proofs call this, and to them it's none if it would panic.
 fn filter_for(band: Band?, rate: Rate) -> Filter? { Filter.new(rate, bands.in_use(band, rate)) }
@@ -148,7 +166,7 @@ fn Station.read_byte(edit self, byte: u8) {
   }
 
   edit stages = @stages else panic("they were just made")
-  stages.push(sample, edit @paper, edit @catalog)
+  stages.push(sample, @reader.stamp, edit @paper, edit @catalog)
 }
 
 // Whatever the file holds, each event in the catalog lasts at least ten seconds from its largest
@@ -158,20 +176,58 @@ pub proof fn events_are_ten_seconds_apart(station: Station, earlier: Size, later
 
   require earlier <= later < events.size and events[later].end < end_of_time
 
-  claim events[later].end - events[later].peak >= 10s
-  claim if earlier < later {
-    events[later].onset > events[earlier].end and events[later].peak - events[earlier].peak > 10s
+  // That's counted in samples.
+  claim station.stages is some(stages)
+    and lists_all(station.catalog, stages.detector, stages.timeline)
+    and are_apart(stages.detector.given, earlier, later, stages.timeline.rate())
+
+  // No drift puts their times out of order, and without one it's so by the clock too.
+  claim if earlier < later { events[later].onset >= events[earlier].end }
+  claim if station.stages is some(stages) and stages.timeline.marks.is_empty() {
+    events[later].end - events[later].peak >= 10s
+      and if earlier < later {
+        events[later].onset > events[earlier].end
+          and events[later].peak - events[earlier].peak > 10s
+      }
   }
 
   if station.stages is some(stages) {
     (first, second) = (stages.detector.given[earlier], stages.detector.given[later])
-    time_keeps_order(stages.channel, second.peak, second.end)
+    ticks_keep_order(stages, second.peak, second.end)
     if earlier < later {
-      if second.onset < second.end { time_keeps_order(stages.channel, second.onset, second.end) }
-      time_keeps_order(stages.channel, first.end, second.onset)
-      time_keeps_order(stages.channel, first.peak, second.peak)
+      ticks_keep_order(stages, second.onset, second.end)
+      ticks_keep_order(stages, first.end, second.onset)
+      ticks_keep_order(stages, first.peak, second.peak)
     }
   }
+}
+
+spec fn are_apart(events: [Detection], earlier: Size, later: Size, rate: Rate) -> Bool {
+  earlier <= later < events.size
+    and events[later].end - events[later].peak >= 10 * rate
+    and if earlier < later {
+      events[later].onset > events[earlier].end
+        and events[later].peak - events[earlier].peak > 10 * rate
+    }
+}
+
+proof fn ticks_keep_order(stages: Stages, earlier: Tick, later: Tick) {
+  spec timeline = stages.timeline
+  spec wait = timeline.time_of(later) - timeline.time_of(earlier)
+
+  require stages.detector.arrived.has(earlier) and stages.detector.arrived.has(later)
+  require earlier <= later and timeline.time_of(later) < end_of_time
+
+  claim wait >= 0s
+  claim if timeline.marks.is_empty() {
+    (earlier == later or wait > 0s)
+      and (later - earlier < 10 * timeline.rate() or wait >= 10s)
+      and (later - earlier <= 10 * timeline.rate() or wait > 10s)
+  }
+
+  prove stages.fills.arrived.has(earlier) and stages.fills.arrived.has(later)
+  (first, last) = (timeline.stamp_of(earlier), timeline.stamp_of(later))
+  if first < last { time_keeps_order(timeline.channel, first, last) }
 }
 
 // Whatever the file holds, a listed event has no gap in it or in the 31 seconds before it. Each
@@ -181,15 +237,15 @@ pub proof fn no_event_touches_a_gap(station: Station, number: Size) {
 
   claim station.stages is some(stages)
     and stages.detector.given.get(number) is some(event)
-    and catalog.is_listed_as(event, stages.channel, station.catalog.events[number])
-    and every tick in event.onset + 1 - 31 * stages.channel.rate - stages.filter.back()
-        ..=event.end + stages.channel.rate / 4 {
+    and catalog.is_listed_as(event, stages.timeline, station.catalog.events[number])
+    and every tick in event.onset + 1 - 31 * stages.timeline.rate() - stages.filter.back()
+        ..=event.end + stages.timeline.rate() / 4 {
           is_ground(station.reader.given, stages.fills, tick)
         }
 
   // Each of those ticks is within the filter's reach of some motion that the event needed.
   if station.stages is some(stages) {
-    (event, rate) = (stages.detector.given[number], stages.channel.rate)
+    (event, rate) = (stages.detector.given[number], stages.timeline.rate())
     prove every tick in event.onset + 1 - 31 * rate - stages.filter.back()..=event.end + rate / 4 {
       is_ground(station.reader.given, stages.fills, tick)
     } by {
@@ -226,9 +282,9 @@ spec fn is_scaled(small: Track, large: Track, first: Int, last: Int, scale: Scal
 // Whether the large station has a scaled copy of this event of the small one's. Nothing is asked of
 // the events that it lists, or of when it triggers.
 spec fn has_larger_copy(small: Stages, large: Stages, event: Detection, scale: Scale) -> Bool {
-  rate = small.channel.rate
+  rate = small.timeline.rate()
   (background, recent) = (event.onset + 1 - 31 * rate, event.onset + 1 - rate)
-  large.channel.rate == rate
+  large.timeline.rate() == rate
     and large.detector.trigger_ratio == small.detector.trigger_ratio
     // It takes in the event's samples, as README.md gives them.
     and background <= scale.first <= min(event.peak - 11 * rate + rate / 4, recent)
@@ -277,7 +333,7 @@ pub proof fn larger_copy_is_listed(small: Station, large: Station, number: Size,
   if small.stages is some(a) and large.stages is some(b) {
     (event, ratio) = (a.detector.given[number], a.detector.trigger_ratio)
     motion_keeps_scale(a, b, event, scale)
-    copy_is_an_event(a.detector.arrived, b.detector.arrived, event, a.channel.rate, ratio, scale)
+    copy_is_an_event(a.detector.arrived, b.detector.arrived, event, a.timeline.rate(), ratio, scale)
   }
 }
 

@@ -3,15 +3,16 @@ import ./filter { Level }
 import ./recordings { add_wave, block, quiet_ground }
 import ./samples { Channel }
 import ./station { Station }
+import ./timing { Timeline }
 
 test "a repeat is slid into line, and drawn at the same height whatever its size" {
   var catalog = Catalog.new(800), frame = Frame.new((40, 6))
-  channel = Channel { name: "", rate: 10, origin: Moment.epoch() }
+  timeline = Timeline.new(Channel { name: "", rate: 10, origin: Moment.epoch() })
   for (at, factor) in [(20, 1), (30, 7)] {
     levels: List<Level> = List.filled_by(217, i => factor * ([9, -5, 3].get(i - 79 - at) else 0))
     catalog.add(
       Detection { onset: 0, since: 0, peak: 0, end: 0, height: 9 * factor, levels },
-      channel,
+      timeline,
       gain: 5,
     )
   }

@@ -8,7 +8,7 @@ spec fn has_scaled_motion(small: Track, large: Track, first: Int, last: Int, sca
 }
 
 proof fn motion_keeps_scale(small: Stages, large: Stages, event: Detection, scale: Scale) {
-  spec rate = small.channel.rate
+  spec rate = small.timeline.rate()
 
   require has_larger_copy(small, large, event, scale)
   require identical(large.filter.weights, small.filter.weights)
@@ -169,7 +169,7 @@ proof fn same_peak_has_the_same_shape(
     (event, larger) = (a.detector.given[number], b.detector.given[place])
     motion_keeps_scale(a, b, event, scale)
     prove shape.is_scaled(event.levels, larger.levels, scale.up, scale.down)
-    shape.size_is_ignored(event.levels, larger.levels, scale.up, scale.down, a.channel.rate)
+    shape.size_is_ignored(event.levels, larger.levels, scale.up, scale.down, a.timeline.rate())
   }
 }
 
