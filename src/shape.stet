@@ -22,14 +22,14 @@ const min_second_height = full_height / 4
 pub type Point = i16 where -full_height <= it <= full_height
 
 // It has a point for every sample. Any fewer would lose or garble a high-pitched quake.
-type Wiggle { points: List<Point>, spectrum: Spectrum, energy: Int }
+type Wiggle { points: List<Point>, spectrum: Spectrum, energy: F64 }
 
 fn Wiggle.of(points: [Point]) -> Wiggle {
   Wiggle { points, spectrum: Spectrum.of(points, reach_of(points)), energy: energy_of(points) }
 }
 
 fn reach_of(points: [Point]) -> Size { points.size * slide_seconds / wiggle_seconds }
-fn energy_of(points: [Point]) -> Int { points.sum(point => Int(point) * point) }
+fn energy_of(points: [Point]) -> F64 { F64(points.sum(point => Int(point) * point)) }
 
 // The tallest wave that isn't near the largest swing. It's `lag` points later.
 type SecondWave { lag: Int, wiggle: Wiggle }
@@ -136,11 +136,11 @@ fn Shape.swapped_shift(self, other: Shape) -> Int? {
   last = min(min(theirs.lag, -mine.lag) + reach, detector.reach(@rate))
 
   // The pairs count alike, or a lasting wave could put a brief one out of step.
-  forth_scale = F64(geometric_mean(@wiggle.energy, theirs.wiggle.energy))
-  back_scale = F64(geometric_mean(mine.wiggle.energy, other.wiggle.energy))
+  forth_scale = (@wiggle.energy * theirs.wiggle.energy).sqrt()
+  back_scale = (mine.wiggle.energy * other.wiggle.energy).sqrt()
   sums = List.filled_by(last + 1 - first, i => {
-    F64(forth[first + i - theirs.lag + reach]) / forth_scale
-      + F64(back[first + i + mine.lag + reach]) / back_scale
+    forth[first + i - theirs.lag + reach] / forth_scale
+      + back[first + i + mine.lag + reach] / back_scale
   })
 
   sums.find_max_by(sum => sum).map(at => first + at)
@@ -153,7 +153,7 @@ fn Shape.likeness_in(self, other: Shape, shift: Int) -> Likeness {
   (mine, theirs) = (@points[first..end], other.points[first + shift..end + shift])
   var product = 0
   for i, point in mine { product += Int(point) * theirs[i] }
-  correlation(product, energy_of(mine), energy_of(theirs))
+  correlation(F64(product), energy_of(mine), energy_of(theirs))
 }
 
 // Wiggles that are upside down to each other don't agree.
@@ -161,7 +161,7 @@ fn Wiggle.fit(self, other: Wiggle) -> Fit {
   require other.points.size == @points.size
 
   reach = reach_of(@points)
-  var best = 0, best_shift = 0
+  var best = 0.0, best_shift = 0
   for i, product in @spectrum.slide(other.spectrum, reach) {
     if product > best { (best, best_shift) = (product, i - reach) }
   }
@@ -170,13 +170,9 @@ fn Wiggle.fit(self, other: Wiggle) -> Fit {
   Fit { likeness: correlation(best, @energy, other.energy), shift: best_shift }
 }
 
-fn correlation(product: Int, energy: Int, other_energy: Int) -> Likeness {
-  if product <= 0 { 0 } else { product * 1000 / geometric_mean(energy, other_energy) }
-}
-
-// The product may be too large for an Int.
-fn geometric_mean(a: Int, b: Int) -> Int {
-  (F64(a) * F64(b)).sqrt().floor().to_int() else panic("an energy is finite")
+fn correlation(product: F64, energy: F64, other_energy: F64) -> Likeness {
+  if product <= 0.0 { return 0 }
+  (1000.0 * product / (energy * other_energy).sqrt()).floor().to_int() else panic("it's finite")
 }
 
 // Returns the parts of two shapes to draw, which line up point for point at `shift`. That's this

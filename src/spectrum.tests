@@ -1,13 +1,13 @@
 import random
 
-fn slid(a: [i16], b: [i16], reach: Size) -> List<Int> {
+fn slid(a: [i16], b: [i16], reach: Size) -> List<F64> {
   Spectrum.of(a, reach).slide(Spectrum.of(b, reach), reach)
 }
 
-fn plain_sum(a: [i16], b: [i16], shift: Int) -> Int {
+fn plain_sum(a: [i16], b: [i16], shift: Int) -> F64 {
   var sum = 0
   for i, number in a { sum += Int(number) * (b.get(i + shift) else 0) }
-  sum
+  F64(sum)
 }
 
 type Number = i16 where -1000 <= it <= 1000
