@@ -50,10 +50,23 @@ pub fn quiet_ground(middle: Int = 4000, seconds: Size = 300) -> List<Int> {
 
 // Adds twelve seconds of a fading tone, at 100 samples a second.
 pub fn add_wave(edit values: [Int], first_tick: Size, height: Int, hertz: Int, decay: F64 = 2.0) {
-  for i in 0..1200 {
-    age = F64(i) / 100.0
-    swing = F64(height) * (-decay * age).exp() * (tau * F64(hertz) * age).sin()
-    values[first_tick + i] += swing.round().to_int() else panic("it's finite")
+  add_chord(edit values, F64(first_tick), height, [F64(hertz)], decay)
+}
+
+// The same for a sum of tones, at any rate. It may begin between two ticks.
+pub fn add_chord(
+  edit values: [Int],
+  first_tick: F64,
+  height: Int,
+  tones: [F64],
+  decay: F64,
+  sps: Int = 100,
+) {
+  first = first_tick.ceil().to_int() else panic("it's finite")
+  for tick in first..first + 12 * sps {
+    age = (F64(tick) - first_tick) / F64(sps)
+    swing = F64(height) * (-decay * age).exp() * tones.sum(hertz => (tau * hertz * age).sin())
+    values[tick] += swing.round().to_int() else panic("it's finite")
   }
 }
 

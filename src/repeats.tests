@@ -1,9 +1,10 @@
 // Repeats of one quake share a family and two sources don't, starting from the samples in the file.
 import random
+import ./bands { Band }
 import ./catalog { Catalog }
-import ./recordings { Speed, Wave, block, swing }
+import ./recordings { Speed, Wave, add_chord, block, noisy_ground, swing }
 import ./samples { Rate }
-import ./station { Station }
+import ./station { Settings, Station }
 
 // Each quake has a block of its own, with slight noise and with its time counted from the 32nd
 // second.
@@ -149,4 +150,35 @@ test "two such events with a different quake the taller don't either, if their l
     [high, Wave { ..low, start: each(3.5, 5.5, 6.5, 9.0), height: 11_500.0 }],
   ]
   expect are_kept_apart(high, low, mixed, each(0..8), 100)
+}
+
+fn catalog_in(values: [Int], sps: Int = 100, band: Band? = none) -> Catalog {
+  var station = Station.new(Settings { ..recordings.settings, band })
+  station.read(block(values, sps: sps))
+  station.catalog
+}
+
+fn sizes(found: Catalog) -> Text {
+  found.events.map(event => event.counts.to_fixed(0)).join(" ")
+}
+
+// Four repeats, of which the second and the fourth come half a sample late.
+fn half_late(hertz: F64, sps: Int) -> List<Int> {
+  var values = noisy_ground(380 * sps)
+  for i in 0..4 {
+    add_chord(edit values, F64((60 + 80 * i) * sps) + 0.5 * F64(i % 2), 10_000, [hertz], 2.0, sps)
+  }
+
+  values
+}
+
+test "repeats that arrive between two samples are one family" {
+  found = catalog_in(half_late(25.0, 100))
+  expect sizes(found) == "9639 6802 9617 6797" and found.families.of_event == [0, 0, 0, 0]
+}
+
+test "so they are with a band, at a third of the rate, and at a low rate" {
+  (hertz, sps, band) =
+    each<(F64, Int, Band?)>((25.0, 100, Band.read("10-40")), (33.0, 100, none), (5.0, 20, none))
+  expect catalog_in(half_late(hertz, sps), sps, band).families.of_event == [0, 0, 0, 0]
 }
