@@ -182,3 +182,22 @@ test "so they are with a band, at a third of the rate, and at a low rate" {
     each<(F64, Int, Band?)>((25.0, 100, Band.read("10-40")), (33.0, 100, none), (5.0, 20, none))
   expect catalog_in(half_late(hertz, sps), sps, band).families.of_event == [0, 0, 0, 0]
 }
+
+type Hundredths = Int where 0 <= it < 100
+
+test "an exact repeat is nearly 100% alike wherever it arrives, up to a third of the rate" (
+  tones: [(Hundredths, Fading); 2],
+  delays: (Hundredths, Hundredths),
+  speed: Speed,
+) {
+  // The tones last at least ten samples, since a briefer one has much that's faster than itself.
+  rate = F64(speed.rate)
+  quakes = [delays.0, delays.1].map(delay => tones[..].map(((pitch, fading)) => Wave {
+    start: F64(delay) / 100.0 / rate,
+    height: 10_000.0,
+    hertz: rate / 3.0 * (1.0 - 0.007 * F64(pitch)),
+    decay: max(min(fading.decay, 2.5), 10.0 / rate),
+  }))
+
+  expect (catalog_of(quakes, speed.rate).events[1].closest?.fit.likeness else 0) >= 950
+}
