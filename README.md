@@ -122,7 +122,7 @@ A band never moves a wave earlier, but a low one delays it, by up to about a sec
 1. The mean of half a second is taken from each sample, which removes the sensor's offset and the ocean's swell. A band takes the place of this. It's a Butterworth filter of the sixth order at each edge, which reads each sample and the 5¼ seconds before it.
 2. An event begins when the last second has more than 6 times the power of the 30 before it (`--trigger`). At the start and after a gap, the title says SETTLING until there are 31 unbroken seconds, or 36 with a band, and the filter takes half a second more.
 3. Its largest swing is the tallest for 10¾ seconds each way, and whatever shakes in that time is part of it. That's ten seconds, and time for a late wave to rise. The search starts that long before the swing that set it off, which is the tallest in that last second, since a brief first wave may only trigger in a larger copy. It moves on to each taller swing, and the event ends once one has stood for that long. If there's one as tall in the 10¾ seconds before it, it's only the tail of something else, and isn't listed.
-4. Its wiggle, from three seconds before that swing to five after, is scaled to a standard height and slid up to three seconds against every earlier event's. Two match if their correlation reaches 80% (`--alike`).
+4. Its wiggle, from three seconds before that swing to five after, is scaled to a standard height and slid up to three seconds against every earlier event's, in eighths of a sample, since a repeat may arrive between two. Two match if their correlation reaches 80% (`--alike`).
 5. Two events that peak on different waves get another chance. An event's second wave is its tallest that's over 2½ seconds from its largest swing, and at least a quarter as tall. If both have one, they're lined up as wholes, and match if each one's wiggle reaches 80% against the same time in the other. The panel then shows both waves.
 6. It joins the family of its best match among the events that have one, or else starts a family. Any matches that had no family come with it. Families never merge.
 

@@ -103,6 +103,10 @@ test "repeats are one family if their waves are about as far apart as a wiggle s
   expect catalog_of(quakes, 10).families.of_event == [0, 0]
 }
 
+fn likeness_of(one: Wave, other: Wave, rate: Rate) -> Int {
+  catalog_of([[one], [other]], rate).events[1].closest?.fit.likeness else 0
+}
+
 // Whether two quakes from each source have a family to themselves, with these events among them.
 fn are_kept_apart(high: Wave, low: Wave, mixed: [List<Wave>], order: Int, rate: Rate) -> Bool {
   var quakes: List<List<Wave>> = [[high], [high], [low], [low]], rng = random.new(order)
@@ -138,8 +142,12 @@ test "an event that holds quakes from two sources never draws them into one fami
   mixed: List<Wave> = [first, Wave { ..second, start, height: 5000.0 + 1000.0 * F64(height % 16) }]
 
   // A blend can truly be 80% like each of two quakes that are themselves 28% alike.
-  likeness = catalog_of([[high], [low]], rate).events[1].closest?.fit.likeness else 0
-  expect are_kept_apart(high, low, [mixed], Int(order), rate) or (start < 1.0 and likeness >= 280)
+  is_blend = start < 1.0 and likeness_of(high, low, rate) >= 280
+
+  // A wave that fades within two samples is just a click, and if it comes between two samples, it
+  // can match the other source all by itself.
+  is_click = second.decay * F64(rate) < 2.0 and likeness_of(first, mixed[1], rate) >= 800
+  expect are_kept_apart(high, low, [mixed], Int(order), rate) or is_blend or is_click
 }
 
 test "two such events with a different quake the taller don't either, if their lags differ" {

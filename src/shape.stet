@@ -1,6 +1,7 @@
 // An event's motion with its size taken out, and how alike two such shapes are.
 part proofs/shape
 
+import ./between
 import ./detector
 import ./filter { Level }
 import ./samples { Rate }
@@ -160,14 +161,15 @@ fn Shape.likeness_in(self, other: Shape, shift: Int) -> Likeness {
 fn Wiggle.fit(self, other: Wiggle) -> Fit {
   require other.points.size == @points.size
 
+  // A repeat may arrive between two samples, so the best sum may lie between two shifts.
   reach = reach_of(@points)
-  var best = 0.0, best_shift = 0
-  for i, product in @spectrum.slide(other.spectrum, reach) {
-    if product > best { (best, best_shift) = (product, i - reach) }
-  }
+  best = between.highest(@spectrum.slide(other.spectrum, reach))
 
   // What's slid off the end still counts in the energies, so a short overlap can't score well.
-  Fit { likeness: correlation(best, @energy, other.energy), shift: best_shift }
+  Fit {
+    likeness: correlation(best.height, @energy, other.energy),
+    shift: between.nearest_item(best.place) - reach,
+  }
 }
 
 fn correlation(product: F64, energy: F64, other_energy: F64) -> Likeness {

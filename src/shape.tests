@@ -1,4 +1,4 @@
-import math { tau }
+import math { pi, tau }
 
 // Eight seconds with a ringing that begins at `start` and dies away.
 fn ringing(hertz: F64, start: F64, rate: Rate = 100) -> List<Level> {
@@ -44,17 +44,37 @@ test "a larger copy has the very same shape" (pairs: Pairs, factor: u16, rate: R
   expect Shape.of(larger, rate) == Shape.of(levels, rate)
 }
 
-// The textbook correlation, in floats and on the wiggles as they came.
-fn plain_likeness(a: [Level], b: [Level]) -> F64 {
-  var best = 0.0
+// The textbook correlation, in floats and on the wiggles as they came. Returns the best at a whole
+// sample, and the best at any eighth of one.
+fn plain_likeness(a: [Level], b: [Level]) -> (F64, F64) {
+  scale = (F64(a.sum(x => x * x)) * F64(b.sum(x => x * x))).sqrt()
+  var found = List<F64>(), at_samples = 0.0
   for shift in -(a.size * 3 / 8)..=a.size * 3 / 8 {
     var sum = 0
     for i, level in a { sum += level * (b.get(i + shift) else 0) }
-    if sum <= 0 { continue }
-    best = max(best, F64(sum) / (F64(a.sum(x => x * x)) * F64(b.sum(x => x * x))).sqrt())
+    found.push(if sum == 0 { 0.0 } else { F64(sum) / scale })
+    at_samples = max(at_samples, found[found.size - 1])
   }
 
-  best
+  var anywhere = at_samples
+  for eighth in 8 * 4..8 * (found.size - 5) {
+    if eighth % 8 == 0 { continue }
+    var sum = 0.0
+    for i in eighth / 8 - 4..=eighth / 8 + 5 {
+      angle = pi * (F64(i) - F64(eighth) / 8.0)
+      sum += found[i] * angle.sin() / angle * (0.54 + 0.46 * (angle / 5.0).cos())
+    }
+
+    anywhere = max(anywhere, sum)
+  }
+
+  (at_samples, anywhere)
+}
+
+// Shaking that's faster than a third of the rate may not be found at its best between samples.
+fn expect_textbook(a: [Level], b: [Level]) {
+  (at_samples, anywhere) = plain_likeness(a, b)
+  expect at_samples - 0.02 < F64(fit_of(a, b).likeness) / 1000.0 < anywhere + 0.02
 }
 
 test "likeness is the textbook correlation, whichever comes first" (pairs: Pairs) {
@@ -62,7 +82,7 @@ test "likeness is the textbook correlation, whichever comes first" (pairs: Pairs
   b: List<Level> = pairs.map(pair => Int(pair.1))
 
   // Rounding 80 points to thousandths moves each shape by less than 0.9% of its length.
-  expect (F64(fit_of(a, b).likeness) / 1000.0 - plain_likeness(a, b)).abs() < 0.02
+  expect_textbook(a, b)
   expect fit_of(a, b).likeness == fit_of(b, a).likeness
 }
 
@@ -87,5 +107,5 @@ test "likeness is the textbook correlation at any rate and pitch" (
 ) {
   a = chord(shared + [own.0], 0, rate)
   b = chord(shared + [own.1], Int(delay) % (rate / 4), rate)
-  expect (F64(fit_of(a, b).likeness) / 1000.0 - plain_likeness(a, b)).abs() < 0.02
+  expect_textbook(a, b)
 }
