@@ -2,7 +2,7 @@
 import random
 import ./bands { Band }
 import ./catalog { Catalog }
-import ./recordings { Speed, Wave, add_chord, block, noisy_ground, swing }
+import ./recordings { Speed, Wave, add_chord, add_wave, block, noisy_ground, swing }
 import ./samples { Rate }
 import ./station { Settings, Station }
 
@@ -208,4 +208,34 @@ test "an exact repeat is nearly 100% alike wherever it arrives, up to a third of
   }))
 
   expect (catalog_of(quakes, speed.rate).events[1].closest?.fit.likeness else 0) >= 950
+}
+
+// Four quakes, each with a brief wave at 12 Hz and a lasting one that's `lag` ticks later.
+fn brief_and_lasting(heights: [Int], lag: Int, lasting_hertz: [Int]) -> Catalog {
+  var values = noisy_ground(38_000)
+  for i in 0..4 {
+    first = 6000 + 8000 * i
+    add_wave(edit values, first + max(-lag, 0), heights[i % 2], 12, 10.0)
+    add_wave(edit values, first + max(lag, 0), 320, lasting_hertz[i % 2], 0.5)
+  }
+
+  catalog_in(values)
+}
+
+test "small repeats are one family when a brief wave is the taller" {
+  found = brief_and_lasting([500, 500], 700, [7, 7])
+  expect sizes(found) == "415 389 415 421" and found.families.of_event == [0, 0, 0, 0]
+  expect brief_and_lasting([500, 500], -700, [7, 7]).families.of_event == [0, 0, 0, 0]
+  expect brief_and_lasting([350, 500], 700, [7, 7]).families.of_event == [0, 0, 0, 0]
+}
+
+test "two small sources that share just that brief wave stay apart" {
+  expect brief_and_lasting([500, 500], 700, [7, 5]).families.of_event == [0, 1, 0, 1]
+}
+
+test "an event with one source's brief wave and another's lasting one doesn't link them" {
+  var values = noisy_ground(46_000)
+  for tick in [6000, 14_000, 22_000] { add_wave(edit values, tick, 5000, 12, 10.0) }
+  for tick in [22_700, 30_000, 38_000] { add_wave(edit values, tick, 3000, 7, 0.5) }
+  expect catalog_in(values).families.of_event == [0, 0, 0, 1, 1]
 }
