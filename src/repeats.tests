@@ -239,3 +239,30 @@ test "an event with one source's brief wave and another's lasting one doesn't li
   for tick in [22_700, 30_000, 38_000] { add_wave(edit values, tick, 3000, 7, 0.5) }
   expect catalog_in(values).families.of_event == [0, 0, 0, 1, 1]
 }
+
+// A wave fades in a tenth of a second, doubled this many times.
+type Length = Int where 0 <= it <= 5
+
+test "small repeats are one family, whichever wave is the taller and however long each lasts" (
+  lengths: (Length, Length),
+  lag: u8,
+  heights: (Bool, Bool),
+  pitches: (u8, u8),
+) {
+  // The lowest wave swings ten times as far as the noise.
+  start = F64(100 - Int(lag) * 29 % 96) / 10.0
+  (first_decay, second_decay) = (0.1 * 2.0.powi(lengths.0), 0.1 * 2.0.powi(lengths.1))
+  quakes = [heights.0, heights.1].map(
+    is_taller => copy [
+      Wave {
+        start: 0.0,
+        height: if is_taller { 200.0 } else { 130.0 },
+        hertz: 11.0 + F64(pitches.0 % 8),
+        decay: first_decay,
+      },
+      Wave { start, height: 160.0, hertz: 5.0 + F64(pitches.1 % 4), decay: second_decay },
+    ][..]
+  )
+
+  expect catalog_of(quakes, 100).families.of_event == [0, 0]
+}
