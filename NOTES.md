@@ -15,7 +15,7 @@
 9. If an event matches any that have a family, it joins the family of the best of those. The earliest wins a tie.
 10. No damage to the file stops the program.
 11. No sample after a word that ended its block is used before the next good header.
-12. Clear repeats of one quake share one family, whichever of two waves within ten seconds is the taller, and wherever between two samples they arrive. That's for shaking up to a third of the rate.
+12. Clear repeats of one quake share one family, whichever of two waves within ten seconds is the taller, however long each lasts, and wherever between two samples they arrive. That's for shaking up to a third of the rate.
 13. After any changes of band, even while the file is growing or being read, the events and families are exactly those of a fresh start with that band.
 14. The sensor's offset has no effect on a band, and no band puts an onset over a quarter of a second before its quake's first wave.
 15. A saved catalog has exactly the events and families that the screen had then.

@@ -69,7 +69,7 @@ Time only goes forward, so a block that's dated far ahead shuts out those after 
 
     event,onset,peak,size,family,closest,alike,band
     1,2027-01-09T00:01:00.530Z,2027-01-09T00:01:00.610Z,295,A,,,
-    2,2027-01-09T00:02:20.540Z,2027-01-09T00:02:20.540Z,292,A,1,84,
+    2,2027-01-09T00:02:20.540Z,2027-01-09T00:02:20.540Z,292,A,1,96,
 
 | Field | What it gives, or else it's empty |
 |-|-|
@@ -123,7 +123,11 @@ A band never moves a wave earlier, but a low one delays it, by up to about a sec
 2. An event begins when the last second has more than 6 times the power of the 30 before it (`--trigger`). At the start and after a gap, the title says SETTLING until there are 31 unbroken seconds, or 36 with a band, and the filter takes half a second more.
 3. Its largest swing is the tallest for 10¾ seconds each way, and whatever shakes in that time is part of it. That's ten seconds, and time for a late wave to rise. The search starts that long before the swing that set it off, which is the tallest in that last second, since a brief first wave may only trigger in a larger copy. It moves on to each taller swing, and the event ends once one has stood for that long. If there's one as tall in the 10¾ seconds before it, it's only the tail of something else, and isn't listed.
 4. Its wiggle, from three seconds before that swing to five after, is scaled to a standard height and slid up to three seconds against every earlier event's, in eighths of a sample, since a repeat may arrive between two. Two match if their correlation reaches 80% (`--alike`).
-5. Two events that peak on different waves get another chance. An event's second wave is its tallest that's over 2½ seconds from its largest swing, and at least a quarter as tall. If both have one, they're lined up as wholes, and match if each one's wiggle reaches 80% against the same time in the other. The panel then shows both waves.
+5. Two events get another chance as wholes, unless either is just one wave of under eight times the noise. They're lined up where their wiggles agree best, and also where each one's largest swing falls on the other's second wave. That's its tallest that's over 2½ seconds from its largest swing, and at least a quarter as tall. They match if both of these reach 80%, and the screen gives the best figure from either step.
+   - The top of each one's tallest wave, against the same time in the other. That's the loud part of the half second before its largest swing and the ¾ after.
+   - All their shaking, leaving out each half second in which both have only noise. What comes before the later of those tops and what comes from there on are scaled separately, and count by their shares of each event's energy.
+
+   An event's noise is how far it swings in its quietest quarter. A swing is loud if it's over twice that, or over a quarter of the largest. If the two peak on different waves, the panel shows both.
 6. It joins the family of its best match among the events that have one, or else starts a family. Any matches that had no family come with it. Families never merge.
 
 **An event's samples** are those within eleven seconds of its largest swing, or with a band, from sixteen seconds before it to eleven after. In the rare case that the second that set it off is outside them, they stretch to take that in, and a quarter of a second more on each side, or with a band, 5¼ seconds before it. To make an event uniformly larger, multiply all of those.

@@ -43,3 +43,17 @@ pub simd fn highest(numbers: [F64]) -> Crest {
 
   best
 }
+
+// Returns `count` points of the curve, an item apart, from `place` on. It's flat past the list.
+pub simd fn points_from(numbers: [i16], place: Int, count: Size) -> List<F32> {
+  var points = List.filled(count, F32(0))
+  for i, weight in weights[place.floor_mod(steps)] {
+    offset = place.floor_div(steps) + i + 1 - side
+    first = (-offset).clamp(0, count)
+    for at in first..min(count, numbers.size - offset) {
+      points[at] += F32(weight) * F32(numbers[at + offset])
+    }
+  }
+
+  points
+}

@@ -27,3 +27,15 @@ test "no wave of any pitch comes out taller than it is" {
     }
   }
 }
+
+test "the points from any place are on the curve" (tones: [Tone; 3], place: u8) {
+  numbers = List.filled_by(
+    160,
+    i => i16((10.0 * curve(tones, i * steps)).round().to_int_clamped(-9999, 9999)),
+  )
+  first = Int(place) - 100
+  for i, point in points_from(numbers, first, 180) {
+    expect (F64(point) / 10.0 - curve(tones, first + i * steps)).abs()
+      < 0.1 + 0.01 * tones.sum(tone => 1.0 + F64(tone.height))
+  }
+}

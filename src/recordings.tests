@@ -147,8 +147,8 @@ pub const midnight = start - 6h
 pub const three_quakes_sheet = """
   event,onset,peak,size,family,closest,alike,band
   1,2027-01-09T00:01:00.530Z,2027-01-09T00:01:00.610Z,295,A,,,
-  2,2027-01-09T00:02:20.540Z,2027-01-09T00:02:20.540Z,292,A,1,84,
-  3,2027-01-09T00:03:40.540Z,2027-01-09T00:03:40.600Z,284,A,2,85,
+  2,2027-01-09T00:02:20.540Z,2027-01-09T00:02:20.540Z,292,A,1,96,
+  3,2027-01-09T00:03:40.540Z,2027-01-09T00:03:40.600Z,284,A,2,97,
 
   """
 
@@ -156,7 +156,7 @@ pub const three_quakes_sheet = """
 pub const humming_sheet = """
   event,onset,peak,size,family,closest,alike,band
   1,2027-01-09T00:01:00.600Z,2027-01-09T00:01:00.670Z,275,A,,,3-15
-  2,2027-01-09T00:02:20.600Z,2027-01-09T00:02:20.750Z,276,A,1,95,3-15
-  3,2027-01-09T00:03:40.600Z,2027-01-09T00:03:40.750Z,269,A,1,96,3-15
+  2,2027-01-09T00:02:20.600Z,2027-01-09T00:02:20.750Z,276,A,1,98,3-15
+  3,2027-01-09T00:03:40.600Z,2027-01-09T00:03:40.750Z,269,A,1,99,3-15
 
   """

@@ -6,6 +6,7 @@ import ./detector
 import ./filter { Level }
 import ./samples { Rate }
 import ./spectrum { Spectrum }
+import ./waves { Waves }
 
 // Every shape's largest swing is this high.
 pub const full_height = 1000
@@ -35,14 +36,18 @@ fn energy_of(points: [Point]) -> F64 { F64(points.sum(point => Int(point) * poin
 // The tallest wave that isn't near the largest swing. It's `lag` points later.
 type SecondWave { lag: Int, wiggle: Wiggle }
 
-// `points` has the whole event, with its largest swing in the middle.
-pub type Shape { rate: Rate, points: List<Point>, wiggle: Wiggle, second: SecondWave? }
+pub type Shape { rate: Rate, wiggle: Wiggle, second: SecondWave?, waves: Waves }
 
 pub fn Shape.of(levels: [Level], rate: Rate) -> Shape {
   require levels.size == 2 * detector.reach(rate) + 1
 
   points = normalized(levels)
-  Shape { rate, points, wiggle: wiggle_at(points, 0, rate), second: second_wave(points, rate) }
+  Shape {
+    rate,
+    wiggle: wiggle_at(points, 0, rate),
+    second: second_wave(points, rate),
+    waves: Waves.of(points, rate),
+  }
 }
 
 pub fn Shape.wiggle_points(self) -> [Point] { @wiggle.points }
@@ -110,18 +115,31 @@ pub type Likeness = Int where 0 <= it <= 1000
 // Point `i` of one shape lines up with point `i + shift` of the other.
 pub data Fit { likeness: Likeness, shift: Int }
 
+// A Fit before it's rounded. Its shift is in steps, which are eighths of a point.
+data FineFit { likeness: F64, shift: Int }
+
+fn FineFit.rounded(self) -> Fit {
+  Fit {
+    likeness: (1000.0 * @likeness).floor().to_int() else panic("a correlation is finite"),
+    shift: between.nearest_item(@shift),
+  }
+}
+
 // Slides `other` along this shape, and returns where they agree best.
 pub fn Shape.fit(self, other: Shape) -> Fit {
   require other.rate == @rate
 
-  fit = @wiggle.fit(other.wiggle)
-  if @second is none or other.second is none { return fit }
+  var fit = @wiggle.fit(other.wiggle)
+  if @waves.is_faint or other.waves.is_faint { return fit.rounded() }
 
-  // Two that peak on different waves may each have the other's wiggle. It has to go both ways, or
-  // an event that holds quakes from two sources would match both.
-  shift = @swapped_shift(other) else fit.shift
-  likeness = min(@likeness_in(other, shift), other.likeness_in(self, -shift))
-  if likeness > fit.likeness { Fit { likeness, shift } } else { fit }
+  // They get another chance as wholes, where their wiggles line up and where their waves do.
+  fit.likeness = @waves.likeness(other.waves, fit.shift, to_beat: fit.likeness) else fit.likeness
+  if @swapped_shift(other).map(points => points * between.steps) is some(shift)
+      and @waves.likeness(other.waves, shift, to_beat: fit.likeness) is some(likeness) {
+    fit = FineFit { likeness, shift }
+  }
+
+  fit.rounded()
 }
 
 // If each shape's second wave may be the other's taller one, returns the shift at which both pairs
@@ -147,18 +165,8 @@ fn Shape.swapped_shift(self, other: Shape) -> Int? {
   sums.find_max_by(sum => sum).map(at => first + at)
 }
 
-// How alike this shape's wiggle is to the other shape at `shift`, as far as that one goes.
-fn Shape.likeness_in(self, other: Shape, shift: Int) -> Likeness {
-  first = max(wiggle_start(@rate), -shift)
-  end = min(wiggle_start(@rate) + wiggle_seconds * @rate, other.points.size - shift)
-  (mine, theirs) = (@points[first..end], other.points[first + shift..end + shift])
-  var product = 0
-  for i, point in mine { product += Int(point) * theirs[i] }
-  correlation(F64(product), energy_of(mine), energy_of(theirs))
-}
-
 // Wiggles that are upside down to each other don't agree.
-fn Wiggle.fit(self, other: Wiggle) -> Fit {
+fn Wiggle.fit(self, other: Wiggle) -> FineFit {
   require other.points.size == @points.size
 
   // A repeat may arrive between two samples, so the best sum may lie between two shifts.
@@ -166,15 +174,14 @@ fn Wiggle.fit(self, other: Wiggle) -> Fit {
   best = between.highest(@spectrum.slide(other.spectrum, reach))
 
   // What's slid off the end still counts in the energies, so a short overlap can't score well.
-  Fit {
+  FineFit {
     likeness: correlation(best.height, @energy, other.energy),
-    shift: between.nearest_item(best.place) - reach,
+    shift: best.place - reach * between.steps,
   }
 }
 
-fn correlation(product: F64, energy: F64, other_energy: F64) -> Likeness {
-  if product <= 0.0 { return 0 }
-  (1000.0 * product / (energy * other_energy).sqrt()).floor().to_int() else panic("it's finite")
+pub fn correlation(product: F64, energy: F64, other_energy: F64) -> F64 {
+  if product <= 0.0 { 0.0 } else { product / (energy * other_energy).sqrt() }
 }
 
 // Returns the parts of two shapes to draw, which line up point for point at `shift`. That's this
@@ -183,8 +190,8 @@ pub fn Shape.lined_up(self, other: Shape, shift: Int) -> ([Point], [Point]) {
   (first, end) = if shift.abs() <= slide_seconds * @rate {
     (wiggle_start(@rate), wiggle_start(@rate) + wiggle_seconds * @rate)
   } else {
-    (max(-shift, 0), @points.size - max(shift, 0))
+    (max(-shift, 0), @waves.points.size - max(shift, 0))
   }
 
-  (@points[first..end], other.points[first + shift..end + shift])
+  (@waves.points[first..end], other.waves.points[first + shift..end + shift])
 }

@@ -9,7 +9,9 @@ fn ringing(hertz: F64, start: F64, rate: Rate = 100) -> List<Level> {
   })
 }
 
-fn fit_of(a: [Level], b: [Level]) -> Fit { Wiggle.of(normalized(a)).fit(Wiggle.of(normalized(b))) }
+fn fit_of(a: [Level], b: [Level]) -> Fit {
+  Wiggle.of(normalized(a)).fit(Wiggle.of(normalized(b))).rounded()
+}
 
 test "a repeat is found wherever it lies within three seconds" {
   expect fit_of(ringing(6.0, 3.0), ringing(6.0, 3.0)) == Fit { likeness: 1000, shift: 0 }

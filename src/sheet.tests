@@ -22,7 +22,7 @@ test "a field with nothing to give is empty" {
 
 test "a size is never shortened" {
   expect sheet_of(noisy_quakes([320, 320, 320_000]))
-    .ends_with("\n3,2027-01-09T00:03:40.260Z,2027-01-09T00:03:40.530Z,285967,A,1,92,\n")
+    .ends_with("\n3,2027-01-09T00:03:40.260Z,2027-01-09T00:03:40.530Z,285967,A,1,95,\n")
 }
 
 test "each line gives the band" {
