@@ -266,3 +266,14 @@ test "small repeats are one family, whichever wave is the taller and however lon
 
   expect catalog_of(quakes, 100).families.of_event == [0, 0]
 }
+
+test "a quake with a long tail is one family, whichever wave is the taller" {
+  var values = noisy_ground(38_000)
+  for i, height in [6000, 12_000, 6000, 12_000] {
+    add_wave(edit values, 6000 + 8000 * i, height, 12)
+    add_chord(edit values, F64(6600 + 8000 * i), 3000, [3.5, 4.4, 7.1, 8.9], 0.2)
+  }
+
+  found = catalog_in(values)
+  expect sizes(found) == "9711 11150 9718 11181" and found.families.of_event == [0, 0, 0, 0]
+}
