@@ -22,18 +22,32 @@ pub data Crest { place: Int, height: F64 }
 
 // Returns the curve's highest point. Within `side` of the list's ends, only the items count.
 pub simd fn highest(numbers: [F64]) -> Crest {
+  // The curve halfway between items, from just before the item number `side`.
+  halves = List.filled_by(max(numbers.size + 1 - 2 * side, 0), at => {
+    height_from(numbers[at..][..2 * side], steps / 2)
+  })
+
   top = numbers.find_max_by(number => number) else panic("there are numbers")
   var best = Crest { place: top * steps, height: numbers[top] }
-  for at in side..numbers.size - side {
-    if numbers[at] < max(0.5 * numbers[top], max(numbers[at - 1], numbers[at + 1])) { continue }
 
-    // It climbs by half an item, a quarter and an eighth. That far from its crest, the fastest wave
-    // still has this share of its height, so a point that's any lower can't beat the top item.
-    var crest = Crest { place: at * steps, height: numbers[at] }
-    for (stride, share) in [(4, 0.5), (2, 0.86), (1, 0.96)] {
-      if crest.height < share * numbers[top] { break }
+  // A quarter of an item from its crest, the fastest wave has dropped by 14% of its size. So no
+  // crest that's higher than the top item is near a point that's lower than this.
+  depth = -(numbers.min_by(number => number) else panic("there are numbers"))
+  lowest = best.height - 0.14 * max(best.height, depth)
+  for i, half in halves {
+    at = i + side - 1
+    if max(numbers[at], half) < lowest { continue }
+    var crest = if i > 0 and numbers[at] >= max(halves[i - 1], half) {
+      Crest { place: at * steps, height: numbers[at] }
+    } else if half >= max(numbers[at], numbers[at + 1]) {
+      Crest { place: at * steps + steps / 2, height: half }
+    } else {
+      continue
+    }
+
+    for stride in [steps / 4, steps / 8] {
       for place in [crest.place - stride, crest.place + stride] {
-        height = math.dot(weights[place % steps], numbers[place / steps + 1 - side..][..2 * side])
+        height = height_from(numbers[place / steps + 1 - side..][..2 * side], place % steps)
         if height > crest.height { crest = Crest { place, height } }
       }
     }
@@ -42,6 +56,14 @@ pub simd fn highest(numbers: [F64]) -> Crest {
   }
 
   best
+}
+
+inline fn height_from(around: [F64], step: Size) -> F64 {
+  require around.size == 2 * side
+
+  var height = 0.0
+  for i in 0..2 * side { height += weights[step][i] * around[i] }
+  height
 }
 
 // Returns `count` points of the curve, an item apart, from `place` on. It's flat past the list.

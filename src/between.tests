@@ -39,3 +39,12 @@ test "the points from any place are on the curve" (tones: [Tone; 3], place: u8) 
       < 0.1 + 0.01 * tones.sum(tone => 1.0 + F64(tone.height))
   }
 }
+
+test "a low crest is found among deep troughs" {
+  tones = [
+    Tone { pitch: 0, phase: 0, height: 0 },
+    Tone { pitch: 0, phase: 3, height: 2 },
+    Tone { pitch: 249, phase: 127, height: 2 },
+  ]
+  expect highest(List.filled_by(160, i => curve(tones, i * steps))).height > 0.72
+}
