@@ -277,3 +277,44 @@ test "a quake with a long tail is one family, whichever wave is the taller" {
   found = catalog_in(values)
   expect sizes(found) == "9711 11150 9718 11181" and found.families.of_event == [0, 0, 0, 0]
 }
+
+// Several tones that beat, from a twentieth of the rate to a third.
+fn beating(seed: Int, start: F64, length: Length, rate: Rate) -> List<Wave> {
+  var rng = random.new(seed), tones = List<Wave>()
+  for _ in 0..1 + seed % 8 {
+    hertz = F64(rate) * (0.05 + 0.28 * rng.float())
+    tones.push(Wave {
+      start,
+      height: 1000.0,
+      hertz: max(hertz, 1.5),
+      decay: max(0.2 * 2.0.powi(length), 4.0 / F64(rate)),
+    })
+  }
+
+  tones
+}
+
+// The same tones, with this largest swing.
+fn as_tall_as(height: F64, tones: [Wave], rate: Rate) -> List<Wave> {
+  swings =
+    List.filled_by(8 * rate, i => swing(tones, tones[0].start + F64(i) / F64(4 * rate)).abs())
+  tallest = swings.max() else panic("there are swings")
+  tones.map(tone => Wave { ..tone, height: tone.height * height / F64(tallest) })
+}
+
+test "clear repeats are one family, whatever their two waves are and wherever they arrive" (
+  seeds: (u8, u8),
+  lengths: (Length, Length),
+  lag: u8,
+  delay: Hundredths,
+  speed: Speed,
+) {
+  // The later wave begins within nine seconds, to leave its tones time to peak together.
+  (rate, start) = (speed.rate, F64(90 - Int(lag) * 29 % 86) / 10.0)
+  quakes = [(0.0, 7000.0), (F64(delay) / 100.0 / F64(rate), 14_000.0)].map(((late, height)) => {
+    as_tall_as(height, beating(seeds.0, late, lengths.0, rate), rate)
+      + as_tall_as(10_000.0, beating(1000 + Int(seeds.1), late + start, lengths.1, rate), rate)
+  })
+
+  expect catalog_of(quakes, rate).families.of_event == [0, 0]
+}
