@@ -15,7 +15,7 @@
 9. If an event matches any that have a family, it joins the family of the best of those. The earliest wins a tie.
 10. No damage to the file stops the program.
 11. No sample after a word that ended its block is used before the next good header.
-12. Clear repeats of one quake share one family, whichever of two waves within ten seconds is the taller, however long each lasts, and wherever between two samples they arrive. That's for shaking up to a third of the rate.
+12. Clear repeats of one quake share one family, whichever of two waves within ten seconds is the taller, however long each lasts, and wherever between two samples they arrive. That's for shaking up to a third of the rate, within the limits that README.md gives.
 13. After any changes of band, even while the file is growing or being read, the events and families are exactly those of a fresh start with that band.
 14. The sensor's offset has no effect on a band, and no band puts an onset over a quarter of a second before its quake's first wave.
 15. A saved catalog has exactly the events and families that the screen had then.
@@ -28,7 +28,6 @@
 - A quake within 30 seconds of a larger one may be missed, since that one is then part of the background.
 - Quakes that follow each other within ten seconds are one event for as long as each is larger than the last. A smaller one within ten seconds of any of them isn't listed by itself.
 - An event is listed eleven seconds after its largest swing, and its time is its onset.
-- A wave's tail is an event's second wave only if it has no other.
 - A repeat that was missed, as in a gap, shows in the chart as one long wait.
 - A number isn't read until white space follows it, and a header's count of samples is ignored.
 - The latest sample, and any equal ones just before it, aren't used until a different value or a gap follows, since they may be the start of a fill.

@@ -123,7 +123,7 @@ A band never moves a wave earlier, but a low one delays it, by up to about a sec
 2. An event begins when the last second has more than 6 times the power of the 30 before it (`--trigger`). At the start and after a gap, the title says SETTLING until there are 31 unbroken seconds, or 36 with a band, and the filter takes half a second more.
 3. Its largest swing is the tallest for 10¾ seconds each way, and whatever shakes in that time is part of it. That's ten seconds, and time for a late wave to rise. The search starts that long before the swing that set it off, which is the tallest in that last second, since a brief first wave may only trigger in a larger copy. It moves on to each taller swing, and the event ends once one has stood for that long. If there's one as tall in the 10¾ seconds before it, it's only the tail of something else, and isn't listed.
 4. Its wiggle, from three seconds before that swing to five after, is scaled to a standard height and slid up to three seconds against every earlier event's, in eighths of a sample, since a repeat may arrive between two. Two match if their correlation reaches 80% (`--alike`).
-5. Two events get another chance as wholes, unless either is just one wave of under eight times the noise. They're lined up where their wiggles agree best, and also where each one's largest swing falls on the other's second wave. That's its tallest that's over 2½ seconds from its largest swing, and at least a quarter as tall. They match if both of these reach 80%, and the screen gives the best figure from either step.
+5. Two events get another chance as wholes, unless either is just one wave of under eight times the noise. They're lined up where their wiggles agree best, and also, in case they peak on different waves, where their outlines do. For that, their largest swings have to be about two seconds apart or more, and each has to fall where the other is at least an eighth of its own height. They match if both of these reach 80%, and the screen gives the best figure from either step.
    - The top of each one's tallest wave, against the same time in the other. That's the loud part of the half second before its largest swing and the ¾ after.
    - All their shaking, leaving out each half second in which both have only noise. What comes before the later of those tops and what comes from there on are scaled separately, and count by their shares of each event's energy.
 
@@ -134,7 +134,13 @@ A band never moves a wave earlier, but a low one delays it, by up to about a sec
 
 One station can't always tell a second wave from a second quake. Two quakes within ten seconds become one event, and with any band or none, waves whose largest swings are more than 10¾ seconds apart may be listed separately. With LOW at 1 or 2, that can happen to a slow wave that begins in the tenth second. Without a band, the filter can put a strong quake's onset up to a quarter of a second before its first wave.
 
-Only an event's two tallest waves count, so a source with three of nearly equal height can still be split. An event that holds quakes from two sources matches one of them at most, unless the quakes overlap and are already somewhat alike. Two such events that match each other can also link the sources.
+Clear repeats share a family whichever of two waves is the taller, however long each lasts, and wherever between two samples they arrive. They can still be split in these cases:
+- They shake faster than a third of the rate, or a wave fades within a few samples. Such a click can also look like another source's.
+- One wave is under an eighth of the other's height in one repeat, and the taller in another.
+- The two waves overlap, and one grows about fourfold or more against the other, which changes the shape itself.
+- There are three or more waves, whose heights all change.
+
+An event that holds quakes from two sources matches one of them at most, unless the quakes overlap and are already somewhat alike. Two such events that match each other can also link the sources.
 
 A glitch that's taller than a nearby quake may take over its wiggle and its size.
 
@@ -150,7 +156,7 @@ A day with 720 events at 100 samples a second takes about 3 to 5 seconds to read
 ## What's proved
 These hold whatever bytes the file has, with any band or none.
 
-- **Families.** An event is in at most one family, and no later event moves it. It joins the family of its best match among the events that have one, and the earliest wins a tie. It's in a family only if it matches another member, and two that match both have one. Working out how alike two events are is only tested. So it isn't proved that repeats of one quake share a family, and REVIEWS.md has two cases where they don't.
+- **Families.** An event is in at most one family, and no later event moves it. It joins the family of its best match among the events that have one, and the earliest wins a tie. It's in a family only if it matches another member, and two that match both have one. Working out how alike two events are is only tested. So it isn't proved that repeats of one quake share a family, or that different sources don't.
 - **Size.** Multiply an event's samples by a positive factor, about any offset and with no rounding. It's still listed, with its largest swing at the same time and exactly the same shape, however much sooner it triggers. Do that to every event, each with its own factor, and the families are the same, unless a step in the noise adds an event. Each copy has to meet three conditions:
   - It has no gap.
   - The power of the 30 seconds of background at its old onset has grown no more than its own. A much larger event just before can spoil that. So can the step that's left by multiplying about a value far from the sensor's offset, and the event may then be lost.

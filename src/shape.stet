@@ -18,9 +18,6 @@ pub const wiggle_seconds = 8
 // Two repeats can peak on different swings, so their wiggles are slid this far either way.
 const slide_seconds = 3
 
-// A wave that's any lower than this won't be the taller in a repeat.
-const min_second_height = full_height / 4
-
 pub type Point = i16 where -full_height <= it <= full_height
 
 // It has a point for every sample. Any fewer would lose or garble a high-pitched quake.
@@ -31,54 +28,22 @@ fn Wiggle.of(points: [Point]) -> Wiggle {
 }
 
 fn reach_of(points: [Point]) -> Size { points.size * slide_seconds / wiggle_seconds }
-fn energy_of(points: [Point]) -> F64 { F64(points.sum(point => Int(point) * point)) }
+pub fn energy_of(points: [i16]) -> F64 { F64(points.sum(point => Int(point) * point)) }
 
-// The tallest wave that isn't near the largest swing. It's `lag` points later.
-type SecondWave { lag: Int, wiggle: Wiggle }
-
-pub type Shape { rate: Rate, wiggle: Wiggle, second: SecondWave?, waves: Waves }
+pub type Shape { rate: Rate, wiggle: Wiggle, waves: Waves }
 
 pub fn Shape.of(levels: [Level], rate: Rate) -> Shape {
   require levels.size == 2 * detector.reach(rate) + 1
 
   points = normalized(levels)
-  Shape {
-    rate,
-    wiggle: wiggle_at(points, 0, rate),
-    second: second_wave(points, rate),
-    waves: Waves.of(points, rate),
-  }
+  wiggle = Wiggle.of(points[wiggle_start(rate)..][..wiggle_seconds * rate])
+  Shape { rate, wiggle, waves: Waves.of(points, rate) }
 }
 
 pub fn Shape.wiggle_points(self) -> [Point] { @wiggle.points }
 
 // Where the wiggle around the largest swing begins.
-fn wiggle_start(rate: Rate) -> Size { detector.reach(rate) + 1 - seconds_before_peak * rate }
-
-// Whatever is past the event's edge is left flat.
-fn wiggle_at(points: [Point], lag: Int, rate: Rate) -> Wiggle {
-  first = wiggle_start(rate) + lag
-  Wiggle.of(List.filled_by(wiggle_seconds * rate, i => points.get(first + i) else 0))
-}
-
-// A wave this near to the largest swing is in its wiggle, with half a second to spare.
-fn near(rate: Rate) -> Size { seconds_before_peak * rate - rate / 2 }
-
-fn second_wave(points: [Point], rate: Rate) -> SecondWave? {
-  var tallest: Int? = none, height = min_second_height - 1
-  for at, point in points {
-    lag = at - detector.reach(rate)
-    if lag.abs() <= near(rate) or point.abs() <= height { continue }
-
-    // A swing that doesn't rise above the second before it is a tail, which will do if there's no
-    // wave. The wave that it's the tail of may be the taller in a repeat, with a later peak.
-    is_tail = points[..at].last_items(rate).any(earlier => earlier.abs() >= point.abs())
-    if is_tail and tallest is not none { continue }
-    (tallest, height) = (lag, if is_tail { min_second_height } else { point.abs() })
-  }
-
-  tallest.map(lag => SecondWave { lag, wiggle: wiggle_at(points, lag, rate) })
-}
+pub fn wiggle_start(rate: Rate) -> Size { detector.reach(rate) + 1 - seconds_before_peak * rate }
 
 // This has to stay in whole numbers. Floats could round a larger copy differently.
 fn normalized(levels: [Level]) -> List<Point> {
@@ -134,35 +99,12 @@ pub fn Shape.fit(self, other: Shape) -> Fit {
 
   // They get another chance as wholes, where their wiggles line up and where their waves do.
   fit.likeness = @waves.likeness(other.waves, fit.shift, to_beat: fit.likeness) else fit.likeness
-  if @swapped_shift(other).map(points => points * between.steps) is some(shift)
+  if @waves.swapped_shift(other.waves, to_beat: fit.likeness) is some(shift)
       and @waves.likeness(other.waves, shift, to_beat: fit.likeness) is some(likeness) {
     fit = FineFit { likeness, shift }
   }
 
   fit.rounded()
-}
-
-// If each shape's second wave may be the other's taller one, returns the shift at which both pairs
-// of waves agree best. At most half of all pairs of shapes get that far, which bounds the cost.
-fn Shape.swapped_shift(self, other: Shape) -> Int? {
-  (mine, theirs) = (try @second, try other.second)
-  reach = slide_seconds * @rate
-  if (mine.lag + theirs.lag).abs() > reach { return none }
-
-  forth = @wiggle.spectrum.slide(theirs.wiggle.spectrum, reach)
-  back = mine.wiggle.spectrum.slide(other.wiggle.spectrum, reach)
-  first = max(max(theirs.lag, -mine.lag) - reach, -detector.reach(@rate))
-  last = min(min(theirs.lag, -mine.lag) + reach, detector.reach(@rate))
-
-  // The pairs count alike, or a lasting wave could put a brief one out of step.
-  forth_scale = (@wiggle.energy * theirs.wiggle.energy).sqrt()
-  back_scale = (mine.wiggle.energy * other.wiggle.energy).sqrt()
-  sums = List.filled_by(last + 1 - first, i => {
-    forth[first + i - theirs.lag + reach] / forth_scale
-      + back[first + i + mine.lag + reach] / back_scale
-  })
-
-  sums.find_max_by(sum => sum).map(at => first + at)
 }
 
 // Wiggles that are upside down to each other don't agree.

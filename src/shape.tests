@@ -111,3 +111,20 @@ test "likeness is the textbook correlation at any rate and pitch" (
   b = chord(shared + [own.1], Int(delay) % (rate / 4), rate)
   expect_textbook(a, b)
 }
+
+// Jolts of any height, anywhere in an event, with the tallest in the middle.
+fn shape_of(jolts: Pairs, rate: Rate) -> Shape {
+  var levels = List.filled<Level>(2 * detector.reach(rate) + 1, 0)
+  for (at, level) in jolts { levels[(Int(at) * 37).floor_mod(levels.size)] = level }
+  levels[detector.reach(rate)] = 1 + (levels.map(level => level.abs()).max() else 0)
+  Shape.of(levels, rate)
+}
+
+test "any two shapes can be fitted and drawn, and each is just like itself" (
+  jolts: (Pairs, Pairs),
+  rate: Rate,
+) {
+  (a, b) = (shape_of(jolts.0, rate), shape_of(jolts.1, rate))
+  (upper, lower) = a.lined_up(b, a.fit(b).shift)
+  expect upper.size == lower.size and a.fit(a) == Fit { likeness: 1000, shift: 0 }
+}

@@ -4,6 +4,10 @@ import math
 import ./between { steps }
 import ./samples { Rate }
 import ./shape { Point, correlation, full_height }
+import ./spectrum { Spectrum }
+
+// A wave that's any lower than this won't be the taller in a repeat.
+const min_wave_height = full_height / 8
 
 // Waves that are closer than this are in one wiggle, and sliding that lines them up.
 const near_seconds = 2
@@ -12,6 +16,8 @@ pub type Waves {
   rate: Rate,
   // The whole event, with its largest swing in the middle.
   pub readonly points: List<Point>,
+  // The tallest swing around each quarter of a second.
+  outline: List<F32>,
   // A swing that's taller than this isn't noise.
   max_noise: Point,
   // The points from `core_start` up to `core_end` are the top of its tallest wave.
@@ -43,6 +49,7 @@ pub fn Waves.of(take points: List<Point>, rate: Rate) -> Waves {
   Waves {
     rate,
     points,
+    outline: heights.map(height => F32(height)),
     max_noise,
     core_start,
     core_end,
@@ -96,26 +103,70 @@ fn mean_likeness(parts: [Sums], weight_of: fn(Sums) -> F64) -> F64 {
 }
 
 // How alike this one's core is to the other event at `shift`, as far as that goes.
-simd fn Waves.core_in(self, other: Waves, shift: Int) -> F64 {
+fn Waves.core_in(self, other: Waves, shift: Int) -> F64 {
   lag = between.nearest_item(shift)
-  (first, end) = (max(@core_start, -lag), min(@core_end, other.points.size - lag))
-  theirs = between.points_from(other.points, first * steps + shift, end - first)
-  Sums {}.plus(@points[first..end].map(point => F32(point)), theirs).likeness()
+  var sums = Sums {}
+  @add_to(edit sums, other, shift, max(@core_start, -lag), min(@core_end, other.points.size - lag))
+  sums.likeness()
 }
 
-// Takes the points `first..end` half a second at a time, and leaves out those where both events
-// have only noise.
+// Takes the points `first..end`, less each half second in which both events have only noise.
 simd fn Waves.shaking_in(self, other: Waves, shift: Int, first: Size, end: Size) -> Sums {
-  var sums = Sums {}
+  var sums = Sums {}, loud_since = first
   lag = between.nearest_item(shift)
   for from in first..end by @rate / 2 {
     to = min(from + @rate / 2, end)
-    if height_of(@points[from..to]) > @max_noise
-        or height_of(other.points[from + lag..to + lag]) > other.max_noise {
-      theirs = between.points_from(other.points, from * steps + shift, to - from)
-      sums = sums.plus(@points[from..to].map(point => F32(point)), theirs)
+    if height_of(@points[from..to]) <= @max_noise
+        and height_of(other.points[from + lag..to + lag]) <= other.max_noise {
+      if loud_since < from { @add_to(edit sums, other, shift, loud_since, from) }
+      loud_since = to
     }
   }
 
+  @add_to(edit sums, other, shift, loud_since, end)
   sums
+}
+
+// Adds the points `first..end`, each with the other event's point at `shift`.
+simd fn Waves.add_to(self, edit sums: Sums, other: Waves, shift: Int, first: Size, end: Size) {
+  theirs = between.points_from(other.points, first * steps + shift, end - first)
+  sums = sums.plus(@points[first..end].map(point => F32(point)), theirs)
+}
+
+// If the two may peak on different waves, returns the shift that lines those up, in steps. Their
+// swings can't agree much better than their outlines, so those have to be over `to_beat` alike.
+pub simd fn Waves.swapped_shift(self, other: Waves, to_beat: F64) -> Int? {
+  quarter = @rate / 4
+  peak = @points.size / 2 / quarter
+  var best: Int? = none, top = to_beat
+  for lag in -peak..=peak {
+    lower = min(other.outline[peak + lag], @outline[peak - lag])
+    if lag.abs() * quarter < near_seconds * @rate or lower < F32(min_wave_height) { continue }
+    likeness = (@outline_in(other, lag) + other.outline_in(self, -lag)) / 2.0
+    if likeness > top { (best, top) = (lag, likeness) }
+  }
+
+  // That's right to within half a second, and the cores tell the rest. They count alike, or a
+  // lasting wave could put a brief one out of step.
+  (rough, reach) = ((try best) * quarter, @rate / 2 + between.side)
+  (forth, back) = (@core_slid(other, rough, reach), other.core_slid(self, -rough, reach))
+  crest = between.highest(List.filled_by(forth.size, i => forth[i] + back[2 * reach - i]))
+  (rough - reach) * steps + crest.place
+}
+
+// How alike the outline of this one's wiggle is to the other's outline, `lag` quarters later.
+inline fn Waves.outline_in(self, other: Waves, lag: Int) -> F64 {
+  (start, quarter) = (shape.wiggle_start(@rate), @rate / 4)
+  first = max(start / quarter, -lag)
+  end = min((start + shape.wiggle_seconds * @rate) / quarter, @outline.size - lag)
+  Sums {}.plus(@outline[first..end], other.outline[first + lag..end + lag]).likeness()
+}
+
+// Slides the core along the other event, as far as `reach` points each way from `lag`.
+fn Waves.core_slid(self, other: Waves, lag: Int, reach: Size) -> List<F64> {
+  size = @core_end - @core_start + 2 * reach
+  core = List.filled_by(size, i => @points[@core_start..@core_end].get(i - reach) else 0)
+  around = List.filled_by(size, i => other.points.get(@core_start + lag - reach + i) else 0)
+  scale = (shape.energy_of(core) * shape.energy_of(around)).sqrt()
+  Spectrum.of(core, 0).slide(Spectrum.of(around, 0), reach).map(sum => sum / scale)
 }
