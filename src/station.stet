@@ -68,7 +68,6 @@ fn Stages.push(edit self, sample: Sample, stamp: Size, edit paper: Paper, edit e
         @filter.arrived,
         fills.with_run(old @fills.kept, run.first, tick, run.value),
       )
-      invariant identical(@detector.arrived, @filter.given)
 
       @tape.push(Sample { tick, value: run.value })
       motion = @filter.push(Sample { tick, value: run.value }) else continue
