@@ -151,7 +151,7 @@ A gap is marked on the drum and never triggers, and an event with a gap anywhere
 
 Other fills, such as a shorter run of zeros or a sloping line, can't be told from the ground and may trigger.
 
-A day with 720 events at 100 samples a second takes about 3 to 5 seconds to read, and up to about 7 with any band. Since each event is compared with all earlier ones, four such days take about 50. At 1000 samples a second, one such day takes about 200 MB and 40 seconds, or 45 with 10-40, 70 with 3-15, and 110 to 160 with a band from 1 Hz. If every event has a second wave, reading takes up to about twice the time and memory. Keys work meanwhile.
+A day with 720 events at 100 samples a second takes about 3 to 5 seconds to read, and up to about 7 with any band. Since each event is compared with all earlier ones, four such days take about 50. At 1000 samples a second, one such day takes about 200 MB and 40 seconds, or 45 with 10-40, 70 with 3-15, and 110 to 160 with a band from 1 Hz. If every event has a second wave, reading takes up to about half as long again. Keys work meanwhile.
 
 ## What's proved
 These hold whatever bytes the file has, with any band or none.
@@ -174,6 +174,6 @@ These hold whatever bytes the file has, with any band or none.
   - That the sample file is never replaced. It's proved that each save checks first, but not that the check is right.
   - That a reader never finds half a file, even with a failing disk or a power cut.
 
-The proofs count time in samples. An event's time in UTC, its size in counts and the choice of its closest are only tested, on the screen and in the catalog. So are `--trigger` and `--alike`, following the file, the spectrum, and all else that the screen shows. That real quakes are found is only tested on made-up stations, and not on a real recording. The runtime lets the program read its sample file, and write only the catalog.
+The proofs count time in samples. An event's time in UTC, its size in counts and the choice of its closest are only tested, on the screen and in the catalog. So are `--trigger` and `--alike`, following the file, the spectrum, and all else that the screen shows. That real quakes are found is only tested on made-up stations, and not on a real recording. The runtime lets the program read only its sample file and the catalog, and write only the catalog.
 
 The proofs say nothing about a run that panics, and arithmetic that isn't proved to fit is checked at run time. That a damaged file causes no panic is only tested, by damaging one at random and drawing the screen for it.

@@ -1,4 +1,5 @@
 # Reviews
+Bugs 1 to 3 have since been fixed. So have the first review's points 3 and 11, and the swapped names in its point 1. The owner has decided that the other points stay as they are.
 
 ## 2027-01-09, at 7fb2d74
 I ran the built program in a terminal, and read its screen and its catalog. I found two bugs. Each gives one source two families, with no warning.
