@@ -47,7 +47,7 @@ The file is SLIST, as written by ObsPy or mseed2ascii: one channel of 32-bit who
 
 Among samples, a word that holds a comma or a NUL byte ends its block, since the time after it is unknown. All that follows is skipped until the next good header, and a yellow line counts it and says why. Any other bad word, such as `nan`, stands for one missing sample. Damage that only removes samples can't be seen, so the rest of that block is dated early. A number that's cut short and followed by white space can't be told from a spike, and either may be listed as an event.
 
-The recorder's clock may drift. A block carries straight on if its header is less than half a sample from the end of the block before it, as timed by that block's own header. Times follow the headers to within two samples, however far the drift adds up, while the ten seconds and the other spans below are counted in samples. **A clock that slips half a sample or more in one block may still leave gaps.**
+The recorder's clock may drift. A block carries straight on if its header is less than half a sample from the end of the block before it, as timed by that block's own header. Times follow the headers to within two samples, however far the drift adds up, while the ten seconds and the other spans below are counted in samples. **A clock that slips half a sample or more in one block may still leave gaps.** If a slow clock loses one sample in the very block where its drift first passes half a sample, the two cancel and no gap shows. The same goes for a fast clock and one repeated sample.
 
 Time only goes forward, so a block that's dated far ahead shuts out those after it. Correct its date, and restart the program.
 
