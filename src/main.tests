@@ -5,11 +5,11 @@ import system { FakeDisk, FakeEnv, FakeLog, FakeStdin, FakeStdout }
 import tasks
 import unix { FakeTerminal }
 import extra/tui
-import ./sheet
 import ./recordings {
   block, block_at, humming_sheet, midnight, noise, noisy_quakes, one_quake, quakes,
   three_quakes_sheet, with_din,
 }
+import ./sheet
 
 fn disk_with_station() -> FakeDisk {
   var disk = FakeDisk.new()

@@ -4,8 +4,8 @@ part proofs/shape
 import ./between
 import ./detector
 import ./filter { Level }
+import ./fourier { Transform }
 import ./samples { Rate }
-import ./spectrum { Spectrum }
 import ./waves { Waves }
 
 // Every shape's largest swing is this high.
@@ -21,10 +21,10 @@ const slide_seconds = 3
 pub type Point = i16 where -full_height <= it <= full_height
 
 // It has a point for every sample. Any fewer would lose or garble a high-pitched quake.
-type Wiggle { points: List<Point>, spectrum: Spectrum, energy: F64 }
+type Wiggle { points: List<Point>, transform: Transform, energy: F64 }
 
 fn Wiggle.of(points: [Point]) -> Wiggle {
-  Wiggle { points, spectrum: Spectrum.of(points, reach_of(points)), energy: energy_of(points) }
+  Wiggle { points, transform: Transform.of(points, reach_of(points)), energy: energy_of(points) }
 }
 
 fn reach_of(points: [Point]) -> Size { points.size * slide_seconds / wiggle_seconds }
@@ -113,7 +113,7 @@ fn Wiggle.fit(self, other: Wiggle) -> FineFit {
 
   // A repeat may arrive between two samples, so the best sum may lie between two shifts.
   reach = reach_of(@points)
-  best = between.highest(@spectrum.slide(other.spectrum, reach))
+  best = between.highest(@transform.slide(other.transform, reach))
 
   // What's slid off the end still counts in the energies, so a short overlap can't score well.
   FineFit {

@@ -1,41 +1,35 @@
-import random
+import math { tau }
 
-fn slid(a: [i16], b: [i16], reach: Size) -> List<F64> {
-  Spectrum.of(a, reach).slide(Spectrum.of(b, reach), reach)
+// Eight seconds of a tone of 200 counts, on an offset and a storm's swell.
+fn spectrum_of(hertz: F64, rate: Rate, offset: Int = 4000, swell: F64 = 6000.0) -> Spectrum {
+  samples = List.filled_by(8 * rate, tick => {
+    turns = tau * F64(tick) / F64(rate)
+    height = 200.0 * (hertz * turns + 1.0).sin() + swell * (0.2 * turns).sin()
+    i32(offset + (height.round().to_int() else panic("it's finite")))
+  })
+
+  Spectrum.of(samples, rate)
 }
 
-fn plain_sum(a: [i16], b: [i16], shift: Int) -> F64 {
-  var sum = 0
-  for i, number in a { sum += Int(number) * (b.get(i + shift) else 0) }
-  F64(sum)
+test "a tone is named to the nearest hertz, and has its own height" (
+  rate: Rate,
+  pitch: u16,
+  offset: i16,
+) {
+  whole = 2 + Int(pitch) / 3 % (rate / 2 - 2)
+  hertz = F64(whole) + [0.0, -0.45, 0.45][pitch % 3]
+  spectrum = spectrum_of(hertz, rate, 60_000 * Int(offset))
+  expect spectrum.strongest() == whole
+  expect 190.0 < spectrum.tallest(hertz - 0.1, hertz + 0.1) < 210.0
 }
 
-type Number = i16 where -1000 <= it <= 1000
-type Pairs = List<(Number, Number)> where it.size <= 80
-
-test "the sums are exactly those of sliding one list along the other" (pairs: Pairs, far: u8) {
-  (a, b) = (pairs.map(pair => i16(pair.0)), pairs.map(pair => i16(pair.1)))
-  reach = Int(far) % (pairs.size + 1)
-  expect slid(a, b, reach) == List.filled_by(2 * reach + 1, i => plain_sum(a, b, i - reach))
+test "it runs from 1 Hz to half the rate" {
+  rate = each(10, 100, 1000)
+  expect spectrum_of(1.0, rate).strongest() == 1
+  expect spectrum_of(F64(rate) / 2.0, rate).strongest() == rate / 2
 }
 
-test "the sums are exact for the longest and fullest lists" {
-  var rng = random.new(1)
-  lowest = each(-1000, 1000)
-  a = List.filled_by(8000, _ => i16(rng.between(lowest, 1000)))
-  b = List.filled_by(8000, _ => i16(rng.between(lowest, 1000)))
-  sums = slid(a, b, 3000)
-  for shift in -3000..=3000 by 25 { expect sums[3000 + shift] == plain_sum(a, b, shift) }
-}
-
-test "the strengths are those of the textbook sum" (numbers: [i16; 9], at: u16) {
-  step = Int(at) * 37 % 8192
-  var real = 0.0, imaginary = 0.0
-  for i, number in numbers {
-    angle = pi * (F64(step) + 0.5) / 8192.0 * F64(i)
-    (real, imaginary) = (real + F64(number) * angle.cos(), imaginary + F64(number) * angle.sin())
-  }
-
-  expect (strengths(numbers[..].map(number => F64(number)))[step] - real.hypot(imaginary)).abs()
-    < 1e-6
+test "a tone and an offset leave other frequencies alone" {
+  spectrum = spectrum_of(30.0, 100, 2_000_000_000, swell: 0.0)
+  expect spectrum.tallest(1.0, 28.0) < 0.5 and spectrum.tallest(32.0, 50.0) < 0.5
 }

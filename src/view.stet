@@ -4,9 +4,9 @@ import extra/term_ui as ui
 import extra/tui { Run, Style }
 import ./app { App }
 import ./charts
-import ./curves
 import ./drum
 import ./labels { muted, warning }
+import ./spectrum_panel
 import ./wiggles
 
 // On a shorter screen, the drum has all the room.
@@ -76,7 +76,7 @@ fn panels(app: App, columns: Size) {
   if app.shows_spectrum {
     title: Text = app.chosen_event().map(event => "Spectrum of event {event + 1}") else "Spectrum"
     ui.panel(title, width: :fill, border_style: muted, () => {
-      ui.canvas((edit frame) => curves.draw(edit frame, app))
+      ui.canvas((edit frame) => spectrum_panel.draw(edit frame, app))
     })
   } else if is_wide or app.chosen_event() is none {
     title: Text =

@@ -2,9 +2,9 @@
 // if they peak on different waves, or on one that's so brief that a wiggle is mostly noise.
 import math
 import ./between { steps }
+import ./fourier { Transform }
 import ./samples { Rate }
 import ./shape { Point, correlation, full_height }
-import ./spectrum { Spectrum }
 
 // A wave that's any lower than this won't be the taller in a repeat.
 const min_wave_height = full_height / 8
@@ -168,5 +168,5 @@ fn Waves.core_slid(self, other: Waves, lag: Int, reach: Size) -> List<F64> {
   core = List.filled_by(size, i => @points[@core_start..@core_end].get(i - reach) else 0)
   around = List.filled_by(size, i => other.points.get(@core_start + lag - reach + i) else 0)
   scale = (shape.energy_of(core) * shape.energy_of(around)).sqrt()
-  Spectrum.of(core, 0).slide(Spectrum.of(around, 0), reach).map(sum => sum / scale)
+  Transform.of(core, 0).slide(Transform.of(around, 0), reach).map(sum => sum / scale)
 }

@@ -6,7 +6,7 @@ import ./charts { margin }
 import ./labels { band_style, muted }
 import ./plot { Ink, Plot, dots_across }
 import ./samples { Rate }
-import ./tones { Tones, lowest_hertz }
+import ./spectrum { Spectrum, lowest_hertz }
 
 const signal_ink = Ink { style: Style { color: :cyan }, rank: 1 }
 const noise_ink = Ink { style: Style { color: :magenta } }
@@ -16,19 +16,19 @@ const lowest_height = 0.01
 
 const round_hertz = [10, 100, 5, 50, 2, 20, 200]
 
-data Curve { name: Text, tones: Tones, ink: Ink }
+data Curve { name: Text, spectrum: Spectrum, ink: Ink }
 
 // Returns none if there are too few samples.
 fn curves_of(app: App, rate: Rate) -> List<Curve>? {
   event = app.chosen_event() else {
     ground = try app.station.latest_ground()
-    return [Curve { name: "ground", tones: Tones.of(ground, rate), ink: signal_ink }]
+    return [Curve { name: "ground", spectrum: Spectrum.of(ground, rate), ink: signal_ink }]
   }
 
   clips = app.station.clips_of(event)
   [
-    Curve { name: "event", tones: Tones.of(clips.wiggle, rate), ink: signal_ink },
-    Curve { name: "noise", tones: Tones.of(clips.noise, rate), ink: noise_ink },
+    Curve { name: "event", spectrum: Spectrum.of(clips.wiggle, rate), ink: signal_ink },
+    Curve { name: "noise", spectrum: Spectrum.of(clips.noise, rate), ink: noise_ink },
   ]
 }
 
@@ -61,7 +61,7 @@ fn draw_names(edit frame: Frame, curves: [Curve]) {
   frame.put(0, 0, heading, muted)
   var column = heading.size
   for curve in curves {
-    text = " {curve.name} {curve.tones.strongest()} Hz "
+    text = " {curve.name} {curve.spectrum.strongest()} Hz "
     frame.put(column, 0, text, curve.ink.style)
     column += text.size
   }
@@ -77,7 +77,7 @@ fn draw_plot(edit frame: Frame, curves: [Curve], rate: Rate, band: Band?) {
 
   var plot = Plot.new(axis.columns, rows)
   heights = curves.map(curve => List.filled_by(plot.width, x => {
-    max(curve.tones.tallest(axis.hertz_at(x), axis.hertz_at(x + 1)), lowest_height)
+    max(curve.spectrum.tallest(axis.hertz_at(x), axis.hertz_at(x + 1)), lowest_height)
   }))
 
   sorted = heights.join([]).sorted_by(height => height)
