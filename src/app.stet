@@ -131,26 +131,26 @@ pub fn App.chosen_family(self) -> Size? {
   match @choice {
     :nothing => none
     :family(family) => family
-    :event(event) => @station.catalog.families.of_event[event]
+    :event(event) => @station.findings.families.of_event[event]
   }
 }
 
 // Until the user chooses a family, it's the one that repeated last.
 pub fn App.shown_family(self) -> Size? {
-  of_event = @station.catalog.families.of_event
+  of_event = @station.findings.families.of_event
   @chosen_family() else of_event[try of_event.find_last_where(family => family is not none)]
 }
 
 pub fn App.step_family(edit self, steps: Int) {
   family = @shown_family() else return
-  @choice = :family((family + steps).floor_mod(@station.catalog.families.count))
+  @choice = :family((family + steps).floor_mod(@station.findings.families.count))
 }
 
 // Until the user chooses an event, it's the shown family's latest if they chose that, or else the
 // latest of all.
 pub fn App.shown_event(self) -> Size? {
   if @chosen_event() is not none { return @chosen_event() }
-  of_event = @station.catalog.families.of_event
+  of_event = @station.findings.families.of_event
   of_event.find_last_where(family => @chosen_family() is none or family == @chosen_family())
 }
 
@@ -158,12 +158,12 @@ pub fn App.shown_event(self) -> Size? {
 pub fn App.step_event(edit self, steps: Int) {
   event = @shown_event() else return
   target = if @chosen_event() is none { event } else { event + steps }
-  if 0 <= target < @station.catalog.events.size { @choose_event(target) }
+  if 0 <= target < @station.findings.events.size { @choose_event(target) }
 }
 
 // Like `step_event`, within the shown family.
 pub fn App.step_repeat(edit self, steps: Int) {
-  members = @station.catalog.families.members(@shown_family() else return)
+  members = @station.findings.families.members(@shown_family() else return)
   at = members.find_where(member => member == @chosen_event())
   if members.get(at.map(place => place + steps) else (members.size - 1)) is some(event) {
     @choose_event(event)
@@ -172,5 +172,5 @@ pub fn App.step_repeat(edit self, steps: Int) {
 
 fn App.choose_event(edit self, event: Size) {
   @choice = :event(event)
-  @held_at = @station.catalog.events[event].onset
+  @held_at = @station.findings.events[event].onset
 }

@@ -1,7 +1,7 @@
 // Draws the list of families, and one family's chart of size and of time between repeats.
 import extra/tui { Frame, Style }
 import ./app { App }
-import ./catalog { Repeat }
+import ./findings { Repeat }
 import ./labels { family_color, family_name, muted, short_duration }
 import ./plot { Ink, Plot, dots_across, dots_down }
 
@@ -11,12 +11,12 @@ pub const list_columns = 25
 pub const margin = 7
 
 pub fn draw_list(edit frame: Frame, app: App) {
-  catalog = app.station.catalog
+  findings = app.station.findings
   frame.put(0, 0, list_row("", "events", "every", "size"), muted)
   room = max(frame.rows - 1, 0)
-  first = max(min((app.shown_family() else 0) - room / 2, catalog.families.count - room), 0)
-  for family in first..min(first + room, catalog.families.count) {
-    repeats = catalog.repeats(family)
+  first = max(min((app.shown_family() else 0) - room / 2, findings.families.count - room), 0)
+  for family in first..min(first + room, findings.families.count) {
+    repeats = findings.repeats(family)
     wait = median(repeats.filter_map(repeat => repeat.wait?.float_seconds()))
     size = median(repeats.map(repeat => repeat.counts))
     text = list_row(
@@ -56,7 +56,7 @@ pub fn draw_chart(edit frame: Frame, app: App) {
   }
 
   if frame.columns <= margin + 1 or frame.rows < 5 { return }
-  all = app.station.catalog.repeats(family)
+  all = app.station.findings.repeats(family)
 
   // It shows the latest repeats that fit, or else those around the chosen one.
   room = max((frame.columns - margin) / 2, 2)

@@ -77,7 +77,7 @@ test "a damaged file is read and drawn without a panic" (damages: Damages) {
   for damage in damages { do_damage(edit blocks, damage) }
   var app = app_of(blocks.join([]))
   screen = screen_of(edit app)
-  events = app.station.catalog.events
+  events = app.station.findings.events
   expect every i in 1..events.size { events[i].onset > events[i - 1].end }
   expect not screen.has('\x1b')
 
@@ -113,12 +113,12 @@ test "a spoiled number is reported, and costs only an event that needed it" (at:
 
   // The filter needs a quarter of a second on each side of the 31 before the onset and the ten
   // after.
-  event = app_of(block(values)).station.catalog.events[0]
+  event = app_of(block(values)).station.findings.events[0]
   is_needed = event.onset - 31s - 250ms < start + 1s * tick / rate <= event.end + 250ms
   if is_needed {
-    expect app.station.catalog.events.all(other => other.onset > event.onset)
+    expect app.station.findings.events.all(other => other.onset > event.onset)
   } else {
-    expect app.station.catalog.events == [event]
+    expect app.station.findings.events == [event]
   }
 }
 
@@ -129,8 +129,8 @@ test "a writer that was cut off at any byte and restarted sets nothing off" {
   // The sensor comes back an hour later, with another offset.
   after = quakes([1]).map(value => value + 9000)
   var app = app_of(block(before) + torn + block(after, 3600 * rate))
-  expect app.station.catalog.events.size == 1
-  expect (app.station.catalog.events[0].onset - (start + 61m)).abs() < 500ms
+  expect app.station.findings.events.size == 1
+  expect (app.station.findings.events[0].onset - (start + 61m)).abs() < 500ms
   expect screen_of(edit app).contains("╌")
 }
 
@@ -138,11 +138,11 @@ test "a clock that was set back sets nothing off, wherever a number is spoiled" 
   var words = noise(30, seed: 2).map(value => "{value + 9000}\n")
   words[each(0..10)] = "?\n"
   app = app_of(block(noise(40)) + block([], 40 * rate - 5) + words.join(""))
-  expect app.station.catalog.events.is_empty()
+  expect app.station.findings.events.is_empty()
 }
 
 fn onsets(app: App) -> List<Text> {
-  app.station.catalog.events.map(event => labels.clock_time(event.onset))
+  app.station.findings.events.map(event => labels.clock_time(event.onset))
 }
 
 fn plain_block(hour: Int) -> Text { block_at(one_quake(), start + 1h * hour, 100) }

@@ -28,8 +28,8 @@ test "a clock that drifts loses no quake, and the times follow it" {
   (spacing, last_peak) =
     each((10s, 51.03s), (10.0002s, 51.171s), (10.001s, 51.737s), (9.999s, 50.323s))
   station = two_hours(spacing)
-  events = station.catalog.events
-  expect station.catalog.families.of_event == List.filled<Size?>(58, 0)
+  events = station.findings.events
+  expect station.findings.families.of_event == List.filled<Size?>(58, 0)
   expect station.reader.skipped is none and not station.paper.has_gap(midnight, midnight + 3h)
   expect events[0].counts.to_fixed(0) == "1798" and events[57].counts.to_fixed(0) == "1773"
   expect (events[57].peak - (midnight + 117m + last_peak)).abs() <= 20ms
@@ -38,7 +38,7 @@ test "a clock that drifts loses no quake, and the times follow it" {
 test "a lost sample is still a gap, and the only one" {
   set_time_limit(120s)
   station = two_hours(each(10s, 10.001s), delay: 10ms)
-  expect station.catalog.events.size == 57 and station.catalog.events[0].onset > midnight + 3m
+  expect station.findings.events.size == 57 and station.findings.events[0].onset > midnight + 3m
   expect station.paper.has_gap(midnight + 69s, midnight + 71s)
   expect not station.paper.has_gap(midnight + 71s, midnight + 3h)
 }
@@ -103,9 +103,9 @@ test "drifting headers give the same events, families and gaps as true ones, at 
   expect found.reader.skipped == expected.reader.skipped
   expect found.paper.has_gap(midnight, midnight + 1h)
     == expected.paper.has_gap(midnight, midnight + 1h)
-  expect found.catalog.families == expected.catalog.families
-  for number, event in expected.catalog.events {
-    drifted = found.catalog.events[number]
+  expect found.findings.families == expected.findings.families
+  for number, event in expected.findings.events {
+    drifted = found.findings.events[number]
     expect drifted.shape == event.shape and drifted.counts == event.counts
     for (moment, true_moment) in [(drifted.onset, event.onset), (drifted.peak, event.peak)] {
       expect (moment - times[(true_moment - midnight + 1ms) * sps / 1s]).abs() <= 2s / sps

@@ -125,16 +125,16 @@ fn to_dots(counts: F32, counts_per_dot: F64) -> Int {
 
 // Returns the ink of the first event that's under way in `from..to`, if any.
 fn event_ink(app: App, from: Moment, to: Moment) -> Ink? {
-  catalog = app.station.catalog
-  number = catalog.events.partition_point(event => event.end < from)
-  if (try catalog.events.get(number)).onset >= to { return none }
+  findings = app.station.findings
+  number = findings.events.partition_point(event => event.end < from)
+  if (try findings.events.get(number)).onset >= to { return none }
   style = event_style(app, number)
   Ink { style, rank: if style.dim { 1 } else { 2 } }
 }
 
 // A family that the user has chosen stands out from the rest.
 fn event_style(app: App, event: Size) -> Style {
-  family = app.station.catalog.families.of_event[event]
+  family = app.station.findings.families.of_event[event]
   Style {
     color: family_color(family),
     dim: app.chosen_family() is not none and family != app.chosen_family(),
@@ -143,12 +143,12 @@ fn event_style(app: App, event: Size) -> Style {
 
 // Each name is just before its event's onset.
 fn draw_names(edit frame: Frame, app: App, layout: Layout) {
-  catalog = app.station.catalog
-  for number in catalog.events.partition_point(
+  findings = app.station.findings
+  for number in findings.events.partition_point(
     event => event.onset < layout.top
-  )..catalog.events.size {
-    (column, row) = layout.cell_of(catalog.events[number].onset) else break
-    name = labels.event_name(catalog.families.of_event[number])
+  )..findings.events.size {
+    (column, row) = layout.cell_of(findings.events[number].onset) else break
+    name = labels.event_name(findings.families.of_event[number])
     style = Style { ..event_style(app, number), reverse: app.chosen_event() == number }
     frame.put(column - name.char_count(), row - 1, name, style)
   }

@@ -11,7 +11,7 @@ fn app_of(sources: [Int]) -> App {
   app
 }
 
-fn sheet_of(app: App) -> Text { sheet.text(app.station.catalog, none) }
+fn sheet_of(app: App) -> Text { sheet.text(app.station.findings, none) }
 
 fn holds_either(one: Str, other: Str) -> Bool {
   Fs.files.get("out.csv") is some(bytes) and (bytes == one.bytes or bytes == other.bytes)

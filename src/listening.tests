@@ -15,29 +15,29 @@ fn station_of(text: Text, band: Band?) -> Station {
 }
 
 fn expect_all_three(station: Station) {
-  expect station.catalog.events.map(event => labels.clock_time(event.onset))
+  expect station.findings.events.map(event => labels.clock_time(event.onset))
     == ["06:01:00", "06:02:20", "06:03:40"]
-  expect station.catalog.families.of_event == [0, 0, 0]
+  expect station.findings.families.of_event == [0, 0, 0]
 }
 
 test "a band finds the quakes that a pump's hum or a storm's swell hides" {
   text = block(with_din(noisy_quakes([320, 320, 320]), each(Din.all)), sps: 100)
-  expect station_of(text, none).catalog.events.is_empty()
+  expect station_of(text, none).findings.events.is_empty()
   station = station_of(text, usual)
   expect_all_three(station)
-  expect station.catalog.events.all(event => 230.0 <= event.counts <= 350.0)
+  expect station.findings.events.all(event => 230.0 <= event.counts <= 350.0)
 }
 
 test "a band makes a family of quakes that are too faint to match without one" {
   text = block(noisy_quakes([180, 180, 180]), sps: 100)
-  expect station_of(text, none).catalog.families.of_event == [none, none, none]
+  expect station_of(text, none).findings.families.of_event == [none, none, none]
   expect_all_three(station_of(text, usual))
 }
 
 test "a band that doesn't fit the rate changes nothing" {
   text = block(noisy_quakes([180, 180, 180]), sps: 100)
   (plain, unfit) = (station_of(text, none), station_of(text, Band { low: 10, high: 50 }))
-  expect unfit.catalog == plain.catalog and unfit.paper == plain.paper
+  expect unfit.findings == plain.findings and unfit.paper == plain.paper
 }
 
 test "a quake that's a thousand times as strong keeps its time and its family" {
@@ -53,7 +53,7 @@ fn band_of(choice: u8) -> Band {
 test "no band puts the strongest quake's onset before its first wave" (choice: u8, source: u8) {
   var values = noise(70)
   add_quake(edit values, 50, source, 2_000_000_000)
-  events = station_of(block(values), band_of(choice)).catalog.events
+  events = station_of(block(values), band_of(choice)).findings.events
   expect events.count(event => start + 50s <= event.onset <= start + 50.25s) == 1
   expect events.all(event => event.onset >= start + 50s)
 }
@@ -82,7 +82,7 @@ test "with any band, the offset after a gap changes nothing" (
   moved = values[to..].map(value => value + 60_000 * Int(jump))
   steady = station_of(block(values[..from]) + block(values[to..], to), band_of(choice))
   jumped = station_of(block(values[..from]) + block(moved, to), band_of(choice))
-  expect jumped.catalog == steady.catalog and jumped.paper == steady.paper
+  expect jumped.findings == steady.findings and jumped.paper == steady.paper
 }
 
 test "a gap is marked though it comes before a band has drawn anything" {
@@ -112,7 +112,7 @@ test "with any band, the events are the same however the samples arrive" (
     from = to
   }
 
-  expect station.catalog == station_of(block(values), band_of(choice)).catalog
+  expect station.findings == station_of(block(values), band_of(choice)).findings
 }
 
 test "with any band, multiplying just an event's samples keeps its shape and its family" (
@@ -121,14 +121,14 @@ test "with any band, multiplying just an event's samples keeps its shape and its
 ) {
   var values = noise(150)
   for second in [50, 120] { add_quake(edit values, second, 1, 1000) }
-  small = station_of(block(values.map(value => value + 4000)), band_of(choice)).catalog
+  small = station_of(block(values.map(value => value + 4000)), band_of(choice)).findings
   number = small.events.size - 1
   peak = (small.events[number].peak - start) * rate / 1s
 
   // As README.md gives them, they run from sixteen seconds before its largest swing to eleven
   // after.
   for edit value in values[peak - 16 * rate..=peak + 11 * rate] { value *= 2 + Int(larger_by) }
-  large = station_of(block(values.map(value => value + 4000)), band_of(choice)).catalog
+  large = station_of(block(values.map(value => value + 4000)), band_of(choice)).findings
   place = large.events.find_where(event => event.peak == small.events[number].peak)
     else panic("the copy is listed")
   expect large.events[place].shape == small.events[number].shape
@@ -144,7 +144,7 @@ fn two_waves(band: Band, height: F64, lag: F64) -> List<Duration> {
   ground = recordings.quiet_ground(seconds: 65)
   values =
     List.filled_by(ground.size, tick => ground[tick] + swing(waves, F64(tick) / 100.0 - 40.0))
-  station_of(block(values, sps: 100), band).catalog.events.map(event => event.peak - start)
+  station_of(block(values, sps: 100), band).findings.events.map(event => event.peak - start)
 }
 
 test "a sharp wave at a band's top and a slow one at its bottom are one event" {

@@ -196,7 +196,7 @@ test "any changes of band, while the file grows and is read, end as a fresh star
 
   var fresh = station.Station.new(app.station.settings)
   fresh.read(text)
-  expect app.station.catalog == fresh.catalog and app.station.paper == fresh.paper
+  expect app.station.findings == fresh.findings and app.station.paper == fresh.paper
 }
 
 test "the demo plays the same ground again for a new band, as far as it had got" {
@@ -209,8 +209,8 @@ test "the demo plays the same ground again for a new band, as far as it had got"
   expect record_more(edit demo, edit app) and app.percent_read == 84
   app.step_band(:back)
   for _ in 0..2 { _ = record_more(edit demo, edit app) }
-  expect app.percent_read is none and not before.catalog.events.is_empty()
-  expect app.station.paper == before.paper and app.station.catalog == before.catalog
+  expect app.percent_read is none and not before.findings.events.is_empty()
+  expect app.station.paper == before.paper and app.station.findings == before.findings
 }
 
 fn three_quakes() -> Text { block_at(noisy_quakes([320, 320, 320]), midnight, 100) }
@@ -372,7 +372,7 @@ fn read_once(edit follower: Follower, edit app: App) {
 fn fresh_sheet(samples: [u8], app: App) -> Text {
   var fresh = station.Station.new(app.station.settings)
   fresh.read(samples)
-  sheet.text(fresh.catalog, app.band())
+  sheet.text(fresh.findings, app.band())
 }
 
 type Upset = grow(u16) | rewrite | change_band | poll | read_all
@@ -443,7 +443,7 @@ test "the demo's catalog waits for its history, and for that to be played again 
     }
 
     before = io.read_text("out.csv")
-    expect before == sheet.text(app.station.catalog, app.band()) and before.lines().size > 1
+    expect before == sheet.text(app.station.findings, app.band()) and before.lines().size > 1
     app.step_band(:forward)
   }
 }

@@ -1,14 +1,14 @@
 // Repeats of one quake share a family and two sources don't, starting from the samples in the file.
 import random
 import ./bands { Band }
-import ./catalog { Catalog }
+import ./findings { Findings }
 import ./recordings { Speed, Wave, add_chord, add_wave, block, noisy_ground, swing }
 import ./samples { Rate }
 import ./station { Settings, Station }
 
 // Each quake has a block of its own, with slight noise and with its time counted from the 32nd
 // second.
-fn catalog_of(quakes: [List<Wave>], rate: Rate) -> Catalog {
+fn catalog_of(quakes: [List<Wave>], rate: Rate) -> Findings {
   var rng = random.new(1), station = Station.new(recordings.settings)
   for number, waves in quakes {
     var values = List<Int>()
@@ -19,7 +19,7 @@ fn catalog_of(quakes: [List<Wave>], rate: Rate) -> Catalog {
     station.read(block(values, number * 100 * rate, rate))
   }
 
-  station.catalog
+  station.findings
 }
 
 table Fading | decay: F64 {
@@ -160,13 +160,13 @@ test "two such events with a different quake the taller don't either, if their l
   expect are_kept_apart(high, low, mixed, each(0..8), 100)
 }
 
-fn catalog_in(values: [Int], sps: Int = 100, band: Band? = none) -> Catalog {
+fn catalog_in(values: [Int], sps: Int = 100, band: Band? = none) -> Findings {
   var station = Station.new(Settings { ..recordings.settings, band })
   station.read(block(values, sps: sps))
-  station.catalog
+  station.findings
 }
 
-fn sizes(found: Catalog) -> Text {
+fn sizes(found: Findings) -> Text {
   found.events.map(event => event.counts.to_fixed(0)).join(" ")
 }
 
@@ -211,7 +211,7 @@ test "an exact repeat is nearly 100% alike wherever it arrives, up to a third of
 }
 
 // Four quakes, each with a brief wave at 12 Hz and a lasting one that's `lag` ticks later.
-fn brief_and_lasting(heights: [Int], lag: Int, lasting_hertz: [Int]) -> Catalog {
+fn brief_and_lasting(heights: [Int], lag: Int, lasting_hertz: [Int]) -> Findings {
   var values = noisy_ground(38_000)
   for i in 0..4 {
     first = 6000 + 8000 * i

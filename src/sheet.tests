@@ -4,7 +4,7 @@ import ./station { Settings, Station }
 fn sheet_of(values: [Int], band: Band? = none, start: Moment = midnight) -> Text {
   var station = Station.new(Settings { ..recordings.settings, band })
   station.read(block_at(values, start, 100))
-  text(station.catalog, band)
+  text(station.findings, band)
 }
 
 test "with no events, there's just the first line" {

@@ -1,6 +1,6 @@
 // Making an event larger never changes its family, starting from the samples in the file.
 import random
-import ./catalog { Catalog }
+import ./findings { Findings }
 import ./labels
 import ./recordings { Speed, Wave, add_wave, block, quiet_ground, swing }
 import ./samples { Rate }
@@ -23,14 +23,14 @@ fn minute(waves: [Wave], rate: Rate, factor: Int) -> List<Int> {
 }
 
 // The quake, and after a gap the same quake `factor` times as large, on another offset.
-fn catalog_of(waves: [Wave], rate: Rate, factor: Int) -> Catalog {
+fn catalog_of(waves: [Wave], rate: Rate, factor: Int) -> Findings {
   var station = Station.new(recordings.settings)
   station.read(block(minute(waves, rate, 1).map(value => value + 4000), sps: rate))
   station.read(block(minute(waves, rate, factor).map(value => value - 900), 100 * rate, rate))
-  station.catalog
+  station.findings
 }
 
-fn expect_same_but_larger(found: Catalog, factor: Int) {
+fn expect_same_but_larger(found: Findings, factor: Int) {
   expect found.families.of_event == [0, 0]
   expect found.events[1].shape.wiggle_points() == found.events[0].shape.wiggle_points()
   expect (found.events[1].counts / found.events[0].counts - F64(factor)).abs() < 1e-9
@@ -82,7 +82,7 @@ test "a larger copy of a quake has the same wiggle, at any rate and whichever wa
 }
 
 // Eighty seconds of noise with these waves from the 40th, all multiplied from the tick `from` on.
-fn without_a_lull(waves: [Wave], rate: Rate, from: Int, factor: Int) -> Catalog {
+fn without_a_lull(waves: [Wave], rate: Rate, from: Int, factor: Int) -> Findings {
   var rng = random.new(1), values = List<Int>(), station = Station.new(recordings.settings)
   for tick in 0..80 * rate {
     value = rng.between(-3000, 3000) + swing(waves, F64(tick) / F64(rate) - 40.0)
@@ -90,7 +90,7 @@ fn without_a_lull(waves: [Wave], rate: Rate, from: Int, factor: Int) -> Catalog 
   }
 
   station.read(block(values, sps: rate))
-  station.catalog
+  station.findings
 }
 
 test "every event is still listed with its wiggle, however much sooner a larger copy triggers" (
@@ -120,7 +120,7 @@ test "every event is still listed with its wiggle, however much sooner a larger 
 
 // Three like quakes on quiet ground, whose samples at the ticks `from..to` are multiplied. Each
 // wave has its delay in samples, its height, its pitch and how fast it fades.
-fn three_quakes(waves: [(Size, Int, Int, F64)], from: Size, to: Size, factor: Int) -> Catalog {
+fn three_quakes(waves: [(Size, Int, Int, F64)], from: Size, to: Size, factor: Int) -> Findings {
   var values = quiet_ground(), station = Station.new(recordings.settings)
   for tick in [6000, 14_000, 22_000] {
     for (delay, height, hertz, decay) in waves {
@@ -130,7 +130,7 @@ fn three_quakes(waves: [(Size, Int, Int, F64)], from: Size, to: Size, factor: In
 
   for edit value in values[from..to] { value = 4000 + factor * (value - 4000) }
   station.read(block(values, sps: 100))
-  station.catalog
+  station.findings
 }
 
 test "a copy that's large enough to trigger 9.9 s sooner is listed once, in its family" {

@@ -1,15 +1,15 @@
 // Takes the bytes of a sample file through the reader, the check for fills, the filter and the
-// detector, to the paper and the catalog. The tape keeps some of them unfiltered.
+// detector, to the paper and the findings. The tape keeps some of them unfiltered.
 part proofs/size
 
 import ./bands { Band, Weight }
-import ./catalog { Catalog }
 import ./detector {
   Detection, Detector, TriggerRatio, are_outdone, height_at, is_event, is_largest, is_outdone,
   reach, total_energy,
 }
 import ./fills { Fills, Run }
 import ./filter { Filter, level_at, total, weighted }
+import ./findings { Findings, is_listed_as }
 import ./paper { Paper }
 import ./samples { Channel, Rate, Sample, Tick, Track, end_of_time, is_unbroken, time_keeps_order }
 import ./shape { Likeness }
@@ -49,12 +49,12 @@ fn Stages.new(channel: Channel, settings: Settings) -> Stages {
   }
 }
 
-fn Stages.push(edit self, sample: Sample, stamp: Size, edit paper: Paper, edit events: Catalog) {
-  proved require sample.tick >= @fills.run.end and lists_all(events, @detector, @timeline)
+fn Stages.push(edit self, sample: Sample, stamp: Size, edit paper: Paper, edit findings: Findings) {
+  proved require sample.tick >= @fills.run.end and lists_all(findings, @detector, @timeline)
   proved require @is_dated_by(stamp)
 
   claim @is_dated_by(stamp) and @timeline.stamp_of(sample.tick) == stamp
-  claim @fills.run.end == sample.tick + 1 and lists_all(events, @detector, @timeline)
+  claim @fills.run.end == sample.tick + 1 and lists_all(findings, @detector, @timeline)
   claim @timeline.channel == old @timeline.channel
   claim identical(@fills.arrived, (old @fills.arrived).with_entry(sample.tick, sample.value))
 
@@ -78,7 +78,7 @@ fn Stages.push(edit self, sample: Sample, stamp: Size, edit paper: Paper, edit e
       }
 
       if ended is some(detection) {
-        events.add(detection, @timeline, @filter.gain())
+        findings.add(detection, @timeline, @filter.gain())
         @tape.end_event(detection)
       }
     }
@@ -93,10 +93,10 @@ spec fn Stages.is_dated_by(self, stamp: Int) -> Bool {
   every tick, _ in @fills.arrived { @timeline.stamp_of(tick) <= stamp }
 }
 
-// Whether the catalog has just the events that the detector has given.
-spec fn lists_all(events: Catalog, source: Detector, timeline: Timeline) -> Bool {
-  events.events.size == source.given.size
-    and every i, event in events.events { catalog.is_listed_as(source.given[i], timeline, event) }
+// Whether the findings have just the events that the detector has given.
+spec fn lists_all(findings: Findings, source: Detector, timeline: Timeline) -> Bool {
+  findings.events.size == source.given.size
+    and every i, event in findings.events { is_listed_as(source.given[i], timeline, event) }
 }
 
 pub type Station {
@@ -104,7 +104,7 @@ pub type Station {
   pub readonly reader: Reader = Reader.new(),
   stages: Stages? = none,
   pub readonly paper: Paper = Paper.new(),
-  pub readonly catalog: Catalog,
+  pub readonly findings: Findings,
 }
   claim if @stages is some(stages) {
     @reader.channel == stages.timeline.channel
@@ -112,9 +112,9 @@ pub type Station {
       and identical(stages.filter.weights, fresh.weights)
       and stages.fills.run.end <= @reader.free_tick
       and identical(stages.fills.arrived, @reader.given)
-      and lists_all(@catalog, stages.detector, stages.timeline)
+      and lists_all(@findings, stages.detector, stages.timeline)
   } else {
-    @catalog.events.is_empty() and identical(@reader.given, SpecMap())
+    @findings.events.is_empty() and identical(@reader.given, SpecMap())
   }
 
   claim if @stages is some(stages) { stages.is_dated_by(@reader.stamp) }
@@ -123,7 +123,7 @@ pub type Station {
 fn filter_for(band: Band?, rate: Rate) -> Filter? { Filter.new(rate, bands.in_use(band, rate)) }
 
 pub fn Station.new(settings: Settings) -> Station {
-  Station { settings, catalog: Catalog.new(settings.min_likeness) }
+  Station { settings, findings: Findings.new(settings.min_likeness) }
 }
 
 pub type Activity = settling | listening | shaking
@@ -165,19 +165,19 @@ fn Station.read_byte(edit self, byte: u8) {
   }
 
   edit stages = @stages else panic("they were just made")
-  stages.push(sample, @reader.stamp, edit @paper, edit @catalog)
+  stages.push(sample, @reader.stamp, edit @paper, edit @findings)
 }
 
-// Whatever the file holds, each event in the catalog lasts at least ten seconds from its largest
+// Whatever the file holds, each listed event lasts at least ten seconds from its largest
 // swing. The next begins after it has ended, and has its largest swing over ten seconds later.
 pub proof fn events_are_ten_seconds_apart(station: Station, earlier: Size, later: Size) {
-  spec events = station.catalog.events
+  spec events = station.findings.events
 
   require earlier <= later < events.size and events[later].end < end_of_time
 
   // That's counted in samples.
   claim station.stages is some(stages)
-    and lists_all(station.catalog, stages.detector, stages.timeline)
+    and lists_all(station.findings, stages.detector, stages.timeline)
     and are_apart(stages.detector.given, earlier, later, stages.timeline.rate())
 
   // No drift puts their times out of order, and without one it's so by the clock too.
@@ -232,11 +232,11 @@ proof fn ticks_keep_order(stages: Stages, earlier: Tick, later: Tick) {
 // Whatever the file holds, a listed event has no gap in it or in the 31 seconds before it. Each
 // tick there has a sample that was read from the file, and isn't part of a fill.
 pub proof fn no_event_touches_a_gap(station: Station, number: Size) {
-  require number < station.catalog.events.size
+  require number < station.findings.events.size
 
   claim station.stages is some(stages)
     and stages.detector.given.get(number) is some(event)
-    and catalog.is_listed_as(event, stages.timeline, station.catalog.events[number])
+    and is_listed_as(event, stages.timeline, station.findings.events[number])
     and every tick in event.onset + 1 - 31 * stages.timeline.rate() - stages.filter.back()
         ..=event.end + stages.timeline.rate() / 4 {
           is_ground(station.reader.given, stages.fills, tick)
@@ -323,7 +323,7 @@ pub proof fn larger_copy_is_listed(small: Station, large: Station, number: Size,
   claim peaks(large).has(peaks(small)[number])
   claim every place, peak in peaks(large) {
     if peak == peaks(small)[number] {
-      identical(large.catalog.events[place].shape, small.catalog.events[number].shape)
+      identical(large.findings.events[place].shape, small.findings.events[number].shape)
     }
   } by {
     same_peak_has_the_same_shape(small, large, number, place, scale)
@@ -339,11 +339,11 @@ pub proof fn larger_copy_is_listed(small: Station, large: Station, number: Size,
 // If each event in a file is multiplied by a factor of its own, and no new event comes of that,
 // the families are the same.
 pub proof fn size_never_changes_the_families(small: Station, large: Station, scales: [Scale]) {
-  require small.catalog.families.min_likeness == large.catalog.families.min_likeness
-  require small.catalog.events.size == scales.size and large.catalog.events.size == scales.size
+  require small.findings.families.min_likeness == large.findings.families.min_likeness
+  require small.findings.events.size == scales.size and large.findings.events.size == scales.size
   require every number, scale in scales { is_larger_copy(small, large, number, scale) }
 
-  claim large.catalog.families == small.catalog.families
+  claim large.findings.families == small.findings.families
 
   prove every number, peak in peaks(small) { peaks(large).has(peak) } by {
     larger_copy_is_listed(small, large, number, scales[number])
@@ -351,7 +351,7 @@ pub proof fn size_never_changes_the_families(small: Station, large: Station, sca
 
   same_ticks(peaks(small), peaks(large))
   prove every number, scale in scales {
-    identical(large.catalog.events[number].shape, small.catalog.events[number].shape)
+    identical(large.findings.events[number].shape, small.findings.events[number].shape)
   } by {
     same_peak_has_the_same_shape(small, large, number, number, scale)
   }

@@ -10,7 +10,7 @@ fn station_of(bytes: [u8]) -> Station {
   station
 }
 
-fn catalog_of(text: Text) -> Catalog { station_of(text).catalog }
+fn catalog_of(text: Text) -> Findings { station_of(text).findings }
 
 test "quakes are picked out on time, and sorted by their source" {
   found = catalog_of(block(quakes([1, 2, 3, 2, 1, 1])))
@@ -66,7 +66,7 @@ test "an hour in the valley gives each clear quake once, and each source a famil
 }
 
 // Each event's family, time and size, in the screen's words.
-fn listed(found: Catalog) -> List<Text> {
+fn listed(found: Findings) -> List<Text> {
   List.filled_by(found.events.size, i => {
     (event, name) = (found.events[i], labels.event_name(found.families.of_event[i]))
     "{name} {labels.clock_time(event.onset)} {labels.short_counts(event.counts)}"
@@ -101,9 +101,9 @@ test "waves that are eleven seconds apart are two events" {
 test "a quake is one event though the file pauses between its waves" {
   values = distant_quakes(7s)
   var station = station_of(block(values[..6400], sps: 100))
-  expect station.catalog.events.is_empty()
+  expect station.findings.events.is_empty()
   for value in values[6400..] { station.read("{value}\n") }
-  expect listed(station.catalog) == ["A 06:01:00 897", "A 06:02:20 897", "A 06:03:40 897"]
+  expect listed(station.findings) == ["A 06:01:00 897", "A 06:02:20 897", "A 06:03:40 897"]
 }
 
 test "a gap between a quake's waves keeps it off the list" {
@@ -182,7 +182,7 @@ test "the events are the same however the bytes are divided" (cuts: Cuts) {
     from = to
   }
 
-  expect station.catalog.events.size == 2 and station.catalog == catalog_of(text)
+  expect station.findings.events.size == 2 and station.findings == catalog_of(text)
 }
 
 test "the events are the same however the samples are divided into blocks" (
@@ -291,8 +291,8 @@ test "a gap that was filled is just like one that was left out" (
   rest = block(values[to + after.size..], to + after.size)
   filled.read(rest)
   left_out.read(rest)
-  expect listed(filled.catalog) == listed(left_out.catalog)
-  expect filled.catalog == left_out.catalog and filled.paper == left_out.paper
+  expect listed(filled.findings) == listed(left_out.findings)
+  expect filled.findings == left_out.findings and filled.paper == left_out.paper
 }
 
 test "a held value that begins just before an event ends keeps it off the list" {

@@ -19,7 +19,7 @@ pub type Tape {
   next_tick: Tick = 0,
   // An event can go on for any time, so its noise is cut out as it begins.
   noise: List<i32> = [],
-  // In the catalog's order.
+  // One for each listed event, oldest first.
   pub readonly events: List<Clips> = [],
 }
 

@@ -13,7 +13,7 @@ fn clip_of(values: [Int], first: Int) -> List<i32> {
 }
 
 fn expect_clips(values: [Int], station: Station) {
-  for number, event in station.catalog.events {
+  for number, event in station.findings.events {
     (onset, peak) = ((event.onset - start) * rate / 1s, (event.peak - start) * rate / 1s)
     expect station.clips_of(number) == Clips {
       wiggle: clip_of(values, peak + 1 - 3 * rate),
@@ -27,7 +27,7 @@ test "an event keeps the file's samples for its wiggle and its noise, however lo
   add_quake(edit values, 37, 1, 500)
   for step in 0..6 { add_quake(edit values, 100 + 8 * step, 1, 500 << step) }
   station = station_of(block(values), each(none, Band.read("2-8")))
-  expect station.catalog.events.map(event => event.peak - event.onset > 39s) == [false, true]
+  expect station.findings.events.map(event => event.peak - event.onset > 39s) == [false, true]
   expect_clips(values, station)
 }
 
@@ -35,7 +35,7 @@ test "so does an event that ends as soon as it begins" {
   var values = List.filled_by(90 * rate, tick => 100 - 200 * (tick % 2))
   for (tick, jolt) in [(700, 950), (914, 900), (922, 900)] { values[tick] = jolt }
   station = station_of(block(values))
-  expect station.catalog.events.map(event => event.end == event.onset) == [true]
+  expect station.findings.events.map(event => event.end == event.onset) == [true]
   expect_clips(values, station)
 }
 

@@ -89,7 +89,7 @@ fn panels(app: App, columns: Size) {
   has_room = is_wide or (app.chosen_event() is not none and not app.shows_spectrum)
   if has_room and app.shown_event() is some(event) {
     ui.panel("Event {event + 1} and its closest", width: :fill, border_style: muted, () => {
-      ui.canvas((edit frame) => wiggles.draw(edit frame, app.station.catalog, event))
+      ui.canvas((edit frame) => wiggles.draw(edit frame, app.station.findings, event))
     })
   }
 }
@@ -160,9 +160,9 @@ fn title_runs(app: App, has_date: Bool) -> List<Run> {
     runs.push(Run { text: "  {date}{labels.clock_time(last)} UTC", style: muted })
   }
 
-  events = station.catalog.events.size.with_noun("event", "events")
+  events = station.findings.events.size.with_noun("event", "events")
   runs.push(Run {
-    text: "  {events}, {station.catalog.families.count.with_noun("family", "families")}",
+    text: "  {events}, {station.findings.families.count.with_noun("family", "families")}",
   })
 
   runs

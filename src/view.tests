@@ -112,7 +112,7 @@ test "a new quality code is the same channel, and the title keeps the first name
   }
 
   var app = app_of(text)
-  expect app.station.catalog.events.map(event => labels.clock_time(event.onset))
+  expect app.station.findings.events.map(event => labels.clock_time(event.onset))
     == ["06:00:59", "06:05:59"]
   screen = render(edit app).text()
   expect screen.contains(" XX_T__HHZ_R ") and screen.contains(" 2 events, 1 family")
@@ -269,7 +269,7 @@ test "any keys work while events arrive, and after the file is replaced" (
     if choice % 16 == 15 { app.receive(:replaced) }
     _ = render(edit app, all_keys[choice % all_keys.size], (columns, 24))
     _ = app.take_rewind()
-    expect app.chosen_event().map(event => event < app.station.catalog.events.size) != false
+    expect app.chosen_event().map(event => event < app.station.findings.events.size) != false
   }
 }
 
@@ -292,7 +292,7 @@ test "a chosen event's family is the one that's shown, whatever arrives and is p
 
     _ = app.take_rewind()
     event = app.chosen_event() else continue
-    family = app.station.catalog.families.of_event[event] else continue
+    family = app.station.findings.families.of_event[event] else continue
     expect app.shown_family() == family
   }
 }
@@ -495,7 +495,7 @@ type Sources = List<u8> where it.size <= 8
 test "each line of the catalog says what the screen does about that event" (sources: Sources) {
   var app =
     app_of(block(quakes(sources.map(source => Int(source) % 4))), each(none, Band.read("2-8")))
-  rows = sheet.text(app.station.catalog, app.band()).lines()[1..].map(line => copy line)
+  rows = sheet.text(app.station.findings, app.band()).lines()[1..].map(line => copy line)
   expect title_of(edit app).contains(" {rows.size} event")
   for row in reverse rows {
     [event, onset, _, size, family, closest, alike, band] =

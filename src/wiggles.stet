@@ -1,37 +1,37 @@
 // Draws an event's shape above that of the earlier event that it's most like, slid into line.
 import extra/tui { Frame, Style }
-import ./catalog { Catalog }
+import ./findings { Findings }
 import ./labels { family_color, muted }
 import ./plot { Ink, Plot }
 import ./shape { Point, full_height }
 
-pub fn draw(edit frame: Frame, catalog: Catalog, number: Size) {
+pub fn draw(edit frame: Frame, findings: Findings, number: Size) {
   if frame.rows < 4 or frame.columns == 0 { return }
-  event = catalog.events[number]
+  event = findings.events[number]
   half = frame.rows / 2
-  frame.put(0, 0, caption(catalog, number), style_of(catalog, number))
+  frame.put(0, 0, caption(findings, number), style_of(findings, number))
   closest = event.closest else {
-    draw_shape(edit frame, 1, half - 1, event.shape.wiggle_points(), style_of(catalog, number))
+    draw_shape(edit frame, 1, half - 1, event.shape.wiggle_points(), style_of(findings, number))
     frame.put(0, half, "There's no earlier event.", muted)
     return
   }
 
-  (upper, lower) = event.shape.lined_up(catalog.events[closest.event].shape, closest.fit.shift)
-  draw_shape(edit frame, 1, half - 1, upper, style_of(catalog, number))
+  (upper, lower) = event.shape.lined_up(findings.events[closest.event].shape, closest.fit.shift)
+  draw_shape(edit frame, 1, half - 1, upper, style_of(findings, number))
 
-  text = "{caption(catalog, closest.event)}  {labels.percent_alike(closest.fit.likeness)}% alike"
-  style = style_of(catalog, closest.event)
+  text = "{caption(findings, closest.event)}  {labels.percent_alike(closest.fit.likeness)}% alike"
+  style = style_of(findings, closest.event)
   frame.put(0, half, text, style)
   draw_shape(edit frame, half + 1, half - 1, lower, style)
 }
 
-fn style_of(catalog: Catalog, number: Size) -> Style {
-  Style { color: family_color(catalog.families.of_event[number]) }
+fn style_of(findings: Findings, number: Size) -> Style {
+  Style { color: family_color(findings.families.of_event[number]) }
 }
 
-fn caption(catalog: Catalog, number: Size) -> Text {
-  event = catalog.events[number]
-  name = labels.event_name(catalog.families.of_event[number])
+fn caption(findings: Findings, number: Size) -> Text {
+  event = findings.events[number]
+  name = labels.event_name(findings.families.of_event[number])
   when = "{labels.month_and_day(event.onset)} {labels.clock_time(event.onset)}"
   "{name} {when}  size {labels.short_counts(event.counts)}"
 }

@@ -6,18 +6,18 @@ import ./station { Station }
 import ./timing { Timeline }
 
 test "a repeat is slid into line, and drawn at the same height whatever its size" {
-  var catalog = Catalog.new(800), frame = Frame.new((40, 6))
+  var findings = Findings.new(800), frame = Frame.new((40, 6))
   timeline = Timeline.new(Channel { name: "", rate: 10, origin: Moment.epoch() })
   for (at, factor) in [(20, 1), (30, 7)] {
     levels: List<Level> = List.filled_by(217, i => factor * ([9, -5, 3].get(i - 79 - at) else 0))
-    catalog.add(
+    findings.add(
       Detection { onset: 0, since: 0, peak: 0, end: 0, height: 9 * factor, levels },
       timeline,
       gain: 5,
     )
   }
 
-  draw(edit frame, catalog, 1)
+  draw(edit frame, findings, 1)
   text = frame.text()
   lines = text.lines()
   expect lines[3].ends_with("100% alike")
@@ -41,7 +41,7 @@ test "two events that peak on different waves are drawn with both waves in line"
 
   station.read(block(values, sps: 100))
   var frame = Frame.new((40, 8))
-  draw(edit frame, station.catalog, 1)
+  draw(edit frame, station.findings, 1)
   text = frame.text()
   lines = text.lines()
   expect lines[4].ends_with("99% alike")

@@ -163,7 +163,7 @@ proof fn same_peak_has_the_same_shape(
   require is_larger_copy(small, large, number, scale)
   require peaks(large).get(place) == peaks(small)[number]
 
-  claim identical(large.catalog.events[place].shape, small.catalog.events[number].shape)
+  claim identical(large.findings.events[place].shape, small.findings.events[number].shape)
 
   if small.stages is some(a) and large.stages is some(b) {
     (event, larger) = (a.detector.given[number], b.detector.given[place])

@@ -1,4 +1,4 @@
-// The events so far, and their families.
+// What has been found so far: the events, and their families.
 import ./detector { Detection }
 import ./families { Families }
 import ./filter { Level }
@@ -19,7 +19,7 @@ pub data Event {
   closest: Closest?,
 }
 
-pub type Catalog { pub readonly events: List<Event> = [], pub readonly families: Families }
+pub type Findings { pub readonly events: List<Event> = [], pub readonly families: Families }
   claim @events.size == @families.of_event.size
 
   // An event is in a family only if its shape matches another member's.
@@ -62,12 +62,12 @@ spec fn is_match(events: [Event], min_likeness: Int, a: Int, b: Int) -> Bool {
     and found >= min_likeness
 }
 
-spec fn is_best_match(catalog: Catalog, shape: Shape, event: Int) -> Bool {
-  catalog.families.of_event.get(event) is some(some(_))
-    and likeness(shape, catalog.events[event].shape) is some(best)
-    and best >= catalog.families.min_likeness
-    and every other, family in catalog.families.of_event {
-      if family is not none and likeness(shape, catalog.events[other].shape) is some(found) {
+spec fn is_best_match(findings: Findings, shape: Shape, event: Int) -> Bool {
+  findings.families.of_event.get(event) is some(some(_))
+    and likeness(shape, findings.events[event].shape) is some(best)
+    and best >= findings.families.min_likeness
+    and every other, family in findings.families.of_event {
+      if family is not none and likeness(shape, findings.events[other].shape) is some(found) {
         found < best or (found == best and other >= event)
       }
     }
@@ -83,12 +83,12 @@ fn with_event(families: Families, likenesses: [Likeness]) -> Families? {
   next
 }
 
-pub fn Catalog.new(min_likeness: Likeness) -> Catalog {
-  Catalog { families: Families.new(min_likeness) }
+pub fn Findings.new(min_likeness: Likeness) -> Findings {
+  Findings { families: Families.new(min_likeness) }
 }
 
 // `gain` is that of the filter that the detection came through.
-pub fn Catalog.add(edit self, detection: Detection, timeline: Timeline, gain: Size) {
+pub fn Findings.add(edit self, detection: Detection, timeline: Timeline, gain: Size) {
   claim @families.min_likeness == old @families.min_likeness
   claim @events.size == old @events.size + 1 and (old @events).is_prefix_of(@events)
   claim is_listed_as(detection, timeline, @events[old @events.size])
@@ -124,13 +124,15 @@ pub fn Catalog.add(edit self, detection: Detection, timeline: Timeline, gain: Si
   prove identical(@events.map(event => event.shape), after)
 }
 
-fn Catalog.fits_of(self, shape: Shape) -> List<Fit> { @events.map(event => shape.fit(event.shape)) }
+fn Findings.fits_of(self, shape: Shape) -> List<Fit> {
+  @events.map(event => shape.fit(event.shape))
+}
 
 // `wait` is the time since the family's previous event.
 pub data Repeat { event: Size, onset: Moment, counts: F64, wait: Duration? }
 
 // Returns a family's events, oldest first.
-pub fn Catalog.repeats(self, family: Size) -> List<Repeat> {
+pub fn Findings.repeats(self, family: Size) -> List<Repeat> {
   var repeats = List<Repeat>()
   for event in @families.members(family) {
     (onset, counts) = (@events[event].onset, @events[event].counts)
@@ -141,7 +143,7 @@ pub fn Catalog.repeats(self, family: Size) -> List<Repeat> {
   repeats
 }
 
-fn Catalog.families_after(self, detection: Detection, timeline: Timeline, gain: Size) -> Families {
+fn Findings.families_after(self, detection: Detection, timeline: Timeline, gain: Size) -> Families {
   var next = copy self
   next.add(detection, timeline, gain)
   next.families
@@ -149,7 +151,7 @@ fn Catalog.families_after(self, detection: Detection, timeline: Timeline, gain: 
 
 // Whatever came before, an event that's `up / down` times another is sorted just as that one is.
 pub proof fn size_never_changes_the_family(
-  catalog: Catalog,
+  findings: Findings,
   timeline: Timeline,
   gain: Size,
   small: Detection,
@@ -160,8 +162,10 @@ pub proof fn size_never_changes_the_family(
   require small.levels.size == 2 * detector.reach(timeline.rate()) + 1
   require up > 0 and down > 0 and shape.is_scaled(small.levels, large.levels, up, down)
 
-  claim if catalog.families_after(small, timeline, gain) returns with_small {
-    if catalog.families_after(large, timeline, gain) returns with_large { with_large == with_small }
+  claim if findings.families_after(small, timeline, gain) returns with_small {
+    if findings.families_after(large, timeline, gain) returns with_large {
+      with_large == with_small
+    }
   }
 
   shape.size_is_ignored(small.levels, large.levels, up, down, timeline.rate())
