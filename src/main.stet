@@ -9,9 +9,9 @@ import terminal
 import extra/term_ui as ui
 import ./app { App }
 import ./bands { Band }
+import ./catalog_keeper { Keeper }
 import ./detector { TriggerRatio }
 import ./follow { Follower }
-import ./keeper { Keeper }
 import ./station { Settings }
 import ./valley { Valley }
 import ./view

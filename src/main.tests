@@ -5,11 +5,11 @@ import system { FakeDisk, FakeEnv, FakeLog, FakeStdin, FakeStdout }
 import tasks
 import unix { FakeTerminal }
 import extra/tui
+import ./catalog
 import ./recordings {
-  block, block_at, humming_sheet, midnight, noise, noisy_quakes, one_quake, quakes,
-  three_quakes_sheet, with_din,
+  block, block_at, humming_csv, midnight, noise, noisy_quakes, one_quake, quakes, three_quakes_csv,
+  with_din,
 }
-import ./sheet
 
 fn disk_with_station() -> FakeDisk {
   var disk = FakeDisk.new()
@@ -242,13 +242,13 @@ test "without --catalog, nothing is written" {
 
 test "the catalog replaces an empty file or an older one, and is saved only when it changes" {
   keep_catalog_of(three_quakes())
-  if each(none, 0, 25) is some(times) { io.save("out.csv", three_quakes_sheet.repeat(times)) }
+  if each(none, 0, 25) is some(times) { io.save("out.csv", three_quakes_csv.repeat(times)) }
   Stdin.after(1500ms, "f[s+z")
   while_running(() => {
-    expect next_catalog() == three_quakes_sheet
+    expect next_catalog() == three_quakes_csv
     Fs.files["station"] = concat([three_quakes(), "3990\n4010\n"])
     changes = Fs.changes_tried
-    for _ in 0..3 { expect next_catalog() == three_quakes_sheet }
+    for _ in 0..3 { expect next_catalog() == three_quakes_csv }
     expect Fs.changes_tried == changes
   })
 }
@@ -259,7 +259,7 @@ test "an event's line changes when it joins a family" {
     expect next_catalog().lines()[1..]
       == ["1,2027-01-09T00:01:00.530Z,2027-01-09T00:01:00.610Z,295,,,,"]
     io.save("station", three_quakes())
-    expect next_catalog() == three_quakes_sheet
+    expect next_catalog() == three_quakes_csv
   })
 }
 
@@ -270,7 +270,7 @@ test "the catalog follows a change of band" {
   Stdin.after(2100ms, "BBB")
   while_running(() => {
     expect next_catalog() == "event,onset,peak,size,family,closest,alike,band\n"
-    expect next_catalog() == humming_sheet
+    expect next_catalog() == humming_csv
     expect next_catalog() == "event,onset,peak,size,family,closest,alike,band\n"
   })
 }
@@ -278,7 +278,7 @@ test "the catalog follows a change of band" {
 test "a band that doesn't fit isn't in the catalog" {
   keep_catalog_of(three_quakes())
   Env.arguments.extend(["--band", "10-50"])
-  while_running(() => expect next_catalog() == three_quakes_sheet)
+  while_running(() => expect next_catalog() == three_quakes_csv)
 }
 
 test "a red line says why the catalog can't be saved, until it can" {
@@ -288,7 +288,7 @@ test "a red line says why the catalog can't be saved, until it can" {
     expect next_red_lines()
       == ["The catalog can't be saved: no such file or folder (later/out.csv)"]
     io.make_folders("later")
-    expect next_red_lines().is_empty() and io.read_text("later/out.csv") == three_quakes_sheet
+    expect next_red_lines().is_empty() and io.read_text("later/out.csv") == three_quakes_csv
   })
 }
 
@@ -299,7 +299,7 @@ test "a save is tried again while the sample file can't be read" {
     io.remove("station")
     expect next_red_lines().size == 2
     io.make_folders("later")
-    expect next_red_lines().size == 1 and io.read_text("later/out.csv") == three_quakes_sheet
+    expect next_red_lines().size == 1 and io.read_text("later/out.csv") == three_quakes_csv
   })
 }
 
@@ -325,14 +325,14 @@ test "the catalog never takes the sample file's place, by any name, even while t
 }
 
 test "with the two names swapped, the recording and the catalog both stay as they were" {
-  io.save("events.csv", three_quakes_sheet)
+  io.save("events.csv", three_quakes_csv)
   Env.arguments = ["events.csv"]
   keep_catalog_of(three_quakes(), "station")
   while_running(() => {
     expect next_red_lines()
       == ["The catalog can't be saved: the file there isn't a catalog (station)"]
     expect io.read_text("station") == three_quakes()
-    expect io.read_text("events.csv") == three_quakes_sheet
+    expect io.read_text("events.csv") == three_quakes_csv
   })
 }
 
@@ -343,7 +343,7 @@ test "a file that isn't a catalog is left alone, and the catalog is saved once t
     expect next_catalog() == "hello\n"
     expect next_screen().contains("3 events") and next_red_lines().size == 1
     io.remove("out.csv")
-    expect next_catalog() == three_quakes_sheet and next_red_lines().is_empty()
+    expect next_catalog() == three_quakes_csv and next_red_lines().is_empty()
   })
 }
 
@@ -369,10 +369,10 @@ fn read_once(edit follower: Follower, edit app: App) {
 }
 
 // The catalog that a fresh start comes to with these samples.
-fn fresh_sheet(samples: [u8], app: App) -> Text {
+fn fresh_csv(samples: [u8], app: App) -> Text {
   var fresh = station.Station.new(app.station.settings)
   fresh.read(samples)
-  sheet.text(fresh.findings, app.band())
+  catalog.text(fresh.findings, app.band())
 }
 
 type Upset = grow(u16) | rewrite | change_band | poll | read_all
@@ -387,7 +387,7 @@ test "whatever happens to the file and the band, only a catalog of all the sampl
   // The spaces make it three polls long.
   var text = block(quakes([1, 1])).replace("\n", "{" ".repeat(50)}\n"), written = text.size * 2 / 3
   var app = App.new(recordings.settings), follower = Follower.new()
-  var keeping = Keeper.new("out.csv", "station"), before: Text = three_quakes_sheet
+  var keeping = Keeper.new("out.csv", "station"), before: Text = three_quakes_csv
   io.save("out.csv", before)
   for number, upset in upsets + [:read_all] {
     io.save("station", text.bytes[..written])
@@ -404,9 +404,7 @@ test "whatever happens to the file and the band, only a catalog of all the sampl
     after = io.read_text("out.csv")
     expect (Fs.changes_tried == changes) == (after == before)
     if app.percent_read is not none { expect after == before }
-    if after != before or upset is :read_all {
-      expect after == fresh_sheet(io.read("station"), app)
-    }
+    if after != before or upset is :read_all { expect after == fresh_csv(io.read("station"), app) }
 
     before = after
   }
@@ -443,7 +441,7 @@ test "the demo's catalog waits for its history, and for that to be played again 
     }
 
     before = io.read_text("out.csv")
-    expect before == sheet.text(app.station.findings, app.band()) and before.lines().size > 1
+    expect before == catalog.text(app.station.findings, app.band()) and before.lines().size > 1
     app.step_band(:forward)
   }
 }

@@ -144,7 +144,7 @@ pub fn with_din(values: [Int], din: Din) -> List<Int> {
 pub const midnight = start - 6h
 
 // The catalog of noisy quakes of 320, in a block that begins at `midnight`.
-pub const three_quakes_sheet = """
+pub const three_quakes_csv = """
   event,onset,peak,size,family,closest,alike,band
   1,2027-01-09T00:01:00.530Z,2027-01-09T00:01:00.610Z,295,A,,,
   2,2027-01-09T00:02:20.540Z,2027-01-09T00:02:20.540Z,292,A,1,96,
@@ -153,7 +153,7 @@ pub const three_quakes_sheet = """
   """
 
 // The same with a hum, and the band 3-15.
-pub const humming_sheet = """
+pub const humming_csv = """
   event,onset,peak,size,family,closest,alike,band
   1,2027-01-09T00:01:00.600Z,2027-01-09T00:01:00.670Z,275,A,,,3-15
   2,2027-01-09T00:02:20.600Z,2027-01-09T00:02:20.750Z,276,A,1,98,3-15

@@ -1,12 +1,12 @@
 // A Session runs the view with no terminal.
 import extra/tui { Frame }
 import ./bands { Band }
+import ./catalog
 import ./follow
 import ./recordings {
   add_wave, block, dropouts, noise, noisy_quakes, one_quake, quakes, quiet_ground, rate, with_din,
 }
 import ./samples { Rate }
-import ./sheet
 import ./station { Settings }
 
 fn app_of(text: Text, band: Band? = none) -> App {
@@ -495,7 +495,7 @@ type Sources = List<u8> where it.size <= 8
 test "each line of the catalog says what the screen does about that event" (sources: Sources) {
   var app =
     app_of(block(quakes(sources.map(source => Int(source) % 4))), each(none, Band.read("2-8")))
-  rows = sheet.text(app.station.findings, app.band()).lines()[1..].map(line => copy line)
+  rows = catalog.text(app.station.findings, app.band()).lines()[1..].map(line => copy line)
   expect title_of(edit app).contains(" {rows.size} event")
   for row in reverse rows {
     [event, onset, _, size, family, closest, alike, band] =

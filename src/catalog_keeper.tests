@@ -11,7 +11,7 @@ fn app_of(sources: [Int]) -> App {
   app
 }
 
-fn sheet_of(app: App) -> Text { sheet.text(app.station.findings, none) }
+fn expected_csv(app: App) -> Text { catalog.text(app.station.findings, none) }
 
 fn holds_either(one: Str, other: Str) -> Bool {
   Fs.files.get("out.csv") is some(bytes) and (bytes == one.bytes or bytes == other.bytes)
@@ -19,7 +19,7 @@ fn holds_either(one: Str, other: Str) -> Bool {
 
 test "whatever fails, a reader finds a whole catalog, and the new one unless a red line says why" {
   var keeper = Keeper.new("out.csv", "station"), first = app_of([1]), second = app_of([1, 1, 2])
-  (before, after) = (sheet_of(first), sheet_of(second))
+  (before, after) = (expected_csv(first), expected_csv(second))
   keeper.keep(edit first)
   always(() => holds_either(before, after), () => simulate(() => keeper.keep(edit second)))
   expect second.save_error is not none or io.read_text("out.csv") == after
@@ -33,7 +33,7 @@ test "a power cut during a save leaves a whole catalog" {
   keeper.keep(edit second)
   if changes == 8 { expect second.save_error is none }  // So no step was left out.
   Disk.restart(each(0..10))
-  expect holds_either(sheet_of(first), sheet_of(second))
+  expect holds_either(expected_csv(first), expected_csv(second))
 }
 
 test "after a save fails at any step, the next try puts it right, even if the change is undone" {
@@ -47,7 +47,7 @@ test "after a save fails at any step, the next try puts it right, even if the ch
 
   var next = if each(false, true) { first } else { second }
   keeper.keep(edit next)
-  expect next.save_error is none and io.read_text("out.csv") == sheet_of(next)
+  expect next.save_error is none and io.read_text("out.csv") == expected_csv(next)
   expect io.list_names(".").size == 1
 }
 
@@ -56,10 +56,10 @@ test "a full disk leaves the last catalog, until there's room" {
   keeper.keep(edit first)
   Fs.free_bytes = 10
   keeper.keep(edit second)
-  expect second.save_error is not none and io.read_text("out.csv") == sheet_of(first)
+  expect second.save_error is not none and io.read_text("out.csv") == expected_csv(first)
   Fs.free_bytes = 1_000_000
   keeper.keep(edit second)
-  expect second.save_error is none and io.read_text("out.csv") == sheet_of(second)
+  expect second.save_error is none and io.read_text("out.csv") == expected_csv(second)
 }
 
 // What's at the path begins as a catalog does for `kept` bytes, and may have come since the last
@@ -72,11 +72,11 @@ test "a file is replaced just if it's empty or begins as a catalog does" (
   run_as_written()
   var keeper = Keeper.new("out.csv", "station"), first = app_of([]), second = app_of([1])
   if was_saved_before { keeper.keep(edit first) }
-  there = concat([sheet_of(first).bytes[..Int(kept) % 16], rest])
+  there = concat([expected_csv(first).bytes[..Int(kept) % 16], rest])
   io.save("out.csv", there)
   keeper.keep(edit second)
   if there.is_empty() or there.starts_with("event,onset,") {
-    expect second.save_error is none and io.read_text("out.csv") == sheet_of(second)
+    expect second.save_error is none and io.read_text("out.csv") == expected_csv(second)
   } else {
     expect second.save_error is not none and io.read("out.csv") == there
   }
@@ -90,7 +90,7 @@ test "a folder, a pipe, a link to a recording and a file that can't be read are 
     1 => file_details.make_pipe("out.csv", 0o644)
     2 => file_details.make_symlink("recording", "out.csv")
     else => {
-      io.save("out.csv", sheet_of(app))
+      io.save("out.csv", expected_csv(app))
       file_details.chmod("out.csv", 0o200)
     }
   }
@@ -102,7 +102,7 @@ test "a folder, a pipe, a link to a recording and a file that can't be read are 
 
 test "the sample file isn't replaced, even when it's empty or a catalog" {
   var keeper = Keeper.new("station", "station"), app = app_of([])
-  there: Text = each("", recordings.three_quakes_sheet)
+  there: Text = each("", recordings.three_quakes_csv)
   io.save("station", there)
   keeper.keep(edit app)
   expect app.save_error is not none and io.read_text("station") == there

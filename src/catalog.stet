@@ -11,12 +11,10 @@ const header = "{opening}peak,size,family,closest,alike,band"
 
 // `band` is the one that's in use.
 pub fn text(findings: Findings, band: Band?) -> Text {
-  var sheet = "{header}\n"
-  for number in 0..findings.events.size {
-    sheet.add("{fields(findings, number, band).join(",")}\n")
-  }
+  var csv = "{header}\n"
+  for number in 0..findings.events.size { csv.add("{fields(findings, number, band).join(",")}\n") }
 
-  sheet
+  csv
 }
 
 fn fields(findings: Findings, number: Size, band: Band?) -> List<Text> {

@@ -1,7 +1,7 @@
 // Keeps the catalog's file up to date with the screen.
 import io
 import ./app { App }
-import ./sheet
+import ./catalog
 
 pub type Keeper {
   path: Path,
@@ -21,7 +21,7 @@ pub fn Keeper.keep(edit self, edit app: App) {
   claim before io.save(_, bytes, _) {
     old app.percent_read is none
       and old app.has_all_samples
-      and bytes == sheet.text(old app.station.findings, (old app).band()).bytes
+      and bytes == catalog.text(old app.station.findings, (old app).band()).bytes
   }
 
   // Whatever it replaces has just been seen to be a plain file that's empty or a catalog.
@@ -44,13 +44,13 @@ pub fn Keeper.keep(edit self, edit app: App) {
 
   // Once it has caught up, the file is up to date, or else the screen says why.
   claim if (old app).is_caught_up() {
-    app.save_error is not none or @saved == sheet.text(app.station.findings, app.band())
+    app.save_error is not none or @saved == catalog.text(app.station.findings, app.band())
   }
 
   claim if @saved is not none and @saved != old @saved { io.save returned _ }
 
   if not app.is_caught_up() { return }
-  text = sheet.text(app.station.findings, app.band())
+  text = catalog.text(app.station.findings, app.band())
   if @saved == text { return }
 
   // A save that fails may still have replaced the file.
@@ -96,5 +96,5 @@ fn may_replace(path: Path) -> Bool {
   }
 
   file = io.open(path)
-  file.read_exact(0, 1) is none or file.read_exact(0, sheet.opening.size) == sheet.opening.bytes
+  file.read_exact(0, 1) is none or file.read_exact(0, catalog.opening.size) == catalog.opening.bytes
 }
