@@ -1,10 +1,8 @@
+import ./harness { findings_of }
 import ./recordings { block_at, midnight, noisy_quakes, three_quakes_csv, with_din }
-import ./station { Settings, Station }
 
 fn csv_for(values: [Int], band: Band? = none, start: Moment = midnight) -> Text {
-  var station = Station.new(Settings { ..recordings.settings, band })
-  station.read(block_at(values, start, 100))
-  text(station.findings, band)
+  text(findings_of(block_at(values, start, 100), band), band)
 }
 
 test "with no events, there's just the first line" {

@@ -1,15 +1,9 @@
 import file_details
 import system { FakeDisk }
+import ./harness { app_of }
 import ./recordings { block, quakes }
 
 with Fs, Disk, FileInfo, FileControl = FakeDisk.new()
-
-fn app_of(sources: [Int]) -> App {
-  var app = App.new(recordings.settings)
-  app.receive(:more(block(quakes(sources)).into_bytes()))
-  app.has_all_samples = true
-  app
-}
 
 fn expected_csv(app: App) -> Text { catalog.text(app.station.findings, none) }
 
@@ -18,7 +12,9 @@ fn holds_either(one: Str, other: Str) -> Bool {
 }
 
 test "whatever fails, a reader finds a whole catalog, and the new one unless a red line says why" {
-  var keeper = Keeper.new("out.csv", "station"), first = app_of([1]), second = app_of([1, 1, 2])
+  var keeper = Keeper.new("out.csv", "station")
+  var first = app_of(block(quakes([1])))
+  var second = app_of(block(quakes([1, 1, 2])))
   (before, after) = (expected_csv(first), expected_csv(second))
   keeper.keep(edit first)
   always(() => holds_either(before, after), () => simulate(() => keeper.keep(edit second)))
@@ -26,7 +22,9 @@ test "whatever fails, a reader finds a whole catalog, and the new one unless a r
 }
 
 test "a power cut during a save leaves a whole catalog" {
-  var keeper = Keeper.new("out.csv", "station"), first = app_of([1]), second = app_of([1, 1])
+  var keeper = Keeper.new("out.csv", "station")
+  var first = app_of(block(quakes([1])))
+  var second = app_of(block(quakes([1, 1])))
   keeper.keep(edit first)
   changes = each(0..=8)
   Disk.power_loss_after = changes
@@ -37,7 +35,9 @@ test "a power cut during a save leaves a whole catalog" {
 }
 
 test "after a save fails at any step, the next try puts it right, even if the change is undone" {
-  var keeper = Keeper.new("out.csv", "station"), first = app_of([1]), second = app_of([1, 1])
+  var keeper = Keeper.new("out.csv", "station")
+  var first = app_of(block(quakes([1])))
+  var second = app_of(block(quakes([1, 1])))
   keeper.keep(edit first)
   changes = each(0..=8)
   Fs.failing_changes = [changes]
@@ -52,7 +52,9 @@ test "after a save fails at any step, the next try puts it right, even if the ch
 }
 
 test "a full disk leaves the last catalog, until there's room" {
-  var keeper = Keeper.new("out.csv", "station"), first = app_of([1]), second = app_of([1, 1])
+  var keeper = Keeper.new("out.csv", "station")
+  var first = app_of(block(quakes([1])))
+  var second = app_of(block(quakes([1, 1])))
   keeper.keep(edit first)
   Fs.free_bytes = 10
   keeper.keep(edit second)
@@ -70,7 +72,9 @@ test "a file is replaced just if it's empty or begins as a catalog does" (
   was_saved_before: Bool,
 ) {
   run_as_written()
-  var keeper = Keeper.new("out.csv", "station"), first = app_of([]), second = app_of([1])
+  var keeper = Keeper.new("out.csv", "station")
+  var first = app_of(block(quakes([])))
+  var second = app_of(block(quakes([1])))
   if was_saved_before { keeper.keep(edit first) }
   there = concat([expected_csv(first).bytes[..Int(kept) % 16], rest])
   io.save("out.csv", there)
@@ -83,7 +87,7 @@ test "a file is replaced just if it's empty or begins as a catalog does" (
 }
 
 test "a folder, a pipe, a link to a recording and a file that can't be read are left alone" {
-  var keeper = Keeper.new("out.csv", "station"), app = app_of([1])
+  var keeper = Keeper.new("out.csv", "station"), app = app_of(block(quakes([1])))
   io.save("recording", block(quakes([])))
   match each(0..4) {
     0 => io.make_folders("out.csv")
@@ -101,7 +105,7 @@ test "a folder, a pipe, a link to a recording and a file that can't be read are 
 }
 
 test "the sample file isn't replaced, even when it's empty or a catalog" {
-  var keeper = Keeper.new("station", "station"), app = app_of([])
+  var keeper = Keeper.new("station", "station"), app = app_of(block(quakes([])))
   there: Text = each("", recordings.three_quakes_csv)
   io.save("station", there)
   keeper.keep(edit app)

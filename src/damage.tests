@@ -1,23 +1,12 @@
 // Damaged files, from their bytes to the screen. `stet test --thorough` doesn't damage the bytes
 // that a test gives to a station, so these tests do their own damage.
-import extra/term_ui as ui
 import ./app { App }
+import ./harness { app_of, read_again, render }
 import ./labels
 import ./recordings { block, block_at, noise, one_quake, quakes, rate, start }
-import ./view
-
-fn app_of(bytes: [u8]) -> App {
-  var app = App.new(recordings.settings)
-  app.receive(:more(copy bytes))
-  app
-}
 
 // A wide screen with an event chosen, so that every panel is drawn.
-fn screen_of(edit app: App) -> Text {
-  var session = ui.Session.new((120, 24))
-  session.send_keys("[")
-  session.render((edit provider) => with ui.View = edit provider { view.show(edit app) }).text()
-}
+fn wide_screen(edit app: App) -> Text { render(edit app, "[", (120, 24)).text() }
 
 // The blocks of a file with three quakes, samples that were sent twice, a gap and each kind of
 // fill.
@@ -35,7 +24,7 @@ fn eventful_blocks() -> List<List<u8>> {
 
 test "the file that gets damaged has every part of the format" {
   var app = app_of(eventful_blocks().join([]))
-  screen = screen_of(edit app)
+  screen = wide_screen(edit app)
   expect screen.contains("3 events, 1 family") and screen.contains("% alike")
   expect screen.contains("╌") and screen.contains("Skipped 10,")
 }
@@ -76,7 +65,7 @@ test "a damaged file is read and drawn without a panic" (damages: Damages) {
   var blocks = eventful_blocks()
   for damage in damages { do_damage(edit blocks, damage) }
   var app = app_of(blocks.join([]))
-  screen = screen_of(edit app)
+  screen = wide_screen(edit app)
   events = app.station.findings.events
   expect every i in 1..events.size { events[i].onset > events[i - 1].end }
   expect not screen.has('\x1b')
@@ -88,20 +77,19 @@ test "a damaged file is read and drawn without a panic" (damages: Damages) {
 }
 
 test "so it is with a band and the spectrum" (damages: Damages) {
-  var blocks = eventful_blocks(), app = App.new(recordings.settings)
+  var blocks = eventful_blocks(), app = app_of("")
   for damage in damages { do_damage(edit blocks, damage) }
   app.step_band(:forward)
-  _ = app.take_rewind()
   app.shows_spectrum = true
-  app.receive(:more(blocks.join([])))
-  expect screen_of(edit app).contains("Spectrum")
+  read_again(edit app, blocks.join([]))
+  expect wide_screen(edit app).contains("Spectrum")
 }
 
 test "the first and last years that a header can have are read and drawn" {
   first = block(quakes([1])).replace("2027-01-09T06", "0000-01-01T00")
   last = block(quakes([1])).replace("2027-01-09T06:00", "9999-12-31T23:59")
   var app = app_of(first + last)
-  expect screen_of(edit app).contains("2 events, 1 family")
+  expect wide_screen(edit app).contains("2 events, 1 family")
 }
 
 test "a spoiled number is reported, and costs only an event that needed it" (at: u16, byte: u8) {
@@ -109,7 +97,7 @@ test "a spoiled number is reported, and costs only an event that needed it" (at:
   tick = Int(at) * 37 % values.size
   spoiled = concat([block(values[..tick]), "1", [byte | 0x40], "2\n"])
   var app = app_of(spoiled + concat([values[tick + 1..].map(value => "{value}\n").join("")]))
-  expect screen_of(edit app).contains("Skipped 1, last at line {tick + 2}:")
+  expect wide_screen(edit app).contains("Skipped 1, last at line {tick + 2}:")
 
   // The filter needs a quarter of a second on each side of the 31 before the onset and the ten
   // after.
@@ -131,7 +119,7 @@ test "a writer that was cut off at any byte and restarted sets nothing off" {
   var app = app_of(block(before) + torn + block(after, 3600 * rate))
   expect app.station.findings.events.size == 1
   expect (app.station.findings.events[0].onset - (start + 61m)).abs() < 500ms
-  expect screen_of(edit app).contains("╌")
+  expect wide_screen(edit app).contains("╌")
 }
 
 test "a clock that was set back sets nothing off, wherever a number is spoiled" {
@@ -151,7 +139,7 @@ test "the samples after a spoiled keyword aren't taken for the end of the block 
   spoiled = plain_block(1).replace("TIMESERIES", "TIMESERIEX")
   var app = app_of(plain_block(0) + spoiled + plain_block(2))
   expect onsets(app) == ["06:00:59", "08:00:59"]
-  expect screen_of(edit app)
+  expect wide_screen(edit app)
     .contains("Skipped 30,010, last at line 60002: a comma or a NUL byte ended the block")
 }
 
@@ -165,7 +153,7 @@ fn with_hole(words: Str) -> Text {
 test "the samples after a hole of NUL bytes aren't dated early" {
   var app = app_of(with_hole("\x00".repeat(3999) + "\n"))
   expect onsets(app) == ["07:00:59"]
-  expect screen_of(edit app).contains("Skipped 28,201, last at line 29202: a comma or a NUL")
+  expect wide_screen(edit app).contains("Skipped 28,201, last at line 29202: a comma or a NUL")
 }
 
 test "any other bad word stands for one sample" {

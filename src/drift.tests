@@ -1,14 +1,9 @@
 // A recorder whose clock drifts, from the headers in the file to the events and their times.
+import ./harness { station_of }
 import ./recordings { add_wave, block_at, midnight, noisy_ground }
 import ./samples { Rate }
 import ./slist { Reader }
 import ./station { Station }
-
-fn station_of(text: Str) -> Station {
-  var station = Station.new(recordings.settings)
-  station.read(text)
-  station
-}
 
 // Two hours with 58 quakes, in blocks of ten seconds whose headers are `spacing` apart. Those from
 // the eighth on are `delay` later.

@@ -1,3 +1,4 @@
+import ./harness { app_of }
 import ./recordings { block, quakes, rate }
 
 test "a gap is marked at its time, whatever the trace and the names are doing" (
@@ -8,8 +9,7 @@ test "a gap is marked at its time, whatever the trace and the names are doing" (
 ) {
   values = quakes([1, 1])
   lost = rate + Int(at) * 37 % (145 * rate)
-  var app = App.new(recordings.settings)
-  app.receive(:more((block(values[..lost]) + block(values[lost + 1..], lost + 1)).into_bytes()))
+  var app = app_of(block(values[..lost]) + block(values[lost + 1..], lost + 1))
   app.zoom_out(Int(zoom) % 7 - 3)
   app.raise_gain(Int(gain) % 12)
 

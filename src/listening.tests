@@ -1,18 +1,13 @@
 // Listening to one band, from the samples in the file to the events and their families.
 import ./bands { Band }
+import ./harness { findings_of, station_of }
 import ./labels
 import ./recordings {
   Din, Wave, swing, add_quake, add_wave, block, noise, noisy_quakes, quakes, rate, start, with_din,
 }
-import ./station { Settings, Station }
+import ./station { Station }
 
 const usual = Band { low: 3, high: 15 }
-
-fn station_of(text: Text, band: Band?) -> Station {
-  var station = Station.new(Settings { ..recordings.settings, band })
-  station.read(text)
-  station
-}
 
 fn expect_all_three(station: Station) {
   expect station.findings.events.map(event => labels.clock_time(event.onset))
@@ -22,7 +17,7 @@ fn expect_all_three(station: Station) {
 
 test "a band finds the quakes that a pump's hum or a storm's swell hides" {
   text = block(with_din(noisy_quakes([320, 320, 320]), each(Din.all)), sps: 100)
-  expect station_of(text, none).findings.events.is_empty()
+  expect findings_of(text, none).events.is_empty()
   station = station_of(text, usual)
   expect_all_three(station)
   expect station.findings.events.all(event => 230.0 <= event.counts <= 350.0)
@@ -30,7 +25,7 @@ test "a band finds the quakes that a pump's hum or a storm's swell hides" {
 
 test "a band makes a family of quakes that are too faint to match without one" {
   text = block(noisy_quakes([180, 180, 180]), sps: 100)
-  expect station_of(text, none).findings.families.of_event == [none, none, none]
+  expect findings_of(text, none).families.of_event == [none, none, none]
   expect_all_three(station_of(text, usual))
 }
 
@@ -53,7 +48,7 @@ fn band_of(choice: u8) -> Band {
 test "no band puts the strongest quake's onset before its first wave" (choice: u8, source: u8) {
   var values = noise(70)
   add_quake(edit values, 50, source, 2_000_000_000)
-  events = station_of(block(values), band_of(choice)).findings.events
+  events = findings_of(block(values), band_of(choice)).events
   expect events.count(event => start + 50s <= event.onset <= start + 50.25s) == 1
   expect events.all(event => event.onset >= start + 50s)
 }
@@ -112,7 +107,7 @@ test "with any band, the events are the same however the samples arrive" (
     from = to
   }
 
-  expect station.findings == station_of(block(values), band_of(choice)).findings
+  expect station.findings == findings_of(block(values), band_of(choice))
 }
 
 test "with any band, multiplying just an event's samples keeps its shape and its family" (
@@ -121,14 +116,14 @@ test "with any band, multiplying just an event's samples keeps its shape and its
 ) {
   var values = noise(150)
   for second in [50, 120] { add_quake(edit values, second, 1, 1000) }
-  small = station_of(block(values.map(value => value + 4000)), band_of(choice)).findings
+  small = findings_of(block(values.map(value => value + 4000)), band_of(choice))
   number = small.events.size - 1
   peak = (small.events[number].peak - start) * rate / 1s
 
   // As README.md gives them, they run from sixteen seconds before its largest swing to eleven
   // after.
   for edit value in values[peak - 16 * rate..=peak + 11 * rate] { value *= 2 + Int(larger_by) }
-  large = station_of(block(values.map(value => value + 4000)), band_of(choice)).findings
+  large = findings_of(block(values.map(value => value + 4000)), band_of(choice))
   place = large.events.find_where(event => event.peak == small.events[number].peak)
     else panic("the copy is listed")
   expect large.events[place].shape == small.events[number].shape
@@ -144,7 +139,7 @@ fn two_waves(band: Band, height: F64, lag: F64) -> List<Duration> {
   ground = recordings.quiet_ground(seconds: 65)
   values =
     List.filled_by(ground.size, tick => ground[tick] + swing(waves, F64(tick) / 100.0 - 40.0))
-  station_of(block(values, sps: 100), band).findings.events.map(event => event.peak - start)
+  findings_of(block(values, sps: 100), band).events.map(event => event.peak - start)
 }
 
 test "a sharp wave at a band's top and a slow one at its bottom are one event" {

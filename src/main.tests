@@ -6,6 +6,7 @@ import tasks
 import unix { FakeTerminal }
 import extra/tui
 import ./catalog
+import ./harness { app_of, findings_of, render, settings, station_of }
 import ./recordings {
   block, block_at, humming_csv, midnight, noise, noisy_quakes, one_quake, quakes, three_quakes_csv,
   with_din,
@@ -134,10 +135,8 @@ test "--band chooses what's listened to" {
 
 // The screen that a fresh start comes to with these arguments and keys.
 fn fresh_screen(text: Str, band: Band?, keys: Str) -> Text {
-  var app = App.new(Settings { ..recordings.settings, band }), session = ui.Session.new((80, 24))
-  app.receive(:more(copy text.bytes))
-  session.send_keys(keys)
-  session.render((edit provider) => with ui.View = edit provider { view.show(edit app) }).text()
+  var app = app_of(text, band)
+  render(edit app, keys).text()
 }
 
 test "after three presses of b, quick or slow, the screen is that of a fresh start with 3-15" {
@@ -178,7 +177,7 @@ test "any changes of band, while the file grows and is read, end as a fresh star
 
   // The spaces make it three polls long.
   text = block(quakes([1, 1])).replace("\n", "{" ".repeat(50)}\n")
-  var app = App.new(recordings.settings), follower = Follower.new(), written = 0
+  var app = App.new(settings()), follower = Follower.new(), written = 0
   io.save("station", "")
   for change in changes + [:grow(65_535), :read_all] {
     match change {
@@ -194,15 +193,14 @@ test "any changes of band, while the file grows and is read, end as a fresh star
     }
   }
 
-  var fresh = station.Station.new(app.station.settings)
-  fresh.read(text)
+  fresh = station_of(text, app.station.settings.band)
   expect app.station.findings == fresh.findings and app.station.paper == fresh.paper
 }
 
 test "the demo plays the same ground again for a new band, as far as it had got" {
   valley = Valley.new(7, recordings.start)
   var demo = Demo { beginning: valley, valley, seconds_due: 700 }
-  var app = App.new(recordings.settings)
+  var app = App.new(settings())
   for _ in 0..4 { _ = record_more(edit demo, edit app) }
   before = copy app.station
   app.step_band(:forward)
@@ -370,9 +368,7 @@ fn read_once(edit follower: Follower, edit app: App) {
 
 // The catalog that a fresh start comes to with these samples.
 fn fresh_csv(samples: [u8], app: App) -> Text {
-  var fresh = station.Station.new(app.station.settings)
-  fresh.read(samples)
-  catalog.text(fresh.findings, app.band())
+  catalog.text(findings_of(samples, app.station.settings.band), app.band())
 }
 
 type Upset = grow(u16) | rewrite | change_band | poll | read_all
@@ -386,7 +382,7 @@ test "whatever happens to the file and the band, only a catalog of all the sampl
 
   // The spaces make it three polls long.
   var text = block(quakes([1, 1])).replace("\n", "{" ".repeat(50)}\n"), written = text.size * 2 / 3
-  var app = App.new(recordings.settings), follower = Follower.new()
+  var app = App.new(settings()), follower = Follower.new()
   var keeping = Keeper.new("out.csv", "station"), before: Text = three_quakes_csv
   io.save("out.csv", before)
   for number, upset in upsets + [:read_all] {
@@ -412,7 +408,7 @@ test "whatever happens to the file and the band, only a catalog of all the sampl
 
 test "the last catalog stays while a long file is read, at the start and once it's replaced" {
   run_as_written()
-  var app = App.new(recordings.settings), follower = Follower.new(), sizes = List<Int>()
+  var app = App.new(settings()), follower = Follower.new(), sizes = List<Int>()
   var keeping = Keeper.new("out.csv", "station")
   io.save("out.csv", "")
   for samples in [three_quakes(), block(one_quake(), sps: 100)] {
@@ -431,7 +427,7 @@ test "the demo's catalog waits for its history, and for that to be played again 
   run_as_written()
   valley = Valley.new(7, recordings.start)
   var demo = Demo { beginning: valley, valley, seconds_due: 700 }
-  var app = App.new(recordings.settings), keeping = Keeper.new("out.csv", none), before = ""
+  var app = App.new(settings()), keeping = Keeper.new("out.csv", none), before = ""
   io.save("out.csv", before)
   for _ in 0..2 {
     for is_caught_up in [false, true] {

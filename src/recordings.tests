@@ -3,9 +3,7 @@ import math { tau }
 import random
 import time
 import ./samples { Rate }
-import ./station { Settings }
 
-pub const settings = Settings { trigger_ratio: 6, min_likeness: 800 }
 pub const rate = 20
 pub const start = Moment.from_seconds(1_799_474_400)  // 2027-01-09 06:00
 

@@ -2,24 +2,24 @@
 import random
 import ./bands { Band }
 import ./findings { Findings }
+import ./harness { findings_of }
 import ./recordings { Speed, Wave, add_chord, add_wave, block, noisy_ground, swing }
 import ./samples { Rate }
-import ./station { Settings, Station }
 
 // Each quake has a block of its own, with slight noise and with its time counted from the 32nd
 // second.
-fn catalog_of(quakes: [List<Wave>], rate: Rate) -> Findings {
-  var rng = random.new(1), station = Station.new(recordings.settings)
+fn findings_of_quakes(quakes: [List<Wave>], rate: Rate) -> Findings {
+  var rng = random.new(1), text = ""
   for number, waves in quakes {
     var values = List<Int>()
     for tick in -32 * rate..24 * rate {
       values.push(rng.between(-10, 10) + swing(waves, F64(tick) / F64(rate)))
     }
 
-    station.read(block(values, number * 100 * rate, rate))
+    text.add(block(values, number * 100 * rate, rate))
   }
 
-  station.findings
+  findings_of(text)
 }
 
 table Fading | decay: F64 {
@@ -59,7 +59,7 @@ test "clear repeats are one family and are lined up, whichever of two waves is t
     ][..]
   )
 
-  found = catalog_of(quakes, rate)
+  found = findings_of_quakes(quakes, rate)
   expect found.families.of_event == [0, 0]
 
   // The shift makes up for where each one's largest swing is. Lasting tones can agree best a swing
@@ -77,7 +77,7 @@ test "a lasting wave's tail isn't taken for the other wave, though it's taller" 
     ][..]
   )
 
-  expect catalog_of(quakes, 100).families.of_event == [0, 0]
+  expect findings_of_quakes(quakes, 100).families.of_event == [0, 0]
 }
 
 test "a lasting wave doesn't put a brief one out of step, in a repeat that's half a sample late" {
@@ -88,7 +88,7 @@ test "a lasting wave doesn't put a brief one out of step, in a repeat that's hal
     ][..]
   )
 
-  expect catalog_of(quakes, 100).families.of_event == [0, 0]
+  expect findings_of_quakes(quakes, 100).families.of_event == [0, 0]
 }
 
 test "repeats are one family if their waves are about as far apart as a wiggle slides" {
@@ -100,11 +100,11 @@ test "repeats are one family if their waves are about as far apart as a wiggle s
     ][..]
   )
 
-  expect catalog_of(quakes, 10).families.of_event == [0, 0]
+  expect findings_of_quakes(quakes, 10).families.of_event == [0, 0]
 }
 
 fn likeness_of(one: Wave, other: Wave, rate: Rate) -> Int {
-  catalog_of([[one], [other]], rate).events[1].closest?.fit.likeness else 0
+  findings_of_quakes([[one], [other]], rate).events[1].closest?.fit.likeness else 0
 }
 
 // Whether two quakes from each source have a family to themselves, with these events among them.
@@ -112,7 +112,7 @@ fn are_kept_apart(high: Wave, low: Wave, mixed: [List<Wave>], order: Int, rate: 
   var quakes: List<List<Wave>> = [[high], [high], [low], [low]], rng = random.new(order)
   quakes.extend(mixed)
   rng.shuffle(edit quakes)
-  families = catalog_of(quakes, rate).families.of_event
+  families = findings_of_quakes(quakes, rate).families.of_event
   expect families.size == quakes.size
 
   var highs = List<Size?>(), lows = List<Size?>()
@@ -160,35 +160,29 @@ test "two such events with a different quake the taller don't either, if their l
   expect are_kept_apart(high, low, mixed, each(0..8), 100)
 }
 
-fn catalog_in(values: [Int], sps: Int = 100, band: Band? = none) -> Findings {
-  var station = Station.new(Settings { ..recordings.settings, band })
-  station.read(block(values, sps: sps))
-  station.findings
-}
-
 fn sizes(found: Findings) -> Text {
   found.events.map(event => event.counts.to_fixed(0)).join(" ")
 }
 
 // Four repeats, of which the second and the fourth come half a sample late.
-fn half_late(hertz: F64, sps: Int) -> List<Int> {
+fn half_late(hertz: F64, sps: Int) -> Text {
   var values = noisy_ground(380 * sps)
   for i in 0..4 {
     add_chord(edit values, F64((60 + 80 * i) * sps) + 0.5 * F64(i % 2), 10_000, [hertz], 2.0, sps)
   }
 
-  values
+  block(values, sps: sps)
 }
 
 test "repeats that arrive between two samples are one family" {
-  found = catalog_in(half_late(25.0, 100))
+  found = findings_of(half_late(25.0, 100))
   expect sizes(found) == "9639 6802 9617 6797" and found.families.of_event == [0, 0, 0, 0]
 }
 
 test "so they are with a band, at a third of the rate, and at a low rate" {
   (hertz, sps, band) =
     each<(F64, Int, Band?)>((25.0, 100, Band.read("10-40")), (33.0, 100, none), (5.0, 20, none))
-  expect catalog_in(half_late(hertz, sps), sps, band).families.of_event == [0, 0, 0, 0]
+  expect findings_of(half_late(hertz, sps), band).families.of_event == [0, 0, 0, 0]
 }
 
 type Hundredths = Int where 0 <= it < 100
@@ -207,7 +201,7 @@ test "an exact repeat is nearly 100% alike wherever it arrives, up to a third of
     decay: max(min(fading.decay, 2.5), 10.0 / rate),
   }))
 
-  expect (catalog_of(quakes, speed.rate).events[1].closest?.fit.likeness else 0) >= 950
+  expect (findings_of_quakes(quakes, speed.rate).events[1].closest?.fit.likeness else 0) >= 950
 }
 
 // Four quakes, each with a brief wave at 12 Hz and a lasting one that's `lag` ticks later.
@@ -219,7 +213,7 @@ fn brief_and_lasting(heights: [Int], lag: Int, lasting_hertz: [Int]) -> Findings
     add_wave(edit values, first + max(lag, 0), 320, lasting_hertz[i % 2], 0.5)
   }
 
-  catalog_in(values)
+  findings_of(block(values, sps: 100))
 }
 
 test "small repeats are one family when a brief wave is the taller" {
@@ -237,7 +231,7 @@ test "an event with one source's brief wave and another's lasting one doesn't li
   var values = noisy_ground(46_000)
   for tick in [6000, 14_000, 22_000] { add_wave(edit values, tick, 5000, 12, 10.0) }
   for tick in [22_700, 30_000, 38_000] { add_wave(edit values, tick, 3000, 7, 0.5) }
-  expect catalog_in(values).families.of_event == [0, 0, 0, 1, 1]
+  expect findings_of(block(values, sps: 100)).families.of_event == [0, 0, 0, 1, 1]
 }
 
 // A wave fades in a tenth of a second, doubled this many times.
@@ -264,7 +258,7 @@ test "small repeats are one family, whichever wave is the taller and however lon
     ][..]
   )
 
-  expect catalog_of(quakes, 100).families.of_event == [0, 0]
+  expect findings_of_quakes(quakes, 100).families.of_event == [0, 0]
 }
 
 test "a quake with a long tail is one family, whichever wave is the taller" {
@@ -274,7 +268,7 @@ test "a quake with a long tail is one family, whichever wave is the taller" {
     add_chord(edit values, F64(6600 + 8000 * i), 3000, [3.5, 4.4, 7.1, 8.9], 0.2)
   }
 
-  found = catalog_in(values)
+  found = findings_of(block(values, sps: 100))
   expect sizes(found) == "9711 11150 9718 11181" and found.families.of_event == [0, 0, 0, 0]
 }
 
@@ -316,5 +310,5 @@ test "clear repeats are one family, whatever their two waves are and wherever th
       + as_tall_as(10_000.0, beating(1000 + Int(seeds.1), late + start, lengths.1, rate), rate)
   })
 
-  expect catalog_of(quakes, rate).families.of_event == [0, 0]
+  expect findings_of_quakes(quakes, rate).families.of_event == [0, 0]
 }

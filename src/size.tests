@@ -1,10 +1,10 @@
 // Making an event larger never changes its family, starting from the samples in the file.
 import random
 import ./findings { Findings }
+import ./harness { findings_of }
 import ./labels
 import ./recordings { Speed, Wave, add_wave, block, quiet_ground, swing }
 import ./samples { Rate }
-import ./station { Station }
 
 // A minute of noise of up to 3000 counts, with a quake from its 36th second. All that the quake's
 // wiggle could cover is multiplied by `factor`. That begins with a lull, so that it's the waves
@@ -23,11 +23,10 @@ fn minute(waves: [Wave], rate: Rate, factor: Int) -> List<Int> {
 }
 
 // The quake, and after a gap the same quake `factor` times as large, on another offset.
-fn catalog_of(waves: [Wave], rate: Rate, factor: Int) -> Findings {
-  var station = Station.new(recordings.settings)
-  station.read(block(minute(waves, rate, 1).map(value => value + 4000), sps: rate))
-  station.read(block(minute(waves, rate, factor).map(value => value - 900), 100 * rate, rate))
-  station.findings
+fn with_larger_copy(waves: [Wave], rate: Rate, factor: Int) -> Findings {
+  small = block(minute(waves, rate, 1).map(value => value + 4000), sps: rate)
+  large = block(minute(waves, rate, factor).map(value => value - 900), 100 * rate, rate)
+  findings_of(small + large)
 }
 
 fn expect_same_but_larger(found: Findings, factor: Int) {
@@ -42,7 +41,7 @@ test "a sharp first wave is the largest swing, whether or not it's large enough 
     Wave { start: each(2.0, 6.0, 9.0), height: 18_000.0, hertz: 5.0, decay: 2.5 },
   ]
   factor = each(2, 50)
-  found = catalog_of(waves, 100, factor)
+  found = with_larger_copy(waves, 100, factor)
   expect found.events[0].onset - recordings.start > 37s
   expect found.events[1].onset - (recordings.start + 100s) < 37s
   expect_same_but_larger(found, factor)
@@ -73,7 +72,7 @@ test "a larger copy of a quake has the same wiggle, at any rate and whichever wa
   larger_by: u8,
 ) {
   factor = 2 + Int(larger_by)
-  found = catalog_of(quake.map(drawn => wave_of(drawn, speed.rate)), speed.rate, factor)
+  found = with_larger_copy(quake.map(drawn => wave_of(drawn, speed.rate)), speed.rate, factor)
 
   // The smaller one may be too faint to be an event at all.
   if found.events.any(event => event.onset < recordings.start + 1m) {
@@ -83,14 +82,13 @@ test "a larger copy of a quake has the same wiggle, at any rate and whichever wa
 
 // Eighty seconds of noise with these waves from the 40th, all multiplied from the tick `from` on.
 fn without_a_lull(waves: [Wave], rate: Rate, from: Int, factor: Int) -> Findings {
-  var rng = random.new(1), values = List<Int>(), station = Station.new(recordings.settings)
+  var rng = random.new(1), values = List<Int>()
   for tick in 0..80 * rate {
     value = rng.between(-3000, 3000) + swing(waves, F64(tick) / F64(rate) - 40.0)
     values.push(4000 + if tick < from { value } else { value * factor })
   }
 
-  station.read(block(values, sps: rate))
-  station.findings
+  findings_of(block(values, sps: rate))
 }
 
 test "every event is still listed with its wiggle, however much sooner a larger copy triggers" (
@@ -121,7 +119,7 @@ test "every event is still listed with its wiggle, however much sooner a larger 
 // Three like quakes on quiet ground, whose samples at the ticks `from..to` are multiplied. Each
 // wave has its delay in samples, its height, its pitch and how fast it fades.
 fn three_quakes(waves: [(Size, Int, Int, F64)], from: Size, to: Size, factor: Int) -> Findings {
-  var values = quiet_ground(), station = Station.new(recordings.settings)
+  var values = quiet_ground()
   for tick in [6000, 14_000, 22_000] {
     for (delay, height, hertz, decay) in waves {
       add_wave(edit values, tick + delay, height, hertz, decay)
@@ -129,8 +127,7 @@ fn three_quakes(waves: [(Size, Int, Int, F64)], from: Size, to: Size, factor: In
   }
 
   for edit value in values[from..to] { value = 4000 + factor * (value - 4000) }
-  station.read(block(values, sps: 100))
-  station.findings
+  findings_of(block(values, sps: 100))
 }
 
 test "a copy that's large enough to trigger 9.9 s sooner is listed once, in its family" {

@@ -1,19 +1,12 @@
+import ./harness { findings_of, station_of }
 import ./labels
 import ./recordings {
   add_quake, add_wave, block, block_at, noise, quakes, quiet_ground, rate, start,
 }
 import ./valley { Quake, Valley }
 
-fn station_of(bytes: [u8]) -> Station {
-  var station = Station.new(recordings.settings)
-  station.read(bytes)
-  station
-}
-
-fn catalog_of(text: Text) -> Findings { station_of(text).findings }
-
 test "quakes are picked out on time, and sorted by their source" {
-  found = catalog_of(block(quakes([1, 2, 3, 2, 1, 1])))
+  found = findings_of(block(quakes([1, 2, 3, 2, 1, 1])))
   expect found.families.of_event == [1, 0, none, 0, 1, 1]
   for i, event in found.events { expect (event.onset - (start + 1m * (i + 1))).abs() < 500ms }
   expect found.events[3].closest?.event == 1
@@ -29,7 +22,7 @@ test "repeats of a high-pitched quake are one family, whichever of two swings is
     if number >= 2 { values[at + 6] += 20 }
   }
 
-  expect catalog_of(block(values, sps: 200)).families.of_event == [0, 0, 0, 0]
+  expect findings_of(block(values, sps: 200)).families.of_event == [0, 0, 0, 0]
 }
 
 // Whether a quake is far enough from the other quakes and the outages that it has to be found.
@@ -45,7 +38,7 @@ fn is_onset_of(onset: Moment, quake: Quake) -> Bool {
 
 test "an hour in the valley gives each clear quake once, and each source a family" {
   var valley = Valley.new(7, start)
-  found = catalog_of(valley.record(3600))
+  found = findings_of(valley.record(3600))
   for event in found.events {
     expect valley.quakes.any(quake => is_onset_of(event.onset, quake))
   }
@@ -85,17 +78,17 @@ fn distant_quakes(lag: Duration, last_factor: Int = 1) -> List<Int> {
 }
 
 test "a distant quake's two waves are one event" {
-  found = catalog_of(block(distant_quakes(each(7s, 9.5s)), sps: 100))
+  found = findings_of(block(distant_quakes(each(7s, 9.5s)), sps: 100))
   expect listed(found) == ["A 06:01:00 897", "A 06:02:20 897", "A 06:03:40 897"]
 }
 
 test "a distant quake that's 50 times as large stays in its family" {
-  found = catalog_of(block(distant_quakes(7s, last_factor: 50), sps: 100))
+  found = findings_of(block(distant_quakes(7s, last_factor: 50), sps: 100))
   expect listed(found) == ["A 06:01:00 897", "A 06:02:20 897", "A 06:03:39 44.7k"]
 }
 
 test "waves that are eleven seconds apart are two events" {
-  expect catalog_of(block(distant_quakes(11s), sps: 100)).families.of_event == [0, 1, 0, 1, 0, 1]
+  expect findings_of(block(distant_quakes(11s), sps: 100)).families.of_event == [0, 1, 0, 1, 0, 1]
 }
 
 test "a quake is one event though the file pauses between its waves" {
@@ -108,7 +101,7 @@ test "a quake is one event though the file pauses between its waves" {
 
 test "a gap between a quake's waves keeps it off the list" {
   values = distant_quakes(7s)
-  found = catalog_of(block(values[..6680], sps: 100) + block(values[6681..], 6681, 100))
+  found = findings_of(block(values[..6680], sps: 100) + block(values[6681..], 6681, 100))
   expect listed(found) == ["A 06:02:20 897", "A 06:03:40 897"]
 }
 
@@ -116,7 +109,7 @@ test "a weak second wave that takes until after the ten seconds to trigger isn't
   var values = quiet_ground()
   add_wave(edit values, 3200, 18_300, 12)
   add_wave(edit values, 4100, 7900, 7)
-  expect catalog_of(block(values, sps: 100)).events.size == 1
+  expect findings_of(block(values, sps: 100)).events.size == 1
 }
 
 test "repeats are one family, whichever of their two waves is the taller" {
@@ -127,7 +120,7 @@ test "repeats are one family, whichever of their two waves is the taller" {
     add_wave(edit values, 6000 + 8000 * i + lag, 1000, 7)
   }
 
-  expect listed(catalog_of(block(values, sps: 100)))
+  expect listed(findings_of(block(values, sps: 100)))
     == ["A 06:01:00 897", "A 06:02:20 987", "A 06:03:40 897", "A 06:05:00 987"]
 }
 
@@ -135,7 +128,7 @@ test "an event that holds quakes from two sources doesn't draw them into one fam
   var values = quiet_ground(seconds: 460)
   for tick in [6000, 14_000, 22_000] { add_wave(edit values, tick, 1000, 7) }
   for tick in [22_600, 30_000, 38_000] { add_wave(edit values, tick, 850, 12) }
-  expect catalog_of(block(values, sps: 100)).families.of_event == [0, 0, 0, 1, 1]
+  expect findings_of(block(values, sps: 100)).families.of_event == [0, 0, 0, 1, 1]
 }
 
 test "faint repeats find their family" {
@@ -146,7 +139,7 @@ test "faint repeats find their family" {
   }
 
   for tick in [6000, 14_000, 22_000] { add_wave(edit values, tick, 320, 7) }
-  found = catalog_of(block(values, sps: 100))
+  found = findings_of(block(values, sps: 100))
   expect found.events.map(event => labels.short_counts(event.counts)) == ["297", "304", "307"]
   expect found.families.of_event == [0, 0, 0]
 }
@@ -159,7 +152,7 @@ test "two waves within ten seconds are one event" (lag: LagTicks, first: u8, sec
   (first_height, second_height) = (200 + 100 * Int(first), 200 + 100 * Int(second))
   add_wave(edit values, 3200, first_height, 12)
   add_wave(edit values, 3200 + lag, second_height, 7)
-  events = catalog_of(block(values, sps: 100)).events
+  events = findings_of(block(values, sps: 100)).events
   expect (events[0].onset - (start + 32s)).abs() <= 250ms
   expect every i in 1..events.size { events[i].onset - events[i - 1].onset > 10s }
 
@@ -176,13 +169,13 @@ fn piece_ends(cuts: Cuts, size: Size) -> List<Int> {
 test "the events are the same however the bytes are divided" (cuts: Cuts) {
   values = quakes([1, 1])
   text = block(values[..100]) + block(values[200..], 200)
-  var station = Station.new(recordings.settings), from = 0
+  var station = station_of(""), from = 0
   for to in piece_ends(cuts, text.size) {
     station.read(text.bytes[from..to])
     from = to
   }
 
-  expect station.findings.events.size == 2 and station.findings == catalog_of(text)
+  expect station.findings.events.size == 2 and station.findings == findings_of(text)
 }
 
 test "the events are the same however the samples are divided into blocks" (
@@ -197,7 +190,7 @@ test "the events are the same however the samples are divided into blocks" (
     from = to
   }
 
-  expect catalog_of(text) == catalog_of(block(values))
+  expect findings_of(text) == findings_of(block(values))
 }
 
 test "quakes are found after a restart that's half a sample out of step, though the clock jitters" {
@@ -209,7 +202,7 @@ test "quakes are found after a restart that's half a sample out of step, though 
     text.add(block_at(values[second * rate..(second + 10) * rate], moment, rate))
   }
 
-  expect catalog_of(text).families.of_event == [0, 0, 0]
+  expect findings_of(text).families.of_event == [0, 0, 0]
 }
 
 test "a new block changes nothing at any rate, even inside a fill or with samples sent twice" (
@@ -234,7 +227,7 @@ test "a larger event stays in its family, though it triggers sooner" (factor: u1
     value *= Int(factor) + 1
   }
 
-  expect catalog_of(block(values)).families.of_event == [0, 1, 0, none, 1]
+  expect findings_of(block(values)).families.of_event == [0, 1, 0, none, 1]
 }
 
 type Outage = missing | damaged | zeros | held | clock_set_back
@@ -256,7 +249,7 @@ test "no kind of gap triggers, whatever the offset does" (
     :clock_set_back => block(before) + block(after.map(value => value + 100), from - 1 - length)
   }
 
-  expect catalog_of(text).events.is_empty()
+  expect findings_of(text).events.is_empty()
 }
 
 type Fill = zeros | lowest | constant
@@ -299,15 +292,15 @@ test "a held value that begins just before an event ends keeps it off the list" 
   var values = quiet_ground()
   add_wave(edit values, 6000, 1000, 7)
   for edit value in values[6960..7060] { value = 4000 }
-  expect listed(catalog_of(block(values, sps: 100))) == []
+  expect listed(findings_of(block(values, sps: 100))) == []
 }
 
 test "a jump in the offset does trigger if there's no gap" {
-  expect catalog_of(block(noise(40) + noise(20).map(value => value + 1000))).events.size == 1
+  expect findings_of(block(noise(40) + noise(20).map(value => value + 1000))).events.size == 1
 }
 
 test "detection carries on after a gap, even one of a thousand years" {
   later = 1000 * 365 * 86_400 * rate
-  found = catalog_of(block(quakes([1])) + block(quakes([1]), later))
+  found = findings_of(block(quakes([1])) + block(quakes([1]), later))
   expect found.families.of_event == [0, 0]
 }

@@ -1,12 +1,7 @@
 import ./bands { Band }
+import ./harness { station_of }
 import ./recordings { add_quake, block, noise, rate, start }
-import ./station { Settings, Station }
-
-fn station_of(text: Text, band: Band? = none) -> Station {
-  var station = Station.new(Settings { ..recordings.settings, band })
-  station.read(text)
-  station
-}
+import ./station { Station }
 
 fn clip_of(values: [Int], first: Int) -> List<i32> {
   values[first..first + 8 * rate].map(value => i32(value))

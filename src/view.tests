@@ -1,25 +1,12 @@
-// A Session runs the view with no terminal.
 import extra/tui { Frame }
 import ./bands { Band }
 import ./catalog
 import ./follow
+import ./harness { app_of, append, read_again, render }
 import ./recordings {
   add_wave, block, dropouts, noise, noisy_quakes, one_quake, quakes, quiet_ground, rate, with_din,
 }
 import ./samples { Rate }
-import ./station { Settings }
-
-fn app_of(text: Text, band: Band? = none) -> App {
-  var app = App.new(Settings { ..recordings.settings, band })
-  app.receive(:more(text.into_bytes()))
-  app
-}
-
-fn render(edit app: App, keys: Str = "", size: (Int, Int) = (80, 24)) -> Frame {
-  var session = ui.Session.new(size)
-  session.send_keys(keys)
-  session.render((edit provider) => with ui.View = edit provider { show(edit app) })
-}
 
 fn screen_of(text: Text) -> Text {
   var app = app_of(text)
@@ -135,7 +122,7 @@ test "the drum scrolls within the recording, and is held until it's back at the 
   var app = app_of(block(noise(10)) + block(noise(10), 5 * 3600 * rate))
   expect top_time(edit app, "") == "09:30"
   expect top_time(edit app, "{up}{up}{down}") == "09:20"
-  app.receive(:more(block(noise(10), 6 * 3600 * rate).into_bytes()))
+  append(edit app, block(noise(10), 6 * 3600 * rate))
   expect top_time(edit app, "") == "09:20" and render(edit app).text().contains("HELD")
   expect top_time(edit app, page_up.repeat(9) + down) == "06:10"
   expect top_time(edit app, down.repeat(40)) == "10:30" and app.held_at is none
@@ -169,7 +156,7 @@ test "the chart shows the family that repeated last, until another is chosen" {
   var app = app_of(block(quakes([1, 1, 2, 2])))
   expect render(edit app).text().contains("Family B")
   expect render(edit app, "f").text().contains("Family A")
-  app.receive(:more(block(quakes([2]), 600 * rate).into_bytes()))
+  append(edit app, block(quakes([2]), 600 * rate))
   expect render(edit app).text().contains("Family A")
   expect render(edit app, "l").text().contains("Family B")
   expect render(edit app, "FF").text().contains("Family B")
@@ -215,7 +202,7 @@ test "the arrows step through all events, and the brackets through one family's"
 test "the chart and the brackets follow a chosen event into the family that it joins later" {
   var app = app_of(block(quakes([1, 1, 2])))
   _ = render(edit app, left)
-  app.receive(:more(block(quakes([2, 1]), 600 * rate).into_bytes()))
+  append(edit app, block(quakes([2, 1]), 600 * rate))
   expect render(edit app, "", (120, 24)).text().contains("Family B")
   expect render(edit app, "]").text().contains("Event 4 ")
 }
@@ -262,7 +249,7 @@ test "any keys work while events arrive, and after the file is replaced" (
   var app = app_of(""), minutes = 0
   for choice in choices {
     if choice % 3 == 0 {
-      app.receive(:more(block(quakes([Int(choice) % 2]), minutes * 60 * rate).into_bytes()))
+      append(edit app, block(quakes([Int(choice) % 2]), minutes * 60 * rate))
       minutes += 7
     }
 
@@ -285,7 +272,7 @@ test "a chosen event's family is the one that's shown, whatever arrives and is p
     match happening {
       :quake(source) => {
         text = block(quakes([Int(source) % 3]), (number + 1) * 300 * rate)
-        app.receive(:more(text.into_bytes()))
+        append(edit app, text)
       }
       :key(choice) => _ = render(edit app, all_keys[choice % all_keys.size])
     }
@@ -333,17 +320,10 @@ fn yellow_lines(frame: Frame) -> List<Text> {
 test "a band is in use until the rate is known not to fit, and then a yellow line says so" {
   var app = app_of("", Band { low: 10, high: 50 })
   expect title_of(edit app).contains(" 10-50 Hz ") and yellow_lines(render(edit app)).is_empty()
-  app.receive(:more(block(noisy_quakes([180, 180, 180]), sps: 100).into_bytes()))
+  append(edit app, block(noisy_quakes([180, 180, 180]), sps: 100))
   expect title_of(edit app) == " WATCHING  XX_TEST  2027-01-09 06:04:59 UTC  3 events, 0 families"
   expect yellow_lines(render(edit app))
     == ["The band 10-50 doesn't fit the rate of 100 sps: HIGH must be under 50 Hz"]
-}
-
-// Gives the app its file from the top, as main does after a change of band.
-fn read_again(edit app: App, text: Str) {
-  expect app.take_rewind()
-  app.receive(:more(copy text.bytes))
-  app.percent_read = none
 }
 
 test "the given band stays in the ring, even once the file has been replaced" {

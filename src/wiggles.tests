@@ -1,8 +1,8 @@
 import ./detector { Detection }
 import ./filter { Level }
+import ./harness { findings_of }
 import ./recordings { add_wave, block, quiet_ground }
 import ./samples { Channel }
-import ./station { Station }
 import ./timing { Timeline }
 
 test "a repeat is slid into line, and drawn at the same height whatever its size" {
@@ -32,16 +32,15 @@ fn wave_starts(line: Str) -> List<Int> {
 }
 
 test "two events that peak on different waves are drawn with both waves in line" {
-  var values = quiet_ground(), station = Station.new(recordings.settings)
+  var values = quiet_ground()
   (heights, lag) = (each([850, 1050], [1050, 850]), each(350, 700, 950))
   for i, height in heights {
     add_wave(edit values, 6000 + 8000 * i, height, 12)
     add_wave(edit values, 6000 + 8000 * i + lag, 1000, 7)
   }
 
-  station.read(block(values, sps: 100))
   var frame = Frame.new((40, 8))
-  draw(edit frame, station.findings, 1)
+  draw(edit frame, findings_of(block(values, sps: 100)), 1)
   text = frame.text()
   lines = text.lines()
   expect lines[4].ends_with("99% alike")
