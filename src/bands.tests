@@ -55,14 +55,14 @@ test "every band keeps its own tones and no others, at the slower rates" {
 }
 
 // An odd rate lets a band come within half a hertz of its half, where it rings for longest.
-test "so do the narrowest and the widest bands, at the faster rates" {
+test "the narrowest and the widest bands keep their own tones and no others, at the faster rates" {
   rate = each(99, 100, 999, 1000)
   top = (rate - 1) / 2
   (low, high) = each((1, 2), (1, top), (top / 2, top), (1, rate / 4), (3, 15))
   expect_response(Band { low, high }, rate, 40)
 }
 
-test "so does any band at any rate" (rate: Rate, top: u16, bottom: u16) {
+test "any band keeps its own tones and no others, at any rate" (rate: Rate, top: u16, bottom: u16) {
   high = 2 + Int(top) % ((rate - 1) / 2 - 1)
   expect_response(Band { low: 1 + Int(bottom) % (high / 2), high }, rate, 10)
 }

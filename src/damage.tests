@@ -76,7 +76,9 @@ test "a damaged file is read and drawn without a panic" (damages: Damages) {
   }
 }
 
-test "so it is with a band and the spectrum" (damages: Damages) {
+test "a damaged file is read with a band and its spectrum is drawn, without a panic" (
+  damages: Damages,
+) {
   var blocks = eventful_blocks(), app = app_of("")
   for damage in damages { do_damage(edit blocks, damage) }
   app.step_band(:forward)

@@ -78,7 +78,7 @@ test "a lasting rise in the noise is one event, and it doesn't hide later ones" 
   expect detect(levels).map(e => e.onset) == [400, 1200]
 }
 
-test "it waits for a whole background, at the start and after a gap" {
+test "the detector waits for a whole background, at the start and after a gap" {
   expect detect(hum_with(60, [(299, 90)])).is_empty()
   expect detect(hum_with(60, [(300, 90)])).size == 1
   expect detect(hum_with(90, [(400, 90)]), [(100, 101)]).is_empty()
@@ -129,7 +129,7 @@ fn plain_detect(levels: [Level]) -> List<Detection> {
   found
 }
 
-test "it agrees with a plain version" (swings: Swings) {
+test "the detector agrees with a plain version" (swings: Swings) {
   levels = scattered(swings)
   expect detect(levels) == plain_detect(levels)
 }

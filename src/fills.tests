@@ -33,7 +33,7 @@ test "a value that's held for a second is a gap from its start" {
   expect filled([1] + List.filled(10, value) + [1]) == List.filled_by(10, i => 1 + i)
 }
 
-test "it takes five zeros, and no other value will do" {
+test "a short fill takes five zeros, and no other value will do" {
   expect filled(ground(10, 4000) + zeros(4) + ground(10, 4000)).is_empty()
   expect filled(ground(10, 4000) + zeros(5)) == [10, 11, 12, 13, 14]
   expect filled(ground(10, 4000) + List.filled(5, i32(1))).is_empty()
@@ -86,7 +86,7 @@ fn plain_kept(recording: [i32?]) -> List<Sample> {
 type Piece = shaking(i8) | zeros | held(i8) | lowest | left_out
 type Pieces = List<(Piece, u8)> where it.size <= 12
 
-test "it agrees with a plain version" (pieces: Pieces) {
+test "the check for fills agrees with a plain version" (pieces: Pieces) {
   var recording = List<i32?>(), samples = List<Sample>()
   for (piece, length) in pieces {
     for i in 0..1 + Int(length) % 14 {

@@ -24,7 +24,7 @@ expect gain_at(0.0) == 0.0
 expect gain_at(0.2) < 0.02
 expect 0.9 < gain_at(7.0) < 1.1
 
-test "it agrees with a sum that's worked out afresh" (steps: List<(u8, i32)>) {
+test "the filter agrees with a sum that's worked out afresh" (steps: List<(u8, i32)>) {
   var samples = List<Sample>(), tick = 0
   for (roll, value) in steps {
     tick += if roll % 16 == 15 { 2 } else { 1 }
@@ -51,7 +51,7 @@ test "the widest swing at the highest rate fits" {
 }
 
 // The longest run of samples is several times what the filter keeps.
-test "with a band, it agrees with a weighted sum that's worked out afresh, whatever the offset" (
+test "a band's filter agrees with a weighted sum that's worked out afresh, whatever the offset" (
   values: [i16; 7],
   lengths: [u8; 3],
   offset: i16,

@@ -4,6 +4,7 @@ import extra/tui { Frame }
 import ./app { App }
 import ./bands { Band }
 import ./findings { Findings }
+import ./labels
 import ./station { Settings, Station }
 import ./view
 
@@ -19,6 +20,14 @@ pub fn station_of(file: [u8], band: Band? = none) -> Station {
 }
 
 pub fn findings_of(file: [u8], band: Band? = none) -> Findings { station_of(file, band).findings }
+
+// Each event's family, time and size, in the screen's words.
+pub fn listed(found: Findings) -> List<Text> {
+  List.filled_by(found.events.size, i => {
+    (event, name) = (found.events[i], labels.event_name(found.families.of_event[i]))
+    "{name} {labels.clock_time(event.onset)} {labels.short_counts(event.counts)}"
+  })
+}
 
 // An app that has caught up with this file.
 pub fn app_of(file: [u8], band: Band? = none) -> App {

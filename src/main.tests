@@ -93,7 +93,7 @@ test "--trigger and --alike set how much it takes to detect and to match" {
   while_running(() => expect next_screen().contains(expected))
 }
 
-test "it needs a file or the demo, and not both" {
+test "the program needs a file or the demo, and not both" {
   run_as_written()
   Env.arguments = each<List<Text>>([], ["--demo", "station"])
   expect main() == 2 and Log.lines.any(line => line.contains("either FILE or --demo"))
@@ -112,7 +112,7 @@ test "the terminal is put back after SIGTERM" {
   expect Terminal.mode is :normal and Signals.exit_signal == :term
 }
 
-test "it says so if there's no terminal" {
+test "the program says so if there's no terminal" {
   Terminal.attached = false
   expect main() == 1 and Log.lines.any(line => line.contains("can't use the terminal"))
 }

@@ -7,7 +7,7 @@ test "blank paper has nothing" {
   expect not paper.has_gap(at(0), at(9)) and paper.noise() == 1.0
 }
 
-test "it agrees with a plain list" (steps: List<(u8, i8)>, first: u8, length: u8) {
+test "the paper agrees with a plain list" (steps: List<(u8, i8)>, first: u8, length: u8) {
   var paper = Paper.new(), drawn = List<(Int, i8)>(), tenths = 10
   for (step, counts) in steps {
     tenths += step % 6

@@ -46,7 +46,7 @@ pub fn quiet_ground(middle: Int = 4000, seconds: Size = 300) -> List<Int> {
   List.filled_by(100 * seconds, tick => middle + 10 - 20 * (tick % 2))
 }
 
-// Adds twelve seconds of a fading tone, at 100 samples a second.
+// Adds twelve seconds of a tone at 100 samples a second, which fades as e^(-decay × seconds).
 pub fn add_wave(edit values: [Int], first_tick: Size, height: Int, hertz: Int, decay: F64 = 2.0) {
   add_chord(edit values, F64(first_tick), height, [F64(hertz)], decay)
 }
@@ -85,15 +85,15 @@ pub fn dropouts(value: Int, count: Size) -> List<Int> {
   values
 }
 
-// It begins `start` seconds into its quake, and fades by a factor of e every `decay` seconds.
-pub data Wave { start: F64, height: F64, hertz: F64, decay: F64 }
+// It begins `start` seconds into its quake, and fades by a factor of e every `fade_seconds`.
+pub data Wave { start: F64, height: F64, hertz: F64, fade_seconds: F64 }
 
 pub fn swing(waves: [Wave], seconds: F64) -> Int {
   var sum = 0.0
   for wave in waves {
     age = seconds - wave.start
     if age > 0.0 {
-      sum += wave.height * (-age / wave.decay).exp() * (tau * wave.hertz * age).sin()
+      sum += wave.height * (-age / wave.fade_seconds).exp() * (tau * wave.hertz * age).sin()
     }
   }
 
@@ -105,7 +105,7 @@ pub table Speed | rate: Rate {
   slow          | 40
   usual         | 100
   odd           | 133
-  thinned       | 250
+  fast          | 250
 }
 
 // Even noise of up to 30 counts on each side of 4000.

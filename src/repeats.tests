@@ -2,9 +2,52 @@
 import random
 import ./bands { Band }
 import ./findings { Findings }
-import ./harness { findings_of }
-import ./recordings { Speed, Wave, add_chord, add_wave, block, noisy_ground, swing }
+import ./harness { findings_of, listed }
+import ./labels
+import ./recordings {
+  Speed, Wave, add_chord, add_wave, block, noise, noisy_ground, quiet_ground, swing,
+}
 import ./samples { Rate }
+
+test "repeats of a high-pitched quake are one family, whichever of two swings is the larger" {
+  // At 200 samples a second, a 40 Hz quake has two swings five samples apart and nearly as tall.
+  quake = [300, 950, 600, -550, -900, 0, 945, 550, -500, -800, 0, 700, 400, -350, -500, 0, 300]
+  var values = noise(1800).map(value => value / 10)
+  for number in 0..4 {
+    at = (40 + 40 * number) * 200
+    for i, swing in quake { values[at + i] += swing }
+    if number >= 2 { values[at + 6] += 20 }
+  }
+
+  expect findings_of(block(values, sps: 200)).families.of_event == [0, 0, 0, 0]
+}
+
+test "repeats are one family, whichever of their two waves is the taller" {
+  var values = quiet_ground(seconds: 380)
+  lag = each(700, 350, 950)
+  for i, height in [850, 1050, 850, 1050] {
+    add_wave(edit values, 6000 + 8000 * i, height, 12)
+    add_wave(edit values, 6000 + 8000 * i + lag, 1000, 7)
+  }
+
+  expect listed(findings_of(block(values, sps: 100)))
+    == ["A 06:01:00 897", "A 06:02:20 987", "A 06:03:40 897", "A 06:05:00 987"]
+}
+
+test "an event that holds quakes from two sources doesn't draw them into one family" {
+  var values = quiet_ground(seconds: 460)
+  for tick in [6000, 14_000, 22_000] { add_wave(edit values, tick, 1000, 7) }
+  for tick in [22_600, 30_000, 38_000] { add_wave(edit values, tick, 850, 12) }
+  expect findings_of(block(values, sps: 100)).families.of_event == [0, 0, 0, 1, 1]
+}
+
+test "faint repeats find their family" {
+  var values = noisy_ground(30_000)
+  for tick in [6000, 14_000, 22_000] { add_wave(edit values, tick, 320, 7) }
+  found = findings_of(block(values, sps: 100))
+  expect found.events.map(event => labels.short_counts(event.counts)) == ["297", "304", "307"]
+  expect found.families.of_event == [0, 0, 0]
+}
 
 // Each quake has a block of its own, with slight noise and with its time counted from the 32nd
 // second.
@@ -22,7 +65,7 @@ fn findings_of_quakes(quakes: [List<Wave>], rate: Rate) -> Findings {
   findings_of(text)
 }
 
-table Fading | decay: F64 {
+table Fading | seconds: F64 {
   quick      | 0.15
   usual      | 0.5
   slow       | 2.5
@@ -35,7 +78,7 @@ data Voice { fading: Fading, pitch: u8 }
 fn Voice.wave(self, is_high: Bool, start: F64, height: F64, rate: Rate) -> Wave {
   top = if rate < 40 { 0.2 * F64(rate) + 2.0 } else { min(F64(rate), 100.0) / 8.0 }
   hertz = top * ((if is_high { 1.0 } else { 0.45 }) - 0.01 * F64(@pitch % 8))
-  Wave { start, height: 10_000.0 * height, hertz, decay: @fading.decay }
+  Wave { start, height: 10_000.0 * height, hertz, fade_seconds: @fading.seconds }
 }
 
 // From two seconds to ten.
@@ -72,8 +115,8 @@ test "clear repeats are one family and are lined up, whichever of two waves is t
 test "a lasting wave's tail isn't taken for the other wave, though it's taller" {
   quakes = [13_000.0, 5000.0].map(
     height => copy [
-      Wave { start: 0.0, height, hertz: 12.0, decay: 0.5 },
-      Wave { start: 7.0, height: 10_000.0, hertz: 5.0, decay: 6.0 },
+      Wave { start: 0.0, height, hertz: 12.0, fade_seconds: 0.5 },
+      Wave { start: 7.0, height: 10_000.0, hertz: 5.0, fade_seconds: 6.0 },
     ][..]
   )
 
@@ -83,8 +126,8 @@ test "a lasting wave's tail isn't taken for the other wave, though it's taller" 
 test "a lasting wave doesn't put a brief one out of step, in a repeat that's half a sample late" {
   quakes = [(0.0, 8000.0), (0.005, 13_000.0)].map(
     ((start, height)) => copy [
-      Wave { start, height, hertz: 12.25, decay: 6.0 },
-      Wave { start: start + 9.7, height: 10_000.0, hertz: 5.625, decay: 0.15 },
+      Wave { start, height, hertz: 12.25, fade_seconds: 6.0 },
+      Wave { start: start + 9.7, height: 10_000.0, hertz: 5.625, fade_seconds: 0.15 },
     ][..]
   )
 
@@ -92,11 +135,11 @@ test "a lasting wave doesn't put a brief one out of step, in a repeat that's hal
 }
 
 test "repeats are one family if their waves are about as far apart as a wiggle slides" {
-  (start, decays) = (F64(each(230..=330)) / 100.0, each((0.5, 6.0), (0.15, 0.15)))
+  (start, fades) = (F64(each(230..=330)) / 100.0, each((0.5, 6.0), (0.15, 0.15)))
   quakes = [8000.0, 13_000.0].map(
     height => copy [
-      Wave { start: 0.0, height, hertz: 3.92, decay: decays.0 },
-      Wave { start, height: 10_000.0, hertz: 1.6, decay: decays.1 },
+      Wave { start: 0.0, height, hertz: 3.92, fade_seconds: fades.0 },
+      Wave { start, height: 10_000.0, hertz: 1.6, fade_seconds: fades.1 },
     ][..]
   )
 
@@ -146,12 +189,12 @@ test "an event that holds quakes from two sources never draws them into one fami
 
   // A wave that fades within two samples is just a click, and if it comes between two samples, it
   // can match the other source all by itself.
-  is_click = second.decay * F64(rate) < 2.0 and likeness_of(first, mixed[1], rate) >= 800
+  is_click = second.fade_seconds * F64(rate) < 2.0 and likeness_of(first, mixed[1], rate) >= 800
   expect are_kept_apart(high, low, [mixed], Int(order), rate) or is_blend or is_click
 }
 
-test "two such events with a different quake the taller don't either, if their lags differ" {
-  high = Wave { start: 0.0, height: 10_000.0, hertz: 12.0, decay: 0.5 }
+test "two events that each hold both sources' quakes don't link them, if their delays differ" {
+  high = Wave { start: 0.0, height: 10_000.0, hertz: 12.0, fade_seconds: 0.5 }
   low = Wave { ..high, hertz: 7.0 }
   mixed: List<List<Wave>> = [
     [high, Wave { ..low, start: 6.0, height: 8500.0 }],
@@ -179,7 +222,7 @@ test "repeats that arrive between two samples are one family" {
   expect sizes(found) == "9639 6802 9617 6797" and found.families.of_event == [0, 0, 0, 0]
 }
 
-test "so they are with a band, at a third of the rate, and at a low rate" {
+test "repeats between two samples are one family with a band, at a high pitch and at a low rate" {
   (hertz, sps, band) =
     each<(F64, Int, Band?)>((25.0, 100, Band.read("10-40")), (33.0, 100, none), (5.0, 20, none))
   expect findings_of(half_late(hertz, sps), band).families.of_event == [0, 0, 0, 0]
@@ -198,7 +241,7 @@ test "an exact repeat is nearly 100% alike wherever it arrives, up to a third of
     start: F64(delay) / 100.0 / rate,
     height: 10_000.0,
     hertz: rate / 3.0 * (1.0 - 0.007 * F64(pitch)),
-    decay: max(min(fading.decay, 2.5), 10.0 / rate),
+    fade_seconds: max(min(fading.seconds, 2.5), 10.0 / rate),
   }))
 
   expect (findings_of_quakes(quakes, speed.rate).events[1].closest?.fit.likeness else 0) >= 950
@@ -223,7 +266,7 @@ test "small repeats are one family when a brief wave is the taller" {
   expect brief_and_lasting([350, 500], 700, [7, 7]).families.of_event == [0, 0, 0, 0]
 }
 
-test "two small sources that share just that brief wave stay apart" {
+test "two small sources that share just a brief wave stay apart" {
   expect brief_and_lasting([500, 500], 700, [7, 5]).families.of_event == [0, 1, 0, 1]
 }
 
@@ -245,16 +288,16 @@ test "small repeats are one family, whichever wave is the taller and however lon
 ) {
   // The lowest wave swings ten times as far as the noise.
   start = F64(100 - Int(lag) * 29 % 96) / 10.0
-  (first_decay, second_decay) = (0.1 * 2.0.powi(lengths.0), 0.1 * 2.0.powi(lengths.1))
+  (first_fade, second_fade) = (0.1 * 2.0.powi(lengths.0), 0.1 * 2.0.powi(lengths.1))
   quakes = [heights.0, heights.1].map(
     is_taller => copy [
       Wave {
         start: 0.0,
         height: if is_taller { 200.0 } else { 130.0 },
         hertz: 11.0 + F64(pitches.0 % 8),
-        decay: first_decay,
+        fade_seconds: first_fade,
       },
-      Wave { start, height: 160.0, hertz: 5.0 + F64(pitches.1 % 4), decay: second_decay },
+      Wave { start, height: 160.0, hertz: 5.0 + F64(pitches.1 % 4), fade_seconds: second_fade },
     ][..]
   )
 
@@ -281,7 +324,7 @@ fn beating(seed: Int, start: F64, length: Length, rate: Rate) -> List<Wave> {
       start,
       height: 1000.0,
       hertz: max(hertz, 1.5),
-      decay: max(0.2 * 2.0.powi(length), 4.0 / F64(rate)),
+      fade_seconds: max(0.2 * 2.0.powi(length), 4.0 / F64(rate)),
     })
   }
 

@@ -37,8 +37,8 @@ fn expect_same_but_larger(found: Findings, factor: Int) {
 
 test "a sharp first wave is the largest swing, whether or not it's large enough to trigger" {
   waves = [
-    Wave { start: 0.0, height: 40_000.0, hertz: 20.0, decay: 0.025 },
-    Wave { start: each(2.0, 6.0, 9.0), height: 18_000.0, hertz: 5.0, decay: 2.5 },
+    Wave { start: 0.0, height: 40_000.0, hertz: 20.0, fade_seconds: 0.025 },
+    Wave { start: each(2.0, 6.0, 9.0), height: 18_000.0, hertz: 5.0, fade_seconds: 2.5 },
   ]
   factor = each(2, 50)
   found = with_larger_copy(waves, 100, factor)
@@ -48,10 +48,10 @@ test "a sharp first wave is the largest swing, whether or not it's large enough 
 }
 
 // The faintest of each kind doesn't trigger, and a sharp wave can be the taller without triggering.
-table Kind | decay: F64 | min_height: F64 {
-  sharp    | 0.025      | 20_000.0
-  short    | 0.3        | 8000.0
-  ringing  | 2.5        | 5000.0
+table Kind | fade_seconds: F64 | min_height: F64 {
+  sharp    | 0.025             | 20_000.0
+  short    | 0.3               | 8000.0
+  ringing  | 2.5               | 5000.0
 }
 
 data Drawn { kind: Kind, start: u8, height: u8, pitch: u8 }
@@ -62,7 +62,7 @@ fn wave_of(drawn: Drawn, rate: Rate) -> Wave {
     start: F64(Int(drawn.start) * 7 % 19) / 2.0,
     height: drawn.kind.min_height * (F64(drawn.height % 8) / 2.0).exp2(),
     hertz: min(F64(rate), 80.0) * (0.1 + 0.02 * F64(drawn.pitch % 16)),
-    decay: drawn.kind.decay,
+    fade_seconds: drawn.kind.fade_seconds,
   }
 }
 
@@ -117,8 +117,8 @@ test "every event is still listed with its wiggle, however much sooner a larger 
 }
 
 // Three like quakes on quiet ground, whose samples at the ticks `from..to` are multiplied. Each
-// wave has its delay in samples, its height, its pitch and how fast it fades.
-fn three_quakes(waves: [(Size, Int, Int, F64)], from: Size, to: Size, factor: Int) -> Findings {
+// wave has its delay in samples, its height, its pitch and its decay, as `add_wave` takes them.
+fn like_quakes(waves: [(Size, Int, Int, F64)], from: Size, to: Size, factor: Int) -> Findings {
   var values = quiet_ground()
   for tick in [6000, 14_000, 22_000] {
     for (delay, height, hertz, decay) in waves {
@@ -131,13 +131,13 @@ fn three_quakes(waves: [(Size, Int, Int, F64)], from: Size, to: Size, factor: In
 }
 
 test "a copy that's large enough to trigger 9.9 s sooner is listed once, in its family" {
-  found = three_quakes([(0, 200, 20, 40.0), (990, 60, 7, 0.5)], 22_000, 24_500, each(1, 3, 50))
+  found = like_quakes([(0, 200, 20, 40.0), (990, 60, 7, 0.5)], 22_000, 24_500, each(1, 3, 50))
   expect found.families.of_event == [0, 0, 0]
 }
 
 test "a copy whose noise triggers before it keeps its largest swing and its family" {
   (factor, size) = each((1, "146"), (5, "729"))
-  found = three_quakes([(0, 100, 7, 2.0), (800, 250, 20, 40.0)], 21_500, 24_500, factor)
+  found = like_quakes([(0, 100, 7, 2.0), (800, 250, 20, 40.0)], 21_500, 24_500, factor)
   expect found.families.of_event == [0, 0, 0]
   expect found.events.map(event => labels.short_counts(event.counts)) == ["146", "146", size]
 }
@@ -148,6 +148,6 @@ test "multiplying just an event's samples, as README.md gives them, keeps its wh
     ([(0, 200, 20, 40.0), (990, 60, 7, 0.5)], 20_901, 23_102),
     ([(0, 100, 7, 2.0), (800, 250, 20, 40.0)], 21_701, 23_902),
   )
-  found = three_quakes(waves, from, to, each(2, 50))
+  found = like_quakes(waves, from, to, each(2, 50))
   expect found.families.of_event == [0, 0, 0] and found.events[2].shape == found.events[0].shape
 }

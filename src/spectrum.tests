@@ -23,7 +23,7 @@ test "a tone is named to the nearest hertz, and has its own height" (
   expect 190.0 < spectrum.tallest(hertz - 0.1, hertz + 0.1) < 210.0
 }
 
-test "it runs from 1 Hz to half the rate" {
+test "the spectrum runs from 1 Hz to half the rate" {
   rate = each(10, 100, 1000)
   expect spectrum_of(1.0, rate).strongest() == 1
   expect spectrum_of(F64(rate) / 2.0, rate).strongest() == rate / 2

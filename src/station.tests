@@ -1,5 +1,4 @@
-import ./harness { findings_of, station_of }
-import ./labels
+import ./harness { findings_of, listed, station_of }
 import ./recordings {
   add_quake, add_wave, block, block_at, noise, quakes, quiet_ground, rate, start,
 }
@@ -10,19 +9,6 @@ test "quakes are picked out on time, and sorted by their source" {
   expect found.families.of_event == [1, 0, none, 0, 1, 1]
   for i, event in found.events { expect (event.onset - (start + 1m * (i + 1))).abs() < 500ms }
   expect found.events[3].closest?.event == 1
-}
-
-test "repeats of a high-pitched quake are one family, whichever of two swings is the larger" {
-  // At 200 samples a second, a 40 Hz quake has two swings five samples apart and nearly as tall.
-  quake = [300, 950, 600, -550, -900, 0, 945, 550, -500, -800, 0, 700, 400, -350, -500, 0, 300]
-  var values = noise(1800).map(value => value / 10)
-  for number in 0..4 {
-    at = (40 + 40 * number) * 200
-    for i, swing in quake { values[at + i] += swing }
-    if number >= 2 { values[at + 6] += 20 }
-  }
-
-  expect findings_of(block(values, sps: 200)).families.of_event == [0, 0, 0, 0]
 }
 
 // Whether a quake is far enough from the other quakes and the outages that it has to be found.
@@ -56,14 +42,6 @@ test "an hour in the valley gives each clear quake once, and each source a famil
       expect is_kin == (quake.source is not none and clear[earlier].source == quake.source)
     }
   }
-}
-
-// Each event's family, time and size, in the screen's words.
-fn listed(found: Findings) -> List<Text> {
-  List.filled_by(found.events.size, i => {
-    (event, name) = (found.events[i], labels.event_name(found.families.of_event[i]))
-    "{name} {labels.clock_time(event.onset)} {labels.short_counts(event.counts)}"
-  })
 }
 
 // Three quakes, whose second waves come `lag` after their first, at 100 samples a second.
@@ -110,38 +88,6 @@ test "a weak second wave that takes until after the ten seconds to trigger isn't
   add_wave(edit values, 3200, 18_300, 12)
   add_wave(edit values, 4100, 7900, 7)
   expect findings_of(block(values, sps: 100)).events.size == 1
-}
-
-test "repeats are one family, whichever of their two waves is the taller" {
-  var values = quiet_ground(seconds: 380)
-  lag = each(700, 350, 950)
-  for i, height in [850, 1050, 850, 1050] {
-    add_wave(edit values, 6000 + 8000 * i, height, 12)
-    add_wave(edit values, 6000 + 8000 * i + lag, 1000, 7)
-  }
-
-  expect listed(findings_of(block(values, sps: 100)))
-    == ["A 06:01:00 897", "A 06:02:20 987", "A 06:03:40 897", "A 06:05:00 987"]
-}
-
-test "an event that holds quakes from two sources doesn't draw them into one family" {
-  var values = quiet_ground(seconds: 460)
-  for tick in [6000, 14_000, 22_000] { add_wave(edit values, tick, 1000, 7) }
-  for tick in [22_600, 30_000, 38_000] { add_wave(edit values, tick, 850, 12) }
-  expect findings_of(block(values, sps: 100)).families.of_event == [0, 0, 0, 1, 1]
-}
-
-test "faint repeats find their family" {
-  var values = List<Int>(), x = 1
-  for _ in 0..30_000 {
-    x = x * 48_271 % 2_147_483_647
-    values.push(3970 + x % 61)
-  }
-
-  for tick in [6000, 14_000, 22_000] { add_wave(edit values, tick, 320, 7) }
-  found = findings_of(block(values, sps: 100))
-  expect found.events.map(event => labels.short_counts(event.counts)) == ["297", "304", "307"]
-  expect found.families.of_event == [0, 0, 0]
 }
 
 type LagTicks = Int where 0 <= it <= 1100

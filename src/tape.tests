@@ -26,7 +26,7 @@ test "an event keeps the file's samples for its wiggle and its noise, however lo
   expect_clips(values, station)
 }
 
-test "so does an event that ends as soon as it begins" {
+test "an event that ends as soon as it begins keeps the file's samples for its wiggle and noise" {
   var values = List.filled_by(90 * rate, tick => 100 - 200 * (tick % 2))
   for (tick, jolt) in [(700, 950), (914, 900), (922, 900)] { values[tick] = jolt }
   station = station_of(block(values))

@@ -65,7 +65,7 @@ test "a dropout that the recorder filled is marked as a gap, and isn't a quake" 
   expect screen.contains(" 0 events, 0 families") and gap_count(screen) == 3
 }
 
-test "a fill at the very start of the file is marked too" {
+test "a fill at the very start of the file is marked as a gap" {
   fill = each<List<Int>>(List.filled(rate, 0), [-2147483648], [5, -2147483648])
   expect screen_of(block(fill)).starts_with(" SETTLING  XX_TEST  2027-01-09 06:00:00")
   expect gap_count(screen_of(block(fill + noise(60)))) == 1
@@ -289,7 +289,7 @@ test "the first and last dates that a file can have are drawn" {
   expect screen_of(block(quakes([1, 1])).replace("2027-01-09T06:00:00", date)).contains("2 events")
 }
 
-test "it fits any terminal" (columns: u8, rows: u8) {
+test "the screen fits any terminal" (columns: u8, rows: u8) {
   var app = app_of(block(quakes([1, 1])), each(none, Band.read("1-9")))
   expect render(edit app, each<Text>("", left, "s", "s{left}"), (columns, rows % 70)).rows
     == rows % 70
@@ -410,7 +410,7 @@ test "the spectrum has the latest ground's curve, and marks the band's edges" {
   expect rows[6] == " 1 Hz └──────2──3▲────5──────10──▲15───────── 50 Hz│"
 }
 
-test "with an event chosen, it has the event's curve and its noise's, at any width" {
+test "with an event chosen, the spectrum has the event's curve and its noise's, at any width" {
   var app = noisy_app()
   columns = each(80, 110, 130)
   frame = render(edit app, "s{left}", (columns, 24))
@@ -421,7 +421,7 @@ test "with an event chosen, it has the event's curve and its noise's, at any wid
   expect screen.contains("Family A") and not screen.contains("Spectrum")
 }
 
-test "the two curves are on one logarithmic scale" {
+test "the spectrum's two curves are on one logarithmic scale" {
   var app = noisy_app()
   rows = chart_rows(render(edit app, "s{left}"))
 
