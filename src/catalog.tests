@@ -1,5 +1,8 @@
 import ./harness { findings_of }
-import ./recordings { block_at, midnight, noisy_quakes, three_quakes_csv, with_din }
+import ./recordings {
+  add_wave, block_at, midnight, noisy_ground, noisy_quakes, quiet_ground, three_quakes_csv,
+  with_din,
+}
 
 fn csv_for(values: [Int], band: Band? = none, start: Moment = midnight) -> Text {
   text(findings_of(block_at(values, start, 100), band), band)
@@ -33,4 +36,20 @@ test "times are rounded down, even before 1970" {
     each<(Moment, Text)>((midnight, "2027-01-09"), (Moment.epoch() - 24h, "1969-12-31"))
   expect csv_for(noisy_quakes([320])[..10_000], start: start + 999us).lines()[1]
     == "1,{date}T00:01:00.530Z,{date}T00:01:00.610Z,295,,,,"
+}
+
+test "without a band, a size depends on the pitch" {
+  var values = noisy_ground(30_000)
+  for i, hertz in [1, 3, 7] { add_wave(edit values, 6000 + 8000 * i, 10_000, hertz, 0.5) }
+  sizes_and_families =
+    csv_for(values).lines()[1..].map(line => line.split(',').list()[3..5].join(","))
+  expect sizes_and_families == ["3353,", "10679,", "10162,"]
+}
+
+test "an onset can come after its peak" {
+  var values = quiet_ground()
+  add_wave(edit values, 6000, 200, 20, 40.0)
+  add_wave(edit values, 6990, 60, 7, 0.5)
+  expect csv_for(values).lines()[1..]
+    == ["1,2027-01-09T00:01:10.230Z,2027-01-09T00:01:00.010Z,115,,,,"]
 }

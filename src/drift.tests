@@ -1,28 +1,16 @@
 // A recorder whose clock drifts, from the headers in the file to the events and their times.
+import ./bands { Band }
+import ./catalog
 import ./harness { station_of }
-import ./recordings { add_wave, block_at, midnight, noisy_ground }
+import ./recordings { block_at, midnight, two_hours }
 import ./samples { Rate }
 import ./slist { Reader }
-import ./station { Station }
-
-// Two hours with 58 quakes, in blocks of ten seconds whose headers are `spacing` apart. Those from
-// the eighth on are `delay` later.
-fn two_hours(spacing: Duration, delay: Duration = 0s) -> Station {
-  var values = noisy_ground(720_000), text = ""
-  for quake in 0..58 { add_wave(edit values, 6000 + 12_300 * quake, 2000, 7) }
-  for number in 0..720 {
-    moment = midnight + spacing * number + if number >= 7 { delay } else { 0s }
-    text.add(block_at(values[1000 * number..1000 * (number + 1)], moment, 100))
-  }
-
-  station_of(text)
-}
 
 test "a clock that drifts loses no quake, and the times follow it" {
   set_time_limit(120s)
   (spacing, last_peak) =
     each((10s, 51.03s), (10.0002s, 51.171s), (10.001s, 51.737s), (9.999s, 50.323s))
-  station = two_hours(spacing)
+  station = station_of(two_hours(spacing))
   events = station.findings.events
   expect station.findings.families.of_event == List.filled<Size?>(58, 0)
   expect station.reader.skipped is none and not station.paper.has_gap(midnight, midnight + 3h)
@@ -32,10 +20,28 @@ test "a clock that drifts loses no quake, and the times follow it" {
 
 test "a lost sample is still a gap, and the only one" {
   set_time_limit(120s)
-  station = two_hours(each(10s, 10.001s), delay: 10ms)
+  station = station_of(two_hours(each(10s, 10.001s), delay: 10ms))
   expect station.findings.events.size == 57 and station.findings.events[0].onset > midnight + 3m
   expect station.paper.has_gap(midnight + 69s, midnight + 71s)
   expect not station.paper.has_gap(midnight + 71s, midnight + 3h)
+}
+
+test "a lost sample passes for jitter only in the block where it cancels the drift" {
+  set_time_limit(120s)
+  (on_time, events, has_gap) = each((5, 57, true), (6, 58, false), (7, 57, true))
+  station = station_of(two_hours(9.999s, 10ms, on_time))
+  expect station.findings.events.size == events
+  expect station.paper.has_gap(midnight, midnight + 3h) == has_gap
+}
+
+test "a clock that drifts loses no quake with a band" {
+  set_time_limit(120s)
+  band = Band { low: 3, high: 15 }
+  station = station_of(two_hours(10.001s), band)
+  expect station.findings.families.of_event == List.filled<Size?>(58, 0)
+  expect not station.paper.has_gap(midnight, midnight + 3h)
+  expect catalog.text(station.findings, band)
+    .ends_with("\n58,2027-01-09T01:57:51.760Z,2027-01-09T01:57:51.890Z,1698,A,1,99,3-15\n")
 }
 
 // How far a header is from the end of the block before it, in hundredths of a sample.

@@ -220,9 +220,9 @@ fn keep_catalog_of(samples: [u8], path: Str = "out.csv") {
   Env.vars["TERM"] = "xterm-256color"  // Without this, nothing is red.
 }
 
-fn next_catalog() -> Text {
+fn next_catalog(path: Path = "out.csv") -> Text {
   _ = tasks.sleep(1s)
-  io.read_text("out.csv")
+  io.read_text(path)
 }
 
 fn next_red_lines() -> List<Text> {
@@ -270,6 +270,35 @@ test "the catalog follows a change of band" {
     expect next_catalog() == "event,onset,peak,size,family,closest,alike,band\n"
     expect next_catalog() == humming_csv
     expect next_catalog() == "event,onset,peak,size,family,closest,alike,band\n"
+  })
+}
+
+test "three presses of b give the catalog of a fresh start with 3-15, though the clock drifts" {
+  set_time_limit(120s)
+  text = recordings.two_hours(10.001s)
+  keep_catalog_of(text)
+  Stdin.after(1100ms, "bbb")
+  while_running(() => {
+    expect next_catalog().ends_with(",\n")
+    band = Band { low: 3, high: 15 }
+    expect next_catalog() == catalog.text(findings_of(text, band), band)
+  })
+}
+
+test "a linked catalog that's emptied stays so until a change, and a new day's file empties it" {
+  keep_catalog_of(three_quakes().lines()[..20_001].join("\n") + "\n")
+  io.save("real.csv", "")
+  file_details.make_symlink("real.csv", "out.csv")
+  while_running(() => {
+    expect next_catalog("real.csv").lines() == three_quakes_csv.lines()[..3]
+    io.save("real.csv", "")
+    for _ in 0..3 { expect next_catalog("real.csv") == "" }
+    io.append_lines("station", three_quakes().lines()[20_001..].join("\n") + "\n")
+    expect next_catalog("real.csv") == three_quakes_csv
+    io.rename("station", "yesterday")
+    io.save("station", "")
+    expect next_catalog("real.csv") == "event,onset,peak,size,family,closest,alike,band\n"
+    expect next_red_lines().is_empty() and file_details.link_target("out.csv") == "real.csv".bytes
   })
 }
 

@@ -158,3 +158,16 @@ pub const humming_csv = """
   3,2027-01-09T00:03:40.600Z,2027-01-09T00:03:40.750Z,269,A,1,99,3-15
 
   """
+
+// Two hours from `midnight` with 58 quakes, in blocks of ten seconds whose headers are `spacing`
+// apart. All but the first `on_time` of those are `delay` later.
+pub fn two_hours(spacing: Duration, delay: Duration = 0s, on_time: Size = 7) -> Text {
+  var values = noisy_ground(720_000), text = ""
+  for quake in 0..58 { add_wave(edit values, 6000 + 12_300 * quake, 2000, 7) }
+  for number in 0..720 {
+    moment = midnight + spacing * number + if number < on_time { 0s } else { delay }
+    text.add(block_at(values[1000 * number..1000 * (number + 1)], moment, 100))
+  }
+
+  text
+}

@@ -1,6 +1,6 @@
 import ./harness { findings_of, listed, station_of }
 import ./recordings {
-  add_quake, add_wave, block, block_at, noise, quakes, quiet_ground, rate, start,
+  add_quake, add_wave, block, block_at, noise, noisy_quakes, quakes, quiet_ground, rate, start,
 }
 import ./valley { Quake, Valley }
 
@@ -239,6 +239,18 @@ test "a held value that begins just before an event ends keeps it off the list" 
   add_wave(edit values, 6000, 1000, 7)
   for edit value in values[6960..7060] { value = 4000 }
   expect listed(findings_of(block(values, sps: 100))) == []
+}
+
+test "a sensor that's held at its limit for a second is a gap, and for any less it isn't" {
+  (count, has_gap, expected) = each<(Size, Bool, List<Text>)>(
+    (100, true, ["A 06:01:00 295", "A 06:03:40 284"]),
+    (99, false, ["A 06:01:00 295", "• 06:02:20 490", "A 06:03:40 284"]),
+  )
+  var values = noisy_quakes([320, 320, 320])
+  values[14_100..14_100 + count].fill(5000)
+  station = station_of(block(values, sps: 100))
+  expect listed(station.findings) == expected
+    and station.paper.has_gap(start, start + 5m) == has_gap
 }
 
 test "a jump in the offset does trigger if there's no gap" {

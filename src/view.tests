@@ -112,10 +112,12 @@ const down = "\x1b[B"
 const left = "\x1b[D"
 const right = "\x1b[C"
 const page_up = "\x1b[5~"
+const page_down = "\x1b[6~"
 const home = "\x1b[H"
+const end = "\x1b[F"
 
-fn top_time(edit app: App, keys: Str) -> Text {
-  render(edit app, keys, (80, 35)).text().lines()[3].first_bytes(5)
+fn top_time(edit app: App, keys: Str, rows: Int = 35) -> Text {
+  render(edit app, keys, (80, rows)).text().lines()[3].first_bytes(5)
 }
 
 test "the drum scrolls within the recording, and is held until it's back at the end" {
@@ -129,6 +131,33 @@ test "the drum scrolls within the recording, and is held until it's back at the 
   expect top_time(edit app, home) == "06:00"
   expect top_time(edit app, "lzzzzzz") == "11:51"
   expect top_time(edit app, "xxxxxxxxx") == "06:00"
+}
+
+test "Home holds the drum at its start, and Page Down and End lead back to the pen" {
+  set_time_limit(120s)
+  var app = app_of(recordings.two_hours(10s))
+  first = render(edit app)
+  expect top_time(edit app, "", rows: 24) == "01:10"
+  expect top_time(edit app, home, rows: 24) == "00:00" and title_of(edit app).starts_with(" HELD ")
+  expect top_time(edit app, page_down, rows: 24) == "00:50"
+  expect top_time(edit app, page_down, rows: 24) == "01:10"
+  expect title_of(edit app).starts_with(" WATCHING ")
+  expect render(edit app, "{left}{home}{end}").runs() == first.runs()
+}
+
+test "= raises the gain just as + does" {
+  set_time_limit(120s)
+  var app = app_of(recordings.two_hours(10s)), other = copy app
+  before = render(edit app).text()
+  raised = render(edit app, "==").text()
+  expect raised != before and raised == render(edit other, "++").text()
+}
+
+test "the list of families is shown with 17 rows, and not with 16" {
+  set_time_limit(120s)
+  var app = app_of(recordings.two_hours(10s))
+  expect render(edit app, "", (80, 17)).text().contains("Families")
+  expect not render(edit app, "", (80, 16)).text().contains("Families")
 }
 
 test "the gain changes how far the pen swings" {
