@@ -155,7 +155,7 @@ test "jitter is no gap, at the start or once an outage has ended a drift" {
   var reader = Reader.new(), ticks = List<Int>()
   for start in starts {
     for byte in block_at(List.filled(40, 7), midnight + 1ms * start, 100).bytes {
-      if reader.push(byte) is some(sample) { ticks.push(sample.tick) }
+      if reader.push(byte) is some(reading) { ticks.push(reading.sample.tick) }
     }
   }
 

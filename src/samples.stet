@@ -12,6 +12,9 @@ pub type Stamp = Int where 0 <= it <= 1 << 57
 
 pub data Sample { tick: Tick, value: i32 }
 
+// A sample as it was read from the file, with its time.
+pub data Reading { sample: Sample, stamp: Stamp }
+
 // For proofs, the value at each tick. A gap is a tick that has none.
 pub type Track = SpecMap<Int, Int>
 

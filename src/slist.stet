@@ -4,7 +4,7 @@
 //
 // The reader takes one byte at a time, so it can't tell how the bytes were divided on arrival.
 import time
-import ./samples { Channel, Rate, Sample, Tick, Track }
+import ./samples { Channel, Rate, Reading, Sample, Stamp, Tick, Track }
 import ./timing { Timing }
 
 const header_keyword = "TIMESERIES"
@@ -33,11 +33,9 @@ pub type Reader {
   pub readonly channel: Channel? = none,
   pub readonly skipped: Skipped? = none,
   block: Block = :unusable(:no_header),
-  latest: Sample? = none,
+  latest: Reading? = none,
   // The earliest tick that a sample may still have.
   pub readonly free_tick: Tick = 0,
-  // That of the latest sample. The next can't have an earlier one.
-  pub readonly stamp: Size = 0,
   timing: Timing = Timing.new(),
   line: Size = 1,
   // The word or the header that has begun to arrive.
@@ -49,21 +47,26 @@ pub type Reader {
 }
   claim every tick, _ in @given { tick < @free_tick }
   claim if @latest is some(kept) {
-    every tick, _ in @given { tick <= kept.tick }
+    every tick, _ in @given { tick <= kept.sample.tick }
   }
-  claim if @latest is some(kept) { kept.tick + 1 <= @free_tick <= kept.tick + 2 }
+  claim if @latest is some(kept) { kept.sample.tick + 1 <= @free_tick <= kept.sample.tick + 2 }
   claim if @block is :timed { @channel is not none }
 
 pub fn Reader.new() -> Reader { Reader {} }
 
+// The earliest stamp that a sample may still have.
+pub fn Reader.free_stamp(self) -> Stamp { @latest?.stamp else 0 }
+
 // Returns the sample that this byte completes, if any.
-pub fn Reader.push(edit self, byte: u8) -> Sample? {
+pub fn Reader.push(edit self, byte: u8) -> Reading? {
   // Time only goes forward.
-  claim @free_tick >= old @free_tick and @stamp >= old @stamp
-  claim if result is some(sample) {
-    old @free_tick <= sample.tick < @free_tick and @stamp == sample.tick + @timing.slip
+  claim @free_tick >= old @free_tick and @free_stamp() >= (old self).free_stamp()
+  claim if result is some(Reading { sample, stamp }) {
+    old @free_tick <= sample.tick < @free_tick
+      and stamp == sample.tick + @timing.slip
+      and @free_stamp() == stamp
   } else {
-    @stamp == old @stamp
+    @free_stamp() == (old self).free_stamp()
   }
 
   // The first good header fixes the channel, and no sample comes before it.
@@ -72,7 +75,7 @@ pub fn Reader.push(edit self, byte: u8) -> Sample? {
 
   claim identical(
     @given,
-    if result is some(sample) {
+    if result is some(Reading { sample, .. }) {
       (old @given).with_entry(sample.tick, sample.value)
     } else {
       old @given
@@ -82,12 +85,12 @@ pub fn Reader.push(edit self, byte: u8) -> Sample? {
   // A word in a block takes one tick. It's the sample there if it's a 32-bit number and that time
   // hasn't passed, and otherwise the tick is left empty.
   spec tick = old @timing.next_tick
-  spec is_in_time = tick >= old @free_tick and tick + old @timing.slip >= old @stamp
+  spec is_in_time = tick >= old @free_tick and tick + old @timing.slip >= (old self).free_stamp()
   claim if ends_word(old self, byte) and old @block is :timed {
     @block is :timed
       and @timing == after_word(old @timing)
       and if number_in(old self) is some(value) and is_in_time {
-        result is some(sample) and sample.tick == tick and sample.value == value
+        result is some(Reading { sample, .. }) and sample.tick == tick and sample.value == value
       } else {
         result is none
       }
@@ -120,9 +123,9 @@ pub fn Reader.push(edit self, byte: u8) -> Sample? {
   claim if ends_word(old self, byte)
       and old @latest is some(kept)
       and old @block is :timed
-      and tick == kept.tick {
-    number_in(old self) == kept.value
-      or (@free_tick > kept.tick + 1 and not @given.has(kept.tick + 1))
+      and tick == kept.sample.tick {
+    number_in(old self) == kept.sample.value
+      or (@free_tick > kept.sample.tick + 1 and not @given.has(kept.sample.tick + 1))
   }
 
   // Each word or header that's left out is counted.
@@ -144,11 +147,11 @@ pub fn Reader.push(edit self, byte: u8) -> Sample? {
     return none
   }
 
-  sample = @finish_pending()
+  reading = @finish_pending()
   @pending.clear()
   @is_overlong = false
   if byte == '\n' { @line += 1 }
-  sample
+  reading
 }
 
 // Only proofs call these two, and to them each is none if it would panic.
@@ -203,7 +206,7 @@ fn Reader.hold(edit self, byte: u8) {
   @pending.push(byte)
 }
 
-fn Reader.finish_pending(edit self) -> Sample? {
+fn Reader.finish_pending(edit self) -> Reading? {
   if @pending.ends_with(header_keyword) {
     // A writer that was restarted may have left part of a header or a number in front of this one.
     if @is_in_header {
@@ -249,25 +252,27 @@ fn without_quality(name: Str) -> Str {
 }
 
 // A word that can't be read still takes up its tick, which leaves a gap there.
-fn Reader.finish_sample(edit self) -> Sample {
+fn Reader.finish_sample(edit self) -> Reading {
   if @block is :unusable(problem) { fail problem }
   tick = @timing.take_tick()
   number = @pending_number()
 
   // A block that was sent twice agrees with what's here. If this one doesn't, the clock may have
   // been set back and real motion skipped, so a gap has to show where the two blocks meet.
-  if @latest is some(kept) and kept.tick == tick and number != kept.value { @free_tick = tick + 2 }
+  if @latest is some(kept) and kept.sample.tick == tick and number != kept.sample.value {
+    @free_tick = tick + 2
+  }
 
   value = number else fail Problem.bad_sample
 
   // Headers with no good sample between them can drift back past the latest one.
-  if tick < @free_tick or tick + @timing.slip < @stamp { fail Problem.out_of_order }
+  if tick < @free_tick or tick + @timing.slip < @free_stamp() { fail Problem.out_of_order }
 
-  sample = Sample { tick, value }
-  @latest = sample
+  reading = Reading { sample: Sample { tick, value }, stamp: tick + @timing.slip }
+  @latest = reading
   @given = proof_only(@given.with_entry(tick, value))
-  (@free_tick, @stamp) = (tick + 1, tick + @timing.slip)
-  sample
+  @free_tick = tick + 1
+  reading
 }
 
 fn Reader.pending_number(self) -> i32? {

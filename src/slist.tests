@@ -8,7 +8,7 @@ fn header(seconds: Str, rate: Str = "100", name: Str = "AF_RIFT__HHZ_D") -> Text
 fn read_all(bytes: [u8]) -> (List<(Int, Int)>, Skipped?) {
   var reader = Reader.new(), found = List<(Int, Int)>()
   for byte in bytes {
-    if reader.push(byte) is some(sample) { found.push((sample.tick, sample.value)) }
+    if reader.push(byte) is some(Reading { sample, .. }) { found.push((sample.tick, sample.value)) }
   }
 
   (found, reader.skipped)

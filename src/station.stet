@@ -11,7 +11,9 @@ import ./fills { Fills, Run }
 import ./filter { Filter, level_at, total, weighted }
 import ./findings { Findings, is_listed_as }
 import ./paper { Paper }
-import ./samples { Channel, Rate, Sample, Tick, Track, end_of_time, is_unbroken, time_keeps_order }
+import ./samples {
+  Channel, Rate, Reading, Sample, Stamp, Tick, Track, end_of_time, is_unbroken, time_keeps_order,
+}
 import ./shape { Likeness }
 import ./slist { Reader }
 import ./tape { Clips, Tape }
@@ -49,16 +51,20 @@ fn Stages.new(channel: Channel, settings: Settings) -> Stages {
   }
 }
 
-fn Stages.push(edit self, sample: Sample, stamp: Size, edit paper: Paper, edit findings: Findings) {
-  proved require sample.tick >= @fills.run.end and lists_all(findings, @detector, @timeline)
-  proved require @is_dated_by(stamp)
+fn Stages.push(edit self, reading: Reading, edit paper: Paper, edit findings: Findings) {
+  proved require reading.sample.tick >= @fills.run.end and lists_all(findings, @detector, @timeline)
+  proved require @is_dated_by(reading.stamp)
 
-  claim @is_dated_by(stamp) and @timeline.stamp_of(sample.tick) == stamp
-  claim @fills.run.end == sample.tick + 1 and lists_all(findings, @detector, @timeline)
+  claim @is_dated_by(reading.stamp) and @timeline.stamp_of(reading.sample.tick) == reading.stamp
+  claim @fills.run.end == reading.sample.tick + 1 and lists_all(findings, @detector, @timeline)
   claim @timeline.channel == old @timeline.channel
-  claim identical(@fills.arrived, (old @fills.arrived).with_entry(sample.tick, sample.value))
+  claim identical(
+    @fills.arrived,
+    (old @fills.arrived).with_entry(reading.sample.tick, reading.sample.value),
+  )
 
-  @timeline.add(sample.tick, stamp)
+  sample = reading.sample
+  @timeline.add(sample.tick, reading.stamp)
 
   // A band draws nothing for its first five seconds, and a gap in those still has to be marked.
   is_after_gap = @filter.weights is not none and 0 < @fills.run.end < sample.tick
@@ -89,7 +95,7 @@ fn Stages.push(edit self, sample: Sample, stamp: Size, edit paper: Paper, edit f
   }
 }
 
-spec fn Stages.is_dated_by(self, stamp: Int) -> Bool {
+spec fn Stages.is_dated_by(self, stamp: Stamp) -> Bool {
   every tick, _ in @fills.arrived { @timeline.stamp_of(tick) <= stamp }
 }
 
@@ -117,7 +123,7 @@ pub type Station {
     @findings.events.is_empty() and identical(@reader.given, SpecMap())
   }
 
-  claim if @stages is some(stages) { stages.is_dated_by(@reader.stamp) }
+  claim if @stages is some(stages) { stages.is_dated_by(@reader.free_stamp()) }
 
 // Only proofs call this, and to them it's none if it would panic.
 fn filter_for(band: Band?, rate: Rate) -> Filter? { Filter.new(rate, bands.in_use(band, rate)) }
@@ -158,14 +164,14 @@ pub fn Station.read(edit self, bytes: [u8]) {
 }
 
 fn Station.read_byte(edit self, byte: u8) {
-  sample = @reader.push(byte) else return
+  reading = @reader.push(byte) else return
   if @stages is none {
     channel = @reader.channel else panic("a sample comes after a header")
     @stages = Stages.new(channel, @settings)
   }
 
   edit stages = @stages else panic("they were just made")
-  stages.push(sample, @reader.stamp, edit @paper, edit @findings)
+  stages.push(reading, edit @paper, edit @findings)
 }
 
 // Whatever the file holds, each listed event lasts at least ten seconds from its largest

@@ -150,8 +150,8 @@ spec fn counted_tick(past_due: Int, lateness: Int, due: Int) -> Int {
   }
 }
 
-// From `tick` on, the stamps count from `stamp`.
-data Mark { tick: Tick, stamp: Size }
+// From `tick` on, the stamps count from `stamp`. The limit leaves room for every later tick.
+data Mark { tick: Tick, stamp: Stamp } where stamp - tick <= 1 << 56
 
 // The time of each sample so far. There's a mark wherever the slip changed.
 pub type Timeline { pub readonly channel: Channel, pub readonly marks: List<Mark> = [] }
@@ -168,7 +168,7 @@ pub fn Timeline.stamp_of(self, tick: Tick) -> Stamp {
 pub fn Timeline.time_of(self, tick: Tick) -> Moment { @channel.time_of(@stamp_of(tick)) }
 
 // Gives a new sample its stamp.
-pub fn Timeline.add(edit self, tick: Tick, stamp: Size) {
+pub fn Timeline.add(edit self, tick: Tick, stamp: Stamp) {
   claim @channel == old @channel and @stamp_of(tick) == stamp
   claim every earlier in 0..tick { @stamp_of(earlier) == (old self).stamp_of(earlier) }
 

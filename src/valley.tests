@@ -7,7 +7,7 @@ test "the valley writes good SLIST, with a gap for each outage" {
 
   var reader = Reader.new(), ticks = List<Int>()
   for byte in text.bytes {
-    if reader.push(byte) is some(sample) { ticks.push(sample.tick) }
+    if reader.push(byte) is some(reading) { ticks.push(reading.sample.tick) }
   }
 
   expect reader.skipped is none
