@@ -14,14 +14,14 @@ pub data Motion { tick: Tick, level: Level }
 
 // How many samples the filter waits for after the one that it's working on. A band doesn't use
 // them, but it waits too, so that an event ends at the same sample with any band or none.
-fn reach(rate: Rate) -> Size { rate / 4 }
-fn width(rate: Rate) -> Size { 2 * reach(rate) + 1 }
+fn samples_ahead(rate: Rate) -> Size { rate / 4 }
+fn width(rate: Rate) -> Size { 2 * samples_ahead(rate) + 1 }
 
 // How many samples it needs before that one.
-pub fn reach_back(rate: Rate, has_band: Bool) -> Size {
+pub fn samples_behind(rate: Rate, has_band: Bool) -> Size {
   claim result == rate / 4 + if has_band { 5 * rate } else { 0 }
 
-  reach(rate) + if has_band { bands.extra_seconds * rate } else { 0 }
+  samples_ahead(rate) + if has_band { bands.extra_seconds * rate } else { 0 }
 }
 
 pub type Filter {
@@ -35,12 +35,12 @@ pub type Filter {
   pub readonly arrived: ProofOnly<Track> = proof_only(SpecMap()),
   pub readonly given: ProofOnly<Track> = proof_only(SpecMap()),
 }
-  // No motion is made up across a gap: every sample within the filter's reach of it arrived.
-  claim every tick, _ in @given { is_unbroken(@arrived, tick - @back(), tick + @rate / 4) }
+  // No motion is made up across a gap: every sample that the filter reads for it arrived.
+  claim every tick, _ in @given { is_unbroken(@arrived, tick - @behind(), tick + @rate / 4) }
 
   // Each level comes from those samples alone.
   claim every tick, level in @given { level == motion_at(@arrived, tick, @rate, @weights) }
-  claim if @weights is some(weights) { weights.values.size <= @back() + 1 }
+  claim if @weights is some(weights) { weights.values.size <= @behind() + 1 }
 
   claim every tick, _ in @arrived { tick < @next_tick }
   claim @window.size >= @span() or not @arrived.has(@next_tick - @window.size - 1)
@@ -79,7 +79,10 @@ pub spec fn weighted(samples: Track, weights: [bands.Weight], first: Int) -> Int
 }
 
 pub fn Filter.new(rate: Rate, band: Band?) -> Filter {
-  Filter { rate, weights: band.map(chosen => Weights.new(chosen, rate, reach_back(rate, true))) }
+  Filter {
+    rate,
+    weights: band.map(chosen => Weights.new(chosen, rate, samples_behind(rate, true))),
+  }
 }
 
 // The level that stands for one count.
@@ -89,10 +92,10 @@ pub fn Filter.gain(self) -> Size {
 
 pub fn to_counts(level: Level, gain: Size) -> F64 { F64(level) / F64(gain) }
 
-pub fn Filter.back(self) -> Size { reach_back(@rate, @weights is not none) }
+pub fn Filter.behind(self) -> Size { samples_behind(@rate, @weights is not none) }
 
 // How many unbroken samples it takes to give a motion.
-fn Filter.span(self) -> Size { @back() + 1 + reach(@rate) }
+fn Filter.span(self) -> Size { @behind() + 1 + samples_ahead(@rate) }
 
 // Returns the motion of a quarter of a second before this sample.
 pub fn Filter.push(edit self, sample: Sample) -> Motion? {
@@ -100,7 +103,7 @@ pub fn Filter.push(edit self, sample: Sample) -> Motion? {
 
   claim @next_tick == sample.tick + 1 and @rate == old @rate and identical(@weights, old @weights)
   claim (result is not none)
-    == is_unbroken(@arrived, sample.tick - @rate / 4 - @back(), sample.tick)
+    == is_unbroken(@arrived, sample.tick - @rate / 4 - @behind(), sample.tick)
   claim if result is some(motion) { motion.tick == sample.tick - @rate / 4 }
   claim identical(@arrived, (old @arrived).with_entry(sample.tick, sample.value))
   claim identical(
@@ -128,7 +131,7 @@ pub fn Filter.push(edit self, sample: Sample) -> Motion? {
   if @window.size > width(@rate) { @sum -= @window[@window.size - 1 - width(@rate)] }
   if @window.size < span { return none }
 
-  (tick, at) = (sample.tick - reach(@rate), @window.size - 1 - reach(@rate))
+  (tick, at) = (sample.tick - samples_ahead(@rate), @window.size - 1 - samples_ahead(@rate))
   level = if @weights is some(weights) {
     bands.weighted_sum(weights.values, @window[at + 1 - weights.values.size..=at])
   } else {

@@ -79,7 +79,7 @@ test "a band's filter agrees with a weighted sum that's worked out afresh, whate
 
 test "the widest swing in the widest band fits" {
   band = Band { low: 1, high: 499 }
-  weights = Weights.new(band, 999, reach_back(999, true)).values
+  weights = Weights.new(band, 999, samples_behind(999, true)).values
   samples = List.filled_by(5494, tick => {
     is_up = (weights.get(tick - 5245 + weights.size) else 0) > 0
     Sample { tick, value: if is_up { i32.max_value() } else { i32.min_value() } }

@@ -61,13 +61,13 @@ const powers: List<Row> = List.filled_by(2 * lanes, eighth => {
 
 pub type Transform { rows: List<Row> }
 
-// `reach` is the furthest that `slide` may then be asked to slide it, either way.
-pub fn Transform.of(numbers: [i16], reach: Size) -> Transform {
-  require numbers.size + reach < 2 * max_size
+// `max_lag` is the furthest that `slide` may then be asked to slide it, either way.
+pub fn Transform.of(numbers: [i16], max_lag: Size) -> Transform {
+  require numbers.size + max_lag < 2 * max_size
 
   // The zeros after the numbers keep what's slid off one end from coming round to the other.
   var size = lanes
-  while 2 * size <= numbers.size + reach { size *= 2 }
+  while 2 * size <= numbers.size + max_lag { size *= 2 }
   transform(size / lanes, numbers.map(number => F64(number)))
 }
 
@@ -118,11 +118,11 @@ pub fn strengths(numbers: [F64]) -> List<F64> {
   found
 }
 
-// For each shift from `-reach` to `reach`, returns the sum of this list's number `i` times the
-// other's number `i + shift`. With numbers up to 1000, the floats are out by far less than a half,
+// For each lag from `-max_lag` to `max_lag`, returns the sum of this list's number `i` times the
+// other's number `i + lag`. With numbers up to 1000, the floats are out by far less than a half,
 // so the sums are exact.
-pub simd fn Transform.slide(self, other: Transform, reach: Size) -> List<F64> {
-  require other.rows.size == @rows.size and reach < lanes * @rows.size
+pub simd fn Transform.slide(self, other: Transform, max_lag: Size) -> List<F64> {
+  require other.rows.size == @rows.size and max_lag < lanes * @rows.size
 
   count = @rows.size
   var rows = List.filled_by(count, i => @rows[i].conjugate().times(other.rows[i]))
@@ -142,14 +142,14 @@ pub simd fn Transform.slide(self, other: Transform, reach: Size) -> List<F64> {
     splits /= 2
   }
 
-  // The negative shifts come round to the end of the list, with their signs changed.
+  // The negative lags come round to the end of the list, with their signs changed.
   var sums = List<F64>()
-  sums.reserve(2 * reach + 1)
+  sums.reserve(2 * max_lag + 1)
   for eighth in -lanes..lanes {
     power = powers[eighth.floor_mod(2 * lanes)]
     scale = (if eighth < 0 { -1.0 } else { 1.0 }) / F64(lanes * count)
-    first = (-reach - eighth * count).clamp(0, count)
-    for row in rows[first..(reach + 1 - eighth * count).clamp(first, count)] {
+    first = (-max_lag - eighth * count).clamp(0, count)
+    for row in rows[first..(max_lag + 1 - eighth * count).clamp(first, count)] {
       parts = row.times(power.conjugate()).real
       sums.push(((parts[0] + parts[1] + (parts[2] + parts[3])) * scale + 0.5).floor())
     }

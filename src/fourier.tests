@@ -1,12 +1,12 @@
 import random
 
-fn slid(a: [i16], b: [i16], reach: Size) -> List<F64> {
-  Transform.of(a, reach).slide(Transform.of(b, reach), reach)
+fn slid(a: [i16], b: [i16], max_lag: Size) -> List<F64> {
+  Transform.of(a, max_lag).slide(Transform.of(b, max_lag), max_lag)
 }
 
-fn plain_sum(a: [i16], b: [i16], shift: Int) -> F64 {
+fn plain_sum(a: [i16], b: [i16], lag: Int) -> F64 {
   var sum = 0
-  for i, number in a { sum += Int(number) * (b.get(i + shift) else 0) }
+  for i, number in a { sum += Int(number) * (b.get(i + lag) else 0) }
   F64(sum)
 }
 
@@ -15,8 +15,8 @@ type Pairs = List<(Number, Number)> where it.size <= 80
 
 test "the sums are exactly those of sliding one list along the other" (pairs: Pairs, far: u8) {
   (a, b) = (pairs.map(pair => i16(pair.0)), pairs.map(pair => i16(pair.1)))
-  reach = Int(far) % (pairs.size + 1)
-  expect slid(a, b, reach) == List.filled_by(2 * reach + 1, i => plain_sum(a, b, i - reach))
+  max_lag = Int(far) % (pairs.size + 1)
+  expect slid(a, b, max_lag) == List.filled_by(2 * max_lag + 1, i => plain_sum(a, b, i - max_lag))
 }
 
 test "the sums are exact for the longest and fullest lists" {
@@ -25,7 +25,7 @@ test "the sums are exact for the longest and fullest lists" {
   a = List.filled_by(8000, _ => i16(rng.between(lowest, 1000)))
   b = List.filled_by(8000, _ => i16(rng.between(lowest, 1000)))
   sums = slid(a, b, 3000)
-  for shift in -3000..=3000 by 25 { expect sums[3000 + shift] == plain_sum(a, b, shift) }
+  for lag in -3000..=3000 by 25 { expect sums[3000 + lag] == plain_sum(a, b, lag) }
 }
 
 test "the strengths are those of the textbook sum" (numbers: [i16; 9], at: u16) {

@@ -24,10 +24,10 @@ pub type Point = i16 where -full_height <= it <= full_height
 type Wiggle { points: List<Point>, transform: Transform, energy: F64 }
 
 fn Wiggle.of(points: [Point]) -> Wiggle {
-  Wiggle { points, transform: Transform.of(points, reach_of(points)), energy: energy_of(points) }
+  Wiggle { points, transform: Transform.of(points, max_lag_of(points)), energy: energy_of(points) }
 }
 
-fn reach_of(points: [Point]) -> Size { points.size * slide_seconds / wiggle_seconds }
+fn max_lag_of(points: [Point]) -> Size { points.size * slide_seconds / wiggle_seconds }
 pub fn energy_of(points: [i16]) -> F64 { F64(points.sum(point => Int(point) * point)) }
 
 pub type Shape { rate: Rate, wiggle: Wiggle, waves: Waves }
@@ -112,13 +112,13 @@ fn Wiggle.fit(self, other: Wiggle) -> FineFit {
   require other.points.size == @points.size
 
   // A repeat may arrive between two samples, so the best sum may lie between two shifts.
-  reach = reach_of(@points)
-  best = between.highest(@transform.slide(other.transform, reach))
+  max_lag = max_lag_of(@points)
+  best = between.highest(@transform.slide(other.transform, max_lag))
 
   // What's slid off the end still counts in the energies, so a short overlap can't score well.
   FineFit {
     likeness: correlation(best.height, @energy, other.energy),
-    shift: best.place - reach * between.steps,
+    shift: best.place - max_lag * between.steps,
   }
 }
 

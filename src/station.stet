@@ -243,15 +243,16 @@ pub proof fn no_event_touches_a_gap(station: Station, number: Size) {
   claim station.stages is some(stages)
     and stages.detector.given.get(number) is some(event)
     and is_listed_as(event, stages.timeline, station.findings.events[number])
-    and every tick in event.onset + 1 - 31 * stages.timeline.rate() - stages.filter.back()
+    and every tick in event.onset + 1 - 31 * stages.timeline.rate() - stages.filter.behind()
         ..=event.end + stages.timeline.rate() / 4 {
           is_ground(station.reader.given, stages.fills, tick)
         }
 
-  // Each of those ticks is within the filter's reach of some motion that the event needed.
+  // The filter read each of those ticks for some motion that the event needed.
   if station.stages is some(stages) {
     (event, rate) = (stages.detector.given[number], stages.timeline.rate())
-    prove every tick in event.onset + 1 - 31 * rate - stages.filter.back()..=event.end + rate / 4 {
+    prove every tick in event.onset + 1 - 31 * rate - stages.filter.behind()
+        ..=event.end + rate / 4 {
       is_ground(station.reader.given, stages.fills, tick)
     } by {
       prove stages.filter.given.has(min(max(tick, event.onset + 1 - 31 * rate), event.end))
@@ -296,7 +297,7 @@ spec fn has_larger_copy(small: Stages, large: Stages, event: Detection, scale: S
     and is_scaled(
       small.fills.arrived,
       large.fills.arrived,
-      scale.first - small.filter.back(),
+      scale.first - small.filter.behind(),
       event.end + rate / 4,
       scale,
     )

@@ -148,10 +148,10 @@ pub simd fn Waves.swapped_shift(self, other: Waves, to_beat: F64) -> Int? {
 
   // That's right to within half a second, and the cores tell the rest. They count alike, or a
   // lasting wave could put a brief one out of step.
-  (rough, reach) = ((try best) * quarter, @rate / 2 + between.side)
-  (forth, back) = (@core_slid(other, rough, reach), other.core_slid(self, -rough, reach))
-  crest = between.highest(List.filled_by(forth.size, i => forth[i] + back[2 * reach - i]))
-  (rough - reach) * steps + crest.place
+  (rough, max_lag) = ((try best) * quarter, @rate / 2 + between.side)
+  (forth, back) = (@core_slid(other, rough, max_lag), other.core_slid(self, -rough, max_lag))
+  crest = between.highest(List.filled_by(forth.size, i => forth[i] + back[2 * max_lag - i]))
+  (rough - max_lag) * steps + crest.place
 }
 
 // How alike the outline of this one's wiggle is to the other's outline, `lag` quarters later.
@@ -162,11 +162,11 @@ inline fn Waves.outline_in(self, other: Waves, lag: Int) -> F64 {
   Sums {}.plus(@outline[first..end], other.outline[first + lag..end + lag]).likeness()
 }
 
-// Slides the core along the other event, as far as `reach` points each way from `lag`.
-fn Waves.core_slid(self, other: Waves, lag: Int, reach: Size) -> List<F64> {
-  size = @core_end - @core_start + 2 * reach
-  core = List.filled_by(size, i => @points[@core_start..@core_end].get(i - reach) else 0)
-  around = List.filled_by(size, i => other.points.get(@core_start + lag - reach + i) else 0)
+// Slides the core along the other event, as far as `max_lag` points each way from `lag`.
+fn Waves.core_slid(self, other: Waves, lag: Int, max_lag: Size) -> List<F64> {
+  size = @core_end - @core_start + 2 * max_lag
+  core = List.filled_by(size, i => @points[@core_start..@core_end].get(i - max_lag) else 0)
+  around = List.filled_by(size, i => other.points.get(@core_start + lag - max_lag + i) else 0)
   scale = (shape.energy_of(core) * shape.energy_of(around)).sqrt()
-  Transform.of(core, 0).slide(Transform.of(around, 0), reach).map(sum => sum / scale)
+  Transform.of(core, 0).slide(Transform.of(around, 0), max_lag).map(sum => sum / scale)
 }

@@ -22,7 +22,7 @@ proof fn motion_keeps_scale(small: Stages, large: Stages, event: Detection, scal
     (b.given.get(tick) else 0) * scale.down == (a.given.get(tick) else 0) * scale.up
   } by {
     prove a.given.has(tick) and b.given.has(tick)
-    prove is_scaled(a.arrived, b.arrived, tick - a.back(), tick + rate / 4, scale)
+    prove is_scaled(a.arrived, b.arrived, tick - a.behind(), tick + rate / 4, scale)
     if a.weights is some(weights) {
       weighted_keeps_scale(
         a.arrived,
