@@ -5,45 +5,37 @@ import ./between
 import ./detector
 import ./filter { Level }
 import ./fourier { Transform }
+import ./points {
+  Point, correlation, energy_of, full_height, wiggle_end, wiggle_seconds, wiggle_start,
+}
 import ./samples { Rate }
 import ./waves { Waves }
-
-// Every shape's largest swing is this high.
-pub const full_height = 1000
-
-// A wiggle is cut around a swing. The whole event would take in too much noise.
-pub const seconds_before_peak = 3
-pub const wiggle_seconds = 8
 
 // Two repeats can peak on different swings, so their wiggles are slid this far either way.
 const slide_seconds = 3
 
-pub type Point = i16 where -full_height <= it <= full_height
-
-// It has a point for every sample. Any fewer would lose or garble a high-pitched quake.
-type Wiggle { points: List<Point>, transform: Transform, energy: F64 }
+// What it takes to slide a wiggle along another, which is worked out just once.
+type Wiggle { max_lag: Size, transform: Transform, energy: F64 }
 
 fn Wiggle.of(points: [Point]) -> Wiggle {
-  Wiggle { points, transform: Transform.of(points, max_lag_of(points)), energy: energy_of(points) }
+  max_lag = points.size * slide_seconds / wiggle_seconds
+  Wiggle { max_lag, transform: Transform.of(points, max_lag), energy: energy_of(points) }
 }
 
-fn max_lag_of(points: [Point]) -> Size { points.size * slide_seconds / wiggle_seconds }
-pub fn energy_of(points: [i16]) -> F64 { F64(points.sum(point => Int(point) * point)) }
-
+// Its points are in `waves`.
 pub type Shape { rate: Rate, wiggle: Wiggle, waves: Waves }
 
 pub fn Shape.of(levels: [Level], rate: Rate) -> Shape {
   require levels.size == 2 * detector.reach(rate) + 1
 
   points = normalized(levels)
-  wiggle = Wiggle.of(points[wiggle_start(rate)..][..wiggle_seconds * rate])
+  wiggle = Wiggle.of(points[wiggle_start(rate)..wiggle_end(rate)])
   Shape { rate, wiggle, waves: Waves.of(points, rate) }
 }
 
-pub fn Shape.wiggle_points(self) -> [Point] { @wiggle.points }
-
-// Where the wiggle around the largest swing begins.
-pub fn wiggle_start(rate: Rate) -> Size { detector.reach(rate) + 1 - seconds_before_peak * rate }
+pub fn Shape.wiggle_points(self) -> [Point] {
+  @waves.points[wiggle_start(@rate)..wiggle_end(@rate)]
+}
 
 // This has to stay in whole numbers. Floats could round a larger copy differently.
 fn normalized(levels: [Level]) -> List<Point> {
@@ -109,28 +101,23 @@ pub fn Shape.fit(self, other: Shape) -> Fit {
 
 // Wiggles that are upside down to each other don't agree.
 fn Wiggle.fit(self, other: Wiggle) -> FineFit {
-  require other.points.size == @points.size
+  require other.max_lag == @max_lag
 
   // A repeat may arrive between two samples, so the best sum may lie between two shifts.
-  max_lag = max_lag_of(@points)
-  best = between.highest(@transform.slide(other.transform, max_lag))
+  best = between.highest(@transform.slide(other.transform, @max_lag))
 
   // What's slid off the end still counts in the energies, so a short overlap can't score well.
   FineFit {
     likeness: correlation(best.height, @energy, other.energy),
-    shift: best.place - max_lag * between.steps,
+    shift: best.place - @max_lag * between.steps,
   }
-}
-
-pub fn correlation(product: F64, energy: F64, other_energy: F64) -> F64 {
-  if product <= 0.0 { 0.0 } else { product / (energy * other_energy).sqrt() }
 }
 
 // Returns the parts of two shapes to draw, which line up point for point at `shift`. That's this
 // one's wiggle, or if they peak on different waves, all the time that they have in common.
 pub fn Shape.lined_up(self, other: Shape, shift: Int) -> ([Point], [Point]) {
   (first, end) = if shift.abs() <= slide_seconds * @rate {
-    (wiggle_start(@rate), wiggle_start(@rate) + wiggle_seconds * @rate)
+    (wiggle_start(@rate), wiggle_end(@rate))
   } else {
     (max(-shift, 0), @waves.points.size - max(shift, 0))
   }

@@ -1,7 +1,7 @@
 // Keeps the unfiltered samples that the spectrum is made from.
 import ./detector { Detection }
+import ./points { seconds_before_peak, wiggle_seconds }
 import ./samples { Rate, Sample, Tick }
-import ./shape { seconds_before_peak, wiggle_seconds }
 
 // An event's noise begins this long before its onset.
 const noise_lead_seconds = 30

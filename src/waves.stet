@@ -3,8 +3,8 @@
 import math
 import ./between { steps }
 import ./fourier { Transform }
+import ./points { Point, correlation, energy_of, full_height, wiggle_end, wiggle_start }
 import ./samples { Rate }
-import ./shape { Point, correlation, full_height }
 
 // A wave that's any lower than this won't be the taller in a repeat.
 const min_wave_height = full_height / 8
@@ -156,9 +156,9 @@ pub simd fn Waves.swapped_shift(self, other: Waves, to_beat: F64) -> Int? {
 
 // How alike the outline of this one's wiggle is to the other's outline, `lag` quarters later.
 inline fn Waves.outline_in(self, other: Waves, lag: Int) -> F64 {
-  (start, quarter) = (shape.wiggle_start(@rate), @rate / 4)
-  first = max(start / quarter, -lag)
-  end = min((start + shape.wiggle_seconds * @rate) / quarter, @outline.size - lag)
+  quarter = @rate / 4
+  first = max(wiggle_start(@rate) / quarter, -lag)
+  end = min(wiggle_end(@rate) / quarter, @outline.size - lag)
   Sums {}.plus(@outline[first..end], other.outline[first + lag..end + lag]).likeness()
 }
 
@@ -167,6 +167,6 @@ fn Waves.core_slid(self, other: Waves, lag: Int, max_lag: Size) -> List<F64> {
   size = @core_end - @core_start + 2 * max_lag
   core = List.filled_by(size, i => @points[@core_start..@core_end].get(i - max_lag) else 0)
   around = List.filled_by(size, i => other.points.get(@core_start + lag - max_lag + i) else 0)
-  scale = (shape.energy_of(core) * shape.energy_of(around)).sqrt()
+  scale = (energy_of(core) * energy_of(around)).sqrt()
   Transform.of(core, 0).slide(Transform.of(around, 0), max_lag).map(sum => sum / scale)
 }

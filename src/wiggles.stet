@@ -3,7 +3,7 @@ import extra/tui { Frame, Style }
 import ./findings { Findings }
 import ./labels { family_color, muted }
 import ./plot { Ink, Plot }
-import ./shape { Point, full_height }
+import ./points { Point, full_height }
 
 pub fn draw(edit frame: Frame, findings: Findings, number: Size) {
   if frame.rows < 4 or frame.columns == 0 { return }
