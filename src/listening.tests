@@ -131,10 +131,10 @@ test "with any band, multiplying just an event's samples keeps its shape and its
 }
 
 // A band slows the rise of a wave at its lower edge, which could take that out of an event's reach.
-fn two_waves(band: Band, height: F64, lag: F64) -> List<Duration> {
+fn two_waves(band: Band, height: F64, spacing: F64) -> List<Duration> {
   waves = [
     Wave { start: 0.0, height, hertz: F64(band.high), fade_seconds: 0.1 },
-    Wave { start: lag, height: 30_000.0, hertz: F64(band.low), fade_seconds: 2.5 },
+    Wave { start: spacing, height: 30_000.0, hertz: F64(band.low), fade_seconds: 2.5 },
   ]
   ground = recordings.quiet_ground(seconds: 65)
   values =

@@ -24,10 +24,10 @@ test "repeats of a high-pitched quake are one family, whichever of two swings is
 
 test "repeats are one family, whichever of their two waves is the taller" {
   var values = quiet_ground(seconds: 380)
-  lag = each(700, 350, 950)
+  spacing = each(700, 350, 950)
   for i, height in [850, 1050, 850, 1050] {
     add_wave(edit values, 6000 + 8000 * i, height, 12)
-    add_wave(edit values, 6000 + 8000 * i + lag, 1000, 7)
+    add_wave(edit values, 6000 + 8000 * i + spacing, 1000, 7)
   }
 
   expect listed(findings_of(block(values, sps: 100)))
@@ -82,11 +82,11 @@ fn Voice.wave(self, is_high: Bool, start: F64, height: F64, rate: Rate) -> Wave 
 }
 
 // From two seconds to ten.
-fn lag_of(drawn: u8) -> F64 { 10.0 - F64(Int(drawn) * 29 % 81) / 10.0 }
+fn second_start(drawn: u8) -> F64 { 10.0 - F64(Int(drawn) * 29 % 81) / 10.0 }
 
 test "clear repeats are one family and are lined up, whichever of two waves is the taller" (
   voices: (Voice, Voice),
-  lag: u8,
+  spacing: u8,
   delay: u8,
   is_first_taller: Bool,
   speed: Speed,
@@ -98,17 +98,17 @@ test "clear repeats are one family and are lined up, whichever of two waves is t
   quakes = [(0.0, heights.0), (late, heights.1)].map(
     ((start, height)) => copy [
       voices.0.wave(true, start, height, rate),
-      voices.1.wave(false, start + lag_of(lag), 1.0, rate),
+      voices.1.wave(false, start + second_start(spacing), 1.0, rate),
     ][..]
   )
 
   found = findings_of_quakes(quakes, rate)
   expect found.families.of_event == [0, 0]
 
-  // The shift makes up for where each one's largest swing is. Lasting tones can agree best a swing
+  // The lag makes up for where each one's largest swing is. Lasting tones can agree best a swing
   // out of step, and at a low rate a swing takes longer than a quarter of a second.
-  shift = 1s * (found.events[1].closest?.fit.shift else panic("it has an earlier event")) / rate
-  error = (found.events[1].peak - 100s - found.events[0].peak - shift).abs()
+  lag = 1s * (found.events[1].closest?.fit.lag else panic("it has an earlier event")) / rate
+  error = (found.events[1].peak - 100s - found.events[0].peak - lag).abs()
   expect error < 250ms or error.float_seconds() * quakes[0][1].hertz < 1.25
 }
 
@@ -172,7 +172,7 @@ fn are_kept_apart(high: Wave, low: Wave, mixed: [List<Wave>], order: Int, rate: 
 
 test "an event that holds quakes from two sources never draws them into one family" (
   voices: (Voice, Voice),
-  lag: u8,
+  spacing: u8,
   is_high_first: Bool,
   height: u8,
   order: u8,
@@ -181,7 +181,7 @@ test "an event that holds quakes from two sources never draws them into one fami
   rate = speed.rate
   (high, low) = (voices.0.wave(true, 0.0, 1.0, rate), voices.1.wave(false, 0.0, 1.0, rate))
   (first, second) = if is_high_first { (high, low) } else { (low, high) }
-  start = F64(Int(lag) * 29 % 201) / 20.0
+  start = F64(Int(spacing) * 29 % 201) / 20.0
   mixed: List<Wave> = [first, Wave { ..second, start, height: 5000.0 + 1000.0 * F64(height % 16) }]
 
   // A blend can truly be 80% like each of two quakes that are themselves 28% alike.
@@ -193,7 +193,7 @@ test "an event that holds quakes from two sources never draws them into one fami
   expect are_kept_apart(high, low, [mixed], Int(order), rate) or is_blend or is_click
 }
 
-test "two events that each hold both sources' quakes don't link them, if their delays differ" {
+test "two events that each hold both sources' quakes don't link them, if their spacings differ" {
   high = Wave { start: 0.0, height: 10_000.0, hertz: 12.0, fade_seconds: 0.5 }
   low = Wave { ..high, hertz: 7.0 }
   mixed: List<List<Wave>> = [
@@ -247,13 +247,13 @@ test "an exact repeat is nearly 100% alike wherever it arrives, up to a third of
   expect (findings_of_quakes(quakes, speed.rate).events[1].closest?.fit.likeness else 0) >= 950
 }
 
-// Four quakes, each with a brief wave at 12 Hz and a lasting one that's `lag` ticks later.
-fn brief_and_lasting(heights: [Int], lag: Int, lasting_hertz: [Int]) -> Findings {
+// Four quakes, each with a brief wave at 12 Hz and a lasting one that's `spacing` ticks later.
+fn brief_and_lasting(heights: [Int], spacing: Int, lasting_hertz: [Int]) -> Findings {
   var values = noisy_ground(38_000)
   for i in 0..4 {
     first = 6000 + 8000 * i
-    add_wave(edit values, first + max(-lag, 0), heights[i % 2], 12, 10.0)
-    add_wave(edit values, first + max(lag, 0), 320, lasting_hertz[i % 2], 0.5)
+    add_wave(edit values, first + max(-spacing, 0), heights[i % 2], 12, 10.0)
+    add_wave(edit values, first + max(spacing, 0), 320, lasting_hertz[i % 2], 0.5)
   }
 
   findings_of(block(values, sps: 100))
@@ -282,12 +282,12 @@ type Length = Int where 0 <= it <= 5
 
 test "small repeats are one family, whichever wave is the taller and however long each lasts" (
   lengths: (Length, Length),
-  lag: u8,
+  spacing: u8,
   heights: (Bool, Bool),
   pitches: (u8, u8),
 ) {
   // The lowest wave swings ten times as far as the noise.
-  start = F64(100 - Int(lag) * 29 % 96) / 10.0
+  start = F64(100 - Int(spacing) * 29 % 96) / 10.0
   (first_fade, second_fade) = (0.1 * 2.0.powi(lengths.0), 0.1 * 2.0.powi(lengths.1))
   quakes = [heights.0, heights.1].map(
     is_taller => copy [
@@ -342,12 +342,12 @@ fn as_tall_as(height: F64, tones: [Wave], rate: Rate) -> List<Wave> {
 test "clear repeats are one family, whatever their two waves are and wherever they arrive" (
   seeds: (u8, u8),
   lengths: (Length, Length),
-  lag: u8,
+  spacing: u8,
   delay: Hundredths,
   speed: Speed,
 ) {
   // The later wave begins within nine seconds, to leave its tones time to peak together.
-  (rate, start) = (speed.rate, F64(90 - Int(lag) * 29 % 86) / 10.0)
+  (rate, start) = (speed.rate, F64(90 - Int(spacing) * 29 % 86) / 10.0)
   quakes = [(0.0, 7000.0), (F64(delay) / 100.0 / F64(rate), 14_000.0)].map(((late, height)) => {
     as_tall_as(height, beating(seeds.0, late, lengths.0, rate), rate)
       + as_tall_as(10_000.0, beating(1000 + Int(seeds.1), late + start, lengths.1, rate), rate)

@@ -6,7 +6,7 @@ import ./detector
 import ./filter { Level }
 import ./fourier { Transform }
 import ./points {
-  Point, correlation, energy_of, full_height, wiggle_end, wiggle_seconds, wiggle_start,
+  Point, Shift, correlation, energy_of, full_height, wiggle_end, wiggle_seconds, wiggle_start,
 }
 import ./samples { Rate }
 import ./waves { Waves }
@@ -69,16 +69,16 @@ pub spec fn is_scaled(small: [Int], large: [Int], up: Int, down: Int) -> Bool {
 // A correlation in thousandths: 1000 for the same shape, and 0 for nothing in common.
 pub type Likeness = Int where 0 <= it <= 1000
 
-// Point `i` of one shape lines up with point `i + shift` of the other.
-pub data Fit { likeness: Likeness, shift: Int }
+// Point `i` of one shape lines up with point `i + lag` of the other.
+pub data Fit { likeness: Likeness, lag: Int }
 
-// A Fit before it's rounded. Its shift is in steps, which are eighths of a point.
-data FineFit { likeness: F64, shift: Int }
+// A Fit before it's rounded.
+data FineFit { likeness: F64, shift: Shift }
 
 fn FineFit.rounded(self) -> Fit {
   Fit {
     likeness: (1000.0 * @likeness).floor().to_int() else panic("a correlation is finite"),
-    shift: between.nearest_item(@shift),
+    lag: @shift.nearest_lag(),
   }
 }
 
@@ -103,24 +103,24 @@ pub fn Shape.fit(self, other: Shape) -> Fit {
 fn Wiggle.fit(self, other: Wiggle) -> FineFit {
   require other.max_lag == @max_lag
 
-  // A repeat may arrive between two samples, so the best sum may lie between two shifts.
+  // A repeat may arrive between two samples, so the best sum may lie between two lags.
   best = between.highest(@transform.slide(other.transform, @max_lag))
 
   // What's slid off the end still counts in the energies, so a short overlap can't score well.
   FineFit {
     likeness: correlation(best.height, @energy, other.energy),
-    shift: best.place - @max_lag * between.steps,
+    shift: Shift.of(best, first_lag: -@max_lag),
   }
 }
 
-// Returns the parts of two shapes to draw, which line up point for point at `shift`. That's this
+// Returns the parts of two shapes to draw, which line up point for point at `lag`. That's this
 // one's wiggle, or if they peak on different waves, all the time that they have in common.
-pub fn Shape.lined_up(self, other: Shape, shift: Int) -> ([Point], [Point]) {
-  (first, end) = if shift.abs() <= slide_seconds * @rate {
+pub fn Shape.lined_up(self, other: Shape, lag: Int) -> ([Point], [Point]) {
+  (first, end) = if lag.abs() <= slide_seconds * @rate {
     (wiggle_start(@rate), wiggle_end(@rate))
   } else {
-    (max(-shift, 0), @waves.points.size - max(shift, 0))
+    (max(-lag, 0), @waves.points.size - max(lag, 0))
   }
 
-  (@waves.points[first..end], other.waves.points[first + shift..end + shift])
+  (@waves.points[first..end], other.waves.points[first + lag..end + lag])
 }

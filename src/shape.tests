@@ -14,9 +14,9 @@ fn fit_of(a: [Level], b: [Level]) -> Fit {
 }
 
 test "a repeat is found wherever it lies within three seconds" {
-  expect fit_of(ringing(6.0, 3.0), ringing(6.0, 3.0)) == Fit { likeness: 1000, shift: 0 }
-  expect fit_of(ringing(6.0, 1.0), ringing(6.0, 4.0)) == Fit { likeness: 1000, shift: 300 }
-  expect fit_of(ringing(6.0, 3.0), ringing(6.0, 2.5)) == Fit { likeness: 1000, shift: -50 }
+  expect fit_of(ringing(6.0, 3.0), ringing(6.0, 3.0)) == Fit { likeness: 1000, lag: 0 }
+  expect fit_of(ringing(6.0, 1.0), ringing(6.0, 4.0)) == Fit { likeness: 1000, lag: 300 }
+  expect fit_of(ringing(6.0, 3.0), ringing(6.0, 2.5)) == Fit { likeness: 1000, lag: -50 }
   expect fit_of(ringing(6.0, 0.0), ringing(6.0, 4.0)).likeness < 100
 }
 
@@ -125,6 +125,6 @@ test "any two shapes can be fitted and drawn, and each is just like itself" (
   rate: Rate,
 ) {
   (a, b) = (shape_of(jolts.0, rate), shape_of(jolts.1, rate))
-  (upper, lower) = a.lined_up(b, a.fit(b).shift)
-  expect upper.size == lower.size and a.fit(a) == Fit { likeness: 1000, shift: 0 }
+  (upper, lower) = a.lined_up(b, a.fit(b).lag)
+  expect upper.size == lower.size and a.fit(a) == Fit { likeness: 1000, lag: 0 }
 }

@@ -44,12 +44,12 @@ test "an hour in the valley gives each clear quake once, and each source a famil
   }
 }
 
-// Three quakes, whose second waves come `lag` after their first, at 100 samples a second.
-fn distant_quakes(lag: Duration, last_factor: Int = 1) -> List<Int> {
+// Three quakes, whose second waves come `spacing` after their first, at 100 samples a second.
+fn distant_quakes(spacing: Duration, last_factor: Int = 1) -> List<Int> {
   var values = quiet_ground()
   for (tick, factor) in [(6000, 1), (14_000, 1), (22_000, last_factor)] {
     add_wave(edit values, tick, 400 * factor, 12)
-    add_wave(edit values, tick + lag / 10ms, 1000 * factor, 7)
+    add_wave(edit values, tick + spacing / 10ms, 1000 * factor, 7)
   }
 
   values
@@ -90,19 +90,19 @@ test "a weak second wave that takes until after the ten seconds to trigger isn't
   expect findings_of(block(values, sps: 100)).events.size == 1
 }
 
-type LagTicks = Int where 0 <= it <= 1100
+type SpacingTicks = Int where 0 <= it <= 1100
 
-test "two waves within ten seconds are one event" (lag: LagTicks, first: u8, second: u8) {
+test "two waves within ten seconds are one event" (spacing: SpacingTicks, first: u8, second: u8) {
   var values = quiet_ground()
   values.truncate(5600)
   (first_height, second_height) = (200 + 100 * Int(first), 200 + 100 * Int(second))
   add_wave(edit values, 3200, first_height, 12)
-  add_wave(edit values, 3200 + lag, second_height, 7)
+  add_wave(edit values, 3200 + spacing, second_height, 7)
   events = findings_of(block(values, sps: 100)).events
   expect (events[0].onset - (start + 32s)).abs() <= 250ms
   expect every i in 1..events.size { events[i].onset - events[i - 1].onset > 10s }
 
-  if lag <= 1050 { expect events.size == 1 }
+  if spacing <= 1050 { expect events.size == 1 }
 }
 
 type Cuts = List<u16> where it.size <= 30

@@ -3,7 +3,7 @@
 import math
 import ./between { steps }
 import ./fourier { Transform }
-import ./points { Point, correlation, energy_of, full_height, wiggle_end, wiggle_start }
+import ./points { Point, Shift, correlation, energy_of, full_height, wiggle_end, wiggle_start }
 import ./samples { Rate }
 
 // A wave that's any lower than this won't be the taller in a repeat.
@@ -76,17 +76,17 @@ inline fn Sums.plus(self, mine: [F32], theirs: [F32]) -> Sums {
 
 fn Sums.likeness(self) -> F64 { correlation(@product, @my_energy, @their_energy) }
 
-// How alike the two are when `other` is slid by `shift` steps, if that's more than `to_beat`.
-pub fn Waves.likeness(self, other: Waves, shift: Int, to_beat: F64) -> F64? {
+// How alike the two are when `other` is slid by `shift`, if that's more than `to_beat`.
+pub fn Waves.likeness(self, other: Waves, shift: Shift, to_beat: F64) -> F64? {
   // Each has to have the other's tallest wave, or an event that holds quakes from two sources would
   // match both.
-  if shift.abs() > @points.size / 2 * steps { return none }
-  cores = min(@core_in(other, shift), other.core_in(self, -shift))
+  if shift.eighths.abs() > @points.size / 2 * steps { return none }
+  cores = min(@core_in(other, shift), other.core_in(self, shift.reversed()))
   if cores <= to_beat { return none }
 
   // Either wave may be the taller in a repeat, so the shaking before the later core has one scale,
   // and the rest has another. Each counts by its share of the event's energy.
-  lag = between.nearest_item(shift)
+  lag = shift.nearest_lag()
   later_core = max(@core_start, other.core_start - lag)
   parts = [
     @shaking_in(other, shift, max(-lag, 0), later_core),
@@ -103,17 +103,17 @@ fn mean_likeness(parts: [Sums], weight_of: fn(Sums) -> F64) -> F64 {
 }
 
 // How alike this one's core is to the other event at `shift`, as far as that goes.
-fn Waves.core_in(self, other: Waves, shift: Int) -> F64 {
-  lag = between.nearest_item(shift)
+fn Waves.core_in(self, other: Waves, shift: Shift) -> F64 {
+  lag = shift.nearest_lag()
   var sums = Sums {}
   @add_to(edit sums, other, shift, max(@core_start, -lag), min(@core_end, other.points.size - lag))
   sums.likeness()
 }
 
 // Takes the points `first..end`, less each half second in which both events have only noise.
-simd fn Waves.shaking_in(self, other: Waves, shift: Int, first: Size, end: Size) -> Sums {
+simd fn Waves.shaking_in(self, other: Waves, shift: Shift, first: Size, end: Size) -> Sums {
   var sums = Sums {}, loud_since = first
-  lag = between.nearest_item(shift)
+  lag = shift.nearest_lag()
   for from in first..end by @rate / 2 {
     to = min(from + @rate / 2, end)
     if height_of(@points[from..to]) <= @max_noise
@@ -128,45 +128,45 @@ simd fn Waves.shaking_in(self, other: Waves, shift: Int, first: Size, end: Size)
 }
 
 // Adds the points `first..end`, each with the other event's point at `shift`.
-simd fn Waves.add_to(self, edit sums: Sums, other: Waves, shift: Int, first: Size, end: Size) {
-  theirs = between.points_from(other.points, first * steps + shift, end - first)
+simd fn Waves.add_to(self, edit sums: Sums, other: Waves, shift: Shift, first: Size, end: Size) {
+  theirs = between.points_from(other.points, first * steps + shift.eighths, end - first)
   sums = sums.plus(@points[first..end].map(point => F32(point)), theirs)
 }
 
-// If the two may peak on different waves, returns the shift that lines those up, in steps. Their
-// swings can't agree much better than their outlines, so those have to be over `to_beat` alike.
-pub simd fn Waves.swapped_shift(self, other: Waves, to_beat: F64) -> Int? {
+// If the two may peak on different waves, returns the shift that lines those up. Their swings can't
+// agree much better than their outlines, so those have to be over `to_beat` alike.
+pub simd fn Waves.swapped_shift(self, other: Waves, to_beat: F64) -> Shift? {
   quarter = @rate / 4
   peak = @points.size / 2 / quarter
-  var best: Int? = none, top = to_beat
-  for lag in -peak..=peak {
-    lower = min(other.outline[peak + lag], @outline[peak - lag])
-    if lag.abs() * quarter < near_seconds * @rate or lower < F32(min_wave_height) { continue }
-    likeness = (@outline_in(other, lag) + other.outline_in(self, -lag)) / 2.0
-    if likeness > top { (best, top) = (lag, likeness) }
+  var best: Int? = none, best_likeness = to_beat
+  for quarters in -peak..=peak {
+    lower = min(other.outline[peak + quarters], @outline[peak - quarters])
+    if quarters.abs() * quarter < near_seconds * @rate or lower < F32(min_wave_height) { continue }
+    likeness = (@outline_in(other, quarters) + other.outline_in(self, -quarters)) / 2.0
+    if likeness > best_likeness { (best, best_likeness) = (quarters, likeness) }
   }
 
   // That's right to within half a second, and the cores tell the rest. They count alike, or a
   // lasting wave could put a brief one out of step.
-  (rough, max_lag) = ((try best) * quarter, @rate / 2 + between.side)
-  (forth, back) = (@core_slid(other, rough, max_lag), other.core_slid(self, -rough, max_lag))
-  crest = between.highest(List.filled_by(forth.size, i => forth[i] + back[2 * max_lag - i]))
-  (rough - max_lag) * steps + crest.place
+  (lag, leeway) = ((try best) * quarter, @rate / 2 + between.side)
+  (forth, back) = (@core_slid(other, lag, leeway), other.core_slid(self, -lag, leeway))
+  crest = between.highest(List.filled_by(forth.size, i => forth[i] + back[2 * leeway - i]))
+  Shift.of(crest, first_lag: lag - leeway)
 }
 
-// How alike the outline of this one's wiggle is to the other's outline, `lag` quarters later.
-inline fn Waves.outline_in(self, other: Waves, lag: Int) -> F64 {
+// How alike the outline of this one's wiggle is to the other's outline, `quarters` later.
+inline fn Waves.outline_in(self, other: Waves, quarters: Int) -> F64 {
   quarter = @rate / 4
-  first = max(wiggle_start(@rate) / quarter, -lag)
-  end = min(wiggle_end(@rate) / quarter, @outline.size - lag)
-  Sums {}.plus(@outline[first..end], other.outline[first + lag..end + lag]).likeness()
+  first = max(wiggle_start(@rate) / quarter, -quarters)
+  end = min(wiggle_end(@rate) / quarter, @outline.size - quarters)
+  Sums {}.plus(@outline[first..end], other.outline[first + quarters..end + quarters]).likeness()
 }
 
-// Slides the core along the other event, as far as `max_lag` points each way from `lag`.
-fn Waves.core_slid(self, other: Waves, lag: Int, max_lag: Size) -> List<F64> {
-  size = @core_end - @core_start + 2 * max_lag
-  core = List.filled_by(size, i => @points[@core_start..@core_end].get(i - max_lag) else 0)
-  around = List.filled_by(size, i => other.points.get(@core_start + lag - max_lag + i) else 0)
+// Slides the core along the other event, as far as `leeway` points each way from `lag`.
+fn Waves.core_slid(self, other: Waves, lag: Int, leeway: Size) -> List<F64> {
+  size = @core_end - @core_start + 2 * leeway
+  core = List.filled_by(size, i => @points[@core_start..@core_end].get(i - leeway) else 0)
+  around = List.filled_by(size, i => other.points.get(@core_start + lag - leeway + i) else 0)
   scale = (energy_of(core) * energy_of(around)).sqrt()
-  Transform.of(core, 0).slide(Transform.of(around, 0), max_lag).map(sum => sum / scale)
+  Transform.of(core, 0).slide(Transform.of(around, 0), leeway).map(sum => sum / scale)
 }

@@ -16,7 +16,7 @@ pub fn draw(edit frame: Frame, findings: Findings, number: Size) {
     return
   }
 
-  (upper, lower) = event.shape.lined_up(findings.events[closest.event].shape, closest.fit.shift)
+  (upper, lower) = event.shape.lined_up(findings.events[closest.event].shape, closest.fit.lag)
   draw_shape(edit frame, 1, half - 1, upper, style_of(findings, number))
 
   text = "{caption(findings, closest.event)}  {labels.percent_alike(closest.fit.likeness)}% alike"

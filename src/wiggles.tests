@@ -33,10 +33,10 @@ fn wave_starts(line: Str) -> List<Int> {
 
 test "two events that peak on different waves are drawn with both waves in line" {
   var values = quiet_ground()
-  (heights, lag) = (each([850, 1050], [1050, 850]), each(350, 700, 950))
+  (heights, spacing) = (each([850, 1050], [1050, 850]), each(350, 700, 950))
   for i, height in heights {
     add_wave(edit values, 6000 + 8000 * i, height, 12)
-    add_wave(edit values, 6000 + 8000 * i + lag, 1000, 7)
+    add_wave(edit values, 6000 + 8000 * i + spacing, 1000, 7)
   }
 
   var frame = Frame.new((40, 8))
