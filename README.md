@@ -124,8 +124,8 @@ A band never moves a wave earlier, but a low one delays it, by up to about a sec
 3. Its largest swing is the tallest for 10¾ seconds each way, and whatever shakes in that time is part of it. That's ten seconds, and time for a late wave to rise. The search starts that long before the swing that set it off, which is the tallest in that last second, since a brief first wave may only trigger in a larger copy. It moves on to each taller swing, and the event ends once one has stood for that long. If there's one as tall in the 10¾ seconds before it, it's only the tail of something else, and isn't listed.
 4. Its wiggle, from three seconds before that swing to five after, is scaled to a standard height and slid up to three seconds against every earlier event's, in eighths of a sample, since a repeat may arrive between two. Two match if their correlation reaches 80% (`--alike`).
 5. Two events get another chance as wholes, unless either is just one wave of under eight times the noise. They're lined up where their wiggles agree best, and also, in case they peak on different waves, where their outlines do. For that, their largest swings have to be about two seconds apart or more, and each has to fall where the other is at least an eighth of its own height. They match if both of these reach 80%, and the screen gives the best figure from either step.
-   - The top of each one's tallest wave, against the same time in the other. That's the loud part of the half second before its largest swing and the ¾ after.
-   - All their shaking, leaving out each half second in which both have only noise. What comes before the later of those tops and what comes from there on are scaled separately, and count by their shares of each event's energy.
+   - Each one's core, against the same time in the other. That's the loud part of the half second before its largest swing and the ¾ after.
+   - All their shaking, leaving out each half second in which both have only noise. What comes before the later of those cores and what comes from there on are scaled separately, and count by their shares of each event's energy.
 
    An event's noise is how far it swings in its quietest quarter. A swing is loud if it's over twice that, or over a quarter of the largest. If the two peak on different waves, the panel shows both.
 6. It joins the family of its best match among the events that have one, or else starts a family. Any matches that had no family come with it. Families never merge.

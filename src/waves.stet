@@ -12,49 +12,75 @@ const min_wave_height = full_height / 8
 // Waves that are closer than this are in one wiggle, and sliding that lines them up.
 const near_seconds = 2
 
+// An outline has a height for each quarter of a second.
+fn quarter_of(rate: Rate) -> Size { rate / 4 }
+
+// Noise is left out of a comparison half a second at a time.
+fn half_second_of(rate: Rate) -> Size { rate / 2 }
+
+// A swing is loud if it's over this many times the noise, or else over this height.
+const loud_ratio = 2
+const loud_height = full_height / 4
+
+// An event is faint if it's just one wave, under this many times the noise.
+const faint_ratio = 8
+
+// How far a core may run before and after the largest swing, and how far it always runs each way.
+const max_core_before_ms = 500
+const max_core_after_ms = 750
+const min_core_side_ms = 100
+
+fn points_in(ms: Size, rate: Rate) -> Size { ms * rate / 1000 }
+
+// The points `first..end` are the loud part of an event's tallest wave.
+data Core { first: Size, end: Size }
+
 pub type Waves {
   rate: Rate,
   // The whole event, with its largest swing in the middle.
   pub readonly points: List<Point>,
   // The tallest swing around each quarter of a second.
   outline: List<F32>,
-  // A swing that's taller than this isn't noise.
+  // A swing that's taller than this is loud.
   max_noise: Point,
-  // The points from `core_start` up to `core_end` are the top of its tallest wave.
-  core_start: Size,
-  core_end: Size,
-  // Whether it's just one wave, under eight times the noise. That has only its wiggle to go by.
+  core: Core,
+  // A faint event has only its wiggle to go by.
   pub readonly is_faint: Bool,
 }
 
 pub fn Waves.of(take points: List<Point>, rate: Rate) -> Waves {
-  (peak, quarter) = (points.size / 2, rate / 4)
-  heights = List.filled_by(points.size / quarter + 1, i => {
+  outline = outline_of(points, rate)
+  noise = noise_of(outline)
+  max_noise = min(loud_ratio * noise, loud_height)
+  core = core_of(points, max_noise, rate)
+  is_faint = faint_ratio * noise > full_height and is_one_wave(points, max_noise, rate)
+  Waves { rate, points, outline: outline.map(height => F32(height)), max_noise, core, is_faint }
+}
+
+fn outline_of(points: [Point], rate: Rate) -> List<Point> {
+  quarter = quarter_of(rate)
+  List.filled_by(points.size / quarter + 1, i => {
     height_of(points[max(i * quarter - quarter / 2, 0)..].first_items(2 * quarter))
   })
+}
 
-  // The waves may fill most of the event, so the noise is judged by its quietest part.
-  noise = heights.sorted()[heights.size / 4]
-  max_noise = min(2 * noise, full_height / 4)
-  near = near_seconds * rate
-  is_one_wave = max(height_of(points[..peak - near]), height_of(points[peak + near..])) <= max_noise
+// The waves may fill most of an event, so its noise is the top of its quietest fourth.
+fn noise_of(outline: [Point]) -> Point { outline.sorted()[outline.size / 4] }
 
-  // The core leaves out the noise on each side of a brief wave.
-  var core_start = peak - rate / 2, core_end = peak + rate * 3 / 4
-  while core_start < peak - rate / 10 and points[core_start].abs() <= max_noise { core_start += 1 }
-  while core_end > peak + rate / 10 + 1 and points[core_end - 1].abs() <= max_noise {
-    core_end -= 1
-  }
+// Whether nothing is loud but what's near the largest swing.
+fn is_one_wave(points: [Point], max_noise: Point, rate: Rate) -> Bool {
+  (peak, near) = (points.size / 2, near_seconds * rate)
+  max(height_of(points[..peak - near]), height_of(points[peak + near..])) <= max_noise
+}
 
-  Waves {
-    rate,
-    points,
-    outline: heights.map(height => F32(height)),
-    max_noise,
-    core_start,
-    core_end,
-    is_faint: is_one_wave and 8 * noise > full_height,
-  }
+// It leaves out the noise on each side of a brief wave.
+fn core_of(points: [Point], max_noise: Point, rate: Rate) -> Core {
+  (peak, side) = (points.size / 2, points_in(min_core_side_ms, rate))
+  var first = peak - points_in(max_core_before_ms, rate)
+  var end = peak + points_in(max_core_after_ms, rate)
+  while first < peak - side and points[first].abs() <= max_noise { first += 1 }
+  while end > peak + side + 1 and points[end - 1].abs() <= max_noise { end -= 1 }
+  Core { first, end }
 }
 
 inline fn height_of(points: [Point]) -> Point {
@@ -87,7 +113,7 @@ pub fn Waves.likeness(self, other: Waves, shift: Shift, to_beat: F64) -> F64? {
   // Either wave may be the taller in a repeat, so the shaking before the later core has one scale,
   // and the rest has another. Each counts by its share of the event's energy.
   lag = shift.nearest_lag()
-  later_core = max(@core_start, other.core_start - lag)
+  later_core = max(@core.first, other.core.first - lag)
   parts = [
     @shaking_in(other, shift, max(-lag, 0), later_core),
     @shaking_in(other, shift, later_core, @points.size - max(lag, 0)),
@@ -106,7 +132,7 @@ fn mean_likeness(parts: [Sums], weight_of: fn(Sums) -> F64) -> F64 {
 fn Waves.core_in(self, other: Waves, shift: Shift) -> F64 {
   lag = shift.nearest_lag()
   var sums = Sums {}
-  @add_to(edit sums, other, shift, max(@core_start, -lag), min(@core_end, other.points.size - lag))
+  @add_to(edit sums, other, shift, max(@core.first, -lag), min(@core.end, other.points.size - lag))
   sums.likeness()
 }
 
@@ -114,8 +140,8 @@ fn Waves.core_in(self, other: Waves, shift: Shift) -> F64 {
 simd fn Waves.shaking_in(self, other: Waves, shift: Shift, first: Size, end: Size) -> Sums {
   var sums = Sums {}, loud_since = first
   lag = shift.nearest_lag()
-  for from in first..end by @rate / 2 {
-    to = min(from + @rate / 2, end)
+  for from in first..end by half_second_of(@rate) {
+    to = min(from + half_second_of(@rate), end)
     if height_of(@points[from..to]) <= @max_noise
         and height_of(other.points[from + lag..to + lag]) <= other.max_noise {
       if loud_since < from { @add_to(edit sums, other, shift, loud_since, from) }
@@ -136,7 +162,7 @@ simd fn Waves.add_to(self, edit sums: Sums, other: Waves, shift: Shift, first: S
 // If the two may peak on different waves, returns the shift that lines those up. Their swings can't
 // agree much better than their outlines, so those have to be over `to_beat` alike.
 pub simd fn Waves.swapped_shift(self, other: Waves, to_beat: F64) -> Shift? {
-  quarter = @rate / 4
+  quarter = quarter_of(@rate)
   peak = @points.size / 2 / quarter
   var best: Int? = none, best_likeness = to_beat
   for quarters in -peak..=peak {
@@ -148,7 +174,7 @@ pub simd fn Waves.swapped_shift(self, other: Waves, to_beat: F64) -> Shift? {
 
   // That's right to within half a second, and the cores tell the rest. They count alike, or a
   // lasting wave could put a brief one out of step.
-  (lag, leeway) = ((try best) * quarter, @rate / 2 + between.side)
+  (lag, leeway) = ((try best) * quarter, half_second_of(@rate) + between.side)
   (forth, back) = (@core_slid(other, lag, leeway), other.core_slid(self, -lag, leeway))
   crest = between.highest(List.filled_by(forth.size, i => forth[i] + back[2 * leeway - i]))
   Shift.of(crest, first_lag: lag - leeway)
@@ -156,7 +182,7 @@ pub simd fn Waves.swapped_shift(self, other: Waves, to_beat: F64) -> Shift? {
 
 // How alike the outline of this one's wiggle is to the other's outline, `quarters` later.
 inline fn Waves.outline_in(self, other: Waves, quarters: Int) -> F64 {
-  quarter = @rate / 4
+  quarter = quarter_of(@rate)
   first = max(wiggle_start(@rate) / quarter, -quarters)
   end = min(wiggle_end(@rate) / quarter, @outline.size - quarters)
   Sums {}.plus(@outline[first..end], other.outline[first + quarters..end + quarters]).likeness()
@@ -164,9 +190,9 @@ inline fn Waves.outline_in(self, other: Waves, quarters: Int) -> F64 {
 
 // Slides the core along the other event, as far as `leeway` points each way from `lag`.
 fn Waves.core_slid(self, other: Waves, lag: Int, leeway: Size) -> List<F64> {
-  size = @core_end - @core_start + 2 * leeway
-  core = List.filled_by(size, i => @points[@core_start..@core_end].get(i - leeway) else 0)
-  around = List.filled_by(size, i => other.points.get(@core_start + lag - leeway + i) else 0)
+  size = @core.end - @core.first + 2 * leeway
+  core = List.filled_by(size, i => @points[@core.first..@core.end].get(i - leeway) else 0)
+  around = List.filled_by(size, i => other.points.get(@core.first + lag - leeway + i) else 0)
   scale = (energy_of(core) * energy_of(around)).sqrt()
   Transform.of(core, 0).slide(Transform.of(around, 0), leeway).map(sum => sum / scale)
 }
