@@ -142,31 +142,3 @@ pub fn Findings.repeats(self, family: Size) -> List<Repeat> {
 
   repeats
 }
-
-fn Findings.families_after(self, detection: Detection, timeline: Timeline, gain: Size) -> Families {
-  var next = copy self
-  next.add(detection, timeline, gain)
-  next.families
-}
-
-// Whatever came before, an event that's `up / down` times another is sorted just as that one is.
-pub proof fn size_never_changes_the_family(
-  findings: Findings,
-  timeline: Timeline,
-  gain: Size,
-  small: Detection,
-  large: Detection,
-  up: Int,
-  down: Int,
-) {
-  require small.levels.size == 2 * detector.reach(timeline.rate()) + 1
-  require up > 0 and down > 0 and shape.is_scaled(small.levels, large.levels, up, down)
-
-  claim if findings.families_after(small, timeline, gain) returns with_small {
-    if findings.families_after(large, timeline, gain) returns with_large {
-      with_large == with_small
-    }
-  }
-
-  shape.size_is_ignored(small.levels, large.levels, up, down, timeline.rate())
-}

@@ -1,5 +1,137 @@
-// Why a larger copy of an event's samples gives an event with the same peak and the same shape.
+// Making an event larger never changes its family. The claims come first, and then their lemmas.
 part of station
+
+import ../bands { Weight }
+import ../detector {
+  Detection, are_outdone, height_at, is_event, is_largest, is_outdone, reach, total_energy,
+}
+import ../families { Families }
+import ../filter { level_at, total, weighted }
+import ../samples { Track, is_unbroken }
+
+// Multiplying by `up / down`, about any middle, such as the sensor's offset. It begins as far
+// before the tick `first` as the filter reads, so that's the first motion that it scales exactly.
+pub data Scale { up: Int, down: Int, offset: Int, first: Int }
+
+spec fn is_scaled(small: Track, large: Track, first: Int, last: Int, scale: Scale) -> Bool {
+  scale.up > 0 and scale.down > 0 and every tick in first..=last {
+    (large.get(tick) else 0) * scale.down == (small.get(tick) else 0) * scale.up + scale.offset
+  }
+}
+
+// Whether the large station has a scaled copy of this event of the small one's. Nothing is asked of
+// the events that it lists, or of when it triggers.
+spec fn has_larger_copy(small: Stages, large: Stages, event: Detection, scale: Scale) -> Bool {
+  rate = small.timeline.rate()
+  (background, recent) = (event.onset + 1 - 31 * rate, event.onset + 1 - rate)
+  large.timeline.rate() == rate
+    and large.detector.trigger_ratio == small.detector.trigger_ratio
+    // It takes in the event's samples, as README.md gives them.
+    and background <= scale.first <= min(event.peak - 11 * rate + rate / 4, recent)
+    and is_scaled(
+      small.fills.arrived,
+      large.fills.arrived,
+      scale.first - small.filter.behind(),
+      event.end + rate / 4,
+      scale,
+    )
+    // No tall step just before that takes its onset. This asks nothing if it began far enough back.
+    and are_outdone(large.filter.given, event.since, scale.first, rate)
+    // It has no gap, and its background has grown no more than the event has.
+    and is_unbroken(large.filter.given, background, event.end)
+    and total_energy(large.filter.given, background, recent) * (scale.down * scale.down)
+      <= total_energy(small.filter.given, background, recent) * (scale.up * scale.up)
+}
+
+spec fn is_larger_copy(small: Station, large: Station, number: Int, scale: Scale) -> Bool {
+  small.stages is some(a)
+    and large.stages is some(b)
+    and large.settings.band == small.settings.band
+    and a.detector.given.get(number) is some(event)
+    and has_larger_copy(a, b, event, scale)
+}
+
+// The tick of each listed event's largest swing.
+spec fn peaks(station: Station) -> [Int] {
+  stages = station.stages else return []
+  stages.detector.given.map(event => event.peak)
+}
+
+// A larger copy of an event is listed too, with the same largest swing and the same shape.
+pub proof fn larger_copy_is_listed(small: Station, large: Station, number: Size, scale: Scale) {
+  require is_larger_copy(small, large, number, scale)
+
+  claim peaks(large).has(peaks(small)[number])
+  claim every place, peak in peaks(large) {
+    if peak == peaks(small)[number] {
+      identical(large.findings.events[place].shape, small.findings.events[number].shape)
+    }
+  } by {
+    same_peak_has_the_same_shape(small, large, number, place, scale)
+  }
+
+  if small.stages is some(a) and large.stages is some(b) {
+    (event, ratio) = (a.detector.given[number], a.detector.trigger_ratio)
+    motion_keeps_scale(a, b, event, scale)
+    copy_is_an_event(a.detector.arrived, b.detector.arrived, event, a.timeline.rate(), ratio, scale)
+  }
+}
+
+// If each event in a file is multiplied by a factor of its own, and no new event comes of that,
+// the families are the same.
+pub proof fn size_never_changes_the_families(small: Station, large: Station, scales: [Scale]) {
+  require small.findings.families.min_likeness == large.findings.families.min_likeness
+  require small.findings.events.size == scales.size and large.findings.events.size == scales.size
+  require every number, scale in scales { is_larger_copy(small, large, number, scale) }
+
+  claim large.findings.families == small.findings.families
+
+  prove every number, peak in peaks(small) { peaks(large).has(peak) } by {
+    larger_copy_is_listed(small, large, number, scales[number])
+  }
+
+  same_ticks(peaks(small), peaks(large))
+  prove every number, scale in scales {
+    identical(large.findings.events[number].shape, small.findings.events[number].shape)
+  } by {
+    same_peak_has_the_same_shape(small, large, number, number, scale)
+  }
+}
+
+// Only proofs call this.
+fn families_after(
+  findings: Findings,
+  detection: Detection,
+  timeline: Timeline,
+  gain: Size,
+) -> Families {
+  var next = copy findings
+  next.add(detection, timeline, gain)
+  next.families
+}
+
+// An event whose motion is `up / down` times another's is sorted just as that one is. The claims
+// above are about a copy at the same time, but this asks nothing of its time or its background.
+pub proof fn scaled_motion_is_sorted_alike_at_any_time(
+  findings: Findings,
+  timeline: Timeline,
+  gain: Size,
+  small: Detection,
+  large: Detection,
+  up: Int,
+  down: Int,
+) {
+  require small.levels.size == 2 * reach(timeline.rate()) + 1
+  require up > 0 and down > 0 and shape.is_scaled(small.levels, large.levels, up, down)
+
+  claim if families_after(findings, small, timeline, gain) returns with_small {
+    if families_after(findings, large, timeline, gain) returns with_large {
+      with_large == with_small
+    }
+  }
+
+  shape.size_is_ignored(small.levels, large.levels, up, down, timeline.rate())
+}
 
 spec fn has_scaled_motion(small: Track, large: Track, first: Int, last: Int, scale: Scale) -> Bool {
   scale.up > 0 and scale.down > 0 and every tick in first..=last {
