@@ -8,7 +8,7 @@ import ./fills { Fills }
 import ./filter { Filter }
 import ./findings { Findings, is_listed_as }
 import ./paper { Paper }
-import ./samples { Channel, Rate, Reading, Sample, Stamp }
+import ./samples { Channel, Rate, Reading, Sample, Stamp, Tick }
 import ./shape { Likeness }
 import ./slist { Reader }
 import ./tape { Clips, Tape }
@@ -58,36 +58,31 @@ fn Stages.push(edit self, reading: Reading, edit paper: Paper, edit findings: Fi
     (old @fills.arrived).with_entry(reading.sample.tick, reading.sample.value),
   )
 
-  sample = reading.sample
-  @timeline.add(sample.tick, reading.stamp)
+  @timeline.add(reading.sample.tick, reading.stamp)
+  run = @fills.push(reading.sample) else return
+  for tick in run.first..run.end {
+    invariant identical(
+      @filter.arrived,
+      fills.with_run(old @fills.kept, run.first, tick, run.value),
+    )
 
-  // A band draws nothing for its first five seconds, and a gap in those still has to be marked.
-  is_after_gap = @filter.weights is not none and 0 < @fills.run.end < sample.tick
-  if @fills.push(sample) is some(run) {
-    for tick in run.first..run.end {
-      invariant identical(
-        @filter.arrived,
-        fills.with_run(old @fills.kept, run.first, tick, run.value),
-      )
-
-      @tape.push(Sample { tick, value: run.value })
-      motion = @filter.push(Sample { tick, value: run.value }) else continue
-      paper.draw(@timeline.time_of(motion.tick), filter.to_counts(motion.level, @filter.gain()))
-      ended = @detector.push(motion)
-      if (ended?.onset else @detector.current?.onset) == motion.tick {
-        @tape.begin_event(motion.tick)
-      }
-
-      if ended is some(detection) {
-        findings.add(detection, @timeline, @filter.gain())
-        @tape.end_event(detection)
-      }
-    }
+    sample = Sample { tick, value: run.value }
+    @tape.push(sample)
+    motion = @filter.push(sample) else continue
+    paper.draw(@timeline.time_of(motion.tick), filter.to_counts(motion.level, @filter.gain()))
+    ended = @detector.push(motion)
+    @tape.cut_clips(motion.tick, @detector.current, ended)
+    if ended is some(detection) { findings.add(detection, @timeline, @filter.gain()) }
   }
+}
 
-  if paper.is_blank() and (is_after_gap or @fills.is_in_fill()) {
-    paper.begin_with_gap(@timeline.time_of(sample.tick))
-  }
+// The paper shows a gap between two things that it has drawn, so it has to be told of one that
+// comes before them all. That's a fill, or with a band, any gap in the five seconds that it takes
+// to draw. The latest sample was due at `due`, and came at `tick`.
+fn Stages.mark_gap_at_start(self, due: Tick, tick: Tick, edit paper: Paper) {
+  if not paper.is_blank() { return }
+  is_after_gap = @filter.weights is not none and 0 < due < tick
+  if is_after_gap or @fills.is_in_fill() { paper.begin_with_gap(@timeline.time_of(tick)) }
 }
 
 spec fn Stages.is_dated_by(self, stamp: Stamp) -> Bool {
@@ -166,5 +161,7 @@ fn Station.read_byte(edit self, byte: u8) {
   }
 
   edit stages = @stages else panic("they were just made")
+  due = stages.fills.run.end
   stages.push(reading, edit @paper, edit @findings)
+  stages.mark_gap_at_start(due, reading.sample.tick, edit @paper)
 }

@@ -32,13 +32,14 @@ pub fn Tape.push(edit self, sample: Sample) {
   @next_tick = sample.tick + 1
 }
 
-pub fn Tape.begin_event(edit self, onset: Tick) {
-  @noise = @clip(onset - noise_lead_seconds * @rate)
-}
-
-pub fn Tape.end_event(edit self, event: Detection) {
-  wiggle = @clip(event.peak + 1 - seconds_before_peak * @rate)
-  @events.push(Clips { wiggle, noise: replace(edit @noise, []) })
+// Cuts out an event's noise as it begins, and its wiggle as it ends. One event may do both at once.
+// `current` and `ended` are what the detector has after the motion at `now`.
+pub fn Tape.cut_clips(edit self, now: Tick, current: Detection?, ended: Detection?) {
+  if (ended?.onset else current?.onset) == now { @noise = @clip(now - noise_lead_seconds * @rate) }
+  if ended is some(event) {
+    wiggle = @clip(event.peak + 1 - seconds_before_peak * @rate)
+    @events.push(Clips { wiggle, noise: replace(edit @noise, []) })
+  }
 }
 
 // Returns none if there are too few samples since the start or the last gap.

@@ -1,7 +1,7 @@
 // Events last ten seconds, and are ten seconds apart.
 part of station
 
-import ../samples { Tick, end_of_time, time_keeps_order }
+import ../samples { end_of_time, time_keeps_order }
 
 // Whatever the file holds, each listed event lasts at least ten seconds from its largest
 // swing. The next begins after it has ended, and has its largest swing over ten seconds later.
