@@ -1,6 +1,7 @@
 // The state of the interface. This module knows nothing about the screen or the file.
 import ./bands { Band, Direction }
 import ./follow { Arrival }
+import ./progress { Progress }
 import ./samples { Rate }
 import ./station { Settings, Station }
 
@@ -17,10 +18,7 @@ pub type App {
   pub read_error: Text? = none,
   // Why the catalog can't be saved at the moment.
   pub save_error: Text? = none,
-  // How much of the file has been read, while the program is catching up with it.
-  pub percent_read: Int? = none,
-  // Whether the station has had all the samples that there were at the last look.
-  pub has_all_samples: Bool = false,
+  pub readonly progress: Progress = :starting,
   // The drum stays with this moment in its middle line, or else follows the pen.
   pub readonly held_at: Moment? = none,
   pub shows_spectrum: Bool = false,
@@ -29,8 +27,6 @@ pub type App {
   gain_steps: Int = 0,
   // The band from the command line, which stays in the ring.
   given_band: Band?,
-  // A change of band leaves the station blank, and it has to be given everything again.
-  pub readonly needs_rewind: Bool = false,
   // The file's rate, until it has been read again.
   rate_before_change: Rate? = none,
 }
@@ -39,16 +35,18 @@ pub fn App.new(settings: Settings) -> App {
   App { station: Station.new(settings), given_band: settings.band }
 }
 
-pub fn App.receive(edit self, arrival: Arrival) {
-  require not @needs_rewind
+// `progress` is how far its source has got, now that this has arrived.
+pub fn App.receive(edit self, arrival: Arrival, progress: Progress) {
+  require @progress is not :needs_rewind
 
+  @progress = progress
   @read_error = none
   match arrival {
     :nothing => @rate_before_change = none
     :more(bytes) => @station.read(bytes)
     :replaced => {
       @start_afresh(@station.settings)
-      (@held_at, @percent_read, @rate_before_change) = (none, none, none)
+      (@held_at, @rate_before_change) = (none, none)
     }
   }
 }
@@ -56,16 +54,11 @@ pub fn App.receive(edit self, arrival: Arrival) {
 fn App.start_afresh(edit self, settings: Settings) {
   @station = Station.new(settings)
   @choice = :nothing
-  @has_all_samples = false
 }
-
-// The title doesn't say READING at the very start, just after the file is replaced, or during the
-// demo's history, but the program is behind then too.
-pub fn App.is_caught_up(self) -> Bool { @has_all_samples and @percent_read is none }
 
 pub fn App.step_band(edit self, direction: Direction) {
   // Nothing is left of what was heard with another band.
-  claim @needs_rewind and identical(@station, Station.new(Settings {
+  claim @progress is :needs_rewind and identical(@station, Station.new(Settings {
     ..old @station.settings,
     band: @station.settings.band,
   }))
@@ -75,11 +68,15 @@ pub fn App.step_band(edit self, direction: Direction) {
   band = bands.step(@station.settings.band, direction, @given_band, @rate())
   @rate_before_change = @rate()
   @start_afresh(Settings { ..@station.settings, band })
-  (@needs_rewind, @percent_read) = (true, 0)
+  @progress = :needs_rewind
 }
 
 // Returns true once after the band has changed. What's received next has to be from the top.
-pub fn App.take_rewind(edit self) -> Bool { replace(edit @needs_rewind, false) }
+pub fn App.take_rewind(edit self) -> Bool {
+  if @progress is not :needs_rewind { return false }
+  @progress = :reading(0)
+  true
+}
 
 pub fn App.rate(self) -> Rate? { @station.reader.channel?.rate else @rate_before_change }
 

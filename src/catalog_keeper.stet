@@ -19,8 +19,8 @@ pub fn Keeper.new(path: Path, samples: Path?) -> Keeper { Keeper { path, samples
 pub fn Keeper.keep(edit self, edit app: App) {
   // What's saved is the text of the events that are on the screen, and never while it says READING.
   claim before io.save(_, bytes, _) {
-    old app.percent_read is none
-      and old app.has_all_samples
+    old app.progress is :caught_up
+      and (old app.progress).percent_read() is none
       and bytes == catalog.text(old app.station.findings, (old app).band()).bytes
   }
 
@@ -43,13 +43,13 @@ pub fn Keeper.keep(edit self, edit app: App) {
   }
 
   // Once it has caught up, the file is up to date, or else the screen says why.
-  claim if (old app).is_caught_up() {
+  claim if old app.progress is :caught_up {
     app.save_error is not none or @saved == catalog.text(app.station.findings, app.band())
   }
 
   claim if @saved is not none and @saved != old @saved { io.save returned _ }
 
-  if not app.is_caught_up() { return }
+  if app.progress is not :caught_up { return }
   text = catalog.text(app.station.findings, app.band())
   if @saved == text { return }
 

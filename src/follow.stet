@@ -1,5 +1,6 @@
 // Follows a file as it grows, and notices when it has become a different file.
 import io
+import ./progress { Progress }
 
 // One poll reads no more than this, so that keys still work while a long file is being read.
 const chunk_bytes = 64 * 1024
@@ -11,18 +12,13 @@ const fingerprint_bytes = 1024
 pub type Arrival = nothing | more(List<u8>) | replaced
 
 pub type Follower {
+  pub readonly progress: Progress = :starting,
   bytes_read: Size = 0,
-  file_size: Size = 0,
   head: List<u8> = [],
   tail: List<u8> = [],
 }
 
 pub fn Follower.new() -> Follower { Follower {} }
-
-// Returns none if the last poll reached the end of the file.
-pub fn Follower.percent_read(self) -> Int? {
-  if @bytes_read < @file_size { @bytes_read * 100 / @file_size } else { none }
-}
 
 // Returns the next bytes of the file. After `:replaced`, the next poll starts from its top.
 pub fn Follower.poll(edit self, path: Path) -> Arrival {
@@ -41,7 +37,12 @@ pub fn Follower.poll(edit self, path: Path) -> Arrival {
   count = file.read_at(@bytes_read, edit chunk)
   chunk.truncate(count)
   @bytes_read += count
-  @file_size = stat.size
+  @progress = if @bytes_read < stat.size {
+    :reading(@bytes_read * 100 / stat.size)
+  } else {
+    :caught_up
+  }
+
   @head.extend(chunk.first_items(fingerprint_bytes - @head.size))
   @tail = copy (@tail + chunk).last_items(fingerprint_bytes)
   if chunk.is_empty() { :nothing } else { :more(chunk) }

@@ -15,15 +15,15 @@ test "each byte arrives once" {
 }
 
 test "a long file arrives in chunks" {
-  var follower = Follower.new(), received = List<u8>(), progress = List<Int?>()
+  var follower = Follower.new(), received = List<u8>(), progress = List<Progress>()
   text = "123456\n".repeat(20_000)
   write(text)
   while follower.poll("station") is :more(chunk) {
     received.extend(chunk)
-    progress.push(follower.percent_read())
+    progress.push(follower.progress)
   }
 
-  expect received == text.bytes and progress == [46, 93, none]
+  expect received == text.bytes and progress == [:reading(46), :reading(93), :caught_up]
 }
 
 // The sizes are on each side of a fingerprint's and a chunk's.
@@ -47,7 +47,7 @@ test "each byte arrives once, however the file's growth and the polls are mixed"
     arrival = follower.poll("station")
     expect arrival is not :replaced
     if arrival is :more(bytes) { received.extend(bytes) }
-    expect (follower.percent_read() is none) == (received.size == written.size)
+    expect (follower.progress is :caught_up) == (received.size == written.size)
   }
 
   expect received == written
@@ -61,7 +61,7 @@ test "a file that was cut short or rewritten is read from the top" {
 
   rewritten = each("1 2", "9{middle} 2 3", "1{middle} 9 3")
   write(rewritten)
-  expect follower.poll("station") == :replaced
+  expect follower.poll("station") == :replaced and follower.progress is :starting
   expect follower.poll("station") == arrival_of(rewritten)
 }
 

@@ -37,10 +37,7 @@ pub fn app_of(file: [u8], band: Band? = none) -> App {
 }
 
 // Gives the app all that has been added to its file.
-pub fn append(edit app: App, bytes: [u8]) {
-  app.receive(:more(copy bytes))
-  (app.percent_read, app.has_all_samples) = (none, true)
-}
+pub fn append(edit app: App, bytes: [u8]) { app.receive(:more(copy bytes), :caught_up) }
 
 // Gives the app its file from the top, as main does after a change of band.
 pub fn read_again(edit app: App, file: [u8]) {

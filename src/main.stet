@@ -12,6 +12,7 @@ import ./bands { Band }
 import ./catalog_keeper { Keeper }
 import ./detector { TriggerRatio }
 import ./follow { Follower }
+import ./progress { Progress }
 import ./station { Settings }
 import ./valley { Valley }
 import ./view
@@ -58,9 +59,7 @@ fn read_more(path: Path, edit follower: Follower, edit app: App) -> Bool {
       return false
     }
 
-    app.receive(arrival)
-    app.percent_read = follower.percent_read()
-    app.has_all_samples = arrival is not :replaced and app.percent_read is none
+    app.receive(arrival, follower.progress)
     if arrival is :nothing { return false }
   }
 
@@ -70,12 +69,13 @@ fn read_more(path: Path, edit follower: Follower, edit app: App) -> Bool {
 // Runs the view until it ends, puts the terminal back and returns the exit code. It calls `refresh`
 // on a timer, which is quicker while that returns true.
 fn run_on_screen(edit app: App, edit keeper: Keeper?, refresh: fn(edit App) -> Bool) -> u8 {
-  var is_behind = true
+  var may_have_more = true
   (ending, received) = terminal.full_screen(time_to_stop, screen => with ScreenIo = screen.io() {
     // `ui.run` would copy the whole recording at each key.
     ui.run_without_undo(view: (edit provider) => with ui.View = edit provider {
-      if ui.every("refresh", if is_behind or app.needs_rewind { 1ms } else { poll_interval }) {
-        is_behind = refresh(edit app)
+      is_urgent = may_have_more or app.progress is :needs_rewind
+      if ui.every("refresh", if is_urgent { 1ms } else { poll_interval }) {
+        may_have_more = refresh(edit app)
         if edit keeper is some(given) { given.keep(edit app) }
       }
 
@@ -95,23 +95,31 @@ fn run_on_screen(edit app: App, edit keeper: Keeper?, refresh: fn(edit App) -> B
 
 // The valley is played again from `beginning` for each band, and hurries until it has
 // `seconds_due`.
-type Demo { beginning: Valley, valley: Valley, seconds_due: Int = demo_history.seconds() }
+type Demo {
+  beginning: Valley,
+  valley: Valley,
+  seconds_due: Int = demo_history.seconds(),
+  is_replay: Bool = false,
+}
+
+// Only a change of band has the demo say that it's reading.
+fn Demo.progress(self) -> Progress {
+  if @valley.seconds >= @seconds_due { return :caught_up }
+  if @is_replay { :reading(@valley.seconds * 100 / @seconds_due) } else { :starting }
+}
 
 // Like `read_more`, for the demo.
 fn record_more(edit demo: Demo, edit app: App) -> Bool {
   if app.take_rewind() {
     demo.seconds_due = max(demo.seconds_due, demo.valley.seconds)
     demo.valley = demo.beginning
+    demo.is_replay = true
   }
 
   behind = demo.seconds_due - demo.valley.seconds
   seconds = if behind > 0 { min(behind, 600) } else { demo_seconds_per_poll }
-  app.receive(:more(demo.valley.record(seconds).into_bytes()))
-
-  // Only a change of band has the demo say that it's reading.
-  is_reading = app.percent_read is not none and behind > seconds
-  app.percent_read = if is_reading { demo.valley.seconds * 100 / demo.seconds_due } else { none }
-  app.has_all_samples = behind <= seconds
+  bytes = demo.valley.record(seconds).into_bytes()
+  app.receive(:more(bytes), demo.progress())
   behind > 0
 }
 
@@ -131,7 +139,8 @@ fn main() -> u8 {
   }
 
   var follower = Follower.new()
-  app.receive(follower.poll(file.path()) catch e { return io.report(1, "drum: {e}") })
+  first = follower.poll(file.path()) catch e { return io.report(1, "drum: {e}") }
+  app.receive(first, :starting)
   run_on_screen(
     edit app,
     edit keeper,

@@ -188,7 +188,10 @@ test "any changes of band, while the file grows and is read, end as a fresh star
       :forward => app.step_band(:forward)
       :back => app.step_band(:back)
       // This is a read that runs out of time after one chunk.
-      :poll => if not app.needs_rewind { app.receive(follower.poll("station")) }
+      :poll => if app.progress is not :needs_rewind {
+        arrival = follower.poll("station")
+        app.receive(arrival, follower.progress)
+      }
       :read_all => while read_more("station", edit follower, edit app) {}
     }
   }
@@ -204,10 +207,10 @@ test "the demo plays the same ground again for a new band, as far as it had got"
   for _ in 0..4 { _ = record_more(edit demo, edit app) }
   before = copy app.station
   app.step_band(:forward)
-  expect record_more(edit demo, edit app) and app.percent_read == 84
+  expect record_more(edit demo, edit app) and app.progress == :reading(84)
   app.step_band(:back)
   for _ in 0..2 { _ = record_more(edit demo, edit app) }
-  expect app.percent_read is none and not before.findings.events.is_empty()
+  expect app.progress is :caught_up and not before.findings.events.is_empty()
   expect app.station.paper == before.paper and app.station.findings == before.findings
 }
 
@@ -428,7 +431,7 @@ test "whatever happens to the file and the band, only a catalog of all the sampl
     keeping.keep(edit app)
     after = io.read_text("out.csv")
     expect (Fs.changes_tried == changes) == (after == before)
-    if app.percent_read is not none { expect after == before }
+    if app.progress.percent_read() is not none { expect after == before }
     if after != before or upset is :read_all { expect after == fresh_csv(io.read("station"), app) }
 
     before = after

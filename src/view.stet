@@ -120,7 +120,7 @@ fn scale_keys(edit app: App) {
 }
 
 fn status(app: App) -> Run {
-  (text, color): (Text, tui.Color) = if app.percent_read is some(percent) {
+  (text, color): (Text, tui.Color) = if app.progress.percent_read() is some(percent) {
     ("READING {percent}%", :yellow)
   } else if app.held_at is not none {
     ("HELD", :blue)

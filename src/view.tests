@@ -282,7 +282,7 @@ test "any keys work while events arrive, and after the file is replaced" (
       minutes += 7
     }
 
-    if choice % 16 == 15 { app.receive(:replaced) }
+    if choice % 16 == 15 { app.receive(:replaced, :starting) }
     _ = render(edit app, all_keys[choice % all_keys.size], (columns, 24))
     _ = app.take_rewind()
     expect app.chosen_event().map(event => event < app.station.findings.events.size) != false
@@ -359,7 +359,7 @@ test "the given band stays in the ring, even once the file has been replaced" {
   var app = app_of("", Band { low: 4, high: 16 })
   expect title_of(edit app, "b").contains(" 5-20 Hz ")
   read_again(edit app, "")
-  app.receive(:replaced)
+  app.receive(:replaced, :starting)
   expect title_of(edit app).contains(" 5-20 Hz ")
   expect title_of(edit app, "B").contains(" 4-16 Hz ")
   expect title_of(edit app, "B").contains(" 3-15 Hz ")
@@ -376,7 +376,7 @@ test "the rate is forgotten if the file turns out to have none" {
   var app = app_of(block(noise(5)))
   _ = render(edit app, "bb")
   read_again(edit app, "")
-  app.receive(each<follow.Arrival>(:nothing, :replaced))
+  app.receive(each<follow.Arrival>(:nothing, :replaced), :starting)
   expect title_of(edit app, "b").contains(" 3-15 Hz ")
 }
 
@@ -482,7 +482,7 @@ test "the spectrum stays through a change of band, and when the file is replaced
   _ = render(edit app, "b")
   read_again(edit app, text)
   expect chart_rows(render(edit app))[6] == " 1 Hz └▲1─────────2──────────▲4──5─────────── 10 Hz│"
-  app.receive(:replaced)
+  app.receive(:replaced, :starting)
   expect render(edit app).text().contains("Spectrum")
 }
 
