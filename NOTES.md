@@ -21,9 +21,9 @@ They hold with any band or none.
 
 ### Reading the file
 - A file that can't be read at the start is an error, with exit code 1. Later it's a red line, and the program keeps trying.
-- If the first or last kilobyte of what has been read changes, the program starts again from the top of the file, and names the families afresh. It keeps the zoom, the gain, the band and whether the spectrum is shown.
+- When a change to the file restarts the reading, the program names the families afresh. It keeps the zoom, the gain, the band and whether the spectrum is shown.
 - A number isn't read until white space follows it, and a header's count of samples is ignored.
-- The first good header fixes the channel and the rate, which stays known while a change of band has the file read again. Other blocks are skipped, and the yellow line counts all that was skipped and explains the last.
+- The first good header fixes the channel and the rate, which stays known while a change of band has the file read again. Other blocks are skipped. The yellow line explains only the last thing that was skipped.
 - A header has a line to itself. If that line ends in a number or holds a NUL byte, the block is skipped. A header or a number that was cut off by the next header is skipped, and that next header is read.
 
 ### A block's time
@@ -39,8 +39,6 @@ They hold with any band or none.
 ### Events
 - An event is listed eleven seconds after its largest swing, and its time is its onset.
 - Quakes that follow each other within ten seconds are one event for as long as each is larger than the last. A smaller one within ten seconds of any of them isn't listed by itself.
-- A quake within 30 seconds of a larger one may be missed, since that one is then part of the background.
-- A stronger quake over the *same* noise has a cleaner shape, so it can join a family that a barely visible one misses. Its tail can also hide the next quake.
 - The same file and options always give the same events and families. Only the catalog is saved, and no event is read back from it.
 
 ### The screen
