@@ -44,7 +44,7 @@ They hold with any band or none.
 ### The screen
 - The drum shows the filtered trace. Its scale comes from the noise in the first five minutes, and the pen stops at the next line.
 - The chart's sizes are on a logarithmic scale. It shows the latest repeats that fit, or those around the chosen event. A repeat that was missed, as in a gap, shows as one long wait.
-- The spectrum's frequencies are on a logarithmic scale. It marks the edges only of a band that's in use.
+- The spectrum's frequencies are on a logarithmic scale. It marks the edges only of a band that's in use. At 80 columns both edges are named, and if HIGH has no other room, it takes the place of the axis's last figure.
 - Under 110 columns, a chosen event's wiggles replace the chart, and the spectrum replaces either. Under 17 rows, only the drum is shown.
 - With a band, a title that's too long for the screen leaves out the date. On a narrow screen, the reminders of the keys are shortened.
 - A time after the year 9999 is that year's last moment, on the screen and in the catalog.

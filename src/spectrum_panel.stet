@@ -14,6 +14,9 @@ const noise_ink = Ink { style: Style { color: :magenta } }
 // In counts. Anything lower is only the rounding of the samples.
 const lowest_height = 0.01
 
+// The panel's width on a screen of 80 columns. A narrower one may not name a band's edges.
+const usual_columns = 51
+
 const round_hertz = [10, 100, 5, 50, 2, 20, 200]
 
 data Curve { name: Text, spectrum: Spectrum, ink: Ink }
@@ -111,13 +114,16 @@ fn draw_marks(edit frame: Frame, axis: Axis, band: Band?) {
     }
 
     // Each number is outside the band if there's room.
-    for (text, outside, inside) in [
-      ("{low}", left - "{low}".size, left + 1),
-      ("{high}", right + 1, right - "{high}".size),
-    ] {
-      if not put_on_axis(edit frame, edit is_free, outside, text, band_style) {
-        _ = put_on_axis(edit frame, edit is_free, inside, text, band_style)
-      }
+    (low_text, high_text) = ("{low}", "{high}")
+    _ = put_on_axis(edit frame, edit is_free, left - low_text.size, low_text, band_style)
+      or put_on_axis(edit frame, edit is_free, left + 1, low_text, band_style)
+    is_named = put_on_axis(edit frame, edit is_free, right + 1, high_text, band_style)
+      or put_on_axis(edit frame, edit is_free, right - high_text.size, high_text, band_style)
+
+    // A narrow band at the very top may leave no room but where the axis's end is named.
+    if not is_named and frame.columns >= usual_columns {
+      column = margin + right + 1
+      frame.put(column, frame.rows - 1, "{high} Hz".pad_end(frame.columns - column), band_style)
     }
   }
 

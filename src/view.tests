@@ -499,6 +499,16 @@ test "both edges of any band are marked and named at 80 columns, at any rate" (
   expect [low, high].all(edge => axis.contains("{edge}▲") or axis.contains("▲{edge}"))
 }
 
+test "a band's top edge is named in place of the axis's end, if it has no other room" {
+  (sps, low, high, ending) = each<(Rate, Int, Int, Text)>(
+    (937, 234, 468, "234▲──▲468 Hz   │"),
+    (873, 154, 308, "154▲──▲308 Hz     │"),
+    (936, 233, 467, "233▲467▲ 468 Hz│"),
+  )
+  var app = app_of(block(noise(410)[..8 * sps + 9], sps: sps), Band { low, high })
+  expect chart_rows(render(edit app, "s"))[6].ends_with(ending)
+}
+
 type Sources = List<u8> where it.size <= 8
 
 test "each line of the catalog says what the screen does about that event" (sources: Sources) {
